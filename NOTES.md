@@ -1,0 +1,20 @@
+# Notes
+
+## Open questions
+- **What should happen when a laptop is lost for good?** SPEC.md says that a tombstone stays until
+  every edit made without knowledge of its deletion has arrived, and nobody can know that of a
+  silent laptop. So there's no way to expel one: it holds up collection, and is reported as doing so.
+- **Is text that's typed inside a commented passage part of the comment?** We say no, since the
+  comment would slip to that text once the original was deleted. A comment is on exactly the
+  characters that its author selected.
+
+## Rules that must always hold
+1. A copy that collects shows exactly the same text as one that received the same edits and never
+   collects.
+2. Copies that have the same edits show the same text, in whatever order and however often those
+   edits arrived.
+3. A tombstone stays until every edit made without knowledge of its deletion has arrived.
+4. A comment never slips to different text, and collecting moves no comment or cursor.
+5. A tombstone that nothing needs is removed, and for each one that stays, the report names someone
+   who is holding it up.
+6. No edit is forgotten while a participant may still need to be sent it.
