@@ -1,0 +1,59 @@
+import random
+
+const ann = Participant(1)
+const bo = Participant(2)
+const deletion = EditId { author: ann, number: 1 }
+
+fn id(time: Size, author: Participant) -> CharId { CharId { time, author } }
+
+test "insertions at one place have the same order, whichever arrives first" {
+  var sequence = Sequence.new()
+  sequence.insert(none, id(1, ann), "[]")
+  is_ann_first = each(true, false)
+  if is_ann_first { sequence.insert(id(1, ann), id(3, ann), "ann") }
+  sequence.insert(id(1, ann), id(3, bo), "bo")
+  if not is_ann_first { sequence.insert(id(1, ann), id(3, ann), "ann") }
+  expect sequence.text() == "[boann]"
+}
+
+test "an insertion can name a tombstone as its neighbor" {
+  var sequence = Sequence.new()
+  sequence.insert(none, id(1, ann), "añb")
+  sequence.delete(Span { first: id(2, ann), length: 1 }, deletion)
+  sequence.insert(id(2, ann), id(4, bo), "é")
+  expect sequence.text() == "aéb" and sequence.tombstone_count == 1
+  expect sequence.has(Span { first: id(1, ann), length: 3 })
+  expect not sequence.has(Span { first: id(1, ann), length: 4 })
+}
+
+test "steady typing makes one run" {
+  var sequence = Sequence.new()
+  sequence.insert(none, id(1, ann), "a")
+  for time in 1..500 { sequence.insert(id(time, ann), id(time + 1, ann), "a") }
+  expect sequence.pages.size == 1 and sequence.pages[0].size == 1
+}
+
+test "a sequence of many pages agrees with a plain list of characters" {
+  var rng = random.new(each(0..3))
+  var sequence = Sequence.new(), plain = List<Char>(), clock = 1, deleted = 0
+  for _ in 0..1500 {
+    start = rng.below(plain.size + 1)
+    if rng.chance(0.6) {
+      text = "a€𝄞bé".first_chars(1 + rng.below(5)).repeat(if rng.chance(0.01) { 400 } else { 1 })
+      after: CharId? = if start == 0 { none } else { sequence.id_at(start - 1) }
+      sequence.insert(after, id(clock, if rng.chance(0.5) { ann } else { bo }), text)
+      plain.replace_range(start, start, text.char_list())
+      clock += text.char_count()
+    } else {
+      end = min(start + rng.below(9), plain.size)
+      for span in sequence.spans(start, end) { sequence.delete(span, deletion) }
+      plain.remove_range(start, end)
+      deleted += end - start
+    }
+
+    expect sequence.length() == plain.size and sequence.tombstone_count == deleted
+  }
+
+  expect sequence.pages.size > 20
+  expect sequence.text().char_list() == plain
+}
