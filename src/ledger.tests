@@ -1,0 +1,40 @@
+const ann = Participant(1)
+const bo = Participant(2)
+
+fn id(author: Participant, number: Size) -> EditId { EditId { author, number } }
+
+// Returns Ann's ledger, just after her first edit has invited Bo.
+fn ledger_of_two() -> Ledger {
+  var ledger = Ledger.new(ann, "Ann")
+  ledger.record(id(ann, 1), [])
+  ledger.admit(bo, "Bo", ann)
+  ledger
+}
+
+test "an edit waits for its author's invitation, their earlier edits and its dependencies" {
+  ledger = ledger_of_two()
+  expect ledger.is_ready(id(bo, 1), [id(ann, 1)])
+  expect not ledger.is_ready(id(Participant(3), 1), [])
+  expect not ledger.is_ready(id(bo, 2), [])
+  expect not ledger.is_ready(id(bo, 1), [id(ann, 2)])
+  expect not ledger.is_ready(id(ann, 1), [])
+}
+
+test "an edit names only what has arrived since its author's last" {
+  var ledger = ledger_of_two()
+  expect ledger.dependencies().is_empty()
+  ledger.record(id(bo, 1), [])
+  ledger.record(id(bo, 2), [])
+  expect ledger.dependencies() == [id(bo, 2)]
+  ledger.record(id(ann, 2), ledger.dependencies())
+  expect ledger.dependencies().is_empty()
+}
+
+test "a newcomer starts with what the inviter had, and not with what this copy has" {
+  var ledger = ledger_of_two()
+  ledger.record(id(ann, 2), [])
+  ledger.record(id(bo, 1), [])
+  ledger.admit(Participant(3), "Cy", bo)
+  settled = ledger.members[Participant(3)].settled
+  expect settled.count(ann) == 1 and settled.count(bo) == 1
+}

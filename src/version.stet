@@ -1,0 +1,31 @@
+// A set of edits, kept as a version vector. Each author's edits are applied in order, so a count
+// for each author says which ones a copy has.
+
+import ./ids { EditId, Participant }
+
+pub type Version { counts: Map<Participant, Size> }
+
+pub fn Version.new() -> Version { Version { counts: Map() } }
+
+pub fn Version.count(self, author: Participant) -> Size { @counts.get(author) else 0 }
+
+pub fn Version.has(self, id: EditId) -> Bool { id.number <= @count(id.author) }
+
+pub fn Version.next_id(self, author: Participant) -> EditId {
+  EditId { author, number: @count(author) + 1 }
+}
+
+// Adds an edit, and its author's earlier ones.
+pub fn Version.add(edit self, id: EditId) {
+  if not @has(id) { @counts[id.author] = id.number }
+}
+
+// Returns each author's latest edit, leaving out those that `other` has too.
+pub fn Version.beyond(self, other: Version) -> List<EditId> {
+  var ids = List<EditId>()
+  for author, number in @counts {
+    if number > other.count(author) { ids.push(EditId { author, number }) }
+  }
+
+  ids
+}
