@@ -5,12 +5,17 @@
 
 pub module
 
+import bytes
 import xxh
-import ./src/edits { Change, Edit, Insertion }
+import ./src/checksum
+import ./src/edits { Change, Edit, Insertion, Update }
 import ./src/ids
-import ./src/ids { CharId }
+import ./src/ids { CharId, Span }
+import ./src/lamport { Lamport }
 import ./src/ledger { Ledger }
+import ./src/mailbox { Mailbox }
 import ./src/sequence { Sequence }
+import ./src/version { Version }
 
 // Identifies one copy of a document. A person with two laptops is two participants.
 pub type Participant = ids.Participant
@@ -18,11 +23,14 @@ pub type Participant = ids.Participant
 // One participant's copy of a document. It's unique because two copies that edited as the same
 // participant would give different edits the same id.
 pub unique type Document {
+  key_hash: u64,
   ledger: Ledger,
+  mailbox: Mailbox = Mailbox.new(),
+  clock: Lamport = Lamport.new(),
   sequence: Sequence = Sequence.new(),
 
-  // The time of the latest character that this copy has ever had.
-  clock: Size = 0,
+  // The number of this participant's edits that `take_news` has returned.
+  announced: Size = 0,
 }
 
 // Why one of this participant's own edits was refused. A refused edit changes nothing.
@@ -36,10 +44,39 @@ pub EditError is Shown {
   }
 }
 
+// Why an update was refused. Only after `invalid_edit` may some of its other edits have been
+// merged.
+pub type MergeError = damaged | other_document | unknown_own_edit | invalid_edit
+
+pub MergeError is Shown {
+  fn text(self) -> Text {
+    match self {
+      :damaged => "the update is damaged"
+      :other_document => "the update is for another document"
+      :unknown_own_edit => "others have seen a newer state of this copy, so it's an old backup"
+      :invalid_edit => "the update has an edit that no correct copy could have made"
+    }
+  }
+}
+
 // Starts an empty document, with one participant. The key tells this document from all others, so
 // use something like a UUID.
 pub fn Document.new(key: Str, founder_name: Str) -> Document {
-  Document { ledger: Ledger.new(Participant(xxh.xxh64(key)), founder_name) }
+  key_hash = xxh.xxh64(key)
+  Document { key_hash, ledger: Ledger.new(Participant(key_hash), founder_name) }
+}
+
+// Adds a participant, and returns their copy. Names are only labels, and needn't differ.
+pub fn Document.invite(edit self, name: Str) -> Document {
+  newcomer = @ledger.applied.next_id(@me()).invitee()
+  @make(:invite(name))
+  Document {
+    key_hash: @key_hash,
+    ledger: @ledger.for_newcomer(newcomer),
+    mailbox: @mailbox,
+    clock: @clock,
+    sequence: @sequence,
+  }
 }
 
 // Returns the participant whose copy this is.
@@ -56,13 +93,54 @@ pub fn Document.tombstone_count(self) -> Int { @sequence.tombstone_count }
 pub fn Document.insert(edit self, position: Int, text: Str) fails EditError {
   @check_edit(position, position)
   if text.is_empty() { return }
-  @make(:insert(Insertion { after: @left_of(position), time: @clock + 1, text }))
+  @make(:insert(Insertion { after: @left_of(position), time: @clock.next(), text }))
 }
 
 // Deletes the characters from `start` up to, but not including, `end`.
 pub fn Document.delete(edit self, start: Int, end: Int) fails EditError {
   @check_edit(start, end)
   if start < end { @make(:delete(@sequence.spans(start, end))) }
+}
+
+// Returns an update with the edits that this participant has made since the last call, to send to
+// everyone who is online. If it's lost, an `update_for` makes up for it.
+pub fn Document.take_news(edit self) -> List<u8> {
+  edits = copy @mailbox.edits_after(@me(), @announced)
+  @announced = @ledger.applied.count(@me())
+  @encode(edits)
+}
+
+// Returns an update with every edit here, whoever made it, that a peer isn't known to have.
+pub fn Document.update_for(self, peer: Participant) -> List<u8> {
+  known = @ledger.members.get(peer)?.settled else Version.new()
+  @encode(@mailbox.edits_beyond(known))
+}
+
+// Merges an update from another copy. Updates may come in any order, and more than once. An edit
+// that comes before one that it depends on is held until that arrives.
+pub fn Document.merge(edit self, update: [u8]) fails MergeError {
+  body = checksum.strip(update) else fail :damaged
+  Update { document, edits } = bytes.try_decode<Update>(body) else fail :damaged
+  if document != @key_hash { fail :other_document }
+  if edits.any(sent => sent.id.author == @me() and not @ledger.applied.has(sent.id)) {
+    fail :unknown_own_edit
+  }
+
+  for arrived in take edits {
+    if not @ledger.applied.has(arrived.id) { @mailbox.hold(arrived) }
+  }
+
+  while @mailbox.take_ready(@ledger) is some(next) {
+    if not @is_possible(next) { fail :invalid_edit }
+    @apply(next)
+  }
+}
+
+// Returns the number of edits that are being held until earlier ones arrive.
+pub fn Document.early_edit_count(self) -> Int { @mailbox.early_count() }
+
+fn Document.encode(self, take edits: List<Edit>) -> List<u8> {
+  checksum.append(bytes.encode(Update { document: @key_hash, edits }))
 }
 
 fn Document.check_edit(self, start: Int, end: Int) fails EditError {
@@ -79,15 +157,36 @@ fn Document.make(edit self, take change: Change) {
   @apply(Edit { id, dependencies: @ledger.dependencies(), change })
 }
 
+// Returns true if a correct copy could have made an edit whose dependencies are all here.
+fn Document.is_possible(self, next: Edit) -> Bool {
+  match next.change {
+    :insert(Insertion { after, time, text }) => {
+      if after is some(neighbor) and not (neighbor.time < time and @has_char(neighbor)) {
+        return false
+      }
+
+      not text.is_empty() and @clock.allows(CharId { time, author: next.id.author })
+    }
+    :delete(spans) => spans.all(span => @sequence.has(span))
+    :invite(_) => not @ledger.members.has(next.id.invitee())
+  }
+}
+
+fn Document.has_char(self, id: CharId) -> Bool { @sequence.has(Span { first: id, length: 1 }) }
+
 // Every edit takes this path, whoever made it.
 fn Document.apply(edit self, take next: Edit) {
   author = next.id.author
   @ledger.record(next.id, next.dependencies)
   match next.change {
-    :insert(insertion) => {
-      @sequence.insert(insertion.after, CharId { time: insertion.time, author }, insertion.text)
-      @clock = max(@clock, insertion.time + insertion.text.char_count() - 1)
+    :insert(Insertion { after, time, text }) => {
+      first = CharId { time, author }
+      @sequence.insert(after, first, text)
+      @clock.observe(Span { first, length: text.char_count() })
     }
     :delete(spans) => for span in spans { @sequence.delete(span, next.id) }
+    :invite(name) => @ledger.admit(next.id.invitee(), name, author)
   }
+
+  @mailbox.remember(next)
 }

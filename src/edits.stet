@@ -1,5 +1,6 @@
 // What participants do to a document, in the form that every copy applies.
 
+import bytes { Bytes }
 import ./ids { CharId, EditId, Span }
 
 pub data Edit {
@@ -12,7 +13,12 @@ pub data Edit {
 
 // An edit only ever names characters that its author could see. Collection depends on that: someone
 // who knows of a deletion will never refer to its tombstones.
-pub type Change = insert(Insertion) | delete(List<Span>)
+pub type Change = insert(Insertion) | delete(List<Span>) | invite(Text)
 
 // `after` is the character on the left, and `time` is that of the text's first character.
 pub data Insertion { after: CharId?, time: Size, text: Text }
+
+// What one copy sends to another. `document` is a hash of the document's key.
+pub data Update { document: u64, edits: List<Edit> }
+
+pub Update is Bytes

@@ -1,10 +1,18 @@
 // The names that mean the same thing on every copy of a document.
 
+import xxh
+
 // One copy of a document. A person with two laptops is two participants.
 pub type Participant = distinct u64
 
 // Each participant's edits are numbered from 1.
 pub data EditId { author: Participant, number: Size }
+
+// Returns the participant that an invitation with this id adds. Two people who are offline can't
+// agree on a number for their guests, so it's a hash of something that's already unique.
+pub fn EditId.invitee(self) -> Participant {
+  Participant(xxh.xxh64(u64(@number).le_bytes(), u64(@author)))
+}
 
 // The time is a Lamport clock: a character's is later than that of every character that its author
 // had seen. The order of ids decides between insertions at the same place.
