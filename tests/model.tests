@@ -1,0 +1,76 @@
+// A slow, plain model of shared text, which calls nothing in the package and never collects.
+//
+// It lists every edit that anyone has made. What a copy shows is a function of the set of those
+// that it has, so the order in which they came can't matter.
+
+pub data Mark { time: Int, author: u64 }
+
+// Letters form a tree, in which each is a child of the one that it was typed after.
+pub data Letter { mark: Mark, parent: Mark?, char: Char }
+
+pub type Action = typed(List<Letter>) | deleted(List<Mark>) | invited
+
+// A set of positions in the model's list of events.
+pub type Known = Set<Int>
+
+pub data Event { author: u64, knew: Known, action: Action }
+pub data Model { events: List<Event> = [] }
+
+// Returns the events that can be applied, out of those that were received.
+pub fn Model.applicable(self, received: Known) -> Known {
+  received.filter(at => received.has_all(@events[at].knew))
+}
+
+// Returns all the letters, with the deleted ones, by a walk that visits newer children first.
+pub fn Model.letters(self, known: Known) -> List<Letter> {
+  var typed = List<Letter>()
+  for at in known {
+    if @events[at].action is :typed(letters) { typed.extend(letters) }
+  }
+
+  typed.sort_by(letter => (letter.mark.time, letter.mark.author))
+  var ordered = List<Letter>(), stack = typed.filter(letter => letter.parent is none)
+  while stack.pop() is some(next) {
+    ordered.push(next)
+    stack.extend(typed.filter(letter => letter.parent == next.mark))
+  }
+
+  ordered
+}
+
+pub fn Model.deleted(self, known: Known) -> Set<Mark> {
+  var deleted = Set<Mark>()
+  for at in known {
+    if @events[at].action is :deleted(marks) { deleted.extend(marks) }
+  }
+
+  deleted
+}
+
+pub fn Model.visible(self, known: Known) -> List<Letter> {
+  deleted = @deleted(known)
+  @letters(known).filter(letter => not deleted.has(letter.mark))
+}
+
+pub fn Model.typing(self, known: Known, author: u64, position: Int, text: Str) -> Action {
+  var time = @letters(known).map(letter => letter.mark.time).max() else 0
+  var parent = @visible(known).get(position - 1)?.mark
+  var letters = List<Letter>()
+  for char in text.chars {
+    time += 1
+    letters.push(Letter { mark: Mark { time, author }, parent, char })
+    parent = Mark { time, author }
+  }
+
+  :typed(letters)
+}
+
+pub fn Model.marks(self, known: Known, start: Int, end: Int) -> List<Mark> {
+  @visible(known)[start..end].map(letter => letter.mark)
+}
+
+pub fn text_of(letters: [Letter]) -> Text {
+  var text = ""
+  for letter in letters { text.push_char(letter.char) }
+  text
+}

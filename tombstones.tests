@@ -1,0 +1,160 @@
+// Runs several laptops over a network that loses, repeats and reorders updates, and compares each
+// with the model after every step. The tests in tests/ have the worked examples.
+
+import random
+import ./tests/model { Action, Event, Known, Model, text_of }
+
+const max_laptops = 5
+
+// A step's numbers are reduced to whatever there is to choose from, such as a laptop or a position.
+type Step =
+  | insert(u8, u8)
+  | delete(u8, u8)
+  | invite
+  | post_news
+  | post_update(u8)
+  | deliver(u8)
+  | hear_from(u8)
+
+type Laptop { document: Document, received: Known, unannounced: Known = Set() }
+
+// An update, and the model's events that its recipient should have once it's merged.
+data Parcel { update: List<u8>, events: Known }
+
+type Session {
+  laptops: List<Laptop>,
+  model: Model = Model {},
+
+  // Each parcel comes with the laptop that it's for, if it isn't for everyone.
+  network: List<(Parcel, Int?)> = [],
+}
+
+fn Session.new() -> Session {
+  Session { laptops: [Laptop { document: Document.new("plan", "founder"), received: Set() }] }
+}
+
+fn Session.known(self, at: Int) -> Known { @model.applicable(@laptops[at].received) }
+
+fn Session.step(edit self, laptop: u8, step: Step) {
+  at = Int(laptop) % @laptops.size
+  match step {
+    :insert(place, size) => @insert(at, place, size)
+    :delete(place, size) => @delete(at, place, size)
+    :invite => if @laptops.size < max_laptops { @invite(at) }
+    :post_news => {
+      events = replace(edit @laptops[at].unannounced, Set())
+      @network.push((Parcel { update: @laptops[at].document.take_news(), events }, none))
+    }
+    :post_update(peer) => {
+      to = Int(peer) % @laptops.size
+      @network.push((@parcel(at, to), to))
+    }
+    :deliver(age) => if not @network.is_empty() {
+      (parcel, to) = @network[@network.size - 1 - Int(age) % @network.size]
+      @receive(to else at, parcel)
+    }
+    :hear_from(peer) => @receive(at, @parcel(Int(peer) % @laptops.size, at))
+  }
+}
+
+// Picks a range of up to six characters, which is empty only if the text is.
+fn Session.range(self, at: Int, place: u8, size: u8) -> (Int, Int) {
+  length = @laptops[at].document.length()
+  start = Int(place) % max(length, 1)
+  (start, min(start + 1 + Int(size) % 6, length))
+}
+
+fn Session.insert(edit self, at: Int, place: u8, size: u8) {
+  edit document = @laptops[at].document
+  position = Int(place) % (document.length() + 1)
+
+  // Each insertion has its own letters, so that any change in their order shows.
+  var text = ""
+  for offset in 0..=Int(size) % 3 {
+    text.push_char(Char.of(u32('a' + @model.events.size * 3 + offset)) else panic("too many steps"))
+  }
+
+  document.insert(position, text)
+  author = u64(document.me())
+  @record(at, @model.typing(@known(at), author, position, text))
+}
+
+fn Session.delete(edit self, at: Int, place: u8, size: u8) {
+  (start, end) = @range(at, place, size)
+  @laptops[at].document.delete(start, end)
+  if start < end { @record(at, :deleted(@model.marks(@known(at), start, end))) }
+}
+
+fn Session.invite(edit self, at: Int) {
+  document = @laptops[at].document.invite("guest")
+  @record(at, :invited)
+  @laptops.push(Laptop { document, received: @laptops[at].received })
+  @check(@laptops.size - 1)
+}
+
+fn Session.record(edit self, at: Int, take action: Action) {
+  event = Event { author: u64(@laptops[at].document.me()), knew: @known(at), action }
+  @laptops[at].received.add(@model.events.size)
+  @laptops[at].unannounced.add(@model.events.size)
+  @model.events.push(event)
+  @check(at)
+}
+
+fn Session.parcel(self, from: Int, to: Int) -> Parcel {
+  update = @laptops[from].document.update_for(@laptops[to].document.me())
+  Parcel { update, events: @known(from) }
+}
+
+fn Session.receive(edit self, at: Int, parcel: Parcel) {
+  @laptops[at].document.merge(parcel.update)
+  @laptops[at].received.add_all(parcel.events)
+  @check(at)
+}
+
+fn Session.check(self, at: Int) {
+  laptop = @laptops[at]
+  known = @known(at)
+  expect laptop.document.text() == text_of(@model.visible(known))
+  expect laptop.document.length() == laptop.document.text().char_count()
+  expect laptop.document.early_edit_count() == laptop.received.size - known.size
+}
+
+// Brings everyone online, by way of the founder alone.
+fn Session.finish(edit self) {
+  for _ in 0..2 {
+    for at in 1..@laptops.size { @receive(0, @parcel(at, 0)) }
+    for at in 1..@laptops.size { @receive(at, @parcel(0, at)) }
+  }
+
+  for at in 0..@laptops.size { expect @known(at).size == @model.events.size }
+}
+
+fn random_step(edit rng: random.Rng) -> Step {
+  a = u8(rng.below(256))
+  b = u8(rng.below(256))
+  match rng.below(100) {
+    0..=24 => :insert(a, b)
+    25..=34 => :delete(a, b)
+    35..=36 => :invite
+    37..=44 => :post_news
+    45..=49 => :post_update(a)
+    50..=64 => :deliver(a % 8)
+    else => :hear_from(a)
+  }
+}
+
+test "any short session agrees with the model" (steps: List<(u8, Step)>) {
+  var session = Session.new()
+  session.step(0, :insert(0, 2))
+  session.step(0, :invite)
+  for (laptop, step) in steps { session.step(laptop, step) }
+  session.finish()
+}
+
+test "long sessions agree with the model" {
+  set_time_limit(120s)
+  var rng = random.new(each(0..30)), session = Session.new()
+  for _ in 0..2 { session.step(0, :invite) }
+  for _ in 0..200 { session.step(u8(rng.below(256)), random_step(edit rng)) }
+  session.finish()
+}
