@@ -12,7 +12,7 @@ import ./src/edits { Change, Edit, Insertion, Update }
 import ./src/ids
 import ./src/ids { CharId, Span }
 import ./src/lamport { Lamport }
-import ./src/ledger { Ledger }
+import ./src/ledger { Acknowledgement, Ledger }
 import ./src/mailbox { Mailbox }
 import ./src/sequence { Sequence }
 import ./src/version { Version }
@@ -46,14 +46,14 @@ pub EditError is Shown {
 
 // Why an update was refused. Only after `invalid_edit` may some of its other edits have been
 // merged.
-pub type MergeError = damaged | other_document | unknown_own_edit | invalid_edit
+pub type MergeError = damaged | other_document | old_backup | invalid_edit
 
 pub MergeError is Shown {
   fn text(self) -> Text {
     match self {
       :damaged => "the update is damaged"
       :other_document => "the update is for another document"
-      :unknown_own_edit => "others have seen a newer state of this copy, so it's an old backup"
+      :old_backup => "others have seen a newer state of this copy, so it's an old backup"
       :invalid_edit => "the update has an edit that no correct copy could have made"
     }
   }
@@ -102,28 +102,30 @@ pub fn Document.delete(edit self, start: Int, end: Int) fails EditError {
   if start < end { @make(:delete(@sequence.spans(start, end))) }
 }
 
-// Returns an update with the edits that this participant has made since the last call, to send to
-// everyone who is online. If it's lost, an `update_for` makes up for it.
+// Returns an update with the edits that this participant has made since the last call, and their
+// acknowledgement, to send to everyone who is online. If it's lost, `update_for` makes up for it.
 pub fn Document.take_news(edit self) -> List<u8> {
   edits = copy @mailbox.edits_after(@me(), @announced)
   @announced = @ledger.applied.count(@me())
-  @encode(edits)
+  @encode(edits, [@ledger.acknowledgement()])
 }
 
-// Returns an update with every edit here, whoever made it, that a peer isn't known to have.
+// Returns an update with every edit here, whoever made it, that a peer isn't known to have, and
+// with everyone's latest acknowledgement.
 pub fn Document.update_for(self, peer: Participant) -> List<u8> {
-  known = @ledger.members.get(peer)?.settled else Version.new()
-  @encode(@mailbox.edits_beyond(known))
+  known = @ledger.members.get(peer).map(member => member.acknowledged()) else Version.new()
+  @encode(@mailbox.edits_beyond(known), @ledger.acknowledgements())
 }
 
 // Merges an update from another copy. Updates may come in any order, and more than once. An edit
 // that comes before one that it depends on is held until that arrives.
 pub fn Document.merge(edit self, update: [u8]) fails MergeError {
   body = checksum.strip(update) else fail :damaged
-  Update { document, edits } = bytes.try_decode<Update>(body) else fail :damaged
+  Update { document, edits, acknowledgements } = bytes.try_decode<Update>(body) else fail :damaged
   if document != @key_hash { fail :other_document }
+  if acknowledgements.any(heard => @ledger.is_outdated_by(heard)) { fail :old_backup }
   if edits.any(sent => sent.id.author == @me() and not @ledger.applied.has(sent.id)) {
-    fail :unknown_own_edit
+    fail :old_backup
   }
 
   for arrived in take edits {
@@ -132,15 +134,26 @@ pub fn Document.merge(edit self, update: [u8]) fails MergeError {
 
   while @mailbox.take_ready(@ledger) is some(next) {
     if not @is_possible(next) { fail :invalid_edit }
+    author = next.id.author
     @apply(next)
+
+    // This has to follow `apply`, or someone whom the edit invites would be credited with what
+    // their inviter only learned afterward.
+    @ledger.settle(author)
   }
+
+  for heard in acknowledgements { @ledger.acknowledge(heard) }
 }
 
 // Returns the number of edits that are being held until earlier ones arrive.
 pub fn Document.early_edit_count(self) -> Int { @mailbox.early_count() }
 
-fn Document.encode(self, take edits: List<Edit>) -> List<u8> {
-  checksum.append(bytes.encode(Update { document: @key_hash, edits }))
+fn Document.encode(
+  self,
+  take edits: List<Edit>,
+  take acknowledgements: List<Acknowledgement>,
+) -> List<u8> {
+  checksum.append(bytes.encode(Update { document: @key_hash, edits, acknowledgements }))
 }
 
 fn Document.check_edit(self, start: Int, end: Int) fails EditError {

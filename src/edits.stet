@@ -2,6 +2,7 @@
 
 import bytes { Bytes }
 import ./ids { CharId, EditId, Span }
+import ./ledger { Acknowledgement }
 
 pub data Edit {
   id: EditId,
@@ -19,6 +20,6 @@ pub type Change = insert(Insertion) | delete(List<Span>) | invite(Text)
 pub data Insertion { after: CharId?, time: Size, text: Text }
 
 // What one copy sends to another. `document` is a hash of the document's key.
-pub data Update { document: u64, edits: List<Edit> }
+pub data Update { document: u64, edits: List<Edit>, acknowledgements: List<Acknowledgement> }
 
 pub Update is Bytes

@@ -9,7 +9,21 @@ pub type Member {
 
   // Every edit of theirs that hasn't been applied here was made knowing of these edits.
   pub readonly settled: Version,
+
+  // What they said they had, in an acknowledgement that overtook some of their own edits. Those may
+  // have been made before they had it, so it doesn't count for collection until they've arrived.
+  pub readonly pending: Version = Version.new(),
 }
+
+// Returns all the edits that a member is known to have.
+pub fn Member.acknowledged(self) -> Version {
+  var all = @settled
+  all.add_all(@pending)
+  all
+}
+
+// All the edits that a participant had at some moment, including their own.
+pub data Acknowledgement { participant: Participant, had: Version }
 
 pub type Ledger {
   pub readonly me: Participant,
@@ -56,4 +70,60 @@ pub fn Ledger.admit(edit self, newcomer: Participant, name: Str, inviter: Partic
   require @members.has(inviter), not @members.has(newcomer)
 
   @members[newcomer] = Member { name, settled: @members[inviter].settled }
+}
+
+// Returns this copy's own acknowledgement.
+pub fn Ledger.acknowledgement(self) -> Acknowledgement {
+  Acknowledgement { participant: @me, had: @applied }
+}
+
+// Returns the latest acknowledgement of every member. Passing them on lets two participants collect
+// without ever being online together.
+pub fn Ledger.acknowledgements(self) -> List<Acknowledgement> {
+  @members.map((participant, member) => {
+    Acknowledgement {
+      participant,
+      had: if participant == @me { @applied } else { member.acknowledged() },
+    }
+  })
+}
+
+// Returns true if an acknowledgement shows that this participant has made or had edits that this
+// copy doesn't have.
+pub fn Ledger.is_outdated_by(self, heard: Acknowledgement) -> Bool {
+  heard.had.count(@me) > @applied.count(@me)
+    or (heard.participant == @me and not @applied.has_all(heard.had))
+}
+
+// Records an acknowledgement. One that overtook its sender's invitation is dropped, which is
+// harmless, since each of their updates has a new one.
+pub fn Ledger.acknowledge(edit self, heard: Acknowledgement) {
+  sender = heard.participant
+  if sender == @me { return }
+
+  edit member = @members.get(sender) else return
+  if heard.had.count(sender) <= @applied.count(sender) {
+    member.settled.add_all(heard.had)
+  } else {
+    member.pending.add_all(heard.had)
+  }
+}
+
+// Counts a member's pending acknowledgement, if the edits that it overtook have now arrived.
+pub fn Ledger.settle(edit self, participant: Participant) {
+  edit member = @members.get(participant) else return
+  if member.pending.count(participant) <= @applied.count(participant) {
+    member.settled.add_all(member.pending)
+    member.pending = Version.new()
+  }
+}
+
+// Returns the stable edits: those that every edit still to come was made knowing of.
+pub fn Ledger.stable(self) -> Version {
+  var stable = @applied
+  for participant, member in @members {
+    if participant != @me { stable.keep_common(member.settled) }
+  }
+
+  stable
 }

@@ -38,3 +38,32 @@ test "a newcomer starts with what the inviter had, and not with what this copy h
   settled = ledger.members[Participant(3)].settled
   expect settled.count(ann) == 1 and settled.count(bo) == 1
 }
+
+fn from_bo(had: [EditId]) -> Acknowledgement {
+  var version = Version.new()
+  for latest in had { version.add(latest) }
+  Acknowledgement { participant: bo, had: version }
+}
+
+test "an edit is stable once everyone has acknowledged it, and an older word changes nothing" {
+  var ledger = ledger_of_two()
+  ledger.record(id(ann, 2), [])
+  expect not ledger.stable().has(id(ann, 2))
+  ledger.acknowledge(from_bo([id(ann, 2)]))
+  ledger.acknowledge(from_bo([id(ann, 1)]))
+  expect ledger.stable().has(id(ann, 2))
+}
+
+test "an acknowledgement doesn't count until its sender's earlier edits have arrived" {
+  var ledger = ledger_of_two()
+  ledger.record(id(ann, 2), [])
+  ledger.acknowledge(from_bo([id(ann, 2), id(bo, 2)]))
+  expect ledger.members[bo].acknowledged().has(id(ann, 2))
+  for number in 1..=2 {
+    expect not ledger.stable().has(id(ann, 2))
+    ledger.record(id(bo, number), [])
+    ledger.settle(bo)
+  }
+
+  expect ledger.stable().has(id(ann, 2))
+}

@@ -1,15 +1,22 @@
 // A set of edits, kept as a version vector. Each author's edits are applied in order, so a count
 // for each author says which ones a copy has.
 
+import bytes { Bytes }
 import ./ids { EditId, Participant }
 
 pub type Version { counts: Map<Participant, Size> }
+
+pub Version is Bytes
 
 pub fn Version.new() -> Version { Version { counts: Map() } }
 
 pub fn Version.count(self, author: Participant) -> Size { @counts.get(author) else 0 }
 
 pub fn Version.has(self, id: EditId) -> Bool { id.number <= @count(id.author) }
+
+pub fn Version.has_all(self, other: Version) -> Bool {
+  other.counts.all((author, number) => number <= @count(author))
+}
 
 pub fn Version.next_id(self, author: Participant) -> EditId {
   EditId { author, number: @count(author) + 1 }
@@ -18,6 +25,15 @@ pub fn Version.next_id(self, author: Participant) -> EditId {
 // Adds an edit, and its author's earlier ones.
 pub fn Version.add(edit self, id: EditId) {
   if not @has(id) { @counts[id.author] = id.number }
+}
+
+pub fn Version.add_all(edit self, other: Version) {
+  for author, number in other.counts { @add(EditId { author, number }) }
+}
+
+// Removes the edits that `other` doesn't have.
+pub fn Version.keep_common(edit self, other: Version) {
+  for author, edit number in @counts { number = min(number, other.count(author)) }
 }
 
 // Returns each author's latest edit, leaving out those that `other` has too.

@@ -62,6 +62,15 @@ test "an update for another document is refused" {
 test "a copy refuses edits of its own that it doesn't remember" {
   var (ann, bo) = pair("text")
   var twin = Document.new("plan", "Ann")
-  expect twin.merge(ann.take_news()) fails :unknown_own_edit
+  expect twin.merge(ann.take_news()) fails :old_backup
   expect twin.text() == "" and bo.text() == "text"
+}
+
+test "an update leaves out what its recipient has acknowledged" {
+  var (ann, bo) = pair("")
+  ann.insert(0, "x".repeat(1000))
+  send(ann, edit bo)
+  expect ann.update_for(bo.me()).size > 1000
+  ann.merge(bo.take_news())
+  expect ann.update_for(bo.me()).size < 200
 }
