@@ -148,6 +148,19 @@ pub fn Document.merge(edit self, update: [u8]) fails MergeError {
 // Returns the number of edits that are being held until earlier ones arrive.
 pub fn Document.early_edit_count(self) -> Int { @mailbox.early_count() }
 
+// Removes every tombstone that nothing needs, and returns how many there were. It also drops the
+// edits that everyone has. This takes time in proportion to the document, so call it after a sync
+// or before a save, and not for each keystroke.
+pub fn Document.collect(edit self) -> ignorable Int {
+  stable = @ledger.stable()
+  @mailbox.forget(stable)
+
+  var garbage = 0
+  @sequence.each_tombstone((span, deletion) => if stable.has(deletion) { garbage += span.length })
+  if garbage > 0 { @sequence.sweep(stable) }
+  garbage
+}
+
 fn Document.encode(
   self,
   take edits: List<Edit>,

@@ -15,6 +15,7 @@ type Step =
   | post_update(u8)
   | deliver(u8)
   | hear_from(u8)
+  | collect
 
 type Laptop { document: Document, received: Known, unannounced: Known = Set() }
 
@@ -54,6 +55,7 @@ fn Session.step(edit self, laptop: u8, step: Step) {
       @receive(to else at, parcel)
     }
     :hear_from(peer) => @receive(at, @parcel(Int(peer) % @laptops.size, at))
+    :collect => @collect(at)
   }
 }
 
@@ -92,6 +94,20 @@ fn Session.invite(edit self, at: Int) {
   @check(@laptops.size - 1)
 }
 
+fn Session.collect(edit self, at: Int) {
+  before = @laptops[at].document.tombstone_count()
+  removed = @laptops[at].document.collect()
+  document = @laptops[at].document
+  expect document.tombstone_count() == before - removed
+
+  knowledge = List.filled_by(@laptops.size, other => @known(other))
+  for mark in @model.exposed(@known(at), knowledge) {
+    expect document.has_char(CharId { time: mark.time, author: Participant(mark.author) })
+  }
+
+  @check(at)
+}
+
 fn Session.record(edit self, at: Int, take action: Action) {
   event = Event { author: u64(@laptops[at].document.me()), knew: @known(at), action }
   @laptops[at].received.add(@model.events.size)
@@ -119,14 +135,20 @@ fn Session.check(self, at: Int) {
   expect laptop.document.early_edit_count() == laptop.received.size - known.size
 }
 
-// Brings everyone online, by way of the founder alone.
+// Brings everyone online, by way of the founder alone, after which nothing is left to keep.
 fn Session.finish(edit self) {
   for _ in 0..2 {
     for at in 1..@laptops.size { @receive(0, @parcel(at, 0)) }
     for at in 1..@laptops.size { @receive(at, @parcel(0, at)) }
   }
 
-  for at in 0..@laptops.size { expect @known(at).size == @model.events.size }
+  for at in 0..@laptops.size {
+    expect @known(at).size == @model.events.size
+    @collect(at)
+    document = @laptops[at].document
+    expect document.tombstone_count() == 0
+    expect document.mailbox.edits_beyond(Version.new()).is_empty()
+  }
 }
 
 fn random_step(edit rng: random.Rng) -> Step {
@@ -139,6 +161,7 @@ fn random_step(edit rng: random.Rng) -> Step {
     37..=44 => :post_news
     45..=49 => :post_update(a)
     50..=64 => :deliver(a % 8)
+    65..=74 => :collect
     else => :hear_from(a)
   }
 }

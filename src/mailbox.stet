@@ -49,3 +49,15 @@ pub fn Mailbox.edits_beyond(self, version: Version) -> List<Edit> {
   for author, _ in @history { edits.extend(@edits_after(author, version.count(author))) }
   edits
 }
+
+// Drops the stable edits, which everyone has, and frees their memory.
+pub fn Mailbox.forget(edit self, stable: Version) {
+  for author, edit edits in @history {
+    count = edits.partition_point(kept => kept.id.number <= stable.count(author))
+    if count == 0 { continue }
+    edits.remove_range(0, count)
+    edits.shrink_to_fit()
+  }
+
+  @early.shrink_to_fit()
+}

@@ -7,6 +7,7 @@
 import sorted { SortedMap }
 import ./ids { CharId, EditId, Participant, Span }
 import ./outline { Outline }
+import ./version { Version }
 
 const max_page_runs = 32
 
@@ -19,7 +20,14 @@ data Extent { start: Int, end: Int }
 type Content = visible(Extent) | deleted(EditId)
 
 // Neighboring characters with consecutive ids, which are all visible or were all deleted together.
-data Run { span: Span, content: Content }
+data Run {
+  span: Span,
+  content: Content,
+
+  // Stands in for tombstones that were removed from this run's left. They'd have stopped any later
+  // insertion, so this run has to as well, even if its own id is later than the insertion's.
+  is_fence: Bool = false,
+}
 
 // A character of a run.
 data Spot { page: Int, slot: Int, offset: Int }
@@ -118,16 +126,53 @@ pub fn Sequence.delete(edit self, span: Span, deletion: EditId) {
   }
 }
 
+// Visits each run of tombstones, with the edit that deleted it.
+pub fn Sequence.each_tombstone(self, visit: fn(Span, EditId)) {
+  @each_run(run => if run.content is :deleted(deletion) { visit(run.span, deletion) })
+}
+
+// Splices out the tombstones whose deletions are stable, by copying the rest to a new sequence.
+// That also frees the deleted text, and joins runs that are now neighbors.
+pub fn Sequence.sweep(edit self, stable: Version) {
+  tested claim @text() == (old self).text()
+
+  var swept = Sequence.new(), latest_removed: CharId? = none, follows_removal = false
+  @each_run(run => {
+    if run.content is :deleted(deletion) and stable.has(deletion) {
+      last = run.span.first.plus(run.span.length - 1)
+      latest_removed = max(latest_removed else last, last)
+      follows_removal = true
+      return
+    }
+
+    // Every insertion still to come is later than every removed character, so a run that's earlier
+    // than one of those stops it with no fence.
+    is_early = latest_removed is some(removed) and run.span.first < removed
+    is_fence = (run.is_fence or follows_removal) and not is_early
+    content = if run.content is :visible(extent) {
+      swept.keep(@text_of(extent))
+    } else {
+      run.content
+    }
+
+    swept.append(Run { span: run.span, content, is_fence })
+    follows_removal = false
+  })
+
+  swept.store.shrink_to_fit()
+  self = swept
+}
+
 fn Run.width(self) -> Int {
   if @content is :visible(_) { @span.length } else { 0 }
 }
 
 // Whether a new character that arrives just left of this run goes on to its right.
-fn Run.outranks(self, id: CharId) -> Bool { @span.first > id }
+fn Run.outranks(self, id: CharId) -> Bool { @span.first > id and not @is_fence }
 
 // Lengthens this run by the next, if one run can stand for both.
 fn Run.absorb(edit self, next: Run) -> Bool {
-  if @span.end() != next.span.first { return false }
+  if @span.end() != next.span.first or next.is_fence { return false }
 
   match (@content, next.content) {
     (:visible(left), :visible(right)) => {
@@ -224,6 +269,17 @@ fn Sequence.place(edit self, gap: Gap, run: Run) -> Gap {
   }
 
   @balance(Gap { page: gap.page, slot })
+}
+
+// Adds a run to the end of a sequence that's only been appended to, and fills each page.
+fn Sequence.append(edit self, run: Run) {
+  var page = @pages.size - 1
+  if @pages[page].size == max_page_runs {
+    page = @outline.add_page_after(page)
+    @pages.push([])
+  }
+
+  _ = @place(Gap { page, slot: @pages[page].size }, run)
 }
 
 // Turns `length` characters of one visible run into tombstones.

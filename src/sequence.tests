@@ -57,3 +57,13 @@ test "a sequence of many pages agrees with a plain list of characters" {
   expect sequence.pages.size > 20
   expect sequence.text().char_list() == plain
 }
+
+test "a sweep frees the deleted text, and joins the run that it had split" {
+  var sequence = Sequence.new(), stable = Version.new()
+  sequence.insert(none, id(1, ann), "ab")
+  sequence.insert(id(1, ann), id(3, bo), "typo")
+  sequence.delete(Span { first: id(3, bo), length: 4 }, deletion)
+  stable.add(deletion)
+  sequence.sweep(stable)
+  expect sequence.store == "ab" and sequence.pages[0].size == 1
+}

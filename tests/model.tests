@@ -47,6 +47,18 @@ pub fn Model.deleted(self, known: Known) -> Set<Mark> {
   deleted
 }
 
+// Returns the letters that a copy has to keep, since some edit that it lacks was made without
+// knowledge of their deletion, or still could be by someone who only knows `knowledge`.
+pub fn Model.exposed(self, known: Known, knowledge: [Known]) -> Set<Mark> {
+  var safe = @deleted(known)
+  for other in knowledge { safe = safe.intersection(@deleted(other)) }
+  for at, event in @events {
+    if not known.has(at) { safe = safe.intersection(@deleted(event.knew)) }
+  }
+
+  Set.of(@letters(known).map(letter => letter.mark)).difference(safe)
+}
+
 pub fn Model.visible(self, known: Known) -> List<Letter> {
   deleted = @deleted(known)
   @letters(known).filter(letter => not deleted.has(letter.mark))
