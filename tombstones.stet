@@ -7,7 +7,9 @@ pub module
 
 import bytes
 import xxh
+import ./src/anchors { Anchors, Cursor }
 import ./src/checksum
+import ./src/collector
 import ./src/edits { Change, Edit, Insertion, Update }
 import ./src/ids
 import ./src/ids { CharId, Span }
@@ -28,6 +30,7 @@ pub unique type Document {
   mailbox: Mailbox = Mailbox.new(),
   clock: Lamport = Lamport.new(),
   sequence: Sequence = Sequence.new(),
+  anchors: Anchors = Anchors {},
 
   // The number of this participant's edits that `take_news` has returned.
   announced: Size = 0,
@@ -76,6 +79,7 @@ pub fn Document.invite(edit self, name: Str) -> Document {
     mailbox: @mailbox,
     clock: @clock,
     sequence: @sequence,
+    anchors: @anchors,
   }
 }
 
@@ -100,6 +104,24 @@ pub fn Document.insert(edit self, position: Int, text: Str) fails EditError {
 pub fn Document.delete(edit self, start: Int, end: Int) fails EditError {
   @check_edit(start, end)
   if start < end { @make(:delete(@sequence.spans(start, end))) }
+}
+
+// Puts this participant's cursor at a position. It stays just right of the character on its left,
+// or of where that was, so typing at the cursor doesn't move it.
+pub fn Document.move_cursor(edit self, position: Int) fails EditError {
+  @check_edit(position, position)
+  @make(:set_cursor(Cursor { after: @left_of(position) }))
+}
+
+// Removes this participant's cursor, if they have one.
+pub fn Document.hide_cursor(edit self) {
+  if @anchors.cursors.has(@me()) { @make(:set_cursor(none)) }
+}
+
+// Returns the position of a participant's cursor, or none if they have none.
+pub fn Document.cursor(self, participant: Participant) -> Int? {
+  left = (try @anchors.cursors.get(participant)).after else return 0
+  @sequence.position_of(left) + Int(@sequence.deletion_of(left) is none)
 }
 
 // Returns an update with the edits that this participant has made since the last call, and their
@@ -154,11 +176,7 @@ pub fn Document.early_edit_count(self) -> Int { @mailbox.early_count() }
 pub fn Document.collect(edit self) -> ignorable Int {
   stable = @ledger.stable()
   @mailbox.forget(stable)
-
-  var garbage = 0
-  @sequence.each_tombstone((span, deletion) => if stable.has(deletion) { garbage += span.length })
-  if garbage > 0 { @sequence.sweep(stable) }
-  garbage
+  collector.collect(edit @sequence, stable, @anchors.pins())
 }
 
 fn Document.encode(
@@ -195,6 +213,7 @@ fn Document.is_possible(self, next: Edit) -> Bool {
     }
     :delete(spans) => spans.all(span => @sequence.has(span))
     :invite(_) => not @ledger.members.has(next.id.invitee())
+    :set_cursor(cursor) => if cursor?.after is some(left) { @has_char(left) } else { true }
   }
 }
 
@@ -212,6 +231,8 @@ fn Document.apply(edit self, take next: Edit) {
     }
     :delete(spans) => for span in spans { @sequence.delete(span, next.id) }
     :invite(name) => @ledger.admit(next.id.invitee(), name, author)
+    :set_cursor(some(cursor)) => @anchors.cursors[author] = cursor
+    :set_cursor(none) => @anchors.cursors.swap_remove(author)
   }
 
   @mailbox.remember(next)

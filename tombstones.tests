@@ -11,6 +11,8 @@ type Step =
   | insert(u8, u8)
   | delete(u8, u8)
   | invite
+  | move_cursor(u8)
+  | hide_cursor
   | post_news
   | post_update(u8)
   | deliver(u8)
@@ -42,6 +44,8 @@ fn Session.step(edit self, laptop: u8, step: Step) {
     :insert(place, size) => @insert(at, place, size)
     :delete(place, size) => @delete(at, place, size)
     :invite => if @laptops.size < max_laptops { @invite(at) }
+    :move_cursor(place) => @move_cursor(at, place)
+    :hide_cursor => @hide_cursor(at)
     :post_news => {
       events = replace(edit @laptops[at].unannounced, Set())
       @network.push((Parcel { update: @laptops[at].document.take_news(), events }, none))
@@ -94,6 +98,19 @@ fn Session.invite(edit self, at: Int) {
   @check(@laptops.size - 1)
 }
 
+fn Session.move_cursor(edit self, at: Int, place: u8) {
+  position = Int(place) % (@laptops[at].document.length() + 1)
+  @laptops[at].document.move_cursor(position)
+  @record(at, :pointed(@model.visible(@known(at)).get(position - 1)?.mark))
+}
+
+fn Session.hide_cursor(edit self, at: Int) {
+  edit document = @laptops[at].document
+  had_cursor = document.cursor(document.me()) is not none
+  document.hide_cursor()
+  if had_cursor { @record(at, :unpointed) }
+}
+
 fn Session.collect(edit self, at: Int) {
   before = @laptops[at].document.tombstone_count()
   removed = @laptops[at].document.collect()
@@ -133,9 +150,13 @@ fn Session.check(self, at: Int) {
   expect laptop.document.text() == text_of(@model.visible(known))
   expect laptop.document.length() == laptop.document.text().char_count()
   expect laptop.document.early_edit_count() == laptop.received.size - known.size
+  for other in @laptops {
+    owner = other.document.me()
+    expect laptop.document.cursor(owner) == @model.cursor(known, u64(owner))
+  }
 }
 
-// Brings everyone online, by way of the founder alone, after which nothing is left to keep.
+// Brings everyone online, by way of the founder alone, after which only pins keep anything.
 fn Session.finish(edit self) {
   for _ in 0..2 {
     for at in 1..@laptops.size { @receive(0, @parcel(at, 0)) }
@@ -146,7 +167,7 @@ fn Session.finish(edit self) {
     expect @known(at).size == @model.events.size
     @collect(at)
     document = @laptops[at].document
-    expect document.tombstone_count() == 0
+    expect document.tombstone_count() == @model.pinned(@known(at)).size
     expect document.mailbox.edits_beyond(Version.new()).is_empty()
   }
 }
@@ -162,6 +183,8 @@ fn random_step(edit rng: random.Rng) -> Step {
     45..=49 => :post_update(a)
     50..=64 => :deliver(a % 8)
     65..=74 => :collect
+    75..=78 => :move_cursor(a)
+    79 => :hide_cursor
     else => :hear_from(a)
   }
 }

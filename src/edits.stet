@@ -1,6 +1,7 @@
 // What participants do to a document, in the form that every copy applies.
 
 import bytes { Bytes }
+import ./anchors { Cursor }
 import ./ids { CharId, EditId, Span }
 import ./ledger { Acknowledgement }
 
@@ -14,7 +15,7 @@ pub data Edit {
 
 // An edit only ever names characters that its author could see. Collection depends on that: someone
 // who knows of a deletion will never refer to its tombstones.
-pub type Change = insert(Insertion) | delete(List<Span>) | invite(Text)
+pub type Change = insert(Insertion) | delete(List<Span>) | invite(Text) | set_cursor(Cursor?)
 
 // `after` is the character on the left, and `time` is that of the text's first character.
 pub data Insertion { after: CharId?, time: Size, text: Text }

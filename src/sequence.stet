@@ -101,6 +101,14 @@ pub fn Sequence.has(self, span: Span) -> Bool {
   true
 }
 
+// Returns the number of visible characters before one that's here.
+pub fn Sequence.position_of(self, id: CharId) -> Int { @position_at(@spot_of(id)) }
+
+// Returns the edit that deleted a character that's here, or none if it's visible.
+pub fn Sequence.deletion_of(self, id: CharId) -> EditId? {
+  if @run_at(@spot_of(id)).content is :deleted(deletion) { deletion } else { none }
+}
+
 // Inserts text to the right of a character, or of the document's start if `after` is none. That
 // character has to be here, and `first` has to be new, and later than it.
 pub fn Sequence.insert(edit self, after: CharId?, first: CharId, text: Str) {
@@ -119,7 +127,7 @@ pub fn Sequence.delete(edit self, span: Span, deletion: EditId) {
   end = span.end()
   var id = span.first
   while id.time < end.time {
-    spot = @find(id) else panic("a deletion's characters are checked before it's applied")
+    spot = @spot_of(id)
     length = min(@run_at(spot).span.end().time, end.time) - id.time
     if @run_at(spot).content is :visible(_) { @bury(spot, length, deletion) }
     id = id.plus(length)
@@ -131,14 +139,18 @@ pub fn Sequence.each_tombstone(self, visit: fn(Span, EditId)) {
   @each_run(run => if run.content is :deleted(deletion) { visit(run.span, deletion) })
 }
 
-// Splices out the tombstones whose deletions are stable, by copying the rest to a new sequence.
-// That also frees the deleted text, and joins runs that are now neighbors.
-pub fn Sequence.sweep(edit self, stable: Version) {
+// Splices out the tombstones that aren't pinned and whose deletions are stable, by copying the rest
+// to a new sequence. That also frees the deleted text, and joins runs that are now neighbors.
+pub fn Sequence.sweep(edit self, stable: Version, pinned: Set<CharId>) {
   tested claim @text() == (old self).text()
+
+  for id in pinned { @isolate(id) }
 
   var swept = Sequence.new(), latest_removed: CharId? = none, follows_removal = false
   @each_run(run => {
-    if run.content is :deleted(deletion) and stable.has(deletion) {
+    if run.content is :deleted(deletion)
+        and stable.has(deletion)
+        and not pinned.has(run.span.first) {
       last = run.span.first.plus(run.span.length - 1)
       latest_removed = max(latest_removed else last, last)
       follows_removal = true
@@ -210,6 +222,15 @@ fn Sequence.locate(self, position: Int) -> Spot {
   panic("the outline has each page's number of visible characters")
 }
 
+fn Sequence.position_at(self, spot: Spot) -> Int {
+  within = min(spot.offset, @run_at(spot).width())
+  @outline.start_of(spot.page) + @pages[spot.page][..spot.slot].sum(run => run.width()) + within
+}
+
+fn Sequence.spot_of(self, id: CharId) -> Spot {
+  @find(id) else panic("an edit's characters are checked first, and pinned ones are never removed")
+}
+
 fn Sequence.find(self, id: CharId) -> Spot? {
   if @find_on(@recent_page, id) is some(spot) { return spot }
 
@@ -232,7 +253,7 @@ fn Sequence.find_on(self, page: Int, id: CharId) -> Spot? {
 fn Sequence.open_gap(edit self, after: CharId?, id: CharId) -> Gap {
   var gap = Gap { page: 0, slot: 0 }
   if after is some(neighbor) {
-    spot = @find(neighbor) else panic("an insertion's neighbor is checked before it's applied")
+    spot = @spot_of(neighbor)
     gap = Gap { page: spot.page, slot: spot.slot + 1 }
 
     // Ids rise along a run, so the new character passes either all the rest of it or none.
@@ -282,11 +303,22 @@ fn Sequence.append(edit self, run: Run) {
   _ = @place(Gap { page, slot: @pages[page].size }, run)
 }
 
-// Turns `length` characters of one visible run into tombstones.
-fn Sequence.bury(edit self, spot: Spot, length: Int, deletion: EditId) {
+// Gives a character a run of its own.
+fn Sequence.isolate(edit self, id: CharId) {
+  spot = @spot_of(id)
+  _ = @balance(Gap { page: spot.page, slot: @carve(spot, 1) })
+}
+
+// Splits `length` characters off from the rest of their run, and returns the slot that has them.
+fn Sequence.carve(edit self, spot: Spot, length: Int) -> Int {
   @split_run(spot.page, spot.slot, spot.offset + length)
   @split_run(spot.page, spot.slot, spot.offset)
-  slot = if spot.offset == 0 { spot.slot } else { spot.slot + 1 }
+  if spot.offset == 0 { spot.slot } else { spot.slot + 1 }
+}
+
+// Turns `length` characters of one visible run into tombstones.
+fn Sequence.bury(edit self, spot: Spot, length: Int, deletion: EditId) {
+  slot = @carve(spot, length)
   @pages[spot.page][slot].content = :deleted(deletion)
   @outline.adjust(spot.page, -length)
   @tombstone_count += length

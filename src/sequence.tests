@@ -64,6 +64,6 @@ test "a sweep frees the deleted text, and joins the run that it had split" {
   sequence.insert(id(1, ann), id(3, bo), "typo")
   sequence.delete(Span { first: id(3, bo), length: 4 }, deletion)
   stable.add(deletion)
-  sequence.sweep(stable)
+  sequence.sweep(stable, Set())
   expect sequence.store == "ab" and sequence.pages[0].size == 1
 }

@@ -8,7 +8,7 @@ pub data Mark { time: Int, author: u64 }
 // Letters form a tree, in which each is a child of the one that it was typed after.
 pub data Letter { mark: Mark, parent: Mark?, char: Char }
 
-pub type Action = typed(List<Letter>) | deleted(List<Mark>) | invited
+pub type Action = typed(List<Letter>) | deleted(List<Mark>) | invited | pointed(Mark?) | unpointed
 
 // A set of positions in the model's list of events.
 pub type Known = Set<Int>
@@ -79,6 +79,40 @@ pub fn Model.typing(self, known: Known, author: u64, position: Int, text: Str) -
 
 pub fn Model.marks(self, known: Known, start: Int, end: Int) -> List<Mark> {
   @visible(known)[start..end].map(letter => letter.mark)
+}
+
+// Returns none if an author has no cursor, and otherwise the letter that it follows, if any.
+fn Model.cursor_mark(self, known: Known, author: u64) -> Mark?? {
+  for at, event in reverse @events {
+    if not known.has(at) or event.author != author { continue }
+    if event.action is :pointed(mark) { return some(mark) }
+    if event.action is :unpointed { return none }
+  }
+
+  none
+}
+
+pub fn Model.cursor(self, known: Known, author: u64) -> Int? {
+  mark = (try @cursor_mark(known, author)) else return 0
+  @count_before(known, mark) + Int(not @deleted(known).has(mark))
+}
+
+// Returns the number of visible letters before one.
+fn Model.count_before(self, known: Known, mark: Mark) -> Int {
+  letters = @letters(known)
+  deleted = @deleted(known)
+  at = letters.find_where(letter => letter.mark == mark) else panic("an event names a known letter")
+  letters[..at].count(letter => not deleted.has(letter.mark))
+}
+
+// Returns the deleted letters that something is attached to.
+pub fn Model.pinned(self, known: Known) -> Set<Mark> {
+  var pinned = Set<Mark>()
+  for event in @events {
+    if @cursor_mark(known, event.author) is some(some(mark)) { pinned.add(mark) }
+  }
+
+  pinned.intersection(@deleted(known))
 }
 
 pub fn text_of(letters: [Letter]) -> Text {

@@ -1,0 +1,24 @@
+import ./helpers { pair, send, sync }
+
+test "a cursor follows the character on its left" {
+  var (ann, bo) = pair("bike lane")
+  expect ann.cursor(bo.me()) is none
+  bo.move_cursor(4)
+  ann.insert(4, "s'")
+  ann.insert(0, "a ")
+  sync(edit ann, edit bo)
+  expect ann.cursor(bo.me()) == 6 and bo.cursor(bo.me()) == 6
+  expect bo.move_cursor(99) fails :out_of_range
+}
+
+test "a cursor keeps one tombstone, until it's moved or hidden" {
+  var (ann, bo) = pair("a bus lane")
+  ann.delete(2, 6)
+  bo.move_cursor(4)
+  sync(edit ann, edit bo)
+  expect ann.collect() == 3 and ann.cursor(bo.me()) == 2
+
+  if each(true, false) { bo.move_cursor(0) } else { bo.hide_cursor() }
+  send(bo, edit ann)
+  expect ann.collect() == 1 and ann.tombstone_count() == 0
+}
