@@ -7,9 +7,10 @@ pub module
 
 import bytes
 import xxh
-import ./src/anchors { Anchors, Cursor }
+import ./src/anchors { Anchors, Cursor, Note }
 import ./src/checksum
 import ./src/collector
+import ./src/comments
 import ./src/edits { Change, Edit, Insertion, Update }
 import ./src/ids
 import ./src/ids { CharId, Span }
@@ -21,6 +22,10 @@ import ./src/version { Version }
 
 // Identifies one copy of a document. A person with two laptops is two participants.
 pub type Participant = ids.Participant
+
+pub type CommentId = ids.EditId
+pub type Comment = comments.Comment
+pub type Range = comments.Range
 
 // One participant's copy of a document. It's unique because two copies that edited as the same
 // participant would give different edits the same id.
@@ -37,12 +42,14 @@ pub unique type Document {
 }
 
 // Why one of this participant's own edits was refused. A refused edit changes nothing.
-pub type EditError = out_of_range
+pub type EditError = out_of_range | nothing_selected | no_such_comment
 
 pub EditError is Shown {
   fn text(self) -> Text {
     match self {
       :out_of_range => "the position is outside the text, or the range runs backward"
+      :nothing_selected => "a comment has to be on at least one character"
+      :no_such_comment => "the comment has been resolved, or hasn't arrived"
     }
   }
 }
@@ -122,6 +129,30 @@ pub fn Document.hide_cursor(edit self) {
 pub fn Document.cursor(self, participant: Participant) -> Int? {
   left = (try @anchors.cursors.get(participant)).after else return 0
   @sequence.position_of(left) + Int(@sequence.deletion_of(left) is none)
+}
+
+// Comments on the characters from `start` up to, but not including, `end`.
+pub fn Document.add_comment(edit self, start: Int, end: Int, body: Str) -> ignorable CommentId
+    fails EditError {
+  @check_edit(start, end)
+  if start == end { fail :nothing_selected }
+
+  id = @ledger.applied.next_id(@me())
+  @make(:comment(Note { spans: @sequence.spans(start, end), body }))
+  id
+}
+
+// Removes a comment, whoever made it.
+pub fn Document.resolve_comment(edit self, id: CommentId) fails EditError {
+  if not @anchors.comments.has(id) { fail :no_such_comment }
+  @make(:resolve(id))
+}
+
+// Returns the comments that haven't been resolved, in the order of their positions.
+pub fn Document.comments(self) -> List<Comment> {
+  @anchors.comments
+    .map((id, note) => comments.place(id, note, @sequence))
+    .sorted_by(comment => (comment.position, comment.id.author, comment.id.number))
 }
 
 // Returns an update with the edits that this participant has made since the last call, and their
@@ -214,6 +245,10 @@ fn Document.is_possible(self, next: Edit) -> Bool {
     :delete(spans) => spans.all(span => @sequence.has(span))
     :invite(_) => not @ledger.members.has(next.id.invitee())
     :set_cursor(cursor) => if cursor?.after is some(left) { @has_char(left) } else { true }
+    :comment(note) => note.spans.all(span => @sequence.has(span))
+
+    // The comment may be gone already, if two participants resolved it at once.
+    :resolve(_) => true
   }
 }
 
@@ -233,6 +268,8 @@ fn Document.apply(edit self, take next: Edit) {
     :invite(name) => @ledger.admit(next.id.invitee(), name, author)
     :set_cursor(some(cursor)) => @anchors.cursors[author] = cursor
     :set_cursor(none) => @anchors.cursors.swap_remove(author)
+    :comment(note) => @anchors.comments[next.id] = note
+    :resolve(id) => @anchors.comments.swap_remove(id)
   }
 
   @mailbox.remember(next)

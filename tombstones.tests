@@ -2,7 +2,7 @@
 // with the model after every step. The tests in tests/ have the worked examples.
 
 import random
-import ./tests/model { Action, Event, Known, Model, text_of }
+import ./tests/model { Action, Event, Known, Model, Remark, text_of }
 
 const max_laptops = 5
 
@@ -13,6 +13,8 @@ type Step =
   | invite
   | move_cursor(u8)
   | hide_cursor
+  | comment(u8, u8)
+  | resolve(u8)
   | post_news
   | post_update(u8)
   | deliver(u8)
@@ -46,6 +48,8 @@ fn Session.step(edit self, laptop: u8, step: Step) {
     :invite => if @laptops.size < max_laptops { @invite(at) }
     :move_cursor(place) => @move_cursor(at, place)
     :hide_cursor => @hide_cursor(at)
+    :comment(place, size) => @comment(at, place, size)
+    :resolve(pick) => @resolve(at, pick)
     :post_news => {
       events = replace(edit @laptops[at].unannounced, Set())
       @network.push((Parcel { update: @laptops[at].document.take_news(), events }, none))
@@ -111,6 +115,24 @@ fn Session.hide_cursor(edit self, at: Int) {
   if had_cursor { @record(at, :unpointed) }
 }
 
+// A comment's body is the number of its event in the model.
+fn Session.comment(edit self, at: Int, place: u8, size: u8) {
+  (start, end) = @range(at, place, size)
+  if start == end { return }
+  @laptops[at].document.add_comment(start, end, "{@model.events.size}")
+  @record(at, :commented(@model.marks(@known(at), start, end)))
+}
+
+fn event_of(comment: Comment) -> Int { comment.body.to_int() else panic("the body was changed") }
+
+fn Session.resolve(edit self, at: Int, pick: u8) {
+  open = @laptops[at].document.comments()
+  if open.is_empty() { return }
+  comment = open[Int(pick) % open.size]
+  @laptops[at].document.resolve_comment(comment.id)
+  @record(at, :resolved(event_of(comment)))
+}
+
 fn Session.collect(edit self, at: Int) {
   before = @laptops[at].document.tombstone_count()
   removed = @laptops[at].document.collect()
@@ -154,6 +176,17 @@ fn Session.check(self, at: Int) {
     owner = other.document.me()
     expect laptop.document.cursor(owner) == @model.cursor(known, u64(owner))
   }
+
+  shown = laptop.document.comments()
+  open = @model.open_comments(known)
+  expect shown.map(event_of).sorted() == open.keys().sorted()
+  for comment in shown {
+    positions = comment.ranges.flat_map(
+      range => List.filled_by(range.end - range.start, offset => range.start + offset)
+    )
+    remark = Remark { start: comment.position, positions, quote: comment.quote }
+    expect remark == @model.remark(known, open[event_of(comment)])
+  }
 }
 
 // Brings everyone online, by way of the founder alone, after which only pins keep anything.
@@ -167,6 +200,7 @@ fn Session.finish(edit self) {
     expect @known(at).size == @model.events.size
     @collect(at)
     document = @laptops[at].document
+    expect document.comments() == @laptops[0].document.comments()
     expect document.tombstone_count() == @model.pinned(@known(at)).size
     expect document.mailbox.edits_beyond(Version.new()).is_empty()
   }
@@ -185,6 +219,8 @@ fn random_step(edit rng: random.Rng) -> Step {
     65..=74 => :collect
     75..=78 => :move_cursor(a)
     79 => :hide_cursor
+    80..=83 => :comment(a, b)
+    84..=85 => :resolve(a)
     else => :hear_from(a)
   }
 }

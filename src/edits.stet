@@ -1,7 +1,7 @@
 // What participants do to a document, in the form that every copy applies.
 
 import bytes { Bytes }
-import ./anchors { Cursor }
+import ./anchors { Cursor, Note }
 import ./ids { CharId, EditId, Span }
 import ./ledger { Acknowledgement }
 
@@ -15,7 +15,13 @@ pub data Edit {
 
 // An edit only ever names characters that its author could see. Collection depends on that: someone
 // who knows of a deletion will never refer to its tombstones.
-pub type Change = insert(Insertion) | delete(List<Span>) | invite(Text) | set_cursor(Cursor?)
+pub type Change =
+  | insert(Insertion)
+  | delete(List<Span>)
+  | invite(Text)
+  | set_cursor(Cursor?)
+  | comment(Note)
+  | resolve(EditId)
 
 // `after` is the character on the left, and `time` is that of the text's first character.
 pub data Insertion { after: CharId?, time: Size, text: Text }

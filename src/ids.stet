@@ -24,7 +24,7 @@ pub CharId is Ordered
 pub fn CharId.plus(self, count: Int) -> CharId { CharId { time: @time + count, author: @author } }
 
 // Characters with the same author and consecutive times.
-pub data Span { first: CharId, length: Size }
+pub data Span { first: CharId, length: Size } where length > 0
 
 // Returns the id that would follow the span's last.
 pub fn Span.end(self) -> CharId { @first.plus(@length) }

@@ -109,6 +109,29 @@ pub fn Sequence.deletion_of(self, id: CharId) -> EditId? {
   if @run_at(@spot_of(id)).content is :deleted(deletion) { deletion } else { none }
 }
 
+// Visits the stretches of a span that are still visible, each with its position, length and text.
+// The rest of the span may have been collected.
+pub fn Sequence.each_visible(self, span: Span, visit: fn(Int, Int, Str)) {
+  end = span.end()
+  var id = span.first
+  while id.time < end.time {
+    spot = @find(id) else {
+      id = @next_run_id(id) else return
+      continue
+    }
+
+    run = @run_at(spot)
+    length = min(run.span.end().time, end.time) - id.time
+    if run.content is :visible(extent) {
+      start = @byte_at(extent, run.span.length, spot.offset)
+      stop = @byte_at(extent, run.span.length, spot.offset + length)
+      visit(@position_at(spot), length, @store[start..stop])
+    }
+
+    id = id.plus(length)
+  }
+}
+
 // Inserts text to the right of a character, or of the document's start if `after` is none. That
 // character has to be here, and `first` has to be new, and later than it.
 pub fn Sequence.insert(edit self, after: CharId?, first: CharId, text: Str) {
@@ -236,6 +259,12 @@ fn Sequence.find(self, id: CharId) -> Spot? {
 
   var runs = (try @index.get(id.author)).iter().at_most(id.time).descending()
   @find_on((try runs.next()).value, id)
+}
+
+// Returns the first id of the same author's next run after this id, by time.
+fn Sequence.next_run_id(self, id: CharId) -> CharId? {
+  var runs = (try @index.get(id.author)).iter().greater_than(id.time)
+  CharId { time: (try runs.next()).key, author: id.author }
 }
 
 fn Sequence.find_on(self, page: Int, id: CharId) -> Spot? {

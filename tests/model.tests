@@ -8,7 +8,14 @@ pub data Mark { time: Int, author: u64 }
 // Letters form a tree, in which each is a child of the one that it was typed after.
 pub data Letter { mark: Mark, parent: Mark?, char: Char }
 
-pub type Action = typed(List<Letter>) | deleted(List<Mark>) | invited | pointed(Mark?) | unpointed
+pub type Action =
+  | typed(List<Letter>)
+  | deleted(List<Mark>)
+  | invited
+  | pointed(Mark?)
+  | unpointed
+  | commented(List<Mark>)
+  | resolved(Int)
 
 // A set of positions in the model's list of events.
 pub type Known = Set<Int>
@@ -105,6 +112,29 @@ fn Model.count_before(self, known: Known, mark: Mark) -> Int {
   letters[..at].count(letter => not deleted.has(letter.mark))
 }
 
+// What a comment shows: where it starts, and where its surviving letters are and what they say.
+pub data Remark { start: Int, positions: List<Int>, quote: Text }
+
+// Returns the letters of each comment that's still open, by the event that made it.
+pub fn Model.open_comments(self, known: Known) -> Map<Int, List<Mark>> {
+  var open = Map<Int, List<Mark>>()
+  for at in known {
+    is_resolved = known.any(other => @events[other].action == :resolved(at))
+    if @events[at].action is :commented(marks) and not is_resolved { open[at] = marks }
+  }
+
+  open
+}
+
+pub fn Model.remark(self, known: Known, marks: [Mark]) -> Remark {
+  visible = @visible(known)
+  Remark {
+    start: @count_before(known, marks[0]),
+    positions: marks.filter_map(mark => visible.find_where(letter => letter.mark == mark)),
+    quote: text_of(visible.filter(letter => marks.has(letter.mark))),
+  }
+}
+
 // Returns the deleted letters that something is attached to.
 pub fn Model.pinned(self, known: Known) -> Set<Mark> {
   var pinned = Set<Mark>()
@@ -112,6 +142,7 @@ pub fn Model.pinned(self, known: Known) -> Set<Mark> {
     if @cursor_mark(known, event.author) is some(some(mark)) { pinned.add(mark) }
   }
 
+  for _, marks in @open_comments(known) { pinned.add(marks[0]) }
   pinned.intersection(@deleted(known))
 }
 
