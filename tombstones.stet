@@ -17,6 +17,7 @@ import ./src/ids { CharId, Span }
 import ./src/lamport { Lamport }
 import ./src/ledger { Acknowledgement, Ledger }
 import ./src/mailbox { Mailbox }
+import ./src/report
 import ./src/sequence { Sequence }
 import ./src/version { Version }
 
@@ -26,6 +27,8 @@ pub type Participant = ids.Participant
 pub type CommentId = ids.EditId
 pub type Comment = comments.Comment
 pub type Range = comments.Range
+pub type Report = report.Report
+pub type Holdup = report.Holdup
 
 // One participant's copy of a document. It's unique because two copies that edited as the same
 // participant would give different edits the same id.
@@ -209,6 +212,9 @@ pub fn Document.collect(edit self) -> ignorable Int {
   @mailbox.forget(stable)
   collector.collect(edit @sequence, stable, @anchors.pins())
 }
+
+// Says why this copy still has its tombstones, and who is holding up their collection.
+pub fn Document.report(self) -> Report { report.survey(@sequence, @ledger, @anchors.pins()) }
 
 fn Document.encode(
   self,

@@ -135,7 +135,10 @@ fn Session.resolve(edit self, at: Int, pick: u8) {
 
 fn Session.collect(edit self, at: Int) {
   before = @laptops[at].document.tombstone_count()
+  report = @laptops[at].document.report()
+  @check_report(at, report)
   removed = @laptops[at].document.collect()
+  expect removed == report.collectible
   document = @laptops[at].document
   expect document.tombstone_count() == before - removed
 
@@ -189,6 +192,28 @@ fn Session.check(self, at: Int) {
   }
 }
 
+// Everyone who could make a late edit is named, and nobody is blamed for what they can't be
+// holding.
+fn Session.check_report(self, at: Int, report: Report) {
+  known = @known(at)
+  deleted = @model.deleted(known)
+  for other, laptop in @laptops {
+    participant = laptop.document.me()
+    if not @laptops[at].document.ledger.members.has(participant) { continue }
+    holdup = report.holdups.first_where(each => each.participant == participant)
+    unseen = deleted.difference(@model.deleted(@known(other)))
+    expect unseen.size <= (holdup?.unacknowledged else 0) <= report.awaiting_edits
+    if other == at {
+      expect (holdup?.unacknowledged else 0) + (holdup?.in_transit else 0) == 0
+    }
+  }
+
+  blamed = report.holdups.sum(holdup => holdup.unacknowledged + holdup.in_transit)
+  pins = report.holdups.sum(holdup => holdup.cursor + holdup.comments)
+  expect report.awaiting_edits <= blamed
+  expect 0 <= report.pinned <= @model.pinned(known).size <= pins
+}
+
 // Brings everyone online, by way of the founder alone, after which only pins keep anything.
 fn Session.finish(edit self) {
   for _ in 0..2 {
@@ -202,6 +227,7 @@ fn Session.finish(edit self) {
     document = @laptops[at].document
     expect document.comments() == @laptops[0].document.comments()
     expect document.tombstone_count() == @model.pinned(@known(at)).size
+    expect document.report().pinned == document.tombstone_count()
     expect document.mailbox.edits_beyond(Version.new()).is_empty()
   }
 }

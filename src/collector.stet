@@ -11,7 +11,8 @@ pub fn collect(edit sequence: Sequence, stable: Version, pins: [Pin]) -> Int {
   count
 }
 
-fn garbage_count(sequence: Sequence, stable: Version, pins: [Pin]) -> Int {
+// Returns the number of tombstones that `collect` would remove.
+pub fn garbage_count(sequence: Sequence, stable: Version, pins: [Pin]) -> Int {
   var count = 0
   sequence.each_tombstone((span, deletion) => if stable.has(deletion) { count += span.length })
   pinned = Set.of(pins.map(pin => pin.id))

@@ -118,11 +118,14 @@ pub fn Ledger.settle(edit self, participant: Participant) {
   }
 }
 
+// Returns true if an edit by this member could still arrive.
+pub fn Ledger.waits_for(self, participant: Participant) -> Bool { participant != @me }
+
 // Returns the stable edits: those that every edit still to come was made knowing of.
 pub fn Ledger.stable(self) -> Version {
   var stable = @applied
   for participant, member in @members {
-    if participant != @me { stable.keep_common(member.settled) }
+    if @waits_for(participant) { stable.keep_common(member.settled) }
   }
 
   stable
