@@ -30,6 +30,8 @@ pub type Range = comments.Range
 pub type Report = report.Report
 pub type Holdup = report.Holdup
 
+pub data Member { participant: Participant, name: Text, has_left: Bool }
+
 // One participant's copy of a document. It's unique because two copies that edited as the same
 // participant would give different edits the same id.
 pub unique type Document {
@@ -45,7 +47,7 @@ pub unique type Document {
 }
 
 // Why one of this participant's own edits was refused. A refused edit changes nothing.
-pub type EditError = out_of_range | nothing_selected | no_such_comment
+pub type EditError = out_of_range | nothing_selected | no_such_comment | has_left
 
 pub EditError is Shown {
   fn text(self) -> Text {
@@ -53,13 +55,14 @@ pub EditError is Shown {
       :out_of_range => "the position is outside the text, or the range runs backward"
       :nothing_selected => "a comment has to be on at least one character"
       :no_such_comment => "the comment has been resolved, or hasn't arrived"
+      :has_left => "this participant has left the document"
     }
   }
 }
 
 // Why an update was refused. Only after `invalid_edit` may some of its other edits have been
 // merged.
-pub type MergeError = damaged | other_document | old_backup | invalid_edit
+pub type MergeError = damaged | other_document | old_backup | has_left | invalid_edit
 
 pub MergeError is Shown {
   fn text(self) -> Text {
@@ -67,6 +70,7 @@ pub MergeError is Shown {
       :damaged => "the update is damaged"
       :other_document => "the update is for another document"
       :old_backup => "others have seen a newer state of this copy, so it's an old backup"
+      :has_left => "this participant has left the document"
       :invalid_edit => "the update has an edit that no correct copy could have made"
     }
   }
@@ -80,7 +84,9 @@ pub fn Document.new(key: Str, founder_name: Str) -> Document {
 }
 
 // Adds a participant, and returns their copy. Names are only labels, and needn't differ.
-pub fn Document.invite(edit self, name: Str) -> Document {
+pub fn Document.invite(edit self, name: Str) -> Document fails EditError {
+  if @has_left() { fail :has_left }
+
   newcomer = @ledger.applied.next_id(@me()).invitee()
   @make(:invite(name))
   Document {
@@ -91,6 +97,23 @@ pub fn Document.invite(edit self, name: Str) -> Document {
     sequence: @sequence,
     anchors: @anchors,
   }
+}
+
+// Gives up editing for good, so that the others stop waiting for this participant once they've had
+// an update from them. The copy can still be read and can send updates, but it no longer changes.
+pub fn Document.leave(edit self) {
+  if not @has_left() { @make(:leave) }
+}
+
+pub fn Document.has_left(self) -> Bool { @ledger.members[@me()].has_left }
+
+// Returns everyone whose invitation has reached this copy, and the founder first.
+pub fn Document.members(self) -> List<Member> {
+  @ledger.members.map((participant, member) => Member {
+    participant,
+    name: member.name,
+    has_left: member.has_left,
+  })
 }
 
 // Returns the participant whose copy this is.
@@ -147,6 +170,7 @@ pub fn Document.add_comment(edit self, start: Int, end: Int, body: Str) -> ignor
 
 // Removes a comment, whoever made it.
 pub fn Document.resolve_comment(edit self, id: CommentId) fails EditError {
+  if @has_left() { fail :has_left }
   if not @anchors.comments.has(id) { fail :no_such_comment }
   @make(:resolve(id))
 }
@@ -176,6 +200,9 @@ pub fn Document.update_for(self, peer: Participant) -> List<u8> {
 // Merges an update from another copy. Updates may come in any order, and more than once. An edit
 // that comes before one that it depends on is held until that arrives.
 pub fn Document.merge(edit self, update: [u8]) fails MergeError {
+  // The others don't keep edits for someone who has left, so this copy could never catch up.
+  if @has_left() { fail :has_left }
+
   body = checksum.strip(update) else fail :damaged
   Update { document, edits, acknowledgements } = bytes.try_decode<Update>(body) else fail :damaged
   if document != @key_hash { fail :other_document }
@@ -225,6 +252,7 @@ fn Document.encode(
 }
 
 fn Document.check_edit(self, start: Int, end: Int) fails EditError {
+  if @has_left() { fail :has_left }
   if not 0 <= start <= end <= @length() { fail :out_of_range }
 }
 
@@ -240,6 +268,8 @@ fn Document.make(edit self, take change: Change) {
 
 // Returns true if a correct copy could have made an edit whose dependencies are all here.
 fn Document.is_possible(self, next: Edit) -> Bool {
+  if @ledger.members[next.id.author].has_left { return false }
+
   match next.change {
     :insert(Insertion { after, time, text }) => {
       if after is some(neighbor) and not (neighbor.time < time and @has_char(neighbor)) {
@@ -250,6 +280,7 @@ fn Document.is_possible(self, next: Edit) -> Bool {
     }
     :delete(spans) => spans.all(span => @sequence.has(span))
     :invite(_) => not @ledger.members.has(next.id.invitee())
+    :leave => true
     :set_cursor(cursor) => if cursor?.after is some(left) { @has_char(left) } else { true }
     :comment(note) => note.spans.all(span => @sequence.has(span))
 
@@ -272,6 +303,10 @@ fn Document.apply(edit self, take next: Edit) {
     }
     :delete(spans) => for span in spans { @sequence.delete(span, next.id) }
     :invite(name) => @ledger.admit(next.id.invitee(), name, author)
+    :leave => {
+      @ledger.retire(author)
+      @anchors.cursors.swap_remove(author)
+    }
     :set_cursor(some(cursor)) => @anchors.cursors[author] = cursor
     :set_cursor(none) => @anchors.cursors.swap_remove(author)
     :comment(note) => @anchors.comments[next.id] = note

@@ -11,6 +11,7 @@ type Step =
   | insert(u8, u8)
   | delete(u8, u8)
   | invite
+  | leave
   | move_cursor(u8)
   | hide_cursor
   | comment(u8, u8)
@@ -40,12 +41,24 @@ fn Session.new() -> Session {
 
 fn Session.known(self, at: Int) -> Known { @model.applicable(@laptops[at].received) }
 
+fn Session.has_left(self, at: Int) -> Bool { @laptops[at].document.has_left() }
+
+fn Session.active(self) -> List<Int> {
+  List.filled_by(@laptops.size, at => at).filter(at => not @has_left(at))
+}
+
 fn Session.step(edit self, laptop: u8, step: Step) {
   at = Int(laptop) % @laptops.size
+  if @has_left(at) and step is not :post_news | :post_update(_) | :collect { return }
+
   match step {
     :insert(place, size) => @insert(at, place, size)
     :delete(place, size) => @delete(at, place, size)
     :invite => if @laptops.size < max_laptops { @invite(at) }
+    :leave => if @active().size > 1 {
+      @laptops[at].document.leave()
+      @record(at, :left)
+    }
     :move_cursor(place) => @move_cursor(at, place)
     :hide_cursor => @hide_cursor(at)
     :comment(place, size) => @comment(at, place, size)
@@ -142,7 +155,7 @@ fn Session.collect(edit self, at: Int) {
   document = @laptops[at].document
   expect document.tombstone_count() == before - removed
 
-  knowledge = List.filled_by(@laptops.size, other => @known(other))
+  knowledge = @active().map(other => @known(other))
   for mark in @model.exposed(@known(at), knowledge) {
     expect document.has_char(CharId { time: mark.time, author: Participant(mark.author) })
   }
@@ -164,6 +177,11 @@ fn Session.parcel(self, from: Int, to: Int) -> Parcel {
 }
 
 fn Session.receive(edit self, at: Int, parcel: Parcel) {
+  if @has_left(at) {
+    expect @laptops[at].document.merge(parcel.update) fails :has_left
+    return
+  }
+
   @laptops[at].document.merge(parcel.update)
   @laptops[at].received.add_all(parcel.events)
   @check(at)
@@ -199,12 +217,13 @@ fn Session.check_report(self, at: Int, report: Report) {
   deleted = @model.deleted(known)
   for other, laptop in @laptops {
     participant = laptop.document.me()
-    if not @laptops[at].document.ledger.members.has(participant) { continue }
+    member = @laptops[at].document.ledger.members.get(participant) else continue
     holdup = report.holdups.first_where(each => each.participant == participant)
     unseen = deleted.difference(@model.deleted(@known(other)))
-    expect unseen.size <= (holdup?.unacknowledged else 0) <= report.awaiting_edits
-    if other == at {
+    if other == at or member.has_left {
       expect (holdup?.unacknowledged else 0) + (holdup?.in_transit else 0) == 0
+    } else {
+      expect unseen.size <= (holdup?.unacknowledged else 0) <= report.awaiting_edits
     }
   }
 
@@ -214,18 +233,19 @@ fn Session.check_report(self, at: Int, report: Report) {
   expect 0 <= report.pinned <= @model.pinned(known).size <= pins
 }
 
-// Brings everyone online, by way of the founder alone, after which only pins keep anything.
+// Brings everyone online, by way of one participant alone, after which only pins keep anything.
 fn Session.finish(edit self) {
+  hub = @active()[0]
   for _ in 0..2 {
-    for at in 1..@laptops.size { @receive(0, @parcel(at, 0)) }
-    for at in 1..@laptops.size { @receive(at, @parcel(0, at)) }
+    for at in 0..@laptops.size { @receive(hub, @parcel(at, hub)) }
+    for at in 0..@laptops.size { @receive(at, @parcel(hub, at)) }
   }
 
-  for at in 0..@laptops.size {
+  for at in @active() {
     expect @known(at).size == @model.events.size
     @collect(at)
     document = @laptops[at].document
-    expect document.comments() == @laptops[0].document.comments()
+    expect document.comments() == @laptops[hub].document.comments()
     expect document.tombstone_count() == @model.pinned(@known(at)).size
     expect document.report().pinned == document.tombstone_count()
     expect document.mailbox.edits_beyond(Version.new()).is_empty()
@@ -247,6 +267,7 @@ fn random_step(edit rng: random.Rng) -> Step {
     79 => :hide_cursor
     80..=83 => :comment(a, b)
     84..=85 => :resolve(a)
+    86 if a < 128 => :leave
     else => :hear_from(a)
   }
 }

@@ -19,6 +19,7 @@ pub type Change =
   | insert(Insertion)
   | delete(List<Span>)
   | invite(Text)
+  | leave
   | set_cursor(Cursor?)
   | comment(Note)
   | resolve(EditId)

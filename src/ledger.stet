@@ -13,6 +13,9 @@ pub type Member {
   // What they said they had, in an acknowledgement that overtook some of their own edits. Those may
   // have been made before they had it, so it doesn't count for collection until they've arrived.
   pub readonly pending: Version = Version.new(),
+
+  // Their last edit has been applied here.
+  pub readonly has_left: Bool = false,
 }
 
 // Returns all the edits that a member is known to have.
@@ -72,6 +75,13 @@ pub fn Ledger.admit(edit self, newcomer: Participant, name: Str, inviter: Partic
   @members[newcomer] = Member { name, settled: @members[inviter].settled }
 }
 
+// Records that the edit that was just applied was its author's last.
+pub fn Ledger.retire(edit self, author: Participant) {
+  require @members.has(author)
+
+  @members[author].has_left = true
+}
+
 // Returns this copy's own acknowledgement.
 pub fn Ledger.acknowledgement(self) -> Acknowledgement {
   Acknowledgement { participant: @me, had: @applied }
@@ -119,7 +129,9 @@ pub fn Ledger.settle(edit self, participant: Participant) {
 }
 
 // Returns true if an edit by this member could still arrive.
-pub fn Ledger.waits_for(self, participant: Participant) -> Bool { participant != @me }
+pub fn Ledger.waits_for(self, participant: Participant) -> Bool {
+  participant != @me and not @members[participant].has_left
+}
 
 // Returns the stable edits: those that every edit still to come was made knowing of.
 pub fn Ledger.stable(self) -> Version {

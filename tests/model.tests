@@ -12,6 +12,7 @@ pub type Action =
   | typed(List<Letter>)
   | deleted(List<Mark>)
   | invited
+  | left
   | pointed(Mark?)
   | unpointed
   | commented(List<Mark>)
@@ -93,7 +94,7 @@ fn Model.cursor_mark(self, known: Known, author: u64) -> Mark?? {
   for at, event in reverse @events {
     if not known.has(at) or event.author != author { continue }
     if event.action is :pointed(mark) { return some(mark) }
-    if event.action is :unpointed { return none }
+    if event.action is :unpointed | :left { return none }
   }
 
   none
