@@ -6,6 +6,7 @@
 pub module
 
 import bytes
+import bytes { Bytes }
 import xxh
 import ./src/anchors { Anchors, Cursor, Note }
 import ./src/checksum
@@ -18,7 +19,7 @@ import ./src/lamport { Lamport }
 import ./src/ledger { Acknowledgement, Ledger }
 import ./src/mailbox { Mailbox }
 import ./src/report
-import ./src/sequence { Sequence }
+import ./src/sequence { Packed, Sequence }
 import ./src/version { Version }
 
 // Identifies one copy of a document. A person with two laptops is two participants.
@@ -45,6 +46,18 @@ pub unique type Document {
   // The number of this participant's edits that `take_news` has returned.
   announced: Size = 0,
 }
+
+data Saved {
+  key_hash: u64,
+  ledger: Ledger,
+  mailbox: Mailbox,
+  clock: Lamport,
+  sequence: Packed,
+  anchors: Anchors,
+  announced: Size,
+}
+
+Saved is Bytes
 
 // Why one of this participant's own edits was refused. A refused edit changes nothing.
 pub type EditError = out_of_range | nothing_selected | no_such_comment | has_left
@@ -76,11 +89,51 @@ pub MergeError is Shown {
   }
 }
 
+// The bytes aren't what `save` returned.
+pub data DamagedSave {}
+
+pub DamagedSave is Shown {
+  fn text(self) -> Text { "the saved document is damaged" }
+}
+
 // Starts an empty document, with one participant. The key tells this document from all others, so
 // use something like a UUID.
 pub fn Document.new(key: Str, founder_name: Str) -> Document {
   key_hash = xxh.xxh64(key)
   Document { key_hash, ledger: Ledger.new(Participant(key_hash), founder_name) }
+}
+
+// Returns all of this copy as bytes. Store them before sending an update or handing over an invited
+// copy: others rely on this one never forgetting what it has told them.
+pub fn Document.save(self) -> List<u8> {
+  checksum.append(bytes.encode(Saved {
+    key_hash: @key_hash,
+    ledger: @ledger,
+    mailbox: @mailbox,
+    clock: @clock,
+    sequence: @sequence.pack(),
+    anchors: @anchors,
+    announced: @announced,
+  }))
+}
+
+// Restores a copy from its latest save. Only one laptop may go on from it.
+pub fn Document.load(saved: [u8]) -> Document fails DamagedSave {
+  body = checksum.strip(saved) else fail DamagedSave {}
+  state = bytes.try_decode<Saved>(body) else fail DamagedSave {}
+  document = Document {
+    key_hash: state.key_hash,
+    ledger: state.ledger,
+    mailbox: state.mailbox,
+    clock: state.clock,
+    sequence: Sequence.unpack(state.sequence, state.clock) else fail DamagedSave {},
+    anchors: state.anchors,
+    announced: state.announced,
+  }
+
+  has_pins = document.anchors.pins().all(pin => document.has_char(pin.id))
+  if not (has_pins and document.ledger.members.has(document.me())) { fail DamagedSave {} }
+  document
 }
 
 // Adds a participant, and returns their copy. Names are only labels, and needn't differ.

@@ -21,6 +21,7 @@ type Step =
   | deliver(u8)
   | hear_from(u8)
   | collect
+  | restart
 
 type Laptop { document: Document, received: Known, unannounced: Known = Set() }
 
@@ -49,7 +50,7 @@ fn Session.active(self) -> List<Int> {
 
 fn Session.step(edit self, laptop: u8, step: Step) {
   at = Int(laptop) % @laptops.size
-  if @has_left(at) and step is not :post_news | :post_update(_) | :collect { return }
+  if @has_left(at) and step is not :post_news | :post_update(_) | :collect | :restart { return }
 
   match step {
     :insert(place, size) => @insert(at, place, size)
@@ -77,6 +78,10 @@ fn Session.step(edit self, laptop: u8, step: Step) {
     }
     :hear_from(peer) => @receive(at, @parcel(Int(peer) % @laptops.size, at))
     :collect => @collect(at)
+    :restart => {
+      @laptops[at].document = Document.load(@laptops[at].document.save())
+      @check(at)
+    }
   }
 }
 
@@ -268,6 +273,7 @@ fn random_step(edit rng: random.Rng) -> Step {
     80..=83 => :comment(a, b)
     84..=85 => :resolve(a)
     86 if a < 128 => :leave
+    87..=88 => :restart
     else => :hear_from(a)
   }
 }

@@ -1,18 +1,24 @@
 // The clock that gives characters their times. It outlives the characters themselves, so that a new
 // one is also later than every one that was collected.
 
+import bytes { Bytes }
 import ./ids { CharId, Participant, Span }
 
 pub type Lamport { now: Size = 0, latest: Map<Participant, Size> = Map() }
+
+pub Lamport is Bytes
 
 pub fn Lamport.new() -> Lamport { Lamport {} }
 
 pub fn Lamport.next(self) -> Size { @now + 1 }
 
+// Returns the time of an author's latest character, or 0 if they've inserted none.
+pub fn Lamport.latest_of(self, author: Participant) -> Size { @latest.get(author) else 0 }
+
 // Returns true if an insertion could start with this id. Its author had no character that this copy
 // hasn't had, so their clock can't have been ahead.
 pub fn Lamport.allows(self, first: CharId) -> Bool {
-  (@latest.get(first.author) else 0) < first.time <= @now + 1
+  @latest_of(first.author) < first.time <= @now + 1
 }
 
 pub fn Lamport.observe(edit self, inserted: Span) {

@@ -1,6 +1,7 @@
 // Who takes part in a document, which edits this copy has applied, and which ones each participant
 // is known to have.
 
+import bytes { Bytes }
 import ./ids { EditId, Participant }
 import ./version { Version }
 
@@ -18,6 +19,8 @@ pub type Member {
   pub readonly has_left: Bool = false,
 }
 
+pub Member is Bytes
+
 // Returns all the edits that a member is known to have.
 pub fn Member.acknowledged(self) -> Version {
   var all = @settled
@@ -33,6 +36,8 @@ pub type Ledger {
   pub readonly applied: Version,
   pub readonly members: Map<Participant, Member>,
 }
+
+pub Ledger is Bytes
 
 pub fn Ledger.new(founder: Participant, name: Str) -> Ledger {
   member = Member { name, settled: Version.new() }

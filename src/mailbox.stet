@@ -1,6 +1,7 @@
 // The edits that this copy keeps whole: those that came too early to apply, and those that it has
 // applied and may have to pass on.
 
+import bytes { Bytes }
 import ./edits { Edit }
 import ./ids { EditId, Participant }
 import ./ledger { Ledger }
@@ -12,6 +13,8 @@ pub type Mailbox {
   // Each author's edits, with consecutive numbers up to the last that was applied.
   history: Map<Participant, List<Edit>> = Map(),
 }
+
+pub Mailbox is Bytes
 
 pub fn Mailbox.new() -> Mailbox { Mailbox {} }
 

@@ -4,8 +4,11 @@
 // Characters are kept in runs, and runs on pages. The outline finds a page by position, and each
 // author's index finds one by id.
 
+part packing
+
 import sorted { SortedMap }
 import ./ids { CharId, EditId, Participant, Span }
+import ./lamport { Lamport }
 import ./outline { Outline }
 import ./version { Version }
 

@@ -67,3 +67,24 @@ test "a sweep frees the deleted text, and joins the run that it had split" {
   sequence.sweep(stable, Set())
   expect sequence.store == "ab" and sequence.pages[0].size == 1
 }
+
+test "packed runs that don't add up are refused" {
+  var sequence = Sequence.new(), clock = Lamport.new()
+  sequence.insert(none, id(1, ann), "abc")
+  sequence.delete(Span { first: id(2, ann), length: 1 }, deletion)
+  clock.observe(Span { first: id(1, ann), length: 3 })
+  var packed = sequence.pack()
+  expect Sequence.unpack(packed, clock)?.text() == "ac"
+
+  match each(0..7) {
+    0 => packed.text = "a"
+    1 => packed.text = "acd"
+    2 => packed.runs[0].author = 1
+    3 => packed.runs[1].length = 0
+    4 => packed.runs[1].length = 2
+    5 => packed.runs[0].time = 3
+    else => packed.runs[2].time = 4
+  }
+
+  expect Sequence.unpack(packed, clock) is none
+}

@@ -1,0 +1,52 @@
+// The compact form in which a sequence is saved. It has no deleted text, pages or indexes.
+
+part of sequence
+
+pub data Packed { authors: List<Participant>, runs: List<PackedRun>, text: Text }
+
+// `author` is a position in `authors`. Each visible run takes the next `length` characters of
+// `text`.
+pub data PackedRun { author: Size, time: Size, length: Size, deletion: EditId?, is_fence: Bool }
+
+pub fn Sequence.pack(self) -> Packed {
+  var authors = Map<Participant, ()>(), runs = List<PackedRun>()
+  @each_run(run => runs.push(PackedRun {
+    author: authors.position_or_insert(run.span.first.author, ()),
+    time: run.span.first.time,
+    length: run.span.length,
+    deletion: if run.content is :deleted(deletion) { deletion } else { none },
+    is_fence: run.is_fence,
+  }))
+
+  Packed { authors: authors.keys(), runs, text: @text() }
+}
+
+// Returns none if the runs don't fit the text, share an id, or have one that the clock never gave.
+pub fn Sequence.unpack(packed: Packed, clock: Lamport) -> Sequence? {
+  var sequence = Sequence.new(), rest = packed.text[..], total: Size = 0
+  for run in packed.runs {
+    first = CharId { time: run.time, author: try packed.authors.get(run.author) }
+    if not 0 < run.length <= clock.latest_of(first.author) + 1 - first.time { return none }
+    total = try Size.of(total + run.length)
+
+    span = Span { first, length: run.length }
+    if sequence.overlaps(span) { return none }
+
+    content: Content = if run.deletion is some(deletion) {
+      :deleted(deletion)
+    } else {
+      text = rest.first_chars(run.length)
+      if text.char_count() != run.length or text.size > max_run_bytes { return none }
+      rest = rest[text.size..]
+      sequence.keep(text)
+    }
+
+    sequence.append(Run { span, content, is_fence: run.is_fence })
+  }
+
+  if rest.is_empty() { sequence } else { none }
+}
+
+fn Sequence.overlaps(self, span: Span) -> Bool {
+  @find(span.first) is not none or (@next_run_id(span.first) is some(next) and next < span.end())
+}
