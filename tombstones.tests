@@ -293,3 +293,105 @@ test "long sessions agree with the model" {
   for _ in 0..200 { session.step(u8(rng.below(256)), random_step(edit rng)) }
   session.finish()
 }
+
+// Returns Ann's and Bo's copies of a document that has something of every kind in it.
+fn busy_pair() -> (Document, Document) {
+  var ann = Document.new("plan", "Ann")
+  ann.insert(0, "añbcdef")
+  ann.delete(5, 6)
+  ann.collect()
+  var bo = ann.invite("Bo")
+  ann.add_comment(1, 4, "Why?")
+  ann.move_cursor(2)
+  ann.delete(1, 2)
+  bo.insert(0, "lost")
+  _ = bo.take_news()
+  bo.insert(0, "early")
+  ann.merge(bo.take_news())
+  (ann, bo)
+}
+
+// Calls everything that reads the whole of a document, none of which may panic.
+fn exercise(edit document: Document) {
+  text = document.text()
+  comments = document.comments()
+  cursors = document.members().map(member => document.cursor(member.participant))
+  report = document.report()
+  expect document.collect() == report.collectible
+  document = Document.load(document.save())
+  expect document.text() == text and document.comments() == comments
+  expect document.members().map(member => document.cursor(member.participant)) == cursors
+}
+
+fn forged(to: Document, author: Participant, take change: Change) -> List<u8> {
+  to.encode([Edit { id: to.ledger.applied.next_id(author), dependencies: [], change }], [])
+}
+
+test "an edit that no correct copy could have made is refused, and changes nothing" {
+  var ann = Document.new("plan", "Ann")
+  ann.insert(0, "abc")
+  var bo = ann.invite("Bo")
+  bo.insert(0, "d")
+  ann.merge(bo.take_news())
+  here = CharId { time: 1, author: ann.me() }
+  missing = CharId { time: 4, author: ann.me() }
+  too_long = [Span { first: here, length: 1 }, Span { first: here, length: 4 }]
+  changes: List<Change> = [
+    :insert(Insertion { after: missing, time: 5, text: "x" }),
+    :insert(Insertion { after: here, time: 4, text: "a used time" }),
+    :insert(Insertion { after: here, time: 6, text: "a future time" }),
+    :insert(Insertion { after: here, time: 5, text: "" }),
+    :delete(copy too_long),
+    :comment(Note { spans: copy too_long, body: "" }),
+    :set_cursor(Cursor { after: missing }),
+  ]
+
+  before = ann.save()
+  expect ann.merge(forged(ann, bo.me(), changes[each(0..7)])) fails :invalid_edit
+  expect ann.save() == before
+}
+
+test "an edit that follows its author's leaving is refused" {
+  var ann = Document.new("plan", "Ann"), bo = ann.invite("Bo")
+  bo.leave()
+  ann.merge(bo.take_news())
+  expect ann.merge(forged(ann, bo.me(), :invite("Cy"))) fails :invalid_edit
+}
+
+// The checksum is mended, so that the damage gets as far as a faulty peer's mistake would.
+fn tampered(sealed: [u8], at: Int, byte: u8) -> List<u8> {
+  var body = copy sealed[..sealed.size - 4]
+  body[at] = byte
+  checksum.append(body)
+}
+
+fn replacements(byte: u8) -> [u8; 5] { [0, 23, byte +% 1, byte -% 1, byte ^ 4] }
+
+test "an update with any one byte changed is refused, or leaves a copy that works" {
+  (ann, bo) = busy_pair()
+  saved = bo.save()
+  update = ann.update_for(bo.me())
+  for at in 0..update.size - 4 {
+    for byte in replacements(update[at]) {
+      var document = Document.load(saved)
+
+      // A refusal may follow some good edits.
+      document.merge(tampered(update, at, byte)) catch _ {}
+      exercise(edit document)
+    }
+  }
+}
+
+test "a save with any one byte changed is refused, or gives a copy that works" {
+  (ann, bo) = busy_pair()
+  saved = ann.save()
+  update = bo.update_for(ann.me())
+  for at in 0..saved.size - 4 {
+    for byte in replacements(saved[at]) {
+      var document = Document.load(tampered(saved, at, byte)) catch _ { continue }
+      document.merge(update) catch _ {}
+      if not document.has_left() { document.insert(document.length(), "more") }
+      exercise(edit document)
+    }
+  }
+}

@@ -5,12 +5,17 @@ import bytes { Bytes }
 import ./ids { CharId, Participant, Span }
 
 pub type Lamport { now: Size = 0, latest: Map<Participant, Size> = Map() }
+  claim every _, time in @latest { time <= @now }
 
 pub Lamport is Bytes
 
 pub fn Lamport.new() -> Lamport { Lamport {} }
 
-pub fn Lamport.next(self) -> Size { @now + 1 }
+pub fn Lamport.next(self) -> Size {
+  claim every author: Participant { result > @latest_of(author) }
+
+  @now + 1
+}
 
 // Returns the time of an author's latest character, or 0 if they've inserted none.
 pub fn Lamport.latest_of(self, author: Participant) -> Size { @latest.get(author) else 0 }

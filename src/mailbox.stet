@@ -28,7 +28,7 @@ pub fn Mailbox.take_ready(edit self, ledger: Ledger) -> Edit? {
 
   for author, _ in ledger.members {
     id = ledger.applied.next_id(author)
-    if @early.get(id) is some(held) and ledger.is_ready(id, held.dependencies) {
+    if @early.get(id) is some(held) and ledger.is_ready(held.id, held.dependencies) {
       return @early.swap_remove(id)
     }
   }
