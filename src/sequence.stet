@@ -168,8 +168,6 @@ pub fn Sequence.each_tombstone(self, visit: fn(Span, EditId)) {
 // Splices out the tombstones that aren't pinned and whose deletions are stable, by copying the rest
 // to a new sequence. That also frees the deleted text, and joins runs that are now neighbors.
 pub fn Sequence.sweep(edit self, stable: Version, pinned: Set<CharId>) {
-  tested claim @text() == (old self).text()
-
   for id in pinned { @isolate(id) }
 
   var swept = Sequence.new(), latest_removed: CharId? = none, follows_removal = false

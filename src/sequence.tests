@@ -88,3 +88,33 @@ test "packed runs that don't add up are refused" {
 
   expect Sequence.unpack(packed, clock) is none
 }
+
+// The insertions' times are shuffled, as those of many offline laptops are. Each only has to be
+// later than its neighbor, and than every character that has been swept away.
+test "a large sequence that's swept shows the same text as one that never is" {
+  var rng = random.new(each(0..3)), stable = Version.new()
+  var swept = Sequence.new(), kept = Sequence.new(), floor = 0
+  stable.add(deletion)
+  for step in 1..4000 {
+    start = rng.below(kept.length() + 1)
+    if rng.chance(0.8) {
+      after: CharId? = if start == 0 { none } else { kept.id_at(start - 1) }
+      first = id(max(floor, after?.time else 0) + 1 + rng.below(20), Participant(u64(step)))
+      swept.insert(after, first, "{step}é")
+      kept.insert(after, first, "{step}é")
+    } else {
+      for span in kept.spans(start, min(start + rng.below(9), kept.length())) {
+        swept.delete(span, deletion)
+        kept.delete(span, deletion)
+        floor = max(floor, span.end().time)
+      }
+    }
+
+    if step % 100 == 0 {
+      swept.sweep(stable, Set())
+      expect swept.tombstone_count == 0 and swept.text() == kept.text()
+    }
+  }
+
+  expect swept.pages.size > 100
+}
