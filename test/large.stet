@@ -1,0 +1,61 @@
+// Runs sizes that are too large for the ordinary tests, where a slow path would show as a hang.
+
+import tombstones { Document }
+
+fn insist(holds: Bool, what: Str) {
+  if not holds { panic("this should hold: {what}") }
+}
+
+// Backspacing through one long paste that isn't ASCII mustn't scan the paste for each key.
+fn long_paste() {
+  var ann = Document.new("large", "Ann")
+  ann.insert(0, "é🚲".repeat(2_500_000))
+  var bo = ann.invite("Bo")
+  ann.add_comment(0, ann.length(), "Too long")
+  for _ in 0..100_000 { ann.delete(ann.length() - 1, ann.length()) }
+  ann.delete(0, ann.length() - 2)
+  bo.insert(2_500_000, "late")
+
+  bo.merge(ann.update_for(bo.me()))
+  ann.merge(bo.update_for(ann.me()))
+  insist(ann.collect() == 4_999_997, "all but the comment's first character is collected")
+  insist(ann.text() == "lateé🚲" and bo.text() == ann.text(), "the late edit is kept")
+  insist(ann.comments()[0].quote == "é🚲", "the comment is on what's left of its text")
+  insist(ann.save().size < 500, "the document shrinks to its visible size")
+}
+
+// Every update but the last has to wait for an earlier one.
+fn backward_delivery() {
+  var ann = Document.new("large", "Ann"), bo = ann.invite("Bo"), updates = List<List<u8>>()
+  for number in 0..100_000 {
+    bo.insert(0, "{number % 10}")
+    updates.push(bo.take_news())
+  }
+
+  for update in reverse updates { ann.merge(update) }
+  insist(ann.text() == bo.text() and ann.early_edit_count() == 0, "every edit is applied")
+}
+
+fn many_participants() {
+  var founder = Document.new("large", "founder")
+  founder.insert(0, "x".repeat(300))
+  var laptops = List.filled_by(300, number => founder.invite("member {number}"))
+  for number, edit laptop in laptops {
+    laptop.delete(number, number + 1)
+    founder.merge(laptop.take_news())
+  }
+
+  insist(founder.report().holdups.size == 300, "everyone is waited for")
+  for edit laptop in laptops {
+    laptop.merge(founder.update_for(laptop.me()))
+    founder.merge(laptop.take_news())
+  }
+
+  insist(founder.collect() == 300, "everything is collected")
+}
+
+fn main() {
+  long_paste()
+  backward_delivery()
+  many_participants()
+}
