@@ -2,11 +2,20 @@
 
 part of sequence
 
+// Each visible run takes the next `length` characters of `text`.
 pub data Packed { authors: List<Participant>, runs: List<PackedRun>, text: Text }
 
-// `author` is a position in `authors`. Each visible run takes the next `length` characters of
-// `text`.
-pub data PackedRun { author: Size, time: Size, length: Size, deletion: EditId?, is_fence: Bool }
+pub data PackedBytes { authors: List<Participant>, runs: List<u8>, text: Text }
+
+pub Packed is StandIn {
+  fn stand_in(self) -> PackedBytes {
+    PackedBytes { authors: @authors, runs: run_codec.encode(@runs), text: @text }
+  }
+
+  fn from_stand_in(take saved: PackedBytes) -> Packed? {
+    Packed { authors: saved.authors, runs: try run_codec.decode(saved.runs), text: saved.text }
+  }
+}
 
 pub fn Sequence.pack(self) -> Packed {
   var authors = Map<Participant, ()>(), runs = List<PackedRun>()

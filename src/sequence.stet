@@ -10,6 +10,8 @@ import sorted { SortedMap }
 import ./ids { CharId, EditId, Participant, Span }
 import ./lamport { Lamport }
 import ./outline { Outline }
+import ./run_codec
+import ./run_codec { PackedRun }
 import ./version { Version }
 
 const max_page_runs = 32
