@@ -140,8 +140,22 @@ pub fn Ledger.waits_for(self, participant: Participant) -> Bool {
 
 // Returns the stable edits: those that every edit still to come was made knowing of.
 pub fn Ledger.stable(self) -> Version {
+  claim every id: EditId {
+    result.has(id)
+      == (@applied.has(id) and every participant, member in @members {
+        participant == @me or member.has_left or member.settled.has(id)
+      })
+  }
+
   var stable = @applied
   for participant, member in @members {
+    invariant every id: EditId {
+      stable.has(id)
+        == (@applied.has(id) and every other, done in @members {
+          _rest.has(other) or not @waits_for(other) or done.settled.has(id)
+        })
+    }
+
     if @waits_for(participant) { stable.keep_common(member.settled) }
   }
 

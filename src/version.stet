@@ -24,15 +24,27 @@ pub fn Version.next_id(self, author: Participant) -> EditId {
 
 // Adds an edit, and its author's earlier ones.
 pub fn Version.add(edit self, id: EditId) {
+  claim every author: Participant {
+    @count(author) == max((old self).count(author), if author == id.author { id.number } else { 0 })
+  }
+
   if not @has(id) { @counts[id.author] = id.number }
 }
 
 pub fn Version.add_all(edit self, other: Version) {
+  claim every author: Participant {
+    @count(author) == max((old self).count(author), other.count(author))
+  }
+
   for author, number in other.counts { @add(EditId { author, number }) }
 }
 
 // Removes the edits that `other` doesn't have.
 pub fn Version.keep_common(edit self, other: Version) {
+  claim every author: Participant {
+    @count(author) == min((old self).count(author), other.count(author))
+  }
+
   for author, edit number in @counts { number = min(number, other.count(author)) }
 }
 
