@@ -205,6 +205,7 @@ fn Session.check(self, at: Int) {
 
   shown = laptop.document.comments()
   open = @model.open_comments(known)
+  expect shown.map(comment => comment.position).is_sorted()
   expect shown.map(event_of).sorted() == open.keys().sorted()
   for comment in shown {
     positions = comment.ranges.flat_map(
@@ -286,6 +287,26 @@ test "any short session agrees with the model" (steps: List<(u8, Step)>) {
   session.finish()
 }
 
+// With so few characters, most edits are concurrent with another at the same place.
+test "long sessions on a very short text agree with the model" {
+  set_time_limit(120s)
+  var rng = random.new(each(0..60)), session = Session.new()
+  for _ in 0..2 { session.step(0, :invite) }
+  for _ in 0..150 {
+    laptop = u8(rng.below(3))
+    is_long = session.laptops[laptop].document.length() > 3
+    session.step(laptop, match rng.below(10) {
+      0..=3 if is_long => :delete(u8(rng.below(256)), 0)
+      0..=3 => :insert(u8(rng.below(256)), u8(rng.below(3)))
+      else => :hear_from(u8(rng.below(3)))
+    })
+
+    session.step(laptop, :collect)
+  }
+
+  session.finish()
+}
+
 test "long sessions agree with the model" {
   set_time_limit(120s)
   var rng = random.new(each(0..30)), session = Session.new()
@@ -333,13 +354,16 @@ test "an edit that no correct copy could have made is refused, and changes nothi
   var bo = ann.invite("Bo")
   bo.insert(0, "d")
   ann.merge(bo.take_news())
+  ann.insert(0, "e")
+  latest = CharId { time: 5, author: ann.me() }
   here = CharId { time: 1, author: ann.me() }
   missing = CharId { time: 4, author: ann.me() }
   too_long = [Span { first: here, length: 1 }, Span { first: here, length: 4 }]
   changes: List<Change> = [
     :insert(Insertion { after: missing, time: 5, text: "x" }),
     :insert(Insertion { after: here, time: 4, text: "a used time" }),
-    :insert(Insertion { after: here, time: 6, text: "a future time" }),
+    :insert(Insertion { after: here, time: 7, text: "a future time" }),
+    :insert(Insertion { after: latest, time: 5, text: "no later than its neighbor" }),
     :insert(Insertion { after: here, time: 5, text: "" }),
     :delete(copy too_long),
     :comment(Note { spans: copy too_long, body: "" }),
@@ -347,7 +371,7 @@ test "an edit that no correct copy could have made is refused, and changes nothi
   ]
 
   before = ann.save()
-  expect ann.merge(forged(ann, bo.me(), changes[each(0..7)])) fails :invalid_edit
+  expect ann.merge(forged(ann, bo.me(), changes[each(0..8)])) fails :invalid_edit
   expect ann.save() == before
 }
 

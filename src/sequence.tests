@@ -118,3 +118,31 @@ test "a large sequence that's swept shows the same text as one that never is" {
 
   expect swept.pages.size > 100
 }
+
+// Fences only matter where edits crowd together, so this keeps the text to a few characters.
+test "a tiny sequence that's swept and reloaded shows the same text as one that never is" {
+  var rng = random.new(each(0..300)), stable = Version.new(), clock = Lamport.new()
+  var swept = Sequence.new(), kept = Sequence.new(), floor = 0
+  stable.add(deletion)
+  for author in [ann, bo] { clock.observe(Span { first: id(1, author), length: 1000 }) }
+  for step in 0..80 {
+    if rng.below(8) >= kept.length() {
+      start = rng.below(kept.length() + 1)
+      after: CharId? = if start == 0 { none } else { kept.id_at(start - 1) }
+      time = max(floor, after?.time else 0) + 1 + rng.below(3)
+      first = id(time, if rng.chance(0.5) { ann } else { bo })
+      if kept.has(Span { first, length: 1 }) { continue }
+      swept.insert(after, first, "{Char(u8('0' + step))}")
+      kept.insert(after, first, "{Char(u8('0' + step))}")
+    } else {
+      span = Span { first: kept.id_at(rng.below(kept.length())), length: 1 }
+      swept.delete(span, deletion)
+      kept.delete(span, deletion)
+      floor = max(floor, span.first.time)
+      swept.sweep(stable, Set())
+      swept = Sequence.unpack(swept.pack(), clock) else panic("a packed sequence unpacks")
+    }
+
+    expect swept.text() == kept.text()
+  }
+}
