@@ -18,3 +18,18 @@
 5. A tombstone that nothing needs is removed, and for each one that stays, the report names someone
    who is holding it up.
 6. No edit is forgotten while a participant may still need to be sent it.
+
+## Other rules
+- Text that's inserted at the same place at the same time isn't ordered by name or by the wall clock,
+  but every copy orders it the same way.
+- A cursor or a comment keeps one tombstone at most: the character left of the cursor, or the
+  comment's first.
+- A comment whose text is all deleted stays in its place with an empty quote, until someone resolves
+  it. Anyone may resolve any comment.
+- Leaving removes a participant's cursor, but not their comments. Their copy then refuses edits and
+  updates, and they need a new invitation to come back.
+- If two participants delete the same character, a copy waits for everyone to acknowledge the
+  deletion that reached it first.
+- An acknowledgement counts only once the edits that its sender had made by then have arrived. One
+  from a participant whose invitation hasn't arrived is dropped.
+- Nothing is collected until `collect` is called.
