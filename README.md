@@ -53,12 +53,13 @@ demo/main.stet is a longer example. Build it with `stet build demo/main.stet -o 
 - A deletion doesn't become stable while a known participant's edit that was made without knowledge
   of it has yet to arrive, whatever truthful edits and acknowledgements are recorded, in any order
   (proved.stet).
-- A new character's time is later than every time that the copy's clock has recorded.
+- The clock that numbers characters always offers a time later than each author's latest.
 - Decoding a save's runs of characters never panics.
 
-The first two are about the ledger in src/ledger.stet. That `merge` feeds it correctly, that a
-participant whose invitation hasn't arrived is waited for too, and that only the tombstones of stable
-deletions are removed, are only tested.
+The first two are about the ledger in src/ledger.stet, and only say that it's never too hasty. These
+are only tested: that deletions do become stable, that `merge` feeds the ledger correctly, that a
+participant whose invitation hasn't arrived is waited for too, and that only the tombstones of
+stable deletions are removed.
 
 ## What's only tested
 Random sessions of up to five laptops, on a network that loses, repeats and reorders updates, are
