@@ -32,4 +32,6 @@
   deletion that reached it first.
 - An acknowledgement counts only once the edits that its sender had made by then have arrived. One
   from a participant whose invitation hasn't arrived is dropped.
+- A save that counts more than 2^55 characters, or that many edits by one participant, is refused as
+  damaged. Only a forged one can come near that.
 - Nothing is collected until `collect` is called.

@@ -14,7 +14,7 @@ import ./src/collector
 import ./src/comments
 import ./src/edits { Change, Edit, Insertion, Update }
 import ./src/ids
-import ./src/ids { CharId, Span }
+import ./src/ids { CharId, Span, max_saved_count }
 import ./src/lamport { Lamport }
 import ./src/ledger { Acknowledgement, Ledger }
 import ./src/mailbox { Mailbox }
@@ -58,6 +58,15 @@ data Saved {
 }
 
 Saved is Bytes
+
+// Returns true if a correct copy could have saved these parts together. The sequence is checked as
+// it's unpacked.
+fn Saved.is_possible(self) -> Bool {
+  @ledger.members.has(@ledger.me)
+    and @ledger.applied.is_within(max_saved_count)
+    and @clock.now <= max_saved_count
+    and @anchors.comments.all((_, note) => note.spans.all(span => @clock.has_passed(span)))
+}
 
 // Why one of this participant's own edits was refused. A refused edit changes nothing.
 pub type EditError = out_of_range | nothing_selected | no_such_comment | has_left
@@ -121,6 +130,8 @@ pub fn Document.save(self) -> List<u8> {
 pub fn Document.load(saved: [u8]) -> Document fails DamagedSave {
   body = checksum.strip(saved) else fail DamagedSave {}
   state = bytes.try_decode<Saved>(body) else fail DamagedSave {}
+  if not state.is_possible() { fail DamagedSave {} }
+
   document = Document {
     key_hash: state.key_hash,
     ledger: state.ledger,
@@ -131,8 +142,7 @@ pub fn Document.load(saved: [u8]) -> Document fails DamagedSave {
     announced: state.announced,
   }
 
-  has_pins = document.anchors.pins().all(pin => document.has_char(pin.id))
-  if not (has_pins and document.ledger.members.has(document.me())) { fail DamagedSave {} }
+  if not document.anchors.pins().all(pin => document.has_char(pin.id)) { fail DamagedSave {} }
   document
 }
 
@@ -140,7 +150,11 @@ pub fn Document.load(saved: [u8]) -> Document fails DamagedSave {
 pub fn Document.invite(edit self, name: Str) -> Document fails EditError {
   if @has_left() { fail :has_left }
 
-  newcomer = @ledger.applied.next_id(@me()).invitee()
+  // A forged save, or a clash of hashes, can have a member with the newcomer's id already. An edit
+  // that resolves no comment passes over that id.
+  while @ledger.members.has(@next_id().invitee()) { @make(:resolve(@next_id())) }
+
+  newcomer = @next_id().invitee()
   @make(:invite(name))
   Document {
     key_hash: @key_hash,
@@ -216,7 +230,7 @@ pub fn Document.add_comment(edit self, start: Int, end: Int, body: Str) -> ignor
   @check_edit(start, end)
   if start == end { fail :nothing_selected }
 
-  id = @ledger.applied.next_id(@me())
+  id = @next_id()
   @make(:comment(Note { spans: @sequence.spans(start, end), body }))
   id
 }
@@ -313,10 +327,11 @@ fn Document.left_of(self, position: Int) -> CharId? {
   if position == 0 { none } else { @sequence.id_at(position - 1) }
 }
 
+fn Document.next_id(self) -> ids.EditId { @ledger.applied.next_id(@me()) }
+
 // Makes an edit of this participant's own.
 fn Document.make(edit self, take change: Change) {
-  id = @ledger.applied.next_id(@me())
-  @apply(Edit { id, dependencies: @ledger.dependencies(), change })
+  @apply(Edit { id: @next_id(), dependencies: @ledger.dependencies(), change })
 }
 
 // Returns true if a correct copy could have made an edit whose dependencies are all here.

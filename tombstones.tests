@@ -3,6 +3,7 @@
 
 import random
 import ./tests/model { Action, Event, Known, Model, Remark, text_of }
+import ./tests/tampering { garbled }
 
 const max_laptops = 5
 
@@ -339,6 +340,13 @@ fn exercise(edit document: Document) {
   cursors = document.members().map(member => document.cursor(member.participant))
   report = document.report()
   expect document.collect() == report.collectible
+  if document.clock.now > max_saved_count
+      or not document.ledger.applied.is_within(max_saved_count) {
+    // A forged save was just under the limit, and later edits have taken it over.
+    expect Document.load(document.save()) fails DamagedSave {}
+    return
+  }
+
   document = Document.load(document.save())
   expect document.text() == text and document.comments() == comments
   expect document.members().map(member => document.cursor(member.participant)) == cursors
@@ -382,6 +390,50 @@ test "an edit that follows its author's leaving is refused" {
   expect ann.merge(forged(ann, bo.me(), :invite("Cy"))) fails :invalid_edit
 }
 
+// Returns the parts of a copy's save, for a test to spoil.
+fn parts_of(document: Document) -> Saved {
+  saved = document.save()
+  bytes.try_decode<Saved>(saved[..saved.size - 4]) else panic("a save decodes")
+}
+
+fn load_parts(parts: Saved) -> Document { Document.load(checksum.append(bytes.encode(parts))) }
+
+test "a save whose counts are about to overflow is refused" {
+  (ann, bo) = busy_pair()
+  var parts = parts_of(ann)
+  author = each(ann.me(), bo.me())
+  match each(0..2) {
+    0 => parts.clock.observe(Span { first: CharId { time: Size.largest() - 1, author }, length: 1 })
+    else => parts.ledger.record(ids.EditId { author, number: Size.largest() }, [])
+  }
+
+  expect load_parts(parts) fails DamagedSave {}
+}
+
+// Such a comment would slip to whatever was typed next, or overflow when it was shown.
+test "a save with a comment on characters that nobody has typed yet is refused" {
+  (ann, _) = busy_pair()
+  var parts = parts_of(ann)
+  first = CharId { time: each(ann.clock.next(), Size.largest()), author: ann.me() }
+  for _, edit note in parts.anchors.comments {
+    note = Note { ..note, spans: note.spans + [Span { first, length: 1 }] }
+  }
+
+  expect load_parts(parts) fails DamagedSave {}
+}
+
+test "an invitation passes over an id that a member already has" {
+  var ann = Document.new("plan", "Ann"), bo = ann.invite("Bo"), parts = parts_of(ann)
+  taken = ann.next_id().invitee()
+  parts.ledger.admit(taken, "squatter", ann.me())
+  ann = load_parts(parts)
+
+  var cy = ann.invite("Cy")
+  cy.insert(0, "hello")
+  bo.merge(cy.update_for(bo.me()))
+  expect cy.me() != taken and bo.text() == "hello"
+}
+
 // The checksum is mended, so that the damage gets as far as a faulty peer's mistake would.
 fn tampered(sealed: [u8], at: Int, byte: u8) -> List<u8> {
   var body = copy sealed[..sealed.size - 4]
@@ -417,5 +469,66 @@ test "a save with any one byte changed is refused, or gives a copy that works" {
       if not document.has_left() { document.insert(document.length(), "more") }
       exercise(edit document)
     }
+  }
+}
+
+// Returns the copies from a random session, caught with edits still on their way. Half of the
+// sessions end with enough scattered typing to fill several pages.
+fn busy_copies(edit rng: random.Rng) -> List<Document> {
+  var session = Session.new()
+  for _ in 0..2 { session.step(0, :invite) }
+  for _ in 0..rng.below(60) { session.step(u8(rng.below(256)), random_step(edit rng)) }
+
+  var copies = session.laptops.map(laptop => Document.load(laptop.document.save()))
+  edit typist = copies[session.active()[0]]
+  for _ in 0..rng.below(2) * 50 { typist.insert(rng.below(typist.length() + 1), "é") }
+  copies
+}
+
+// Makes an edit of each kind.
+fn work_on(edit document: Document, edit rng: random.Rng) {
+  if document.has_left() { return }
+
+  position = rng.below(document.length() + 1)
+  document.insert(position, "môre")
+  document.add_comment(0, document.length(), "All of it")
+  document.move_cursor(position + 1)
+  document.delete(position, document.length())
+  document.resolve_comment(document.comments()[0].id)
+  var guest = document.invite("guest")
+  guest.leave()
+  document.merge(guest.take_news()) catch _ {}
+}
+
+test "an update with several changes is refused, or leaves a copy that works" (seed: u64) {
+  set_time_limit(120s)
+  var rng = random.new(seed)
+  copies = busy_copies(edit rng)
+  for _ in 0..20 {
+    var document = Document.load(copies[rng.below(copies.size)].save())
+    for _ in 0..4 {
+      update = copies[rng.below(copies.size)].update_for(document.me())
+      document.merge(garbled(update, edit rng)) catch _ {}
+    }
+
+    work_on(edit document, edit rng)
+    exercise(edit document)
+  }
+}
+
+test "a save with several changes is refused, or gives a copy that works" (seed: u64) {
+  set_time_limit(120s)
+  var rng = random.new(seed)
+  copies = busy_copies(edit rng)
+  for _ in 0..50 {
+    saved = copies[rng.below(copies.size)].save()
+    var document = Document.load(garbled(saved, edit rng)) catch _ { continue }
+    exercise(edit document)
+    for peer in copies {
+      document.merge(peer.update_for(document.me())) catch _ {}
+    }
+
+    work_on(edit document, edit rng)
+    exercise(edit document)
   }
 }

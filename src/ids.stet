@@ -2,6 +2,11 @@
 
 import xxh
 
+// A save that counts more edits or characters than this is refused, which leaves as many again
+// before a Size overflows. At a million a second, a real copy would take a thousand years to get
+// here.
+pub const max_saved_count = 1 << 55
+
 // One copy of a document. A person with two laptops is two participants.
 pub type Participant = distinct u64
 

@@ -4,7 +4,7 @@
 import bytes { Bytes }
 import ./ids { CharId, Participant, Span }
 
-pub type Lamport { now: Size = 0, latest: Map<Participant, Size> = Map() }
+pub type Lamport { pub readonly now: Size = 0, latest: Map<Participant, Size> = Map() }
   claim every _, time in @latest { time <= @now }
 
 pub Lamport is Bytes
@@ -19,6 +19,11 @@ pub fn Lamport.next(self) -> Size {
 
 // Returns the time of an author's latest character, or 0 if they've inserted none.
 pub fn Lamport.latest_of(self, author: Participant) -> Size { @latest.get(author) else 0 }
+
+// Returns true if all of a span's times have been given out, so that no new character can get one.
+pub fn Lamport.has_passed(self, span: Span) -> Bool {
+  span.first.time + span.length - 1 <= @latest_of(span.first.author)
+}
 
 // Returns true if an insertion could start with this id. Its author had no character that this copy
 // hasn't had, so their clock can't have been ahead.

@@ -35,11 +35,11 @@ pub fn Sequence.unpack(packed: Packed, clock: Lamport) -> Sequence? {
   var sequence = Sequence.new(), rest = packed.text[..], total: Size = 0
   for run in packed.runs {
     first = CharId { time: run.time, author: try packed.authors.get(run.author) }
-    if not 0 < run.length <= clock.latest_of(first.author) + 1 - first.time { return none }
+    if run.length == 0 { return none }
     total = try Size.of(total + run.length)
 
     span = Span { first, length: run.length }
-    if sequence.overlaps(span) { return none }
+    if not clock.has_passed(span) or sequence.overlaps(span) { return none }
 
     content: Content = if run.deletion is some(deletion) {
       :deleted(deletion)

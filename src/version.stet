@@ -18,6 +18,9 @@ pub fn Version.has_all(self, other: Version) -> Bool {
   other.counts.all((author, number) => number <= @count(author))
 }
 
+// Returns true if no author has more than this many edits.
+pub fn Version.is_within(self, limit: Int) -> Bool { @counts.all((_, number) => number <= limit) }
+
 pub fn Version.next_id(self, author: Participant) -> EditId {
   EditId { author, number: @count(author) + 1 }
 }
