@@ -14,7 +14,7 @@ import ./src/collector
 import ./src/comments
 import ./src/edits { Change, Edit, Insertion, Update }
 import ./src/ids
-import ./src/ids { CharId, Span, max_saved_count }
+import ./src/ids { CharId, EditId, Span, max_saved_count }
 import ./src/lamport { Lamport }
 import ./src/ledger { Acknowledgement, Ledger }
 import ./src/mailbox { Mailbox }
@@ -46,6 +46,8 @@ pub unique type Document {
   // The number of this participant's edits that `take_news` has returned.
   announced: Size = 0,
 }
+  // No edit is forgotten while a participant may still need to be sent it.
+  claim @mailbox.can_serve(@ledger)
 
 data Saved {
   key_hash: u64,
@@ -62,7 +64,7 @@ Saved is Bytes
 // Returns true if a correct copy could have saved these parts together. The sequence is checked as
 // it's unpacked.
 fn Saved.is_possible(self) -> Bool {
-  @ledger.members.has(@ledger.me)
+  @mailbox.fits(@ledger)
     and @ledger.applied.is_within(max_saved_count)
     and @clock.now <= max_saved_count
     and @anchors.comments.all((_, note) => note.spans.all(span => @clock.has_passed(span)))
@@ -215,7 +217,7 @@ pub fn Document.move_cursor(edit self, position: Int) fails EditError {
 
 // Removes this participant's cursor, if they have one.
 pub fn Document.hide_cursor(edit self) {
-  if @anchors.cursors.has(@me()) { @make(:set_cursor(none)) }
+  if not @has_left() and @anchors.cursors.has(@me()) { @make(:set_cursor(none)) }
 }
 
 // Returns the position of a participant's cursor, or none if they have none.
@@ -260,8 +262,26 @@ pub fn Document.take_news(edit self) -> List<u8> {
 // Returns an update with every edit here, whoever made it, that a peer isn't known to have, and
 // with everyone's latest acknowledgement.
 pub fn Document.update_for(self, peer: Participant) -> List<u8> {
+  // A peer who hasn't left is sent each edit that they may lack.
+  claim if Update.decode(result) returns decoded {
+    decoded is some(update) and every id: EditId {
+      if @ledger.owes(peer, id) {
+        any sent in update.edits { sent.id == id }
+      }
+    }
+  }
+
   known = @ledger.members.get(peer).map(member => member.acknowledged()) else Version.new()
-  @encode(@mailbox.edits_beyond(known), @ledger.acknowledgements())
+  edits = @mailbox.edits_beyond(known)
+  prove every id: EditId {
+    if @ledger.owes(peer, id) {
+      any sent in edits { sent.id == id }
+    }
+  } by {
+    @mailbox.has_beyond(known, @ledger.applied, id)
+  }
+
+  @encode(edits, @ledger.acknowledgements())
 }
 
 // Merges an update from another copy. Updates may come in any order, and more than once. An edit
@@ -270,8 +290,7 @@ pub fn Document.merge(edit self, update: [u8]) fails MergeError {
   // The others don't keep edits for someone who has left, so this copy could never catch up.
   if @has_left() { fail :has_left }
 
-  body = checksum.strip(update) else fail :damaged
-  Update { document, edits, acknowledgements } = bytes.try_decode<Update>(body) else fail :damaged
+  Update { document, edits, acknowledgements } = Update.decode(update) else fail :damaged
   if document != @key_hash { fail :other_document }
   if acknowledgements.any(heard => @ledger.is_outdated_by(heard)) { fail :old_backup }
   if edits.any(sent => sent.id.author == @me() and not @ledger.applied.has(sent.id)) {
@@ -315,7 +334,7 @@ fn Document.encode(
   take edits: List<Edit>,
   take acknowledgements: List<Acknowledgement>,
 ) -> List<u8> {
-  checksum.append(bytes.encode(Update { document: @key_hash, edits, acknowledgements }))
+  Update { document: @key_hash, edits, acknowledgements }.encode()
 }
 
 fn Document.check_edit(self, start: Int, end: Int) fails EditError {
@@ -327,10 +346,14 @@ fn Document.left_of(self, position: Int) -> CharId? {
   if position == 0 { none } else { @sequence.id_at(position - 1) }
 }
 
-fn Document.next_id(self) -> ids.EditId { @ledger.applied.next_id(@me()) }
+fn Document.next_id(self) -> EditId { @ledger.applied.next_id(@me()) }
 
 // Makes an edit of this participant's own.
 fn Document.make(edit self, take change: Change) {
+  proved require not @has_left()
+  claim @has_left() == (old change is :leave)
+  claim @ledger.members[@me()].settled.has_all(@ledger.applied)
+
   @apply(Edit { id: @next_id(), dependencies: @ledger.dependencies(), change })
 }
 
@@ -361,6 +384,10 @@ fn Document.has_char(self, id: CharId) -> Bool { @sequence.has(Span { first: id,
 
 // Every edit takes this path, whoever made it.
 fn Document.apply(edit self, take next: Edit) {
+  proved require @ledger.is_ready(next.id, next.dependencies)
+  proved require not @ledger.members[next.id.author].has_left
+  proved require next.id.author != @me() or next.dependencies == @ledger.dependencies()
+
   author = next.id.author
   @ledger.record(next.id, next.dependencies)
   match next.change {

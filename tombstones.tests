@@ -404,7 +404,7 @@ test "a save whose counts are about to overflow is refused" {
   author = each(ann.me(), bo.me())
   match each(0..2) {
     0 => parts.clock.observe(Span { first: CharId { time: Size.largest() - 1, author }, length: 1 })
-    else => parts.ledger.record(ids.EditId { author, number: Size.largest() }, [])
+    else => parts.ledger.record(EditId { author, number: Size.largest() }, [])
   }
 
   expect load_parts(parts) fails DamagedSave {}
@@ -420,6 +420,30 @@ test "a save with a comment on characters that nobody has typed yet is refused" 
   }
 
   expect load_parts(parts) fails DamagedSave {}
+}
+
+test "a save that has lost an edit which someone still needs is refused" {
+  (ann, bo) = busy_pair()
+  var parts = parts_of(ann)
+  match each(0..3) {
+    0 => parts.mailbox.forget(ann.ledger.applied)
+    1 => parts.mailbox = bo.mailbox
+    else => parts.mailbox.remember(ann.mailbox.edits_by(ann.me())[0])
+  }
+
+  expect load_parts(parts) fails DamagedSave {}
+}
+
+test "a copy that has left makes no edit, even if its save gives it a cursor" {
+  var (ann, _) = busy_pair()
+  cursors = copy ann.anchors.cursors
+  ann.leave()
+  var parts = parts_of(ann)
+  parts.anchors.cursors = cursors
+  ann = load_parts(parts)
+  before = ann.save()
+  ann.hide_cursor()
+  expect ann.save() == before
 }
 
 test "an invitation passes over an id that a member already has" {

@@ -3,6 +3,8 @@
 import crc
 
 pub fn append(take body: List<u8>) -> List<u8> {
+  claim strip(result) == some(old body)
+
   body.put_le32(crc.crc32c(0, body))
   body
 }

@@ -1,7 +1,9 @@
 // What participants do to a document, in the form that every copy applies.
 
+import bytes
 import bytes { Bytes }
 import ./anchors { Cursor, Note }
+import ./checksum
 import ./ids { CharId, EditId, Span }
 import ./ledger { Acknowledgement }
 
@@ -31,3 +33,21 @@ pub data Insertion { after: CharId?, time: Size, text: Text }
 pub data Update { document: u64, edits: List<Edit>, acknowledgements: List<Acknowledgement> }
 
 pub Update is Bytes
+
+pub fn Update.encode(self) -> List<u8> {
+  claim if Update.decode(result) returns decoded { identical(decoded, some(self)) }
+
+  checksum.append(bytes.encode(self))
+}
+
+// Returns none if the bytes are damaged.
+pub fn Update.decode(sealed: [u8]) -> Update? {
+  claim every update: Update {
+    if checksum.strip(sealed) is some(body) and bytes.spells(body, update) {
+      identical(result, some(update))
+    }
+  }
+
+  proof maps_go_by_entries()
+  bytes.try_decode<Update>(try checksum.strip(sealed))
+}

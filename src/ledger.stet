@@ -36,6 +36,7 @@ pub type Ledger {
   pub readonly applied: Version,
   pub readonly members: Map<Participant, Member>,
 }
+  claim @members.has(@me)
 
 pub Ledger is Bytes
 
@@ -69,7 +70,7 @@ pub fn Ledger.record(edit self, id: EditId, dependencies: [EditId]) {
   @applied.add(id)
   edit author = @members[id.author]
   author.settled.add(id)
-  for dependency in dependencies { author.settled.add(dependency) }
+  author.settled.add_each(dependencies)
 }
 
 // Adds a participant, whose invitation has to be the edit that was recorded last. They start with a
@@ -138,14 +139,31 @@ pub fn Ledger.waits_for(self, participant: Participant) -> Bool {
   participant != @me and not @members[participant].has_left
 }
 
+// This copy has an edit that another participant, who hasn't left, may lack. Someone whose
+// invitation hasn't arrived was invited knowing of the stable edits, and so has those.
+pub spec fn Ledger.owes(self, peer: Participant, id: EditId) -> Bool {
+  if peer == @me or not @applied.has(id) { return false }
+
+  member = @members.get(peer) else return not @is_stable(id)
+  not (member.has_left or member.settled.has(id) or member.pending.has(id))
+}
+
+// This copy has an edit, and so does every other member who hasn't left.
+pub spec fn Ledger.is_stable(self, id: EditId) -> Bool {
+  @applied.has(id) and every participant, member in @members {
+    participant == @me or member.has_left or member.settled.has(id)
+  }
+}
+
 // Returns the stable edits: those that every edit still to come was made knowing of.
 pub fn Ledger.stable(self) -> Version {
-  claim every id: EditId {
-    result.has(id)
-      == (@applied.has(id) and every participant, member in @members {
-        participant == @me or member.has_left or member.settled.has(id)
-      })
+  claim every peer, member in @members {
+    peer == @me
+      or member.has_left
+      or every author: Participant { result.count(author) <= member.settled.count(author) }
   }
+
+  claim every id: EditId { result.has(id) == @is_stable(id) }
 
   var stable = @applied
   for participant, member in @members {
@@ -159,5 +177,6 @@ pub fn Ledger.stable(self) -> Version {
     if @waits_for(participant) { stable.keep_common(member.settled) }
   }
 
+  prove every author: Participant { stable.has(EditId { author, number: stable.count(author) }) }
   stable
 }

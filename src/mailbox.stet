@@ -13,8 +13,64 @@ pub type Mailbox {
   // Each author's edits, with consecutive numbers up to the last that was applied.
   history: Map<Participant, List<Edit>> = Map(),
 }
+  claim every id, held in @early { held.id == id }
 
 pub Mailbox is Bytes
+
+// Returns the remembered edits of an author.
+pub fn Mailbox.edits_by(self, author: Participant) -> [Edit] { @history.get(author) else [] }
+
+// The history has each author's latest edits, in order and with none missing.
+pub spec fn Mailbox.ends_at(self, applied: Version) -> Bool {
+  every author: Participant {
+    every at, kept in @edits_by(author) {
+      kept.id.author == author and kept.id.number == @forgotten(author, applied) + at + 1
+    }
+  }
+}
+
+// The number of an author's edits that have been applied, and are no longer remembered.
+pub spec fn Mailbox.forgotten(self, author: Participant, applied: Version) -> Int {
+  applied.count(author) - @edits_by(author).size
+}
+
+// No edit has been forgotten that another participant who hasn't left isn't known to have.
+pub spec fn Mailbox.can_serve(self, ledger: Ledger) -> Bool {
+  @ends_at(ledger.applied) and every peer, member in ledger.members {
+    peer == ledger.me or member.has_left or every author: Participant {
+      @forgotten(author, ledger.applied) <= member.settled.count(author)
+    }
+  }
+}
+
+// Tests `can_serve`, for a mailbox and a ledger that were read from a save.
+pub fn Mailbox.fits(self, ledger: Ledger) -> Bool {
+  claim result == @can_serve(ledger)
+
+  @is_unbroken(ledger.applied)
+    and ledger.members.all(
+      (peer, member) => not ledger.waits_for(peer)
+        or @has_all_beyond(member.settled, ledger.applied)
+    )
+}
+
+fn Mailbox.is_unbroken(self, applied: Version) -> Bool {
+  claim result == @ends_at(applied)
+
+  @history.all((author, edits) => {
+    forgotten = applied.count(author) - edits.size
+    every at, kept in edits {
+      kept.id.author == author and kept.id.number == forgotten + at + 1
+    }
+  })
+}
+
+fn Mailbox.has_all_beyond(self, known: Version, applied: Version) -> Bool {
+  claim result == every author: Participant { @forgotten(author, applied) <= known.count(author) }
+
+  applied.authors()
+    .all(author => applied.count(author) - @edits_by(author).size <= known.count(author))
+}
 
 pub fn Mailbox.new() -> Mailbox { Mailbox {} }
 
@@ -22,11 +78,17 @@ pub fn Mailbox.early_count(self) -> Int { @early.size }
 
 pub fn Mailbox.hold(edit self, take arrived: Edit) { @early.put(arrived.id, arrived) }
 
-// Removes and returns an edit that can now be applied, if one is being held.
+// Removes and returns someone else's edit that can now be applied, if one is being held.
 pub fn Mailbox.take_ready(edit self, ledger: Ledger) -> Edit? {
+  claim identical(@history, old @history)
+  claim if result is some(next) {
+    next.id.author != ledger.me and ledger.is_ready(next.id, next.dependencies)
+  }
+
   if @early.is_empty() { return none }
 
   for author, _ in ledger.members {
+    if author == ledger.me { continue }
     id = ledger.applied.next_id(author)
     if @early.get(id) is some(held) and ledger.is_ready(held.id, held.dependencies) {
       return @early.swap_remove(id)
@@ -37,24 +99,67 @@ pub fn Mailbox.take_ready(edit self, ledger: Ledger) -> Edit? {
 }
 
 pub fn Mailbox.remember(edit self, take applied: Edit) {
+  claim every author: Participant {
+    @edits_by(author)
+      == (old self).edits_by(author)
+        + if author == old applied.id.author { [old applied] } else { [] }
+  }
+
   @history.get_or_insert(applied.id.author, []).push(applied)
 }
 
 // Returns the remembered edits of an author that come after their first `count`.
 pub fn Mailbox.edits_after(self, author: Participant, count: Int) -> [Edit] {
-  edits = @history.get(author) else return []
+  edits = @edits_by(author)
   edits[edits.partition_point(kept => kept.id.number <= count)..]
 }
 
 // Returns the remembered edits that aren't in a version.
 pub fn Mailbox.edits_beyond(self, version: Version) -> List<Edit> {
+  claim every author: Participant {
+    every kept in @edits_after(author, version.count(author)) { result.has(kept) }
+  }
+
   var edits = List<Edit>()
-  for author, _ in @history { edits.extend(@edits_after(author, version.count(author))) }
+  for author, _ in @history {
+    invariant every done: Participant {
+      _rest.has(done) or every kept in @edits_after(done, version.count(done)) { edits.has(kept) }
+    }
+
+    edits.extend(@edits_after(author, version.count(author)))
+  }
+
   edits
+}
+
+pub proof fn Mailbox.has_beyond(self, known: Version, applied: Version, id: EditId) {
+  require @ends_at(applied), @forgotten(id.author, applied) < id.number
+  require applied.has(id), not known.has(id)
+  claim any kept in @edits_after(id.author, known.count(id.author)) { kept.id == id }
+
+  at = id.number - @forgotten(id.author, applied) - 1
+  prove @edits_by(id.author)[at].id == id
+  later = @edits_after(id.author, known.count(id.author))
+  prove later[later.size - 1 - (applied.count(id.author) - id.number)].id == id
 }
 
 // Drops the stable edits, which everyone has, and frees their memory.
 pub fn Mailbox.forget(edit self, stable: Version) {
+  claim every author: Participant {
+    @edits_by(author) == (old self).edits_after(author, stable.count(author))
+  }
+
+  claim every applied: Version {
+    if (old self).ends_at(applied) {
+      @ends_at(applied) and every author: Participant {
+        @forgotten(author, applied) == max(
+          (old self).forgotten(author, applied),
+          min(stable.count(author), applied.count(author)),
+        )
+      }
+    }
+  }
+
   for author, edit edits in @history {
     count = edits.partition_point(kept => kept.id.number <= stable.count(author))
     if count == 0 { continue }

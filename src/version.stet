@@ -15,7 +15,15 @@ pub fn Version.count(self, author: Participant) -> Size { @counts.get(author) el
 pub fn Version.has(self, id: EditId) -> Bool { id.number <= @count(id.author) }
 
 pub fn Version.has_all(self, other: Version) -> Bool {
+  claim result == every author: Participant { other.count(author) <= @count(author) }
+
   other.counts.all((author, number) => number <= @count(author))
+}
+
+pub fn Version.authors(self) -> List<Participant> {
+  claim every author: Participant { @count(author) == 0 or result.has(author) }
+
+  @counts.keys()
 }
 
 // Returns true if no author has more than this many edits.
@@ -32,6 +40,16 @@ pub fn Version.add(edit self, id: EditId) {
   }
 
   if not @has(id) { @counts[id.author] = id.number }
+}
+
+pub fn Version.add_each(edit self, ids: [EditId]) {
+  claim every author: Participant { @count(author) >= (old self).count(author) }
+  claim every id in ids { @has(id) }
+  claim every author: Participant {
+    @count(author) == (old self).count(author) or ids.has(EditId { author, number: @count(author) })
+  }
+
+  for id in ids { @add(id) }
 }
 
 pub fn Version.add_all(edit self, other: Version) {
@@ -53,6 +71,11 @@ pub fn Version.keep_common(edit self, other: Version) {
 
 // Returns each author's latest edit, leaving out those that `other` has too.
 pub fn Version.beyond(self, other: Version) -> List<EditId> {
+  claim every id in result { @has(id) }
+  claim every author: Participant {
+    @count(author) <= other.count(author) or result.has(EditId { author, number: @count(author) })
+  }
+
   var ids = List<EditId>()
   for author, number in @counts {
     if number > other.count(author) { ids.push(EditId { author, number }) }
