@@ -50,16 +50,14 @@ demo/main.stet is a longer example. Build it with `stet build demo/main.stet -o 
 ## What's proved
 - An edit counts as *stable* exactly when this copy has it, and so does every other participant who
   hasn't left, by the record that the copy keeps of them.
-- A deletion doesn't become stable while a known participant's edit that was made without knowledge
-  of it has yet to arrive, whatever truthful edits and acknowledgements are recorded, in any order
-  (proved.stet).
+- A deletion doesn't become stable until every edit made without knowledge of it has arrived, even
+  from a participant whose invitation hasn't, whatever truthful updates are merged.
+- No edit is forgotten until it's stable, and `update_for` sends a peer each edit that they may lack.
 - The clock that numbers characters always offers a time later than each author's latest.
 - Decoding a save's runs of characters never panics.
 
-The first two are about the ledger in src/ledger.stet, and only say that it's never too hasty. These
-are only tested: that deletions do become stable, that `merge` feeds the ledger correctly, that a
-participant whose invitation hasn't arrived is waited for too, and that only the tombstones of
-stable deletions are removed.
+It's only tested that deletions do become stable, and that only the tombstones of stable deletions
+are removed.
 
 ## What's only tested
 Random sessions of up to five laptops, on a network that loses, repeats and reorders updates, are

@@ -13,6 +13,7 @@ import ./src/checksum
 import ./src/collector
 import ./src/comments
 import ./src/edits { Change, Edit, Insertion, Update }
+import ./src/hindsight { Hindsight }
 import ./src/ids
 import ./src/ids { CharId, EditId, Span, max_saved_count }
 import ./src/lamport { Lamport }
@@ -48,6 +49,28 @@ pub unique type Document {
 }
   // No edit is forgotten while a participant may still need to be sent it.
   claim @mailbox.can_serve(@ledger)
+
+  // This copy's own edits don't make it too hasty about any deletion. `merge` says the same of
+  // other people's.
+  claim every pub method except [merge] {
+    every truth: Hindsight {
+      if (old self).agrees_with(truth) and @mailbox.has_made_only(@me(), truth) {
+        @agrees_with(truth)
+      }
+    }
+  }
+
+// Nothing that this copy has recorded about a deletion is untrue.
+spec fn Document.agrees_with(self, truth: Hindsight) -> Bool {
+  truth.allows_ledger(@ledger) and @mailbox.agrees_with(truth)
+}
+
+// Nor is anything that it says in an update.
+spec fn Document.is_truthful(self, update: Update) -> Bool {
+  every truth: Hindsight {
+    if @agrees_with(truth) and truth.allows(@me(), @ledger.applied) { truth.allows_update(update) }
+  }
+}
 
 data Saved {
   key_hash: u64,
@@ -110,6 +133,10 @@ pub DamagedSave is Shown {
 // Starts an empty document, with one participant. The key tells this document from all others, so
 // use something like a UUID.
 pub fn Document.new(key: Str, founder_name: Str) -> Document {
+  claim every truth: Hindsight {
+    if truth.is_rooted() and truth.founder == result.me() { result.agrees_with(truth) }
+  }
+
   key_hash = xxh.xxh64(key)
   Document { key_hash, ledger: Ledger.new(Participant(key_hash), founder_name) }
 }
@@ -150,11 +177,23 @@ pub fn Document.load(saved: [u8]) -> Document fails DamagedSave {
 
 // Adds a participant, and returns their copy. Names are only labels, and needn't differ.
 pub fn Document.invite(edit self, name: Str) -> Document fails EditError {
+  claim if succeeds {
+    every truth: Hindsight { result.agrees_with(truth) == @agrees_with(truth) }
+  }
+
   if @has_left() { fail :has_left }
 
   // A forged save, or a clash of hashes, can have a member with the newcomer's id already. An edit
   // that resolves no comment passes over that id.
-  while @ledger.members.has(@next_id().invitee()) { @make(:resolve(@next_id())) }
+  while @ledger.members.has(@next_id().invitee()) {
+    invariant every truth: Hindsight {
+      if (old self).agrees_with(truth) and @mailbox.has_made_only(@me(), truth) {
+        @agrees_with(truth)
+      }
+    }
+
+    @make(:resolve(@next_id()))
+  }
 
   newcomer = @next_id().invitee()
   @make(:invite(name))
@@ -254,6 +293,8 @@ pub fn Document.comments(self) -> List<Comment> {
 // Returns an update with the edits that this participant has made since the last call, and their
 // acknowledgement, to send to everyone who is online. If it's lost, `update_for` makes up for it.
 pub fn Document.take_news(edit self) -> List<u8> {
+  claim if Update.decode(result) returns some(update) { @is_truthful(update) }
+
   edits = copy @mailbox.edits_after(@me(), @announced)
   @announced = @ledger.applied.count(@me())
   @encode(edits, [@ledger.acknowledgement()])
@@ -262,6 +303,8 @@ pub fn Document.take_news(edit self) -> List<u8> {
 // Returns an update with every edit here, whoever made it, that a peer isn't known to have, and
 // with everyone's latest acknowledgement.
 pub fn Document.update_for(self, peer: Participant) -> List<u8> {
+  claim if Update.decode(result) returns some(update) { @is_truthful(update) }
+
   // A peer who hasn't left is sent each edit that they may lack.
   claim if Update.decode(result) returns decoded {
     decoded is some(update) and every id: EditId {
@@ -287,6 +330,15 @@ pub fn Document.update_for(self, peer: Participant) -> List<u8> {
 // Merges an update from another copy. Updates may come in any order, and more than once. An edit
 // that comes before one that it depends on is held until that arrives.
 pub fn Document.merge(edit self, update: [u8]) fails MergeError {
+  // Truthful updates never make a copy too hasty about a deletion, in whatever order they come.
+  claim if Update.decode(update) returns some(heard) {
+    every truth: Hindsight {
+      if (old self).agrees_with(truth) and truth.allows_update(heard) { @agrees_with(truth) }
+    }
+  }
+
+  claim if fails and not fails :invalid_edit { identical(self, old self) }
+
   // The others don't keep edits for someone who has left, so this copy could never catch up.
   if @has_left() { fail :has_left }
 
@@ -297,18 +349,43 @@ pub fn Document.merge(edit self, update: [u8]) fails MergeError {
     fail :old_backup
   }
 
+  @hold_new(edits)
+  if not @apply_ready() { fail :invalid_edit }
+  @hear(acknowledgements)
+}
+
+fn Document.hold_new(edit self, take edits: List<Edit>) {
+  claim every truth: Hindsight {
+    if (old self).agrees_with(truth) and every sent in old edits { truth.allows_edit(sent) } {
+      @agrees_with(truth)
+    }
+  }
+
   for arrived in take edits {
     if not @ledger.applied.has(arrived.id) { @mailbox.hold(arrived) }
   }
+}
+
+// Applies each held edit that's ready. Returns false if it stops at one that's impossible.
+fn Document.apply_ready(edit self) -> Bool {
+  claim every truth: Hindsight {
+    if (old self).agrees_with(truth) { @agrees_with(truth) }
+  }
 
   while @mailbox.take_ready(@ledger) is some(next) {
-    if not @is_possible(next) { fail :invalid_edit }
-    author = next.id.author
+    if not @is_possible(next) { return false }
     @apply(next)
+  }
 
-    // This has to follow `apply`, or someone whom the edit invites would be credited with what
-    // their inviter only learned afterward.
-    @ledger.settle(author)
+  true
+}
+
+fn Document.hear(edit self, acknowledgements: [Acknowledgement]) {
+  claim every truth: Hindsight {
+    if (old self).agrees_with(truth)
+        and every heard in acknowledgements { truth.allows(heard.participant, heard.had) } {
+      @agrees_with(truth)
+    }
   }
 
   for heard in acknowledgements { @ledger.acknowledge(heard) }
@@ -353,6 +430,17 @@ fn Document.make(edit self, take change: Change) {
   proved require not @has_left()
   claim @has_left() == (old change is :leave)
   claim @ledger.members[@me()].settled.has_all(@ledger.applied)
+  claim @me() == (old self).me()
+
+  // The edit doesn't say that its author had anything that they didn't.
+  claim @mailbox.edits_by(@me()).last() is some(made)
+    and every dependency in made.dependencies { (old self).ledger.applied.has(dependency) }
+  claim every truth: Hindsight {
+    if @mailbox.has_made_only(@me(), truth) {
+      (old self).mailbox.has_made_only(@me(), truth)
+        and (not (old self).agrees_with(truth) or @agrees_with(truth))
+    }
+  }
 
   @apply(Edit { id: @next_id(), dependencies: @ledger.dependencies(), change })
 }
@@ -387,9 +475,27 @@ fn Document.apply(edit self, take next: Edit) {
   proved require @ledger.is_ready(next.id, next.dependencies)
   proved require not @ledger.members[next.id.author].has_left
   proved require next.id.author != @me() or next.dependencies == @ledger.dependencies()
+  claim every truth: Hindsight {
+    if (old self).agrees_with(truth) and truth.allows_edit(old next) { @agrees_with(truth) }
+  }
+
+  claim @me() == (old self).me()
+  claim @mailbox.edits_by(old next.id.author)
+    == (old self).mailbox.edits_by(old next.id.author) + [old next]
+  claim @has_left()
+    == if old next.id.author == @me() { old next.change is :leave } else { (old self).has_left() }
+  claim old next.id.author != @me() or @ledger.members[@me()].settled.has_all(@ledger.applied)
+
+  @carry_out(next)
+  enter(edit @ledger, next)
+  @mailbox.remember(next)
+}
+
+// Changes the text, a cursor or a comment as an edit says.
+fn Document.carry_out(edit self, next: Edit) {
+  claim identical(@ledger, old @ledger) and identical(@mailbox, old @mailbox)
 
   author = next.id.author
-  @ledger.record(next.id, next.dependencies)
   match next.change {
     :insert(Insertion { after, time, text }) => {
       first = CharId { time, author }
@@ -397,16 +503,38 @@ fn Document.apply(edit self, take next: Edit) {
       @clock.observe(Span { first, length: text.char_count() })
     }
     :delete(spans) => for span in spans { @sequence.delete(span, next.id) }
-    :invite(name) => @ledger.admit(next.id.invitee(), name, author)
-    :leave => {
-      @ledger.retire(author)
-      @anchors.cursors.swap_remove(author)
-    }
+    :invite(_) => {}
     :set_cursor(some(cursor)) => @anchors.cursors[author] = cursor
-    :set_cursor(none) => @anchors.cursors.swap_remove(author)
+    :set_cursor(none) | :leave => @anchors.cursors.swap_remove(author)
     :comment(note) => @anchors.comments[next.id] = note
     :resolve(id) => @anchors.comments.swap_remove(id)
   }
+}
 
-  @mailbox.remember(next)
+// Enters an edit in the ledger.
+fn enter(edit ledger: Ledger, next: Edit) {
+  spec author = next.id.author
+  proved require ledger.is_ready(next.id, next.dependencies), not ledger.members[author].has_left
+  proved require author != ledger.me or next.dependencies == ledger.dependencies()
+  claim ledger.me == old ledger.me and ledger.members.has(author)
+  claim every other: Participant {
+    ledger.applied.count(other) == (old ledger).applied.count(other) + Int(other == author)
+  }
+
+  claim ledger.members[author].has_left == (next.change is :leave)
+  claim author != ledger.me or ledger.members[author].settled.has_all(ledger.applied)
+  claim author == ledger.me
+    or ledger.members[ledger.me].has_left == old ledger.members[ledger.me].has_left
+  claim every id: EditId { not (old ledger).is_stable(id) or ledger.is_stable(id) }
+  claim every truth: Hindsight {
+    if truth.allows_ledger(old ledger) and truth.allows_edit(next) { truth.allows_ledger(ledger) }
+  }
+
+  ledger.record(next.id, next.dependencies)
+  if next.change is :invite(name) { ledger.admit(next.id.invitee(), name, next.id.author) }
+  if next.change is :leave { ledger.retire(next.id.author) }
+
+  // This comes last, or someone whom the edit invites would be credited with what their inviter
+  // only learned afterward.
+  if next.id.author != ledger.me { ledger.settle(next.id.author) }
 }

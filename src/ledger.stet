@@ -157,12 +157,6 @@ pub spec fn Ledger.is_stable(self, id: EditId) -> Bool {
 
 // Returns the stable edits: those that every edit still to come was made knowing of.
 pub fn Ledger.stable(self) -> Version {
-  claim every peer, member in @members {
-    peer == @me
-      or member.has_left
-      or every author: Participant { result.count(author) <= member.settled.count(author) }
-  }
-
   claim every id: EditId { result.has(id) == @is_stable(id) }
 
   var stable = @applied
@@ -177,6 +171,5 @@ pub fn Ledger.stable(self) -> Version {
     if @waits_for(participant) { stable.keep_common(member.settled) }
   }
 
-  prove every author: Participant { stable.has(EditId { author, number: stable.count(author) }) }
   stable
 }

@@ -3,6 +3,7 @@
 
 import bytes { Bytes }
 import ./edits { Edit }
+import ./hindsight { Hindsight }
 import ./ids { EditId, Participant }
 import ./ledger { Ledger }
 import ./version { Version }
@@ -41,6 +42,15 @@ pub spec fn Mailbox.can_serve(self, ledger: Ledger) -> Bool {
       @forgotten(author, ledger.applied) <= member.settled.count(author)
     }
   }
+}
+
+pub spec fn Mailbox.agrees_with(self, truth: Hindsight) -> Bool {
+  every _, held in @early { truth.allows_edit(held) }
+    and every author: Participant { @has_made_only(author, truth) }
+}
+
+pub spec fn Mailbox.has_made_only(self, author: Participant, truth: Hindsight) -> Bool {
+  every kept in @edits_by(author) { truth.allows_edit(kept) }
 }
 
 // Tests `can_serve`, for a mailbox and a ledger that were read from a save.
@@ -118,6 +128,10 @@ pub fn Mailbox.edits_after(self, author: Participant, count: Int) -> [Edit] {
 pub fn Mailbox.edits_beyond(self, version: Version) -> List<Edit> {
   claim every author: Participant {
     every kept in @edits_after(author, version.count(author)) { result.has(kept) }
+  }
+
+  claim every sent in result {
+    any author: Participant { @edits_by(author).has(sent) }
   }
 
   var edits = List<Edit>()

@@ -1,0 +1,96 @@
+// The terms for the rule that a tombstone stays until every edit made without knowledge of its
+// deletion has arrived. Nothing here runs.
+//
+// No copy can know which edits those are, so the claims hold for every `Hindsight`. Each call of a
+// Document keeps it in agreement with the true one, and then `no_edit_is_late` gives the rule.
+
+import ./edits { Edit, Update }
+import ./ids { EditId, Participant }
+import ./ledger { Ledger }
+import ./version { Version }
+
+// What someone who saw a document's whole life could say about one deletion.
+pub data Hindsight {
+  deletion: EditId,
+
+  // Every edit that was ever made without knowledge of the deletion, on any laptop.
+  unaware: Version,
+
+  // Those of them that are invitations, in the order that they were made.
+  invitations: List<EditId>,
+  founder: Participant,
+} where not unaware.has(deletion)
+
+// Whoever made an unaware edit is the founder, or was invited by an earlier one.
+pub spec fn Hindsight.is_rooted(self) -> Bool {
+  every author: Participant {
+    @unaware.count(author) == 0 or @is_among(author, @invitations.size)
+  }
+    and every at, invitation in @invitations {
+      invitation.number > 0 and @unaware.has(invitation) and @is_among(invitation.author, at)
+    }
+}
+
+spec fn Hindsight.is_among(self, participant: Participant, count: Int) -> Bool {
+  participant == @founder
+    or any at, invitation in @invitations { at < count and invitation.invitee() == participant }
+}
+
+// A participant who has the deletion has already made all of their unaware edits.
+pub spec fn Hindsight.allows(self, participant: Participant, had: Version) -> Bool {
+  not had.has(@deletion) or @unaware.count(participant) <= had.count(participant)
+}
+
+// An unaware edit doesn't depend on the deletion, nobody edits after leaving, and a guest starts
+// with what their inviter knew.
+pub spec fn Hindsight.allows_edit(self, made: Edit) -> Bool {
+  (not @unaware.has(made.id) or every dependency in made.dependencies {
+    dependency.author != @deletion.author or dependency.number < @deletion.number
+  })
+    and match made.change {
+      :invite(_) => @unaware.has(made.id) or @unaware.count(made.id.invitee()) == 0
+      :leave => @unaware.count(made.id.author) <= made.id.number and not @invitations.has(made.id)
+      else => not @invitations.has(made.id)
+    }
+}
+
+pub spec fn Hindsight.allows_update(self, update: Update) -> Bool {
+  every sent in update.edits { @allows_edit(sent) }
+    and every heard in update.acknowledgements { @allows(heard.participant, heard.had) }
+}
+
+// The ledger has everyone whose invitation has arrived, and still waits for each member who has an
+// unaware edit on its way.
+pub spec fn Hindsight.allows_ledger(self, ledger: Ledger) -> Bool {
+  ledger.members.has(@founder)
+    and every invitation in @invitations {
+      not ledger.applied.has(invitation) or ledger.members.has(invitation.invitee())
+    }
+    and every participant, member in ledger.members {
+      @allows(participant, member.settled)
+        and @allows(participant, member.pending)
+        and (@unaware.count(participant) <= ledger.applied.count(participant)
+          or not (member.has_left or member.settled.has(@deletion)))
+    }
+}
+
+// Once a deletion is stable, every unaware edit has arrived, even from guests of guests.
+pub proof fn Hindsight.no_edit_is_late(self, ledger: Ledger) {
+  require @is_rooted(), @allows_ledger(ledger), @allows(ledger.me, ledger.applied)
+  require ledger.is_stable(@deletion)
+  claim every id: EditId { not @unaware.has(id) or ledger.applied.has(id) }
+
+  @invitations_have_arrived(ledger, @invitations.size)
+}
+
+proof fn Hindsight.invitations_have_arrived(self, ledger: Ledger, count: Int) {
+  require @is_rooted(), @allows_ledger(ledger), @allows(ledger.me, ledger.applied)
+  require ledger.is_stable(@deletion), 0 <= count <= @invitations.size
+  claim every at in 0..count { ledger.applied.has(@invitations[at]) }
+  decreases count
+
+  if count > 0 {
+    @invitations_have_arrived(ledger, count - 1)
+    prove ledger.members.has(@invitations[count - 1].author)
+  }
+}
