@@ -52,12 +52,12 @@ demo/main.stet is a longer example. Build it with `stet build demo/main.stet -o 
   hasn't left, by the record that the copy keeps of them.
 - A deletion doesn't become stable until every edit made without knowledge of it has arrived, even
   from a participant whose invitation hasn't, whatever truthful updates are merged.
+- `merge` applies each edit that isn't waiting for another, and counts each acknowledgement.
 - No edit is forgotten until it's stable, and `update_for` sends a peer each edit that they may lack.
 - The clock that numbers characters always offers a time later than each author's latest.
 - Decoding a save's runs of characters never panics.
 
-It's only tested that deletions do become stable, and that only the tombstones of stable deletions
-are removed.
+It's only tested that only the tombstones of stable deletions are removed.
 
 ## What's only tested
 Random sessions of up to five laptops, on a network that loses, repeats and reorders updates, are

@@ -50,6 +50,9 @@ pub unique type Document {
   // No edit is forgotten while a participant may still need to be sent it.
   claim @mailbox.can_serve(@ledger)
 
+  // An acknowledgement counts as soon as the edits that it overtook have arrived.
+  claim @ledger.is_settled()
+
   // This copy's own edits don't make it too hasty about any deletion. `merge` says the same of
   // other people's.
   claim every pub method except [merge] {
@@ -88,6 +91,7 @@ Saved is Bytes
 // it's unpacked.
 fn Saved.is_possible(self) -> Bool {
   @mailbox.fits(@ledger)
+    and @ledger.is_settled()
     and @ledger.applied.is_within(max_saved_count)
     and @clock.now <= max_saved_count
     and @anchors.comments.all((_, note) => note.spans.all(span => @clock.has_passed(span)))
@@ -337,24 +341,56 @@ pub fn Document.merge(edit self, update: [u8]) fails MergeError {
     }
   }
 
+  // Nor is it too slow. Each edit is applied unless it's waiting for another, and each
+  // acknowledgement is recorded. What everyone has acknowledged is then stable.
+  claim if succeeds and Update.decode(update) returns some(heard) {
+    @mailbox.has_none_ready(@ledger)
+      and every sent in heard.edits { @has_received(sent.id) }
+      and every acknowledgement in heard.acknowledgements { @ledger.has_heard(acknowledgement) }
+  }
+
+  claim every id: EditId {
+    not (old self).has_received(id) or @has_received(id) or fails :invalid_edit
+  }
+
+  claim every id: EditId { not (old @ledger).is_stable(id) or @ledger.is_stable(id) }
+
+  // An update is only refused for the reason that's given, and then nothing has changed.
+  claim if Update.decode(update) returns some(heard) {
+    if not (old self).has_left()
+        and heard.document == @key_hash
+        and not (old self).is_outdated_by(heard) {
+      succeeds or fails :invalid_edit
+    }
+  }
+
   claim if fails and not fails :invalid_edit { identical(self, old self) }
 
   // The others don't keep edits for someone who has left, so this copy could never catch up.
   if @has_left() { fail :has_left }
 
-  Update { document, edits, acknowledgements } = Update.decode(update) else fail :damaged
-  if document != @key_hash { fail :other_document }
-  if acknowledgements.any(heard => @ledger.is_outdated_by(heard)) { fail :old_backup }
-  if edits.any(sent => sent.id.author == @me() and not @ledger.applied.has(sent.id)) {
-    fail :old_backup
-  }
+  received = Update.decode(update) else fail :damaged
+  if received.document != @key_hash { fail :other_document }
+  if @is_outdated_by(received) { fail :old_backup }
 
-  @hold_new(edits)
+  @hold_new(take received.edits)
   if not @apply_ready() { fail :invalid_edit }
-  @hear(acknowledgements)
+  @hear(received.acknowledgements)
+}
+
+// Returns true if an update shows that this participant has made or had edits that aren't here.
+fn Document.is_outdated_by(self, update: Update) -> Bool {
+  update.acknowledgements.any(heard => @ledger.is_outdated_by(heard))
+    or update.edits.any(sent => sent.id.author == @me() and not @ledger.applied.has(sent.id))
+}
+
+spec fn Document.has_received(self, id: EditId) -> Bool {
+  @ledger.applied.has(id) or @mailbox.is_holding(id)
 }
 
 fn Document.hold_new(edit self, take edits: List<Edit>) {
+  claim every sent in old edits { @has_received(sent.id) }
+  claim every id: EditId { not (old self).has_received(id) or @has_received(id) }
   claim every truth: Hindsight {
     if (old self).agrees_with(truth) and every sent in old edits { truth.allows_edit(sent) } {
       @agrees_with(truth)
@@ -368,6 +404,12 @@ fn Document.hold_new(edit self, take edits: List<Edit>) {
 
 // Applies each held edit that's ready. Returns false if it stops at one that's impossible.
 fn Document.apply_ready(edit self) -> Bool {
+  claim if result {
+    @mailbox.has_none_ready(@ledger)
+      and every id: EditId { not (old self).has_received(id) or @has_received(id) }
+  }
+
+  claim every id: EditId { not (old @ledger).is_stable(id) or @ledger.is_stable(id) }
   claim every truth: Hindsight {
     if (old self).agrees_with(truth) { @agrees_with(truth) }
   }
@@ -381,6 +423,13 @@ fn Document.apply_ready(edit self) -> Bool {
 }
 
 fn Document.hear(edit self, acknowledgements: [Acknowledgement]) {
+  claim every heard in acknowledgements { @ledger.has_heard(heard) }
+  claim every id: EditId { not (old @ledger).is_stable(id) or @ledger.is_stable(id) }
+  claim identical(@ledger.applied, old @ledger.applied) and @me() == (old self).me()
+  claim every other: Participant {
+    @ledger.members.has(other) == (old @ledger).members.has(other)
+  }
+
   claim every truth: Hindsight {
     if (old self).agrees_with(truth)
         and every heard in acknowledgements { truth.allows(heard.participant, heard.had) } {
@@ -526,6 +575,7 @@ fn enter(edit ledger: Ledger, next: Edit) {
   claim author == ledger.me
     or ledger.members[ledger.me].has_left == old ledger.members[ledger.me].has_left
   claim every id: EditId { not (old ledger).is_stable(id) or ledger.is_stable(id) }
+  claim not (old ledger).is_settled() or ledger.is_settled()
   claim every truth: Hindsight {
     if truth.allows_ledger(old ledger) and truth.allows_edit(next) { truth.allows_ledger(ledger) }
   }

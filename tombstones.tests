@@ -434,6 +434,19 @@ test "a save that has lost an edit which someone still needs is refused" {
   expect load_parts(parts) fails DamagedSave {}
 }
 
+test "a save with an acknowledgement that would never come to count is refused" {
+  var ann = Document.new("plan", "Ann"), bo = ann.invite("Bo")
+  bo.insert(0, "late")
+  [late] = copy bo.mailbox.edits_by(bo.me()) else panic("Bo has made one edit")
+  var parts = parts_of(ann)
+  parts.ledger.acknowledge(bo.ledger.acknowledgement())
+  expect load_parts(parts) succeeds
+
+  parts.ledger.record(late.id, late.dependencies)
+  parts.mailbox.remember(late)
+  expect load_parts(parts) fails DamagedSave {}
+}
+
 test "a copy that has left makes no edit, even if its save gives it a cursor" {
   var (ann, _) = busy_pair()
   cursors = copy ann.anchors.cursors

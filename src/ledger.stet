@@ -114,6 +114,10 @@ pub fn Ledger.is_outdated_by(self, heard: Acknowledgement) -> Bool {
 // Records an acknowledgement. One that overtook its sender's invitation is dropped, which is
 // harmless, since each of their updates has a new one.
 pub fn Ledger.acknowledge(edit self, heard: Acknowledgement) {
+  claim @has_heard(heard)
+  claim every earlier: Acknowledgement { not (old self).has_heard(earlier) or @has_heard(earlier) }
+  claim not (old self).is_settled() or @is_settled()
+
   sender = heard.participant
   if sender == @me { return }
 
@@ -131,6 +135,24 @@ pub fn Ledger.settle(edit self, participant: Participant) {
   if member.pending.count(participant) <= @applied.count(participant) {
     member.settled.add_all(member.pending)
     member.pending = Version.new()
+  }
+}
+
+// Returns true if each acknowledgement that's still pending is waiting for one of its sender's
+// edits.
+pub fn Ledger.is_settled(self) -> Bool {
+  every participant, member in @members {
+    member.pending.is_empty()
+      or (participant != @me and member.pending.count(participant) > @applied.count(participant))
+  }
+}
+
+// An acknowledgement has been recorded, and counts unless it overtook one of its sender's edits.
+pub spec fn Ledger.has_heard(self, heard: Acknowledgement) -> Bool {
+  member = @members.get(heard.participant) else return true
+  has_overtaken = heard.had.count(heard.participant) > @applied.count(heard.participant)
+  heard.participant == @me or every id: EditId {
+    not heard.had.has(id) or member.settled.has(id) or (has_overtaken and member.pending.has(id))
   }
 }
 

@@ -53,6 +53,15 @@ pub spec fn Mailbox.has_made_only(self, author: Participant, truth: Hindsight) -
   every kept in @edits_by(author) { truth.allows_edit(kept) }
 }
 
+pub spec fn Mailbox.is_holding(self, id: EditId) -> Bool { @early.has(id) }
+
+// Each edit by someone else that's being held is waiting for another.
+pub spec fn Mailbox.has_none_ready(self, ledger: Ledger) -> Bool {
+  every id, held in @early {
+    id.author == ledger.me or not ledger.is_ready(id, held.dependencies)
+  }
+}
+
 // Tests `can_serve`, for a mailbox and a ledger that were read from a save.
 pub fn Mailbox.fits(self, ledger: Ledger) -> Bool {
   claim result == @can_serve(ledger)
@@ -91,6 +100,12 @@ pub fn Mailbox.hold(edit self, take arrived: Edit) { @early.put(arrived.id, arri
 // Removes and returns someone else's edit that can now be applied, if one is being held.
 pub fn Mailbox.take_ready(edit self, ledger: Ledger) -> Edit? {
   claim identical(@history, old @history)
+  claim (result is none) == (old self).has_none_ready(ledger)
+  claim every id: EditId {
+    @early.get(id) == if result?.id == id { none } else { (old @early).get(id) }
+  }
+
+  claim if result is some(next) { (old @early).get(next.id) == next }
   claim if result is some(next) {
     next.id.author != ledger.me and ledger.is_ready(next.id, next.dependencies)
   }

@@ -14,6 +14,8 @@ pub fn Version.count(self, author: Participant) -> Size { @counts.get(author) el
 
 pub fn Version.has(self, id: EditId) -> Bool { id.number <= @count(id.author) }
 
+pub fn Version.is_empty(self) -> Bool { @counts.is_empty() }
+
 pub fn Version.has_all(self, other: Version) -> Bool {
   claim result == every author: Participant { other.count(author) <= @count(author) }
 
