@@ -5,6 +5,8 @@
 
 pub module
 
+part src/applying
+
 import bytes
 import bytes { Bytes }
 import xxh
@@ -378,68 +380,6 @@ pub fn Document.merge(edit self, update: [u8]) fails MergeError {
   @hear(received.acknowledgements)
 }
 
-// Returns true if an update shows that this participant has made or had edits that aren't here.
-fn Document.is_outdated_by(self, update: Update) -> Bool {
-  update.acknowledgements.any(heard => @ledger.is_outdated_by(heard))
-    or update.edits.any(sent => sent.id.author == @me() and not @ledger.applied.has(sent.id))
-}
-
-spec fn Document.has_received(self, id: EditId) -> Bool {
-  @ledger.applied.has(id) or @mailbox.is_holding(id)
-}
-
-fn Document.hold_new(edit self, take edits: List<Edit>) {
-  claim every sent in old edits { @has_received(sent.id) }
-  claim every id: EditId { not (old self).has_received(id) or @has_received(id) }
-  claim every truth: Hindsight {
-    if (old self).agrees_with(truth) and every sent in old edits { truth.allows_edit(sent) } {
-      @agrees_with(truth)
-    }
-  }
-
-  for arrived in take edits {
-    if not @ledger.applied.has(arrived.id) { @mailbox.hold(arrived) }
-  }
-}
-
-// Applies each held edit that's ready. Returns false if it stops at one that's impossible.
-fn Document.apply_ready(edit self) -> Bool {
-  claim if result {
-    @mailbox.has_none_ready(@ledger)
-      and every id: EditId { not (old self).has_received(id) or @has_received(id) }
-  }
-
-  claim every id: EditId { not (old @ledger).is_stable(id) or @ledger.is_stable(id) }
-  claim every truth: Hindsight {
-    if (old self).agrees_with(truth) { @agrees_with(truth) }
-  }
-
-  while @mailbox.take_ready(@ledger) is some(next) {
-    if not @is_possible(next) { return false }
-    @apply(next)
-  }
-
-  true
-}
-
-fn Document.hear(edit self, acknowledgements: [Acknowledgement]) {
-  claim every heard in acknowledgements { @ledger.has_heard(heard) }
-  claim every id: EditId { not (old @ledger).is_stable(id) or @ledger.is_stable(id) }
-  claim identical(@ledger.applied, old @ledger.applied) and @me() == (old self).me()
-  claim every other: Participant {
-    @ledger.members.has(other) == (old @ledger).members.has(other)
-  }
-
-  claim every truth: Hindsight {
-    if (old self).agrees_with(truth)
-        and every heard in acknowledgements { truth.allows(heard.participant, heard.had) } {
-      @agrees_with(truth)
-    }
-  }
-
-  for heard in acknowledgements { @ledger.acknowledge(heard) }
-}
-
 // Returns the number of edits that are being held until earlier ones arrive.
 pub fn Document.early_edit_count(self) -> Int { @mailbox.early_count() }
 
@@ -470,121 +410,4 @@ fn Document.check_edit(self, start: Int, end: Int) fails EditError {
 
 fn Document.left_of(self, position: Int) -> CharId? {
   if position == 0 { none } else { @sequence.id_at(position - 1) }
-}
-
-fn Document.next_id(self) -> EditId { @ledger.applied.next_id(@me()) }
-
-// Makes an edit of this participant's own.
-fn Document.make(edit self, take change: Change) {
-  proved require not @has_left()
-  claim @has_left() == (old change is :leave)
-  claim @ledger.members[@me()].settled.has_all(@ledger.applied)
-  claim @me() == (old self).me()
-
-  // The edit doesn't say that its author had anything that they didn't.
-  claim @mailbox.edits_by(@me()).last() is some(made)
-    and every dependency in made.dependencies { (old self).ledger.applied.has(dependency) }
-  claim every truth: Hindsight {
-    if @mailbox.has_made_only(@me(), truth) {
-      (old self).mailbox.has_made_only(@me(), truth)
-        and (not (old self).agrees_with(truth) or @agrees_with(truth))
-    }
-  }
-
-  @apply(Edit { id: @next_id(), dependencies: @ledger.dependencies(), change })
-}
-
-// Returns true if a correct copy could have made an edit whose dependencies are all here.
-fn Document.is_possible(self, next: Edit) -> Bool {
-  if @ledger.members[next.id.author].has_left { return false }
-
-  match next.change {
-    :insert(Insertion { after, time, text }) => {
-      if after is some(neighbor) and not (neighbor.time < time and @has_char(neighbor)) {
-        return false
-      }
-
-      not text.is_empty() and @clock.allows(CharId { time, author: next.id.author })
-    }
-    :delete(spans) => spans.all(span => @sequence.has(span))
-    :invite(_) => not @ledger.members.has(next.id.invitee())
-    :leave => true
-    :set_cursor(cursor) => if cursor?.after is some(left) { @has_char(left) } else { true }
-    :comment(note) => note.spans.all(span => @sequence.has(span))
-
-    // The comment may be gone already, if two participants resolved it at once.
-    :resolve(_) => true
-  }
-}
-
-fn Document.has_char(self, id: CharId) -> Bool { @sequence.has(Span { first: id, length: 1 }) }
-
-// Every edit takes this path, whoever made it.
-fn Document.apply(edit self, take next: Edit) {
-  proved require @ledger.is_ready(next.id, next.dependencies)
-  proved require not @ledger.members[next.id.author].has_left
-  proved require next.id.author != @me() or next.dependencies == @ledger.dependencies()
-  claim every truth: Hindsight {
-    if (old self).agrees_with(truth) and truth.allows_edit(old next) { @agrees_with(truth) }
-  }
-
-  claim @me() == (old self).me()
-  claim @mailbox.edits_by(old next.id.author)
-    == (old self).mailbox.edits_by(old next.id.author) + [old next]
-  claim @has_left()
-    == if old next.id.author == @me() { old next.change is :leave } else { (old self).has_left() }
-  claim old next.id.author != @me() or @ledger.members[@me()].settled.has_all(@ledger.applied)
-
-  @carry_out(next)
-  enter(edit @ledger, next)
-  @mailbox.remember(next)
-}
-
-// Changes the text, a cursor or a comment as an edit says.
-fn Document.carry_out(edit self, next: Edit) {
-  claim identical(@ledger, old @ledger) and identical(@mailbox, old @mailbox)
-
-  author = next.id.author
-  match next.change {
-    :insert(Insertion { after, time, text }) => {
-      first = CharId { time, author }
-      @sequence.insert(after, first, text)
-      @clock.observe(Span { first, length: text.char_count() })
-    }
-    :delete(spans) => for span in spans { @sequence.delete(span, next.id) }
-    :invite(_) => {}
-    :set_cursor(some(cursor)) => @anchors.cursors[author] = cursor
-    :set_cursor(none) | :leave => @anchors.cursors.swap_remove(author)
-    :comment(note) => @anchors.comments[next.id] = note
-    :resolve(id) => @anchors.comments.swap_remove(id)
-  }
-}
-
-// Enters an edit in the ledger.
-fn enter(edit ledger: Ledger, next: Edit) {
-  spec author = next.id.author
-  proved require ledger.is_ready(next.id, next.dependencies), not ledger.members[author].has_left
-  proved require author != ledger.me or next.dependencies == ledger.dependencies()
-  claim ledger.me == old ledger.me and ledger.members.has(author)
-  claim every other: Participant {
-    ledger.applied.count(other) == (old ledger).applied.count(other) + Int(other == author)
-  }
-
-  claim ledger.members[author].has_left == (next.change is :leave)
-  claim author != ledger.me or ledger.members[author].settled.has_all(ledger.applied)
-  claim author == ledger.me
-    or ledger.members[ledger.me].has_left == old ledger.members[ledger.me].has_left
-  claim every id: EditId { not (old ledger).is_stable(id) or ledger.is_stable(id) }
-  claim not (old ledger).is_settled() or ledger.is_settled()
-  claim every truth: Hindsight {
-    if truth.allows_ledger(old ledger) and truth.allows_edit(next) { truth.allows_ledger(ledger) }
-  }
-
-  ledger.record(next.id, next.dependencies)
-  if next.change is :invite(name) { ledger.admit(next.id.invitee(), name, next.id.author) }
-  if next.change is :leave { ledger.retire(next.id.author) }
-
-  // This comes last, or someone whom the edit invites would be credited with what their inviter
-  // only learned afterward.
-  if next.id.author != ledger.me { ledger.settle(next.id.author) }
 }
