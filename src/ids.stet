@@ -26,10 +26,22 @@ pub data CharId { time: Size, author: Participant }
 pub CharId is Ordered
 
 // Returns the id of the character that the same author inserted `count` ticks later.
-pub fn CharId.plus(self, count: Int) -> CharId { CharId { time: @time + count, author: @author } }
+pub fn CharId.plus(self, count: Int) -> CharId {
+  require 0 <= count <= Size.largest() - @time
+
+  CharId { time: @time + count, author: @author }
+}
 
 // Characters with the same author and consecutive times.
 pub data Span { first: CharId, length: Size } where length > 0
 
 // Returns the id that would follow the span's last.
-pub fn Span.end(self) -> CharId { @first.plus(@length) }
+pub fn Span.end(self) -> CharId {
+  require @length <= Size.largest() - @first.time
+
+  @first.plus(@length)
+}
+
+pub spec fn Span.has(self, id: CharId) -> Bool {
+  id.author == @first.author and @first.time <= id.time < @first.time + @length
+}

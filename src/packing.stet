@@ -35,7 +35,7 @@ pub fn Sequence.unpack(packed: Packed, clock: Lamport) -> Sequence? {
   var sequence = Sequence.new(), rest = packed.text[..], total: Size = 0
   for run in packed.runs {
     first = CharId { time: run.time, author: try packed.authors.get(run.author) }
-    if run.length == 0 { return none }
+    if not 0 < run.length <= Size.largest() - run.time { return none }
     total = try Size.of(total + run.length)
 
     span = Span { first, length: run.length }
@@ -57,5 +57,6 @@ pub fn Sequence.unpack(packed: Packed, clock: Lamport) -> Sequence? {
 }
 
 fn Sequence.overlaps(self, span: Span) -> Bool {
-  @find(span.first) is not none or (@next_run_id(span.first) is some(next) and next < span.end())
+  @find(span.first) is not none
+    or (@directory.next_after(span.first) is some(next) and next < span.end())
 }

@@ -1,12 +1,12 @@
 // A document's characters in order, both visible and deleted. It's a replicated growable array
 // (RGA): an insertion names the character on its left, and passes any later ids that follow that.
 //
-// Characters are kept in runs, and runs on pages. The outline finds a page by position, and each
-// author's index finds one by id.
+// Characters are kept in runs, and runs on pages. The outline finds a page by position, and the
+// directory finds one by id.
 
 part packing
 
-import sorted { SortedMap }
+import ./directory { Directory }
 import ./ids { CharId, EditId, Participant, Span }
 import ./lamport { Lamport }
 import ./outline { Outline }
@@ -43,9 +43,7 @@ data Gap { page: Int, slot: Int }
 pub type Sequence {
   pages: List<List<Run>> = [[]],
   outline: Outline = Outline.new(),
-
-  // For each author, the page of each run, by the time of the run's first character.
-  index: Map<Participant, SortedMap<Int, Int>> = Map(),
+  directory: Directory = Directory.new(),
 
   // The page that was edited last, where the next edit is likely to be too.
   recent_page: Int = 0,
@@ -121,7 +119,7 @@ pub fn Sequence.each_visible(self, span: Span, visit: fn(Int, Int, Str)) {
   var id = span.first
   while id.time < end.time {
     spot = @find(id) else {
-      id = @next_run_id(id) else return
+      id = @directory.next_after(id) else return
       continue
     }
 
@@ -260,14 +258,7 @@ fn Sequence.spot_of(self, id: CharId) -> Spot {
 fn Sequence.find(self, id: CharId) -> Spot? {
   if @find_on(@recent_page, id) is some(spot) { return spot }
 
-  var runs = (try @index.get(id.author)).iter().at_most(id.time).descending()
-  @find_on((try runs.next()).value, id)
-}
-
-// Returns the first id of the same author's next run after this id, by time.
-fn Sequence.next_run_id(self, id: CharId) -> CharId? {
-  var runs = (try @index.get(id.author)).iter().greater_than(id.time)
-  CharId { time: (try runs.next()).key, author: id.author }
+  @find_on(try @directory.page_near(id), id)
 }
 
 fn Sequence.find_on(self, page: Int, id: CharId) -> Spot? {
@@ -317,7 +308,7 @@ fn Sequence.place(edit self, gap: Gap, run: Run) -> Gap {
   var slot = gap.slot
   if slot == 0 or not @pages[gap.page][slot - 1].absorb(run) {
     @pages[gap.page].insert(slot, run)
-    @index_run(run, gap.page)
+    @directory.put(run.span.first, gap.page)
     slot += 1
   }
 
@@ -376,7 +367,7 @@ fn Sequence.split_run(edit self, page: Int, slot: Int, count: Int) {
 
   @pages[page][slot] = left
   @pages[page].insert(slot + 1, right)
-  @index_run(right, page)
+  @directory.put(right.span.first, page)
 }
 
 // Returns where the store has the character at an offset in a run of `length` characters.
@@ -396,12 +387,7 @@ fn Sequence.balance(edit self, gap: Gap) -> Gap {
   weight = moved.sum(run => run.width())
   @outline.adjust(gap.page, -weight)
   @outline.adjust(page, weight)
-  for run in moved { @index_run(run, page) }
+  for run in moved { @directory.put(run.span.first, page) }
   @pages.push(moved)
   if gap.slot <= kept { gap } else { Gap { page, slot: gap.slot - kept } }
-}
-
-fn Sequence.index_run(edit self, run: Run, page: Int) {
-  first = run.span.first
-  _ = @index.get_or_insert_by(first.author, () => SortedMap.new()).put(first.time, page)
 }
