@@ -26,14 +26,14 @@ pub data Comment {
 pub fn place(id: EditId, note: Note, sequence: Sequence) -> Comment {
   var ranges = List<Range>(), quote = ""
   for span in note.spans {
-    sequence.each_visible(span, (start, length, text) => {
-      quote.add(text)
-      if edit ranges.last() is some(last) and last.end == start {
-        last.end += length
+    for stretch in sequence.visible_in(span) {
+      quote.add(stretch.text)
+      if edit ranges.last() is some(last) and last.end == stretch.start {
+        last.end = stretch.end
       } else {
-        ranges.push(Range { start, end: start + length })
+        ranges.push(Range { start: stretch.start, end: stretch.end })
       }
-    })
+    }
   }
 
   Comment { id, body: note.body, position: sequence.position_of(note.anchor()), ranges, quote }

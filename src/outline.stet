@@ -23,6 +23,7 @@ pub type Outline {
   seats: List<Seat>,
   successors: List<Int?>,
   pub readonly total: Size,
+  pub readonly last: Int,
 
   // The plain lists that the tree stands for: the pages in order, and by a page's number, its place
   // in that order and its visible characters.
@@ -31,7 +32,7 @@ pub type Outline {
   pub readonly weights: ProofOnly<List<Int>>,
 }
   claim @order.size == @ranks.size == @weights.size == @successors.size == @seats.size
-  claim @order.first() == 0
+  claim @order.first() == 0 and @order.last() == @last
   claim every rank, page in @order { @ranks.get(page) == rank }
   claim every page, rank in @ranks { @order.get(rank) == page }
   claim every page, rank in @ranks { @successors.get(page) == some(@order.get(rank + 1)) }
@@ -63,6 +64,7 @@ pub fn Outline.new() -> Outline {
     seats: [Seat { branch: 0, slot: 0 }],
     successors: [none],
     total: 0,
+    last: 0,
     order: proof_only([0]),
     ranks: proof_only([0]),
     weights: proof_only([0]),
@@ -168,6 +170,7 @@ pub fn Outline.add_page_after(edit self, page: Int) -> Int {
 
   added = @seats.size
   seat = @seats[page]
+  if page == @last { @last = added }
   @seats.push(seat)
   @successors.push(replace(edit @successors[page], added))
   @order = proof_only(@order[..rank] + [added] + @order[rank..])

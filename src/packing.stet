@@ -19,24 +19,35 @@ pub Packed is StandIn {
 
 pub fn Sequence.pack(self) -> Packed {
   var authors = Map<Participant, ()>(), runs = List<PackedRun>()
-  @each_run(run => runs.push(PackedRun {
-    author: authors.position_or_insert(run.span.first.author, ()),
-    time: run.span.first.time,
-    length: run.span.length,
-    deletion: if run.content is :deleted(deletion) { deletion } else { none },
-    is_fence: run.is_fence,
-  }))
+  var gap = @start()
+  while @next_run(edit gap) is some(run) {
+    invariant @is_gap(gap)
+
+    runs.push(PackedRun {
+      author: authors.position_or_insert(run.span.first.author, ()),
+      time: run.span.first.time,
+      length: run.span.length,
+      deletion: if run.content is :deleted(deletion) { deletion } else { none },
+      is_fence: run.is_fence,
+    })
+  }
 
   Packed { authors: authors.keys(), runs, text: @text() }
 }
 
 // Returns none if the runs don't fit the text, share an id, or have one that the clock never gave.
 pub fn Sequence.unpack(packed: Packed, clock: Lamport) -> Sequence? {
-  var sequence = Sequence.new(), rest = packed.text[..], total: Size = 0
+  claim if result is some(sequence) {
+    every cell in sequence.cells() { cell.id.time <= clock.latest_of(cell.id.author) }
+  }
+
+  var sequence = Sequence.new(), rest = packed.text[..]
   for run in packed.runs {
+    invariant every cell in sequence.cells() { cell.id.time <= clock.latest_of(cell.id.author) }
+
     first = CharId { time: run.time, author: try packed.authors.get(run.author) }
     if not 0 < run.length <= Size.largest() - run.time { return none }
-    total = try Size.of(total + run.length)
+    if not sequence.has_room(run.length) { return none }
 
     span = Span { first, length: run.length }
     if not clock.has_passed(span) or sequence.overlaps(span) { return none }
@@ -57,6 +68,8 @@ pub fn Sequence.unpack(packed: Packed, clock: Lamport) -> Sequence? {
 }
 
 fn Sequence.overlaps(self, span: Span) -> Bool {
+  claim result or every cell in @cells() { not span.has(cell.id) }
+
   @find(span.first) is not none
-    or (@directory.next_after(span.first) is some(next) and next < span.end())
+    or (@next_held(span.first) is some(next) and next.time - span.first.time < span.length)
 }

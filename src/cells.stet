@@ -1,0 +1,207 @@
+// What a sequence stands for: a plain list with a cell for each character, and what inserting,
+// deleting and sweeping do to it. The sequence's claims are in these terms. Nothing here runs.
+
+import ./ids { CharId, EditId, Span }
+import ./version { Version }
+
+// A visible character has its Unicode number, and a tombstone has the edit that deleted it.
+pub spec type State = visible(Int) | deleted(EditId)
+pub spec data Cell { id: CharId, state: State, is_fence: Bool }
+
+// A visible character. Its position in the text is its index among these.
+pub spec data Letter { id: CharId, char: Int }
+
+pub spec fn letters_in(cells: [Cell]) -> [Letter] {
+  cells.flat_map(cell => if cell.state is :visible(char) {
+    [Letter { id: cell.id, char }]
+  } else {
+    []
+  })
+}
+
+pub spec fn chars_of(letters: [Letter]) -> [Int] { letters.map(letter => letter.char) }
+
+pub spec fn has_id(cells: [Cell], id: CharId) -> Bool {
+  any cell in cells { cell.id == id }
+}
+
+pub spec fn are_unique(cells: [Cell]) -> Bool {
+  opaque
+  every at, cell in cells {
+    every earlier in 0..at { cells[earlier].id != cell.id }
+  }
+}
+
+// The cells of a new text.
+pub spec fn typed(first: CharId, text: [Int]) -> [Cell] {
+  opaque
+
+  require text.size <= Size.largest() - first.time
+  claim result.size == text.size
+  claim every at, cell in result {
+    cell.id.author == first.author
+      and cell.id.time == first.time + at
+      and cell.state == :visible(text[at])
+      and not cell.is_fence
+  }
+
+  range_list(0, text.size).map(at => Cell {
+    id: CharId { time: first.time + at, author: first.author },
+    state: :visible(text[at]),
+    is_fence: false,
+  })
+}
+
+// Whether a new character that arrives just left of a cell goes on to its right.
+pub spec fn Cell.outranks(self, id: CharId) -> Bool { @id > id and not @is_fence }
+
+// A new character belongs between these cells: past its neighbor, and past just those that follow
+// and outrank it.
+pub spec fn belongs_between(left: [Cell], right: [Cell], after: CharId?, id: CharId) -> Bool {
+  has_passed(left, after, id) and not (right.first() is some(next) and next.outranks(id))
+}
+
+pub spec fn has_passed(left: [Cell], after: CharId?, id: CharId) -> Bool {
+  last = left.last() else return after is none
+  after == last.id or (last.outranks(id) and has_passed(left[..left.size - 1], after, id))
+}
+
+// The cells once a text has been inserted where it belongs.
+pub spec fn is_inserted(
+  now: [Cell],
+  was: [Cell],
+  after: CharId?,
+  first: CharId,
+  text: [Int],
+) -> Bool {
+  text.size <= Size.largest() - first.time and any at in 0..was.size + 1 {
+    belongs_between(was[..at], was[at..], after, first)
+      and now == was[..at] + typed(first, text) + was[at..]
+  }
+}
+
+// One that's already deleted keeps its first deletion.
+pub spec fn with_deleted(cells: [Cell], spans: [Span], deletion: EditId) -> [Cell] {
+  cells.map(cell => if cell.state is :visible(_) and covers(spans, cell.id) {
+    Cell { ..cell, state: :deleted(deletion) }
+  } else {
+    cell
+  })
+}
+
+pub spec fn covers(spans: [Span], id: CharId) -> Bool {
+  any span in spans { span.has(id) }
+}
+
+// A tombstone that nothing needs.
+pub spec fn Cell.is_garbage(self, stable: Version, pinned: Set<CharId>) -> Bool {
+  @state is :deleted(deletion) and stable.has(deletion) and not pinned.has(@id)
+}
+
+// The cells without their garbage. A fence stands in for it, unless the next cell is earlier than
+// some of it: every insertion still to come is later than all of it, and so stops there anyway.
+pub spec fn swept(cells: [Cell], stable: Version, pinned: Set<CharId>) -> [Cell] {
+  last = cells.last() else return []
+  before = cells[..cells.size - 1]
+  if last.is_garbage(stable, pinned) { return swept(before, stable, pinned) }
+
+  follows_garbage = before.last() is some(previous) and previous.is_garbage(stable, pinned)
+  is_early = latest_garbage(before, stable, pinned) is some(latest) and last.id < latest
+  is_fence = (last.is_fence or follows_garbage) and not is_early
+  swept(before, stable, pinned) + [Cell { ..last, is_fence }]
+}
+
+pub spec fn latest_garbage(cells: [Cell], stable: Version, pinned: Set<CharId>) -> CharId? {
+  last = cells.last() else return none
+  latest = latest_garbage(cells[..cells.size - 1], stable, pinned)
+  if last.is_garbage(stable, pinned) { max(latest else last.id, last.id) } else { latest }
+}
+
+// The number of visible characters before a cell.
+pub spec fn position_in(cells: [Cell], id: CharId) -> Int {
+  letters_in(cells[..cells.find_where(cell => cell.id == id) else 0]).size
+}
+
+pub spec fn is_visible(cells: [Cell], id: CharId) -> Bool {
+  any cell in cells { cell.id == id and cell.state is :visible(_) }
+}
+
+pub proof fn letters_join(left: [Cell], right: [Cell]) {
+  claim letters_in(left + right) == letters_in(left) + letters_in(right)
+}
+
+// No id is on both sides of a cut, and that's all that joining two lists can spoil.
+pub proof fn unique_join(left: [Cell], right: [Cell]) {
+  claim are_unique(left + right)
+    == (are_unique(left)
+      and are_unique(right)
+      and every cell in right { not has_id(left, cell.id) })
+
+  unfold are_unique(left + right)
+  unfold are_unique(left)
+  unfold are_unique(right)
+  prove every at, cell in left { (left + right)[at] == cell }
+  prove every at, cell in right { (left + right)[left.size + at] == cell }
+}
+
+pub proof fn unique_around(left: [Cell], middle: [Cell], right: [Cell]) {
+  claim are_unique(left + middle + right)
+    == (are_unique(left + right)
+      and are_unique(middle)
+      and every cell in middle { not has_id(left, cell.id) and not has_id(right, cell.id) })
+
+  unique_join(left + middle, right)
+  unique_join(left, middle)
+  unique_join(left, right)
+}
+
+pub proof fn position_is(cells: [Cell], at: Int) {
+  require are_unique(cells), 0 <= at < cells.size
+  claim position_in(cells, cells[at].id) == letters_in(cells[..at]).size
+  claim every other, cell in cells { other == at or cell.id != cells[at].id }
+
+  unfold are_unique(cells)
+}
+
+// The letters are the visible cells.
+pub proof fn letters_are(cells: [Cell]) {
+  claim letters_in(cells).size <= cells.size
+  claim every letter in letters_in(cells) {
+    any cell in cells { cell.id == letter.id and cell.state == :visible(letter.char) }
+  }
+
+  claim every cell in cells {
+    if cell.state is :visible(char) { letters_in(cells).has(Letter { id: cell.id, char }) }
+  }
+}
+
+pub proof fn passes_all(left: [Cell], more: [Cell], after: CharId?, id: CharId) {
+  require has_passed(left, after, id), every cell in more { cell.outranks(id) }
+  claim has_passed(left + more, after, id)
+  decreases more.size
+
+  if more.size > 0 {
+    passes_all(left, more[..more.size - 1], after, id)
+    prove (left + more)[..left.size + more.size - 1] == left + more[..more.size - 1]
+  }
+}
+
+// A sweep keeps just the cells that aren't garbage, and leaves the text as it was.
+pub proof fn sweep_keeps(cells: [Cell], stable: Version, pinned: Set<CharId>) {
+  spec kept = swept(cells, stable, pinned)
+  claim letters_in(kept) == letters_in(cells)
+  claim kept.size == cells.size - cells.count(cell => cell.is_garbage(stable, pinned))
+  claim every cell in kept {
+    not cell.is_garbage(stable, pinned)
+      and any was in cells { was.id == cell.id and was.state == cell.state }
+  }
+
+  claim every was in cells {
+    was.is_garbage(stable, pinned)
+      or any cell in kept { was.id == cell.id and was.state == cell.state }
+  }
+
+  decreases cells.size
+
+  if cells.size > 0 { sweep_keeps(cells[..cells.size - 1], stable, pinned) }
+}
