@@ -12,17 +12,17 @@ import bytes { Bytes }
 import xxh
 import ./src/anchors { Anchors, Cursor, Note }
 import ./src/checksum
-import ./src/collector
 import ./src/comments
+import ./src/draft { Draft }
 import ./src/edits { Change, Edit, Insertion, Update }
 import ./src/hindsight { Hindsight }
 import ./src/ids
-import ./src/ids { CharId, EditId, Span, max_saved_count }
+import ./src/ids { CharId, EditId, max_saved_count }
 import ./src/lamport { Lamport }
 import ./src/ledger { Acknowledgement, Ledger }
 import ./src/mailbox { Mailbox }
 import ./src/report
-import ./src/sequence { Packed, Sequence }
+import ./src/sequence { Packed }
 import ./src/version { Version }
 
 // Identifies one copy of a document. A person with two laptops is two participants.
@@ -42,9 +42,7 @@ pub unique type Document {
   key_hash: u64,
   ledger: Ledger,
   mailbox: Mailbox = Mailbox.new(),
-  clock: Lamport = Lamport.new(),
-  sequence: Sequence = Sequence.new(),
-  anchors: Anchors = Anchors {},
+  draft: Draft = Draft.new(),
 
   // The number of this participant's edits that `take_news` has returned.
   announced: Size = 0,
@@ -89,14 +87,9 @@ data Saved {
 
 Saved is Bytes
 
-// Returns true if a correct copy could have saved these parts together. The sequence is checked as
-// it's unpacked.
+// Returns true if a correct copy could have saved this ledger with this mailbox.
 fn Saved.is_possible(self) -> Bool {
-  @mailbox.fits(@ledger)
-    and @ledger.is_settled()
-    and @ledger.applied.is_within(max_saved_count)
-    and @clock.now <= max_saved_count
-    and @anchors.comments.all((_, note) => note.spans.all(span => @clock.has_passed(span)))
+  @mailbox.fits(@ledger) and @ledger.is_settled() and @ledger.applied.is_within(max_saved_count)
 }
 
 // Why one of this participant's own edits was refused. A refused edit changes nothing.
@@ -154,9 +147,9 @@ pub fn Document.save(self) -> List<u8> {
     key_hash: @key_hash,
     ledger: @ledger,
     mailbox: @mailbox,
-    clock: @clock,
-    sequence: @sequence.pack(),
-    anchors: @anchors,
+    clock: @draft.clock,
+    sequence: @draft.sequence.pack(),
+    anchors: @draft.anchors,
     announced: @announced,
   }))
 }
@@ -167,18 +160,13 @@ pub fn Document.load(saved: [u8]) -> Document fails DamagedSave {
   state = bytes.try_decode<Saved>(body) else fail DamagedSave {}
   if not state.is_possible() { fail DamagedSave {} }
 
-  document = Document {
+  Document {
     key_hash: state.key_hash,
     ledger: state.ledger,
     mailbox: state.mailbox,
-    clock: state.clock,
-    sequence: Sequence.unpack(state.sequence, state.clock) else fail DamagedSave {},
-    anchors: state.anchors,
+    draft: Draft.unpack(state.sequence, state.clock, state.anchors) else fail DamagedSave {},
     announced: state.announced,
   }
-
-  if not document.anchors.pins().all(pin => document.has_char(pin.id)) { fail DamagedSave {} }
-  document
 }
 
 // Adds a participant, and returns their copy. Names are only labels, and needn't differ.
@@ -207,9 +195,7 @@ pub fn Document.invite(edit self, name: Str) -> Document fails EditError {
     key_hash: @key_hash,
     ledger: @ledger.for_newcomer(newcomer),
     mailbox: @mailbox,
-    clock: @clock,
-    sequence: @sequence,
-    anchors: @anchors,
+    draft: @draft,
   }
 }
 
@@ -233,24 +219,25 @@ pub fn Document.members(self) -> List<Member> {
 // Returns the participant whose copy this is.
 pub fn Document.me(self) -> Participant { @ledger.me }
 
-pub fn Document.text(self) -> Text { @sequence.text() }
+pub fn Document.text(self) -> Text { @draft.sequence.text() }
 
-pub fn Document.length(self) -> Int { @sequence.length() }
+pub fn Document.length(self) -> Int { @draft.sequence.length() }
 
 // Returns the number of deleted characters that this copy still keeps.
-pub fn Document.tombstone_count(self) -> Int { @sequence.tombstone_count }
+pub fn Document.tombstone_count(self) -> Int { @draft.sequence.tombstone_count }
 
 // Inserts text before the character at a position, or at the end if that's `length()`.
 pub fn Document.insert(edit self, position: Int, text: Str) fails EditError {
   @check_edit(position, position)
   if text.is_empty() { return }
-  @make(:insert(Insertion { after: @left_of(position), time: @clock.next(), text }))
+  if not @draft.has_room(text.size) { panic("nobody can type 2^55 characters") }
+  @make(:insert(Insertion { after: @left_of(position), time: @draft.clock.next(), text }))
 }
 
 // Deletes the characters from `start` up to, but not including, `end`.
 pub fn Document.delete(edit self, start: Int, end: Int) fails EditError {
   @check_edit(start, end)
-  if start < end { @make(:delete(@sequence.spans(start, end))) }
+  if start < end { @make(:delete(@draft.sequence.spans(start, end))) }
 }
 
 // Puts this participant's cursor at a position. It stays just right of the character on its left,
@@ -262,14 +249,11 @@ pub fn Document.move_cursor(edit self, position: Int) fails EditError {
 
 // Removes this participant's cursor, if they have one.
 pub fn Document.hide_cursor(edit self) {
-  if not @has_left() and @anchors.cursors.has(@me()) { @make(:set_cursor(none)) }
+  if not @has_left() and @draft.anchors.cursors.has(@me()) { @make(:set_cursor(none)) }
 }
 
 // Returns the position of a participant's cursor, or none if they have none.
-pub fn Document.cursor(self, participant: Participant) -> Int? {
-  left = (try @anchors.cursors.get(participant)).after else return 0
-  @sequence.position_of(left) + Int(@sequence.deletion_of(left) is none)
-}
+pub fn Document.cursor(self, participant: Participant) -> Int? { @draft.cursor(participant) }
 
 // Comments on the characters from `start` up to, but not including, `end`.
 pub fn Document.add_comment(edit self, start: Int, end: Int, body: Str) -> ignorable CommentId
@@ -278,23 +262,19 @@ pub fn Document.add_comment(edit self, start: Int, end: Int, body: Str) -> ignor
   if start == end { fail :nothing_selected }
 
   id = @next_id()
-  @make(:comment(Note { spans: @sequence.spans(start, end), body }))
+  @make(:comment(Note { spans: @draft.sequence.spans(start, end), body }))
   id
 }
 
 // Removes a comment, whoever made it.
 pub fn Document.resolve_comment(edit self, id: CommentId) fails EditError {
   if @has_left() { fail :has_left }
-  if not @anchors.comments.has(id) { fail :no_such_comment }
+  if not @draft.anchors.comments.has(id) { fail :no_such_comment }
   @make(:resolve(id))
 }
 
 // Returns the comments that haven't been resolved, in the order of their positions.
-pub fn Document.comments(self) -> List<Comment> {
-  @anchors.comments
-    .map((id, note) => comments.place(id, note, @sequence))
-    .sorted_by(comment => (comment.position, comment.id.author, comment.id.number))
-}
+pub fn Document.comments(self) -> List<Comment> { @draft.comments() }
 
 // Returns an update with the edits that this participant has made since the last call, and their
 // acknowledgement, to send to everyone who is online. If it's lost, `update_for` makes up for it.
@@ -389,11 +369,11 @@ pub fn Document.early_edit_count(self) -> Int { @mailbox.early_count() }
 pub fn Document.collect(edit self) -> ignorable Int {
   stable = @ledger.stable()
   @mailbox.forget(stable)
-  collector.collect(edit @sequence, stable, @anchors.pins())
+  @draft.collect(stable)
 }
 
 // Says why this copy still has its tombstones, and who is holding up their collection.
-pub fn Document.report(self) -> Report { report.survey(@sequence, @ledger, @anchors.pins()) }
+pub fn Document.report(self) -> Report { report.survey(@draft, @ledger) }
 
 fn Document.encode(
   self,
@@ -409,5 +389,5 @@ fn Document.check_edit(self, start: Int, end: Int) fails EditError {
 }
 
 fn Document.left_of(self, position: Int) -> CharId? {
-  if position == 0 { none } else { @sequence.id_at(position - 1) }
+  if position == 0 { none } else { @draft.sequence.id_at(position - 1) }
 }

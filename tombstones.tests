@@ -2,6 +2,7 @@
 // with the model after every step. The tests in tests/ have the worked examples.
 
 import random
+import ./src/ids { Span }
 import ./tests/model { Action, Event, Known, Model, Remark, text_of }
 import ./tests/tampering { garbled }
 
@@ -163,7 +164,10 @@ fn Session.collect(edit self, at: Int) {
 
   knowledge = @active().map(other => @known(other))
   for mark in @model.exposed(@known(at), knowledge) {
-    expect document.has_char(CharId { time: mark.time, author: Participant(mark.author) })
+    expect document.draft.sequence.has_char(CharId {
+      time: mark.time,
+      author: Participant(mark.author),
+    })
   }
 
   @check(at)
@@ -340,7 +344,7 @@ fn exercise(edit document: Document) {
   cursors = document.members().map(member => document.cursor(member.participant))
   report = document.report()
   expect document.collect() == report.collectible
-  if document.clock.now > max_saved_count
+  if document.draft.clock.now > max_saved_count
       or not document.ledger.applied.is_within(max_saved_count) {
     // A forged save was just under the limit, and later edits have taken it over.
     expect Document.load(document.save()) fails DamagedSave {}
@@ -414,7 +418,7 @@ test "a save whose counts are about to overflow is refused" {
 test "a save with a comment on characters that nobody has typed yet is refused" {
   (ann, _) = busy_pair()
   var parts = parts_of(ann)
-  first = CharId { time: each(ann.clock.next(), Size.largest()), author: ann.me() }
+  first = CharId { time: each(ann.draft.clock.next(), Size.largest()), author: ann.me() }
   for _, edit note in parts.anchors.comments {
     note = Note { ..note, spans: note.spans + [Span { first, length: 1 }] }
   }
@@ -449,7 +453,7 @@ test "a save with an acknowledgement that would never come to count is refused" 
 
 test "a copy that has left makes no edit, even if its save gives it a cursor" {
   var (ann, _) = busy_pair()
-  cursors = copy ann.anchors.cursors
+  cursors = copy ann.draft.anchors.cursors
   ann.leave()
   var parts = parts_of(ann)
   parts.anchors.cursors = cursors

@@ -1,5 +1,6 @@
 // What participants attach to characters, and the tombstones that this pins in place.
 
+import ./edits { Edit }
 import ./ids { CharId, EditId, Participant, Span }
 
 // A cursor stays just right of a character, or at the start of the document if `after` is none.
@@ -19,7 +20,41 @@ pub type PinKind = cursor | comment
 // A character that has to be kept even once it's deleted, since it marks a place.
 pub data Pin { id: CharId, owner: Participant, kind: PinKind }
 
+pub spec fn Anchors.is_pinned(self, id: CharId) -> Bool {
+  any _, cursor in @cursors { cursor.after == id }
+    or any _, note in @comments { note.spans[0].first == id }
+}
+
 pub fn Anchors.pins(self) -> List<Pin> {
+  claim every id: CharId {
+    @is_pinned(id) == any pin in result { pin.id == id }
+  }
+
   @cursors.filter_map((owner, cursor) => Pin { id: try cursor.after, owner, kind: :cursor })
     + @comments.map((id, note) => Pin { id: note.anchor(), owner: id.author, kind: :comment })
+}
+
+pub fn Anchors.pinned(self) -> Set<CharId> {
+  claim every id: CharId { result.has(id) == @is_pinned(id) }
+
+  Set.of(@pins().map(pin => pin.id))
+}
+
+// Adds, moves or removes a cursor or a comment, if an edit says to.
+pub fn Anchors.apply(edit self, next: Edit) {
+  claim every id: CharId {
+    not @is_pinned(id) or (old self).is_pinned(id) or next.change.names(id)
+  }
+
+  claim every id, note in @comments {
+    (id == next.id and next.change == :comment(note)) or (old @comments).get(id) == note
+  }
+
+  match next.change {
+    :set_cursor(some(cursor)) => @cursors[next.id.author] = cursor
+    :set_cursor(none) | :leave => @cursors.swap_remove(next.id.author)
+    :comment(note) => @comments[next.id] = note
+    :resolve(id) => @comments.swap_remove(id)
+    :insert(_) | :delete(_) | :invite(_) => {}
+  }
 }

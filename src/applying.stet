@@ -68,7 +68,7 @@ fn Document.next_id(self) -> EditId { @ledger.applied.next_id(@me()) }
 
 // Makes an edit of this participant's own.
 fn Document.make(edit self, take change: Change) {
-  proved require not @has_left()
+  proved require not @has_left() and @draft.could_make(change)
   claim @has_left() == (old change is :leave)
   claim @ledger.members[@me()].settled.has_all(@ledger.applied)
   claim @me() == (old self).me()
@@ -83,38 +83,24 @@ fn Document.make(edit self, take change: Change) {
     }
   }
 
-  @apply(Edit { id: @next_id(), dependencies: @ledger.dependencies(), change })
+  own = Edit { id: @next_id(), dependencies: @ledger.dependencies(), change }
+  proof @draft.can_apply_own(own)
+  @apply(own)
 }
 
 // Returns true if a correct copy could have made an edit whose dependencies are all here.
 fn Document.is_possible(self, next: Edit) -> Bool {
+  require @ledger.members.has(next.id.author)
+
   if @ledger.members[next.id.author].has_left { return false }
-
-  match next.change {
-    :insert(Insertion { after, time, text }) => {
-      if after is some(neighbor) and not (neighbor.time < time and @has_char(neighbor)) {
-        return false
-      }
-
-      not text.is_empty() and @clock.allows(CharId { time, author: next.id.author })
-    }
-    :delete(spans) => spans.all(span => @sequence.has(span))
-    :invite(_) => not @ledger.members.has(next.id.invitee())
-    :leave => true
-    :set_cursor(cursor) => if cursor?.after is some(left) { @has_char(left) } else { true }
-    :comment(note) => note.spans.all(span => @sequence.has(span))
-
-    // The comment may be gone already, if two participants resolved it at once.
-    :resolve(_) => true
-  }
+  if next.change is :invite(_) and @ledger.members.has(next.id.invitee()) { return false }
+  @draft.allows(next)
 }
-
-fn Document.has_char(self, id: CharId) -> Bool { @sequence.has(Span { first: id, length: 1 }) }
 
 // Every edit takes this path, whoever made it.
 fn Document.apply(edit self, take next: Edit) {
   proved require @ledger.is_ready(next.id, next.dependencies)
-  proved require not @ledger.members[next.id.author].has_left
+  proved require not @ledger.members[next.id.author].has_left and @draft.can_apply(next)
   proved require next.id.author != @me() or next.dependencies == @ledger.dependencies()
   claim every truth: Hindsight {
     if (old self).agrees_with(truth) and truth.allows_edit(old next) { @agrees_with(truth) }
@@ -127,29 +113,9 @@ fn Document.apply(edit self, take next: Edit) {
     == if old next.id.author == @me() { old next.change is :leave } else { (old self).has_left() }
   claim old next.id.author != @me() or @ledger.members[@me()].settled.has_all(@ledger.applied)
 
-  @carry_out(next)
+  @draft.apply(next)
   enter(edit @ledger, next)
   @mailbox.remember(next)
-}
-
-// Changes the text, a cursor or a comment as an edit says.
-fn Document.carry_out(edit self, next: Edit) {
-  claim identical(@ledger, old @ledger) and identical(@mailbox, old @mailbox)
-
-  author = next.id.author
-  match next.change {
-    :insert(Insertion { after, time, text }) => {
-      first = CharId { time, author }
-      @sequence.insert(after, first, text)
-      @clock.observe(Span { first, length: text.char_count() })
-    }
-    :delete(spans) => for span in spans { @sequence.delete(span, next.id) }
-    :invite(_) => {}
-    :set_cursor(some(cursor)) => @anchors.cursors[author] = cursor
-    :set_cursor(none) | :leave => @anchors.cursors.swap_remove(author)
-    :comment(note) => @anchors.comments[next.id] = note
-    :resolve(id) => @anchors.comments.swap_remove(id)
-  }
 }
 
 // Enters an edit in the ledger.

@@ -21,6 +21,10 @@ pub spec fn letters_in(cells: [Cell]) -> [Letter] {
 
 pub spec fn chars_of(letters: [Letter]) -> [Int] { letters.map(letter => letter.char) }
 
+pub spec fn has_letter(letters: [Letter], letter: Letter) -> Bool {
+  any each in letters { each == letter }
+}
+
 pub spec fn has_id(cells: [Cell], id: CharId) -> Bool {
   any cell in cells { cell.id == id }
 }
@@ -93,9 +97,13 @@ pub spec fn covers(spans: [Span], id: CharId) -> Bool {
   any span in spans { span.has(id) }
 }
 
+pub spec fn Cell.is_stable(self, stable: Version) -> Bool {
+  @state is :deleted(deletion) and stable.has(deletion)
+}
+
 // A tombstone that nothing needs.
 pub spec fn Cell.is_garbage(self, stable: Version, pinned: Set<CharId>) -> Bool {
-  @state is :deleted(deletion) and stable.has(deletion) and not pinned.has(@id)
+  @is_stable(stable) and not pinned.has(@id)
 }
 
 // The cells without their garbage. A fence stands in for it, unless the next cell is earlier than
@@ -171,7 +179,7 @@ pub proof fn letters_are(cells: [Cell]) {
   }
 
   claim every cell in cells {
-    if cell.state is :visible(char) { letters_in(cells).has(Letter { id: cell.id, char }) }
+    if cell.state is :visible(char) { has_letter(letters_in(cells), Letter { id: cell.id, char }) }
   }
 }
 
@@ -204,4 +212,84 @@ pub proof fn sweep_keeps(cells: [Cell], stable: Version, pinned: Set<CharId>) {
   decreases cells.size
 
   if cells.size > 0 { sweep_keeps(cells[..cells.size - 1], stable, pinned) }
+}
+
+pub proof fn ids_are_apart(cells: [Cell]) {
+  require are_unique(cells)
+  claim every cell in cells {
+    every other in cells { other.id != cell.id or other == cell }
+  }
+
+  unfold are_unique(cells)
+}
+
+pub proof fn sweeps_nothing(cells: [Cell], stable: Version, pinned: Set<CharId>) {
+  require every cell in cells { not cell.is_garbage(stable, pinned) }
+  claim swept(cells, stable, pinned) == cells and latest_garbage(cells, stable, pinned) is none
+  decreases cells.size
+
+  if cells.size > 0 { sweeps_nothing(cells[..cells.size - 1], stable, pinned) }
+}
+
+pub proof fn position_after_push(cells: [Cell], last: Cell, id: CharId) {
+  require has_id(cells + [last], id)
+  claim position_in(cells + [last], id)
+    == if has_id(cells, id) { position_in(cells, id) } else { letters_in(cells).size }
+
+  at = cells.find_where(cell => cell.id == id) else cells.size
+  prove (cells + [last]).find_where(cell => cell.id == id) == at
+  prove (cells + [last])[..at] == cells[..at]
+}
+
+pub proof fn sweep_moves_nothing(cells: [Cell], stable: Version, pinned: Set<CharId>) {
+  require are_unique(cells)
+  claim every cell in swept(cells, stable, pinned) {
+    position_in(swept(cells, stable, pinned), cell.id) == position_in(cells, cell.id)
+  } by {
+    sweep_leaves(cells, stable, pinned, cell.id)
+  }
+}
+
+proof fn sweep_leaves(cells: [Cell], stable: Version, pinned: Set<CharId>, id: CharId) {
+  spec kept = swept(cells, stable, pinned)
+
+  require are_unique(cells), has_id(kept, id)
+
+  claim position_in(kept, id) == position_in(cells, id)
+
+  decreases cells.size
+
+  before = cells[..cells.size - 1]
+  last = cells[cells.size - 1]
+  prove cells == before + [last]
+  unique_join(before, [last])
+  sweep_keeps(before, stable, pinned)
+  position_after_push(before, last, id)
+  if has_id(swept(before, stable, pinned), id) { sweep_leaves(before, stable, pinned, id) }
+  if not last.is_garbage(stable, pinned) {
+    position_after_push(swept(before, stable, pinned), kept[kept.size - 1], id)
+  }
+}
+
+// A deletion removes no cell, and hides just the characters that it names.
+pub proof fn deletion_keeps(was: [Cell], spans: [Span], deletion: EditId) {
+  spec now = with_deleted(was, spans, deletion)
+  claim every id: CharId { has_id(now, id) == has_id(was, id) }
+  claim every letter in letters_in(now) {
+    has_letter(letters_in(was), letter) and not covers(spans, letter.id)
+  }
+
+  prove every at, cell in was { now[at].id == cell.id }
+  letters_are(now)
+  letters_are(was)
+}
+
+pub proof fn deletes_one_more(was: [Cell], spans: [Span], at: Int, deletion: EditId) {
+  require 0 <= at < spans.size
+  claim with_deleted(with_deleted(was, spans[..at], deletion), [spans[at]], deletion)
+    == with_deleted(was, spans[..at + 1], deletion)
+
+  prove every id: CharId {
+    covers(spans[..at + 1], id) == (covers(spans[..at], id) or covers([spans[at]], id))
+  }
 }

@@ -1,20 +1,75 @@
 // Marks the tombstones that are still needed, and has the rest swept away.
 
-import ./anchors { Pin }
+import ./anchors { Anchors }
+import ./cells { Cell, is_visible, position_in, swept }
+import ./cells as plain
+import ./ids { CharId }
 import ./sequence { Sequence }
 import ./version { Version }
 
+// A visible character, a tombstone whose deletion isn't stable, or one that marks a place.
+pub spec fn is_needed(cell: Cell, stable: Version, anchors: Anchors) -> Bool {
+  not (cell.state is :deleted(deletion) and stable.has(deletion)) or anchors.is_pinned(cell.id)
+}
+
+// What a collection does to a sequence.
+pub spec fn is_collected(now: Sequence, was: Sequence, stable: Version, anchors: Anchors) -> Bool {
+  // The text is the same, and each of its characters has the same id.
+  now.letters() == was.letters()
+    // All that was needed is still here, and nothing else is.
+    and every cell in was.cells() { now.holds(cell.id) == is_needed(cell, stable, anchors) }
+    and every cell in now.cells() {
+      any before in was.cells() { before.id == cell.id and before.state == cell.state }
+    }
+    // Nothing has moved.
+    and every cell in now.cells() {
+      position_in(now.cells(), cell.id) == position_in(was.cells(), cell.id)
+    }
+    // The fences are those that src/twins.stet shows to be enough.
+    and any pinned: Set<CharId> { now.cells() == swept(was.cells(), stable, pinned) }
+}
+
 // Removes the tombstones that aren't pinned and whose deletions are stable, and returns how many.
-pub fn collect(edit sequence: Sequence, stable: Version, pins: [Pin]) -> Int {
-  count = garbage_count(sequence, stable, pins)
-  if count > 0 { sequence.sweep(stable, Set.of(pins.map(pin => pin.id))) }
+pub fn collect(edit sequence: Sequence, stable: Version, anchors: Anchors) -> Int {
+  proved require every id: CharId { not anchors.is_pinned(id) or sequence.holds(id) }
+  claim is_collected(sequence, old sequence, stable, anchors)
+  claim result == old sequence.tombstone_count - sequence.tombstone_count
+
+  spec was = sequence.cells()
+  pinned = anchors.pinned()
+  count = garbage_count(sequence, stable, pinned)
+  if count > 0 { sequence.sweep(stable, pinned) }
+  proof {
+    if count == 0 { plain.sweeps_nothing(was, stable, pinned) }
+    plain.sweep_keeps(was, stable, pinned)
+    plain.sweep_moves_nothing(was, stable, pinned)
+    plain.ids_are_apart(was)
+    sequence.counts_add_up()
+    (old sequence).counts_add_up()
+  }
+
   count
 }
 
 // Returns the number of tombstones that `collect` would remove.
-pub fn garbage_count(sequence: Sequence, stable: Version, pins: [Pin]) -> Int {
-  var count = 0
-  sequence.each_tombstone((span, deletion) => if stable.has(deletion) { count += span.length })
-  pinned = Set.of(pins.map(pin => pin.id))
-  count - pinned.count(id => sequence.deletion_of(id) is some(deletion) and stable.has(deletion))
+pub fn garbage_count(sequence: Sequence, stable: Version, pinned: Set<CharId>) -> Size {
+  proved require every id in pinned { sequence.holds(id) }
+  spec cells = sequence.cells()
+  claim result == cells.count(cell => cell.is_garbage(stable, pinned))
+
+  var count: Int = sequence.stable_count(stable)
+  for id in pinned {
+    invariant count == cells.count(
+      cell => cell.is_stable(stable) and (_rest.has(cell.id) or not pinned.has(cell.id))
+    )
+
+    proof {
+      at = cells.find_where(cell => cell.id == id) else 0
+      plain.position_is(cells, at)
+    }
+
+    if sequence.deletion_of(id) is some(deletion) and stable.has(deletion) { count -= 1 }
+  }
+
+  count
 }

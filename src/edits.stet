@@ -3,6 +3,7 @@
 import bytes
 import bytes { Bytes }
 import ./anchors { Cursor, Note }
+import ./cells { covers }
 import ./checksum
 import ./ids { CharId, EditId, Span }
 import ./ledger { Acknowledgement }
@@ -25,6 +26,16 @@ pub type Change =
   | set_cursor(Cursor?)
   | comment(Note)
   | resolve(EditId)
+
+pub spec fn Change.names(self, id: CharId) -> Bool {
+  match self {
+    :insert(insertion) => insertion.after == id
+    :delete(spans) => covers(spans, id)
+    :set_cursor(cursor) => cursor?.after == id
+    :comment(note) => covers(note.spans, id)
+    :invite(_) | :leave | :resolve(_) => false
+  }
+}
 
 // `after` is the character on the left, and `time` is that of the text's first character.
 pub data Insertion { after: CharId?, time: Size, text: Text }

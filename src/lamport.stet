@@ -12,6 +12,7 @@ pub Lamport is Bytes
 pub fn Lamport.new() -> Lamport { Lamport {} }
 
 pub fn Lamport.next(self) -> Size {
+  require @now < Size.largest()
   claim every author: Participant { result > @latest_of(author) }
 
   @now + 1
@@ -19,6 +20,8 @@ pub fn Lamport.next(self) -> Size {
 
 // Returns the time of an author's latest character, or 0 if they've inserted none.
 pub fn Lamport.latest_of(self, author: Participant) -> Size { @latest.get(author) else 0 }
+
+pub spec fn Lamport.has_given(self, id: CharId) -> Bool { id.time <= @latest_of(id.author) }
 
 // Returns true if all of a span's times have been given out, so that no new character can get one.
 pub fn Lamport.has_passed(self, span: Span) -> Bool {
@@ -32,6 +35,14 @@ pub fn Lamport.allows(self, first: CharId) -> Bool {
 }
 
 pub fn Lamport.observe(edit self, inserted: Span) {
+  require inserted.length <= Size.largest() - inserted.first.time
+  spec latest = inserted.first.time + inserted.length - 1
+  claim @now == max(old @now, latest)
+  claim every author: Participant {
+    @latest_of(author)
+      == if author == inserted.first.author { latest } else { (old self).latest_of(author) }
+  }
+
   last = inserted.end().time - 1
   @latest[inserted.first.author] = last
   @now = max(@now, last)

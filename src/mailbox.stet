@@ -35,12 +35,10 @@ pub spec fn Mailbox.forgotten(self, author: Participant, applied: Version) -> In
   applied.count(author) - @edits_by(author).size
 }
 
-// No edit has been forgotten that another participant who hasn't left isn't known to have.
+// Only stable edits have been forgotten, and everyone who hasn't left has those.
 pub spec fn Mailbox.can_serve(self, ledger: Ledger) -> Bool {
-  @ends_at(ledger.applied) and every peer, member in ledger.members {
-    peer == ledger.me or member.has_left or every author: Participant {
-      @forgotten(author, ledger.applied) <= member.settled.count(author)
-    }
+  @ends_at(ledger.applied) and every id: EditId {
+    id.number > @forgotten(id.author, ledger.applied) or ledger.is_stable(id)
   }
 }
 
@@ -66,11 +64,7 @@ pub spec fn Mailbox.has_none_ready(self, ledger: Ledger) -> Bool {
 pub fn Mailbox.fits(self, ledger: Ledger) -> Bool {
   claim result == @can_serve(ledger)
 
-  @is_unbroken(ledger.applied)
-    and ledger.members.all(
-      (peer, member) => not ledger.waits_for(peer)
-        or @has_all_beyond(member.settled, ledger.applied)
-    )
+  @is_unbroken(ledger.applied) and @has_all_beyond(ledger.stable(), ledger.applied)
 }
 
 fn Mailbox.is_unbroken(self, applied: Version) -> Bool {
@@ -85,7 +79,12 @@ fn Mailbox.is_unbroken(self, applied: Version) -> Bool {
 }
 
 fn Mailbox.has_all_beyond(self, known: Version, applied: Version) -> Bool {
-  claim result == every author: Participant { @forgotten(author, applied) <= known.count(author) }
+  claim result == every id: EditId { id.number > @forgotten(id.author, applied) or known.has(id) }
+
+  prove every author: Participant {
+    number = max(@forgotten(author, applied), 0)
+    known.has(EditId { author, number }) == (@forgotten(author, applied) <= known.count(author))
+  }
 
   applied.authors()
     .all(author => applied.count(author) - @edits_by(author).size <= known.count(author))

@@ -1,7 +1,8 @@
 // Says why a copy still has its tombstones, and who is holding up their collection.
 
-import ./anchors { Pin, PinKind }
+import ./anchors { PinKind }
 import ./collector
+import ./draft { Draft }
 import ./ids { CharId, Participant }
 import ./ledger { Ledger }
 import ./sequence { Sequence }
@@ -39,11 +40,12 @@ pub data Holdup {
 
 fn Holdup.total(self) -> Int { @unacknowledged + @in_transit + @cursor + @comments }
 
-pub fn survey(sequence: Sequence, ledger: Ledger, pins: [Pin]) -> Report {
+pub fn survey(draft: Draft, ledger: Ledger) -> Report {
+  sequence = draft.sequence
   stable = ledger.stable()
   backlog = Backlog.new(sequence, stable)
   var pinned_by = Map<(Participant, PinKind), Set<CharId>>()
-  for pin in pins {
+  for pin in draft.anchors.pins() {
     if sequence.deletion_of(pin.id) is not none {
       pinned_by.get_or_insert((pin.owner, pin.kind), Set()).add(pin.id)
     }
@@ -70,7 +72,7 @@ pub fn survey(sequence: Sequence, ledger: Ledger, pins: [Pin]) -> Report {
   }
 
   holdups.sort_by(holdup => (-holdup.total(), holdup.name[..], holdup.participant))
-  collectible = collector.garbage_count(sequence, stable, pins)
+  collectible = collector.garbage_count(sequence, stable, draft.anchors.pinned())
   awaiting_edits = backlog.count_beyond(stable)
   pinned = sequence.tombstone_count - collectible - awaiting_edits
   Report { collectible, awaiting_edits, pinned, holdups }

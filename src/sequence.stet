@@ -175,6 +175,12 @@ pub fn Sequence.has(self, span: Span) -> Bool {
   true
 }
 
+pub fn Sequence.has_char(self, id: CharId) -> Bool {
+  claim result == @holds(id)
+
+  @find(id) is not none
+}
+
 // Returns the number of visible characters before one that's here.
 pub fn Sequence.position_of(self, id: CharId) -> Size {
   proved require @holds(id)
@@ -351,6 +357,27 @@ pub fn Sequence.delete(edit self, span: Span, deletion: EditId) {
     @bury(spot, length, deletion)
     id = id.plus(length)
   }
+}
+
+// Returns the number of tombstones whose deletions are stable.
+pub fn Sequence.stable_count(self, stable: Version) -> Size {
+  claim result == @cells().count(cell => cell.is_stable(stable))
+
+  var count: Size = 0, gap = @start()
+  while @next_run(edit gap) is some(run) {
+    invariant @is_gap(gap) and count == @left(gap).count(cell => cell.is_stable(stable))
+
+    is_stable = run.content is :deleted(deletion) and stable.has(deletion)
+    proof {
+      @is_cut_at(gap)
+      prove run.cells().count(cell => cell.is_stable(stable))
+        == if is_stable { run.span.length } else { 0 }
+    }
+
+    if is_stable { count += run.span.length }
+  }
+
+  count
 }
 
 // Visits each run of tombstones, with the edit that deleted it.

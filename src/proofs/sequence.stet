@@ -297,6 +297,12 @@ proof fn Sequence.adds_up(self) {
   @outline.adds_up()
 }
 
+pub proof fn Sequence.counts_add_up(self) {
+  claim @letters().size + @tombstone_count == @cells().size
+
+  @adds_up()
+}
+
 proof fn Sequence.counts_left(self, gap: Gap) {
   require @is_gap(gap)
 
