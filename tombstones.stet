@@ -11,7 +11,9 @@ import bytes
 import bytes { Bytes }
 import xxh
 import ./src/anchors { Anchors, Cursor, Note }
+import ./src/cells { Letter, chars_of, covers, has_letter }
 import ./src/checksum
+import ./src/collector
 import ./src/comments
 import ./src/draft { Draft }
 import ./src/edits { Change, Edit, Insertion, Update }
@@ -53,6 +55,12 @@ pub unique type Document {
   // An acknowledgement counts as soon as the edits that it overtook have arrived.
   claim @ledger.is_settled()
 
+  // A comment has the id of an edit that's been applied, so no later edit can replace it.
+  claim every id, _ in @draft.anchors.comments { @ledger.applied.has(id) }
+
+  // Comments never slip. See `comment_never_slips`.
+  claim every pub method { @follows(old self) }
+
   // This copy's own edits don't make it too hasty about any deletion. `merge` says the same of
   // other people's.
   claim every pub method except [merge] {
@@ -62,6 +70,17 @@ pub unique type Document {
       }
     }
   }
+
+// No character has changed or come back, and no comment has changed, since an earlier state.
+spec fn Document.follows(self, earlier: Document) -> Bool {
+  @draft.follows(earlier.draft)
+    and every id: EditId {
+      not earlier.ledger.applied.has(id) or @ledger.applied.has(id)
+    }
+    and every id, note in @draft.anchors.comments {
+      not earlier.ledger.applied.has(id) or earlier.draft.anchors.comments.get(id) == note
+    }
+}
 
 // Nothing that this copy has recorded about a deletion is untrue.
 spec fn Document.agrees_with(self, truth: Hindsight) -> Bool {
@@ -89,7 +108,10 @@ Saved is Bytes
 
 // Returns true if a correct copy could have saved this ledger with this mailbox.
 fn Saved.is_possible(self) -> Bool {
-  @mailbox.fits(@ledger) and @ledger.is_settled() and @ledger.applied.is_within(max_saved_count)
+  @mailbox.fits(@ledger)
+    and @ledger.is_settled()
+    and @anchors.comments.all((id, _) => @ledger.applied.has(id))
+    and @ledger.applied.is_within(max_saved_count)
 }
 
 // Why one of this participant's own edits was refused. A refused edit changes nothing.
@@ -180,6 +202,7 @@ pub fn Document.invite(edit self, name: Str) -> Document fails EditError {
   // A forged save, or a clash of hashes, can have a member with the newcomer's id already. An edit
   // that resolves no comment passes over that id.
   while @ledger.members.has(@next_id().invitee()) {
+    invariant @follows(old self)
     invariant every truth: Hindsight {
       if (old self).agrees_with(truth) and @mailbox.has_made_only(@me(), truth) {
         @agrees_with(truth)
@@ -219,7 +242,11 @@ pub fn Document.members(self) -> List<Member> {
 // Returns the participant whose copy this is.
 pub fn Document.me(self) -> Participant { @ledger.me }
 
-pub fn Document.text(self) -> Text { @draft.sequence.text() }
+pub fn Document.text(self) -> Text {
+  claim utf8_chars(result) == chars_of(@draft.sequence.letters())
+
+  @draft.sequence.text()
+}
 
 pub fn Document.length(self) -> Int { @draft.sequence.length() }
 
@@ -274,7 +301,34 @@ pub fn Document.resolve_comment(edit self, id: CommentId) fails EditError {
 }
 
 // Returns the comments that haven't been resolved, in the order of their positions.
-pub fn Document.comments(self) -> List<Comment> { @draft.comments() }
+pub fn Document.comments(self) -> List<Comment> {
+  claim @draft.lists(result)
+
+  @draft.comments()
+}
+
+// Whatever a comment is shown on, it was shown on in each earlier state of the copy that had it,
+// and those characters were the same. Any number of calls may come between the two.
+pub proof fn comment_never_slips(
+  earlier: Document,
+  later: Document,
+  first: Comment,
+  second: Comment,
+  at: Int,
+) {
+  require later.follows(earlier), first.id == second.id
+  require earlier.comments().has(first),
+    later.comments().has(second),
+    comments.is_in(second.ranges, at)
+  claim any was, letter in earlier.draft.sequence.letters() {
+    comments.is_in(first.ranges, was) and later.draft.sequence.letters().get(at) == letter
+  }
+}
+
+pub proof fn following_adds_up(first: Document, second: Document, third: Document) {
+  require second.follows(first), third.follows(second)
+  claim third.follows(first)
+}
 
 // Returns an update with the edits that this participant has made since the last call, and their
 // acknowledgement, to send to everyone who is online. If it's lost, `update_for` makes up for it.
@@ -367,6 +421,38 @@ pub fn Document.early_edit_count(self) -> Int { @mailbox.early_count() }
 // edits that everyone has. This takes time in proportion to the document, so call it after a sync
 // or before a save, and not for each keystroke.
 pub fn Document.collect(edit self) -> ignorable Int {
+  spec was = (old self).draft
+  claim utf8_chars(@text()) == utf8_chars((old self).text())
+  claim every participant: Participant {
+    if @cursor(participant) returns now and (old self).cursor(participant) returns before {
+      now == before
+    }
+  }
+
+  claim identical(@draft.anchors, was.anchors) and identical(@ledger, old @ledger)
+  claim collector.is_collected(@draft.sequence, was.sequence, @ledger.stable(), was.anchors)
+  claim result == (old self).tombstone_count() - @tombstone_count()
+
+  // A tombstone stays until every edit made without knowledge of its deletion has arrived.
+  claim every truth: Hindsight {
+    if truth.is_rooted()
+        and (old self).agrees_with(truth)
+        and truth.allows(@me(), @ledger.applied) {
+      every cell in was.sequence.cells() {
+        if cell.state == :deleted(truth.deletion) and not @draft.sequence.holds(cell.id) {
+          every id: EditId { not truth.unaware.has(id) or @ledger.applied.has(id) }
+        }
+      }
+    }
+  } by {
+    if truth.is_rooted()
+        and (old self).agrees_with(truth)
+        and truth.allows(@me(), @ledger.applied)
+        and @ledger.is_stable(truth.deletion) {
+      truth.no_edit_is_late(@ledger)
+    }
+  }
+
   stable = @ledger.stable()
   @mailbox.forget(stable)
   @draft.collect(stable)

@@ -451,6 +451,14 @@ test "a save with an acknowledgement that would never come to count is refused" 
   expect load_parts(parts) fails DamagedSave {}
 }
 
+// The edit that did come to have that id would replace it.
+test "a save with a comment that no edit has made is refused" {
+  (ann, _) = busy_pair()
+  var parts = parts_of(ann)
+  parts.anchors.comments[ann.next_id()] = ann.draft.anchors.comments.values()[0]
+  expect load_parts(parts) fails DamagedSave {}
+}
+
 test "a copy that has left makes no edit, even if its save gives it a cursor" {
   var (ann, _) = busy_pair()
   cursors = copy ann.draft.anchors.cursors

@@ -28,6 +28,7 @@ fn Document.hold_new(edit self, take edits: List<Edit>) {
 
 // Applies each held edit that's ready. Returns false if it stops at one that's impossible.
 fn Document.apply_ready(edit self) -> Bool {
+  claim @follows(old self)
   claim if result {
     @mailbox.has_none_ready(@ledger)
       and every id: EditId { not (old self).has_received(id) or @has_received(id) }
@@ -39,6 +40,8 @@ fn Document.apply_ready(edit self) -> Bool {
   }
 
   while @mailbox.take_ready(@ledger) is some(next) {
+    invariant @follows(old self)
+
     if not @is_possible(next) { return false }
     @apply(next)
   }
@@ -71,7 +74,7 @@ fn Document.make(edit self, take change: Change) {
   proved require not @has_left() and @draft.could_make(change)
   claim @has_left() == (old change is :leave)
   claim @ledger.members[@me()].settled.has_all(@ledger.applied)
-  claim @me() == (old self).me()
+  claim @me() == (old self).me() and @follows(old self)
 
   // The edit doesn't say that its author had anything that they didn't.
   claim @mailbox.edits_by(@me()).last() is some(made)
@@ -106,7 +109,7 @@ fn Document.apply(edit self, take next: Edit) {
     if (old self).agrees_with(truth) and truth.allows_edit(old next) { @agrees_with(truth) }
   }
 
-  claim @me() == (old self).me()
+  claim @me() == (old self).me() and @follows(old self)
   claim @mailbox.edits_by(old next.id.author)
     == (old self).mailbox.edits_by(old next.id.author) + [old next]
   claim @has_left()

@@ -214,8 +214,15 @@ pub fn Draft.collect(edit self, stable: Version) -> Int {
   claim collector.is_collected(@sequence, old @sequence, stable, @anchors)
   claim identical(@anchors, old @anchors) and identical(@clock, old @clock)
   claim result == old @sequence.tombstone_count - @sequence.tombstone_count
+  claim every id: CharId {
+    not @anchors.is_pinned(id)
+      or (position_in(@sequence.cells(), id) == position_in((old self).sequence.cells(), id)
+        and is_visible(@sequence.cells(), id) == is_visible((old self).sequence.cells(), id))
+  }
 
-  collector.collect(edit @sequence, stable, @anchors)
+  count = collector.collect(edit @sequence, stable, @anchors)
+  proof plain.ids_are_apart((old self).sequence.cells())
+  count
 }
 
 // Returns the position of a participant's cursor, or none if they have none.
@@ -236,16 +243,20 @@ pub fn Draft.cursor(self, participant: Participant) -> Int? {
   @sequence.position_of(left) + Int(@sequence.deletion_of(left) is none)
 }
 
+// There's one of these for each open comment, and it shows just that comment's characters.
+pub spec fn Draft.lists(self, shown: [Comment]) -> Bool {
+  shown.size == @anchors.comments.size
+    and every id, _ in @anchors.comments {
+      any comment in shown { comment.id == id }
+    }
+    and every comment in shown {
+      @anchors.comments.get(comment.id) is some(note) and comments.shows(comment, note, @sequence)
+    }
+}
+
 // Returns the comments that haven't been resolved, in the order of their positions.
 pub fn Draft.comments(self) -> List<Comment> {
-  claim result.size == @anchors.comments.size
-  claim every id, _ in @anchors.comments {
-    any comment in result { comment.id == id }
-  }
-
-  claim every comment in result {
-    @anchors.comments.get(comment.id) is some(note) and comments.shows(comment, note, @sequence)
-  }
+  claim @lists(result)
 
   var placed = List<Comment>()
   for id, note in @anchors.comments {

@@ -173,6 +173,7 @@ pub proof fn Mailbox.has_beyond(self, known: Version, applied: Version, id: Edit
 
 // Drops the stable edits, which everyone has, and frees their memory.
 pub fn Mailbox.forget(edit self, stable: Version) {
+  claim every truth: Hindsight { not (old self).agrees_with(truth) or @agrees_with(truth) }
   claim every author: Participant {
     @edits_by(author) == (old self).edits_after(author, stable.count(author))
   }
