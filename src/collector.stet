@@ -25,7 +25,7 @@ pub spec fn is_collected(now: Sequence, was: Sequence, stable: Version, anchors:
     and every cell in now.cells() {
       position_in(now.cells(), cell.id) == position_in(was.cells(), cell.id)
     }
-    // The fences are those that src/twins.stet shows to be enough.
+    // The fences are those that proved.stet shows to be enough.
     and any pinned: Set<CharId> { now.cells() == swept(was.cells(), stable, pinned) }
 }
 

@@ -35,6 +35,11 @@ pub spec fn Draft.follows(self, earlier: Draft) -> Bool {
     }
 }
 
+// A character has been here and is no longer visible, so it never will be again.
+pub spec fn Draft.has_buried(self, id: CharId) -> Bool {
+  @clock.has_given(id) and every letter in @sequence.letters() { letter.id != id }
+}
+
 pub fn Draft.new() -> Draft {
   claim result.anchors.comments.is_empty()
 
@@ -134,6 +139,7 @@ pub fn Draft.apply(edit self, next: Edit) {
       utf8_chars(text),
     )
     :delete(spans) => @sequence.cells() == with_deleted(was, spans, next.id)
+      and every id: CharId { not covers(spans, id) or @has_buried(id) }
     else => @sequence.cells() == was
   }
 
@@ -196,6 +202,7 @@ fn Draft.delete(edit self, spans: [Span], deletion: EditId) {
   proved require every id: CharId { not covers(spans, id) or @sequence.holds(id) }
   spec was = (old self).sequence.cells()
   claim @sequence.cells() == with_deleted(was, spans, deletion)
+  claim every id: CharId { not covers(spans, id) or @has_buried(id) }
   claim @follows(old self) and identical(@anchors, old @anchors) and identical(@clock, old @clock)
 
   for at, span in spans {

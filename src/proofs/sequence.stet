@@ -297,6 +297,8 @@ proof fn Sequence.adds_up(self) {
   @outline.adds_up()
 }
 
+pub proof fn Sequence.has_unique_ids(self) { claim are_unique(@cells()) }
+
 pub proof fn Sequence.counts_add_up(self) {
   claim @letters().size + @tombstone_count == @cells().size
 

@@ -1,0 +1,149 @@
+// A copy that collects shows exactly the same text as one that gets the same edits and never does.
+//
+// This file is only here for that proof, and the package's users can't import it. It calls the real
+// code, for two drafts side by side, and the claims on `Twins` hold after any mix of those calls.
+
+import ./src/cells { Cell, belongs_between, is_visible, position_in, swept, typed }
+import ./src/cells as plain
+import ./src/draft { Draft }
+import ./src/edits { Change, Edit }
+import ./src/ids { CharId, Span }
+import ./src/proofs/gaps { is_gone, is_later, without }
+import ./src/proofs/gaps
+import ./src/version { Version }
+
+pub type Twins {
+  collecting: Draft,
+  hoarding: Draft,
+
+  // The characters that have been collected.
+  gone: ProofOnly<List<CharId>>,
+}
+  // They have the same text, in which each character has the same id.
+  claim @collecting.sequence.letters() == @hoarding.sequence.letters()
+
+  // They have the same cursors and comments. `places_agree` adds that those are in the same places.
+  claim identical(@collecting.anchors, @hoarding.anchors)
+  claim identical(@collecting.clock, @hoarding.clock)
+
+  // They'll put any later insertion in the same place.
+  claim without(@collecting.sequence.cells(), @gone) == without(@hoarding.sequence.cells(), @gone)
+  claim every id in @gone {
+    not @collecting.sequence.holds(id) and @hoarding.clock.has_given(id)
+  }
+  claim @collecting.sequence.cells().size <= @hoarding.sequence.cells().size
+
+pub fn Twins.new(take draft: Draft) -> Twins {
+  Twins { collecting: draft, hoarding: draft, gone: proof_only([]) }
+}
+
+// An edit takes account of a character's deletion if it doesn't name it, and only adds later ones.
+pub spec fn heeds(change: Change, id: CharId) -> Bool {
+  not change.names(id)
+    and if change is :insert(insertion) { insertion.time > id.time } else { true }
+}
+
+// `Document.collect` waits until each edit still to come was made knowing of the deletions that it
+// collects. Each of those edits heeds them, whatever its author's copy has done in between.
+pub proof fn knowing_is_heeding(deleted: Draft, later: Draft, change: Change, id: CharId) {
+  require deleted.has_buried(id), later.follows(deleted), later.could_make(change)
+  claim heeds(change, id)
+}
+
+// Both take any such edit that the one which never collects can take.
+pub fn Twins.apply(edit self, next: Edit) {
+  proved require @hoarding.can_apply(next) and every id in @gone { heeds(next.change, id) }
+
+  spec few = @collecting.sequence.cells()
+  spec all = @hoarding.sequence.cells()
+  proof {
+    gaps.keeps_the_rest(few, @gone)
+    gaps.keeps_the_rest(all, @gone)
+    plain.letters_are(few)
+  }
+
+  proof {
+    @collecting.sequence.has_unique_ids()
+    @hoarding.sequence.has_unique_ids()
+  }
+
+  @collecting.apply(next)
+  @hoarding.apply(next)
+  proof {
+    if next.change is :delete(spans) {
+      gaps.deletes_alike(few, spans, next.id, @gone)
+      gaps.deletes_alike(all, spans, next.id, @gone)
+      plain.deletion_keeps(few, spans, next.id)
+      plain.deletion_keeps(all, spans, next.id)
+    }
+
+    if next.change is :insert(insertion) {
+      first = CharId { time: insertion.time, author: next.id.author }
+      added = typed(first, utf8_chars(insertion.text))
+      prove is_later(first, @gone)
+      prove every a in 0..few.size + 1 {
+        every b in 0..all.size + 1 {
+          if belongs_between(few[..a], few[a..], insertion.after, first)
+              and belongs_between(all[..b], all[b..], insertion.after, first) {
+            without(few[..a] + added + few[a..], @gone)
+              == without(all[..b] + added + all[b..], @gone)
+          }
+        }
+      } by {
+        gaps.inserts_alike(few, a, all, b, added, insertion.after, first, @gone)
+      }
+    }
+
+    prove without(@collecting.sequence.cells(), @gone) == without(@hoarding.sequence.cells(), @gone)
+    prove every id in @gone { not @collecting.sequence.holds(id) }
+    prove every letter in @hoarding.sequence.letters() { not is_gone(letter.id, @gone) }
+    plain.letters_are(@collecting.sequence.cells())
+    gaps.shows_alike(@collecting.sequence.cells(), @gone)
+    gaps.shows_alike(@hoarding.sequence.cells(), @gone)
+  }
+}
+
+// Only one collects, whenever it likes.
+pub fn Twins.collect(edit self, stable: Version) {
+  spec few = @collecting.sequence.cells()
+  spec all = @hoarding.sequence.cells()
+  spec was_gone = @gone
+  _ = @collecting.collect(stable)
+  spec removed = few.filter(cell => not @collecting.sequence.holds(cell.id))
+  @gone = proof_only(@gone + removed.map(cell => cell.id))
+  proof {
+    prove every id in was_gone { is_gone(id, @gone) }
+    prove every cell in few {
+      @collecting.sequence.holds(cell.id) or is_gone(cell.id, @gone)
+    }
+
+    gaps.drops_more(few, was_gone, @gone)
+    gaps.drops_more(all, was_gone, @gone)
+    gaps.keeps_the_rest(few, was_gone)
+    (old @collecting).sequence.has_unique_ids()
+    plain.ids_are_apart(few)
+    prove every pinned: Set<CharId> {
+      if @collecting.sequence.cells() == swept(few, stable, pinned) {
+        without(@collecting.sequence.cells(), @gone) == without(few, @gone)
+      }
+    } by {
+      plain.sweep_keeps(few, stable, pinned)
+      gaps.sweeps_alike(few, stable, pinned, @gone)
+    }
+  }
+}
+
+// Each cursor and comment has the same position in both.
+pub proof fn Twins.places_agree(self, id: CharId) {
+  spec few = @collecting.sequence.cells()
+  spec all = @hoarding.sequence.cells()
+
+  require @hoarding.anchors.is_pinned(id)
+
+  claim position_in(few, id) == position_in(all, id) and is_visible(few, id) == is_visible(all, id)
+
+  plain.letters_are(few)
+  plain.letters_are(all)
+  gaps.places_alike(few, @gone, id)
+  gaps.places_alike(all, @gone, id)
+}
