@@ -5,6 +5,9 @@
 
 pub module
 
+// `merge` and `load` take bytes from outside, so every index, sum and lookup has to be proved.
+must only panic explicitly
+
 part src/applying
 
 import bytes
@@ -19,7 +22,7 @@ import ./src/draft { Draft }
 import ./src/edits { Change, Edit, Insertion, Update }
 import ./src/hindsight { Hindsight }
 import ./src/ids
-import ./src/ids { CharId, EditId, max_saved_count }
+import ./src/ids { CharId, EditId, count_is_full, max_saved_count }
 import ./src/lamport { Lamport }
 import ./src/ledger { Acknowledgement, Ledger }
 import ./src/mailbox { Mailbox }
@@ -106,12 +109,18 @@ data Saved {
 
 Saved is Bytes
 
-// Returns true if a correct copy could have saved this ledger with this mailbox.
-fn Saved.is_possible(self) -> Bool {
-  @mailbox.fits(@ledger)
-    and @ledger.is_settled()
-    and @anchors.comments.all((id, _) => @ledger.applied.has(id))
-    and @ledger.applied.is_within(max_saved_count)
+// Returns none if the bytes are damaged, or no correct copy could have had their ledger. The draft
+// is checked as it's unpacked.
+fn Saved.decode(sealed: [u8]) -> Saved? {
+  claim never panics
+
+  saved = try bytes.try_decode<Saved>(try checksum.strip(sealed))
+  ledger = saved.ledger
+  is_possible = ledger.is_settled()
+    and ledger.applied.is_within(max_saved_count)
+    and saved.mailbox.fits(ledger)
+    and saved.anchors.comments.all((id, _) => ledger.applied.has(id))
+  if is_possible { saved } else { none }
 }
 
 // Why one of this participant's own edits was refused. A refused edit changes nothing.
@@ -178,10 +187,10 @@ pub fn Document.save(self) -> List<u8> {
 
 // Restores a copy from its latest save. Only one laptop may go on from it.
 pub fn Document.load(saved: [u8]) -> Document fails DamagedSave {
-  body = checksum.strip(saved) else fail DamagedSave {}
-  state = bytes.try_decode<Saved>(body) else fail DamagedSave {}
-  if not state.is_possible() { fail DamagedSave {} }
+  claim count_is_full never called
+  claim terminates
 
+  state = Saved.decode(saved) else fail DamagedSave {}
   Document {
     key_hash: state.key_hash,
     ledger: state.ledger,
@@ -257,7 +266,7 @@ pub fn Document.tombstone_count(self) -> Int { @draft.sequence.tombstone_count }
 pub fn Document.insert(edit self, position: Int, text: Str) fails EditError {
   @check_edit(position, position)
   if text.is_empty() { return }
-  if not @draft.has_room(text.size) { panic("nobody can type 2^55 characters") }
+  if not @draft.has_room(text.size) { count_is_full() }
   @make(:insert(Insertion { after: @left_of(position), time: @draft.clock.next(), text }))
 }
 
@@ -370,6 +379,9 @@ pub fn Document.update_for(self, peer: Participant) -> List<u8> {
 // Merges an update from another copy. Updates may come in any order, and more than once. An edit
 // that comes before one that it depends on is held until that arrives.
 pub fn Document.merge(edit self, update: [u8]) fails MergeError {
+  claim count_is_full never called
+  claim terminates
+
   // Truthful updates never make a copy too hasty about a deletion, in whatever order they come.
   claim if Update.decode(update) returns some(heard) {
     every truth: Hindsight {
@@ -475,5 +487,7 @@ fn Document.check_edit(self, start: Int, end: Int) fails EditError {
 }
 
 fn Document.left_of(self, position: Int) -> CharId? {
+  require 0 <= position <= @length()
+
   if position == 0 { none } else { @draft.sequence.id_at(position - 1) }
 }

@@ -41,6 +41,7 @@ fn Document.apply_ready(edit self) -> Bool {
 
   while @mailbox.take_ready(@ledger) is some(next) {
     invariant @follows(old self)
+    decreases @mailbox.early_count()
 
     if not @is_possible(next) { return false }
     @apply(next)
@@ -72,6 +73,7 @@ fn Document.next_id(self) -> EditId { @ledger.applied.next_id(@me()) }
 // Makes an edit of this participant's own.
 fn Document.make(edit self, take change: Change) {
   proved require not @has_left() and @draft.could_make(change)
+  proved require change is not :invite(_) or not @ledger.members.has(@next_id().invitee())
   claim @has_left() == (old change is :leave)
   claim @ledger.members[@me()].settled.has_all(@ledger.applied)
   claim @me() == (old self).me() and @follows(old self)
@@ -104,12 +106,14 @@ fn Document.is_possible(self, next: Edit) -> Bool {
 fn Document.apply(edit self, take next: Edit) {
   proved require @ledger.is_ready(next.id, next.dependencies)
   proved require not @ledger.members[next.id.author].has_left and @draft.can_apply(next)
+  proved require next.change is not :invite(_) or not @ledger.members.has(next.id.invitee())
   proved require next.id.author != @me() or next.dependencies == @ledger.dependencies()
   claim every truth: Hindsight {
     if (old self).agrees_with(truth) and truth.allows_edit(old next) { @agrees_with(truth) }
   }
 
   claim @me() == (old self).me() and @follows(old self)
+  claim @mailbox.early_count() == (old self).mailbox.early_count()
   claim @mailbox.edits_by(old next.id.author)
     == (old self).mailbox.edits_by(old next.id.author) + [old next]
   claim @has_left()
@@ -125,6 +129,7 @@ fn Document.apply(edit self, take next: Edit) {
 fn enter(edit ledger: Ledger, next: Edit) {
   spec author = next.id.author
   proved require ledger.is_ready(next.id, next.dependencies), not ledger.members[author].has_left
+  proved require next.change is not :invite(_) or not ledger.members.has(next.id.invitee())
   proved require author != ledger.me or next.dependencies == ledger.dependencies()
   claim ledger.me == old ledger.me and ledger.members.has(author)
   claim every other: Participant {

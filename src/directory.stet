@@ -1,7 +1,5 @@
 // Finds a run's page by the id of its first character.
 
-must only panic explicitly
-
 import sorted { SortedMap }
 import ./ids { CharId, Participant }
 

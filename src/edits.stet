@@ -48,17 +48,18 @@ pub Update is Bytes
 pub fn Update.encode(self) -> List<u8> {
   claim if Update.decode(result) returns decoded { identical(decoded, some(self)) }
 
+  proof maps_go_by_entries()
   checksum.append(bytes.encode(self))
 }
 
 // Returns none if the bytes are damaged.
 pub fn Update.decode(sealed: [u8]) -> Update? {
+  claim never panics
   claim every update: Update {
     if checksum.strip(sealed) is some(body) and bytes.spells(body, update) {
-      identical(result, some(update))
+      bytes.is_copy(result, update)
     }
   }
 
-  proof maps_go_by_entries()
   bytes.try_decode<Update>(try checksum.strip(sealed))
 }

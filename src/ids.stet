@@ -7,6 +7,11 @@ import xxh
 // here.
 pub const max_saved_count = 1 << 55
 
+// Only a participant's own edits can call this, and only once they've gone as far again.
+pub fn count_is_full() -> never {
+  panic("a document can't count past 2^56 edits or characters")
+}
+
 // One copy of a document. A person with two laptops is two participants.
 pub type Participant = distinct u64
 

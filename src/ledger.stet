@@ -158,6 +158,8 @@ pub spec fn Ledger.has_heard(self, heard: Acknowledgement) -> Bool {
 
 // Returns true if an edit by this member could still arrive.
 pub fn Ledger.waits_for(self, participant: Participant) -> Bool {
+  require @members.has(participant)
+
   participant != @me and not @members[participant].has_left
 }
 

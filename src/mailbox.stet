@@ -99,6 +99,7 @@ pub fn Mailbox.hold(edit self, take arrived: Edit) { @early.put(arrived.id, arri
 // Removes and returns someone else's edit that can now be applied, if one is being held.
 pub fn Mailbox.take_ready(edit self, ledger: Ledger) -> Edit? {
   claim identical(@history, old @history)
+  claim @early.size == old @early.size - Int(result is not none)
   claim (result is none) == (old self).has_none_ready(ledger)
   claim every id: EditId {
     @early.get(id) == if result?.id == id { none } else { (old @early).get(id) }
@@ -113,7 +114,7 @@ pub fn Mailbox.take_ready(edit self, ledger: Ledger) -> Edit? {
 
   for author, _ in ledger.members {
     if author == ledger.me { continue }
-    id = ledger.applied.next_id(author)
+    id = EditId { author, number: Size.of(ledger.applied.count(author) + 1) else continue }
     if @early.get(id) is some(held) and ledger.is_ready(held.id, held.dependencies) {
       return @early.swap_remove(id)
     }

@@ -209,6 +209,7 @@ pub fn Outline.add_page_after(edit self, page: Int) -> Int {
   var branch = seat.branch
   while @branches[branch].children.size > max_children {
     invariant 0 <= branch < @branches.size
+    decreases @splits_left(branch)
 
     branch = @split(branch)
   }
@@ -219,7 +220,7 @@ pub fn Outline.add_page_after(edit self, page: Int) -> Int {
 // Moves half of a branch's children to a new sibling, and returns the parent of the two.
 fn Outline.split(edit self, branch: Int) -> Int {
   proved require 0 <= branch < @branches.size and @branches[branch].children.size > max_children
-  claim 0 <= result < @branches.size
+  claim 0 <= result < @branches.size and @splits_left(result) < (old self).splits_left(branch)
   claim @order == old @order and @weights == old @weights and @total == old @total
 
   seat = @branches[branch].seat else { @add_root() }
@@ -251,7 +252,7 @@ fn Outline.split(edit self, branch: Int) -> Int {
 // Puts a new root above the old one, and returns the old one's seat.
 fn Outline.add_root(edit self) -> Seat {
   claim @order == old @order and @weights == old @weights and @total == old @total
-  claim @branches.size == old @branches.size + 1
+  claim @branches.size == old @branches.size + 1 and @branches[result.branch].children.size == 1
   claim @branches[old @root] == Branch { ..old @branches[@root], seat: result }
 
   seat = Seat { branch: @branches.size, slot: 0 }

@@ -38,7 +38,7 @@ pub data Holdup {
   comments: Int,
 }
 
-fn Holdup.total(self) -> Int { @unacknowledged + @in_transit + @cursor + @comments }
+fn Holdup.total(self) -> i128 { i128(@unacknowledged) + @in_transit + @cursor + @comments }
 
 pub fn survey(draft: Draft, ledger: Ledger) -> Report {
   sequence = draft.sequence
@@ -83,7 +83,12 @@ pub fn survey(draft: Draft, ledger: Ledger) -> Report {
 type Backlog { by_deleter: Map<Participant, List<Tally>> }
 
 // `count` is the number of tombstones in this entry of a deleter's list and all the later ones.
-data Tally { edit_number: Int, count: Int }
+data Tally { edit_number: Int, count: Size }
+
+fn plus(a: Size, b: Size) -> Size {
+  Size.of(a + b)
+    else panic("no tombstone is tallied twice, and a sequence's count of them is a Size")
+}
 
 fn Backlog.new(sequence: Sequence, stable: Version) -> Backlog {
   var by_deleter = Map<Participant, List<Tally>>()
@@ -94,19 +99,21 @@ fn Backlog.new(sequence: Sequence, stable: Version) -> Backlog {
 
   for _, edit tallies in by_deleter {
     tallies.sort_by_int(tally => tally.edit_number)
-    for at in reverse 1..tallies.size { tallies[at - 1].count += tallies[at].count }
+    for at in reverse 1..tallies.size {
+      tallies[at - 1].count = plus(tallies[at - 1].count, tallies[at].count)
+    }
   }
 
   Backlog { by_deleter }
 }
 
 // Returns the number of these tombstones whose deletions aren't in a version.
-fn Backlog.count_beyond(self, version: Version) -> Int {
-  var count = 0
+fn Backlog.count_beyond(self, version: Version) -> Size {
+  var count: Size = 0
   for deleter, tallies in @by_deleter {
     known = version.count(deleter)
     at = tallies.partition_point(tally => tally.edit_number <= known)
-    if at < tallies.size { count += tallies[at].count }
+    if at < tallies.size { count = plus(count, tallies[at].count) }
   }
 
   count

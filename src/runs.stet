@@ -1,7 +1,5 @@
 // Neighboring characters that a sequence keeps as one. Their text is in the sequence's store.
 
-must only panic explicitly
-
 import ./cells { Cell, State, are_unique, chars_of, has_id, letters_in }
 import ./ids { CharId, EditId, Span }
 

@@ -4,8 +4,6 @@
 // Characters are kept in runs, and runs on pages. The outline finds a page by position, and the
 // directory finds one by id.
 
-must only panic explicitly
-
 part packing, pages, proofs/sequence
 
 import ./cells {

@@ -2,7 +2,7 @@
 // for each author says which ones a copy has.
 
 import bytes { Bytes }
-import ./ids { EditId, Participant }
+import ./ids { EditId, Participant, count_is_full }
 
 pub type Version { counts: Map<Participant, Size> }
 
@@ -32,7 +32,7 @@ pub fn Version.authors(self) -> List<Participant> {
 pub fn Version.is_within(self, limit: Int) -> Bool { @counts.all((_, number) => number <= limit) }
 
 pub fn Version.next_id(self, author: Participant) -> EditId {
-  EditId { author, number: @count(author) + 1 }
+  EditId { author, number: Size.of(@count(author) + 1) else count_is_full() }
 }
 
 // Adds an edit, and its author's earlier ones.

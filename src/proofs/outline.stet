@@ -179,6 +179,12 @@ spec fn Outline.start(self, page: Int?) -> Int {
   @weight_before(if page is some(number) and @has(number) { @ranks[number] } else { @order.size })
 }
 
+// At most how many splits a branch needs. A new root has room, so they end there.
+spec fn Outline.splits_left(self, at: Int) -> Int {
+  if not 0 <= at < @branches.size or @branches[at].children.size <= max_children { return 0 }
+  @branches[@root].reach.level - @branches[at].reach.level + 1
+}
+
 proof fn Outline.child_starts(self, at: Int, slot: Int) {
   require 0 <= at < @branches.size, 0 <= slot < @branches[at].children.size
 
