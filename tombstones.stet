@@ -294,8 +294,16 @@ pub fn Document.cursor(self, participant: Participant) -> Int? { @draft.cursor(p
 // Comments on the characters from `start` up to, but not including, `end`.
 pub fn Document.add_comment(edit self, start: Int, end: Int, body: Str) -> ignorable CommentId
     fails EditError {
+  claim if succeeds {
+    @draft.anchors.comments.get(result) is some(note)
+      and every at, letter in @draft.sequence.letters() {
+        covers(note.spans, letter.id) == (start <= at < end)
+      }
+  }
+
   @check_edit(start, end)
   if start == end { fail :nothing_selected }
+  proof @draft.sequence.has_unique_letters()
 
   id = @next_id()
   @make(:comment(Note { spans: @draft.sequence.spans(start, end), body }))

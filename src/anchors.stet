@@ -46,6 +46,7 @@ pub fn Anchors.apply(edit self, next: Edit) {
     not @is_pinned(id) or (old self).is_pinned(id) or next.change.names(id)
   }
 
+  claim if next.change is :comment(note) { @comments.get(next.id) == note }
   claim every id, note in @comments {
     (id == next.id and next.change == :comment(note)) or (old @comments).get(id) == note
   }

@@ -75,6 +75,7 @@ fn Document.make(edit self, take change: Change) {
   proved require not @has_left() and @draft.could_make(change)
   proved require change is not :invite(_) or not @ledger.members.has(@next_id().invitee())
   claim @has_left() == (old change is :leave)
+  claim @draft.has_commented(old @draft, (old self).next_id(), old change)
   claim @ledger.members[@me()].settled.has_all(@ledger.applied)
   claim @me() == (old self).me() and @follows(old self)
 
@@ -113,6 +114,7 @@ fn Document.apply(edit self, take next: Edit) {
   }
 
   claim @me() == (old self).me() and @follows(old self)
+  claim @draft.has_commented(old @draft, old next.id, old next.change)
   claim @mailbox.early_count() == (old self).mailbox.early_count()
   claim @mailbox.edits_by(old next.id.author)
     == (old self).mailbox.edits_by(old next.id.author) + [old next]

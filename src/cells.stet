@@ -223,6 +223,27 @@ pub proof fn ids_are_apart(cells: [Cell]) {
   unfold are_unique(cells)
 }
 
+pub proof fn letters_are_unique(cells: [Cell]) {
+  spec letters = letters_in(cells)
+
+  require are_unique(cells)
+
+  claim every at, letter in letters {
+    every earlier in 0..at { letters[earlier].id != letter.id }
+  }
+
+  decreases cells.size
+
+  if cells.last() is some(last) {
+    before = cells[..cells.size - 1]
+    prove cells == before + [last]
+    unique_join(before, [last])
+    letters_join(before, [last])
+    letters_are(before)
+    letters_are_unique(before)
+  }
+}
+
 pub proof fn sweeps_nothing(cells: [Cell], stable: Version, pinned: Set<CharId>) {
   require every cell in cells { not cell.is_garbage(stable, pinned) }
   claim swept(cells, stable, pinned) == cells and latest_garbage(cells, stable, pinned) is none

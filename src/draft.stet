@@ -125,11 +125,17 @@ pub fn Draft.has_room(self, count: Size) -> Bool {
   @clock.now + count < Size.largest() and @sequence.has_room(count)
 }
 
+// If a change was a comment, it's now here, and the text is as it was.
+pub spec fn Draft.has_commented(self, earlier: Draft, id: EditId, change: Change) -> Bool {
+  :comment(note) = change else return true
+  @anchors.comments.get(id) == note and @sequence.cells() == earlier.sequence.cells()
+}
+
 // Changes the text, a cursor or a comment as an edit says.
 pub fn Draft.apply(edit self, next: Edit) {
   proved require @can_apply(next)
   spec was = (old self).sequence.cells()
-  claim @follows(old self)
+  claim @follows(old self) and @has_commented(old self, next.id, next.change)
   claim match next.change {
     :insert(Insertion { after, time, text }) => is_inserted(
       @sequence.cells(),

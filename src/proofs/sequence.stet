@@ -299,6 +299,14 @@ proof fn Sequence.adds_up(self) {
 
 pub proof fn Sequence.has_unique_ids(self) { claim are_unique(@cells()) }
 
+pub proof fn Sequence.has_unique_letters(self) {
+  claim every at, letter in @letters() {
+    every earlier in 0..at { @letters()[earlier].id != letter.id }
+  }
+
+  plain.letters_are_unique(@cells())
+}
+
 pub proof fn Sequence.counts_add_up(self) {
   claim @letters().size + @tombstone_count == @cells().size
 
