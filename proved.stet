@@ -3,7 +3,7 @@
 // This file is only here for that proof, and the package's users can't import it. It calls the real
 // code, for two drafts side by side, and the claims on `Twins` hold after any mix of those calls.
 
-import ./src/cells { Cell, belongs_between, is_visible, position_in, swept, typed }
+import ./src/cells { Cell, belongs_between, is_visible, position_in, spells, swept }
 import ./src/cells as plain
 import ./src/draft { Draft }
 import ./src/edits { Change, Edit }
@@ -62,42 +62,37 @@ pub fn Twins.apply(edit self, next: Edit) {
     plain.letters_are(few)
   }
 
-  proof {
-    @collecting.sequence.has_unique_ids()
-    @hoarding.sequence.has_unique_ids()
-  }
-
   @collecting.apply(next)
   @hoarding.apply(next)
   proof {
     if next.change is :delete(spans) {
       gaps.deletes_alike(few, spans, next.id, @gone)
       gaps.deletes_alike(all, spans, next.id, @gone)
-      plain.deletion_keeps(few, spans, next.id)
-      plain.deletion_keeps(all, spans, next.id)
     }
 
     if next.change is :insert(insertion) {
       first = CharId { time: insertion.time, author: next.id.author }
-      added = typed(first, utf8_chars(insertion.text))
-      prove is_later(first, @gone)
+      text = utf8_chars(insertion.text)
       prove every a in 0..few.size + 1 {
         every b in 0..all.size + 1 {
+          one = @collecting.sequence.cells()[a..a + text.size]
+          other = @hoarding.sequence.cells()[b..b + text.size]
           if belongs_between(few[..a], few[a..], insertion.after, first)
-              and belongs_between(all[..b], all[b..], insertion.after, first) {
-            without(few[..a] + added + few[a..], @gone)
-              == without(all[..b] + added + all[b..], @gone)
+              and belongs_between(all[..b], all[b..], insertion.after, first)
+              and spells(one, first, text)
+              and spells(other, first, text) {
+            without(few[..a] + one + few[a..], @gone) == without(all[..b] + other + all[b..], @gone)
           }
         }
       } by {
+        added = @collecting.sequence.cells()[a..a + text.size]
+        prove added == @hoarding.sequence.cells()[b..b + text.size]
         gaps.inserts_alike(few, a, all, b, added, insertion.after, first, @gone)
       }
     }
 
     prove without(@collecting.sequence.cells(), @gone) == without(@hoarding.sequence.cells(), @gone)
     prove every id in @gone { not @collecting.sequence.holds(id) }
-    prove every letter in @hoarding.sequence.letters() { not is_gone(letter.id, @gone) }
-    plain.letters_are(@collecting.sequence.cells())
     gaps.shows_alike(@collecting.sequence.cells(), @gone)
     gaps.shows_alike(@hoarding.sequence.cells(), @gone)
   }
@@ -112,16 +107,8 @@ pub fn Twins.collect(edit self, stable: Version) {
   spec removed = few.filter(cell => not @collecting.sequence.holds(cell.id))
   @gone = proof_only(@gone + removed.map(cell => cell.id))
   proof {
-    prove every id in was_gone { is_gone(id, @gone) }
-    prove every cell in few {
-      @collecting.sequence.holds(cell.id) or is_gone(cell.id, @gone)
-    }
-
     gaps.drops_more(few, was_gone, @gone)
     gaps.drops_more(all, was_gone, @gone)
-    gaps.keeps_the_rest(few, was_gone)
-    (old @collecting).sequence.has_unique_ids()
-    plain.ids_are_apart(few)
     prove every pinned: Set<CharId> {
       if @collecting.sequence.cells() == swept(few, stable, pinned) {
         without(@collecting.sequence.cells(), @gone) == without(few, @gone)

@@ -75,6 +75,7 @@ fn Document.make(edit self, take change: Change) {
   proved require not @has_left() and @draft.could_make(change)
   proved require change is not :invite(_) or not @ledger.members.has(@next_id().invitee())
   claim @has_left() == (old change is :leave)
+  claim old change is not :invite(_) or @ledger.is_newcomer((old self).next_id().invitee())
   claim @draft.has_commented(old @draft, (old self).next_id(), old change)
   claim @ledger.members[@me()].settled.has_all(@ledger.applied)
   claim @me() == (old self).me() and @follows(old self)
@@ -115,6 +116,7 @@ fn Document.apply(edit self, take next: Edit) {
 
   claim @me() == (old self).me() and @follows(old self)
   claim @draft.has_commented(old @draft, old next.id, old next.change)
+  claim old next.change is not :invite(_) or @ledger.is_newcomer((old next).id.invitee())
   claim @mailbox.early_count() == (old self).mailbox.early_count()
   claim @mailbox.edits_by(old next.id.author)
     == (old self).mailbox.edits_by(old next.id.author) + [old next]
@@ -143,6 +145,7 @@ fn enter(edit ledger: Ledger, next: Edit) {
   claim author == ledger.me
     or ledger.members[ledger.me].has_left == old ledger.members[ledger.me].has_left
   claim every id: EditId { not (old ledger).is_stable(id) or ledger.is_stable(id) }
+  claim next.change is not :invite(_) or ledger.is_newcomer(next.id.invitee())
   claim not (old ledger).is_settled() or ledger.is_settled()
   claim every truth: Hindsight {
     if truth.allows_ledger(old ledger) and truth.allows_edit(next) { truth.allows_ledger(ledger) }

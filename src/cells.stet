@@ -36,24 +36,14 @@ pub spec fn are_unique(cells: [Cell]) -> Bool {
   }
 }
 
-// The cells of a new text.
-pub spec fn typed(first: CharId, text: [Int]) -> [Cell] {
-  opaque
-
-  require text.size <= Size.largest() - first.time
-  claim result.size == text.size
-  claim every at, cell in result {
+// These are the cells of a new text.
+pub spec fn spells(cells: [Cell], first: CharId, text: [Int]) -> Bool {
+  cells.size == text.size and every at, cell in cells {
     cell.id.author == first.author
       and cell.id.time == first.time + at
       and cell.state == :visible(text[at])
       and not cell.is_fence
   }
-
-  range_list(0, text.size).map(at => Cell {
-    id: CharId { time: first.time + at, author: first.author },
-    state: :visible(text[at]),
-    is_fence: false,
-  })
 }
 
 // Whether a new character that arrives just left of a cell goes on to its right.
@@ -78,9 +68,11 @@ pub spec fn is_inserted(
   first: CharId,
   text: [Int],
 ) -> Bool {
-  text.size <= Size.largest() - first.time and any at in 0..was.size + 1 {
+  now.size == was.size + text.size and any at in 0..was.size + 1 {
+    added = now[at..at + text.size]
     belongs_between(was[..at], was[at..], after, first)
-      and now == was[..at] + typed(first, text) + was[at..]
+      and spells(added, first, text)
+      and now == was[..at] + added + was[at..]
   }
 }
 
@@ -144,12 +136,6 @@ pub proof fn unique_join(left: [Cell], right: [Cell]) {
     == (are_unique(left)
       and are_unique(right)
       and every cell in right { not has_id(left, cell.id) })
-
-  unfold are_unique(left + right)
-  unfold are_unique(left)
-  unfold are_unique(right)
-  prove every at, cell in left { (left + right)[at] == cell }
-  prove every at, cell in right { (left + right)[left.size + at] == cell }
 }
 
 pub proof fn unique_around(left: [Cell], middle: [Cell], right: [Cell]) {
@@ -157,18 +143,12 @@ pub proof fn unique_around(left: [Cell], middle: [Cell], right: [Cell]) {
     == (are_unique(left + right)
       and are_unique(middle)
       and every cell in middle { not has_id(left, cell.id) and not has_id(right, cell.id) })
-
-  unique_join(left + middle, right)
-  unique_join(left, middle)
-  unique_join(left, right)
 }
 
 pub proof fn position_is(cells: [Cell], at: Int) {
   require are_unique(cells), 0 <= at < cells.size
   claim position_in(cells, cells[at].id) == letters_in(cells[..at]).size
   claim every other, cell in cells { other == at or cell.id != cells[at].id }
-
-  unfold are_unique(cells)
 }
 
 // The letters are the visible cells.
@@ -188,10 +168,7 @@ pub proof fn passes_all(left: [Cell], more: [Cell], after: CharId?, id: CharId) 
   claim has_passed(left + more, after, id)
   decreases more.size
 
-  if more.size > 0 {
-    passes_all(left, more[..more.size - 1], after, id)
-    prove (left + more)[..left.size + more.size - 1] == left + more[..more.size - 1]
-  }
+  if more.size > 0 { passes_all(left, more[..more.size - 1], after, id) }
 }
 
 // A sweep keeps just the cells that aren't garbage, and leaves the text as it was.
@@ -219,8 +196,6 @@ pub proof fn ids_are_apart(cells: [Cell]) {
   claim every cell in cells {
     every other in cells { other.id != cell.id or other == cell }
   }
-
-  unfold are_unique(cells)
 }
 
 pub proof fn letters_are_unique(cells: [Cell]) {
@@ -236,10 +211,7 @@ pub proof fn letters_are_unique(cells: [Cell]) {
 
   if cells.last() is some(last) {
     before = cells[..cells.size - 1]
-    prove cells == before + [last]
-    unique_join(before, [last])
     letters_join(before, [last])
-    letters_are(before)
     letters_are_unique(before)
   }
 }
@@ -256,10 +228,6 @@ pub proof fn position_after_push(cells: [Cell], last: Cell, id: CharId) {
   require has_id(cells + [last], id)
   claim position_in(cells + [last], id)
     == if has_id(cells, id) { position_in(cells, id) } else { letters_in(cells).size }
-
-  at = cells.find_where(cell => cell.id == id) else cells.size
-  prove (cells + [last]).find_where(cell => cell.id == id) == at
-  prove (cells + [last])[..at] == cells[..at]
 }
 
 pub proof fn sweep_moves_nothing(cells: [Cell], stable: Version, pinned: Set<CharId>) {
@@ -282,10 +250,7 @@ proof fn sweep_leaves(cells: [Cell], stable: Version, pinned: Set<CharId>, id: C
 
   before = cells[..cells.size - 1]
   last = cells[cells.size - 1]
-  prove cells == before + [last]
-  unique_join(before, [last])
   sweep_keeps(before, stable, pinned)
-  position_after_push(before, last, id)
   if has_id(swept(before, stable, pinned), id) { sweep_leaves(before, stable, pinned, id) }
   if not last.is_garbage(stable, pinned) {
     position_after_push(swept(before, stable, pinned), kept[kept.size - 1], id)
@@ -300,8 +265,6 @@ pub proof fn deletion_keeps(was: [Cell], spans: [Span], deletion: EditId) {
     has_letter(letters_in(was), letter) and not covers(spans, letter.id)
   }
 
-  prove every at, cell in was { now[at].id == cell.id }
-  letters_are(now)
   letters_are(was)
 }
 
@@ -309,8 +272,4 @@ pub proof fn deletes_one_more(was: [Cell], spans: [Span], at: Int, deletion: Edi
   require 0 <= at < spans.size
   claim with_deleted(with_deleted(was, spans[..at], deletion), [spans[at]], deletion)
     == with_deleted(was, spans[..at + 1], deletion)
-
-  prove every id: CharId {
-    covers(spans[..at + 1], id) == (covers(spans[..at], id) or covers([spans[at]], id))
-  }
 }

@@ -45,7 +45,6 @@ pub fn collect(edit sequence: Sequence, stable: Version, anchors: Anchors) -> In
     plain.sweep_moves_nothing(was, stable, pinned)
     plain.ids_are_apart(was)
     sequence.counts_add_up()
-    (old sequence).counts_add_up()
   }
 
   count

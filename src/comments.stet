@@ -59,8 +59,6 @@ pub fn place(id: EditId, note: Note, sequence: Sequence) -> Comment {
   position = sequence.position_of(note.anchor())
   var comment = Comment { id, body: note.body, position, ranges: [], quote: "" }
   for done, span in note.spans {
-    invariant comment.id == id and comment.body == note.body and comment.position == position
-    invariant comment.quotes(sequence.letters())
     invariant every at, letter in sequence.letters() {
       is_in(comment.ranges, at) == covers(note.spans[..done], letter.id)
     }
@@ -81,7 +79,6 @@ fn Comment.add_span(edit self, span: Span, sequence: Sequence) {
 
   stretches = sequence.visible_in(span)
   for done, stretch in stretches {
-    invariant @quotes(sequence.letters())
     invariant every at: Int {
       is_in(@ranges, at)
         == (is_in(old @ranges, at) or any each in stretches[..done] { each.start <= at < each.end })

@@ -193,7 +193,6 @@ fn Draft.insert(edit self, insertion: Insertion, author: Participant) {
   proof {
     utf8_chars_size(insertion.text)
     was = (old self).sequence.cells()
-    prove every id: CharId { not has_id(was, id) or @sequence.holds(id) }
     prove every cell in @sequence.cells() {
       span.has(cell.id) or any before in was { before == cell }
     }
@@ -214,7 +213,6 @@ fn Draft.delete(edit self, spans: [Span], deletion: EditId) {
   for at, span in spans {
     invariant @sequence.cells() == with_deleted(was, spans[..at], deletion)
 
-    proof plain.deletion_keeps(was, spans[..at], deletion)
     @sequence.delete(span, deletion)
     proof plain.deletes_one_more(was, spans, at, deletion)
   }
@@ -233,9 +231,7 @@ pub fn Draft.collect(edit self, stable: Version) -> Int {
         and is_visible(@sequence.cells(), id) == is_visible((old self).sequence.cells(), id))
   }
 
-  count = collector.collect(edit @sequence, stable, @anchors)
-  proof plain.ids_are_apart((old self).sequence.cells())
-  count
+  collector.collect(edit @sequence, stable, @anchors)
 }
 
 // Returns the position of a participant's cursor, or none if they have none.
@@ -252,7 +248,6 @@ pub fn Draft.cursor(self, participant: Participant) -> Int? {
   }
 
   left = (try @anchors.cursors.get(participant)).after else return 0
-  prove @anchors.is_pinned(left)
   @sequence.position_of(left) + Int(@sequence.deletion_of(left) is none)
 }
 

@@ -91,6 +91,8 @@ proof fn Hindsight.invitations_have_arrived(self, ledger: Ledger, count: Int) {
 
   if count > 0 {
     @invitations_have_arrived(ledger, count - 1)
+
+    // The inviter's own invitation came earlier, so the ledger has been waiting for them.
     prove ledger.members.has(@invitations[count - 1].author)
   }
 }

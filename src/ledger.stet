@@ -45,9 +45,15 @@ pub fn Ledger.new(founder: Participant, name: Str) -> Ledger {
   Ledger { me: founder, applied: Version.new(), members: Map.of_pairs([(founder, member)]) }
 }
 
+// A member who hasn't acknowledged anything yet.
+pub spec fn Ledger.is_newcomer(self, participant: Participant) -> Bool {
+  @members.get(participant) is some(member) and member.pending.is_empty()
+}
+
 // Returns the ledger that a participant whom this copy has just invited starts with.
 pub fn Ledger.for_newcomer(self, newcomer: Participant) -> Ledger {
   require @members.has(newcomer)
+  claim if @is_settled() and @is_newcomer(newcomer) { result.is_settled() }
 
   Ledger { ..self, me: newcomer }
 }

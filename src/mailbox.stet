@@ -168,8 +168,6 @@ pub proof fn Mailbox.has_beyond(self, known: Version, applied: Version, id: Edit
 
   at = id.number - @forgotten(id.author, applied) - 1
   prove @edits_by(id.author)[at].id == id
-  later = @edits_after(id.author, known.count(id.author))
-  prove later[later.size - 1 - (applied.count(id.author) - id.number)].id == id
 }
 
 // Drops the stable edits, which everyone has, and frees their memory.

@@ -120,7 +120,7 @@ pub fn Outline.start_of(self, page: Int) -> Int {
 
     proof {
       @child_starts(seat.branch, seat.slot)
-      @fits_in_total(seat.branch)
+      @fits_in_total(seat)
     }
 
     branch = @branches[seat.branch]
@@ -137,9 +137,9 @@ pub fn Outline.adjust(edit self, page: Int, change: Int) {
   claim @weights == (old @weights).with_item_at(page, old @weights[page] + change)
 
   prove every at, branch in @branches {
-    every child in branch.children { child.weight <= @total }
+    every slot, child in branch.children { child.weight <= @total }
   } by {
-    @fits_in_total(at)
+    @fits_in_total(Seat { branch: at, slot })
   }
 
   prove @weights[page] == @tree().child_at(@seats[page]).weight
@@ -155,9 +155,10 @@ pub fn Outline.adjust(edit self, page: Int, change: Int) {
 
     decreases @branches[@root].reach.level - @branches[seat.branch].reach.level
 
-    edit branch = @branches[seat.branch]
-    branch.children[seat.slot].weight += change
-    seat = branch.seat else return
+    spec before = @tree()
+    @branches[seat.branch].children[seat.slot].weight += change
+    proof carries_up(before, @tree(), seat, change)
+    seat = @branches[seat.branch].seat else return
   }
 }
 
@@ -179,18 +180,9 @@ pub fn Outline.add_page_after(edit self, page: Int) -> Int {
   @branches[seat.branch].children.insert(seat.slot + 1, Child { node: added, weight: 0 })
   seat_children(edit @branches, edit @seats, seat.branch)
   proof {
-    prove every other, was in old @seats { @tree().sits_at(true, other, @seats[other]) } by {
-      prove (old self).tree().sits_at(true, other, was)
-      if was.branch == seat.branch {
-        prove @branches[was.branch].children[was.slot + Int(was.slot > seat.slot)].node == other
-      }
-    }
+    prove every other, was in old @seats { @tree().sits_at(true, other, @seats[other]) }
 
     prove @branches[seat.branch].children[seat.slot + 1].node == added
-    prove every at, was in old @branches {
-      @branches[at].seat == was.seat
-        and if was.seat is some(own) { @tree().sits_at(false, at, own) }
-    }
 
     prove @tree().is_linked()
     prove every at in 0..@branches.size {
@@ -202,13 +194,11 @@ pub fn Outline.add_page_after(edit self, page: Int) -> Int {
     } by {
       prove (old self).tree().chains(old @branches[at])
         and (old self).tree().sums(old @branches[at])
-      cases at == seat.branch
     }
   }
 
   var branch = seat.branch
   while @branches[branch].children.size > max_children {
-    invariant 0 <= branch < @branches.size
     decreases @splits_left(branch)
 
     branch = @split(branch)
@@ -227,7 +217,7 @@ fn Outline.split(edit self, branch: Int) -> Int {
   spec before = @tree()
   spec whole = @branches[branch].reach
   spec middle = @tree().reach_at(Seat { branch, slot: max_children / 2 }).first
-  proof @fits_in_total(branch)
+  proof @fits_in_total(Seat { branch, slot: max_children / 2 })
 
   children = @branches[branch].children.split_off(max_children / 2)
   weight = total_weight(children)
@@ -275,12 +265,7 @@ fn total_weight(children: [Child]) -> Int {
   claim result == weight_of(children)
 
   var total = 0
-  for at, child in children {
-    invariant total == weight_of(children[..at])
-
-    prove weight_of(children) == total + child.weight + weight_of(children[at + 1..])
-    total += child.weight
-  }
+  for child in children { total += child.weight }
 
   total
 }
@@ -298,8 +283,6 @@ fn seat_children(edit branches: List<Branch>, edit seats: List<Seat>, branch: In
   )
 
   for slot in 0..branches[branch].children.size {
-    invariant are_seated(branches, seats, old branches, old seats, branch, slot)
-
     node = branches[branch].children[slot].node
     seat = Seat { branch, slot }
     if branches[branch].is_lowest { seats[node] = seat } else { branches[node].seat = seat }

@@ -21,8 +21,6 @@ pub fn Sequence.pack(self) -> Packed {
   var authors = Map<Participant, ()>(), runs = List<PackedRun>()
   var gap = @start()
   while @next_run(edit gap) is some(run) {
-    invariant @is_gap(gap)
-
     runs.push(PackedRun {
       author: authors.position_or_insert(run.span.first.author, ()),
       time: run.span.first.time,

@@ -13,7 +13,6 @@ data Spot { gap: Gap, offset: Int }
 fn Sequence.start(self) -> Gap {
   claim @is_gap(result) and @left(result) == []
 
-  proof unfold cells_on(@pages, [])
   Gap { page: 0, slot: 0 }
 }
 
@@ -48,7 +47,6 @@ fn Sequence.next_run(self, edit gap: Gap) -> Run? {
     gap = Gap { page: @outline.next(gap.page) else return none, slot: 0 }
   }
 
-  proof @has_run_at(gap)
   gap.slot += 1
   @pages[gap.page][gap.slot - 1]
 }
@@ -61,8 +59,6 @@ fn Sequence.locate(self, position: Int) -> Spot {
   (page, skipped) = @outline.locate(position)
   var offset = skipped
   for slot, run in @pages[page] {
-    invariant 0 <= offset == skipped - width_of(@pages[page][..slot])
-
     proof @counts_left(Gap { page, slot })
     if offset < run.width() { return Spot { gap: Gap { page, slot }, offset } }
     offset -= run.width()
@@ -93,12 +89,7 @@ fn total_width(runs: [Run]) -> Size {
   claim result == width_of(runs)
 
   var total = 0
-  for at, run in runs {
-    invariant total == width_of(runs[..at])
-
-    prove width_of(runs) == total + run.width() + width_of(runs[at + 1..])
-    total += run.width()
-  }
+  for run in runs { total += run.width() }
 
   total
 }
@@ -147,12 +138,8 @@ fn Sequence.next_held(self, id: CharId) -> CharId? {
     }
   }
 
-  proof {
-    @is_on_a_page(id)
-    unfold is_listed(@pages, @directory)
-  }
+  proof @is_on_a_page(id)
 
-  prove every later: CharId { @holds(later) == is_on(@pages, later) } by { @is_on_a_page(later) }
   @directory.next_after(id)
 }
 
@@ -164,6 +151,7 @@ fn Sequence.open_gap(edit self, after: CharId?, id: CharId) -> Gap {
 
   var gap = if after is some(neighbor) { @gap_after(neighbor, id) } else { @start() }
   loop {
+    // Everything between the neighbor and the gap outranks the new character.
     invariant @is_gap(gap) and has_passed(@left(gap), after, id)
     decreases @right(gap).size
 
@@ -186,11 +174,9 @@ fn Sequence.gap_after(edit self, neighbor: CharId, id: CharId) -> Gap {
   // Ids rise along a run, so the new character passes either all the rest of it or none.
   if neighbor.plus(1) < id { @split_run(spot.gap, spot.offset + 1) }
   proof {
-    @has_run_at(spot.gap)
     run = @run_at(spot).cells()
     reached = @left(spot.gap) + run[..spot.offset + 1]
     plain.passes_all(reached, run[spot.offset + 1..], neighbor, id)
-    prove reached + run[spot.offset + 1..] == @left(spot.gap) + run
   }
 
   Gap { ..spot.gap, slot: spot.gap.slot + 1 }
@@ -278,8 +264,6 @@ fn Sequence.add_page_after(edit self, page: Int) -> Int {
   @pages.push([])
   proof {
     (old self).divides(@pages, @outline, page, (old @pages)[page].size, 0)
-    unfold is_listed(old @pages, @directory)
-    unfold is_listed(@pages, @directory)
   }
 
   added
@@ -294,8 +278,6 @@ fn Sequence.isolate(edit self, id: CharId) {
   }
 
   gap = @carve(@spot_of(id), 1)
-  proof unfold is_listed(@pages, @directory)
-  prove is_isolated(@pages, id)
   _ = @balance(gap)
 }
 
@@ -328,8 +310,6 @@ fn Sequence.bury(edit self, spot: Spot, length: Int, deletion: EditId) {
   proof {
     @only_run_has(gap)
     @has_run_at(gap)
-    @letters_at(gap)
-    @adds_up()
   }
 
   @pages[gap.page][gap.slot].content = :deleted(deletion)
@@ -342,8 +322,6 @@ fn Sequence.bury(edit self, spot: Spot, length: Int, deletion: EditId) {
   @tombstone_count += length
   proof {
     prove is_buried(@cells(), before.cells(), first, length, deletion)
-    unfold are_unique(@cells())
-    unfold are_unique(before.cells())
   }
 
   _ = @balance(gap)
@@ -408,11 +386,7 @@ fn Sequence.balance(edit self, gap: Gap) -> Gap {
   }
 
   same = if gap.slot <= kept { gap } else { Gap { page, slot: gap.slot - kept } }
-  proof {
-    prove @left(same) == before.left(gap) by { cases gap.slot <= kept }
-    before.is_cut_at(gap)
-    @is_cut_at(same)
-  }
+  proof before.is_cut_at(gap)
 
   same
 }

@@ -73,19 +73,7 @@ pub fn keep(edit store: Text, text: Str) -> Extent {
 
   start = store.size
   store.add(text)
-  proof {
-    utf8_chars_size(text)
-    chars_are_small(text)
-  }
-
-  prove store[start..] == text
-  prove every extent: Extent { not extent.is_in(old store) or extent.is_in(store) } by {
-    unfold extent.is_in(old store)
-    unfold extent.is_in(store)
-    if extent.is_in(old store) {
-      prove store[extent.start..extent.end] == (old store)[extent.start..extent.end]
-    }
-  }
+  proof chars_are_small(text)
 
   Extent { start, end: store.size, chars: proof_only(utf8_chars(text)) }
 }
@@ -101,11 +89,6 @@ pub fn Extent.text(self, store: Str) -> Str {
   proved require @is_in(store)
   claim utf8_chars(result) == @chars and result.char_count() == @chars.size
 
-  proof {
-    unfold @is_in(store)
-    utf8_chars_size(store[@start..@end])
-  }
-
   store[@start..@end]
 }
 
@@ -116,23 +99,11 @@ pub fn Extent.cut(self, store: Str, length: Int, count: Int) -> (Extent, Extent)
   claim result.1.is_in(store) and result.1.chars == @chars[count..]
 
   spec text = store[@start..@end]
-  proof {
-    unfold @is_in(store)
-    utf8_chars_size(text)
-  }
 
   is_ascii = @end - @start == length
   proof if is_ascii { ascii_prefix(text, count) }
   size = if is_ascii { count } else { @text(store).first_chars(count).size }
-  proof {
-    prove text.is_boundary(size) and text[..size].char_count() == count
-    utf8_chars_cut(text, size)
-    utf8_chars_size(text[..size])
-    prove store[@start..@start + size] == text[..size]
-      and store[@start + size..@end] == text[size..]
-    prove utf8_chars(text[..size]) == @chars[..count]
-      and utf8_chars(text[size..]) == @chars[count..]
-  }
+  proof utf8_chars_cut(text, size)
 
   left = Extent { start: @start, end: @start + size, chars: proof_only(@chars[..count]) }
   (left, Extent { start: left.end, end: @end, chars: proof_only(@chars[count..]) })
@@ -143,10 +114,7 @@ proof fn ascii_prefix(text: [u8], count: Int) {
   claim text.is_boundary(count) and text[..count].char_count() == count
   decreases text.size
 
-  if count < text.size {
-    ascii_prefix(text[..text.size - 1], count)
-    prove text[..text.size - 1][..count] == text[..count]
-  }
+  if count < text.size { ascii_prefix(text[..text.size - 1], count) }
 }
 
 pub fn Run.width(self) -> Size {
@@ -198,12 +166,8 @@ pub fn Run.absorb(edit self, next: Run, store: Str) -> Bool {
     (:visible(left), :visible(right)) => {
       if left.end != right.start or right.end - left.start > max_run_bytes { return false }
       proof {
-        unfold left.is_in(store)
-        unfold right.is_in(store)
         prove store[left.start..right.end]
           == store[left.start..left.end] + store[right.start..right.end]
-        utf8_join(store[left.start..left.end], store[right.start..right.end])
-        utf8_chars_join(store[left.start..left.end], store[right.start..right.end])
       }
 
       @content =
@@ -229,18 +193,13 @@ pub proof fn Run.letters_up_to(self, count: Int) {
 
   decreases count
 
-  if count > 0 {
-    @letters_up_to(count - 1)
-    prove @cells()[..count] == @cells()[..count - 1] + [@cells()[count - 1]]
-  }
+  if count > 0 { @letters_up_to(count - 1) }
 }
 
 pub proof fn Run.letters_are_its_text(self, store: [u8]) {
   require @is_in(store)
   claim chars_of(letters_in(@cells()))
     == if @content is :visible(extent) { extent.chars } else { [] }
-
-  @letters_up_to(@span.length)
 }
 
 pub proof fn Run.has_its_ids(self) {
@@ -249,8 +208,4 @@ pub proof fn Run.has_its_ids(self) {
   }
 }
 
-pub proof fn Run.is_unique(self) {
-  claim are_unique(@cells())
-
-  unfold are_unique(@cells())
-}
+pub proof fn Run.is_unique(self) { claim are_unique(@cells()) }

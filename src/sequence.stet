@@ -8,7 +8,7 @@ part packing, pages, proofs/sequence
 
 import ./cells {
   Cell, Letter, are_unique, belongs_between, chars_of, covers, has_id, has_passed, is_inserted,
-  is_visible, latest_garbage, letters_in, position_in, swept, typed, with_deleted,
+  is_visible, latest_garbage, letters_in, position_in, spells, swept, with_deleted,
 }
 import ./cells as plain
 import ./directory { Directory }
@@ -77,10 +77,7 @@ pub fn Sequence.text(self) -> Text {
   while @next_run(edit gap) is some(run) {
     invariant @is_gap(gap) and utf8_chars(text) == chars_of(letters_in(@left(gap)))
 
-    proof {
-      plain.letters_join(@left(gap)[..@left(gap).size - run.span.length], run.cells())
-      run.letters_are_its_text(@store)
-    }
+    proof run.letters_are_its_text(@store)
 
     if run.content is :visible(extent) {
       piece = extent.text(@store)
@@ -115,7 +112,8 @@ pub fn Sequence.spans(self, start: Int, end: Int) -> List<Span> {
   var spans = List<Span>(), position = start
   while position < end {
     invariant start <= position <= end and spans.is_empty() == (position == start)
-    invariant every span in spans { span.length <= Size.largest() - span.first.time }
+
+    // The spans so far have just the characters that have been passed.
     invariant every id: CharId {
       covers(spans, id) == any at in start..position { @letters()[at].id == id }
     }
@@ -162,7 +160,6 @@ pub fn Sequence.has(self, span: Span) -> Bool {
   var id = span.first
   while id.time - span.first.time < span.length {
     invariant id.author == span.first.author and id.time >= span.first.time
-    invariant every done: CharId { not span.has(done) or done.time >= id.time or @holds(done) }
     decreases span.first.time + span.length - id.time
 
     spot = @find(id) else return false
@@ -185,10 +182,7 @@ pub fn Sequence.position_of(self, id: CharId) -> Size {
   claim result == position_in(@cells(), id) <= @letters().size
 
   spot = @spot_of(id)
-  proof {
-    @cell_at(spot)
-    plain.position_is(@cells(), @index_of(spot))
-  }
+  proof @cell_at(spot)
 
   @position_at(spot)
 }
@@ -206,10 +200,7 @@ pub fn Sequence.deletion_of(self, id: CharId) -> EditId? {
   }
 
   spot = @spot_of(id)
-  proof {
-    @cell_at(spot)
-    plain.position_is(@cells(), @index_of(spot))
-  }
+  proof @cell_at(spot)
 
   if @run_at(spot).content is :deleted(deletion) { deletion } else { none }
 }
@@ -229,7 +220,6 @@ pub fn Sequence.visible_in(self, span: Span) -> List<Stretch> {
   var stretches = List<Stretch>(), id = span.first
   while id.time < end.time {
     invariant id.author == span.first.author and id.time >= span.first.time
-    invariant every stretch in stretches { @shows(stretch, span) }
     invariant every at, letter in @letters() {
       not span.has(letter.id)
         or letter.id.time >= id.time
@@ -276,7 +266,6 @@ fn Sequence.stretch_at(self, spot: Spot, length: Int) -> Stretch? {
   (_, rest) = extent.cut(@store, run.span.length, spot.offset)
   (part, _) = rest.cut(@store, run.span.length - spot.offset, length)
   start = @position_at(spot)
-  prove chars_of(@letters()[start..start + length]) == part.chars
   Stretch { start, end: start + length, text: part.text(@store) }
 }
 
@@ -301,11 +290,13 @@ pub fn Sequence.insert(edit self, after: CharId?, first: CharId, text: Str) {
     @is_cut_at(gap)
   }
 
+  spec var added: [Cell] = []
   while not rest.is_empty() {
-    invariant id.author == first.author and 0 <= id.time - first.time <= chars.size
-    invariant utf8_chars(rest) == chars[id.time - first.time..]
-    invariant @is_gap(gap) and @right(gap) == right
-    invariant @left(gap) == left + typed(first, chars[..id.time - first.time])
+    // `added` has the cells so far, and `id` is that of the first character in `rest`.
+    invariant added.size <= chars.size and spells(added, first, chars[..added.size])
+    invariant id.author == first.author and id.time == first.time + added.size
+    invariant utf8_chars(rest) == chars[added.size..]
+    invariant @is_gap(gap) and @left(gap) == left + added and @right(gap) == right
     decreases rest.size
 
     piece = rest.first_bytes(max_run_bytes)
@@ -317,8 +308,7 @@ pub fn Sequence.insert(edit self, after: CharId?, first: CharId, text: Str) {
 
     span = Span { first: id, length: piece.char_count() }
     run = Run { span, content: @keep(piece) }
-    prove typed(first, chars[..id.time - first.time]) + run.cells()
-      == typed(first, chars[..span.end().time - first.time])
+    spec added = added + run.cells()
     gap = @place(gap, run)
     id = span.end()
     rest = rest[piece.size..]
@@ -326,7 +316,7 @@ pub fn Sequence.insert(edit self, after: CharId?, first: CharId, text: Str) {
 
   proof {
     @is_cut_at(gap)
-    prove chars[..id.time - first.time] == chars
+    prove chars[..added.size] == chars and @cells()[left.size..left.size + chars.size] == added
     prove (old self).cells()[..left.size] == left and (old self).cells()[left.size..] == right
   }
 }
@@ -382,8 +372,6 @@ pub fn Sequence.stable_count(self, stable: Version) -> Size {
 pub fn Sequence.each_tombstone(self, visit: fn(Span, EditId)) {
   var gap = @start()
   while @next_run(edit gap) is some(run) {
-    invariant @is_gap(gap)
-
     if run.content is :deleted(deletion) { visit(run.span, deletion) }
   }
 }
@@ -436,7 +424,6 @@ pub fn Sequence.sweep(edit self, stable: Version, pinned: Set<CharId>) {
       sweeps_past(before, run, copied, run.span.length, stable, pinned)
       @is_cut_at(gap)
       plain.unique_join(done, @right(gap))
-      plain.unique_join(before, run.cells())
       plain.sweep_keeps(before, stable, pinned)
       prove every id: CharId {
         not run.span.has(id) or run.cells()[id.time - run.span.first.time].id == id

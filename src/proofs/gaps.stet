@@ -47,17 +47,10 @@ proof fn stays_unique(cells: [Cell], gone: [CharId]) {
   claim are_unique(without(cells, gone))
   decreases cells.size
 
-  kept = without(cells, gone)
   if cells.last() is some(last) {
     before = cells[..cells.size - 1]
-    plain.unique_join(before, [last])
-    prove before + [last] == cells
     stays_unique(before, gone)
     keeps_the_rest(before, gone)
-    if not is_gone(last.id, gone) {
-      unfold are_unique([kept[kept.size - 1]])
-      plain.unique_join(without(before, gone), [kept[kept.size - 1]])
-    }
   }
 }
 
@@ -66,11 +59,7 @@ pub proof fn shows_alike(cells: [Cell], gone: [CharId]) {
   claim letters_in(without(cells, gone)) == letters_in(cells)
   decreases cells.size
 
-  if cells.last() is some(last) {
-    plain.letters_join(cells[..cells.size - 1], [last])
-    prove cells[..cells.size - 1] + [last] == cells
-    shows_alike(cells[..cells.size - 1], gone)
-  }
+  if cells.last() is some(last) { shows_alike(cells[..cells.size - 1], gone) }
 }
 
 pub proof fn places_alike(cells: [Cell], gone: [CharId], id: CharId) {
@@ -84,16 +73,9 @@ pub proof fn places_alike(cells: [Cell], gone: [CharId], id: CharId) {
   decreases cells.size
 
   before = cells[..cells.size - 1]
-  last = cells[cells.size - 1]
-  prove cells == before + [last]
-  plain.letters_join(before, [last])
   keeps_the_rest(before, gone)
   shows_alike(before, gone)
-  plain.position_after_push(before, last, id)
   if has_id(before, id) { places_alike(before, gone, id) }
-  if not is_gone(last.id, gone) {
-    plain.position_after_push(without(before, gone), kept[kept.size - 1], id)
-  }
 }
 
 pub proof fn drops_more(cells: [Cell], fewer: [CharId], gone: [CharId]) {
@@ -106,10 +88,6 @@ pub proof fn drops_more(cells: [Cell], fewer: [CharId], gone: [CharId]) {
   if cells.last() is some(last) {
     before = cells[..cells.size - 1]
     drops_more(before, fewer, gone)
-    if not is_gone(last.id, fewer) {
-      kept = without(cells, fewer)
-      prove kept[..kept.size - 1] == without(before, fewer)
-    }
   }
 }
 
@@ -130,9 +108,6 @@ pub proof fn sweeps_alike(cells: [Cell], stable: Version, pinned: Set<CharId>, g
   if cells.last() is some(last) {
     before = cells[..cells.size - 1]
     sweeps_alike(before, stable, pinned, gone)
-    if not last.is_garbage(stable, pinned) {
-      prove kept[..kept.size - 1] == swept(before, stable, pinned)
-    }
   }
 }
 
@@ -145,8 +120,6 @@ pub proof fn deletes_alike(cells: [Cell], spans: [Span], deletion: EditId, gone:
   if cells.size > 0 {
     before = cells[..cells.size - 1]
     deletes_alike(before, spans, deletion, gone)
-    prove now[..now.size - 1] == with_deleted(before, spans, deletion)
-    prove ends_gone(now[..now.size - 1], gone) == ends_gone(before, gone)
   }
 }
 
@@ -170,13 +143,10 @@ pub proof fn inserts_alike(
 
   cuts_alike(few[..a], added, few[a..], after, id, gone)
   cuts_alike(all[..b], added, all[b..], after, id, gone)
-  prove few[..a] + few[a..] == few and all[..b] + all[b..] == all
   stays_unique(all, gone)
   both = without(all, gone)
   one = without(few[..a], gone).size
   other = without(all[..b], gone).size
-  prove both[..one] == without(few[..a], gone) and both[one..] == without(few[a..], gone)
-  prove both[..other] == without(all[..b], gone) and both[other..] == without(all[b..], gone)
   if one < other { stops_once(both, one, other, after, id) }
   if other < one { stops_once(both, other, one, after, id) }
 }
@@ -200,8 +170,6 @@ proof fn cuts_alike(
   passes_alike(left, after, id, gone)
   stops_alike(right, id, gone)
   joins(left, right, gone)
-  joins(left, added, gone)
-  joins(left + added, right, gone)
 }
 
 proof fn joins(left: [Cell], right: [Cell], gone: [CharId]) {
@@ -212,8 +180,6 @@ proof fn joins(left: [Cell], right: [Cell], gone: [CharId]) {
   if right.size > 0 {
     before = right[..right.size - 1]
     joins(left, before, gone)
-    prove (left + right)[..left.size + right.size - 1] == left + before
-    prove ends_gone(left + before, gone) == ends_gone(before, gone)
   }
 }
 
@@ -225,9 +191,6 @@ proof fn passes_alike(left: [Cell], after: CharId?, id: CharId, gone: [CharId]) 
   decreases left.size
 
   if left.last() is some(last) {
-    kept = without(left, gone)
-    prove not is_gone(last.id, gone)
-    prove kept[..kept.size - 1] == without(left[..left.size - 1], gone)
     if after != last.id { passes_alike(left[..left.size - 1], after, id, gone) }
   }
 }
@@ -250,8 +213,6 @@ proof fn stops_once(cells: [Cell], at: Int, later: Int, after: CharId?, id: Char
   decreases later
 
   has_neighbor(cells[..at], after, id)
-  plain.position_is(cells, later - 1)
-  prove cells[..later][..later - 1] == cells[..later - 1]
   if at < later - 1 { stops_once(cells, at, later - 1, after, id) }
 }
 

@@ -200,22 +200,90 @@ proof fn Outline.child_starts(self, at: Int, slot: Int) {
   if not branch.is_lowest { @child_starts(node, @branches[node].children.size - 1) }
 }
 
-proof fn Outline.fits_in_total(self, at: Int) {
-  require 0 <= at < @branches.size
-  claim every count in 0..@branches[at].children.size + 1 {
-    0 <= weight_of(@branches[at].children[..count]) <= weight_of(@branches[at].children)
+proof fn parts_fit(children: [Child], slot: Int) {
+  require 0 <= slot < children.size, every child in children { child.weight >= 0 }
+  claim 0 <= weight_of(children[..slot]) and 0 <= weight_of(children[slot + 1..])
+  claim weight_of(children) == weight_of(children[..slot]) + weight_of(children[slot..])
+  claim weight_of(children[slot..]) == children[slot].weight + weight_of(children[slot + 1..])
+}
+
+proof fn Outline.fits_in_total(self, seat: Seat) {
+  require @tree().is_seat(seat)
+
+  spec children = @branches[seat.branch].children
+  claim 0 <= weight_of(children[..seat.slot])
+    and 0 <= children[seat.slot].weight <= weight_of(children[seat.slot..])
+  claim weight_of(children[..seat.slot]) + weight_of(children[seat.slot..])
+    == weight_of(children)
+    <= @total
+
+  decreases @branches[@root].reach.level - @branches[seat.branch].reach.level
+
+  prove @tree().sums(@branches[seat.branch])
+  parts_fit(children, seat.slot)
+  if @branches[seat.branch].seat is some(above) {
+    prove @tree().sits_at(false, seat.branch, above)
+    prove @tree().sums(@branches[above.branch]) and @tree().chains(@branches[above.branch])
+    @fits_in_total(above)
   }
-
-  claim weight_of(@branches[at].children) <= @total
-  decreases @branches[@root].reach.level - @branches[at].reach.level
-
-  if @branches[at].seat is some(seat) { @fits_in_total(seat.branch) }
 }
 
 pub proof fn Outline.adds_up(self) {
   claim @total == @weight_before(@order.size)
 
   @child_starts(@root, @branches[@root].children.size - 1)
+}
+
+// A change has been added to one more child's weight.
+proof fn carries_up(before: Tree, after: Tree, seat: Seat, change: Int) {
+  require before.is_linked(),
+    before.is_chained(),
+    before.is_seat(seat),
+    before.is_summed_but(seat, change)
+  require after == Tree { ..before, branches: after.branches },
+    after.branches.size == before.branches.size
+  require every at, was in before.branches {
+    now = after.branches[at]
+    now.seat == was.seat
+      and now.is_lowest == was.is_lowest
+      and now.reach == was.reach
+      and (at == seat.branch or now.children == was.children)
+  }
+
+  spec was = before.branches[seat.branch]
+  spec now = after.branches[seat.branch]
+
+  require now.children.size == was.children.size,
+    weight_of(now.children) == weight_of(was.children) + change
+  require every slot, child in was.children {
+    now.children[slot].node == child.node
+      and now.children[slot].weight == child.weight + if slot == seat.slot { change } else { 0 }
+  }
+
+  claim after.is_linked() and after.is_chained()
+  claim if was.seat is some(above) {
+    after.is_seat(above)
+      and after.is_summed_but(above, change)
+      and after.branches[above.branch].reach.level == was.reach.level + 1
+  } else {
+    after.is_summed()
+  }
+
+  prove every at in 0..after.branches.size {
+    has_seated(after.branches, after.seats, at, after.branches[at].children.size)
+  }
+
+  prove every at in 0..after.branches.size { after.chains(after.branches[at]) } by {
+    prove before.chains(before.branches[at])
+  }
+
+  prove every child in now.children { child.weight >= 0 }
+  prove every at, branch in before.branches {
+    every slot, child in branch.children {
+      (not branch.is_lowest and child.node == seat.branch)
+        == (was.seat is some(above) and above.branch == at and above.slot == slot)
+    }
+  }
 }
 
 // The second half of a branch's children have moved to a new branch, which sits just after it.

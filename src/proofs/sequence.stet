@@ -106,23 +106,9 @@ spec fn is_buried(now: [Cell], was: [Cell], first: CharId, length: Int, deletion
   }
 }
 
-proof fn runs_join(left: [Run], right: [Run]) {
-  claim cells_in(left + right) == cells_in(left) + cells_in(right)
-}
-
 proof fn runs_cut(runs: [Run], at: Int) {
   require 0 <= at <= runs.size
   claim cells_in(runs) == cells_in(runs[..at]) + cells_in(runs[at..])
-
-  runs_join(runs[..at], runs[at..])
-}
-
-proof fn pages_join(pages: [List<Run>], left: [Int], right: [Int]) {
-  claim cells_on(pages, left + right) == cells_on(pages, left) + cells_on(pages, right)
-
-  unfold cells_on(pages, left + right)
-  unfold cells_on(pages, left)
-  unfold cells_on(pages, right)
 }
 
 proof fn pages_around(pages: [List<Run>], order: [Int], rank: Int) {
@@ -133,28 +119,17 @@ proof fn pages_around(pages: [List<Run>], order: [Int], rank: Int) {
   claim cells_on(pages, order[rank..]) == here + cells_on(pages, order[rank + 1..])
   claim cells_on(pages, order)
     == cells_on(pages, order[..rank]) + here + cells_on(pages, order[rank + 1..])
-
-  unfold cells_on(pages, [order[rank]])
-  pages_join(pages, order[..rank], [order[rank]])
-  pages_join(pages, [order[rank]], order[rank + 1..])
-  pages_join(pages, order[..rank], order[rank..])
-  prove order[..rank] + [order[rank]] == order[..rank + 1]
-    and [order[rank]] + order[rank + 1..] == order[rank..]
 }
 
 proof fn pages_same(was: [List<Run>], now: [List<Run>], order: [Int]) {
   require every page in order { was.get(page) == now.get(page) }
   claim cells_on(was, order) == cells_on(now, order)
-
-  unfold cells_on(was, order)
-  unfold cells_on(now, order)
 }
 
 proof fn Sequence.is_cut_at(self, gap: Gap) {
   require @is_gap(gap)
   claim @cells() == @left(gap) + @right(gap)
 
-  pages_around(@pages, @outline.order, @outline.ranks[gap.page])
   runs_cut(@pages[gap.page], gap.slot)
 }
 
@@ -166,11 +141,6 @@ proof fn Sequence.has_run_at(self, gap: Gap) {
   claim @left(next) == @left(gap) + run.cells() and @right(gap) == run.cells() + @right(next)
   claim @cells() == @left(gap) + run.cells() + @right(next)
 
-  runs = @pages[gap.page]
-  runs_join(runs[..gap.slot], [run])
-  runs_join([run], runs[gap.slot + 1..])
-  prove runs[..gap.slot] + [run] == runs[..gap.slot + 1]
-    and [run] + runs[gap.slot + 1..] == runs[gap.slot..]
   @is_cut_at(gap)
 }
 
@@ -185,11 +155,7 @@ proof fn Sequence.turns_page(self, gap: Gap) {
 
   rank = @outline.ranks[gap.page]
   pages_around(@pages, @outline.order, rank)
-  if rank + 1 < @pages.size {
-    pages_around(@pages, @outline.order, rank + 1)
-  } else {
-    unfold cells_on(@pages, [])
-  }
+  if rank + 1 < @pages.size { pages_around(@pages, @outline.order, rank + 1) }
 }
 
 // Some runs of one page have been replaced.
@@ -213,9 +179,6 @@ proof fn Sequence.splices(self, now: [List<Run>], page: Int, start: Int, end: In
   pages_same(@pages, now, @outline.order[rank + 1..])
   pages_around(now, @outline.order, rank)
   runs_cut(now[page], start + runs.size)
-  runs_join(was[..start], runs)
-  prove now[page][..start + runs.size] == was[..start] + runs
-    and now[page][start + runs.size..] == was[end..]
   prove was == was[..start] + was[start..end] + was[end..]
 }
 
@@ -252,14 +215,7 @@ proof fn Sequence.divides(
   pages_same(@pages, now, @outline.order[rank + 1..])
   pages_around(@pages, @outline.order, rank)
   pages_around(now, outline.order, rank)
-  pages_around(now, outline.order, rank + 1)
   runs_cut(@pages[page], kept)
-  if slot <= kept {
-    prove now[page][..slot] == @pages[page][..slot]
-  } else {
-    prove @pages[page][..slot] == now[page] + now[added][..slot - kept]
-    runs_join(now[page], now[added][..slot - kept])
-  }
 }
 
 proof fn runs_count(runs: [Run]) {
@@ -268,8 +224,6 @@ proof fn runs_count(runs: [Run]) {
 
   if runs.last() is some(last) {
     runs_count(runs[..runs.size - 1])
-    runs_cut(runs, runs.size - 1)
-    plain.letters_join(cells_in(runs[..runs.size - 1]), last.cells())
     last.letters_up_to(last.span.length)
   }
 }
@@ -279,13 +233,9 @@ proof fn Sequence.counts_pages(self, rank: Int) {
   claim letters_in(cells_on(@pages, @outline.order[..rank])).size == @outline.weight_before(rank)
   decreases rank
 
-  if rank == 0 {
-    unfold cells_on(@pages, [])
-  } else {
+  if rank == 0 {} else {
     runs = @pages[@outline.order[rank - 1]]
     @counts_pages(rank - 1)
-    pages_around(@pages, @outline.order, rank - 1)
-    plain.letters_join(cells_on(@pages, @outline.order[..rank - 1]), cells_in(runs))
     runs_count(runs)
   }
 }
@@ -296,8 +246,6 @@ proof fn Sequence.adds_up(self) {
   @counts_pages(@pages.size)
   @outline.adds_up()
 }
-
-pub proof fn Sequence.has_unique_ids(self) { claim are_unique(@cells()) }
 
 pub proof fn Sequence.has_unique_letters(self) {
   claim every at, letter in @letters() {
@@ -322,10 +270,6 @@ proof fn Sequence.counts_left(self, gap: Gap) {
 
   @counts_pages(rank)
   runs_count(@pages[gap.page][..gap.slot])
-  plain.letters_join(
-    cells_on(@pages, @outline.order[..rank]),
-    cells_in(@pages[gap.page][..gap.slot]),
-  )
 }
 
 proof fn Sequence.page_fits(self, page: Int, slot: Int) {
@@ -335,10 +279,8 @@ proof fn Sequence.page_fits(self, page: Int, slot: Int) {
     <= @outline.total
 
   end = Gap { page, slot: @pages[page].size }
-  @counts_left(end)
   @counts_pages(@outline.ranks[page])
   @is_cut_at(end)
-  plain.letters_join(@left(end), @right(end))
   @adds_up()
 }
 
@@ -360,9 +302,6 @@ proof fn Sequence.letters_at(self, gap: Gap) {
   run.letters_up_to(run.span.length)
   plain.letters_join(@left(gap), run.cells())
   plain.letters_join(@left(gap) + run.cells(), @right(Gap { ..gap, slot: gap.slot + 1 }))
-  prove every at in start..start + run.width() {
-    @letters()[at] == letters_in(run.cells())[at - start]
-  }
 }
 
 // They aren't anywhere else.
@@ -379,12 +318,9 @@ proof fn Sequence.letters_elsewhere(self, gap: Gap) {
   @has_run_at(gap)
   @only_run_has(gap)
   run.letters_up_to(run.span.length)
-  plain.letters_join(@left(gap), run.cells())
   plain.letters_join(@left(gap) + run.cells(), right)
   plain.letters_are(@left(gap))
   plain.letters_are(right)
-  prove every letter in letters_in(@left(gap)) { not run.span.has(letter.id) }
-  prove every letter in letters_in(right) { not run.span.has(letter.id) }
 }
 
 // No cell outside a run has one of its ids.
@@ -399,7 +335,6 @@ proof fn Sequence.only_run_has(self, gap: Gap) {
 
   @has_run_at(gap)
   run.has_its_ids()
-  plain.unique_around(@left(gap), run.cells(), right)
 }
 
 proof fn Sequence.cell_at(self, spot: Spot) {
@@ -413,7 +348,6 @@ proof fn Sequence.cell_at(self, spot: Spot) {
 
   @has_run_at(spot.gap)
   prove @cells()[..at] == @left(spot.gap) + run.cells()[..spot.offset]
-  plain.letters_join(@left(spot.gap), run.cells()[..spot.offset])
   run.letters_up_to(spot.offset)
 }
 
@@ -433,7 +367,6 @@ proof fn runs_have(runs: [Run], id: CharId) {
 
   if runs.last() is some(last) {
     runs_have(runs[..runs.size - 1], id)
-    runs_cut(runs, runs.size - 1)
     last.has_its_ids()
   }
 }
@@ -448,10 +381,7 @@ proof fn pages_have(pages: [List<Run>], order: [Int], id: CharId) {
 
   if order.last() is some(last) {
     pages_have(pages, order[..order.size - 1], id)
-    pages_around(pages, order, order.size - 1)
     runs_have(pages[last], id)
-  } else {
-    unfold cells_on(pages, order)
   }
 }
 
@@ -459,7 +389,6 @@ proof fn Sequence.is_on_a_page(self, id: CharId) {
   claim @holds(id) == is_on(@pages, id)
 
   pages_have(@pages, @outline.order, id)
-  prove every page in 0..@pages.size { @outline.order[@outline.ranks[page]] == page }
 }
 
 proof fn Sequence.is_apart_from(self, span: Span) {
@@ -474,9 +403,6 @@ proof fn lists_same(was: [List<Run>], now: [List<Run>], directory: Directory) {
   }
 
   claim is_listed(now, directory)
-
-  unfold is_listed(was, directory)
-  unfold is_listed(now, directory)
 }
 
 // A run has been lengthened by a span of new ids.
@@ -499,10 +425,6 @@ proof fn lists_longer(
 
   require every id: CharId { not span.has(id) or not is_on(was, id) }
   claim is_listed(now, directory)
-
-  unfold is_listed(was, directory)
-  unfold is_listed(now, directory)
-  prove every id: CharId { not span.has(id) or directory.page_of(id) is none }
 }
 
 // A run of new ids has been added.
@@ -527,14 +449,6 @@ proof fn lists_new(
   }
 
   claim is_listed(now, after)
-
-  unfold is_listed(was, before)
-  unfold is_listed(now, after)
-  prove every id: CharId { not span.has(id) or before.page_of(id) is none }
-  prove every other, run in was[page] { now[page][other + Int(other >= slot)] == run }
-  prove every other, run in now[page] {
-    other == slot or was[page][other - Int(other > slot)] == run
-  }
 }
 
 proof fn lists_split(
@@ -563,9 +477,6 @@ proof fn lists_split(
 
   claim is_listed(now, after)
 
-  unfold is_listed(was, before)
-  unfold is_listed(now, after)
-  prove before.page_of(right.span.first) is none
   prove every other, runs in was {
     every at, run in runs {
       (other == page and at == slot) or not run.span.has(right.span.first)
@@ -577,9 +488,6 @@ proof fn lists_split(
   }
 
   prove now[page][slot] == left and now[page][slot + 1] == right
-  prove every other, run in now[page] {
-    slot <= other <= slot + 1 or was[page][other - Int(other > slot)] == run
-  }
 }
 
 proof fn lists_moved(
@@ -604,12 +512,6 @@ proof fn lists_moved(
 
   claim is_listed(now, after)
 
-  unfold is_listed(was, before)
-  unfold is_listed(now, after)
-  prove every slot, run in was[page] {
-    if slot < kept { now[page][slot] == run } else { now[added][slot - kept] == run }
-  }
-
   prove every id: CharId { not has_start(now[added], id) or before.page_of(id) == page }
 }
 
@@ -632,7 +534,6 @@ proof fn sweeps_garbage(
 
   decreases count
 
-  prove done[..done.size - 1] == before + run.cells()[..count - 1]
   if count > 1 { sweeps_garbage(before, run, count - 1, stable, pinned) }
 }
 
@@ -661,7 +562,5 @@ proof fn sweeps_past(
 
   decreases count
 
-  prove done[..done.size - 1] == before + run.cells()[..count - 1]
-  prove copied.cells()[..count] == copied.cells()[..count - 1] + [copied.cells()[count - 1]]
   if count > 1 { sweeps_past(before, run, copied, count - 1, stable, pinned) }
 }
