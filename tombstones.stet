@@ -202,8 +202,11 @@ pub fn Document.load(saved: [u8]) -> Document fails DamagedSave {
 
 // Adds a participant, and returns their copy. Names are only labels, and needn't differ.
 pub fn Document.invite(edit self, name: Str) -> Document fails EditError {
+  claim fails == (old self).has_left()
   claim if succeeds {
-    every truth: Hindsight { result.agrees_with(truth) == @agrees_with(truth) }
+    result.me() != @me()
+      and identical(result.draft, @draft)
+      and every truth: Hindsight { result.agrees_with(truth) == @agrees_with(truth) }
   }
 
   if @has_left() { fail :has_left }
@@ -342,6 +345,7 @@ pub proof fn comment_never_slips(
   }
 }
 
+// Each call follows the state before it, so any number of them do.
 pub proof fn following_adds_up(first: Document, second: Document, third: Document) {
   require second.follows(first), third.follows(second)
   claim third.follows(first)

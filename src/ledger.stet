@@ -53,6 +53,7 @@ pub spec fn Ledger.is_newcomer(self, participant: Participant) -> Bool {
 // Returns the ledger that a participant whom this copy has just invited starts with.
 pub fn Ledger.for_newcomer(self, newcomer: Participant) -> Ledger {
   require @members.has(newcomer)
+  claim result.me == newcomer
   claim if @is_settled() and @is_newcomer(newcomer) { result.is_settled() }
 
   Ledger { ..self, me: newcomer }

@@ -47,7 +47,7 @@ fn Sequence.next_run(self, edit gap: Gap) -> Run? {
     gap = Gap { page: @outline.next(gap.page) else return none, slot: 0 }
   }
 
-  gap.slot += 1
+  gap = Gap { ..gap, slot: gap.slot + 1 }
   @pages[gap.page][gap.slot - 1]
 }
 
