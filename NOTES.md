@@ -18,6 +18,7 @@
 5. A tombstone that nothing needs is removed, and for each one that stays, the report names someone
    who is holding it up.
 6. No edit is forgotten while a participant may still need to be sent it.
+7. No bytes that are given to `merge` or `load` make it panic or hang, or leave a copy that will.
 
 ## Other rules
 - Text that's inserted at the same place at the same time isn't ordered by name or by the wall clock,
@@ -34,4 +35,6 @@
   from a participant whose invitation hasn't arrived is dropped.
 - A save that counts more than 2^55 characters, or that many edits by one participant, is refused as
   damaged. Only a forged one can come near that.
+- A save is also refused as damaged if its parts don't agree: if it has lost an edit that someone
+  still needs, say, or has a comment on characters that nobody has typed.
 - Nothing is collected until `collect` is called.

@@ -48,26 +48,69 @@ demo/main.stet is a longer example. Build it with `stet build demo/main.stet -o 
 - **Exchange updates only with people you trust.** They have a checksum, but no signature.
 
 ## What's proved
-- An edit counts as *stable* exactly when this copy has it, and so does every other participant who
-  hasn't left, by the record that the copy keeps of them.
-- A deletion doesn't become stable until every edit made without knowledge of it has arrived, even
-  from a participant whose invitation hasn't, whatever truthful updates are merged.
-- `merge` applies each edit that isn't waiting for another, and counts each acknowledgement.
-- No edit is forgotten until it's stable, and `update_for` sends a peer each edit that they may lack.
-- The clock that numbers characters always offers a time later than each author's latest.
-- Decoding a save's runs of characters never panics.
+**Collecting** (`collect`, src/collector.stet)
+- It leaves the text the same, and moves no cursor or comment.
+- It keeps every visible character, every tombstone that marks a cursor's or a comment's place, and
+  every tombstone whose deletion isn't *stable*. It removes all the others, and returns how many.
+- An edit is stable exactly when this copy has it, and by this copy's record, so does every other
+  participant who hasn't left.
 
-It's only tested that only the tombstones of stable deletions are removed.
+**A copy that collects shows the same text as one that never does** (proved.stet), with its cursors
+and comments in the same places, and it can take every edit that the other can.
+- That's for any mix of edits and collections, if both get the same edits in the same order, and
+  each edit that follows a collection was made knowing of the deletions that were collected.
+- The next rule gives that condition. It's also proved that a copy which has had a deletion never
+  again names its characters, or gives a new one an earlier time. No single claim joins these steps
+  across a network of copies.
+
+**A tombstone stays until every edit made without knowledge of its deletion has arrived**
+(`collect`, `merge`, src/hindsight.stet), even one by a participant whose invitation hasn't.
+- That's for truthful updates, in any order and any number of times. The acknowledgements that a
+  copy sends or passes on are proved to be truthful, and its own edits to depend only on what it has
+  had.
+- It isn't too slow either. A `merge` that succeeds applies every edit that isn't waiting for
+  another, and counts a member's acknowledgement as soon as the edits that it overtook have arrived.
+
+**A comment never slips** (`add_comment`, `comments`, `comment_never_slips`). It starts on exactly
+the characters that were selected. While it's open, it's shown on just those that are still visible,
+at their positions, and quotes their text. No call changes a character or gives its id to another.
+
+**No edit is forgotten until it's stable,** and `update_for` sends a participant who hasn't left
+every edit here that they haven't acknowledged. One whose invitation hasn't arrived is sent every
+edit that isn't stable.
+
+**`merge` and `load` end, and this package's code in them doesn't panic,** whatever bytes they're
+given. Nor does the decoder that they call. Every index, sum and lookup in the package is proved,
+and a loaded copy meets all that the other calls rely on. Besides running out of memory, these are
+left:
+- An edit of your own panics once a count reaches 2^56, and `report` would if its tallies
+  overflowed.
+- The `sorted` library, which finds characters by id, isn't proved not to panic. It says that it
+  does so only at 2^48 entries.
+
+A program that adds this package proves some of that again, which takes about a minute the first
+time.
 
 ## What's only tested
-Random sessions of up to five laptops, on a network that loses, repeats and reorders updates, are
-compared after each step with a plain model that never collects. They check that:
-- every copy shows the model's text, cursors and comments, so no comment slips to other text
+- That copies which get the same edits in *different* orders show the same text.
+- That `save` and then `load` gives back the same copy. The proofs above don't reach across a
+  restart.
+- That an honest update is never refused as `invalid_edit` or `old_backup`.
+- That `insert`, `delete` and `move_cursor` act at the positions that they're given, that each edit
+  that's merged is passed on to the text, and that a comment stays open until it's resolved.
+- That `take_news` has all of a participant's latest edits.
+- The report: its counts, and who it names.
+
+Random sessions of up to five laptops, on a network that loses, repeats and reorders updates, and
+with restarts, are compared after each step with a plain model that never collects. They check that:
+- every copy shows the model's text, cursors and comments
 - no tombstone is removed while an edit made without knowledge of its deletion can still arrive
 - the report names everyone who hasn't seen a deletion
 - once everyone has synced, only the tombstones of cursors and comments remain, and no old edits
 
-Damaged bytes and impossible edits are refused by checks at run time, which are tested too.
+Damaged bytes, impossible edits and saves whose parts don't agree are refused by checks at run time.
+The tests change up to six numbers or bytes at once in the saves and updates of random sessions, and
+mend the checksum. Each has to be refused, or leave a copy that can still edit, collect and restart.
 
 ## Speed and size
 bench/main.stet makes a million single-character edits, of which 30% are backspaces. They leave
