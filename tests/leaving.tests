@@ -1,4 +1,4 @@
-import ./helpers { pair, send }
+import ./helpers { pair, send, sync }
 
 test "someone who has left holds up nothing, once all their edits have arrived" {
   var (ann, bo) = pair("abc")
@@ -32,4 +32,19 @@ test "a copy no longer changes once its participant has left" {
 
   send(bo, edit ann)
   expect ann.text() == "abc" and ann.comments().size == 1
+}
+
+test "a document stays small after many people have come and gone" {
+  var (ann, bo) = pair("")
+  for _ in 0..300 {
+    var guest = ann.invite("guest")
+    guest.insert(0, "x")
+    guest.leave()
+    ann.merge(guest.take_news())
+  }
+
+  sync(edit ann, edit bo)
+  ann.collect()
+  expect ann.save().size < 40_000
+  expect ann.update_for(bo.me()).size < 10_000
 }
