@@ -1,3 +1,4 @@
+import random
 import tombstones { DamagedSave, Document }
 import ./helpers { pair, send, sync }
 
@@ -53,4 +54,49 @@ test "a paragraph that's rewritten a thousand times stays small, and keeps no de
   expect ann.save().size > 50_000
   ann.collect()
   expect ann.save().size < 400 and not ann.save().contains("draft 998")
+}
+
+// The guest makes edits of any kind, and may bring a guest of their own.
+fn visit(edit host: Document, edit rng: random.Rng) {
+  var guest = host.invite("guest")
+  guest.insert(0, "a visit")
+  for _ in 0..rng.below(6) {
+    at = rng.below(2)
+    match rng.below(5) {
+      0 => guest.delete(at, at + 1)
+      1 => guest.move_cursor(at)
+      2 => guest.add_comment(at, at + 1, "Why?")
+      3 => sync(edit host, edit guest)
+      else => {
+        var friend = guest.invite("friend")
+        friend.leave()
+        send(friend, edit guest)
+      }
+    }
+  }
+
+  guest.leave()
+  send(guest, edit host)
+}
+
+// What's left of them is a name, the time of their last character, and a count of their edits in
+// each acknowledgement of those who remain.
+test "someone who has left costs a fixed number of bytes, whatever they did" (seed: u64) {
+  var rng = random.new(seed)
+  var (ann, bo) = pair("")
+  for _ in 0..rng.below(30) {
+    if rng.chance(0.5) { visit(edit ann, edit rng) } else { visit(edit bo, edit rng) }
+    if rng.chance(0.3) { sync(edit ann, edit bo) }
+    if rng.chance(0.3) { ann.collect() }
+  }
+
+  sync(edit ann, edit bo)
+  for comment in ann.comments() { ann.resolve_comment(comment.id) }
+  ann.delete(0, ann.length())
+  sync(edit ann, edit bo)
+
+  leavers = ann.members().count(member => member.has_left)
+  expect ann.update_for(bo.me()).size <= 150 + 25 * leavers
+  ann.collect()
+  expect ann.save().size <= 350 + 80 * leavers
 }
