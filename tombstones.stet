@@ -362,7 +362,7 @@ pub fn Document.take_news(edit self) -> List<u8> {
 }
 
 // Returns an update with every edit here, whoever made it, that a peer isn't known to have, and
-// with everyone's latest acknowledgement.
+// with the acknowledgements of everyone who hasn't left.
 pub fn Document.update_for(self, peer: Participant) -> List<u8> {
   claim if Update.decode(result) returns some(update) { @is_truthful(update) }
 
@@ -442,8 +442,8 @@ pub fn Document.merge(edit self, update: [u8]) fails MergeError {
 pub fn Document.early_edit_count(self) -> Int { @mailbox.early_count() }
 
 // Removes every tombstone that nothing needs, and returns how many there were. It also drops the
-// edits that everyone has. This takes time in proportion to the document, so call it after a sync
-// or before a save, and not for each keystroke.
+// edits that everyone has, and the acknowledgements of those who have left. This takes time in
+// proportion to the document, so call it after a sync or before a save, and not for each keystroke.
 pub fn Document.collect(edit self) -> ignorable Int {
   spec was = (old self).draft
   claim utf8_chars(@text()) == utf8_chars((old self).text())
@@ -453,8 +453,9 @@ pub fn Document.collect(edit self) -> ignorable Int {
     }
   }
 
-  claim identical(@draft.anchors, was.anchors) and identical(@ledger, old @ledger)
-  claim collector.is_collected(@draft.sequence, was.sequence, @ledger.stable(), was.anchors)
+  claim identical(@draft.anchors, was.anchors) and @ledger.is_trimmed_from(old @ledger)
+  claim every id: EditId { @ledger.is_stable(id) == (old @ledger).is_stable(id) }
+  claim collector.is_collected(@draft.sequence, was.sequence, (old @ledger).stable(), was.anchors)
   claim result == (old self).tombstone_count() - @tombstone_count()
 
   // A tombstone stays until every edit made without knowledge of its deletion has arrived.
@@ -472,13 +473,14 @@ pub fn Document.collect(edit self) -> ignorable Int {
     if truth.is_rooted()
         and (old self).agrees_with(truth)
         and truth.allows(@me(), @ledger.applied)
-        and @ledger.is_stable(truth.deletion) {
-      truth.no_edit_is_late(@ledger)
+        and (old @ledger).is_stable(truth.deletion) {
+      truth.no_edit_is_late(old @ledger)
     }
   }
 
   stable = @ledger.stable()
   @mailbox.forget(stable)
+  @ledger.forget_leavers()
   @draft.collect(stable)
 }
 

@@ -95,20 +95,66 @@ pub fn Ledger.retire(edit self, author: Participant) {
   @members[author].has_left = true
 }
 
+// Drops what those who have left had acknowledged, since nothing waits for them. Each of them would
+// otherwise keep a count for everyone who came before.
+pub fn Ledger.forget_leavers(edit self) {
+  claim @is_trimmed_from(old self)
+
+  for _, edit member in @members {
+    if member.has_left {
+      member.settled = Version.new()
+      member.pending = Version.new()
+    }
+  }
+}
+
+// The acknowledgements of those who have left are gone, and nothing else has changed.
+pub spec fn Ledger.is_trimmed_from(self, earlier: Ledger) -> Bool {
+  @me == earlier.me
+    and identical(@applied, earlier.applied)
+    and every participant, _ in @members { earlier.members.has(participant) }
+    and every participant, was in earlier.members {
+      @members.get(participant) is some(now)
+        and if was.has_left {
+          now.has_left
+            and now.name == was.name
+            and now.settled.is_empty()
+            and now.pending.is_empty()
+        } else {
+          identical(now, was)
+        }
+    }
+}
+
 // Returns this copy's own acknowledgement.
 pub fn Ledger.acknowledgement(self) -> Acknowledgement {
   Acknowledgement { participant: @me, had: @applied }
 }
 
-// Returns the latest acknowledgement of every member. Passing them on lets two participants collect
-// without ever being online together.
+// Returns this copy's acknowledgement, and that of each member it waits for. Passing them on lets
+// two participants collect without ever being online together.
 pub fn Ledger.acknowledgements(self) -> List<Acknowledgement> {
-  @members.map((participant, member) => {
-    Acknowledgement {
-      participant,
-      had: if participant == @me { @applied } else { member.acknowledged() },
-    }
-  })
+  claim every passed in result { @can_vouch_for(passed) }
+
+  var all: List<Acknowledgement> = [@acknowledgement()]
+  for participant, member in @members {
+    invariant every passed in all { @can_vouch_for(passed) }
+
+    if not @waits_for(participant) { continue }
+    all.push(Acknowledgement { participant, had: member.acknowledged() })
+  }
+
+  all
+}
+
+// An acknowledgement says just what this copy has recorded.
+pub spec fn Ledger.can_vouch_for(self, passed: Acknowledgement) -> Bool {
+  if passed.participant == @me { return identical(passed.had, @applied) }
+
+  member = @members.get(passed.participant) else return false
+  every author: Participant {
+    passed.had.count(author) == max(member.settled.count(author), member.pending.count(author))
+  }
 }
 
 // Returns true if an acknowledgement shows that this participant has made or had edits that this
