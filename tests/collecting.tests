@@ -92,3 +92,19 @@ test "an update that's repeated after a collection changes nothing" {
   ann.merge(update)
   expect ann.text() == "ac" and ann.tombstone_count() == 0
 }
+
+test "an acknowledgement that counts is passed on, even if a newer one doesn't count yet" {
+  var (ann, bo) = pair("abc")
+  var cy = ann.invite("Cy")
+  ann.delete(1, 2)
+  sync(edit ann, edit bo)
+
+  // Bo's last edit is lost, but the acknowledgement that follows it isn't.
+  bo.insert(0, "!")
+  _ = bo.take_news()
+  ann.merge(bo.take_news())
+
+  sync(edit ann, edit cy)
+  expect ann.collect() == 1
+  expect cy.collect() == 1
+}
