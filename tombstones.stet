@@ -375,6 +375,11 @@ pub fn Document.update_for(self, peer: Participant) -> List<u8> {
     }
   }
 
+  // The peer needn't wait for anything that this copy has stopped waiting for.
+  claim if Update.decode(result) returns some(update) {
+    @ledger.is_passed_on_by(update.acknowledgements)
+  }
+
   known = @ledger.members.get(peer).map(member => member.acknowledged()) else Version.new()
   edits = @mailbox.edits_beyond(known)
   prove every id: EditId {

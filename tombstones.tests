@@ -78,7 +78,7 @@ fn Session.step(edit self, laptop: u8, step: Step) {
       (parcel, to) = @network[@network.size - 1 - Int(age) % @network.size]
       @receive(to else at, parcel)
     }
-    :hear_from(peer) => @receive(at, @parcel(Int(peer) % @laptops.size, at))
+    :hear_from(peer) => @hear_from(at, Int(peer) % @laptops.size)
     :collect => @collect(at)
     :restart => {
       @laptops[at].document = Document.load(@laptops[at].document.save())
@@ -195,6 +195,13 @@ fn Session.receive(edit self, at: Int, parcel: Parcel) {
   @laptops[at].document.merge(parcel.update)
   @laptops[at].received.add_all(parcel.events)
   @check(at)
+}
+
+// Whatever deletions the sender could collect, so can a laptop that has just heard from them.
+fn Session.hear_from(edit self, at: Int, from: Int) {
+  @receive(at, @parcel(from, at))
+  stable = @laptops[from].document.ledger.stable()
+  expect @has_left(at) or @laptops[at].document.ledger.stable().has_all(stable)
 }
 
 fn Session.check(self, at: Int) {

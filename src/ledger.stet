@@ -147,6 +147,18 @@ pub fn Ledger.acknowledgements(self) -> List<Acknowledgement> {
   all
 }
 
+// These have this copy's own acknowledgement, and each one that counts toward its stable edits.
+pub spec fn Ledger.is_passed_on_by(self, all: [Acknowledgement]) -> Bool {
+  any passed in all {
+    passed.participant == @me and identical(passed.had, @applied)
+  }
+    and every participant, member in @members {
+      participant == @me or member.has_left or any passed in all {
+        passed.participant == participant and identical(passed.had, member.settled)
+      }
+    }
+}
+
 // An acknowledgement says just what this copy has recorded.
 pub spec fn Ledger.can_vouch_for(self, passed: Acknowledgement) -> Bool {
   if passed.participant == @me { return identical(passed.had, @applied) }
