@@ -131,17 +131,22 @@ pub fn Ledger.acknowledgement(self) -> Acknowledgement {
   Acknowledgement { participant: @me, had: @applied }
 }
 
-// Returns this copy's acknowledgement, and that of each member it waits for. Passing them on lets
+// Returns this copy's acknowledgement, and those of each member it waits for. Passing them on lets
 // two participants collect without ever being online together.
 pub fn Ledger.acknowledgements(self) -> List<Acknowledgement> {
-  claim every passed in result { @can_vouch_for(passed) }
+  claim @is_passed_on_by(result) and every passed in result { @can_vouch_for(passed) }
 
   var all: List<Acknowledgement> = [@acknowledgement()]
   for participant, member in @members {
     invariant every passed in all { @can_vouch_for(passed) }
 
     if not @waits_for(participant) { continue }
-    all.push(Acknowledgement { participant, had: member.acknowledged() })
+
+    // These stay apart, or the one that already counts would have to wait with the other.
+    all.push(Acknowledgement { participant, had: member.settled })
+    if not member.pending.is_empty() {
+      all.push(Acknowledgement { participant, had: member.pending })
+    }
   }
 
   all
@@ -164,9 +169,7 @@ pub spec fn Ledger.can_vouch_for(self, passed: Acknowledgement) -> Bool {
   if passed.participant == @me { return identical(passed.had, @applied) }
 
   member = @members.get(passed.participant) else return false
-  every author: Participant {
-    passed.had.count(author) == max(member.settled.count(author), member.pending.count(author))
-  }
+  identical(passed.had, member.settled) or identical(passed.had, member.pending)
 }
 
 // Returns true if an acknowledgement shows that this participant has made or had edits that this
