@@ -3,6 +3,7 @@
 
 import random
 import ./src/ids { Span }
+import ./src/run_codec { PackedRun }
 import ./tests/model { Action, Event, Known, Model, Remark, text_of }
 import ./tests/tampering { garbled }
 
@@ -416,6 +417,19 @@ test "a save whose counts are about to overflow is refused" {
   match each(0..2) {
     0 => parts.clock.observe(Span { first: CharId { time: Size.largest() - 1, author }, length: 1 })
     else => parts.ledger.record(EditId { author, number: Size.largest() }, [])
+  }
+
+  expect load_parts(parts) fails DamagedSave {}
+}
+
+test "a save whose authors' characters add up to an overflow is refused" {
+  var ann = Document.new("plan", "Ann"), bo = ann.invite("Bo"), parts = parts_of(ann)
+  deletion = EditId { author: ann.me(), number: 1 }
+  length = Size.largest() / 2
+  for at, author in [ann.me(), bo.me()] {
+    parts.clock.observe(Span { first: CharId { time: 1, author }, length })
+    parts.sequence.authors.push(author)
+    parts.sequence.runs.push(PackedRun { author: at, time: 1, length, deletion, is_fence: false })
   }
 
   expect load_parts(parts) fails DamagedSave {}
