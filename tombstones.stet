@@ -190,6 +190,14 @@ pub fn Document.load(saved: [u8]) -> Document fails DamagedSave {
   claim count_is_full never called
   claim terminates
 
+  // Whatever the bytes were, there's room for centuries of editing before a count is full.
+  spec plenty = 1 << 54
+  claim if succeeds {
+    result.draft.has_room(plenty) and every author: Participant {
+      result.ledger.applied.count(author) + plenty <= Size.largest()
+    }
+  }
+
   state = Saved.decode(saved) else fail DamagedSave {}
   Document {
     key_hash: state.key_hash,
