@@ -352,7 +352,7 @@ fn exercise(edit document: Document) {
   cursors = document.members().map(member => document.cursor(member.participant))
   report = document.report()
   expect document.collect() == report.collectible
-  if document.draft.clock.now > max_saved_count
+  if max(document.draft.clock.now, document.length() + document.tombstone_count()) > max_saved_count
       or not document.ledger.applied.is_within(max_saved_count) {
     // A forged save was just under the limit, and later edits have taken it over.
     expect Document.load(document.save()) fails DamagedSave {}

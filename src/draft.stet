@@ -56,6 +56,7 @@ pub fn Draft.unpack(packed: Packed, take clock: Lamport, take anchors: Anchors) 
   }
 
   sequence = try Sequence.unpack(packed, clock)
+  if sequence.length() + sequence.tombstone_count > max_saved_count { return none }
   if not anchors.pins().all(pin => sequence.has_char(pin.id)) { return none }
   Draft { clock, sequence, anchors }
 }
