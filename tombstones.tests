@@ -480,6 +480,23 @@ test "a save with a comment that no edit has made is refused" {
   expect load_parts(parts) fails DamagedSave {}
 }
 
+test "a save with a tombstone that's kept for nobody is refused" {
+  var ann = Document.new("plan", "Ann")
+  ann.insert(0, "a")
+  ann.delete(0, 1)
+  var parts = parts_of(ann)
+  stranger = Participant(7)
+  first = CharId { time: 1, author: ann.me() }
+  note = Note { spans: [Span { first, length: 1 }], body: "Why?" }
+  match each(0..3) {
+    0 => parts.sequence.runs[0].deletion = EditId { author: stranger, number: 1 }
+    1 => parts.anchors.cursors[stranger] = Cursor { after: first }
+    else => parts.anchors.comments[EditId { author: stranger, number: 0 }] = note
+  }
+
+  expect load_parts(parts) fails DamagedSave {}
+}
+
 test "a copy that has left makes no edit, even if its save gives it a cursor" {
   var (ann, _) = busy_pair()
   cursors = copy ann.draft.anchors.cursors
