@@ -61,6 +61,9 @@ pub unique type Document {
   // A comment has the id of an edit that's been applied, so no later edit can replace it.
   claim every id, _ in @draft.anchors.comments { @ledger.applied.has(id) }
 
+  // Only a member can hold up a tombstone, so the report always has someone to name.
+  claim @draft.is_deleted_within(@ledger.applied) and @draft.anchors.belong_to(@ledger)
+
   // Comments never slip. See `comment_never_slips`.
   claim every pub method { @follows(old self) }
 

@@ -352,6 +352,11 @@ fn exercise(edit document: Document) {
   cursors = document.members().map(member => document.cursor(member.participant))
   report = document.report()
   expect document.collect() == report.collectible
+
+  // Someone is named for each tombstone that stays.
+  expect report.awaiting_edits <= report.holdups.sum(each => each.unacknowledged + each.in_transit)
+  expect report.pinned <= report.holdups.sum(each => each.cursor + each.comments)
+
   if max(document.draft.clock.now, document.length() + document.tombstone_count()) > max_saved_count
       or not document.ledger.applied.is_within(max_saved_count) {
     // A forged save was just under the limit, and later edits have taken it over.

@@ -2,6 +2,7 @@
 
 import ./edits { Edit }
 import ./ids { CharId, EditId, Participant, Span }
+import ./ledger { Ledger }
 
 // A cursor stays just right of a character, or at the start of the document if `after` is none.
 pub data Cursor { after: CharId? }
@@ -25,6 +26,12 @@ pub spec fn Anchors.is_pinned(self, id: CharId) -> Bool {
     or any _, note in @comments { note.spans[0].first == id }
 }
 
+// Each cursor and comment is a member's.
+pub spec fn Anchors.belong_to(self, ledger: Ledger) -> Bool {
+  every owner, _ in @cursors { ledger.members.has(owner) }
+    and every id, _ in @comments { ledger.members.has(id.author) }
+}
+
 pub fn Anchors.pins(self) -> List<Pin> {
   claim every id: CharId {
     @is_pinned(id) == any pin in result { pin.id == id }
@@ -46,6 +53,7 @@ pub fn Anchors.apply(edit self, next: Edit) {
     not @is_pinned(id) or (old self).is_pinned(id) or next.change.names(id)
   }
 
+  claim every owner, _ in @cursors { owner == next.id.author or (old @cursors).has(owner) }
   claim if next.change is :comment(note) { @comments.get(next.id) == note }
   claim every id, note in @comments {
     (id == next.id and next.change == :comment(note)) or (old @comments).get(id) == note

@@ -136,6 +136,7 @@ fn enter(edit ledger: Ledger, next: Edit) {
   proved require next.change is not :invite(_) or not ledger.members.has(next.id.invitee())
   proved require author != ledger.me or next.dependencies == ledger.dependencies()
   claim ledger.me == old ledger.me and ledger.members.has(author)
+  claim every other, _ in old ledger.members { ledger.members.has(other) }
   claim every other: Participant {
     ledger.applied.count(other) == (old ledger).applied.count(other) + Int(other == author)
   }

@@ -40,6 +40,11 @@ pub spec fn Draft.has_buried(self, id: CharId) -> Bool {
   @clock.has_given(id) and every letter in @sequence.letters() { letter.id != id }
 }
 
+// Each tombstone was made by one of these edits.
+pub spec fn Draft.is_deleted_within(self, edits: Version) -> Bool {
+  every cell in @sequence.cells() { cell.state is :visible(_) or cell.is_stable(edits) }
+}
+
 pub fn Draft.new() -> Draft {
   claim result.anchors.comments.is_empty()
 
@@ -148,6 +153,10 @@ pub fn Draft.apply(edit self, next: Edit) {
     :delete(spans) => @sequence.cells() == with_deleted(was, spans, next.id)
       and every id: CharId { not covers(spans, id) or @has_buried(id) }
     else => @sequence.cells() == was
+  }
+
+  claim every owner, _ in @anchors.cursors {
+    owner == next.id.author or (old @anchors).cursors.has(owner)
   }
 
   claim every id, note in @anchors.comments {
