@@ -122,6 +122,8 @@ fn Saved.decode(sealed: [u8]) -> Saved? {
   is_possible = ledger.is_settled()
     and ledger.applied.is_within(max_saved_count)
     and saved.mailbox.fits(ledger)
+    and saved.anchors.cursors.all((owner, _) => ledger.members.has(owner))
+    and saved.anchors.comments.all((id, _) => ledger.members.has(id.author))
     and saved.anchors.comments.all((id, _) => ledger.applied.has(id))
   if is_possible { saved } else { none }
 }
@@ -202,11 +204,13 @@ pub fn Document.load(saved: [u8]) -> Document fails DamagedSave {
   }
 
   state = Saved.decode(saved) else fail DamagedSave {}
+  draft = Draft.unpack(state.sequence, state.clock, state.anchors, state.ledger.applied)
+    else fail DamagedSave {}
   Document {
     key_hash: state.key_hash,
     ledger: state.ledger,
     mailbox: state.mailbox,
-    draft: Draft.unpack(state.sequence, state.clock, state.anchors) else fail DamagedSave {},
+    draft,
     announced: state.announced,
   }
 }

@@ -51,16 +51,23 @@ pub fn Draft.new() -> Draft {
   Draft { clock: Lamport.new(), sequence: Sequence.new(), anchors: Anchors {} }
 }
 
-// Returns none unless a correct copy could have saved these parts together.
-pub fn Draft.unpack(packed: Packed, take clock: Lamport, take anchors: Anchors) -> Draft? {
-  claim if result is some(draft) { identical(draft.anchors, old anchors) }
+// Returns none unless these parts agree with each other, and with the edits that were applied.
+pub fn Draft.unpack(
+  packed: Packed,
+  take clock: Lamport,
+  take anchors: Anchors,
+  applied: Version,
+) -> Draft? {
+  claim if result is some(draft) {
+    identical(draft.anchors, old anchors) and draft.is_deleted_within(applied)
+  }
 
   if clock.now > max_saved_count { return none }
   if not anchors.comments.all((_, note) => note.spans.all(span => clock.has_passed(span))) {
     return none
   }
 
-  sequence = try Sequence.unpack(packed, clock)
+  sequence = try Sequence.unpack(packed, clock, applied)
   if sequence.length() + sequence.tombstone_count > max_saved_count { return none }
   if not anchors.pins().all(pin => sequence.has_char(pin.id)) { return none }
   Draft { clock, sequence, anchors }

@@ -33,15 +33,20 @@ pub fn Sequence.pack(self) -> Packed {
   Packed { authors: authors.keys(), runs, text: @text() }
 }
 
-// Returns none if the runs don't fit the text, share an id, or have one that the clock never gave.
-pub fn Sequence.unpack(packed: Packed, clock: Lamport) -> Sequence? {
+// Returns none if the runs don't fit the text, share an id, or have one that the clock never gave,
+// or if one was deleted by an edit that hasn't been applied.
+pub fn Sequence.unpack(packed: Packed, clock: Lamport, applied: Version) -> Sequence? {
   claim if result is some(sequence) {
     every cell in sequence.cells() { cell.id.time <= clock.latest_of(cell.id.author) }
+      and every cell in sequence.cells() { cell.state is :visible(_) or cell.is_stable(applied) }
   }
 
   var sequence = Sequence.new(), rest = packed.text[..]
   for run in packed.runs {
     invariant every cell in sequence.cells() { cell.id.time <= clock.latest_of(cell.id.author) }
+    invariant every cell in sequence.cells() {
+      cell.state is :visible(_) or cell.is_stable(applied)
+    }
 
     first = CharId { time: run.time, author: try packed.authors.get(run.author) }
     if not 0 < run.length <= Size.largest() - run.time { return none }
@@ -51,6 +56,7 @@ pub fn Sequence.unpack(packed: Packed, clock: Lamport) -> Sequence? {
     if not clock.has_passed(span) or sequence.overlaps(span) { return none }
 
     content: Content = if run.deletion is some(deletion) {
+      if not applied.has(deletion) { return none }
       :deleted(deletion)
     } else {
       text = rest.first_chars(run.length)

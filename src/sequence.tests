@@ -69,12 +69,13 @@ test "a sweep frees the deleted text, and joins the run that it had split" {
 }
 
 test "packed runs that don't add up are refused" {
-  var sequence = Sequence.new(), clock = Lamport.new()
+  var sequence = Sequence.new(), clock = Lamport.new(), applied = Version.new()
   sequence.insert(none, id(1, ann), "abc")
   sequence.delete(Span { first: id(2, ann), length: 1 }, deletion)
   clock.observe(Span { first: id(1, ann), length: 3 })
+  applied.add(deletion)
   var packed = sequence.pack()
-  expect Sequence.unpack(packed, clock)?.text() == "ac"
+  expect Sequence.unpack(packed, clock, applied)?.text() == "ac"
 
   match each(0..7) {
     0 => packed.text = "a"
@@ -86,7 +87,7 @@ test "packed runs that don't add up are refused" {
     else => packed.runs[2].time = 4
   }
 
-  expect Sequence.unpack(packed, clock) is none
+  expect Sequence.unpack(packed, clock, applied) is none
 }
 
 // The insertions' times are shuffled, as those of many offline laptops are. Each only has to be
@@ -140,7 +141,7 @@ test "a tiny sequence that's swept and reloaded shows the same text as one that 
       kept.delete(span, deletion)
       floor = max(floor, span.first.time)
       swept.sweep(stable, Set())
-      swept = Sequence.unpack(swept.pack(), clock) else panic("a packed sequence unpacks")
+      swept = Sequence.unpack(swept.pack(), clock, stable) else panic("a packed sequence unpacks")
     }
 
     expect swept.text() == kept.text()
