@@ -502,6 +502,14 @@ test "a save with a tombstone that's kept for nobody is refused" {
   expect load_parts(parts) fails DamagedSave {}
 }
 
+// That edit would be left out of the news.
+test "a save that says an edit was announced before it was made is refused" {
+  (ann, _) = busy_pair()
+  var parts = parts_of(ann)
+  parts.announced = ann.next_id().number
+  expect load_parts(parts) fails DamagedSave {}
+}
+
 test "a copy that has left makes no edit, even if its save gives it a cursor" {
   var (ann, _) = busy_pair()
   cursors = copy ann.draft.anchors.cursors
