@@ -64,6 +64,9 @@ pub unique type Document {
   // Only a member can hold up a tombstone, so the report always has someone to name.
   claim @draft.is_deleted_within(@ledger.applied) and @draft.anchors.belong_to(@ledger)
 
+  // Each edit that this participant goes on to make will be news.
+  claim @announced <= @ledger.applied.count(@ledger.me)
+
   // Comments never slip. See `comment_never_slips`.
   claim every pub method { @follows(old self) }
 
@@ -98,6 +101,14 @@ spec fn Document.is_truthful(self, update: Update) -> Bool {
   every truth: Hindsight {
     if @agrees_with(truth) and truth.allows(@me(), @ledger.applied) { truth.allows_update(update) }
   }
+}
+
+// This participant has made an edit since the last `take_news`, and someone may lack it.
+spec fn Document.is_news(self, id: EditId) -> Bool {
+  id.author == @me()
+    and id.number > @announced
+    and @ledger.applied.has(id)
+    and not @ledger.is_stable(id)
 }
 
 data Saved {
@@ -371,7 +382,26 @@ pub proof fn following_adds_up(first: Document, second: Document, third: Documen
 pub fn Document.take_news(edit self) -> List<u8> {
   claim if Update.decode(result) returns some(update) { @is_truthful(update) }
 
+  // An edit is only left out if everyone has it already.
+  claim if Update.decode(result) returns decoded {
+    decoded is some(update)
+      and any passed in update.acknowledgements { identical(passed, @ledger.acknowledgement()) }
+      and every id: EditId {
+        if (old self).is_news(id) {
+          any sent in update.edits { sent.id == id }
+        }
+      }
+  }
+
   edits = copy @mailbox.edits_after(@me(), @announced)
+  prove every id: EditId {
+    if @is_news(id) {
+      any sent in edits { sent.id == id }
+    }
+  } by {
+    @mailbox.has_after(@announced, @ledger.applied, id)
+  }
+
   @announced = @ledger.applied.count(@me())
   @encode(edits, [@ledger.acknowledgement()])
 }
@@ -402,7 +432,7 @@ pub fn Document.update_for(self, peer: Participant) -> List<u8> {
       any sent in edits { sent.id == id }
     }
   } by {
-    @mailbox.has_beyond(known, @ledger.applied, id)
+    @mailbox.has_after(known.count(id.author), @ledger.applied, id)
   }
 
   @encode(edits, @ledger.acknowledgements())

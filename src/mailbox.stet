@@ -161,10 +161,10 @@ pub fn Mailbox.edits_beyond(self, version: Version) -> List<Edit> {
   edits
 }
 
-pub proof fn Mailbox.has_beyond(self, known: Version, applied: Version, id: EditId) {
+pub proof fn Mailbox.has_after(self, count: Size, applied: Version, id: EditId) {
   require @ends_at(applied), @forgotten(id.author, applied) < id.number
-  require applied.has(id), not known.has(id)
-  claim any kept in @edits_after(id.author, known.count(id.author)) { kept.id == id }
+  require applied.has(id), id.number > count
+  claim any kept in @edits_after(id.author, count) { kept.id == id }
 
   at = id.number - @forgotten(id.author, applied) - 1
   prove @edits_by(id.author)[at].id == id
