@@ -132,6 +132,7 @@ fn Saved.decode(sealed: [u8]) -> Saved? {
   ledger = saved.ledger
   is_possible = ledger.is_settled()
     and ledger.applied.is_within(max_saved_count)
+    and saved.announced <= ledger.applied.count(ledger.me)
     and saved.mailbox.fits(ledger)
     and saved.anchors.cursors.all((owner, _) => ledger.members.has(owner))
     and saved.anchors.comments.all((id, _) => ledger.members.has(id.author))
