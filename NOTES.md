@@ -4,6 +4,16 @@
 - **What should happen when a laptop is lost for good?** SPEC.md says that a tombstone stays until
   every edit made without knowledge of its deletion has arrived, and nobody can know that of a
   silent laptop. So there's no way to expel one: it holds up collection, and is reported as doing so.
+- **Should a laptop be able to recover from an old backup?** It can't today. If it edits before it
+  syncs, it reuses the numbers of its lost edits, and the copies can differ for good with no error.
+  Its `leave` can be ignored or refused as well, and then it holds up collection like a lost laptop.
+  A hash of each participant's edits in their acknowledgements would detect this, but changes both
+  byte formats, and recovering needs a way to expel the old participant.
+- **Should a copy keep every acknowledgement that it can't count yet?** It drops some and merges
+  others (see below), so a tombstone can stay until more is heard from their sender. Keeping them
+  all would take memory for each update that follows a lost one.
+- **Does it have to withstand a dishonest participant?** We say no, beyond rule 7. One can edit as
+  anyone, or make copies differ. Stopping that needs signatures, and stricter checks of each edit.
 - **Is text that's typed inside a commented passage part of the comment?** We say no, since the
   comment would slip to that text once the original was deleted. A comment is on exactly the
   characters that its author selected.
@@ -31,10 +41,15 @@
   updates, and they need a new invitation to come back.
 - If two participants delete the same character, a copy waits for everyone to acknowledge the
   deletion that reached it first.
-- An acknowledgement counts only once the edits that its sender had made by then have arrived. One
-  from a participant whose invitation hasn't arrived is dropped.
+- An acknowledgement counts only once the edits that its sender had made by then have arrived. If
+  several of theirs are waiting, they all wait as long as the latest. One from a participant whose
+  invitation hasn't arrived is dropped.
+- An edit that's being held for an earlier one isn't passed on until it's been checked and applied.
 - A save that counts more than 2^55 characters, or that many edits by one participant, is refused as
   damaged. Only a forged one can come near that.
-- A save is also refused as damaged if its parts don't agree: if it has lost an edit that someone
-  still needs, say, or has a comment on characters that nobody has typed.
+- A save is also refused as damaged if its characters don't fit its text or its clock, if it has
+  lost an edit that someone still needs, or if it has:
+  - a deletion, a comment or an announced edit that it hasn't applied
+  - a cursor or a comment that isn't a member's, has lost its place, or is on untyped characters
+  - an acknowledgement that would never come to count
 - Nothing is collected until `collect` is called.

@@ -43,7 +43,8 @@ demo/main.stet is a longer example. Build it with `stet build demo/main.stet -o 
 ## What you have to do
 - **Save before you send** an update or an invited copy, and only ever go on from the latest save.
   The others collect on the strength of what a copy has told them. `merge` refuses an update that
-  shows this copy to be an old backup, but it can't always tell.
+  shows this copy to be an old backup, but it can't always tell. An old backup that edits before it
+  syncs can show different text from the others for good, with no error.
 - **Give each laptop its own invitation.** Everyone who is invited is waited for until they `leave`.
 - **Exchange updates only with people you trust.** They have a checksum, but no signature.
 
@@ -69,22 +70,26 @@ and comments in the same places, and it can take every edit that the other can.
   copy sends or passes on are proved to be truthful, and its own edits to depend only on what it has
   had.
 - It isn't too slow either. A `merge` that succeeds applies every edit that isn't waiting for
-  another, and counts a member's acknowledgement as soon as the edits that it overtook have arrived.
+  another, and counts a member's acknowledgement at once unless it overtook some of their edits.
+  Those that did are counted together, once all the edits that they overtook have been applied.
+  `update_for` passes on every acknowledgement that counts here.
 
 **A comment never slips** (`add_comment`, `comments`, `comment_never_slips`). It starts on exactly
 the characters that were selected. While it's open, it's shown on just those that are still visible,
-at their positions, and quotes their text. No call changes a character or gives its id to another.
+at their positions, and quotes the text of its ranges. No call changes a character or gives its id
+to another.
 
 **No edit is forgotten until it's stable,** and `update_for` sends a participant who hasn't left
-every edit here that they haven't acknowledged. One whose invitation hasn't arrived is sent every
-edit that isn't stable.
+every edit applied here that they haven't acknowledged. One whose invitation hasn't arrived is sent
+every applied edit that isn't stable. `take_news` sends this copy's acknowledgement, and each of its
+own edits that's neither stable nor recorded as already announced.
 
 **`merge` and `load` end, and this package's code in them doesn't panic,** whatever bytes they're
 given. Nor does the decoder that they call. Every index, sum and lookup in the package is proved,
 and a loaded copy meets all that the other calls rely on. Besides running out of memory, these are
 left:
 - An edit of your own panics once a count reaches 2^56, and `report` would if its tallies
-  overflowed.
+  overflowed. A loaded copy has room for at least 2^54 more characters and edits.
 - The `sorted` library, which finds characters by id, isn't proved not to panic. It says that it
   does so only at 2^48 entries.
 
@@ -98,7 +103,9 @@ time.
 - That an honest update is never refused as `invalid_edit` or `old_backup`.
 - That `insert`, `delete` and `move_cursor` act at the positions that they're given, that each edit
   that's merged is passed on to the text, and that a comment stays open until it's resolved.
-- That `take_news` has all of a participant's latest edits.
+- That a comment's ranges are in order and don't overlap.
+- That only `take_news` records an edit as announced.
+- That a collected document is small.
 - The report: its counts, and who it names.
 
 Random sessions of up to five laptops, on a network that loses, repeats and reorders updates, and
@@ -106,9 +113,13 @@ with restarts, are compared after each step with a plain model that never collec
 - every copy shows the model's text, cursors and comments
 - no tombstone is removed while an edit made without knowledge of its deletion can still arrive
 - the report names everyone who hasn't seen a deletion
+- whatever is stable for a laptop is also stable for one that has just had its `update_for`
 - once everyone has synced, only the tombstones of cursors and comments remain, and no old edits
 
-Damaged bytes, impossible edits and saves whose parts don't agree are refused by checks at run time.
+Checks at run time refuse damaged bytes, edits that name a missing character or reuse an id, and the
+saves that NOTES.md lists. They don't catch every forgery: a forged comment can quote its characters
+twice or out of order, for one.
+
 The tests change up to six numbers or bytes at once in the saves and updates of random sessions, and
 mend the checksum. Each has to be refused, or leave a copy that can still edit, collect and restart.
 
@@ -126,4 +137,11 @@ bench/main.stet makes a million single-character edits, of which 30% are backspa
 
 Each edit is kept whole, with any text that it inserted, until everyone has it. After that, a
 document costs its visible text, plus about 2 to 4 saved bytes and 90 bytes of memory for each
-stretch that was typed without a break.
+stretch that was typed without a break. Besides that:
+- Each participant who hasn't left has an acknowledgement, in every save and `update_for`. It takes
+  about 10 bytes for each person who has ever edited. Someone who has left adds about 50 saved bytes
+  to that.
+- An open comment saves about 18 bytes for each stretch that it was made on, even a deleted one.
+
+Insertions that two laptops make at exactly the same place, unknown to each other, take quadratic
+time to merge: about a second for 40,000 on each side.

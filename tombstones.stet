@@ -55,7 +55,7 @@ pub unique type Document {
   // No edit is forgotten while a participant may still need to be sent it.
   claim @mailbox.can_serve(@ledger)
 
-  // An acknowledgement counts as soon as the edits that it overtook have arrived.
+  // A member's acknowledgements all count once the edits that their latest overtook have arrived.
   claim @ledger.is_settled()
 
   // A comment has the id of an edit that's been applied, so no later edit can replace it.
@@ -155,7 +155,7 @@ pub EditError is Shown {
 }
 
 // Why an update was refused. Only after `invalid_edit` may some of its other edits have been
-// merged.
+// merged, and the edit at fault may be one that was being held from an earlier update.
 pub type MergeError = damaged | other_document | old_backup | has_left | invalid_edit
 
 pub MergeError is Shown {
@@ -407,8 +407,8 @@ pub fn Document.take_news(edit self) -> List<u8> {
   @encode(edits, [@ledger.acknowledgement()])
 }
 
-// Returns an update with every edit here, whoever made it, that a peer isn't known to have, and
-// with the acknowledgements of everyone who hasn't left.
+// Returns an update with every edit applied here, whoever made it, that a peer isn't known to have,
+// and with the acknowledgements of everyone who hasn't left.
 pub fn Document.update_for(self, peer: Participant) -> List<u8> {
   claim if Update.decode(result) returns some(update) { @is_truthful(update) }
 

@@ -11,8 +11,8 @@ pub type Member {
   // Every edit of theirs that hasn't been applied here was made knowing of these edits.
   pub readonly settled: Version,
 
-  // What they said they had, in an acknowledgement that overtook some of their own edits. Those may
-  // have been made before they had it, so it doesn't count for collection until they've arrived.
+  // What they said they had, in acknowledgements that overtook some of their own edits. Those may
+  // have been made before they had it, so it doesn't count for collection until all have arrived.
   pub readonly pending: Version = Version.new(),
 
   // Their last edit has been applied here.

@@ -32,7 +32,7 @@ pub data Holdup {
   // They aren't known to have seen the deletion.
   unacknowledged: Int,
 
-  // They've seen it, but some edits that they'd made by then haven't arrived.
+  // They've seen it, but some edits that they're known to have made haven't been applied here.
   in_transit: Int,
   cursor: Int,
   comments: Int,
