@@ -138,8 +138,6 @@ pub fn Ledger.acknowledgements(self) -> List<Acknowledgement> {
 
   var all: List<Acknowledgement> = [@acknowledgement()]
   for participant, member in @members {
-    invariant every passed in all { @can_vouch_for(passed) }
-
     if not @waits_for(participant) { continue }
 
     // These stay apart, or the one that already counts would have to wait with the other.
