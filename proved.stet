@@ -50,9 +50,18 @@ pub proof fn knowing_is_heeding(deleted: Draft, later: Draft, change: Change, id
   claim heeds(change, id)
 }
 
-// Both take any such edit that the one which never collects can take.
+// Collecting never makes a copy refuse such an edit.
+pub proof fn Twins.heeding_is_enough(self, next: Edit) {
+  require @hoarding.can_apply(next), every id in @gone { heeds(next.change, id) }
+  claim @collecting.can_apply(next)
+
+  gaps.keeps_the_rest(@collecting.sequence.cells(), @gone)
+  gaps.keeps_the_rest(@hoarding.sequence.cells(), @gone)
+}
+
+// They stay alike after any edit that neither refuses, whatever its author knew or had forgotten.
 pub fn Twins.apply(edit self, next: Edit) {
-  proved require @hoarding.can_apply(next) and every id in @gone { heeds(next.change, id) }
+  proved require @hoarding.can_apply(next) and @collecting.can_apply(next)
 
   spec few = @collecting.sequence.cells()
   spec all = @hoarding.sequence.cells()
