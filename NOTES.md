@@ -45,11 +45,14 @@
   several of theirs are waiting, they all wait as long as the latest. One from a participant whose
   invitation hasn't arrived is dropped.
 - An edit that's being held for an earlier one isn't passed on until it's been checked and applied.
+- A copy refuses an insertion, as `invalid_edit`, if it has collected a character that's as recent by
+  the document's clock, anywhere in the text. Only a lost acknowledgement can lead to that.
 - A save that counts more than 2^55 characters, or that many edits by one participant, is refused as
   damaged. Only a forged one can come near that.
 - A save is also refused as damaged if its characters don't fit its text or its clock, if it has
   lost an edit that someone still needs, or if it has:
   - a deletion, a comment or an announced edit that it hasn't applied
+  - collected a character that nobody has typed
   - a cursor or a comment that isn't a member's, has lost its place, or is on untyped characters
   - an acknowledgement that would never come to count
 - Nothing is collected until `collect` is called.

@@ -33,6 +33,11 @@ pub type Twins {
   }
   claim @collecting.sequence.cells().size <= @hoarding.sequence.cells().size
 
+  // The horizon is just far enough on to keep out any earlier one.
+  claim every id in @gone { id.time <= @collecting.horizon }
+  claim @collecting.horizon == @hoarding.horizon
+    or any id in @gone { id.time == @collecting.horizon }
+
 pub fn Twins.new(take draft: Draft) -> Twins {
   Twins { collecting: draft, hoarding: draft, gone: proof_only([]) }
 }

@@ -118,6 +118,7 @@ data Saved {
   clock: Lamport,
   sequence: Packed,
   anchors: Anchors,
+  horizon: Size,
   announced: Size,
 }
 
@@ -165,7 +166,7 @@ pub MergeError is Shown {
       :other_document => "the update is for another document"
       :old_backup => "others have seen a newer state of this copy, so it's an old backup"
       :has_left => "this participant has left the document"
-      :invalid_edit => "the update has an edit that no correct copy could have made"
+      :invalid_edit => "the update has an edit that doesn't fit this copy"
     }
   }
 }
@@ -198,6 +199,7 @@ pub fn Document.save(self) -> List<u8> {
     clock: @draft.clock,
     sequence: @draft.sequence.pack(),
     anchors: @draft.anchors,
+    horizon: @draft.horizon,
     announced: @announced,
   }))
 }
@@ -216,8 +218,9 @@ pub fn Document.load(saved: [u8]) -> Document fails DamagedSave {
   }
 
   state = Saved.decode(saved) else fail DamagedSave {}
-  draft = Draft.unpack(state.sequence, state.clock, state.anchors, state.ledger.applied)
-    else fail DamagedSave {}
+  draft = Draft.unpack(
+    state.sequence, state.clock, state.anchors, state.horizon, state.ledger.applied,
+  ) else fail DamagedSave {}
   Document {
     key_hash: state.key_hash,
     ledger: state.ledger,

@@ -502,6 +502,14 @@ test "a save with a tombstone that's kept for nobody is refused" {
   expect load_parts(parts) fails DamagedSave {}
 }
 
+// Its participant's next insertion would be behind the horizon.
+test "a save that has collected a character which nobody has typed yet is refused" {
+  (ann, _) = busy_pair()
+  var parts = parts_of(ann)
+  parts.horizon = ann.draft.clock.next()
+  expect load_parts(parts) fails DamagedSave {}
+}
+
 // That edit would be left out of the news.
 test "a save that says an edit was announced before it was made is refused" {
   (ann, _) = busy_pair()

@@ -95,7 +95,8 @@ fn Document.make(edit self, take change: Change) {
   @apply(own)
 }
 
-// Returns true if a correct copy could have made an edit whose dependencies are all here.
+// Returns true if an edit whose dependencies are all here could have been made by a correct copy
+// that had never gone back to an old save.
 fn Document.is_possible(self, next: Edit) -> Bool {
   require @ledger.members.has(next.id.author)
 

@@ -191,6 +191,20 @@ pub proof fn sweep_keeps(cells: [Cell], stable: Version, pinned: Set<CharId>) {
   if cells.size > 0 { sweep_keeps(cells[..cells.size - 1], stable, pinned) }
 }
 
+pub proof fn latest_garbage_is(cells: [Cell], stable: Version, pinned: Set<CharId>) {
+  spec latest = latest_garbage(cells, stable, pinned)
+  claim every cell in cells {
+    not cell.is_garbage(stable, pinned) or (latest is some(id) and cell.id.time <= id.time)
+  }
+
+  claim latest is none
+    or any cell in cells { cell.is_garbage(stable, pinned) and latest == cell.id }
+
+  decreases cells.size
+
+  if cells.size > 0 { latest_garbage_is(cells[..cells.size - 1], stable, pinned) }
+}
+
 pub proof fn ids_are_apart(cells: [Cell]) {
   require are_unique(cells)
   claim every cell in cells {

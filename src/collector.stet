@@ -29,20 +29,38 @@ pub spec fn is_collected(now: Sequence, was: Sequence, stable: Version, anchors:
     and any pinned: Set<CharId> { now.cells() == swept(was.cells(), stable, pinned) }
 }
 
+// A horizon has risen to the time of the latest character that was removed, and no further.
+pub spec fn has_risen(horizon: Int, earlier: Int, now: Sequence, was: Sequence) -> Bool {
+  horizon >= earlier
+    and every cell in was.cells() { now.holds(cell.id) or cell.id.time <= horizon }
+    and (horizon == earlier
+      or any cell in was.cells() { not now.holds(cell.id) and cell.id.time == horizon })
+}
+
 // Removes the tombstones that aren't pinned and whose deletions are stable, and returns how many.
-pub fn collect(edit sequence: Sequence, stable: Version, anchors: Anchors) -> Int {
+pub fn collect(
+  edit sequence: Sequence,
+  edit horizon: Size,
+  stable: Version,
+  anchors: Anchors,
+) -> Int {
   proved require every id: CharId { not anchors.is_pinned(id) or sequence.holds(id) }
   claim is_collected(sequence, old sequence, stable, anchors)
+  claim has_risen(horizon, old horizon, sequence, old sequence)
   claim result == old sequence.tombstone_count - sequence.tombstone_count
 
   spec was = sequence.cells()
   pinned = anchors.pinned()
   count = garbage_count(sequence, stable, pinned)
-  if count > 0 { sequence.sweep(stable, pinned) }
+  if count > 0 and sequence.sweep(stable, pinned) is some(latest) {
+    horizon = max(horizon, latest.time)
+  }
+
   proof {
     if count == 0 { plain.sweeps_nothing(was, stable, pinned) }
     plain.sweep_keeps(was, stable, pinned)
     plain.sweep_moves_nothing(was, stable, pinned)
+    plain.latest_garbage_is(was, stable, pinned)
     plain.ids_are_apart(was)
     sequence.counts_add_up()
   }

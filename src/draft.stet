@@ -16,6 +16,10 @@ pub type Draft {
   pub readonly clock: Lamport,
   pub readonly sequence: Sequence,
   pub readonly anchors: Anchors,
+
+  // The time of the latest character that has been collected. An insertion that's no later might
+  // belong on either side of what followed that one, and so can't be placed.
+  pub readonly horizon: Size,
 }
   // The clock won't give out an id that a character has, or that a comment is on.
   claim @clock.now < Size.largest()
@@ -23,6 +27,9 @@ pub type Draft {
   claim every _, note in @anchors.comments {
     every span in note.spans { @clock.has_passed(span) }
   }
+
+  // Whatever is typed here can be placed.
+  claim @horizon <= @clock.now
 
   // No cursor or comment has lost the character that marks its place.
   claim every id: CharId { not @anchors.is_pinned(id) or @sequence.holds(id) }
@@ -48,7 +55,7 @@ pub spec fn Draft.is_deleted_within(self, edits: Version) -> Bool {
 pub fn Draft.new() -> Draft {
   claim result.anchors.comments.is_empty()
 
-  Draft { clock: Lamport.new(), sequence: Sequence.new(), anchors: Anchors {} }
+  Draft { clock: Lamport.new(), sequence: Sequence.new(), anchors: Anchors {}, horizon: 0 }
 }
 
 // Returns none unless these parts agree with each other, and with the edits that were applied.
@@ -56,13 +63,14 @@ pub fn Draft.unpack(
   packed: Packed,
   take clock: Lamport,
   take anchors: Anchors,
+  horizon: Size,
   applied: Version,
 ) -> Draft? {
   claim if result is some(draft) {
     identical(draft.anchors, old anchors) and draft.is_deleted_within(applied)
   }
 
-  if clock.now > max_saved_count { return none }
+  if clock.now > max_saved_count or horizon > clock.now { return none }
   if not anchors.comments.all((_, note) => note.spans.all(span => clock.has_passed(span))) {
     return none
   }
@@ -70,10 +78,11 @@ pub fn Draft.unpack(
   sequence = try Sequence.unpack(packed, clock, applied)
   if sequence.length() + sequence.tombstone_count > max_saved_count { return none }
   if not anchors.pins().all(pin => sequence.has_char(pin.id)) { return none }
-  Draft { clock, sequence, anchors }
+  Draft { clock, sequence, anchors, horizon }
 }
 
-// Returns true if an edit names only characters that are here, and gives its text new ids.
+// Returns true if an edit names only characters that are here, and gives its text new ids that are
+// past the horizon.
 pub fn Draft.allows(self, next: Edit) -> Bool {
   claim result == @can_apply(next)
 
@@ -84,6 +93,7 @@ pub fn Draft.allows(self, next: Edit) -> Bool {
       }
 
       not text.is_empty()
+        and time > @horizon
         and @clock.allows(CharId { time, author: next.id.author })
         and @has_room(text.size)
     }
@@ -100,6 +110,7 @@ pub spec fn Draft.can_apply(self, next: Edit) -> Bool {
   every id: CharId { not next.change.names(id) or @sequence.holds(id) } and match next.change {
     :insert(Insertion { after, time, text }) => text.size > 0
       and if after is some(neighbor) { neighbor.time < time } else { true }
+      and time > @horizon
       and @clock.latest_of(next.id.author) < time <= @clock.now + 1
       and max(@clock.now + 1, @sequence.cells().size) + text.size <= Size.largest()
     :delete(spans) => every span in spans { span.length <= Size.largest() - span.first.time }
@@ -241,6 +252,7 @@ fn Draft.delete(edit self, spans: [Span], deletion: EditId) {
 pub fn Draft.collect(edit self, stable: Version) -> Int {
   claim collector.is_collected(@sequence, old @sequence, stable, @anchors)
   claim identical(@anchors, old @anchors) and identical(@clock, old @clock)
+  claim collector.has_risen(@horizon, old @horizon, @sequence, old @sequence)
   claim result == old @sequence.tombstone_count - @sequence.tombstone_count
   claim every id: CharId {
     not @anchors.is_pinned(id)
@@ -248,7 +260,7 @@ pub fn Draft.collect(edit self, stable: Version) -> Int {
         and is_visible(@sequence.cells(), id) == is_visible((old self).sequence.cells(), id))
   }
 
-  collector.collect(edit @sequence, stable, @anchors)
+  collector.collect(edit @sequence, edit @horizon, stable, @anchors)
 }
 
 // Returns the position of a participant's cursor, or none if they have none.

@@ -378,9 +378,11 @@ pub fn Sequence.each_tombstone(self, visit: fn(Span, EditId)) {
 
 // Splices out the tombstones that aren't pinned and whose deletions are stable, by copying the rest
 // to a new sequence. That also frees the deleted text, and joins runs that are now neighbors.
-pub fn Sequence.sweep(edit self, stable: Version, pinned: Set<CharId>) {
+// Returns the latest character that it removed.
+pub fn Sequence.sweep(edit self, stable: Version, pinned: Set<CharId>) -> ignorable CharId? {
   proved require every id in pinned { @holds(id) }
   claim @cells() == swept((old self).cells(), stable, pinned)
+  claim result == latest_garbage((old self).cells(), stable, pinned)
 
   for id in pinned {
     invariant @cells() == (old self).cells()
@@ -436,4 +438,5 @@ pub fn Sequence.sweep(edit self, stable: Version, pinned: Set<CharId>) {
 
   kept.store.shrink_to_fit()
   self = kept
+  latest_removed
 }

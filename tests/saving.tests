@@ -1,3 +1,4 @@
+import codec
 import random
 import tombstones { DamagedSave, Document }
 import ./helpers { pair, send, sync }
@@ -32,6 +33,14 @@ test "a save that's cut short, has a changed byte or is really an update is refu
 
   expect Document.load(ann.take_news()) fails DamagedSave {}
   expect ann.merge(saved) fails :damaged
+}
+
+// Such a save doesn't say what its copy has collected.
+test "a save in the first format is refused" {
+  hex = "871314f91abbaae0c22bd3f0f2fdf3826553518a606082360346b2600082ac63aecb60601f099477af8c5a58"
+    + "06830c4bd8f309f7404040838942f27f50e11f099477af8c5a5806621f099477af8c5a580684df30c667856d"
+    + "83e643416e6e817ae26000817ae260817ae2600025bf2ae3"
+  expect Document.load(codec.from_hex(hex) else panic("it's hex")) fails DamagedSave {}
 }
 
 test "an old backup is found out, if the copy has since edited or acknowledged anything" {
