@@ -157,7 +157,13 @@ pub EditError is Shown {
 
 // Why an update was refused. Only after `invalid_edit` may some of its other edits have been
 // merged, and the edit at fault may be one that was being held from an earlier update.
-pub type MergeError = damaged | other_document | old_backup | has_left | invalid_edit
+pub type MergeError =
+  | damaged
+  | other_document
+  | old_backup
+  | diverged(Participant)
+  | has_left
+  | invalid_edit
 
 pub MergeError is Shown {
   fn text(self) -> Text {
@@ -165,6 +171,8 @@ pub MergeError is Shown {
       :damaged => "the update is damaged"
       :other_document => "the update is for another document"
       :old_backup => "others have seen a newer state of this copy, so it's an old backup"
+      :diverged(author) =>
+        "the sender has different edits by participant {u64(author)}, who went back to an old save"
       :has_left => "this participant has left the document"
       :invalid_edit => "the update has an edit that doesn't fit this copy"
     }

@@ -1,7 +1,98 @@
 // What happens when someone goes back to an old save.
 
-import tombstones { Document }
-import ./helpers { pair, send }
+import tombstones { Document, MergeError }
+import ./helpers { pair, send, sync }
+
+// Returns Ann's and Bo's copies of "abc", and a backup of Bo's.
+fn backed_up_pair() -> (Document, Document, Document) {
+  (ann, bo) = pair("abc")
+  backup = Document.load(bo.save())
+  (ann, bo, backup)
+}
+
+fn expect_refusal(from: Document, edit to: Document, error: MergeError) {
+  before = to.save()
+  send(from, edit to) catch found {
+    expect found == error and to.save() == before
+    return
+  }
+
+  panic("the update was merged")
+}
+
+test "copies with different edits in the same place refuse each other at every sync" {
+  var (ann, bo, restored) = backed_up_pair()
+  bo.insert(0, "1")
+  send(bo, edit ann)
+  restored.insert(3, "X")
+  for _ in 0..2 {
+    expect_refusal(restored, edit ann, :diverged(bo.me()))
+    expect_refusal(ann, edit restored, :old_backup)
+  }
+
+  expect ann.text() == "1abc" and restored.text() == "abcX"
+}
+
+test "a longer history is refused, even once the edit that it clashes with has been collected" {
+  var (ann, bo, restored) = backed_up_pair()
+  bo.insert(0, "1")
+  sync(edit bo, edit ann)
+  ann.collect()
+  ann = Document.load(ann.save())
+  restored.insert(3, "X")
+  restored.insert(4, "Y")
+  expect_refusal(restored, edit ann, :diverged(bo.me()))
+  expect ann.merge(restored.take_news()) fails :diverged(_)
+  expect ann.text() == "1abc"
+}
+
+test "bystanders who each heard one of two clashing edits refuse each other" {
+  var (ann, bo, restored) = backed_up_pair()
+  var cy = ann.invite("Cy")
+  bo.insert(0, "1")
+  send(bo, edit ann)
+  restored.insert(3, "X")
+  send(restored, edit cy)
+  expect_refusal(cy, edit ann, :diverged(bo.me()))
+  expect_refusal(ann, edit cy, :diverged(bo.me()))
+  expect ann.text() == "1abc" and cy.text() == "abcX"
+}
+
+test "edits of every kind clash" {
+  var (ann, bo, restored) = backed_up_pair()
+  bo.move_cursor(1)
+  send(bo, edit ann)
+  match each(0..6) {
+    0 => restored.insert(3, " and more")
+    1 => restored.leave()
+    2 => restored.move_cursor(2)
+    3 => restored.delete(0, 1)
+    4 => restored.add_comment(0, 1, "Why?")
+    else => _ = restored.invite("Cy")
+  }
+
+  expect_refusal(restored, edit ann, :diverged(bo.me()))
+}
+
+test "a restore that loses only what was never sent does no harm" {
+  var (ann, bo, restored) = backed_up_pair()
+  bo.insert(0, "1")
+  restored.insert(3, "X")
+  sync(edit restored, edit ann)
+  expect ann.text() == "abcX" and restored.text() == "abcX"
+}
+
+test "old news isn't taken for a clash once its edits have been collected" {
+  var (ann, bo) = pair("abc")
+  bo.insert(0, "1")
+  news = bo.take_news()
+  bo.insert(0, "2")
+  sync(edit bo, edit ann)
+  ann.collect()
+  bo.collect()
+  for _ in 0..2 { ann.merge(news) }
+  expect ann.text() == "21abc"
+}
 
 // Returns the copies of Ann, who has collected a "b" after the "a" of "aZc!", and Cy, who hasn't.
 // Bo had acknowledged its deletion, but has since gone back to a save with just "ac".
