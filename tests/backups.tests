@@ -1,0 +1,197 @@
+// Runs laptops that go back to any of their saves, on a network that loses, repeats, reorders and
+// misdirects updates. Each one's edits are kept whole on the side, to say which copies really
+// clash.
+
+import random
+import tombstones { Document, MergeError, Participant }
+import ../src/edits { Edit, Update }
+
+const max_laptops = 5
+
+// Every edit that a copy has applied, by author.
+type Histories = Map<Participant, List<Edit>>
+
+fn clashing(one: Histories, other: Histories) -> List<Participant> {
+  one.filter_map((author, mine) => {
+    theirs = try other.get(author)
+    shared = min(mine.size, theirs.size)
+    if mine[..shared] == theirs[..shared] { none } else { author }
+  })
+}
+
+// A save or an update, and what its copy had applied.
+data Snapshot { bytes: List<u8>, histories: Histories }
+
+type Laptop {
+  document: Document,
+  histories: Histories = Map(),
+
+  // Its own position in the list of laptops, its inviter's, and so on.
+  lineage: List<Int>,
+
+  // Each backup comes with the number of things that had been sent by then.
+  backups: List<(Snapshot, Int)> = [],
+  sent_count: Int = 0,
+
+  // It has gone back to a save from before it sent something.
+  has_reneged: Bool = false,
+}
+
+// Records the edits that have just been applied, which an update for a stranger lists.
+fn Laptop.note_edits(edit self) {
+  update = Update.decode(@document.update_for(Participant(0))) else panic("an update decodes")
+  for applied in update.edits {
+    edit history = @histories.get_or_insert(applied.id.author, [])
+    if applied.id.number > history.size { history.push(applied) }
+  }
+}
+
+fn Laptop.back_up(edit self) {
+  @backups.push((Snapshot { bytes: @document.save(), histories: @histories }, @sent_count))
+}
+
+fn Laptop.restore(edit self, pick: Int) {
+  (backup, sent_count) = @backups[pick]
+  @document = Document.load(backup.bytes)
+  @histories = backup.histories
+  if sent_count < @sent_count { @has_reneged = true }
+}
+
+// Returns an update for a peer, or the news if there's none.
+fn Laptop.send(edit self, peer: Participant?) -> Snapshot {
+  @sent_count += 1
+  bytes = if peer is some(to) { @document.update_for(to) } else { @document.take_news() }
+  Snapshot { bytes, histories: @histories }
+}
+
+fn Laptop.make_edit(edit self, edit rng: random.Rng) {
+  if @document.has_left() { return }
+
+  length = @document.length()
+  at = rng.below(length + 1)
+  match rng.below(20) {
+    0..=6 if at < length => @document.delete(at, at + 1)
+    7..=8 => @document.move_cursor(at)
+    9 if at < length => @document.add_comment(at, length, "Why?")
+    10 if rng.chance(0.5) => @document.leave()
+    else => @document.insert(at, "{Char(u8('a' + rng.below(26)))}".repeat(1 + rng.below(2)))
+  }
+
+  @note_edits()
+}
+
+type World { laptops: List<Laptop>, network: List<Snapshot> = [] }
+
+fn World.new() -> World {
+  var founder = Laptop { document: Document.new("plan", "founder"), lineage: [0] }
+  founder.document.insert(0, "AB")
+  founder.note_edits()
+  founder.back_up()
+  World { laptops: [founder] }
+}
+
+fn World.invite(edit self, at: Int, name: Str) {
+  if @laptops.size == max_laptops or @laptops[at].document.has_left() { return }
+
+  lineage = @laptops[at].lineage + [@laptops.size]
+  edit host = @laptops[at]
+  document = host.document.invite(name)
+  host.note_edits()
+  host.sent_count += 1
+  var guest = Laptop { document, histories: host.histories, lineage }
+  guest.back_up()
+  @laptops.push(guest)
+}
+
+// Merges an update, and returns the error if it's refused, which has to be for a true reason.
+fn World.receive(edit self, at: Int, update: Snapshot) -> ignorable MergeError? {
+  before = @laptops[at].document.save()
+  var refusal: MergeError? = none
+  @laptops[at].document.merge(update.bytes) catch error { refusal = error }
+  @laptops[at].note_edits()
+
+  laptop = @laptops[at]
+  if refusal is some(error) {
+    expect error is :invalid_edit or laptop.document.save() == before
+    expect match error {
+      :diverged(author) =>
+        author != laptop.document.me() and clashing(laptop.histories, update.histories).has(author)
+      :old_backup => laptop.lineage.any(each => @laptops[each].has_reneged)
+      :invalid_edit => @laptops.any(each => each.has_reneged)
+      :has_left => laptop.document.has_left()
+      :damaged | :other_document => false
+    }
+  }
+
+  for other in @laptops {
+    expect other.histories != laptop.histories or other.document.text() == laptop.document.text()
+  }
+
+  refusal
+}
+
+fn World.hear(edit self, at: Int, from: Int) -> ignorable MergeError? {
+  peer = @laptops[at].document.me()
+  update = @laptops[from].send(peer)
+  @receive(at, update)
+}
+
+// Syncs both ways until a merge is refused, or neither copy has anything new.
+fn World.sync(edit self, a: Int, b: Int) {
+  loop {
+    before = [@laptops[a].histories, @laptops[b].histories]
+    refusals = [@hear(a, b), @hear(b, a)].filter_map(refusal => refusal)
+    if not clashing(before[0], before[1]).is_empty() {
+      expect refusals.any(error => error is :diverged(_) | :old_backup | :has_left)
+    }
+
+    if not refusals.is_empty() { return }
+    if before == [@laptops[a].histories, @laptops[b].histories] { break }
+  }
+
+  expect @laptops[a].histories == @laptops[b].histories
+  expect @laptops[a].document.text() == @laptops[b].document.text()
+}
+
+fn World.step(edit self, edit rng: random.Rng, restore_chance: F64) {
+  at = rng.below(@laptops.size)
+  other = rng.below(@laptops.size)
+  if rng.chance(restore_chance) {
+    pick = rng.below(@laptops[at].backups.size)
+    @laptops[at].restore(pick)
+  }
+
+  match rng.below(100) {
+    0..=29 => @laptops[at].make_edit(edit rng)
+    30..=33 => @invite(at, "guest {rng.below(4)}")
+    34..=39 => @laptops[at].back_up()
+    40..=42 => @laptops[at].document = Document.load(@laptops[at].document.save())
+    43..=50 => {
+      peer = if rng.chance(0.7) { none } else { @laptops[other].document.me() }
+      @network.push(@laptops[at].send(peer))
+    }
+    51..=60 => if rng.choice(@network) is some(update) { @receive(at, update) }
+    61..=66 => @hear(at, other)
+    67..=81 => @laptops[at].document.collect()
+    else => @sync(at, other)
+  }
+}
+
+fn run(seed: Int, restore_chance: F64) {
+  var rng = random.new(seed), world = World.new()
+  for _ in 0..rng.below(3) { world.invite(0, "guest") }
+  for _ in 0..100 { world.step(edit rng, restore_chance) }
+  for a in 0..world.laptops.size {
+    for b in 0..a { world.sync(a, b) }
+  }
+}
+
+test "copies that sync show the same text or refuse, whatever saves anyone goes back to" {
+  set_time_limit(120s)
+  run(each(0..150), each(0.02, 0.1))
+}
+
+test "nothing is refused if everyone goes on from their latest save" {
+  set_time_limit(120s)
+  run(each(0..100), 0.0)
+}
