@@ -8,7 +8,7 @@ pub module
 // `merge` and `load` take bytes from outside, so every index, sum and lookup has to be proved.
 must only panic explicitly
 
-part src/applying
+part src/applying, src/clashes
 
 import bytes
 import bytes { Bytes }
@@ -18,6 +18,7 @@ import ./src/cells { Letter, chars_of, covers, has_letter }
 import ./src/checksum
 import ./src/collector
 import ./src/comments
+import ./src/digest { Checkpoint }
 import ./src/draft { Draft }
 import ./src/edits { Change, Edit, Insertion, Update }
 import ./src/hindsight { Hindsight }
@@ -48,6 +49,9 @@ pub unique type Document {
   ledger: Ledger,
   mailbox: Mailbox = Mailbox.new(),
   draft: Draft = Draft.new(),
+
+  // The invitations that led from the founder to this participant.
+  invitations: List<EditId> = [],
 
   // The number of this participant's edits that `take_news` has returned.
   announced: Size = 0,
@@ -119,6 +123,7 @@ data Saved {
   sequence: Packed,
   anchors: Anchors,
   horizon: Size,
+  invitations: List<EditId>,
   announced: Size,
 }
 
@@ -157,6 +162,7 @@ pub EditError is Shown {
 
 // Why an update was refused. Only after `invalid_edit` may some of its other edits have been
 // merged, and the edit at fault may be one that was being held from an earlier update.
+// `diverged` gives another participant, whose edits differ between this copy and the sender's.
 pub type MergeError =
   | damaged
   | other_document
@@ -208,6 +214,7 @@ pub fn Document.save(self) -> List<u8> {
     sequence: @draft.sequence.pack(),
     anchors: @draft.anchors,
     horizon: @draft.horizon,
+    invitations: @invitations,
     announced: @announced,
   }))
 }
@@ -234,6 +241,7 @@ pub fn Document.load(saved: [u8]) -> Document fails DamagedSave {
     ledger: state.ledger,
     mailbox: state.mailbox,
     draft,
+    invitations: state.invitations,
     announced: state.announced,
   }
 }
@@ -262,13 +270,14 @@ pub fn Document.invite(edit self, name: Str) -> Document fails EditError {
     @make(:resolve(@next_id()))
   }
 
-  newcomer = @next_id().invitee()
+  invitation = @next_id()
   @make(:invite(name))
   Document {
     key_hash: @key_hash,
-    ledger: @ledger.for_newcomer(newcomer),
+    ledger: @ledger.for_newcomer(invitation.invitee()),
     mailbox: @mailbox,
     draft: @draft,
+    invitations: @invitations + [invitation],
   }
 }
 
@@ -415,7 +424,9 @@ pub fn Document.take_news(edit self) -> List<u8> {
   }
 
   @announced = @ledger.applied.count(@me())
-  @encode(edits, [@ledger.acknowledgement()])
+  heads = @heads_under(edits)
+  acknowledgements: List<Acknowledgement> = [@ledger.acknowledgement()]
+  Update { document: @key_hash, edits, acknowledgements, heads, forgotten: Version.new() }.encode()
 }
 
 // Returns an update with every edit applied here, whoever made it, that a peer isn't known to have,
@@ -447,7 +458,14 @@ pub fn Document.update_for(self, peer: Participant) -> List<u8> {
     @mailbox.has_after(known.count(id.author), @ledger.applied, id)
   }
 
-  @encode(edits, @ledger.acknowledgements())
+  is_awaited = @ledger.members.has(peer) and @ledger.waits_for(peer)
+  Update {
+    document: @key_hash,
+    edits,
+    acknowledgements: @ledger.acknowledgements(),
+    heads: @ledger.applied.authors().map(author => @head(author)),
+    forgotten: if is_awaited { Version.new() } else { @mailbox.all_forgotten(@ledger.applied) },
+  }.encode()
 }
 
 // Merges an update from another copy. Updates may come in any order, and more than once. An edit
@@ -481,7 +499,7 @@ pub fn Document.merge(edit self, update: [u8]) fails MergeError {
   claim if Update.decode(update) returns some(heard) {
     if not (old self).has_left()
         and heard.document == @key_hash
-        and not (old self).is_outdated_by(heard) {
+        and (old self).objection_to(heard) is none {
       succeeds or fails :invalid_edit
     }
   }
@@ -493,7 +511,7 @@ pub fn Document.merge(edit self, update: [u8]) fails MergeError {
 
   received = Update.decode(update) else fail :damaged
   if received.document != @key_hash { fail :other_document }
-  if @is_outdated_by(received) { fail :old_backup }
+  if @objection_to(received) is some(error) { fail error }
 
   @hold_new(take received.edits)
   if not @apply_ready() { fail :invalid_edit }
@@ -548,14 +566,6 @@ pub fn Document.collect(edit self) -> ignorable Int {
 
 // Says why this copy still has its tombstones, and who is holding up their collection.
 pub fn Document.report(self) -> Report { report.survey(@draft, @ledger) }
-
-fn Document.encode(
-  self,
-  take edits: List<Edit>,
-  take acknowledgements: List<Acknowledgement>,
-) -> List<u8> {
-  Update { document: @key_hash, edits, acknowledgements }.encode()
-}
 
 fn Document.check_edit(self, start: Int, end: Int) fails EditError {
   if @has_left() { fail :has_left }

@@ -370,7 +370,15 @@ fn exercise(edit document: Document) {
 }
 
 fn forged(to: Document, author: Participant, take change: Change) -> List<u8> {
-  to.encode([Edit { id: to.ledger.applied.next_id(author), dependencies: [], change }], [])
+  id = to.ledger.applied.next_id(author)
+  edits: List<Edit> = [Edit { id, previous: to.mailbox.digest(author), dependencies: [], change }]
+  Update {
+    document: to.key_hash,
+    edits,
+    acknowledgements: [],
+    heads: [],
+    forgotten: Version.new(),
+  }.encode()
 }
 
 test "an edit that no correct copy could have made is refused, and changes nothing" {

@@ -2,12 +2,6 @@
 
 part of tombstones
 
-// Returns true if an update shows that this participant has made or had edits that aren't here.
-fn Document.is_outdated_by(self, update: Update) -> Bool {
-  update.acknowledgements.any(heard => @ledger.is_outdated_by(heard))
-    or update.edits.any(sent => sent.id.author == @me() and not @ledger.applied.has(sent.id))
-}
-
 spec fn Document.has_received(self, id: EditId) -> Bool {
   @ledger.applied.has(id) or @mailbox.is_holding(id)
 }
@@ -90,7 +84,13 @@ fn Document.make(edit self, take change: Change) {
     }
   }
 
-  own = Edit { id: @next_id(), dependencies: @ledger.dependencies(), change }
+  own = Edit {
+    id: @next_id(),
+    previous: @mailbox.digest(@me()),
+    dependencies: @ledger.dependencies(),
+    change,
+  }
+
   proof @draft.can_apply_own(own)
   @apply(own)
 }
@@ -100,14 +100,14 @@ fn Document.make(edit self, take change: Change) {
 fn Document.is_possible(self, next: Edit) -> Bool {
   require @ledger.members.has(next.id.author)
 
-  if @ledger.members[next.id.author].has_left { return false }
+  if @ledger.members[next.id.author].has_left or not @mailbox.is_continued_by(next) { return false }
   if next.change is :invite(_) and @ledger.members.has(next.id.invitee()) { return false }
   @draft.allows(next)
 }
 
 // Every edit takes this path, whoever made it.
 fn Document.apply(edit self, take next: Edit) {
-  proved require @ledger.is_ready(next.id, next.dependencies)
+  proved require @ledger.is_ready(next.id, next.dependencies) and @mailbox.is_continued_by(next)
   proved require not @ledger.members[next.id.author].has_left and @draft.can_apply(next)
   proved require next.change is not :invite(_) or not @ledger.members.has(next.id.invitee())
   proved require next.id.author != @me() or next.dependencies == @ledger.dependencies()

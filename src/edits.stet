@@ -5,11 +5,16 @@ import bytes { Bytes }
 import ./anchors { Cursor, Note }
 import ./cells { covers }
 import ./checksum
+import ./digest { Checkpoint, Digest }
 import ./ids { CharId, EditId, Span }
 import ./ledger { Acknowledgement }
+import ./version { Version }
 
 pub data Edit {
   id: EditId,
+
+  // The digest of the author's earlier edits.
+  previous: Digest,
 
   // The latest edits by others that the author had applied since their own last edit.
   dependencies: List<EditId>,
@@ -41,9 +46,29 @@ pub spec fn Change.names(self, id: CharId) -> Bool {
 pub data Insertion { after: CharId?, time: Size, text: Text }
 
 // What one copy sends to another. `document` is a hash of the document's key.
-pub data Update { document: u64, edits: List<Edit>, acknowledgements: List<Acknowledgement> }
+pub data Update {
+  document: u64,
+  edits: List<Edit>,
+  acknowledgements: List<Acknowledgement>,
+
+  // Digests of all that the sender has applied of some authors' edits, or of everyone's.
+  heads: List<Checkpoint>,
+
+  // The edits that the sender can no longer send. It's empty in news, and for a peer whose
+  // acknowledgement is in the update, since that has them all.
+  forgotten: Version,
+}
 
 pub Update is Bytes
+
+// Returns true if the sender has an edit with an invitation's id, but has never heard of its guest.
+// Only an update from `update_for` can say so, since it mentions every member.
+pub fn Update.rules_out(self, invitation: EditId) -> Bool {
+  guest = invitation.invitee()
+  @heads.any(head => head.author == invitation.author and head.count >= invitation.number)
+    and not @heads.any(head => head.author == guest)
+    and not @acknowledgements.any(heard => heard.participant == guest)
+}
 
 pub fn Update.encode(self) -> List<u8> {
   claim if Update.decode(result) returns decoded { identical(decoded, some(self)) }

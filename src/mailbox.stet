@@ -2,6 +2,8 @@
 // applied and may have to pass on.
 
 import bytes { Bytes }
+import ./digest
+import ./digest { Digest }
 import ./edits { Edit }
 import ./hindsight { Hindsight }
 import ./ids { EditId, Participant }
@@ -13,6 +15,9 @@ pub type Mailbox {
 
   // Each author's edits, with consecutive numbers up to the last that was applied.
   history: Map<Participant, List<Edit>> = Map(),
+
+  // The digest of each author's applied edits, including those that have been forgotten.
+  digests: Map<Participant, Digest> = Map(),
 }
   claim every id, held in @early { held.id == id }
 
@@ -20,6 +25,26 @@ pub Mailbox is Bytes
 
 // Returns the remembered edits of an author.
 pub fn Mailbox.edits_by(self, author: Participant) -> [Edit] { @history.get(author) else [] }
+
+pub fn Mailbox.digest(self, author: Participant) -> Digest {
+  @digests.get(author) else digest.empty
+}
+
+// Returns the digest of an author's first `count` edits, or none if some of those haven't been
+// applied or a later one has been forgotten.
+pub fn Mailbox.digest_at(self, author: Participant, count: Size, applied: Version) -> Digest? {
+  claim (result is not none) == (@forgotten(author, applied) <= count <= applied.count(author))
+
+  later = applied.count(author) - count
+  if later == 0 { return @digest(author) }
+  edits = @edits_by(author)
+  edits.get(edits.size - later)?.previous
+}
+
+// Returns true if an edit was made just after those of its author's that have been applied here.
+pub fn Mailbox.is_continued_by(self, next: Edit) -> Bool {
+  next.previous == @digest(next.id.author)
+}
 
 // The history has each author's latest edits, in order and with none missing.
 pub spec fn Mailbox.ends_at(self, applied: Version) -> Bool {
@@ -33,6 +58,19 @@ pub spec fn Mailbox.ends_at(self, applied: Version) -> Bool {
 // The number of an author's edits that have been applied, and are no longer remembered.
 pub spec fn Mailbox.forgotten(self, author: Participant, applied: Version) -> Int {
   applied.count(author) - @edits_by(author).size
+}
+
+// Returns the edits that have been applied, and are no longer remembered.
+pub fn Mailbox.all_forgotten(self, applied: Version) -> Version {
+  claim every author: Participant { result.count(author) == max(@forgotten(author, applied), 0) }
+
+  var all = Version.new()
+  for author in applied.authors() {
+    number = Size.of(applied.count(author) - @edits_by(author).size) else continue
+    all.add(EditId { author, number })
+  }
+
+  all
 }
 
 // Only stable edits have been forgotten, and everyone who hasn't left has those.
@@ -130,6 +168,7 @@ pub fn Mailbox.remember(edit self, take applied: Edit) {
         + if author == old applied.id.author { [old applied] } else { [] }
   }
 
+  @digests[applied.id.author] = digest.through(applied)
   @history.get_or_insert(applied.id.author, []).push(applied)
 }
 

@@ -46,5 +46,5 @@ test "a document stays small after many people have come and gone" {
   sync(edit ann, edit bo)
   ann.collect()
   expect ann.save().size < 40_000
-  expect ann.update_for(bo.me()).size < 10_000
+  expect ann.update_for(bo.me()).size < 10_000 + 300 * 20
 }

@@ -1,3 +1,4 @@
+import codec
 import tombstones { Document }
 import ./helpers { pair, send, sync }
 
@@ -51,6 +52,17 @@ test "an update that's cut short or has a changed byte is refused" {
   }
 
   expect ann.text() == ""
+}
+
+// Such an update has no digests, so a clash couldn't be told from it.
+test "an update in the first format is refused" {
+  var ann = Document.new("plan", "Ann")
+  no_edits = "83333d44c3f7dd60a1022c1cc58b817ae2601f099477af8c5a58061f099477af8c5a58068d594ad5"
+  one_edit =
+    "83333d44c3f7dda103d85d20735df882766b2cf5011f099477af8c5a5806c18b5083a766d8c6d8f3e0014161"
+      + "60a1022c1cc58b817ae2621f099477af8c5a5806011f099477af8c5a58061f099477af8c5a580608939f04"
+  update = codec.from_hex(each(no_edits, one_edit)) else panic("it's hex")
+  expect ann.merge(update) fails :damaged
 }
 
 test "an update for another document is refused" {

@@ -88,8 +88,8 @@ fn visit(edit host: Document, edit rng: random.Rng) {
   send(guest, edit host)
 }
 
-// What's left of them is a name, the time of their last character, and a count of their edits in
-// each acknowledgement of those who remain.
+// What's left of them is a name, the time of their last character, a digest of their edits, and a
+// count of those in each acknowledgement of those who remain.
 test "someone who has left costs a fixed number of bytes, whatever they did" (seed: u64) {
   var rng = random.new(seed)
   var (ann, bo) = pair("")
@@ -105,7 +105,7 @@ test "someone who has left costs a fixed number of bytes, whatever they did" (se
   sync(edit ann, edit bo)
 
   leavers = ann.members().count(member => member.has_left)
-  expect ann.update_for(bo.me()).size <= 150 + 25 * leavers
+  expect ann.update_for(bo.me()).size <= 200 + 45 * leavers
   ann.collect()
-  expect ann.save().size <= 350 + 80 * leavers
+  expect ann.save().size <= 400 + 100 * leavers
 }
