@@ -74,6 +74,85 @@ test "edits of every kind clash" {
   expect_refusal(restored, edit ann, :diverged(bo.me()))
 }
 
+test "a shorter history is found out by the backup, once the other copy has collected" {
+  var (ann, bo, restored) = backed_up_pair()
+  for _ in 0..2 { bo.insert(0, "1") }
+  sync(edit bo, edit ann)
+  ann.collect()
+  restored.insert(3, "X")
+
+  // To Ann, this looks like an update that Bo sent long ago.
+  send(restored, edit ann)
+  expect_refusal(ann, edit restored, :old_backup)
+  expect ann.text() == "11abc"
+}
+
+test "a guest whose invitation clashes with a collected edit names the inviter" {
+  var (ann, bo, restored) = backed_up_pair()
+  for _ in 0..2 { bo.insert(0, "1") }
+  sync(edit bo, edit ann)
+  ann.collect()
+  var guest = restored.invite("Cy")
+  if each(false, true) { guest = guest.invite("Di") }
+  guest = Document.load(guest.save())
+  expect_refusal(ann, edit guest, :diverged(bo.me()))
+}
+
+test "a guest whose invitation was only lost refuses a copy that has collected without them" {
+  var (ann, bo, restored) = backed_up_pair()
+  var cy = bo.invite("Cy")
+  ann.delete(0, 1)
+  sync(edit ann, edit restored)
+  ann.collect()
+  expect_refusal(ann, edit cy, :old_backup)
+}
+
+// Invitations in the same place give their guests the same id.
+test "a guest isn't taken for an old backup of one whose invitation clashes" {
+  var (ann, bo, restored) = backed_up_pair()
+  var cy = bo.invite("Cy"), di = restored.invite("Di")
+  cy.insert(0, "1")
+  send(cy, edit ann)
+  expect_refusal(ann, edit di, :diverged(bo.me()))
+}
+
+test "a clash in a copy's own edits is the one that's reported" {
+  var (ann, bo, restored) = backed_up_pair()
+  var cy = ann.invite("Cy"), restored_cy = Document.load(cy.save())
+  cy.insert(0, "C")
+  send(cy, edit ann)
+  for _ in 0..each(1, 2) { bo.insert(0, "1") }
+  send(bo, edit ann)
+
+  restored_cy.insert(0, "Y")
+  send(restored_cy, edit restored)
+  restored.insert(0, "X")
+  expect_refusal(ann, edit restored, :old_backup)
+}
+
+test "news is refused if its edits were made on top of a clashing one" {
+  var (ann, bo, restored) = backed_up_pair()
+  var cy = ann.invite("Cy")
+  bo.insert(0, "1")
+  send(bo, edit ann)
+  restored.insert(3, "X")
+  send(restored, edit cy)
+  cy.delete(3, 4)
+  expect ann.merge(cy.take_news()) fails :diverged(_)
+  expect ann.text() == "1abc"
+}
+
+test "a held edit is dropped if the one that it was waiting for has been replaced" {
+  var (ann, bo, restored) = backed_up_pair()
+  bo.insert(0, "1")
+  _ = bo.take_news()
+  bo.insert(1, "2")
+  ann.merge(bo.take_news())
+  restored.insert(3, "X")
+  expect send(restored, edit ann) fails :invalid_edit
+  expect ann.text() == "abcX" and ann.early_edit_count() == 0
+}
+
 test "a restore that loses only what was never sent does no harm" {
   var (ann, bo, restored) = backed_up_pair()
   bo.insert(0, "1")
