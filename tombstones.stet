@@ -448,6 +448,9 @@ pub fn Document.update_for(self, peer: Participant) -> List<u8> {
     @ledger.is_passed_on_by(update.acknowledgements)
   }
 
+  // It has all that `no_clash_is_missed` needs.
+  claim if Update.decode(result) returns some(update) { @is_shown_by(update, peer) }
+
   known = @ledger.members.get(peer).map(member => member.acknowledged()) else Version.new()
   edits = @mailbox.edits_beyond(known)
   prove every id: EditId {
@@ -459,6 +462,14 @@ pub fn Document.update_for(self, peer: Participant) -> List<u8> {
   }
 
   is_awaited = @ledger.members.has(peer) and @ledger.waits_for(peer)
+  prove every author: Participant {
+    not is_awaited
+      or @mailbox.forgotten(author, @ledger.applied) <= @ledger.members[peer].settled.count(author)
+  } by {
+    number = max(@mailbox.forgotten(author, @ledger.applied), 0)
+    prove @ledger.is_stable(EditId { author, number })
+  }
+
   Update {
     document: @key_hash,
     edits,
@@ -494,6 +505,11 @@ pub fn Document.merge(edit self, update: [u8]) fails MergeError {
   }
 
   claim every id: EditId { not (old @ledger).is_stable(id) or @ledger.is_stable(id) }
+
+  // Copies that clash can't both merge each other's updates. See `no_clash_is_missed`.
+  claim if succeeds and Update.decode(update) returns some(heard) {
+    (old self).is_in_step_with(heard)
+  }
 
   // An update is only refused for the reason that's given, and then nothing has changed.
   claim if Update.decode(update) returns some(heard) {
