@@ -511,6 +511,13 @@ pub fn Document.merge(edit self, update: [u8]) fails MergeError {
     (old self).is_in_step_with(heard)
   }
 
+  // Nothing is merged from an update in which anyone has an edit that this participant has lost.
+  claim if succeeds and Update.decode(update) returns some(heard) {
+    every passed in heard.acknowledgements {
+      passed.had.count(@me()) <= (old @ledger).applied.count(@me())
+    }
+  }
+
   // An update is only refused for the reason that's given, and then nothing has changed.
   claim if Update.decode(update) returns some(heard) {
     if not (old self).has_left()

@@ -161,6 +161,14 @@ test "a restore that loses only what was never sent does no harm" {
   expect ann.text() == "abcX" and restored.text() == "abcX"
 }
 
+test "an old backup is found out by news that only acknowledges its lost edit" {
+  var (ann, bo, restored) = backed_up_pair()
+  bo.insert(0, "1")
+  send(bo, edit ann)
+  expect restored.merge(ann.take_news()) fails :old_backup
+  expect restored.text() == "abc"
+}
+
 test "old news isn't taken for a clash once its edits have been collected" {
   var (ann, bo) = pair("abc")
   bo.insert(0, "1")
