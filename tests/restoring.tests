@@ -89,7 +89,10 @@ test "a shorter history is found out by the backup, once the other copy has coll
 
 test "a guest whose invitation clashes with a collected edit names the inviter" {
   var (ann, bo, restored) = backed_up_pair()
-  for _ in 0..2 { bo.insert(0, "1") }
+  bo.insert(0, "1")
+
+  // The guest lacks this edit, whether it's in the inviter's history or another.
+  if each(true, false) { bo.insert(0, "2") } else { ann.insert(0, "2") }
   sync(edit bo, edit ann)
   ann.collect()
   var guest = restored.invite("Cy")
