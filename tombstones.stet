@@ -426,7 +426,14 @@ pub fn Document.take_news(edit self) -> List<u8> {
   @announced = @ledger.applied.count(@me())
   heads = @heads_under(edits)
   acknowledgements: List<Acknowledgement> = [@ledger.acknowledgement()]
-  Update { document: @key_hash, edits, acknowledgements, heads, forgotten: Version.new() }.encode()
+  Update {
+    document: @key_hash,
+    edits,
+    acknowledgements,
+    heads,
+    forgotten: Version.new(),
+    invitations: [],
+  }.encode()
 }
 
 // Returns an update with every edit applied here, whoever made it, that a peer isn't known to have,
@@ -476,6 +483,7 @@ pub fn Document.update_for(self, peer: Participant) -> List<u8> {
     acknowledgements: @ledger.acknowledgements(),
     heads: @ledger.applied.authors().map(author => @head(author)),
     forgotten: if is_awaited { Version.new() } else { @mailbox.all_forgotten(@ledger.applied) },
+    invitations: @invitations,
   }.encode()
 }
 

@@ -378,6 +378,7 @@ fn forged(to: Document, author: Participant, take change: Change) -> List<u8> {
     acknowledgements: [],
     heads: [],
     forgotten: Version.new(),
+    invitations: [],
   }.encode()
 }
 

@@ -72,6 +72,8 @@ fn Document.objection_to(self, update: Update) -> MergeError? {
 
 // Returns the authors whose edits are sure to clash with the sender's, some perhaps more than once.
 fn Document.clashing_authors(self, update: Update) -> List<Participant> {
+  claim not result.is_empty() or every head in update.heads { not @contradicts(head) }
+
   var authors = List<Participant>()
   for head in update.heads {
     if @contradicts(head) { authors.push(head.author) }
@@ -90,6 +92,12 @@ fn Document.clashing_authors(self, update: Update) -> List<Participant> {
     for invitation in @invitations {
       if update.rules_out(invitation) { authors.push(invitation.author) }
     }
+  }
+
+  // Likewise, this copy may have another edit in the place of one that led to the sender.
+  for invitation in update.invitations {
+    is_replaced = @ledger.applied.has(invitation) and not @ledger.members.has(invitation.invitee())
+    if is_replaced { authors.push(invitation.author) }
   }
 
   authors

@@ -57,6 +57,9 @@ pub data Update {
   // The edits that the sender can no longer send. It's empty in news, and for a peer whose
   // acknowledgement is in the update, since that has them all.
   forgotten: Version,
+
+  // The invitations that led from the founder to the sender. It's empty in news.
+  invitations: List<EditId>,
 }
 
 pub Update is Bytes

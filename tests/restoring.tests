@@ -99,6 +99,22 @@ test "a guest whose invitation clashes with a collected edit names the inviter" 
   if each(false, true) { guest = guest.invite("Di") }
   guest = Document.load(guest.save())
   expect_refusal(ann, edit guest, :diverged(bo.me()))
+  expect_refusal(guest, edit ann, :diverged(bo.me()))
+}
+
+test "guests from before and after their inviter's restore both name the inviter" {
+  var ann = Document.new("plan", "Ann"), restored = Document.load(ann.save())
+  var bo = ann.invite("Bo")
+  bo.insert(0, "1")
+  sync(edit bo, edit ann)
+  bo.collect()
+
+  for _ in 0..2 { restored.insert(0, "X") }
+  restored.collect()
+  var cy = restored.invite("Cy")
+  expect_refusal(bo, edit cy, :diverged(ann.me()))
+  expect_refusal(cy, edit bo, :diverged(ann.me()))
+  expect_refusal(bo, edit restored, :old_backup)
 }
 
 test "a guest whose invitation was only lost refuses a copy that has collected without them" {
