@@ -54,8 +54,27 @@ fn many_participants() {
   insist(founder.collect() == 300, "everything is collected")
 }
 
+// The two histories differ only in the first of half a million edits, which has been forgotten.
+fn long_clash() {
+  var ann = Document.new("large", "Ann"), bo = ann.invite("Bo"), restored = Document.load(bo.save())
+  for number in 0..500_000 {
+    bo.insert(number, "x")
+    restored.insert(number, if number == 0 { "y" } else { "x" })
+  }
+
+  ann.merge(bo.take_news())
+  ann.collect()
+  var is_refused = false
+  ann.merge(restored.update_for(ann.me())) catch :diverged(author) {
+    is_refused = author == bo.me()
+  }
+
+  insist(is_refused and ann.text() == bo.text(), "the clash is found")
+}
+
 fn main() {
   long_paste()
   backward_delivery()
   many_participants()
+  long_clash()
 }
