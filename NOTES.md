@@ -53,7 +53,7 @@
   them. Otherwise `diverged` gives any one of those participants.
 - An edit that's being held for an earlier one isn't passed on until it's been checked and applied.
 - A copy refuses an insertion, as `invalid_edit`, if it has collected a character that's as recent
-  by the document's clock, anywhere in the text. Only a lost acknowledgement can lead to that.
+  by the document's clock, anywhere in the text. Only a restored backup can lead to that.
 - A save that counts more than 2^55 characters, or that many edits by one participant, is refused as
   damaged. Only a forged one can come near that.
 - A save is also refused as damaged if its characters don't fit its text or its clock, if it has
