@@ -1,34 +1,36 @@
 # Notes
 
 ## Open questions
-- **What should happen when a laptop is lost for good?** SPEC.md says that a tombstone stays until
-  every edit made without knowledge of its deletion has arrived, and nobody can know that of a
-  silent laptop. So there's no way to expel one: it holds up collection, and is reported as doing
-  so.
-- **Should a laptop be able to recover from an old backup?** It's found out, but can't recover. Its
-  `leave` can clash like any other edit, and then it holds up collection like a lost laptop.
-  Recovering needs a way to expel the old participant.
-- **Should a clash that a copy can't see for itself have an error of its own?** A copy that lacks
-  edits which the sender has collected, or thinks it has, can't compare them. We give it
-  `old_backup`, even if the clash is in someone else's edits and it was its inviter who restored.
+- **Should a guest be told `expelled` while their invitation may still get through?** Someone who has
+  expelled the inviter and lacks the invitation treats the guest as expelled, and the guest can't
+  know whether another member has it. We give the guest `expelled` too, unless it knows that the
+  sender has had the invitation since, or has left.
+- **Does an expelled member's cursor keep its tombstone until the copy stops waiting for them?** We
+  take "their cursor goes for good" to free it at once, as leaving does, if everyone including them
+  has acknowledged the deletion.
 
 ## Rules that must always hold
 1. A copy that collects shows exactly the same text as one that received the same edits and never
    collects.
 2. Copies that have the same edits show the same text, in whatever order and however often those
    edits arrived.
-3. A tombstone stays until every edit made without knowledge of its deletion has arrived. If someone
-   forgets a deletion by going back to an old save, a copy that can no longer be sure where their
-   edit belongs refuses it.
+3. A tombstone stays until every edit made without knowledge of its deletion has arrived, or can
+   never be applied by any remaining member. If someone forgets a deletion by going back to an old
+   save, a copy that can no longer be sure where their edit belongs refuses it.
 4. A comment never slips to different text, and collecting moves no comment or cursor.
 5. A tombstone that nothing needs is removed, and for each one that stays, the report names someone
    who is holding it up.
-6. No edit is forgotten while a participant may still need to be sent it.
+6. No edit is forgotten while a participant may still need to be sent it. The expelled need none,
+   once a copy has stopped waiting for them.
 7. No bytes that are given to `merge` or `load` make it panic or hang, or leave a copy that will.
 8. Copies that sync both ways until neither has anything new show the same text, or else a merge is
    refused, whatever saves anyone has gone back to. If they clash, one is refused at every sync.
 9. If everyone goes on from their latest save, no update is refused as `old_backup`, `diverged` or
-   `invalid_edit`, however late or often it comes.
+   `invalid_edit`, however late or often it comes, and whoever is expelled.
+10. Expelling never takes back an edit that a remaining member has applied. Once they've all synced
+    they all have it, whoever expelled whom, in whatever order.
+11. Lost work never leaves out text or an open comment that the old copy's participant wrote, that
+    it still shows, and that the current copy has never had.
 
 ## Other rules
 - Text that's inserted at the same place at the same time isn't ordered by name or by the wall
@@ -40,6 +42,16 @@
   it. Anyone may resolve any comment.
 - Leaving removes a participant's cursor, but not their comments. Their copy then refuses edits and
   updates, and they need a new invitation to come back.
+- Someone who leaves and is expelled, each unknown to the other, is listed as both.
+- An expulsion does nothing while it's only held. The merge that applies it first applies all else
+  that's ready, even the expelled member's own edits.
+- Each expulsion drops the held edits of everyone who has been expelled so far. It also drops those
+  of someone whose invitation hasn't arrived, unless they've sent an update themselves which shows
+  that they're no guest of the expelled.
+- Once a copy has stopped waiting for an expelled member, a later expulsion doesn't make it wait for
+  them again. It refuses any further edit of theirs as `invalid_edit`, which only a restored backup
+  can lead to.
+- Lost work counts an edit that the current copy is only holding as one that it has never had.
 - If two participants delete the same character, a copy waits for everyone to acknowledge the
   deletion that reached it first.
 - An acknowledgement counts only once the edits that its sender had made by then have arrived. Those
@@ -51,6 +63,8 @@
   each is then like an old backup of the other.
 - If several participants' edits clash, a copy gets `old_backup` if its own are or may be among
   them. Otherwise `diverged` gives any one of those participants.
+- A copy that lacks edits which the sender has collected, or thinks it has, gets `old_backup`, even
+  if the clash is in someone else's edits.
 - An edit that's being held for an earlier one isn't passed on until it's been checked and applied.
 - A copy refuses an insertion, as `invalid_edit`, if it has collected a character that's as recent
   by the document's clock, anywhere in the text. Only a restored backup can lead to that.
@@ -62,4 +76,6 @@
   - collected a character that nobody has typed
   - a cursor or a comment that isn't a member's, has lost its place, or is on untyped characters
   - an acknowledgement that would never come to count
+  - its own participant expelled, a cursor of someone who is, or a wait for the expelled that no
+    remaining member is holding up
 - Nothing is collected until `collect` is called.
