@@ -40,7 +40,7 @@ pub type Range = comments.Range
 pub type Report = report.Report
 pub type Holdup = report.Holdup
 
-pub data Member { participant: Participant, name: Text, has_left: Bool }
+pub data Member { participant: Participant, name: Text, has_left: Bool, is_expelled: Bool = false }
 
 // One participant's copy of a document. It's unique because two copies that edited as the same
 // participant would give different edits the same id.
@@ -67,6 +67,9 @@ pub unique type Document {
 
   // Only a member can hold up a tombstone, so the report always has someone to name.
   claim @draft.is_deleted_within(@ledger.applied) and @draft.anchors.belong_to(@ledger)
+
+  // An expelled member's cursor is gone for good.
+  claim every owner, _ in @draft.anchors.cursors { not @ledger.expelled.has(owner) }
 
   // Each edit that this participant goes on to make will be news.
   claim @announced <= @ledger.applied.count(@ledger.me)
@@ -141,13 +144,20 @@ fn Saved.decode(sealed: [u8]) -> Saved? {
     and saved.announced <= ledger.applied.count(ledger.me)
     and saved.mailbox.fits(ledger)
     and saved.anchors.cursors.all((owner, _) => ledger.members.has(owner))
+    and saved.anchors.cursors.all((owner, _) => not ledger.expelled.has(owner))
     and saved.anchors.comments.all((id, _) => ledger.members.has(id.author))
     and saved.anchors.comments.all((id, _) => ledger.applied.has(id))
   if is_possible { saved } else { none }
 }
 
 // Why one of this participant's own edits was refused. A refused edit changes nothing.
-pub type EditError = out_of_range | nothing_selected | no_such_comment | has_left
+pub type EditError =
+  | out_of_range
+  | nothing_selected
+  | no_such_comment
+  | no_such_member
+  | expelling_self
+  | has_left
 
 pub EditError is Shown {
   fn text(self) -> Text {
@@ -155,6 +165,8 @@ pub EditError is Shown {
       :out_of_range => "the position is outside the text, or the range runs backward"
       :nothing_selected => "a comment has to be on at least one character"
       :no_such_comment => "the comment has been resolved, or hasn't arrived"
+      :no_such_member => "that participant's invitation hasn't arrived"
+      :expelling_self => "a participant can leave, but can't expel themselves"
       :has_left => "this participant has left the document"
     }
   }
@@ -287,6 +299,16 @@ pub fn Document.leave(edit self) {
   if not @has_left() { @make(:leave) }
 }
 
+// Puts another member out for good, so that the rest can go on without their laptop. It does
+// nothing if they've left or are already expelled.
+pub fn Document.expel(edit self, participant: Participant) fails EditError {
+  if @has_left() { fail :has_left }
+  if participant == @me() { fail :expelling_self }
+
+  member = @ledger.members.get(participant) else fail :no_such_member
+  if not (member.has_left or @ledger.expelled.has(participant)) { @make(:expel(participant)) }
+}
+
 pub fn Document.has_left(self) -> Bool { @ledger.members[@me()].has_left }
 
 // Returns everyone whose invitation has reached this copy, and the founder first.
@@ -295,6 +317,7 @@ pub fn Document.members(self) -> List<Member> {
     participant,
     name: member.name,
     has_left: member.has_left,
+    is_expelled: @ledger.expelled.has(participant),
   })
 }
 

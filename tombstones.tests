@@ -402,10 +402,13 @@ test "an edit that no correct copy could have made is refused, and changes nothi
     :delete(copy too_long),
     :comment(Note { spans: copy too_long, body: "" }),
     :set_cursor(Cursor { after: missing }),
+    :expel(ann.me()),
+    :expel(bo.me()),
+    :expel(Participant(7)),
   ]
 
   before = ann.save()
-  expect ann.merge(forged(ann, bo.me(), changes[each(0..8)])) fails :invalid_edit
+  expect ann.merge(forged(ann, bo.me(), changes[each(0..11)])) fails :invalid_edit
   expect ann.save() == before
 }
 
@@ -524,6 +527,14 @@ test "a save that says an edit was announced before it was made is refused" {
   (ann, _) = busy_pair()
   var parts = parts_of(ann)
   parts.announced = ann.next_id().number
+  expect load_parts(parts) fails DamagedSave {}
+}
+
+test "a save in which an expelled member has a cursor is refused" {
+  var (ann, bo) = busy_pair()
+  ann.expel(bo.me())
+  var parts = parts_of(ann)
+  parts.anchors.cursors[bo.me()] = Cursor { after: none }
   expect load_parts(parts) fails DamagedSave {}
 }
 

@@ -62,6 +62,7 @@ pub fn Anchors.apply(edit self, next: Edit) {
   match next.change {
     :set_cursor(some(cursor)) => @cursors[next.id.author] = cursor
     :set_cursor(none) | :leave => @cursors.swap_remove(next.id.author)
+    :expel(member) => @cursors.swap_remove(member)
     :comment(note) => @comments[next.id] = note
     :resolve(id) => @comments.swap_remove(id)
     :insert(_) | :delete(_) | :invite(_) => {}

@@ -68,6 +68,7 @@ fn Document.next_id(self) -> EditId { @ledger.applied.next_id(@me()) }
 fn Document.make(edit self, take change: Change) {
   proved require not @has_left() and @draft.could_make(change)
   proved require change is not :invite(_) or not @ledger.members.has(@next_id().invitee())
+  proved require if change is :expel(member) { @ledger.members.has(member) and member != @me() }
   claim @has_left() == (old change is :leave)
   claim old change is not :invite(_) or @ledger.is_newcomer((old self).next_id().invitee())
   claim @draft.has_commented(old @draft, (old self).next_id(), old change)
@@ -102,6 +103,11 @@ fn Document.is_possible(self, next: Edit) -> Bool {
 
   if @ledger.members[next.id.author].has_left or not @mailbox.is_continued_by(next) { return false }
   if next.change is :invite(_) and @ledger.members.has(next.id.invitee()) { return false }
+  if next.change is :expel(member)
+      and (member == @me() or member == next.id.author or not @ledger.members.has(member)) {
+    return false
+  }
+
   @draft.allows(next)
 }
 
@@ -110,6 +116,10 @@ fn Document.apply(edit self, take next: Edit) {
   proved require @ledger.is_ready(next.id, next.dependencies) and @mailbox.is_continued_by(next)
   proved require not @ledger.members[next.id.author].has_left and @draft.can_apply(next)
   proved require next.change is not :invite(_) or not @ledger.members.has(next.id.invitee())
+  proved require if next.change is :expel(member) {
+    @ledger.members.has(member) and member != @me()
+  }
+
   proved require next.id.author != @me() or next.dependencies == @ledger.dependencies()
   claim every truth: Hindsight {
     if (old self).agrees_with(truth) and truth.allows_edit(old next) { @agrees_with(truth) }
@@ -125,7 +135,11 @@ fn Document.apply(edit self, take next: Edit) {
     == if old next.id.author == @me() { old next.change is :leave } else { (old self).has_left() }
   claim old next.id.author != @me() or @ledger.members[@me()].settled.has_all(@ledger.applied)
 
-  @draft.apply(next)
+  // An expelled member's cursor is gone for good, even if they moved it before they knew.
+  if not (next.change is :set_cursor(_) and @ledger.expelled.has(next.id.author)) {
+    @draft.apply(next)
+  }
+
   enter(edit @ledger, next)
   @mailbox.remember(next)
 }
@@ -135,6 +149,10 @@ fn enter(edit ledger: Ledger, next: Edit) {
   spec author = next.id.author
   proved require ledger.is_ready(next.id, next.dependencies), not ledger.members[author].has_left
   proved require next.change is not :invite(_) or not ledger.members.has(next.id.invitee())
+  proved require if next.change is :expel(member) {
+    ledger.members.has(member) and member != ledger.me
+  }
+
   proved require author != ledger.me or next.dependencies == ledger.dependencies()
   claim ledger.me == old ledger.me and ledger.members.has(author)
   claim every other, _ in old ledger.members { ledger.members.has(other) }
@@ -156,6 +174,7 @@ fn enter(edit ledger: Ledger, next: Edit) {
   ledger.record(next.id, next.dependencies)
   if next.change is :invite(name) { ledger.admit(next.id.invitee(), name, next.id.author) }
   if next.change is :leave { ledger.retire(next.id.author) }
+  if next.change is :expel(member) { ledger.expel(member) }
 
   // This comes last, or someone whom the edit invites would be credited with what their inviter
   // only learned afterward.

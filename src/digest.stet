@@ -52,6 +52,10 @@ pub fn through(made: Edit) -> Digest {
       hash.add(7)
       hash.add_edit(comment)
     }
+    :expel(member) => {
+      hash.add(8)
+      hash.add(u64(member))
+    }
   }
 
   Digest(hash.state)

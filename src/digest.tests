@@ -22,6 +22,7 @@ fn near_misses() -> List<Edit> {
   spans = chars.flat_map(first => [Span { first, length: 1 }, Span { first, length: 2 }])
   selections = spans.map(span => copy [span][..]) + spans.map(span => copy [spans[0], span][..])
   var changes: List<Change> = [:leave, :set_cursor(none)]
+  changes.extend([:expel(Participant(1)), :expel(Participant(2))])
   changes.extend(ids.map(id => Change.resolve(id)))
   changes.extend(places.map(after => Change.set_cursor(Cursor { after })))
   changes.extend(selections.map(selected => Change.delete(selected)))

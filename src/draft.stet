@@ -102,7 +102,7 @@ pub fn Draft.allows(self, next: Edit) -> Bool {
     :comment(note) => note.spans.all(span => @sequence.has(span))
 
     // The comment may be gone already, if two participants resolved it at once.
-    :resolve(_) | :invite(_) | :leave => true
+    :resolve(_) | :invite(_) | :leave | :expel(_) => true
   }
 }
 

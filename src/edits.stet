@@ -6,7 +6,7 @@ import ./anchors { Cursor, Note }
 import ./cells { covers }
 import ./checksum
 import ./digest { Checkpoint, Digest }
-import ./ids { CharId, EditId, Span }
+import ./ids { CharId, EditId, Participant, Span }
 import ./ledger { Acknowledgement }
 import ./version { Version }
 
@@ -28,6 +28,7 @@ pub type Change =
   | delete(List<Span>)
   | invite(Text)
   | leave
+  | expel(Participant)
   | set_cursor(Cursor?)
   | comment(Note)
   | resolve(EditId)
@@ -38,7 +39,7 @@ pub spec fn Change.names(self, id: CharId) -> Bool {
     :delete(spans) => covers(spans, id)
     :set_cursor(cursor) => cursor?.after == id
     :comment(note) => covers(note.spans, id)
-    :invite(_) | :leave | :resolve(_) => false
+    :invite(_) | :leave | :expel(_) | :resolve(_) => false
   }
 }
 

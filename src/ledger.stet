@@ -35,8 +35,12 @@ pub type Ledger {
   pub readonly me: Participant,
   pub readonly applied: Version,
   pub readonly members: Map<Participant, Member>,
+  pub readonly expelled: Set<Participant> = Set(),
 }
   claim @members.has(@me)
+
+  // A copy refuses its own expulsion.
+  claim every outcast in @expelled { outcast != @me and @members.has(outcast) }
 
 pub Ledger is Bytes
 
@@ -47,12 +51,14 @@ pub fn Ledger.new(founder: Participant, name: Str) -> Ledger {
 
 // A member who hasn't acknowledged anything yet.
 pub spec fn Ledger.is_newcomer(self, participant: Participant) -> Bool {
-  @members.get(participant) is some(member) and member.pending.is_empty()
+  @members.get(participant) is some(member)
+    and member.pending.is_empty()
+    and not @expelled.has(participant)
 }
 
 // Returns the ledger that a participant whom this copy has just invited starts with.
 pub fn Ledger.for_newcomer(self, newcomer: Participant) -> Ledger {
-  require @members.has(newcomer)
+  require @members.has(newcomer), not @expelled.has(newcomer)
   claim result.me == newcomer
   claim if @is_settled() and @is_newcomer(newcomer) { result.is_settled() }
 
@@ -95,6 +101,13 @@ pub fn Ledger.retire(edit self, author: Participant) {
   @members[author].has_left = true
 }
 
+// Records that the edit that was just applied expels a member.
+pub fn Ledger.expel(edit self, outcast: Participant) {
+  require @members.has(outcast), outcast != @me
+
+  @expelled.add(outcast)
+}
+
 // Drops what those who have left had acknowledged, since nothing waits for them. Each of them would
 // otherwise keep a count for everyone who came before.
 pub fn Ledger.forget_leavers(edit self) {
@@ -112,6 +125,7 @@ pub fn Ledger.forget_leavers(edit self) {
 pub spec fn Ledger.is_trimmed_from(self, earlier: Ledger) -> Bool {
   @me == earlier.me
     and identical(@applied, earlier.applied)
+    and identical(@expelled, earlier.expelled)
     and every participant, _ in @members { earlier.members.has(participant) }
     and every participant, was in earlier.members {
       @members.get(participant) is some(now)

@@ -16,3 +16,18 @@ pub fn sync(edit a: Document, edit b: Document) {
   send(b, edit a)
   send(a, edit b)
 }
+
+// Returns the copies of Ann, Bo and Cy, who all know that they all have "abc".
+pub fn trio() -> (Document, Document, Document) {
+  var (ann, bo) = pair("abc")
+  var cy = ann.invite("Cy")
+  sync_three(edit ann, edit bo, edit cy)
+  (ann, bo, cy)
+}
+
+pub fn sync_three(edit a: Document, edit b: Document, edit c: Document) {
+  sync(edit a, edit b)
+  sync(edit a, edit c)
+  sync(edit a, edit b)
+  sync(edit a, edit c)
+}

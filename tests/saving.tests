@@ -43,6 +43,21 @@ test "a save in the first format is refused" {
   expect Document.load(codec.from_hex(hex) else panic("it's hex")) fails DamagedSave {}
 }
 
+test "a save from before there were expulsions opens, and a member can be expelled from it" {
+  hex = "891314f91af321929abbaae0c22bd3f0f2fdf3826553518a606082360346b2621f099477af8c5a5806030360"
+    + "0083d802ac63aecb621f099477af8c5a58061f292991a2e090dbfa60621f099477af8c5a5806a3047311d85d"
+    + "20735df80082766b2cf5011f099477af8c5a5806c18b5083a766d8c6d8f3e00143616263601f52af8429e261"
+    + "ad7982766b2cf5021f099477af8c5a5806c1961242426f601f2b9f8ec4bcdc7f5d82766b2cf5031f099477af"
+    + "8c5a5806c18823a102c090c5b582d8c62cf5021f099477af8c5a580601601f099477af8c5a5806830c4bd8f3"
+    + "09f7eb01099477af8c5a58064261635008020c0089a8defbcad196ac06030800838942f27f50e11f099477af"
+    + "8c5a5806641f099477af8c5a580684df30c667856d83e643416e6e817ae2621f099477af8c5a58060300817a"
+    + "e2601f9d2982e85d8c93a984df30c667856d83e642426f817ae2621f099477af8c5a58060200817ae260817a"
+    + "e2621f099477af8c5a58060300af9c170d"
+  var ann = Document.load(codec.from_hex(hex) else panic("it's hex"))
+  ann.expel(ann.members()[1].participant)
+  expect ann.text() == "ac" and ann.members()[1].is_expelled
+}
+
 test "an old backup is found out, if the copy has since edited or acknowledged anything" {
   var (ann, bo) = pair("text")
   var backup = Document.load(bo.save())
