@@ -43,8 +43,8 @@
 - Leaving removes a participant's cursor, but not their comments. Their copy then refuses edits and
   updates, and they need a new invitation to come back.
 - Someone who leaves and is expelled, each unknown to the other, is listed as both.
-- An expulsion does nothing while it's only held. The merge that applies it first applies all else
-  that's ready, even the expelled member's own edits.
+- An expulsion does nothing while it's only held. A merge that brings what it was waiting for
+  also applies all else that's ready, even the expelled member's own edits. So does news that has it.
 - Each expulsion drops the held edits of everyone who has been expelled so far. It also drops those
   of someone whose invitation hasn't arrived, unless they've sent an update themselves which shows
   that they're no guest of the expelled.

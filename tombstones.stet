@@ -8,7 +8,7 @@ pub module
 // `merge` and `load` take bytes from outside, so every index, sum and lookup has to be proved.
 must only panic explicitly
 
-part src/applying, src/clashes
+part src/applying, src/clashes, src/expelling
 
 import bytes
 import bytes { Bytes }
@@ -175,9 +175,11 @@ pub EditError is Shown {
 // Why an update was refused. Only after `invalid_edit` may some of its other edits have been
 // merged, and the edit at fault may be one that was being held from an earlier update.
 // `diverged` gives another participant, whose edits differ between this copy and the sender's.
+// `expelled` gives the sender if they're out, and otherwise this copy's own participant.
 pub type MergeError =
   | damaged
   | other_document
+  | expelled(Participant)
   | old_backup
   | diverged(Participant)
   | has_left
@@ -188,6 +190,7 @@ pub MergeError is Shown {
     match self {
       :damaged => "the update is damaged"
       :other_document => "the update is for another document"
+      :expelled(outcast) => "participant {u64(outcast)} has been expelled"
       :old_backup => "others have seen a newer state of this copy, so it's an old backup"
       :diverged(author) =>
         "the sender has different edits by participant {u64(author)}, who went back to an old save"
@@ -306,7 +309,10 @@ pub fn Document.expel(edit self, participant: Participant) fails EditError {
   if participant == @me() { fail :expelling_self }
 
   member = @ledger.members.get(participant) else fail :no_such_member
-  if not (member.has_left or @ledger.expelled.has(participant)) { @make(:expel(participant)) }
+  if member.has_left or @ledger.expelled.has(participant) { return }
+
+  @make(:expel(participant))
+  @mailbox.drop_outcasts(@ledger)
 }
 
 pub fn Document.has_left(self) -> Bool { @ledger.members[@me()].has_left }
@@ -449,13 +455,16 @@ pub fn Document.take_news(edit self) -> List<u8> {
   @announced = @ledger.applied.count(@me())
   heads = @heads_under(edits)
   acknowledgements: List<Acknowledgement> = [@ledger.acknowledgement()]
+  expelled = edits.filter_map(made => if made.change is :expel(outcast) { outcast } else { none })
   Update {
     document: @key_hash,
+    is_news: true,
     edits,
     acknowledgements,
     heads,
     forgotten: Version.new(),
     invitations: [],
+    expelled,
   }.encode()
 }
 
@@ -502,11 +511,13 @@ pub fn Document.update_for(self, peer: Participant) -> List<u8> {
 
   Update {
     document: @key_hash,
+    is_news: false,
     edits,
     acknowledgements: @ledger.acknowledgements(),
     heads: @ledger.applied.authors().map(author => @head(author)),
     forgotten: if is_awaited { Version.new() } else { @mailbox.all_forgotten(@ledger.applied) },
     invitations: @invitations,
+    expelled: @ledger.expelled.keys(),
   }.encode()
 }
 
@@ -567,8 +578,12 @@ pub fn Document.merge(edit self, update: [u8]) fails MergeError {
   if received.document != @key_hash { fail :other_document }
   if @objection_to(received) is some(error) { fail error }
 
+  expelled_count = @ledger.expelled.size
+  @forestall(received)
   @hold_new(take received.edits)
-  if not @apply_ready() { fail :invalid_edit }
+  is_valid = @apply_ready()
+  if @ledger.expelled.size > expelled_count { @mailbox.drop_outcasts(@ledger) }
+  if not is_valid { fail :invalid_edit }
   @hear(received.acknowledgements)
 }
 

@@ -374,11 +374,13 @@ fn forged(to: Document, author: Participant, take change: Change) -> List<u8> {
   edits: List<Edit> = [Edit { id, previous: to.mailbox.digest(author), dependencies: [], change }]
   Update {
     document: to.key_hash,
+    is_news: true,
     edits,
     acknowledgements: [],
     heads: [],
     forgotten: Version.new(),
     invitations: [],
+    expelled: [],
   }.encode()
 }
 

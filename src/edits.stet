@@ -49,7 +49,10 @@ pub data Insertion { after: CharId?, time: Size, text: Text }
 // What one copy sends to another. `document` is a hash of the document's key.
 pub data Update {
   document: u64,
+  is_news: Bool,
   edits: List<Edit>,
+
+  // The sender's own comes first.
   acknowledgements: List<Acknowledgement>,
 
   // Digests of all that the sender has applied of some authors' edits, or of everyone's.
@@ -61,6 +64,9 @@ pub data Update {
 
   // The invitations that led from the founder to the sender. It's empty in news.
   invitations: List<EditId>,
+
+  // Everyone whom the sender lists as expelled. News only has those whom its own edits expel.
+  expelled: List<Participant>,
 }
 
 pub Update is Bytes

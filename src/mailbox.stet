@@ -134,6 +134,16 @@ pub fn Mailbox.early_count(self) -> Int { @early.size }
 
 pub fn Mailbox.hold(edit self, take arrived: Edit) { @early.put(arrived.id, arrived) }
 
+pub fn Mailbox.drop_held_by(edit self, author: Participant) {
+  @early.retain((id, _) => id.author != author)
+}
+
+// Drops each held edit by anyone who has been expelled. Even one that another member passed on has
+// to go, since that member may be the one who has just been expelled.
+pub fn Mailbox.drop_outcasts(edit self, ledger: Ledger) {
+  @early.retain((id, _) => not ledger.expelled.has(id.author))
+}
+
 // Removes and returns someone else's edit that can now be applied, if one is being held.
 pub fn Mailbox.take_ready(edit self, ledger: Ledger) -> Edit? {
   claim identical(@history, old @history)

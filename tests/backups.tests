@@ -119,7 +119,7 @@ fn World.receive(edit self, at: Int, update: Snapshot) -> ignorable MergeError? 
       :old_backup => laptop.lineage.any(each => @laptops[each].has_reneged)
       :invalid_edit => @laptops.any(each => each.has_reneged)
       :has_left => laptop.document.has_left()
-      :damaged | :other_document => false
+      :damaged | :other_document | :expelled(_) => false
     }
   }
 

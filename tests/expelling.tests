@@ -1,7 +1,7 @@
 // What expelling a member does, and whose updates are then refused.
 
 import tombstones { Document, Participant }
-import ./helpers { send, sync, sync_three, trio }
+import ./helpers { expect_refusal, send, sync, sync_three, trio }
 
 fn expelled_names(document: Document) -> List<Text> {
   document.members().filter(member => member.is_expelled).map(member => member.name)
@@ -63,4 +63,70 @@ test "someone who leaves while they're being expelled is listed as both, in eith
   sync(edit ann, edit cy)
   expect ann.members() == cy.members()
   expect ann.members()[1].has_left and ann.members()[1].is_expelled
+}
+
+test "an expelled member and anyone who knows refuse each other, news included" {
+  var (ann, bo, cy) = trio()
+  bo.insert(0, "1")
+  ann.expel(bo.me())
+  news = ann.take_news()
+  cy.merge(news)
+  expect_refusal(bo, edit ann, :expelled(bo.me()))
+  expect_refusal(bo, edit cy, :expelled(bo.me()))
+  expect_refusal(ann, edit bo, :expelled(bo.me()))
+  expect_refusal(cy, edit bo, :expelled(bo.me()))
+  expect cy.merge(bo.take_news()) fails :expelled(_)
+  expect bo.merge(news) fails :expelled(_)
+  expect cy.text() == "abc" and expelled_names(bo).is_empty()
+}
+
+// Bo types "1" and then "2". Cy has the first, and Ann is holding the second.
+fn with_held_edit() -> (Document, Document, Document) {
+  var (ann, bo, cy) = trio()
+  bo.insert(0, "1")
+  cy.merge(bo.take_news())
+  bo.insert(0, "2")
+  ann.merge(bo.take_news())
+  expect ann.early_edit_count() == 1
+  (ann, bo, cy)
+}
+
+test "an expelled member's held edit is dropped, and one that another member has is merged" {
+  var (ann, bo, cy) = with_held_edit()
+  if each(true, false) { ann.expel(bo.me()) } else { cy.expel(bo.me()) }
+  send(cy, edit ann)
+  expect ann.text() == "1abc" and ann.early_edit_count() == 0
+}
+
+test "an expulsion does nothing while it's only held" {
+  var (ann, bo, cy) = with_held_edit()
+  cy.expel(bo.me())
+  ann.merge(cy.take_news())
+  expect expelled_names(ann).is_empty() and ann.early_edit_count() == 2
+
+  send(bo, edit ann)
+  expect expelled_names(ann) == ["Bo"] and ann.text() == "21abc"
+  expect_refusal(bo, edit ann, :expelled(bo.me()))
+}
+
+test "the sender is given if both are out" {
+  var (ann, bo, _) = trio()
+  ann.expel(bo.me())
+  bo.expel(ann.me())
+  expect_refusal(bo, edit ann, :expelled(bo.me()))
+  expect_refusal(ann, edit bo, :expelled(ann.me()))
+}
+
+test "an expulsion is reported before a clash" {
+  var (ann, bo, _) = trio()
+  var restored = Document.load(bo.save())
+  bo.insert(0, "1")
+  send(bo, edit ann)
+  restored.insert(3, "X")
+  expect_refusal(restored, edit ann, :diverged(bo.me()))
+  expect_refusal(ann, edit restored, :old_backup)
+
+  ann.expel(bo.me())
+  expect_refusal(restored, edit ann, :expelled(bo.me()))
+  expect_refusal(ann, edit restored, :expelled(bo.me()))
 }

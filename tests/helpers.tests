@@ -1,4 +1,4 @@
-import tombstones { Document }
+import tombstones { Document, MergeError }
 
 // Returns the copies of Ann and Bo, which both show this text.
 pub fn pair(text: Str) -> (Document, Document) {
@@ -30,4 +30,14 @@ pub fn sync_three(edit a: Document, edit b: Document, edit c: Document) {
   sync(edit a, edit c)
   sync(edit a, edit b)
   sync(edit a, edit c)
+}
+
+pub fn expect_refusal(from: Document, edit to: Document, error: MergeError) {
+  before = to.save()
+  send(from, edit to) catch found {
+    expect found == error and to.save() == before
+    return
+  }
+
+  panic("the update was merged")
 }

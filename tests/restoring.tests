@@ -1,23 +1,13 @@
 // What happens when someone goes back to an old save.
 
-import tombstones { Document, MergeError }
-import ./helpers { pair, send, sync }
+import tombstones { Document }
+import ./helpers { expect_refusal, pair, send, sync }
 
 // Returns Ann's and Bo's copies of "abc", and a backup of Bo's.
 fn backed_up_pair() -> (Document, Document, Document) {
   (ann, bo) = pair("abc")
   backup = Document.load(bo.save())
   (ann, bo, backup)
-}
-
-fn expect_refusal(from: Document, edit to: Document, error: MergeError) {
-  before = to.save()
-  send(from, edit to) catch found {
-    expect found == error and to.save() == before
-    return
-  }
-
-  panic("the update was merged")
 }
 
 test "copies with different edits in the same place refuse each other at every sync" {
