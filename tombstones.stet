@@ -463,7 +463,7 @@ pub fn Document.take_news(edit self) -> List<u8> {
     acknowledgements,
     heads,
     forgotten: Version.new(),
-    invitations: [],
+    invitations: @invitations,
     expelled,
   }.encode()
 }
@@ -580,6 +580,7 @@ pub fn Document.merge(edit self, update: [u8]) fails MergeError {
 
   expelled_count = @ledger.expelled.size
   @forestall(received)
+  @note_stranger(received)
   @hold_new(take received.edits)
   is_valid = @apply_ready()
   if @ledger.expelled.size > expelled_count { @mailbox.drop_outcasts(@ledger) }
@@ -629,6 +630,7 @@ pub fn Document.collect(edit self) -> ignorable Int {
 
   stable = @ledger.stable()
   @mailbox.forget(stable)
+  @mailbox.forget_strangers(@ledger)
   @ledger.forget_leavers()
   @draft.collect(stable)
 }

@@ -98,9 +98,12 @@ fn Document.clashing_authors(self, update: Update) -> List<Participant> {
   }
 
   // Likewise, this copy may have another edit in the place of one that led to the sender.
-  for invitation in update.invitations {
-    is_replaced = @ledger.applied.has(invitation) and not @ledger.members.has(invitation.invitee())
-    if is_replaced { authors.push(invitation.author) }
+  if not update.is_news {
+    for invitation in update.invitations {
+      is_replaced =
+        @ledger.applied.has(invitation) and not @ledger.members.has(invitation.invitee())
+      if is_replaced { authors.push(invitation.author) }
+    }
   }
 
   authors

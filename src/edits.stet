@@ -62,7 +62,7 @@ pub data Update {
   // acknowledgement is in the update, since that has them all.
   forgotten: Version,
 
-  // The invitations that led from the founder to the sender. It's empty in news.
+  // The invitations that led from the founder to the sender.
   invitations: List<EditId>,
 
   // Everyone whom the sender lists as expelled. News only has those whom its own edits expel.
@@ -75,9 +75,11 @@ pub Update is Bytes
 // Only an update from `update_for` can say so, since it mentions every member.
 pub fn Update.rules_out(self, invitation: EditId) -> Bool {
   guest = invitation.invitee()
-  @heads.any(head => head.author == invitation.author and head.count >= invitation.number)
+  not @is_news
+    and @heads.any(head => head.author == invitation.author and head.count >= invitation.number)
     and not @heads.any(head => head.author == guest)
     and not @acknowledgements.any(heard => heard.participant == guest)
+    and not @expelled.has(guest)
 }
 
 pub fn Update.encode(self) -> List<u8> {

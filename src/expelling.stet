@@ -4,10 +4,31 @@ part of tombstones
 
 // Returns the sender of an update if they're out, or else this participant if they are.
 fn Document.outcast_in(self, update: Update) -> Participant? {
-  sender = (try update.acknowledgements.first()).participant
-  if @ledger.expelled.has(sender) { return sender }
-  if update.expelled.has(@me()) { return @me() }
-  none
+  sender = try update.acknowledgements.first()
+  if @ledger.bars(sender.participant, update.invitations) { return sender.participant }
+
+  is_out = update.expelled.has(@me())
+    or @invitations.any(
+      invitation => update.expelled.has(invitation.author) and @lacks(sender, update, invitation)
+    )
+  if is_out { @me() } else { none }
+}
+
+// Returns true if an update's sender lacked an invitation, unless that's known to matter no longer,
+// because they've had it since or have left.
+fn Document.lacks(self, sender: Acknowledgement, update: Update, invitation: EditId) -> Bool {
+  if sender.had.has(invitation) { return update.rules_out(invitation) }
+
+  member = @ledger.members.get(sender.participant) else return true
+  not (member.has_left or member.acknowledged().has(invitation))
+}
+
+// Remembers whose guest the sender of some edits is, if those have to wait for the invitation.
+fn Document.note_stranger(edit self, update: Update) {
+  sender = update.acknowledgements.first()?.participant else return
+  if not update.edits.is_empty() and not @ledger.members.has(sender) {
+    @mailbox.meet(sender, update.invitations)
+  }
 }
 
 // Drops the held edits of anyone whose expulsion an update is about to bring, so that they don't

@@ -108,6 +108,16 @@ pub fn Ledger.expel(edit self, outcast: Participant) {
   @expelled.add(outcast)
 }
 
+// Returns true if a participant has been expelled, or is treated as if they had, because one of the
+// invitations that led to them is an expelled member's and hasn't arrived.
+pub fn Ledger.bars(self, participant: Participant, invitations: [EditId]) -> Bool {
+  if @members.has(participant) { return @expelled.has(participant) }
+
+  invitations.any(
+    invitation => @expelled.has(invitation.author) and not @members.has(invitation.invitee())
+  )
+}
+
 // Drops what those who have left had acknowledged, since nothing waits for them. Each of them would
 // otherwise keep a count for everyone who came before.
 pub fn Ledger.forget_leavers(edit self) {

@@ -13,6 +13,9 @@ import ./version { Version }
 pub type Mailbox {
   early: Map<EditId, Edit> = Map(),
 
+  // The invitations that led to each sender whose edits came before their own invitation did.
+  strangers: Map<Participant, List<EditId>> = Map(),
+
   // Each author's edits, with consecutive numbers up to the last that was applied.
   history: Map<Participant, List<Edit>> = Map(),
 
@@ -138,10 +141,24 @@ pub fn Mailbox.drop_held_by(edit self, author: Participant) {
   @early.retain((id, _) => id.author != author)
 }
 
-// Drops each held edit by anyone who has been expelled. Even one that another member passed on has
-// to go, since that member may be the one who has just been expelled.
+pub fn Mailbox.meet(edit self, stranger: Participant, invitations: [EditId]) {
+  @strangers[stranger] = copy invitations
+}
+
+// Drops each held edit by anyone who has been expelled, or may be their guest. Even one that
+// another member passed on has to go, since that member may be the one who has just been expelled.
 pub fn Mailbox.drop_outcasts(edit self, ledger: Ledger) {
-  @early.retain((id, _) => not ledger.expelled.has(id.author))
+  @strangers.retain((stranger, invitations) => not ledger.bars(stranger, invitations))
+  @early.retain((id, _) => if ledger.members.has(id.author) {
+    not ledger.expelled.has(id.author)
+  } else {
+    @strangers.has(id.author)
+  })
+}
+
+// Forgets how those who are now members were invited.
+pub fn Mailbox.forget_strangers(edit self, ledger: Ledger) {
+  @strangers.retain((stranger, _) => not ledger.members.has(stranger))
 }
 
 // Removes and returns someone else's edit that can now be applied, if one is being held.

@@ -130,3 +130,80 @@ test "an expulsion is reported before a clash" {
   expect_refusal(restored, edit ann, :expelled(bo.me()))
   expect_refusal(ann, edit restored, :expelled(bo.me()))
 }
+
+// Returns the copies of Ann, Bo, Cy and Bo's guest Di, who has typed a "D". Only Bo knows of her.
+fn with_guest() -> (Document, Document, Document, Document) {
+  var (ann, bo, cy) = trio()
+  var di = bo.invite("Di")
+  di.insert(0, "D")
+  (ann, bo, cy, di)
+}
+
+test "an expelled member's guest is refused until another member brings the invitation" {
+  var (ann, bo, cy, di) = with_guest()
+  send(bo, edit cy)
+  ann.expel(bo.me())
+  stale = ann.update_for(di.me())
+  expect_refusal(di, edit ann, :expelled(di.me()))
+  expect_refusal(ann, edit di, :expelled(di.me()))
+
+  send(cy, edit ann)
+  sync(edit di, edit ann)
+  di.merge(stale)
+  expect ann.text() == "Dabc" and expelled_names(ann) == ["Bo"] and expelled_names(di) == ["Bo"]
+}
+
+test "a guest whose invitation nobody has is refused every time, and so are their own guests" {
+  var (ann, bo, cy, di) = with_guest()
+  var guest = if each(true, false) { di } else { di.invite("Eve") }
+  ann.expel(bo.me())
+  news = ann.take_news()
+  cy.merge(news)
+  expect_refusal(bo, edit cy, :expelled(bo.me()))
+  expect guest.merge(news) fails :expelled(_)
+  for _ in 0..2 {
+    guest.insert(0, "more")
+    expect ann.merge(guest.take_news()) fails :expelled(_)
+    expect_refusal(guest, edit ann, :expelled(guest.me()))
+    expect_refusal(guest, edit cy, :expelled(guest.me()))
+    expect_refusal(cy, edit guest, :expelled(guest.me()))
+    sync(edit ann, edit cy)
+    ann.collect()
+    cy.collect()
+  }
+}
+
+test "an expulsion drops the held edits of that member's guests, and not of anyone else's" {
+  var (ann, bo, cy, di) = with_guest()
+  var eve = cy.invite("Eve")
+  eve.insert(3, "E")
+  ann.merge(di.take_news())
+  ann.merge(eve.take_news())
+  ann = Document.load(ann.save())
+  ann.expel(bo.me())
+  expect ann.early_edit_count() == 1
+
+  ann.merge(cy.take_news())
+  expect ann.text() == "abcE" and ann.early_edit_count() == 0
+}
+
+test "the guest of an expelled member's guest is out only while the first invitation is missing" {
+  var (ann, bo, _, di) = with_guest()
+  var eve = di.invite("Eve")
+  send(bo, edit ann)
+  ann.merge(eve.take_news())
+  ann.expel(bo.me())
+  sync(edit eve, edit ann)
+  expect ann.text() == "Dabc" and ann.members().size == 5
+}
+
+test "a guest is out if their invitation clashes with an edit of the expelled" {
+  var (ann, bo, _) = trio()
+  var restored = Document.load(bo.save())
+  bo.insert(0, "1")
+  send(bo, edit ann)
+  var di = restored.invite("Di")
+  ann.expel(bo.me())
+  expect_refusal(di, edit ann, :expelled(di.me()))
+  expect_refusal(ann, edit di, :expelled(di.me()))
+}
