@@ -62,6 +62,9 @@ pub unique type Document {
   // A member's acknowledgements all count once the edits that their latest overtook have arrived.
   claim @ledger.is_settled()
 
+  // The expelled are only waited for while a remaining member, whom the report names, delays that.
+  claim not @ledger.can_write_off()
+
   // A comment has the id of an edit that's been applied, so no later edit can replace it.
   claim every id, _ in @draft.anchors.comments { @ledger.applied.has(id) }
 
@@ -140,6 +143,7 @@ fn Saved.decode(sealed: [u8]) -> Saved? {
   saved = try bytes.try_decode<Saved>(try checksum.strip(sealed))
   ledger = saved.ledger
   is_possible = ledger.is_settled()
+    and not ledger.can_write_off()
     and ledger.applied.is_within(max_saved_count)
     and saved.announced <= ledger.applied.count(ledger.me)
     and saved.mailbox.fits(ledger)
@@ -313,6 +317,7 @@ pub fn Document.expel(edit self, participant: Participant) fails EditError {
 
   @make(:expel(participant))
   @mailbox.drop_outcasts(@ledger)
+  @ledger.write_off()
 }
 
 pub fn Document.has_left(self) -> Bool { @ledger.members[@me()].has_left }
@@ -469,11 +474,11 @@ pub fn Document.take_news(edit self) -> List<u8> {
 }
 
 // Returns an update with every edit applied here, whoever made it, that a peer isn't known to have,
-// and with the acknowledgements of everyone who hasn't left.
+// and with the acknowledgements of everyone whom this copy is waiting for.
 pub fn Document.update_for(self, peer: Participant) -> List<u8> {
   claim if Update.decode(result) returns some(update) { @is_truthful(update) }
 
-  // A peer who hasn't left is sent each edit that they may lack.
+  // A peer who isn't gone is sent each edit that they may lack.
   claim if Update.decode(result) returns decoded {
     decoded is some(update) and every id: EditId {
       if @ledger.owes(peer, id) {
@@ -584,15 +589,16 @@ pub fn Document.merge(edit self, update: [u8]) fails MergeError {
   @hold_new(take received.edits)
   is_valid = @apply_ready()
   if @ledger.expelled.size > expelled_count { @mailbox.drop_outcasts(@ledger) }
+  if is_valid { @hear(received.acknowledgements) }
+  @ledger.write_off()
   if not is_valid { fail :invalid_edit }
-  @hear(received.acknowledgements)
 }
 
 // Returns the number of edits that are being held until earlier ones arrive.
 pub fn Document.early_edit_count(self) -> Int { @mailbox.early_count() }
 
 // Removes every tombstone that nothing needs, and returns how many there were. It also drops the
-// edits that everyone has, and the acknowledgements of those who have left. This takes time in
+// edits that everyone has, and the acknowledgements that nothing waits for. This takes time in
 // proportion to the document, so call it after a sync or before a save, and not for each keystroke.
 pub fn Document.collect(edit self) -> ignorable Int {
   spec was = (old self).draft

@@ -540,6 +540,13 @@ test "a save in which an expelled member has a cursor is refused" {
   expect load_parts(parts) fails DamagedSave {}
 }
 
+test "a save that waits for an expelled member on nobody's account is refused" {
+  var (ann, bo) = busy_pair()
+  var parts = parts_of(ann)
+  parts.ledger.expel(bo.me(), EditId { author: ann.me(), number: 1 })
+  expect load_parts(parts) fails DamagedSave {}
+}
+
 test "a copy that has left makes no edit, even if its save gives it a cursor" {
   var (ann, _) = busy_pair()
   cursors = copy ann.draft.anchors.cursors

@@ -101,7 +101,7 @@ fn Document.make(edit self, take change: Change) {
 fn Document.is_possible(self, next: Edit) -> Bool {
   require @ledger.members.has(next.id.author)
 
-  if @ledger.members[next.id.author].has_left or not @mailbox.is_continued_by(next) { return false }
+  if @ledger.is_gone(next.id.author) or not @mailbox.is_continued_by(next) { return false }
   if next.change is :invite(_) and @ledger.members.has(next.id.invitee()) { return false }
   if next.change is :expel(member)
       and (member == @me() or member == next.id.author or not @ledger.members.has(member)) {
@@ -114,7 +114,7 @@ fn Document.is_possible(self, next: Edit) -> Bool {
 // Every edit takes this path, whoever made it.
 fn Document.apply(edit self, take next: Edit) {
   proved require @ledger.is_ready(next.id, next.dependencies) and @mailbox.is_continued_by(next)
-  proved require not @ledger.members[next.id.author].has_left and @draft.can_apply(next)
+  proved require not @ledger.is_gone(next.id.author) and @draft.can_apply(next)
   proved require next.change is not :invite(_) or not @ledger.members.has(next.id.invitee())
   proved require if next.change is :expel(member) {
     @ledger.members.has(member) and member != @me()
@@ -147,7 +147,7 @@ fn Document.apply(edit self, take next: Edit) {
 // Enters an edit in the ledger.
 fn enter(edit ledger: Ledger, next: Edit) {
   spec author = next.id.author
-  proved require ledger.is_ready(next.id, next.dependencies), not ledger.members[author].has_left
+  proved require ledger.is_ready(next.id, next.dependencies), not ledger.is_gone(author)
   proved require next.change is not :invite(_) or not ledger.members.has(next.id.invitee())
   proved require if next.change is :expel(member) {
     ledger.members.has(member) and member != ledger.me
@@ -174,7 +174,7 @@ fn enter(edit ledger: Ledger, next: Edit) {
   ledger.record(next.id, next.dependencies)
   if next.change is :invite(name) { ledger.admit(next.id.invitee(), name, next.id.author) }
   if next.change is :leave { ledger.retire(next.id.author) }
-  if next.change is :expel(member) { ledger.expel(member) }
+  if next.change is :expel(member) { ledger.expel(member, next.id) }
 
   // This comes last, or someone whom the edit invites would be credited with what their inviter
   // only learned afterward.

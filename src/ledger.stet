@@ -36,6 +36,9 @@ pub type Ledger {
   pub readonly applied: Version,
   pub readonly members: Map<Participant, Member>,
   pub readonly expelled: Set<Participant> = Set(),
+
+  // The expelled whom this copy hasn't written off yet, each with the edits that expelled them.
+  pub readonly expulsions: Map<Participant, List<EditId>> = Map(),
 }
   claim @members.has(@me)
 
@@ -102,10 +105,52 @@ pub fn Ledger.retire(edit self, author: Participant) {
 }
 
 // Records that the edit that was just applied expels a member.
-pub fn Ledger.expel(edit self, outcast: Participant) {
+pub fn Ledger.expel(edit self, outcast: Participant, expulsion: EditId) {
   require @members.has(outcast), outcast != @me
 
+  if @is_written_off(outcast) { return }
   @expelled.add(outcast)
+  @expulsions.get_or_insert(outcast, []).push(expulsion)
+}
+
+// Returns true if a member is expelled, and none of their edits that this copy lacks can ever be
+// applied by anyone who remains.
+pub fn Ledger.is_written_off(self, participant: Participant) -> Bool {
+  @expelled.has(participant) and not @expulsions.has(participant)
+}
+
+// Returns true if a member is someone else, who has neither left nor been expelled.
+pub fn Ledger.remains(self, participant: Participant) -> Bool {
+  require @members.has(participant)
+
+  @waits_for(participant) and not @expelled.has(participant)
+}
+
+// Returns true if a version has each expulsion of those who aren't written off yet.
+pub fn Ledger.has_expulsions_in(self, had: Version) -> Bool {
+  @expulsions.all((_, ids) => ids.all(id => had.has(id)))
+}
+
+// Returns true if a remaining member may still take in edits by the expelled, or has some that this
+// copy lacks.
+pub fn Ledger.delays_write_off(self, participant: Participant) -> Bool {
+  require @members.has(participant)
+
+  settled = @members[participant].settled
+  @remains(participant)
+    and not (@has_expulsions_in(settled)
+      and @expulsions.all((outcast, _) => settled.count(outcast) <= @applied.count(outcast)))
+}
+
+pub fn Ledger.can_write_off(self) -> Bool {
+  not @expulsions.is_empty()
+    and not @members.any((participant, _) => @delays_write_off(participant))
+}
+
+// Stops waiting for the expelled, unless someone is delaying that. They go all at once, since one
+// of them could otherwise pass on another's edits.
+pub fn Ledger.write_off(edit self) {
+  if @can_write_off() { @expulsions = Map() }
 }
 
 // Returns true if a participant has been expelled, or is treated as if they had, because one of the
@@ -118,29 +163,30 @@ pub fn Ledger.bars(self, participant: Participant, invitations: [EditId]) -> Boo
   )
 }
 
-// Drops what those who have left had acknowledged, since nothing waits for them. Each of them would
-// otherwise keep a count for everyone who came before.
+// Drops what those who have left or been written off had acknowledged, since nothing waits for
+// them. Each of them would otherwise keep a count for everyone who came before.
 pub fn Ledger.forget_leavers(edit self) {
   claim @is_trimmed_from(old self)
 
-  for _, edit member in @members {
-    if member.has_left {
+  for participant, edit member in @members {
+    if member.has_left or (@expelled.has(participant) and not @expulsions.has(participant)) {
       member.settled = Version.new()
       member.pending = Version.new()
     }
   }
 }
 
-// The acknowledgements of those who have left are gone, and nothing else has changed.
+// The acknowledgements of those whom nothing waits for are gone, and nothing else has changed.
 pub spec fn Ledger.is_trimmed_from(self, earlier: Ledger) -> Bool {
   @me == earlier.me
     and identical(@applied, earlier.applied)
     and identical(@expelled, earlier.expelled)
+    and identical(@expulsions, earlier.expulsions)
     and every participant, _ in @members { earlier.members.has(participant) }
     and every participant, was in earlier.members {
       @members.get(participant) is some(now)
-        and if was.has_left {
-          now.has_left
+        and if earlier.is_gone(participant) {
+          now.has_left == was.has_left
             and now.name == was.name
             and now.settled.is_empty()
             and now.pending.is_empty()
@@ -180,7 +226,7 @@ pub spec fn Ledger.is_passed_on_by(self, all: [Acknowledgement]) -> Bool {
     passed.participant == @me and identical(passed.had, @applied)
   }
     and every participant, member in @members {
-      participant == @me or member.has_left or any passed in all {
+      not @waits_for(participant) or any passed in all {
         passed.participant == participant and identical(passed.had, member.settled)
       }
     }
@@ -246,26 +292,33 @@ pub spec fn Ledger.has_heard(self, heard: Acknowledgement) -> Bool {
   }
 }
 
+// Returns true if no further edit by a member will be applied.
+pub fn Ledger.is_gone(self, participant: Participant) -> Bool {
+  require @members.has(participant)
+
+  @members[participant].has_left or @is_written_off(participant)
+}
+
 // Returns true if an edit by this member could still arrive.
 pub fn Ledger.waits_for(self, participant: Participant) -> Bool {
   require @members.has(participant)
 
-  participant != @me and not @members[participant].has_left
+  participant != @me and not @is_gone(participant)
 }
 
-// This copy has an edit that another participant, who hasn't left, may lack. Someone whose
+// This copy has an edit that another participant, who isn't gone, may lack. Someone whose
 // invitation hasn't arrived was invited knowing of the stable edits, and so has those.
 pub spec fn Ledger.owes(self, peer: Participant, id: EditId) -> Bool {
   if peer == @me or not @applied.has(id) { return false }
 
   member = @members.get(peer) else return not @is_stable(id)
-  not (member.has_left or member.settled.has(id) or member.pending.has(id))
+  not (@is_gone(peer) or member.settled.has(id) or member.pending.has(id))
 }
 
-// This copy has an edit, and so does every other member who hasn't left.
+// This copy has an edit, and so does every other member who hasn't left or been written off.
 pub spec fn Ledger.is_stable(self, id: EditId) -> Bool {
   @applied.has(id) and every participant, member in @members {
-    participant == @me or member.has_left or member.settled.has(id)
+    participant == @me or member.has_left or @is_written_off(participant) or member.settled.has(id)
   }
 }
 

@@ -76,7 +76,7 @@ pub fn Mailbox.all_forgotten(self, applied: Version) -> Version {
   all
 }
 
-// Only stable edits have been forgotten, and everyone who hasn't left has those.
+// Only stable edits have been forgotten, and everyone who isn't gone has those.
 pub spec fn Mailbox.can_serve(self, ledger: Ledger) -> Bool {
   @ends_at(ledger.applied) and every id: EditId {
     id.number > @forgotten(id.author, ledger.applied) or ledger.is_stable(id)

@@ -29,10 +29,11 @@ pub data Holdup {
   participant: Participant,
   name: Text,
 
-  // They aren't known to have seen the deletion.
+  // They aren't known to have seen the deletion, or the expulsions if it's kept for the expelled.
   unacknowledged: Int,
 
-  // They've seen it, but some edits that they're known to have made haven't been applied here.
+  // They've seen those, but some edits that they're known to have made, or to have from the
+  // expelled, haven't been applied here.
   in_transit: Int,
   cursor: Int,
   comments: Int,
@@ -51,12 +52,23 @@ pub fn survey(draft: Draft, ledger: Ledger) -> Report {
     }
   }
 
+  // Whoever delays writing off the expelled answers for each deletion that isn't among these.
+  var seen_by_expelled = copy ledger.applied
+  for participant, member in ledger.members {
+    if ledger.waits_for(participant) and ledger.expelled.has(participant) {
+      seen_by_expelled.keep_common(member.settled)
+    }
+  }
+
   var holdups = List<Holdup>()
   for participant, member in ledger.members {
     var unsettled = 0, unacknowledged = 0
-    if ledger.waits_for(participant) {
-      unsettled = backlog.count_beyond(member.settled)
-      unacknowledged = backlog.count_beyond(member.acknowledged())
+    if ledger.remains(participant) {
+      var settled = copy member.settled, acknowledged = member.acknowledged()
+      if ledger.delays_write_off(participant) { settled.keep_common(seen_by_expelled) }
+      if not ledger.has_expulsions_in(acknowledged) { acknowledged.keep_common(seen_by_expelled) }
+      unsettled = backlog.count_beyond(settled)
+      unacknowledged = backlog.count_beyond(acknowledged)
     }
 
     holdup = Holdup {

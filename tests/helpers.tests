@@ -41,3 +41,10 @@ pub fn expect_refusal(from: Document, edit to: Document, error: MergeError) {
 
   panic("the update was merged")
 }
+
+// Returns each holdup's name, and its counts in the order that they're declared.
+pub fn holdups(document: Document) -> List<Text> {
+  document.report().holdups.map(
+    each => "{each.name} {each.unacknowledged} {each.in_transit} {each.cursor} {each.comments}"
+  )
+}

@@ -1,12 +1,5 @@
-import tombstones { Document, Holdup, Report }
-import ./helpers { pair, send, sync }
-
-// Returns each holdup's name, and its counts in the order that they're declared.
-fn holdups(document: Document) -> List<Text> {
-  document.report().holdups.map(
-    each => "{each.name} {each.unacknowledged} {each.in_transit} {each.cursor} {each.comments}"
-  )
-}
+import tombstones { Holdup, Report }
+import ./helpers { holdups, pair, send, sync }
 
 test "whoever holds up the most comes first, and is only blamed for deletions they haven't seen" {
   var (ann, bo) = pair("0123456789")

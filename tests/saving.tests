@@ -55,7 +55,7 @@ test "a save from before there were expulsions opens, and a member can be expell
     + "e2621f099477af8c5a58060300af9c170d"
   var ann = Document.load(codec.from_hex(hex) else panic("it's hex"))
   ann.expel(ann.members()[1].participant)
-  expect ann.text() == "ac" and ann.members()[1].is_expelled
+  expect ann.text() == "ac" and ann.members()[1].is_expelled and ann.collect() == 1
 }
 
 test "an old backup is found out, if the copy has since edited or acknowledged anything" {
