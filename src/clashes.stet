@@ -56,15 +56,12 @@ internal proof fn no_clash_is_missed(
     == shorter.mailbox.digest(author)
 }
 
-// Returns the error for an update that shows that one of the two is out, or that someone has gone
-// back to an old save.
-fn Document.objection_to(self, update: Update) -> MergeError? {
+// Returns the error for an update that shows that someone has gone back to an old save.
+fn Document.clash_in(self, update: Update) -> MergeError? {
   claim result is not none or @is_in_step_with(update)
   claim result is none
-    or result is some(:expelled(_) | :old_backup)
+    or result is some(:old_backup)
     or (result is some(:diverged(author)) and author != @me())
-
-  if @outcast_in(update) is some(outcast) { return :expelled(outcast) }
 
   clashing = @clashing_authors(update)
   if clashing.has(@me()) or @may_have_overwritten(update) { return :old_backup }

@@ -2,25 +2,29 @@
 
 part of tombstones
 
-// Returns the sender of an update if they're out, or else this participant if they are.
-fn Document.outcast_in(self, update: Update) -> Participant? {
-  sender = try update.acknowledgements.first()
-  if @ledger.bars(sender.participant, update.invitations) { return sender.participant }
+// Returns the error for an update that shows that one of the two copies is out, or else that
+// someone has gone back to an old save.
+fn Document.objection_to(self, update: Update) -> MergeError? {
+  claim result is not none or @is_in_step_with(update)
 
-  is_out = update.expelled.has(@me())
-    or @invitations.any(
-      invitation => update.expelled.has(invitation.author) and @lacks(sender, update, invitation)
-    )
-  if is_out { @me() } else { none }
-}
+  clash = @clash_in(update)
+  sender = update.acknowledgements.first() else return clash
+  if @ledger.bars(sender.participant, update.invitations) { return :expelled(sender.participant) }
+  if update.expelled.has(@me()) { return :expelled(@me()) }
 
-// Returns true if an update's sender lacked an invitation, unless that's known to matter no longer,
-// because they've had it since or have left.
-fn Document.lacks(self, sender: Acknowledgement, update: Update, invitation: EditId) -> Bool {
-  if sender.had.has(invitation) { return update.rules_out(invitation) }
+  for invitation in @invitations {
+    if not update.expelled.has(invitation.author) { continue }
+    if sender.had.has(invitation) and not update.rules_out(invitation) { continue }
 
-  member = @ledger.members.get(sender.participant) else return true
-  not (member.has_left or member.acknowledged().has(invitation))
+    // The sender treated this participant as expelled, but the update may just have come late.
+    is_late = clash is none
+      and not sender.had.has(invitation)
+      and @ledger.members.get(sender.participant) is some(member)
+      and (member.has_left or member.acknowledged().has(invitation))
+    if not is_late { return :expelled(@me()) }
+  }
+
+  clash
 }
 
 // Remembers whose guest the sender of some edits is, if those have to wait for the invitation.

@@ -1,7 +1,7 @@
 // What expelling a member does, and whose updates are then refused.
 
 import tombstones { Document, Participant }
-import ./helpers { expect_refusal, send, sync, sync_three, trio }
+import ./helpers { expect_refusal, pair, send, sync, sync_three, trio }
 
 fn expelled_names(document: Document) -> List<Text> {
   document.members().filter(member => member.is_expelled).map(member => member.name)
@@ -206,4 +206,13 @@ test "a guest is out if their invitation clashes with an edit of the expelled" {
   ann.expel(bo.me())
   expect_refusal(di, edit ann, :expelled(di.me()))
   expect_refusal(ann, edit di, :expelled(di.me()))
+}
+
+test "a guest isn't taken for an old backup by someone who has lost their invitation" {
+  var (ann, bo) = pair("abc")
+  var restored = Document.load(bo.save()), cy = ann.invite("Cy")
+  sync_three(edit ann, edit bo, edit cy)
+  restored.expel(ann.me())
+  restored.collect()
+  expect_refusal(restored, edit cy, :expelled(cy.me()))
 }
