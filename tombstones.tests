@@ -15,6 +15,7 @@ type Step =
   | delete(u8, u8)
   | invite
   | leave
+  | expel(u8)
   | move_cursor(u8)
   | hide_cursor
   | comment(u8, u8)
@@ -29,7 +30,7 @@ type Step =
 type Laptop { document: Document, received: Known, unannounced: Known = Set() }
 
 // An update, and the model's events that its recipient should have once it's merged.
-data Parcel { update: List<u8>, events: Known }
+data Parcel { update: List<u8>, events: Known, from: Int, sender_knew: Known, is_news: Bool }
 
 type Session {
   laptops: List<Laptop>,
@@ -47,6 +48,14 @@ fn Session.known(self, at: Int) -> Known { @model.applicable(@laptops[at].receiv
 
 fn Session.has_left(self, at: Int) -> Bool { @laptops[at].document.has_left() }
 
+fn Session.id(self, at: Int) -> u64 { u64(@laptops[at].document.me()) }
+
+fn Session.is_out(self, known: Known, participant: u64) -> Bool {
+  @model.is_out(known, @model.expelled(known), participant)
+}
+
+fn Session.refuses(self, at: Int, other: Int) -> Bool { @is_out(@known(at), @id(other)) }
+
 fn Session.active(self) -> List<Int> {
   List.filled_by(@laptops.size, at => at).filter(at => not @has_left(at))
 }
@@ -63,13 +72,16 @@ fn Session.step(edit self, laptop: u8, step: Step) {
       @laptops[at].document.leave()
       @record(at, :left)
     }
+    :expel(pick) => @expel(at, pick)
     :move_cursor(place) => @move_cursor(at, place)
     :hide_cursor => @hide_cursor(at)
     :comment(place, size) => @comment(at, place, size)
     :resolve(pick) => @resolve(at, pick)
     :post_news => {
       events = replace(edit @laptops[at].unannounced, Set())
-      @network.push((Parcel { update: @laptops[at].document.take_news(), events }, none))
+      update = @laptops[at].document.take_news()
+      parcel = Parcel { update, events, from: at, sender_knew: @known(at), is_news: true }
+      @network.push((parcel, none))
     }
     :post_update(peer) => {
       to = Int(peer) % @laptops.size
@@ -118,9 +130,27 @@ fn Session.delete(edit self, at: Int, place: u8, size: u8) {
 
 fn Session.invite(edit self, at: Int) {
   document = @laptops[at].document.invite("guest")
-  @record(at, :invited)
+  @record(at, :invited(u64(document.me())))
   @laptops.push(Laptop { document, received: @laptops[at].received })
   @check(@laptops.size - 1)
+}
+
+fn Session.expel(edit self, at: Int, pick: u8) {
+  members = @laptops[at].document.members()
+  member = members[Int(pick) % members.size]
+  if member.participant == @laptops[at].document.me() { return }
+
+  @laptops[at].document.expel(member.participant)
+  if member.has_left or member.is_expelled { return }
+  @record(at, :expelled(u64(member.participant)))
+}
+
+// An expulsion drops the held edits of those who are out.
+fn Session.drop_held(edit self, at: Int, expelled: Set<u64>) {
+  known = @known(at)
+  @laptops[at].received = @laptops[at].received.filter(
+    event => known.has(event) or not @model.is_out(known, expelled, @model.events[event].author)
+  )
 }
 
 fn Session.move_cursor(edit self, at: Int, place: u8) {
@@ -163,8 +193,13 @@ fn Session.collect(edit self, at: Int) {
   document = @laptops[at].document
   expect document.tombstone_count() == before - removed
 
-  knowledge = @active().map(other => @known(other))
-  for mark in @model.exposed(@known(at), knowledge) {
+  var possible = Set<Int>(), knowledge = List<Known>()
+  for other in @sources(at) {
+    possible.add_all(if @has_left(other) { @known(other) } else { @laptops[other].received })
+    if not @has_left(other) { knowledge.push(@known(other)) }
+  }
+
+  for mark in @model.exposed(@known(at), possible, knowledge) {
     expect document.draft.sequence.has_char(CharId {
       time: mark.time,
       author: Participant(mark.author),
@@ -174,35 +209,96 @@ fn Session.collect(edit self, at: Int) {
   @check(at)
 }
 
+// Returns the laptops whose edits could still reach one, directly or through others.
+fn Session.sources(self, at: Int) -> List<Int> {
+  var sources: List<Int> = [at], done = 0
+  while sources.get(done) is some(listener) {
+    done += 1
+    if listener != at and @has_left(listener) { continue }
+    for other in 0..@laptops.size {
+      if not @refuses(listener, other) { sources.push_unique(other) }
+    }
+  }
+
+  sources
+}
+
 fn Session.record(edit self, at: Int, take action: Action) {
   event = Event { author: u64(@laptops[at].document.me()), knew: @known(at), action }
   @laptops[at].received.add(@model.events.size)
   @laptops[at].unannounced.add(@model.events.size)
+  is_expulsion = event.action is :expelled(_)
   @model.events.push(event)
+  if is_expulsion { @drop_held(at, @model.expelled(@known(at))) }
   @check(at)
 }
 
 fn Session.parcel(self, from: Int, to: Int) -> Parcel {
   update = @laptops[from].document.update_for(@laptops[to].document.me())
-  Parcel { update, events: @known(from) }
+  Parcel { update, events: @known(from), from, sender_knew: @known(from), is_news: false }
 }
 
-fn Session.receive(edit self, at: Int, parcel: Parcel) {
+// Returns the events that a laptop gets from a parcel. News leaves out the edits that have been
+// forgotten, and only someone who is out can lack those.
+fn Session.contents(self, at: Int, parcel: Parcel) -> Known {
+  if not (parcel.is_news and @is_out(parcel.sender_knew, @id(at))) { return parcel.events }
+
+  update = Update.decode(parcel.update) else panic("an update decodes")
+  Set.of(parcel.events.keys().last_items(update.edits.size))
+}
+
+// Returns true if the parcel is merged.
+fn Session.receive(edit self, at: Int, parcel: Parcel) -> ignorable Bool {
   if @has_left(at) {
     expect @laptops[at].document.merge(parcel.update) fails :has_left
-    return
+    return false
   }
 
-  @laptops[at].document.merge(parcel.update)
-  @laptops[at].received.add_all(parcel.events)
+  events = @contents(at, parcel)
+  announced = @model.expelled(events)
+  is_sender_out = @refuses(at, parcel.from)
+  is_told = @model.is_out(parcel.sender_knew, announced, @id(at))
+  before = if is_sender_out or is_told { @laptops[at].document.save() } else { List<u8>() }
+  @laptops[at].document.merge(parcel.update) catch :expelled(who) {
+    expect (is_sender_out or is_told) and @laptops[at].document.save() == before
+    expect u64(who) == @id(if is_sender_out { parcel.from } else { at })
+    return false
+  }
+
+  // A guest may know that the sender has since had their invitation, or has left.
+  expect not is_sender_out and not announced.has(@id(at))
+  expect not is_told
+    or @has_left(parcel.from)
+    or not @model.is_out(@known(parcel.from), announced, @id(at))
+
+  was_expelled = @model.expelled(@known(at))
+  if not parcel.is_news {
+    known = @known(at)
+    newly = announced.difference(was_expelled)
+    @laptops[at].received.retain(
+      event => known.has(event) or not newly.has(@model.events[event].author)
+    )
+  }
+
+  @laptops[at].received.add_all(events)
+  expelled = @model.expelled(@known(at))
+  if expelled != was_expelled { @drop_held(at, expelled) }
   @check(at)
+  true
 }
 
-// Whatever deletions the sender could collect, so can a laptop that has just heard from them.
+// Whatever deletions the sender could collect, so can a laptop that has just heard from them. But a
+// later expulsion can keep it waiting for someone whom the sender had already written off.
 fn Session.hear_from(edit self, at: Int, from: Int) {
-  @receive(at, @parcel(from, at))
-  stable = @laptops[from].document.ledger.stable()
-  expect @has_left(at) or @laptops[at].document.ledger.stable().has_all(stable)
+  if not @receive(at, @parcel(from, at)) { return }
+
+  ledger = @laptops[at].document.ledger
+  sender = @laptops[from].document.ledger
+  has_later_expulsion = not sender.expulsions.is_empty()
+    or not @model.expelled(@known(at).difference(@known(from))).is_empty()
+  expect ledger.stable().has_all(sender.stable())
+    or (has_later_expulsion
+      and ledger.expulsions.any((outcast, _) => sender.is_written_off(outcast)))
 }
 
 fn Session.check(self, at: Int) {
@@ -211,6 +307,8 @@ fn Session.check(self, at: Int) {
   expect laptop.document.text() == text_of(@model.visible(known))
   expect laptop.document.length() == laptop.document.text().char_count()
   expect laptop.document.early_edit_count() == laptop.received.size - known.size
+  expelled = laptop.document.members().filter(member => member.is_expelled)
+  expect Set.of(expelled.map(member => u64(member.participant))) == @model.expelled(known)
   for other in @laptops {
     owner = other.document.me()
     expect laptop.document.cursor(owner) == @model.cursor(known, u64(owner))
@@ -239,7 +337,7 @@ fn Session.check_report(self, at: Int, report: Report) {
     member = @laptops[at].document.ledger.members.get(participant) else continue
     holdup = report.holdups.first_where(each => each.participant == participant)
     unseen = deleted.difference(@model.deleted(@known(other)))
-    if other == at or member.has_left {
+    if other == at or member.has_left or @refuses(at, other) {
       expect (holdup?.unacknowledged else 0) + (holdup?.in_transit else 0) == 0
     } else {
       expect unseen.size <= (holdup?.unacknowledged else 0) <= report.awaiting_edits
@@ -254,6 +352,11 @@ fn Session.check_report(self, at: Int, report: Report) {
 
 // Brings everyone online, by way of one participant alone, after which only pins keep anything.
 fn Session.finish(edit self) {
+  if @model.events.any(event => event.action is :expelled(_)) {
+    @finish_in_groups()
+    return
+  }
+
   hub = @active()[0]
   for _ in 0..2 {
     for at in 0..@laptops.size { @receive(hub, @parcel(at, hub)) }
@@ -262,12 +365,36 @@ fn Session.finish(edit self) {
 
   for at in @active() {
     expect @known(at).size == @model.events.size
-    @collect(at)
-    document = @laptops[at].document
-    expect document.comments() == @laptops[hub].document.comments()
-    expect document.tombstone_count() == @model.pinned(@known(at)).size
-    expect document.report().pinned == document.tombstone_count()
-    expect document.mailbox.edits_beyond(Version.new()).is_empty()
+    expect @laptops[at].document.comments() == @laptops[hub].document.comments()
+    @check_keeps_only_pins(at)
+  }
+}
+
+fn Session.check_keeps_only_pins(edit self, at: Int) {
+  @collect(at)
+  document = @laptops[at].document
+  expect document.tombstone_count() == @model.pinned(@known(at)).size
+  expect document.report().pinned == document.tombstone_count()
+  expect document.mailbox.edits_beyond(Version.new()).is_empty()
+}
+
+// Everyone hears everyone until nothing is new. A laptop then has every edit of each one that it
+// takes to remain, and waits for nobody, unless one of those takes it to be out.
+fn Session.finish_in_groups(edit self) {
+  everyone = List.filled_by(@laptops.size, at => at)
+  loop {
+    before = everyone.map(at => @known(at))
+    for at in @active() {
+      for from in everyone { @hear_from(at, from) }
+    }
+
+    if everyone.map(at => @known(at)) == before { break }
+  }
+
+  for at in @active() {
+    remaining = everyone.filter(other => not @refuses(at, other))
+    expect remaining.all(other => @refuses(other, at) or @known(at).has_all(@known(other)))
+    if remaining.all(other => not @refuses(other, at)) { @check_keeps_only_pins(at) }
   }
 }
 
@@ -325,6 +452,25 @@ test "long sessions agree with the model" {
   var rng = random.new(each(0..30)), session = Session.new()
   for _ in 0..2 { session.step(0, :invite) }
   for _ in 0..200 { session.step(u8(rng.below(256)), random_step(edit rng)) }
+  session.finish()
+}
+
+// Guests and expulsions are common here, and so are edits that reach only some of the others.
+fn stormy_step(edit rng: random.Rng) -> Step {
+  match rng.below(100) {
+    0..=2 => :expel(u8(rng.below(256)))
+    3..=5 => :invite
+    6..=15 => :post_news
+    16..=25 => :deliver(u8(rng.below(4)))
+    else => random_step(edit rng)
+  }
+}
+
+test "sessions in which anyone expels anyone agree with the model" {
+  set_time_limit(120s)
+  var rng = random.new(each(0..150)), session = Session.new()
+  for _ in 0..2 + rng.below(2) { session.step(0, :invite) }
+  for _ in 0..100 { session.step(u8(rng.below(256)), stormy_step(edit rng)) }
   session.finish()
 }
 
@@ -614,7 +760,11 @@ test "a save with any one byte changed is refused, or gives a copy that works" {
 fn busy_copies(edit rng: random.Rng) -> List<Document> {
   var session = Session.new()
   for _ in 0..2 { session.step(0, :invite) }
-  for _ in 0..rng.below(60) { session.step(u8(rng.below(256)), random_step(edit rng)) }
+  is_stormy = rng.chance(0.5)
+  for _ in 0..rng.below(60) {
+    step = if is_stormy { stormy_step(edit rng) } else { random_step(edit rng) }
+    session.step(u8(rng.below(256)), step)
+  }
 
   var copies = session.laptops.map(laptop => Document.load(laptop.document.save()))
   edit typist = copies[session.active()[0]]
@@ -635,6 +785,7 @@ fn work_on(edit document: Document, edit rng: random.Rng) {
   var guest = document.invite("guest")
   guest.leave()
   document.merge(guest.take_news()) catch _ {}
+  document.expel(document.invite("lost").me())
 }
 
 test "an update with several changes is refused, or leaves a copy that works" (seed: u64) {

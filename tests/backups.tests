@@ -80,6 +80,19 @@ fn Laptop.make_edit(edit self, edit rng: random.Rng) {
   @note_edits()
 }
 
+// Expels any other member, whether or not they've left or are expelled already.
+fn Laptop.expel(edit self, edit rng: random.Rng) {
+  others = @document.members().filter(member => member.participant != @document.me())
+  if @document.has_left() or others.is_empty() { return }
+
+  @document.expel(others[rng.below(others.size)].participant)
+  @note_edits()
+}
+
+fn has_expulsion(histories: Histories) -> Bool {
+  histories.any((_, edits) => edits.any(made => made.change is :expel(_)))
+}
+
 type World { laptops: List<Laptop>, network: List<Snapshot> = [] }
 
 fn World.new() -> World {
@@ -119,7 +132,9 @@ fn World.receive(edit self, at: Int, update: Snapshot) -> ignorable MergeError? 
       :old_backup => laptop.lineage.any(each => @laptops[each].has_reneged)
       :invalid_edit => @laptops.any(each => each.has_reneged)
       :has_left => laptop.document.has_left()
-      :damaged | :other_document | :expelled(_) => false
+      :expelled(who) =>
+        has_expulsion(if who == laptop.document.me() { update.histories } else { laptop.histories })
+      :damaged | :other_document => false
     }
   }
 
@@ -142,7 +157,7 @@ fn World.sync(edit self, a: Int, b: Int) {
     before = [@laptops[a].histories, @laptops[b].histories]
     refusals = [@hear(a, b), @hear(b, a)].filter_map(refusal => refusal)
     if not clashing(before[0], before[1]).is_empty() {
-      expect refusals.any(error => error is :diverged(_) | :old_backup | :has_left)
+      expect refusals.any(error => error is :diverged(_) | :old_backup | :has_left | :expelled(_))
     }
 
     if not refusals.is_empty() { return }
@@ -177,10 +192,17 @@ fn World.step(edit self, edit rng: random.Rng, restore_chance: F64) {
   }
 }
 
-fn run(seed: Int, restore_chance: F64) {
+fn run(seed: Int, restore_chance: F64, expels: Bool = false) {
   var rng = random.new(seed), world = World.new()
   for _ in 0..rng.below(3) { world.invite(0, "guest") }
-  for _ in 0..100 { world.step(edit rng, restore_chance) }
+  for _ in 0..100 {
+    world.step(edit rng, restore_chance)
+    if expels and rng.chance(0.03) {
+      at = rng.below(world.laptops.size)
+      world.laptops[at].expel(edit rng)
+    }
+  }
+
   for a in 0..world.laptops.size {
     for b in 0..a { world.sync(a, b) }
   }
@@ -194,4 +216,9 @@ test "copies that sync show the same text or refuse, whatever saves anyone goes 
 test "nothing is refused if everyone goes on from their latest save" {
   set_time_limit(120s)
   run(each(0..100), 0.0)
+}
+
+test "the same holds when members are expelled, except that `expelled` may be the refusal" {
+  set_time_limit(120s)
+  run(each(0..100), each(0.0, 0.05), expels: true)
 }

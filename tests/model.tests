@@ -11,8 +11,9 @@ pub data Letter { mark: Mark, parent: Mark?, char: Char }
 pub type Action =
   | typed(List<Letter>)
   | deleted(List<Mark>)
-  | invited
+  | invited(u64)
   | left
+  | expelled(u64)
   | pointed(Mark?)
   | unpointed
   | commented(List<Mark>)
@@ -27,6 +28,23 @@ pub data Model { events: List<Event> = [] }
 // Returns the events that can be applied, out of those that were received.
 pub fn Model.applicable(self, received: Known) -> Known {
   received.filter(at => received.has_all(@events[at].knew))
+}
+
+pub fn Model.expelled(self, known: Known) -> Set<u64> {
+  Set.of(known.keys()
+    .filter_map(at => if @events[at].action is :expelled(who) { who } else { none }))
+}
+
+// Returns true if someone who knows these events treats a participant as expelled, going by the
+// expulsions of just those who are given.
+pub fn Model.is_out(self, known: Known, expelled: Set<u64>, participant: u64) -> Bool {
+  var who = participant
+  while @events.find_where(event => event.action == :invited(who)) is some(at)
+      and not known.has(at) {
+    who = @events[at].author
+  }
+
+  expelled.has(who)
 }
 
 // Returns all the letters, with the deleted ones, by a walk that visits newer children first.
@@ -55,13 +73,13 @@ pub fn Model.deleted(self, known: Known) -> Set<Mark> {
   deleted
 }
 
-// Returns the letters that a copy has to keep, since some edit that it lacks was made without
-// knowledge of their deletion, or still could be by someone who only knows `knowledge`.
-pub fn Model.exposed(self, known: Known, knowledge: [Known]) -> Set<Mark> {
+// Returns the letters that a copy has to keep, since some `possible` edit that it lacks was made
+// without knowledge of their deletion, or still could be by someone who only knows `knowledge`.
+pub fn Model.exposed(self, known: Known, possible: Known, knowledge: [Known]) -> Set<Mark> {
   var safe = @deleted(known)
   for other in knowledge { safe = safe.intersection(@deleted(other)) }
-  for at, event in @events {
-    if not known.has(at) { safe = safe.intersection(@deleted(event.knew)) }
+  for at in possible {
+    if not known.has(at) { safe = safe.intersection(@deleted(@events[at].knew)) }
   }
 
   Set.of(@letters(known).map(letter => letter.mark)).difference(safe)
@@ -91,6 +109,8 @@ pub fn Model.marks(self, known: Known, start: Int, end: Int) -> List<Mark> {
 
 // Returns none if an author has no cursor, and otherwise the letter that it follows, if any.
 fn Model.cursor_mark(self, known: Known, author: u64) -> Mark?? {
+  if @expelled(known).has(author) { return none }
+
   for at, event in reverse @events {
     if not known.has(at) or event.author != author { continue }
     if event.action is :pointed(mark) { return some(mark) }
