@@ -8,7 +8,7 @@ pub module
 // `merge` and `load` take bytes from outside, so every index, sum and lookup has to be proved.
 must only panic explicitly
 
-part src/applying, src/clashes, src/expelling
+part src/applying, src/clashes, src/expelling, src/rescue
 
 import bytes
 import bytes { Bytes }
@@ -23,12 +23,12 @@ import ./src/draft { Draft }
 import ./src/edits { Change, Edit, Insertion, Update }
 import ./src/hindsight { Hindsight }
 import ./src/ids
-import ./src/ids { CharId, EditId, count_is_full, max_saved_count }
+import ./src/ids { CharId, EditId, Span, count_is_full, max_saved_count }
 import ./src/lamport { Lamport }
 import ./src/ledger { Acknowledgement, Ledger }
 import ./src/mailbox { Mailbox }
 import ./src/report
-import ./src/sequence { Packed }
+import ./src/sequence { Packed, Sequence }
 import ./src/version { Version }
 
 // Identifies one copy of a document. A person with two laptops is two participants.
@@ -209,6 +209,13 @@ pub data DamagedSave {}
 
 pub DamagedSave is Shown {
   fn text(self) -> Text { "the saved document is damaged" }
+}
+
+// Two copies don't have the same key.
+pub data OtherDocument {}
+
+pub OtherDocument is Shown {
+  fn text(self) -> Text { "the copies are of different documents" }
 }
 
 // Starts an empty document, with one participant. The key tells this document from all others, so
@@ -643,6 +650,19 @@ pub fn Document.collect(edit self) -> ignorable Int {
 
 // Says why this copy still has its tombstones, and who is holding up their collection.
 pub fn Document.report(self) -> Report { report.survey(@draft, @ledger) }
+
+// Returns the text and the open comments that this copy's participant wrote, that it still shows,
+// and that a current copy has never had. If their edits may clash between the two, it may list
+// more, up to all that they wrote.
+pub fn Document.lost_work(self, current: Document) -> LostWork fails OtherDocument {
+  if current.key_hash != @key_hash { fail OtherDocument {} }
+
+  count = @shared_count(current)
+  LostWork {
+    texts: if @typed_after(count) is some(span) { texts_in(@draft.sequence, span) } else { [] },
+    comments: @comments().filter(each => each.id.author == @me() and each.id.number > count),
+  }
+}
 
 fn Document.check_edit(self, start: Int, end: Int) fails EditError {
   if @has_left() { fail :has_left }

@@ -2,7 +2,6 @@
 // with the model after every step. The tests in tests/ have the worked examples.
 
 import random
-import ./src/ids { Span }
 import ./src/run_codec { PackedRun }
 import ./tests/model { Action, Event, Known, Model, Remark, text_of }
 import ./tests/tampering { garbled }
@@ -350,8 +349,35 @@ fn Session.check_report(self, at: Int, report: Report) {
   expect 0 <= report.pinned <= @model.pinned(known).size <= pins
 }
 
+// It's exact, unless the old copy has stopped waiting for the other and forgotten what that lacks.
+fn Session.check_lost_work(self, old_at: Int, current_at: Int) {
+  document = @laptops[old_at].document
+  current = @laptops[current_at].document
+  me = document.me()
+  shared = current.ledger.applied.count(me)
+  is_exact = document.mailbox.digest_at(me, shared, document.ledger.applied) is not none
+  expect is_exact or @refuses(old_at, current_at) or @has_left(current_at)
+
+  had = if is_exact { @known(current_at) } else { Set<Int>() }
+  marks = Set.of(@model.letters(had).map(letter => letter.mark))
+  var texts = List<LostText>(), follows_lost = false
+  for position, letter in @model.visible(@known(old_at)) {
+    is_lost = letter.mark.author == u64(me) and not marks.has(letter.mark)
+    if is_lost and not follows_lost { texts.push(LostText { position, text: "" }) }
+    if is_lost { texts[texts.size - 1].text.push_char(letter.char) }
+    follows_lost = is_lost
+  }
+
+  open = document.comments().filter(each => each.id.author == me and not had.has(event_of(each)))
+  expect document.lost_work(current) == LostWork { texts, comments: open }
+}
+
 // Brings everyone online, by way of one participant alone, after which only pins keep anything.
 fn Session.finish(edit self) {
+  for old_at in 0..@laptops.size {
+    for current_at in 0..@laptops.size { @check_lost_work(old_at, current_at) }
+  }
+
   if @model.events.any(event => event.action is :expelled(_)) {
     @finish_in_groups()
     return
@@ -497,6 +523,8 @@ fn exercise(edit document: Document) {
   comments = document.comments()
   cursors = document.members().map(member => document.cursor(member.participant))
   report = document.report()
+  _ = document.lost_work(Document.new("plan", "Ann")) catch _ {}
+  expect document.lost_work(document) == LostWork { texts: [], comments: [] }
   expect document.collect() == report.collectible
 
   // Someone is named for each tombstone that stays.
@@ -813,6 +841,7 @@ test "a save with several changes is refused, or gives a copy that works" (seed:
     var document = Document.load(garbled(saved, edit rng)) catch _ { continue }
     exercise(edit document)
     for peer in copies {
+      _ = document.lost_work(peer) catch _ {}
       document.merge(peer.update_for(document.me())) catch _ {}
     }
 

@@ -5,6 +5,7 @@
 import random
 import tombstones { Document, MergeError, Participant }
 import ../src/edits { Edit, Update }
+import ../src/ids { CharId }
 
 const max_laptops = 5
 
@@ -91,6 +92,33 @@ fn Laptop.expel(edit self, edit rng: random.Rng) {
 
 fn has_expulsion(histories: Histories) -> Bool {
   histories.any((_, edits) => edits.any(made => made.change is :expel(_)))
+}
+
+// All that this laptop's own edits wrote, from where they part from another's, is listed as lost.
+fn Laptop.check_lost_work(self, current: Laptop) {
+  me = @document.me()
+  mine = @histories.get(me) else return
+  theirs = current.histories.get(me) else List<Edit>()
+  var shared = 0
+  while shared < mine.size and theirs.get(shared) == mine[shared] { shared += 1 }
+
+  work = @document.lost_work(current.document)
+  var listed = work.texts.flat_map(lost => lost.text.char_list())
+  for made in mine[shared..] {
+    if made.change is :comment(_) { expect work.comments.any(comment => comment.id == made.id) }
+    :insert(insertion) = made.change else continue
+    for offset, char in insertion.text.char_list() {
+      if @has_deleted(CharId { time: insertion.time + offset, author: me }) { continue }
+      _ = listed.remove(listed.find(char) else panic("a lost character isn't listed"))
+    }
+  }
+}
+
+// Each deletion in these sessions is of one character.
+fn Laptop.has_deleted(self, id: CharId) -> Bool {
+  @histories.any(
+    (_, edits) => edits.any(made => made.change is :delete(spans) and spans[0].first == id)
+  )
 }
 
 type World { laptops: List<Laptop>, network: List<Snapshot> = [] }
@@ -201,6 +229,10 @@ fn run(seed: Int, restore_chance: F64, expels: Bool = false) {
       at = rng.below(world.laptops.size)
       world.laptops[at].expel(edit rng)
     }
+  }
+
+  for laptop in world.laptops {
+    for current in world.laptops { laptop.check_lost_work(current) }
   }
 
   for a in 0..world.laptops.size {
