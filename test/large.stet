@@ -1,5 +1,6 @@
 // Runs sizes that are too large for the ordinary tests, where a slow path would show as a hang.
 
+import random
 import tombstones { Document }
 
 fn insist(holds: Bool, what: Str) {
@@ -72,9 +73,50 @@ fn long_clash() {
   insist(is_refused and ann.text() == bo.text(), "the clash is found")
 }
 
+// Bo's laptop is lost while everyone makes a great many edits, and turns up after his expulsion.
+fn lost_laptop() {
+  var rng = random.new(1), ann = Document.new("large", "Ann")
+  ann.insert(0, "a".repeat(21_000))
+  var bo = ann.invite("Bo"), cy = ann.invite("Cy")
+  for _ in 0..200_000 {
+    ann.insert(10_000, "x")
+    ann.delete(10_000, 10_001)
+    bo.insert(rng.below(bo.length() + 1), "b")
+  }
+
+  cy.merge(ann.update_for(cy.me()))
+  ann.expel(bo.me())
+  insist(ann.collect() == 0, "Cy is waited for")
+  cy.merge(ann.update_for(cy.me()))
+  ann.merge(cy.update_for(ann.me()))
+  insist(ann.collect() == 200_000 and ann.save().size < 22_000, "the document shrinks")
+
+  texts = bo.lost_work(ann.invite("Bo")).texts
+  insist(texts.sum(lost => lost.text.size) == 200_000, "all of Bo's work is listed")
+  insist(texts.size <= 21_001, "its stretches are unbroken")
+}
+
+// Half of the members are expelled at once, and the last of the rest is slow to acknowledge that.
+fn many_expulsions() {
+  var founder = Document.new("large", "founder")
+  founder.insert(0, "x")
+  var laptops = List.filled_by(300, number => founder.invite("member {number}"))
+  founder.delete(0, 1)
+  for laptop in laptops[..150] { founder.expel(laptop.me()) }
+  for edit laptop in laptops[150..] {
+    insist(founder.collect() == 0, "everyone who remains is waited for")
+    laptop.merge(founder.update_for(laptop.me()))
+    founder.merge(laptop.take_news())
+  }
+
+  insist(founder.collect() == 1, "the expelled aren't")
+}
+
 fn main() {
   long_paste()
   backward_delivery()
   many_participants()
   long_clash()
+  lost_laptop()
+  many_expulsions()
 }
