@@ -455,7 +455,7 @@ pub fn Document.take_news(edit self) -> List<u8> {
       }
   }
 
-  edits = copy @mailbox.edits_after(@me(), @announced)
+  edits = copy @mailbox.edits_by(@me()).last_items(@ledger.applied.count(@me()) - @announced)
   prove every id: EditId {
     if @is_news(id) {
       any sent in edits { sent.id == id }
@@ -475,7 +475,7 @@ pub fn Document.take_news(edit self) -> List<u8> {
     acknowledgements,
     heads,
     forgotten: Version.new(),
-    invitations: @invitations,
+    lineage: @invitations.map(invitation => invitation.number),
     expelled,
   }.encode()
 }
@@ -528,7 +528,7 @@ pub fn Document.update_for(self, peer: Participant) -> List<u8> {
     acknowledgements: @ledger.acknowledgements(),
     heads: @ledger.applied.authors().map(author => @head(author)),
     forgotten: if is_awaited { Version.new() } else { @mailbox.all_forgotten(@ledger.applied) },
-    invitations: @invitations,
+    lineage: @invitations.map(invitation => invitation.number),
     expelled: @ledger.expelled.keys(),
   }.encode()
 }

@@ -553,7 +553,7 @@ fn forged(to: Document, author: Participant, take change: Change) -> List<u8> {
     acknowledgements: [],
     heads: [],
     forgotten: Version.new(),
-    invitations: [],
+    lineage: [],
     expelled: [],
   }.encode()
 }

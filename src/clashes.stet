@@ -96,7 +96,7 @@ fn Document.clashing_authors(self, update: Update) -> List<Participant> {
 
   // Likewise, this copy may have another edit in the place of one that led to the sender.
   if not update.is_news {
-    for invitation in update.invitations {
+    for invitation in update.invitations() {
       is_replaced =
         @ledger.applied.has(invitation) and not @ledger.members.has(invitation.invitee())
       if is_replaced { authors.push(invitation.author) }
@@ -132,10 +132,13 @@ fn Document.head(self, author: Participant) -> Checkpoint {
 // Returns the heads of this participant, and of everyone whose edits these directly depend on. All
 // the others would add to the cost of sending each keystroke.
 fn Document.heads_under(self, edits: [Edit]) -> List<Checkpoint> {
-  var authors: List<Participant> = [@me()]
+  var heads: List<Checkpoint> = [@head(@me())]
   for made in edits {
-    for dependency in made.dependencies { authors.push_unique(dependency.author) }
+    for dependency in made.dependencies {
+      author = dependency.author
+      if not heads.any(head => head.author == author) { heads.push(@head(author)) }
+    }
   }
 
-  authors.map(author => @head(author))
+  heads
 }

@@ -62,14 +62,27 @@ pub data Update {
   // acknowledgement is in the update, since that has them all.
   forgotten: Version,
 
-  // The invitations that led from the founder to the sender.
-  invitations: List<EditId>,
+  // The numbers of the invitations that led from the founder to the sender. Their authors follow
+  // from those, and would add to the cost of sending each keystroke.
+  lineage: List<Size>,
 
   // Everyone whom the sender lists as expelled. News only has those whom its own edits expel.
   expelled: List<Participant>,
 }
 
 pub Update is Bytes
+
+// Returns the invitations that led from the founder to the sender.
+pub fn Update.invitations(self) -> List<EditId> {
+  var invitations = List<EditId>(), author = Participant(@document)
+  for number in @lineage {
+    invitation = EditId { author, number }
+    invitations.push(invitation)
+    author = invitation.invitee()
+  }
+
+  invitations
+}
 
 // Returns true if the sender has an edit with an invitation's id, but has never heard of its guest.
 // Only an update from `update_for` can say so, since it mentions every member.

@@ -9,7 +9,7 @@ fn Document.objection_to(self, update: Update) -> MergeError? {
 
   clash = @clash_in(update)
   sender = update.acknowledgements.first() else return clash
-  if @ledger.bars(sender.participant, update.invitations) { return :expelled(sender.participant) }
+  if @bars(sender.participant, update) { return :expelled(sender.participant) }
   if update.expelled.has(@me()) { return :expelled(@me()) }
 
   for invitation in @invitations {
@@ -27,11 +27,16 @@ fn Document.objection_to(self, update: Update) -> MergeError? {
   clash
 }
 
+// Returns true if this copy treats an update's sender as expelled.
+fn Document.bars(self, sender: Participant, update: Update) -> Bool {
+  not @ledger.expelled.is_empty() and @ledger.bars(sender, update.invitations())
+}
+
 // Remembers whose guest the sender of some edits is, if those have to wait for the invitation.
 fn Document.note_stranger(edit self, update: Update) {
   sender = update.acknowledgements.first()?.participant else return
   if not update.edits.is_empty() and not @ledger.members.has(sender) {
-    @mailbox.meet(sender, update.invitations)
+    @mailbox.meet(sender, update.invitations())
   }
 }
 
