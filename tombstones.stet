@@ -63,7 +63,10 @@ pub unique type Document {
   claim @ledger.is_settled()
 
   // The expelled are only waited for while a remaining member, whom the report names, delays that.
-  claim not @ledger.can_write_off()
+  claim every pub method { (old @ledger).can_write_off() or not @ledger.can_write_off() }
+
+  // An expulsion can't be undone.
+  claim every pub method { @ledger.keeps_out(old @ledger) }
 
   // A comment has the id of an edit that's been applied, so no later edit can replace it.
   claim every id, _ in @draft.anchors.comments { @ledger.applied.has(id) }
@@ -286,7 +289,8 @@ pub fn Document.invite(edit self, name: Str) -> Document fails EditError {
   // A forged save, or a clash of hashes, can have a member with the newcomer's id already. An edit
   // that resolves no comment passes over that id.
   while @ledger.members.has(@next_id().invitee()) {
-    invariant @follows(old self)
+    invariant @follows(old self) and @ledger.keeps_out(old @ledger)
+    invariant (old @ledger).can_write_off() or not @ledger.can_write_off()
     invariant every truth: Hindsight {
       if (old self).agrees_with(truth) and @mailbox.has_made_only(@me(), truth) {
         @agrees_with(truth)
@@ -316,6 +320,18 @@ pub fn Document.leave(edit self) {
 // Puts another member out for good, so that the rest can go on without their laptop. It does
 // nothing if they've left or are already expelled.
 pub fn Document.expel(edit self, participant: Participant) fails EditError {
+  claim fails
+    == ((old self).has_left() or participant == @me() or not @ledger.members.has(participant))
+  claim if succeeds {
+    @ledger.expelled.has(participant) or @ledger.members[participant].has_left
+  }
+
+  claim identical(self, old self) or @holds_nothing_by_expelled()
+
+  // It takes back nothing that anyone wrote.
+  claim @draft.sequence.cells() == (old self).draft.sequence.cells()
+  claim identical(@draft.anchors.comments, (old self).draft.anchors.comments)
+
   if @has_left() { fail :has_left }
   if participant == @me() { fail :expelling_self }
 
@@ -550,15 +566,34 @@ pub fn Document.merge(edit self, update: [u8]) fails MergeError {
   // acknowledgement is recorded. What everyone has acknowledged is then stable.
   claim if succeeds and Update.decode(update) returns some(heard) {
     @mailbox.has_none_ready(@ledger)
-      and every sent in heard.edits { @has_received(sent.id) }
+      and every sent in heard.edits { @has_received(sent.id) or @has_dropped(sent.id, old self) }
       and every acknowledgement in heard.acknowledgements { @ledger.has_heard(acknowledgement) }
   }
 
-  claim every id: EditId {
-    not (old self).has_received(id) or @has_received(id) or fails :invalid_edit
+  claim if Update.decode(update) returns some(heard) {
+    every id: EditId {
+      not (old self).has_received(id)
+        or @has_received(id)
+        or @has_dropped(id, old self)
+        or (heard.expelled.has(id.author) and not (old @ledger).expelled.has(id.author))
+        or fails :invalid_edit
+    }
   }
 
   claim every id: EditId { not (old @ledger).is_stable(id) or @ledger.is_stable(id) }
+
+  // Nothing is merged from the expelled, or by a copy that's told that it's one. See
+  // `objection_to`.
+  claim if Update.decode(update) returns some(heard) {
+    if not (old self).has_left()
+        and heard.document == @key_hash
+        and (old self).objection_to(heard) is some(error) {
+      fails MergeError(given) and given == error
+    }
+  }
+
+  // No edit by the expelled is still held after an expulsion.
+  claim @ledger.expelled.size == old @ledger.expelled.size or @holds_nothing_by_expelled()
 
   // Copies that clash can't both merge each other's updates. See `no_clash_is_missed`.
   claim if succeeds and Update.decode(update) returns some(heard) {
@@ -590,12 +625,10 @@ pub fn Document.merge(edit self, update: [u8]) fails MergeError {
   if received.document != @key_hash { fail :other_document }
   if @objection_to(received) is some(error) { fail error }
 
-  expelled_count = @ledger.expelled.size
   @forestall(received)
   @note_stranger(received)
   @hold_new(take received.edits)
-  is_valid = @apply_ready()
-  if @ledger.expelled.size > expelled_count { @mailbox.drop_outcasts(@ledger) }
+  is_valid = @apply_held()
   if is_valid { @hear(received.acknowledgements) }
   @ledger.write_off()
   if not is_valid { fail :invalid_edit }
@@ -621,19 +654,24 @@ pub fn Document.collect(edit self) -> ignorable Int {
   claim collector.is_collected(@draft.sequence, was.sequence, (old @ledger).stable(), was.anchors)
   claim result == (old self).tombstone_count() - @tombstone_count()
 
-  // A tombstone stays until every edit made without knowledge of its deletion has arrived.
+  // A tombstone stays until every edit made without knowledge of its deletion has arrived, other
+  // than those of someone who has been written off, or whose invitation is among those.
   claim every truth: Hindsight {
     if truth.is_rooted()
+        and truth.has_cut_off(old @ledger)
         and (old self).agrees_with(truth)
         and truth.allows(@me(), @ledger.applied) {
       every cell in was.sequence.cells() {
         if cell.state == :deleted(truth.deletion) and not @draft.sequence.holds(cell.id) {
-          every id: EditId { not truth.unaware.has(id) or @ledger.applied.has(id) }
+          every id: EditId {
+            not truth.unaware.has(id) or truth.is_accounted_for(id, @ledger)
+          }
         }
       }
     }
   } by {
     if truth.is_rooted()
+        and truth.has_cut_off(old @ledger)
         and (old self).agrees_with(truth)
         and truth.allows(@me(), @ledger.applied)
         and (old @ledger).is_stable(truth.deletion) {

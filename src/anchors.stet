@@ -54,6 +54,11 @@ pub fn Anchors.apply(edit self, next: Edit) {
   }
 
   claim every owner, _ in @cursors { owner == next.id.author or (old @cursors).has(owner) }
+  claim next.change is :set_cursor(_) or every owner, _ in @cursors { (old @cursors).has(owner) }
+  claim if next.change is :expel(member) {
+    not @cursors.has(member) and identical(@comments, old @comments)
+  }
+
   claim if next.change is :comment(note) { @comments.get(next.id) == note }
   claim every id, note in @comments {
     (id == next.id and next.change == :comment(note)) or (old @comments).get(id) == note

@@ -22,7 +22,9 @@ fn Document.hold_new(edit self, take edits: List<Edit>) {
 
 // Applies each held edit that's ready. Returns false if it stops at one that's impossible.
 fn Document.apply_ready(edit self) -> Bool {
-  claim @follows(old self)
+  claim @follows(old self) and @ledger.keeps_out(old @ledger)
+  claim identical(@ledger.expelled, old @ledger.expelled)
+    or @ledger.expelled.size > old @ledger.expelled.size
   claim if result {
     @mailbox.has_none_ready(@ledger)
       and every id: EditId { not (old self).has_received(id) or @has_received(id) }
@@ -34,7 +36,9 @@ fn Document.apply_ready(edit self) -> Bool {
   }
 
   while @mailbox.take_ready(@ledger) is some(next) {
-    invariant @follows(old self)
+    invariant @follows(old self) and @ledger.keeps_out(old @ledger)
+    invariant identical(@ledger.expelled, old @ledger.expelled)
+      or @ledger.expelled.size > old @ledger.expelled.size
     decreases @mailbox.early_count()
 
     if not @is_possible(next) { return false }
@@ -44,10 +48,33 @@ fn Document.apply_ready(edit self) -> Bool {
   true
 }
 
+// Does the same, and then drops the held edits that any new expulsion rules out.
+fn Document.apply_held(edit self) -> Bool {
+  claim @follows(old self) and @ledger.keeps_out(old @ledger)
+  claim @ledger.expelled.size == old @ledger.expelled.size or @holds_nothing_by_expelled()
+  claim if result {
+    @mailbox.has_none_ready(@ledger) and every id: EditId {
+      not (old self).has_received(id) or @has_received(id) or @has_dropped(id, old self)
+    }
+  }
+
+  claim every id: EditId { not (old @ledger).is_stable(id) or @ledger.is_stable(id) }
+  claim every truth: Hindsight {
+    if (old self).agrees_with(truth) { @agrees_with(truth) }
+  }
+
+  expelled_count = @ledger.expelled.size
+  is_valid = @apply_ready()
+  if @ledger.expelled.size > expelled_count { @mailbox.drop_outcasts(@ledger) }
+  is_valid
+}
+
 fn Document.hear(edit self, acknowledgements: [Acknowledgement]) {
   claim every heard in acknowledgements { @ledger.has_heard(heard) }
   claim every id: EditId { not (old @ledger).is_stable(id) or @ledger.is_stable(id) }
   claim identical(@ledger.applied, old @ledger.applied) and @me() == (old self).me()
+  claim identical(@ledger.expelled, old @ledger.expelled)
+  claim identical(@ledger.expulsions, old @ledger.expulsions)
   claim every other: Participant {
     @ledger.members.has(other) == (old @ledger).members.has(other)
   }
@@ -73,6 +100,15 @@ fn Document.make(edit self, take change: Change) {
   claim old change is not :invite(_) or @ledger.is_newcomer((old self).next_id().invitee())
   claim @draft.has_commented(old @draft, (old self).next_id(), old change)
   claim @ledger.members[@me()].settled.has_all(@ledger.applied)
+  claim @ledger.keeps_out(old @ledger)
+  claim if old change is :expel(member) {
+    @ledger.expelled.has(member)
+      and @draft.sequence.cells() == (old self).draft.sequence.cells()
+      and identical(@draft.anchors.comments, (old self).draft.anchors.comments)
+  } else {
+    (old @ledger).can_write_off() or not @ledger.can_write_off()
+  }
+
   claim @me() == (old self).me() and @follows(old self)
 
   // The edit doesn't say that its author had anything that they didn't.
@@ -128,6 +164,17 @@ fn Document.apply(edit self, take next: Edit) {
   claim @me() == (old self).me() and @follows(old self)
   claim @draft.has_commented(old @draft, old next.id, old next.change)
   claim old next.change is not :invite(_) or @ledger.is_newcomer((old next).id.invitee())
+  claim @ledger.keeps_out(old @ledger)
+  claim identical(@ledger.expelled, old @ledger.expelled)
+    or @ledger.expelled.size > old @ledger.expelled.size
+  claim if old next.change is :expel(member) {
+    @ledger.expelled.has(member)
+      and @draft.sequence.cells() == (old self).draft.sequence.cells()
+      and identical(@draft.anchors.comments, (old self).draft.anchors.comments)
+  } else {
+    old next.id.author != @me() or (old @ledger).can_write_off() or not @ledger.can_write_off()
+  }
+
   claim @mailbox.early_count() == (old self).mailbox.early_count()
   claim @mailbox.edits_by(old next.id.author)
     == (old self).mailbox.edits_by(old next.id.author) + [old next]
@@ -166,6 +213,21 @@ fn enter(edit ledger: Ledger, next: Edit) {
     or ledger.members[ledger.me].has_left == old ledger.members[ledger.me].has_left
   claim every id: EditId { not (old ledger).is_stable(id) or ledger.is_stable(id) }
   claim next.change is not :invite(_) or ledger.is_newcomer(next.id.invitee())
+  claim every other: Participant {
+    ledger.expelled.has(other) == ((old ledger).expelled.has(other) or next.change == :expel(other))
+      and ledger.is_written_off(other) == (old ledger).is_written_off(other)
+  }
+
+  claim if next.change is :expel(member) {
+    ledger.is_written_off(member) or ledger.awaits(member, next.id)
+  }
+
+  claim identical(ledger.expelled, old ledger.expelled)
+    or ledger.expelled.size > old ledger.expelled.size
+  claim next.change is :expel(_)
+    or author != ledger.me
+    or (old ledger).can_write_off()
+    or not ledger.can_write_off()
   claim not (old ledger).is_settled() or ledger.is_settled()
   claim every truth: Hindsight {
     if truth.allows_ledger(old ledger) and truth.allows_edit(next) { truth.allows_ledger(ledger) }

@@ -59,6 +59,10 @@ internal proof fn no_clash_is_missed(
 // Returns the error for an update that shows that someone has gone back to an old save.
 fn Document.clash_in(self, update: Update) -> MergeError? {
   claim result is not none or @is_in_step_with(update)
+  claim result is not none or every passed in update.acknowledgements {
+    passed.had.count(@me()) <= @ledger.applied.count(@me())
+  }
+
   claim result is none
     or result is some(:old_backup)
     or (result is some(:diverged(author)) and author != @me())

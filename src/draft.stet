@@ -177,6 +177,13 @@ pub fn Draft.apply(edit self, next: Edit) {
     owner == next.id.author or (old @anchors).cursors.has(owner)
   }
 
+  claim if next.change is :expel(member) {
+    not @anchors.cursors.has(member) and identical(@anchors.comments, old @anchors.comments)
+  }
+
+  claim next.change is :set_cursor(_)
+    or every owner, _ in @anchors.cursors { (old @anchors).cursors.has(owner) }
+
   claim every id, note in @anchors.comments {
     id == next.id or (old @anchors).comments.get(id) == note
   }

@@ -74,6 +74,12 @@ pub Update is Bytes
 
 // Returns the invitations that led from the founder to the sender.
 pub fn Update.invitations(self) -> List<EditId> {
+  claim result.size == @lineage.size and every at, invitation in result {
+    invitation.number == @lineage[at]
+      and invitation.author
+        == if at == 0 { Participant(@document) } else { result[at - 1].invitee() }
+  }
+
   var invitations = List<EditId>(), author = Participant(@document)
   for number in @lineage {
     invitation = EditId { author, number }

@@ -2,10 +2,39 @@
 
 part of tombstones
 
+spec fn Document.holds_nothing_by_expelled(self) -> Bool {
+  every id: EditId {
+    not (@mailbox.is_holding(id) and @ledger.expelled.has(id.author))
+  }
+}
+
+// Someone has been expelled since an earlier state, and an edit's author is expelled or a stranger.
+spec fn Document.has_dropped(self, id: EditId, earlier: Document) -> Bool {
+  @ledger.expelled.size > earlier.ledger.expelled.size
+    and (@ledger.expelled.has(id.author) or not @ledger.members.has(id.author))
+}
+
 // Returns the error for an update that shows that one of the two copies is out, or else that
 // someone has gone back to an old save.
 fn Document.objection_to(self, update: Update) -> MergeError? {
   claim result is not none or @is_in_step_with(update)
+  claim result is not none or every passed in update.acknowledgements {
+    passed.had.count(@me()) <= @ledger.applied.count(@me())
+  }
+
+  claim result is not some(:invalid_edit)
+  claim if update.acknowledgements.first() is some(sender) {
+    if @ledger.bars(sender.participant, update.invitations()) {
+      result == :expelled(sender.participant)
+    } else if update.expelled.has(@me()) {
+      result == :expelled(@me())
+    }
+  }
+
+  // With nobody expelled, it's just as if there were no expulsions.
+  claim if @ledger.expelled.is_empty() and update.expelled.is_empty() {
+    result == @clash_in(update)
+  }
 
   clash = @clash_in(update)
   sender = update.acknowledgements.first() else return clash
@@ -34,6 +63,9 @@ fn Document.bars(self, sender: Participant, update: Update) -> Bool {
 
 // Remembers whose guest the sender of some edits is, if those have to wait for the invitation.
 fn Document.note_stranger(edit self, update: Update) {
+  claim every id: EditId { @has_received(id) == (old self).has_received(id) }
+  claim every truth: Hindsight { not (old self).agrees_with(truth) or @agrees_with(truth) }
+
   sender = update.acknowledgements.first()?.participant else return
   if not update.edits.is_empty() and not @ledger.members.has(sender) {
     @mailbox.meet(sender, update.invitations())
@@ -44,6 +76,13 @@ fn Document.note_stranger(edit self, update: Update) {
 // slip in just ahead of it. News may have to wait for those edits, but other updates have their
 // own.
 fn Document.forestall(edit self, update: Update) {
+  claim every truth: Hindsight { not (old self).agrees_with(truth) or @agrees_with(truth) }
+  claim every id: EditId {
+    not (old self).has_received(id)
+      or @has_received(id)
+      or (update.expelled.has(id.author) and not @ledger.expelled.has(id.author))
+  }
+
   if update.is_news { return }
 
   for outcast in update.expelled {

@@ -1,5 +1,5 @@
 // The terms for the rule that a tombstone stays until every edit made without knowledge of its
-// deletion has arrived. Nothing here runs.
+// deletion has arrived, unless its author has been cut off. Nothing here runs.
 //
 // No copy can know which edits those are, so the claims hold for every `Hindsight`. Each call of a
 // Document keeps it in agreement with the true one, and then `no_edit_is_late` gives the rule.
@@ -19,6 +19,9 @@ pub data Hindsight {
   // Those of them that are invitations, in the order that they were made.
   invitations: List<EditId>,
   founder: Participant,
+
+  // Those whose edits needn't be waited for. See `has_cut_off`.
+  outcasts: Set<Participant>,
 } where not unaware.has(deletion)
 
 // Whoever made an unaware edit is the founder, or was invited by an earlier one.
@@ -74,25 +77,42 @@ pub spec fn Hindsight.allows_ledger(self, ledger: Ledger) -> Bool {
     }
 }
 
-// Once a deletion is stable, every unaware edit has arrived, even from guests of guests.
+// The outcasts include everyone who has been written off, and each of their own guests whose
+// invitation hasn't arrived. There needn't be any others, so there are none if nobody is expelled.
+pub spec fn Hindsight.has_cut_off(self, ledger: Ledger) -> Bool {
+  every outcast in ledger.expelled { not ledger.is_written_off(outcast) or @outcasts.has(outcast) }
+    and every invitation in @invitations {
+      if @outcasts.has(invitation.author) and not ledger.applied.has(invitation) {
+        @outcasts.has(invitation.invitee())
+      }
+    }
+}
+
+// An edit has arrived, or needn't.
+pub spec fn Hindsight.is_accounted_for(self, id: EditId, ledger: Ledger) -> Bool {
+  ledger.applied.has(id) or @outcasts.has(id.author)
+}
+
+// Once a deletion is stable, every unaware edit is accounted for, even from guests of guests.
 pub proof fn Hindsight.no_edit_is_late(self, ledger: Ledger) {
   require @is_rooted(), @allows_ledger(ledger), @allows(ledger.me, ledger.applied)
-  require ledger.is_stable(@deletion)
-  claim every id: EditId { not @unaware.has(id) or ledger.applied.has(id) }
+  require ledger.is_stable(@deletion), @has_cut_off(ledger)
+  claim every id: EditId { not @unaware.has(id) or @is_accounted_for(id, ledger) }
 
   @invitations_have_arrived(ledger, @invitations.size)
 }
 
 proof fn Hindsight.invitations_have_arrived(self, ledger: Ledger, count: Int) {
   require @is_rooted(), @allows_ledger(ledger), @allows(ledger.me, ledger.applied)
-  require ledger.is_stable(@deletion), 0 <= count <= @invitations.size
-  claim every at in 0..count { ledger.applied.has(@invitations[at]) }
+  require ledger.is_stable(@deletion), @has_cut_off(ledger), 0 <= count <= @invitations.size
+  claim every at in 0..count { @is_accounted_for(@invitations[at], ledger) }
   decreases count
 
   if count > 0 {
     @invitations_have_arrived(ledger, count - 1)
 
     // The inviter's own invitation came earlier, so the ledger has been waiting for them.
-    prove ledger.members.has(@invitations[count - 1].author)
+    inviter = @invitations[count - 1].author
+    prove ledger.members.has(inviter) or @outcasts.has(inviter)
   }
 }

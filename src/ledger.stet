@@ -44,6 +44,7 @@ pub type Ledger {
 
   // A copy refuses its own expulsion.
   claim every outcast in @expelled { outcast != @me and @members.has(outcast) }
+  claim every outcast, _ in @expulsions { @expelled.has(outcast) }
 
 pub Ledger is Bytes
 
@@ -107,10 +108,27 @@ pub fn Ledger.retire(edit self, author: Participant) {
 // Records that the edit that was just applied expels a member.
 pub fn Ledger.expel(edit self, outcast: Participant, expulsion: EditId) {
   require @members.has(outcast), outcast != @me
+  claim identical(self, Ledger { ..old self, expelled: @expelled, expulsions: @expulsions })
+  claim every other: Participant {
+    @expelled.has(other) == (other == outcast or (old @expelled).has(other))
+      and @is_written_off(other) == (old self).is_written_off(other)
+  }
+
+  claim @is_written_off(outcast) or @awaits(outcast, expulsion)
+  claim every other: Participant {
+    every id: EditId { not (old self).awaits(other, id) or @awaits(other, id) }
+  }
+
+  claim identical(@expelled, old @expelled) or @expelled.size > old @expelled.size
 
   if @is_written_off(outcast) { return }
   @expelled.add(outcast)
   @expulsions.get_or_insert(outcast, []).push(expulsion)
+}
+
+// A member won't be written off until everyone who remains has acknowledged this expulsion of them.
+pub spec fn Ledger.awaits(self, outcast: Participant, expulsion: EditId) -> Bool {
+  @expulsions.get(outcast) is some(ids) and ids.has(expulsion)
 }
 
 // Returns true if a member is expelled, and none of their edits that this copy lacks can ever be
@@ -142,7 +160,34 @@ pub fn Ledger.delays_write_off(self, participant: Participant) -> Bool {
       and @expulsions.all((outcast, _) => settled.count(outcast) <= @applied.count(outcast)))
 }
 
+// Every remaining member has acknowledged all the expulsions, and this copy has every edit by the
+// expelled that they had by then.
+pub spec fn Ledger.is_sealed(self) -> Bool {
+  every participant, member in @members {
+    participant == @me
+      or member.has_left
+      or @expelled.has(participant)
+      or every outcast, ids in @expulsions {
+        every id in ids { member.settled.has(id) }
+          and member.settled.count(outcast) <= @applied.count(outcast)
+      }
+  }
+}
+
+// Whoever was expelled in an earlier state still is, and nothing more has been applied from those
+// who were written off then.
+pub spec fn Ledger.keeps_out(self, earlier: Ledger) -> Bool {
+  every outcast in earlier.expelled {
+    @expelled.has(outcast)
+      and if earlier.is_written_off(outcast) {
+        @is_written_off(outcast) and @applied.count(outcast) == earlier.applied.count(outcast)
+      }
+  }
+}
+
 pub fn Ledger.can_write_off(self) -> Bool {
+  claim result == (not @expulsions.is_empty() and @is_sealed())
+
   not @expulsions.is_empty()
     and not @members.any((participant, _) => @delays_write_off(participant))
 }
@@ -150,6 +195,13 @@ pub fn Ledger.can_write_off(self) -> Bool {
 // Stops waiting for the expelled, unless someone is delaying that. They go all at once, since one
 // of them could otherwise pass on another's edits.
 pub fn Ledger.write_off(edit self) {
+  claim identical(self, Ledger { ..old self, expulsions: @expulsions })
+  claim if (old self).is_sealed() {
+    @expulsions.is_empty()
+  } else {
+    identical(@expulsions, old @expulsions)
+  }
+
   if @can_write_off() { @expulsions = Map() }
 }
 

@@ -138,6 +138,10 @@ pub fn Mailbox.early_count(self) -> Int { @early.size }
 pub fn Mailbox.hold(edit self, take arrived: Edit) { @early.put(arrived.id, arrived) }
 
 pub fn Mailbox.drop_held_by(edit self, author: Participant) {
+  claim every id: EditId {
+    @early.get(id) == if id.author == author { none } else { (old @early).get(id) }
+  }
+
   @early.retain((id, _) => id.author != author)
 }
 
@@ -148,6 +152,14 @@ pub fn Mailbox.meet(edit self, stranger: Participant, invitations: [EditId]) {
 // Drops each held edit by anyone who has been expelled, or may be their guest. Even one that
 // another member passed on has to go, since that member may be the one who has just been expelled.
 pub fn Mailbox.drop_outcasts(edit self, ledger: Ledger) {
+  claim every id, held in @early {
+    not ledger.expelled.has(id.author) and (old @early).get(id) == held
+  }
+
+  claim every id, _ in old @early {
+    @early.has(id) or ledger.expelled.has(id.author) or not ledger.members.has(id.author)
+  }
+
   @strangers.retain((stranger, invitations) => not ledger.bars(stranger, invitations))
   @early.retain((id, _) => if ledger.members.has(id.author) {
     not ledger.expelled.has(id.author)
