@@ -1,10 +1,10 @@
 # Notes
 
 ## Open questions
-- **Should a guest be told `expelled` while their invitation may still get through?** Someone who has
-  expelled the inviter and lacks the invitation treats the guest as expelled, and the guest can't
-  know whether another member has it. We give the guest `expelled` too, unless it knows that the
-  sender has had the invitation since, or has left.
+- **Should a guest be told `expelled` while their invitation may still get through?** Someone who
+  has expelled the inviter and lacks the invitation treats the guest as expelled, and the guest
+  can't know whether another member has it. We give the guest `expelled` too, unless it knows that
+  the sender has had the invitation since, or has left, and the update shows no clash.
 - **Does an expelled member's cursor keep its tombstone until the copy stops waiting for them?** We
   take "their cursor goes for good" to free it at once, as leaving does, if everyone including them
   has acknowledged the deletion.
@@ -43,14 +43,15 @@
 - Leaving removes a participant's cursor, but not their comments. Their copy then refuses edits and
   updates, and they need a new invitation to come back.
 - Someone who leaves and is expelled, each unknown to the other, is listed as both.
-- An expulsion does nothing while it's only held. A merge that brings what it was waiting for
-  also applies all else that's ready, even the expelled member's own edits. So does news that has it.
+- An expulsion does nothing while it's only held. A merge that brings what it was waiting for also
+  applies all else that's ready, even the expelled member's own edits. So does news that has it.
 - Each expulsion drops the held edits of everyone who has been expelled so far. It also drops those
   of someone whose invitation hasn't arrived, unless they've sent an update themselves which shows
   that they're no guest of the expelled.
 - Once a copy has stopped waiting for an expelled member, a later expulsion doesn't make it wait for
   them again. It refuses any further edit of theirs as `invalid_edit`, which only a restored backup
   can lead to.
+- News only tells an expelled copy that it's out if it has the expulsion itself.
 - Lost work counts an edit that the current copy is only holding as one that it has never had.
 - If two participants delete the same character, a copy waits for everyone to acknowledge the
   deletion that reached it first.

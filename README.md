@@ -31,6 +31,7 @@ demo/main.stet is a longer example. Build it with `stet build demo/main.stet -o 
 | To | Call |
 |-|-|
 | Start, join and stop | `Document.new`, `invite` (which returns the newcomer's copy), `leave`, `members`, `me` |
+| Go on without a lost laptop, and rescue its work | `expel`, `lost_work` |
 | Edit, by positions that count Unicode characters | `insert`, `delete`, `text`, `length` |
 | Share a cursor | `move_cursor`, `hide_cursor`, `cursor` |
 | Comment | `add_comment`, `resolve_comment`, `comments` |
@@ -47,7 +48,8 @@ demo/main.stet is a longer example. Build it with `stet build demo/main.stet -o 
 - **Sync both ways by `update_for` before you rely on the text,** until neither copy has anything
   new. They then show the same text, or else a merge has been refused, whatever saves anyone has
   gone back to. Show each refusal to a person.
-- **Give each laptop its own invitation.** Everyone who is invited is waited for until they `leave`.
+- **Give each laptop its own invitation.** Everyone who is invited is waited for until they `leave`
+  or are expelled.
 - **Exchange updates only with people you trust.** They have a checksum, but no signature.
 
 ## When a merge is refused
@@ -57,16 +59,16 @@ participant's history. Each time that they sync both ways, at least one merge is
 
 | Error | What it means | What to do |
 |-|-|-|
-| `old_backup` | This copy's own edits clash with the sender's, or it lacks edits that it was known to have | Stop using this copy, and don't `leave` from it. Load its latest save if that still exists. Otherwise get a new invitation, and type in again what's missing |
-| `diverged` | The edits of the participant that it gives clash. Neither history is more right | Don't sign anything off. Compare the texts, and agree on one. Replace each copy that has the other with a new invitation, and type in again what's missing |
+| `expelled` | The participant that it gives is out: the sender, or else this copy's own. It comes before the next two | Sync with the other members first, if it's a guest whose invitation one of them may have. Otherwise get that laptop a new invitation, and put back its lost work |
+| `old_backup` | This copy's own edits clash with the sender's, or it lacks edits that it was known to have | Stop using this copy, and don't `leave` from it. Load its latest save if that still exists. Otherwise have it expelled, get a new invitation, and put back its lost work |
+| `diverged` | The edits of the participant that it gives clash. Neither history is more right | Don't sign anything off. Compare the texts, and agree on one. Expel each copy that has the other, invite its owner again, and put back its lost work |
 | `invalid_edit` | An edit doesn't fit. It may follow one that was replaced, or its author may have forgotten a deletion that this copy has collected | Sync again, since the edit may be one that was being held, and is now dropped. If it's refused again, do as for `diverged` |
 | `damaged` | The bytes were changed, or are in an older format | Ask for the update again, from the same version of this package |
 | `other_document` | The update has another document's key | Merge it into that one |
 | `has_left` | This copy no longer changes | Get a new invitation |
 
 A refusal changes nothing, except that other edits may have been merged before an `invalid_edit`.
-A copy that's been given up holds up collection for good. To be rid of it, start a new document with
-the agreed text and a new key.
+A copy that's been given up holds up collection until it's expelled.
 
 **What a copy can't tell from one update**
 - Whether a history that's shorter than what it has collected clashes, or was just sent long ago. It
@@ -77,13 +79,72 @@ the agreed text and a new key.
   the sender's first edit since those. Only `update_for` covers everyone's.
 - That the sender is an old backup, if it has only heard one of the two histories.
 
+## Expelling a laptop
+Any member can `expel` another. It's an edit like any other, and can't be undone. A copy that has
+applied it lists that member as `is_expelled`, drops their cursor, keeps their text and comments,
+and refuses their updates. It still takes their edits from other members, so nothing that anyone who
+remains has applied is taken back. It also refuses their guests, and those guests' guests, until
+another member brings the invitation.
+
+A copy *writes off* the expelled, and so stops waiting for them, once every remaining member has
+acknowledged all the expulsions that it knows of, and it has each edit by the expelled that those
+members had. Until then, `report` names the members to sync with. If one of them is lost too, expel
+them as well.
+
+This is the whole recovery, for a lost laptop that turns up again or for a restored backup:
+
+```stet
+import civic/tombstones { Document }
+
+fn main() {
+  var ann = Document.new("a key that no other document has", "Ann")
+  ann.insert(0, "a bus lane")
+  var bo = ann.invite("Bo"), cy = ann.invite("Cy")
+  bo.insert(10, " on Elm")  // Nobody hears of these.
+  bo.add_comment(2, 5, "Or a tram?")
+
+  // Expel, and then sync with everyone who remains, since they may have some of Bo's work.
+  ann.expel(bo.me())
+  cy.merge(ann.update_for(cy.me()))
+  ann.merge(cy.update_for(ann.me()))
+
+  // Invite again, and compare the old copy with the new one.
+  var again = ann.invite("Bo")
+  lost = bo.lost_work(again)
+
+  // Put back the lost work. Its positions are in the old copy, which only fit here because nobody
+  // else has edited. A real program has to let Bo say what to keep, and where it goes.
+  for piece in lost.texts { again.insert(piece.position, piece.text) }
+  for comment in lost.comments {
+    if comment.ranges.first() is some(range) {
+      again.add_comment(range.start, range.end, comment.body)
+    }
+  }
+
+  ann.merge(again.update_for(ann.me()))
+  Console.print("{ann.text()}: {ann.comments()[0].body}")  // a bus lane on Elm: Or a tram?
+}
+```
+
+`lost_work` lists too much if the participant's edits may clash between the two copies, which is so
+if they do clash, or if one copy has collected the edits that it would take to compare them. It then
+lists all that they wrote since the last point where the copies are known to agree, or else all that
+they ever wrote, as far as the old copy still shows it. So don't `collect` the old copy first.
+
+**There's no vote.** Two members who expel each other both end up out, if the others pass on both
+expulsions. Someone who remains then invites them again. If each side also expels the other's
+supporters, or there's nobody else, the group splits into two that refuse each other for good. So
+agree on an expulsion first, and let one person make it. After a split, choose the side that goes
+on. It expels whoever it still lists from the other side, and invites them all again, and each of
+them puts back their lost work.
+
 ## What's proved
 **Collecting** (`collect`, src/collector.stet)
 - It leaves the text the same, and moves no cursor or comment.
 - It keeps every visible character, every tombstone that marks a cursor's or a comment's place, and
   every tombstone whose deletion isn't *stable*. It removes all the others, and returns how many.
 - An edit is stable exactly when this copy has it, and by this copy's record, so does every other
-  participant who hasn't left.
+  participant who hasn't left or been written off.
 
 **A copy that collects shows the same text as one that never does** (proved.stet), with its cursors
 and comments in the same places.
@@ -95,14 +156,28 @@ and comments in the same places.
   joins these steps across a network of copies.
 
 **A tombstone stays until every edit made without knowledge of its deletion has arrived**
-(`collect`, `merge`, src/hindsight.stet), even one by a participant whose invitation hasn't.
+(`collect`, `merge`, src/hindsight.stet), even one by a participant whose invitation hasn't. The
+only exceptions are edits by someone who has been written off, and by guests whose invitations are
+among those missing edits.
 - That's for truthful updates, in any order and any number of times. The acknowledgements that a
   copy sends or passes on are proved to be truthful, and its own edits to depend only on what it has
   had.
 - It isn't too slow either. A `merge` that succeeds applies every edit that isn't waiting for
-  another, and counts a member's acknowledgement at once unless it overtook some of their edits.
-  Those that did are counted together, once all the edits that they overtook have been applied.
-  `update_for` passes on every acknowledgement that counts here.
+  another or dropped by an expulsion, and counts a member's acknowledgement at once unless it
+  overtook some of their edits. Those that did are counted together, once all the edits that they
+  overtook have been applied. `update_for` passes on every acknowledgement that counts here.
+
+**Expelling** (`expel`, `merge`, src/expelling.stet, src/ledger.stet)
+- `expel` changes no character or comment, and no call takes back an applied edit or an expulsion.
+  An expelled member never has a cursor.
+- `merge` refuses as `expelled`, and changes nothing, if the sender is expelled here or the update
+  lists this participant as expelled. No edit by the expelled is still held just after an expulsion.
+- The expelled are written off exactly when the two conditions above hold by this copy's record, and
+  no call leaves that overdue. After that, no further edit of theirs is applied here. That no other
+  remaining member can apply one either is only tested.
+
+**Lost text** (src/rescue.stet) is every visible character that the participant typed from some
+point on, and no other, each with its position. Finding that point is only tested.
 
 **A sync compares every author's edits** (src/clashes.stet). If two copies would each merge the
 other's `update_for`, they have the same digest for as many of each author's edits as both have,
@@ -114,10 +189,10 @@ the characters that were selected. While it's open, it's shown on just those tha
 at their positions, and quotes the text of its ranges. No call changes a character or gives its id
 to another.
 
-**No edit is forgotten until it's stable,** and `update_for` sends a participant who hasn't left
-every edit applied here that they haven't acknowledged. One whose invitation hasn't arrived is sent
-every applied edit that isn't stable. `take_news` sends this copy's acknowledgement, and each of its
-own edits that's neither stable nor recorded as already announced.
+**No edit is forgotten until it's stable,** and `update_for` sends a participant who hasn't left or
+been written off every edit applied here that they haven't acknowledged. One whose invitation hasn't
+arrived is sent every applied edit that isn't stable. `take_news` sends this copy's acknowledgement,
+and each of its own edits that's neither stable nor recorded as already announced.
 
 **`merge` and `load` end, and this package's code in them doesn't panic,** whatever bytes they're
 given. Nor does the decoder that they call. Every index, sum and lookup in the package is proved,
@@ -136,7 +211,11 @@ time.
 - That `save` and then `load` gives back the same copy. The proofs above don't reach across a
   restart.
 - That no update is refused as `invalid_edit`, `old_backup` or `diverged` if everyone goes on from
-  their latest save.
+  their latest save, whoever is expelled.
+- That an update lists those whom its sender has expelled, and when a guest is treated as expelled.
+- That the remaining members all end up with each edit that any of them has applied.
+- That lost work is never too little, is in unbroken stretches and in order, and has the right
+  comments.
 - That copies which clash have different digests, and which error each gets. A digest has 64 bits,
   so it could miss a clash by a very rare chance.
 - That copies which sync both ways show the same text or refuse, whatever saves anyone goes back to.
@@ -148,16 +227,20 @@ time.
 - The report: its counts, and who it names.
 
 Random sessions of up to five laptops, on a network that loses, repeats and reorders updates, and
-with restarts, are compared after each step with a plain model that never collects. They check that:
-- every copy shows the model's text, cursors and comments
+with restarts and expulsions, are compared after each step with a plain model that never collects.
+They check that:
+- every copy shows the model's text, cursors and comments, and refuses just those who are out
 - no tombstone is removed while an edit made without knowledge of its deletion can still arrive
 - the report names everyone who hasn't seen a deletion
-- whatever is stable for a laptop is also stable for one that has just had its `update_for`
-- once everyone has synced, only the tombstones of cursors and comments remain, and no old edits
+- whatever is stable for a laptop is also stable for one that has just had its `update_for`, unless
+  a later expulsion keeps that one waiting
+- once everyone has synced, only the tombstones of cursors and comments remain, and no old edits,
+  on each laptop that no remaining member takes to be out
+- the lost work between any two laptops is the model's
 
 In other random sessions, laptops go back to any of their saves (tests/backups.tests). Those check
-that each sync ends in the same text or a refusal, that each clash is refused, and that `diverged`
-names someone whose edits do clash.
+that each sync ends in the same text or a refusal, that each clash is refused, that `diverged`
+names someone whose edits do clash, and that lost work leaves nothing out.
 
 Checks at run time refuse damaged bytes, edits that name a missing character or reuse an id, and the
 saves that NOTES.md lists. They don't catch every forgery: a forged comment can quote its characters
@@ -181,11 +264,12 @@ bench/main.stet makes a million single-character edits, of which 30% are backspa
 Each edit is kept whole, with any text that it inserted, until everyone has it. After that, a
 document costs its visible text, plus about 2 to 4 saved bytes and 90 bytes of memory for each
 stretch that was typed without a break. Besides that:
-- Each participant who hasn't left has an acknowledgement, in every save and `update_for`. It takes
-  about 10 bytes for each person who has ever edited. Someone who has left adds about 50 saved bytes
-  to that.
+- Each participant who is waited for has an acknowledgement, in every save and `update_for`. It
+  takes about 10 bytes for each person who has ever edited. Someone who has left adds about 50 saved
+  bytes to that. Someone who has been written off adds 10 more, to each save and `update_for`.
 - Each person who has ever edited has a digest, which takes about 20 bytes in every save and
-  `update_for`. Each invitation that led from the founder to this copy takes about 10 more.
+  `update_for`. Each invitation that led from the founder to this copy takes about 10 more saved
+  bytes, and 1 to 4 in every update.
 - An open comment saves about 18 bytes for each stretch that it was made on, even a deleted one.
 
 Insertions that two laptops make at exactly the same place, unknown to each other, take quadratic
