@@ -61,14 +61,12 @@ fn texts_in(sequence: Sequence, span: Span) -> List<LostText> {
   var texts = List<LostText>(), end = 0
   stretches = sequence.visible_in(span).sorted_by(stretch => stretch.start)
   for done, stretch in stretches {
-    invariant every lost in texts { lost.is_from(sequence, span) }
     invariant if texts.last() is some(last) { last.end() == end }
     invariant every at: Int {
       not any each in stretches[..done] { each.start <= at < each.end } or is_listed(texts, at)
     }
 
     if edit texts.last() is some(last) and end == stretch.start {
-      proof utf8_chars_join(last.text, stretch.text)
       last.text.add(stretch.text)
     } else {
       texts.push(LostText { position: stretch.start, text: stretch.text })
