@@ -45,9 +45,9 @@
 - Someone who leaves and is expelled, each unknown to the other, is listed as both.
 - An expulsion does nothing while it's only held. A merge that brings what it was waiting for also
   applies all else that's ready, even the expelled member's own edits. So does news that has it.
-- Each expulsion drops the held edits of everyone who has been expelled so far. It also drops those
-  of someone whose invitation hasn't arrived, unless they've sent an update themselves which shows
-  that they're no guest of the expelled.
+- Expelling someone new drops the held edits of everyone who has been expelled so far. It also drops
+  those of someone whose invitation hasn't arrived, unless they've sent an update themselves which
+  shows that they're no guest of the expelled.
 - Once a copy has stopped waiting for an expelled member, a later expulsion doesn't make it wait for
   them again. It refuses any further edit of theirs as `invalid_edit`, which only a restored backup
   can lead to.

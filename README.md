@@ -171,13 +171,14 @@ among those missing edits.
 - `expel` changes no character or comment, and no call takes back an applied edit or an expulsion.
   An expelled member never has a cursor.
 - `merge` refuses as `expelled`, and changes nothing, if the sender is expelled here or the update
-  lists this participant as expelled. No edit by the expelled is still held just after an expulsion.
+  lists this participant as expelled. Just after someone new is expelled, no edit by the expelled
+  is still held.
 - The expelled are written off exactly when the two conditions above hold by this copy's record, and
   no call leaves that overdue. After that, no further edit of theirs is applied here. That no other
   remaining member can apply one either is only tested.
 
-**Lost text** (src/rescue.stet) is every visible character that the participant typed from some
-point on, and no other, each with its position. Finding that point is only tested.
+**Lost text** (src/rescue.stet). Given the ids of the lost characters, the list has every one that's
+still visible, and no other, at its position. Finding those ids is only tested.
 
 **A sync compares every author's edits** (src/clashes.stet). If two copies would each merge the
 other's `update_for`, they have the same digest for as many of each author's edits as both have,
