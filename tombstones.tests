@@ -721,6 +721,16 @@ test "a save that waits for an expelled member on nobody's account is refused" {
   expect load_parts(parts) fails DamagedSave {}
 }
 
+test "a copy with no edits has no lost work, even if its save gives it characters" {
+  var ann = Document.new("plan", "Ann")
+  var parts = parts_of(ann)
+  ann.insert(0, "mn")
+  parts.clock = ann.draft.clock
+  parts.sequence = ann.draft.sequence.pack()
+  forgery = load_parts(parts)
+  expect forgery.text() == "mn" and forgery.lost_work(forgery).texts.is_empty()
+}
+
 test "a copy that has left makes no edit, even if its save gives it a cursor" {
   var (ann, _) = busy_pair()
   cursors = copy ann.draft.anchors.cursors

@@ -41,6 +41,8 @@ fn Document.shared_count(self, other: Document) -> Size {
 // Returns the ids of the characters that this participant typed after their first `count` edits.
 // Unless that's 0, all of their later edits have to be remembered.
 fn Document.typed_after(self, count: Size) -> Span? {
+  if count == @ledger.applied.count(@me()) { return none }
+
   var time: Size = 1
   if count > 0 {
     first = try @mailbox.edits_after(@me(), count).first_where(made => made.change is :insert(_))
