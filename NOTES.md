@@ -1,13 +1,11 @@
 # Notes
 
 ## Open questions
-- **Should a guest be told `expelled` while their invitation may still get through?** Someone who
-  has expelled the inviter and lacks the invitation treats the guest as expelled, and the guest
-  can't know whether another member has it. We give the guest `expelled` too, unless it knows that
-  the sender has had the invitation since, or has left, and the update shows no clash.
-- **Does an expelled member's cursor keep its tombstone until the copy stops waiting for them?** We
-  take "their cursor goes for good" to free it at once, as leaving does, if everyone including them
-  has acknowledged the deletion.
+- **Does undone text go after typing that hasn't arrived yet?** It has to go after anything typed at
+  its spot by someone who had seen the deletion, and it also counts as typed just now. We take the
+  first to cover what the undoing copy has applied. Typing that's still on its way is ordered like
+  any other at the same place and time, so it may land on either side. To order it always, every
+  copy would have to keep the tombstone, and collect less even if nobody undoes.
 
 ## Rules that must always hold
 1. A copy that collects shows exactly the same text as one that received the same edits and never
@@ -31,17 +29,29 @@
     they all have it, whoever expelled whom, in whatever order.
 11. Lost work never leaves out text or an open comment that the old copy's participant wrote, that
     it still shows, and that the current copy has never had.
+12. An undo brings back exactly the text of its participant's latest deletion, once, at the place
+    where its first character was, and removes nothing. Collecting doesn't move that place.
+13. Once they've synced, everyone shows the same text after an undo.
+14. Until someone undoes, being able to changes no answer. It keeps no tombstone, and adds nothing
+    to a save or an update.
 
 ## Other rules
 - Text that's inserted at the same place at the same time isn't ordered by name or by the wall
   clock, but every copy orders it the same way.
 - Text that's typed inside a commented passage isn't part of the comment.
+- Undone text goes after what someone who hadn't seen the deletion typed just before its first
+  character, and before what they typed anywhere after that character.
 - A cursor or a comment keeps one tombstone at most: the character left of the cursor, or the
   comment's first.
 - A comment whose text is all deleted stays in its place with an empty quote, until someone resolves
   it. Anyone may resolve any comment.
 - Leaving removes a participant's cursor, but not their comments. Their copy then refuses edits and
   updates, and they need a new invitation to come back.
+- A guest is told `expelled` by someone who has expelled their inviter and lacks the invitation,
+  even if it may still get through. The exception is a guest who knows that the sender has had the
+  invitation since, or has left, if the update shows no clash.
+- Expelling a member frees their cursor's tombstone at once, as leaving does, if everyone including
+  them has acknowledged the deletion.
 - Someone who leaves and is expelled, each unknown to the other, is listed as both.
 - An expulsion does nothing while it's only held. A merge that brings what it was waiting for also
   applies all else that's ready, even the expelled member's own edits. So does news that has it.
