@@ -89,6 +89,28 @@ pub fn Sequence.text(self) -> Text {
   text
 }
 
+// Returns the visible characters from `start` up to `end`.
+pub fn Sequence.text_between(self, start: Int, end: Int) -> Text {
+  require 0 <= start <= end <= @length()
+  claim utf8_chars(result) == chars_of(@letters()[start..end])
+
+  var text = "", position = start
+  while position < end {
+    invariant start <= position <= end and utf8_chars(text) == chars_of(@letters()[start..position])
+
+    spot = @locate(position)
+    run = @run_at(spot)
+    :visible(extent) = run.content else never
+    length = min(run.span.length - spot.offset, end - position)
+    (_, rest) = extent.cut(@store, run.span.length, spot.offset)
+    (part, _) = rest.cut(@store, run.span.length - spot.offset, length)
+    text.add(part.text(@store))
+    position += length
+  }
+
+  text
+}
+
 // Returns the id of the visible character at a position.
 pub fn Sequence.id_at(self, position: Int) -> CharId {
   require 0 <= position < @length()

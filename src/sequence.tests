@@ -46,6 +46,7 @@ test "a sequence of many pages agrees with a plain list of characters" {
       clock += text.char_count()
     } else {
       end = min(start + rng.below(9), plain.size)
+      expect sequence.text_between(start, end).char_list() == plain[start..end]
       for span in sequence.spans(start, end) { sequence.delete(span, deletion) }
       plain.remove_range(start, end)
       deleted += end - start
@@ -56,6 +57,7 @@ test "a sequence of many pages agrees with a plain list of characters" {
 
   expect sequence.pages.size > 20
   expect sequence.text().char_list() == plain
+  expect sequence.text_between(0, plain.size) == sequence.text()
 }
 
 test "a sweep frees the deleted text, and joins the run that it had split" {
