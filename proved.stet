@@ -7,7 +7,7 @@ import ./src/cells { Cell, belongs_between, is_visible, position_in, spells, swe
 import ./src/cells as plain
 import ./src/draft { Draft }
 import ./src/edits { Change, Edit }
-import ./src/ids { CharId, Span }
+import ./src/ids { CharId, Place, Span }
 import ./src/proofs/gaps { is_gone, is_later, without }
 import ./src/proofs/gaps
 import ./src/version { Version }
@@ -117,7 +117,8 @@ pub fn Twins.collect(edit self, stable: Version) {
   spec few = @collecting.sequence.cells()
   spec all = @hoarding.sequence.cells()
   spec was_gone = @gone
-  _ = @collecting.collect(stable)
+  var place = Place.end
+  _ = @collecting.collect(stable, edit place)
   spec removed = few.filter(cell => not @collecting.sequence.holds(cell.id))
   @gone = proof_only(@gone + removed.map(cell => cell.id))
   proof {

@@ -23,7 +23,7 @@ import ./src/draft { Draft }
 import ./src/edits { Change, Edit, Insertion, Update }
 import ./src/hindsight { Hindsight }
 import ./src/ids
-import ./src/ids { CharId, EditId, Span, count_is_full, max_saved_count }
+import ./src/ids { CharId, EditId, Place, Span, count_is_full, max_saved_count }
 import ./src/lamport { Lamport }
 import ./src/ledger { Acknowledgement, Ledger }
 import ./src/mailbox { Mailbox }
@@ -55,6 +55,9 @@ pub unique type Document {
 
   // The number of this participant's edits that `take_news` has returned.
   announced: Size = 0,
+
+  // This participant's latest deletion, unless they've undone it. It's neither saved nor sent.
+  undoable: Deletion? = none,
 }
   // No edit is forgotten while a participant may still need to be sent it.
   claim @mailbox.can_serve(@ledger)
@@ -92,6 +95,10 @@ pub unique type Document {
       }
     }
   }
+
+// The place is that of the first character, or of the next that's left once that's been collected.
+// So it pins no tombstone.
+data Deletion { text: Text, place: Place }
 
 // No character has changed or come back, and no comment has changed, since an earlier state.
 spec fn Document.follows(self, earlier: Document) -> Bool {
@@ -165,6 +172,7 @@ pub type EditError =
   | no_such_member
   | expelling_self
   | has_left
+  | nothing_to_undo
 
 pub EditError is Shown {
   fn text(self) -> Text {
@@ -175,6 +183,7 @@ pub EditError is Shown {
       :no_such_member => "that participant's invitation hasn't arrived"
       :expelling_self => "a participant can leave, but can't expel themselves"
       :has_left => "this participant has left the document"
+      :nothing_to_undo => "there's no deletion to undo"
     }
   }
 }
@@ -380,7 +389,26 @@ pub fn Document.insert(edit self, position: Int, text: Str) fails EditError {
 // Deletes the characters from `start` up to, but not including, `end`.
 pub fn Document.delete(edit self, start: Int, end: Int) fails EditError {
   @check_edit(start, end)
-  if start < end { @make(:delete(@draft.sequence.spans(start, end))) }
+  if start == end { return }
+
+  spans = @draft.sequence.spans(start, end)
+  @undoable = Deletion {
+    text: @draft.sequence.text_between(start, end),
+    place: :before(spans[0].first),
+  }
+
+  @make(:delete(spans))
+}
+
+// Types the text of this participant's latest deletion again, where its first character was, and
+// returns that position. It works once for each deletion, and only until a restart.
+pub fn Document.undo(edit self) -> ignorable Int fails EditError {
+  if @has_left() { fail :has_left }
+
+  deletion = @undoable.take() else fail :nothing_to_undo
+  position = @draft.sequence.position_of_place(deletion.place)
+  @insert(position, deletion.text)
+  position
 }
 
 // Puts this participant's cursor at a position. It stays just right of the character on its left,
@@ -683,7 +711,11 @@ pub fn Document.collect(edit self) -> ignorable Int {
   @mailbox.forget(stable)
   @mailbox.forget_strangers(@ledger)
   @ledger.forget_leavers()
-  @draft.collect(stable)
+
+  var place = @undoable?.place else Place.end
+  count = @draft.collect(stable, edit place)
+  if edit @undoable is some(deletion) { deletion.place = place }
+  count
 }
 
 // Says why this copy still has its tombstones, and who is holding up their collection.

@@ -3,7 +3,7 @@
 import ./anchors { Anchors }
 import ./cells { Cell, is_visible, position_in, swept }
 import ./cells as plain
-import ./ids { CharId }
+import ./ids { CharId, Place }
 import ./sequence { Sequence }
 import ./version { Version }
 
@@ -43,6 +43,7 @@ pub fn collect(
   edit horizon: Size,
   stable: Version,
   anchors: Anchors,
+  edit place: Place,
 ) -> Int {
   proved require every id: CharId { not anchors.is_pinned(id) or sequence.holds(id) }
   claim is_collected(sequence, old sequence, stable, anchors)
@@ -52,7 +53,7 @@ pub fn collect(
   spec was = sequence.cells()
   pinned = anchors.pinned()
   count = garbage_count(sequence, stable, pinned)
-  if count > 0 and sequence.sweep(stable, pinned) is some(latest) {
+  if count > 0 and sequence.sweep(stable, pinned, edit place) is some(latest) {
     horizon = max(horizon, latest.time)
   }
 

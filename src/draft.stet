@@ -7,7 +7,7 @@ import ./collector
 import ./comments
 import ./comments { Comment }
 import ./edits { Change, Edit, Insertion }
-import ./ids { CharId, EditId, Participant, Span, max_saved_count }
+import ./ids { CharId, EditId, Participant, Place, Span, max_saved_count }
 import ./lamport { Lamport }
 import ./sequence { Packed, Sequence }
 import ./version { Version }
@@ -256,7 +256,8 @@ fn Draft.delete(edit self, spans: [Span], deletion: EditId) {
 }
 
 // Removes the tombstones that aren't pinned and whose deletions are stable, and returns how many.
-pub fn Draft.collect(edit self, stable: Version) -> Int {
+// A place that's at one of them moves on to the next character that stays.
+pub fn Draft.collect(edit self, stable: Version, edit place: Place) -> Int {
   claim collector.is_collected(@sequence, old @sequence, stable, @anchors)
   claim identical(@anchors, old @anchors) and identical(@clock, old @clock)
   claim collector.has_risen(@horizon, old @horizon, @sequence, old @sequence)
@@ -267,7 +268,7 @@ pub fn Draft.collect(edit self, stable: Version) -> Int {
         and is_visible(@sequence.cells(), id) == is_visible((old self).sequence.cells(), id))
   }
 
-  collector.collect(edit @sequence, edit @horizon, stable, @anchors)
+  collector.collect(edit @sequence, edit @horizon, stable, @anchors, edit place)
 }
 
 // Returns the position of a participant's cursor, or none if they have none.

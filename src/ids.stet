@@ -37,6 +37,9 @@ pub fn CharId.plus(self, count: Int) -> CharId {
   CharId { time: @time + count, author: @author }
 }
 
+// Just left of a character, whether it's visible or deleted, or else past them all.
+pub type Place = before(CharId) | end
+
 // Characters with the same author and consecutive times.
 pub data Span { first: CharId, length: Size } where length > 0
 

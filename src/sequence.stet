@@ -12,7 +12,7 @@ import ./cells {
 }
 import ./cells as plain
 import ./directory { Directory }
-import ./ids { CharId, EditId, Participant, Span }
+import ./ids { CharId, EditId, Participant, Place, Span }
 import ./lamport { Lamport }
 import ./outline { Outline }
 import ./run_codec
@@ -209,6 +209,17 @@ pub fn Sequence.position_of(self, id: CharId) -> Size {
   @position_at(spot)
 }
 
+pub spec fn Sequence.has_place(self, place: Place) -> Bool {
+  if place is :before(id) { @holds(id) } else { true }
+}
+
+// Returns the number of visible characters before a place.
+pub fn Sequence.position_of_place(self, place: Place) -> Size {
+  proved require @has_place(place)
+
+  if place is :before(id) { @position_of(id) } else { @length() }
+}
+
 // Returns the edit that deleted a character that's here, or none if it's visible.
 pub fn Sequence.deletion_of(self, id: CharId) -> EditId? {
   proved require @holds(id)
@@ -400,8 +411,14 @@ pub fn Sequence.each_tombstone(self, visit: fn(Span, EditId)) {
 
 // Splices out the tombstones that aren't pinned and whose deletions are stable, by copying the rest
 // to a new sequence. That also frees the deleted text, and joins runs that are now neighbors.
-// Returns the latest character that it removed.
-pub fn Sequence.sweep(edit self, stable: Version, pinned: Set<CharId>) -> ignorable CharId? {
+// Returns the latest character that it removed. A place that's at a removed character moves on to
+// the next one that stays.
+pub fn Sequence.sweep(
+  edit self,
+  stable: Version,
+  pinned: Set<CharId>,
+  edit place: Place,
+) -> ignorable CharId? {
   proved require every id in pinned { @holds(id) }
   claim @cells() == swept((old self).cells(), stable, pinned)
   claim result == latest_garbage((old self).cells(), stable, pinned)
@@ -414,7 +431,7 @@ pub fn Sequence.sweep(edit self, stable: Version, pinned: Set<CharId>) -> ignora
   }
 
   var kept = Sequence.new(), latest_removed: CharId? = none, follows_removal = false
-  var gap = @start()
+  var gap = @start(), is_place_removed = false
   spec var done: [Cell] = []
   while @next_run(edit gap) is some(run) {
     invariant @is_gap(gap) and done == @left(gap) and kept.cells() == swept(done, stable, pinned)
@@ -430,7 +447,17 @@ pub fn Sequence.sweep(edit self, stable: Version, pinned: Set<CharId>) -> ignora
       last = run.span.first.plus(run.span.length - 1)
       latest_removed = max(latest_removed else last, last)
       follows_removal = true
+      if place is :before(id) and id.author == last.author and run.span.first <= id <= last {
+        place = :end
+        is_place_removed = true
+      }
+
       continue
+    }
+
+    if is_place_removed {
+      place = :before(run.span.first)
+      is_place_removed = false
     }
 
     // Every insertion still to come is later than every removed character, so a run that's earlier

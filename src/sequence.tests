@@ -66,8 +66,10 @@ test "a sweep frees the deleted text, and joins the run that it had split" {
   sequence.insert(id(1, ann), id(3, bo), "typo")
   sequence.delete(Span { first: id(3, bo), length: 4 }, deletion)
   stable.add(deletion)
-  sequence.sweep(stable, Set())
+  var place = Place.before(id(4, bo))
+  sequence.sweep(stable, Set(), edit place)
   expect sequence.store == "ab" and sequence.pages[0].size == 1
+  expect place == :before(id(2, ann))
 }
 
 test "packed runs that don't add up are refused" {
@@ -97,6 +99,7 @@ test "packed runs that don't add up are refused" {
 test "a large sequence that's swept shows the same text as one that never is" {
   var rng = random.new(each(0..3)), stable = Version.new()
   var swept = Sequence.new(), kept = Sequence.new(), floor = 0
+  var place = Place.end, kept_place = Place.end
   stable.add(deletion)
   for step in 1..4000 {
     start = rng.below(kept.length() + 1)
@@ -106,6 +109,11 @@ test "a large sequence that's swept shows the same text as one that never is" {
       swept.insert(after, first, "{step}é")
       kept.insert(after, first, "{step}é")
     } else {
+      if step % 100 < 50 and start < kept.length() {
+        place = :before(kept.id_at(start))
+        kept_place = place
+      }
+
       for span in kept.spans(start, min(start + rng.below(9), kept.length())) {
         swept.delete(span, deletion)
         kept.delete(span, deletion)
@@ -114,9 +122,11 @@ test "a large sequence that's swept shows the same text as one that never is" {
     }
 
     if step % 100 == 0 {
-      swept.sweep(stable, Set())
+      swept.sweep(stable, Set(), edit place)
       expect swept.tombstone_count == 0 and swept.text() == kept.text()
     }
+
+    expect swept.position_of_place(place) == kept.position_of_place(kept_place)
   }
 
   expect swept.pages.size > 100
@@ -126,6 +136,7 @@ test "a large sequence that's swept shows the same text as one that never is" {
 test "a tiny sequence that's swept and reloaded shows the same text as one that never is" {
   var rng = random.new(each(0..300)), stable = Version.new(), clock = Lamport.new()
   var swept = Sequence.new(), kept = Sequence.new(), floor = 0
+  var place = Place.end, kept_place = Place.end
   stable.add(deletion)
   for author in [ann, bo] { clock.observe(Span { first: id(1, author), length: 1000 }) }
   for step in 0..80 {
@@ -139,13 +150,19 @@ test "a tiny sequence that's swept and reloaded shows the same text as one that 
       kept.insert(after, first, "{Char(u8('0' + step))}")
     } else {
       span = Span { first: kept.id_at(rng.below(kept.length())), length: 1 }
+      if step % 4 == 0 {
+        place = :before(span.first)
+        kept_place = place
+      }
+
       swept.delete(span, deletion)
       kept.delete(span, deletion)
       floor = max(floor, span.first.time)
-      swept.sweep(stable, Set())
+      swept.sweep(stable, Set(), edit place)
       swept = Sequence.unpack(swept.pack(), clock, stable) else panic("a packed sequence unpacks")
     }
 
     expect swept.text() == kept.text()
+    expect swept.position_of_place(place) == kept.position_of_place(kept_place)
   }
 }
