@@ -3,7 +3,7 @@
 
 import random
 import ./src/run_codec { PackedRun }
-import ./tests/model { Action, Event, Known, Model, Remark, text_of }
+import ./tests/model { Action, Event, Known, Mark, Model, Remark, text_of }
 import ./tests/tampering { garbled }
 
 const max_laptops = 5
@@ -12,6 +12,7 @@ const max_laptops = 5
 type Step =
   | insert(u8, u8)
   | delete(u8, u8)
+  | undo
   | invite
   | leave
   | expel(u8)
@@ -26,7 +27,12 @@ type Step =
   | collect
   | restart
 
-type Laptop { document: Document, received: Known, unannounced: Known = Set() }
+type Laptop {
+  document: Document,
+  received: Known,
+  unannounced: Known = Set(),
+  undoable: List<Mark>? = none,
+}
 
 // An update, and the model's events that its recipient should have once it's merged.
 data Parcel { update: List<u8>, events: Known, from: Int, sender_knew: Known, is_news: Bool }
@@ -61,11 +67,14 @@ fn Session.active(self) -> List<Int> {
 
 fn Session.step(edit self, laptop: u8, step: Step) {
   at = Int(laptop) % @laptops.size
-  if @has_left(at) and step is not :post_news | :post_update(_) | :collect | :restart { return }
+  if @has_left(at) and step is not :undo | :post_news | :post_update(_) | :collect | :restart {
+    return
+  }
 
   match step {
     :insert(place, size) => @insert(at, place, size)
     :delete(place, size) => @delete(at, place, size)
+    :undo => @undo(at)
     :invite => if @laptops.size < max_laptops { @invite(at) }
     :leave => if @active().size > 1 {
       @laptops[at].document.leave()
@@ -94,6 +103,7 @@ fn Session.step(edit self, laptop: u8, step: Step) {
     :collect => @collect(at)
     :restart => {
       @laptops[at].document = Document.load(@laptops[at].document.save())
+      @laptops[at].undoable = none
       @check(at)
     }
   }
@@ -124,7 +134,23 @@ fn Session.insert(edit self, at: Int, place: u8, size: u8) {
 fn Session.delete(edit self, at: Int, place: u8, size: u8) {
   (start, end) = @range(at, place, size)
   @laptops[at].document.delete(start, end)
-  if start < end { @record(at, :deleted(@model.marks(@known(at), start, end))) }
+  if start == end { return }
+
+  marks = @model.marks(@known(at), start, end)
+  @laptops[at].undoable = marks
+  @record(at, :deleted(marks))
+}
+
+fn Session.undo(edit self, at: Int) {
+  if @has_left(at) {
+    expect @laptops[at].document.undo() fails :has_left
+  } else if @laptops[at].undoable.take() is some(marks) {
+    (position, text) = @model.undoing(@known(at), marks)
+    expect @laptops[at].document.undo() == position
+    @record(at, @model.typing(@known(at), @id(at), position, text))
+  } else {
+    expect @laptops[at].document.undo() fails :nothing_to_undo
+  }
 }
 
 fn Session.invite(edit self, at: Int) {
@@ -441,6 +467,7 @@ fn random_step(edit rng: random.Rng) -> Step {
     84..=85 => :resolve(a)
     86 if a < 128 => :leave
     87..=88 => :restart
+    89..=91 => :undo
     else => :hear_from(a)
   }
 }
@@ -470,6 +497,31 @@ test "long sessions on a very short text agree with the model" {
     session.step(laptop, :collect)
   }
 
+  session.finish()
+}
+
+// Most of these undos come after the first deleted character has been collected, and often after
+// its neighbors have been too.
+test "late undos on a short text agree with the model" {
+  set_time_limit(120s)
+  var rng = random.new(each(0..60)), session = Session.new()
+  for _ in 0..2 { session.step(0, :invite) }
+  for _ in 0..150 {
+    laptop = u8(rng.below(3))
+    is_long = session.laptops[laptop].document.length() > 5
+    is_waiting = laptop == 0 and session.laptops[0].undoable is not none
+    session.step(laptop, match rng.below(20) {
+      0 => :move_cursor(u8(rng.below(256)))
+      1 => :undo
+      2..=7 if is_long and not is_waiting => :delete(u8(rng.below(256)), u8(rng.below(3)))
+      2..=7 => :insert(u8(rng.below(256)), u8(rng.below(2)))
+      else => :hear_from(u8(rng.below(3)))
+    })
+
+    session.step(laptop, :collect)
+  }
+
+  for laptop in 0..3 { session.step(u8(laptop), :undo) }
   session.finish()
 }
 
@@ -818,6 +870,9 @@ fn work_on(edit document: Document, edit rng: random.Rng) {
   document.insert(position, "môre")
   document.add_comment(0, document.length(), "All of it")
   document.move_cursor(position + 1)
+  document.delete(position, position + 2)
+  document.collect()
+  expect document.undo() == position
   document.delete(position, document.length())
   document.resolve_comment(document.comments()[0].id)
   var guest = document.invite("guest")

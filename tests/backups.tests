@@ -75,6 +75,7 @@ fn Laptop.make_edit(edit self, edit rng: random.Rng) {
     7..=8 => @document.move_cursor(at)
     9 if at < length => @document.add_comment(at, length, "Why?")
     10 if rng.chance(0.5) => @document.leave()
+    11..=13 => _ = @document.undo() catch :nothing_to_undo {}
     else => @document.insert(at, "{Char(u8('a' + rng.below(26)))}".repeat(1 + rng.below(2)))
   }
 

@@ -107,6 +107,14 @@ pub fn Model.marks(self, known: Known, start: Int, end: Int) -> List<Mark> {
   @visible(known)[start..end].map(letter => letter.mark)
 }
 
+// Returns where a deletion's letters come back if it's undone, and what they say.
+pub fn Model.undoing(self, known: Known, marks: [Mark]) -> (Int, Text) {
+  (
+    @count_before(known, marks[0]),
+    text_of(@letters(known).filter(letter => marks.has(letter.mark))),
+  )
+}
+
 // Returns none if an author has no cursor, and otherwise the letter that it follows, if any.
 fn Model.cursor_mark(self, known: Known, author: u64) -> Mark?? {
   if @expelled(known).has(author) { return none }
