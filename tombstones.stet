@@ -391,12 +391,8 @@ pub fn Document.delete(edit self, start: Int, end: Int) fails EditError {
   @check_edit(start, end)
   if start == end { return }
 
-  spans = @draft.sequence.spans(start, end)
-  @undoable = Deletion {
-    text: @draft.sequence.text_between(start, end),
-    place: :before(spans[0].first),
-  }
-
+  (spans, text) = @draft.select(start, end)
+  @undoable = Deletion { text, place: :before(spans[0].first) }
   @make(:delete(spans))
 }
 

@@ -255,6 +255,13 @@ fn Draft.delete(edit self, spans: [Span], deletion: EditId) {
   proof plain.deletion_keeps(was, spans, deletion)
 }
 
+// Returns the ids and the text of characters that are about to be deleted.
+pub fn Draft.select(edit self, start: Int, end: Int) -> (List<Span>, Text) {
+  require 0 <= start <= end <= @sequence.length()
+
+  @sequence.select(start, end)
+}
+
 // Removes the tombstones that aren't pinned and whose deletions are stable, and returns how many.
 // A place that's at one of them moves on to the next character that stays.
 pub fn Draft.collect(edit self, stable: Version, edit place: Place) -> Int {

@@ -89,28 +89,6 @@ pub fn Sequence.text(self) -> Text {
   text
 }
 
-// Returns the visible characters from `start` up to `end`.
-pub fn Sequence.text_between(self, start: Int, end: Int) -> Text {
-  require 0 <= start <= end <= @length()
-  claim utf8_chars(result) == chars_of(@letters()[start..end])
-
-  var text = "", position = start
-  while position < end {
-    invariant start <= position <= end and utf8_chars(text) == chars_of(@letters()[start..position])
-
-    spot = @locate(position)
-    run = @run_at(spot)
-    :visible(extent) = run.content else never
-    length = min(run.span.length - spot.offset, end - position)
-    (_, rest) = extent.cut(@store, run.span.length, spot.offset)
-    (part, _) = rest.cut(@store, run.span.length - spot.offset, length)
-    text.add(part.text(@store))
-    position += length
-  }
-
-  text
-}
-
 // Returns the id of the visible character at a position.
 pub fn Sequence.id_at(self, position: Int) -> CharId {
   require 0 <= position < @length()
@@ -158,6 +136,27 @@ pub fn Sequence.spans(self, start: Int, end: Int) -> List<Span> {
   }
 
   spans
+}
+
+// Returns the same ids as `spans`, and their text. It gives them runs of their own, which deleting
+// them would have to do anyway, so that no run is scanned twice for the place to cut it.
+pub fn Sequence.select(edit self, start: Int, end: Int) -> (List<Span>, Text) {
+  require 0 <= start <= end <= @length()
+
+  var spans = List<Span>(), text = "", position = start
+  while position < end {
+    spot = @locate(position)
+    length = min(@run_at(spot).span.length - spot.offset, end - position)
+    gap = @carve(spot, length)
+    run = @pages[gap.page][gap.slot]
+    :visible(extent) = run.content else never
+    add_span(edit spans, run.span)
+    text.add(extent.text(@store))
+    _ = @balance(gap)
+    position += length
+  }
+
+  (spans, text)
 }
 
 fn add_span(edit spans: List<Span>, span: Span) {
