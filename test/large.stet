@@ -112,6 +112,40 @@ fn many_expulsions() {
   insist(founder.collect() == 1, "the expelled aren't")
 }
 
+// A long paste with much scattered typing in it is deleted and collected, and then comes back.
+fn long_undo() {
+  var rng = random.new(1), ann = Document.new("large", "Ann")
+  ann.insert(0, "é🚲".repeat(2_500_000))
+  var bo = ann.invite("Bo")
+  for _ in 0..100_000 { bo.insert(rng.below(bo.length() + 1), "b") }
+  bo.insert(0, "[")
+  bo.insert(bo.length(), "]")
+  ann.merge(bo.update_for(ann.me()))
+
+  text = ann.text()
+  ann.delete(1, ann.length() - 1)
+  bo.merge(ann.update_for(bo.me()))
+  ann.merge(bo.update_for(ann.me()))
+  insist(ann.collect() == 5_100_000 and ann.save().size < 500, "the undo keeps no tombstone")
+  insist(ann.undo() == 1 and ann.text() == text, "all of the text comes back")
+  bo.merge(ann.update_for(bo.me()))
+  insist(bo.text() == text, "it comes back for everyone")
+}
+
+// Neither deleting nor undoing may take time in proportion to the document.
+fn many_undos() {
+  var rng = random.new(1), ann = Document.new("large", "Ann")
+  text = "a bus lane".repeat(500_000)
+  ann.insert(0, text)
+  for _ in 0..200_000 {
+    start = rng.below(ann.length() - 4)
+    ann.delete(start, start + 4)
+    insist(ann.undo() == start, "the text comes back where it was")
+  }
+
+  insist(ann.text() == text and ann.collect() == 800_000, "nothing has changed")
+}
+
 fn main() {
   long_paste()
   backward_delivery()
@@ -119,4 +153,6 @@ fn main() {
   long_clash()
   lost_laptop()
   many_expulsions()
+  long_undo()
+  many_undos()
 }
