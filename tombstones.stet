@@ -14,7 +14,7 @@ import bytes
 import bytes { Bytes }
 import xxh
 import ./src/anchors { Anchors, Cursor, Note }
-import ./src/cells { Letter, chars_of, covers, has_letter }
+import ./src/cells { Letter, chars_of, covers, has_letter, has_place }
 import ./src/checksum
 import ./src/collector
 import ./src/comments
@@ -82,6 +82,9 @@ pub unique type Document {
 
   // Each edit that this participant goes on to make will be news.
   claim @announced <= @ledger.applied.count(@ledger.me)
+
+  // A deletion that can be undone always has a place to come back to.
+  claim if @undoable is some(deletion) { has_place(@draft.sequence.cells(), deletion.place) }
 
   // Comments never slip. See `comment_never_slips`.
   claim every pub method { @follows(old self) }

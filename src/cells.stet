@@ -1,7 +1,7 @@
 // What a sequence stands for: a plain list with a cell for each character, and what inserting,
 // deleting and sweeping do to it. The sequence's claims are in these terms. Nothing here runs.
 
-import ./ids { CharId, EditId, Span }
+import ./ids { CharId, EditId, Place, Span }
 import ./version { Version }
 
 // A visible character has its Unicode number, and a tombstone has the edit that deleted it.
@@ -122,6 +122,15 @@ pub spec fn position_in(cells: [Cell], id: CharId) -> Int {
   letters_in(cells[..cells.find_where(cell => cell.id == id) else 0]).size
 }
 
+pub spec fn has_place(cells: [Cell], place: Place) -> Bool {
+  if place is :before(id) { has_id(cells, id) } else { true }
+}
+
+pub spec fn left_of(cells: [Cell], place: Place) -> [Cell] {
+  :before(id) = place else return cells
+  cells[..cells.find_where(cell => cell.id == id) else cells.size]
+}
+
 pub spec fn is_visible(cells: [Cell], id: CharId) -> Bool {
   any cell in cells { cell.id == id and cell.state is :visible(_) }
 }
@@ -149,6 +158,15 @@ pub proof fn position_is(cells: [Cell], at: Int) {
   require are_unique(cells), 0 <= at < cells.size
   claim position_in(cells, cells[at].id) == letters_in(cells[..at]).size
   claim every other, cell in cells { other == at or cell.id != cells[at].id }
+}
+
+pub proof fn left_of_join(left: [Cell], right: [Cell], place: Place) {
+  claim left_of(left + right, place)
+    == if place is :before(id) and has_id(left, id) {
+      left_of(left, place)
+    } else {
+      left + left_of(right, place)
+    }
 }
 
 // The letters are the visible cells.

@@ -1,7 +1,7 @@
 // Marks the tombstones that are still needed, and has the rest swept away.
 
 import ./anchors { Anchors }
-import ./cells { Cell, is_visible, position_in, swept }
+import ./cells { Cell, has_place, is_visible, left_of, letters_in, position_in, swept }
 import ./cells as plain
 import ./ids { CharId, Place }
 import ./sequence { Sequence }
@@ -29,6 +29,23 @@ pub spec fn is_collected(now: Sequence, was: Sequence, stable: Version, anchors:
     and any pinned: Set<CharId> { now.cells() == swept(was.cells(), stable, pinned) }
 }
 
+// A place has the same cells on its left, but for those that were swept away.
+pub spec fn has_kept_place(
+  now: Sequence,
+  place: Place,
+  was: Sequence,
+  earlier: Place,
+  stable: Version,
+) -> Bool {
+  left = left_of(was.cells(), earlier)
+  has_place(now.cells(), place)
+    and letters_in(left_of(now.cells(), place)) == letters_in(left)
+    and any pinned: Set<CharId> {
+      now.cells() == swept(was.cells(), stable, pinned)
+        and left_of(now.cells(), place) == swept(left, stable, pinned)
+    }
+}
+
 // A horizon has risen to the time of the latest character that was removed, and no further.
 pub spec fn has_risen(horizon: Int, earlier: Int, now: Sequence, was: Sequence) -> Bool {
   horizon >= earlier
@@ -46,11 +63,14 @@ pub fn collect(
   edit place: Place,
 ) -> Int {
   proved require every id: CharId { not anchors.is_pinned(id) or sequence.holds(id) }
+  proved require has_place(sequence.cells(), place)
   claim is_collected(sequence, old sequence, stable, anchors)
+  claim has_kept_place(sequence, place, old sequence, old place, stable)
   claim has_risen(horizon, old horizon, sequence, old sequence)
   claim result == old sequence.tombstone_count - sequence.tombstone_count
 
   spec was = sequence.cells()
+  spec left = left_of(was, place)
   pinned = anchors.pinned()
   count = garbage_count(sequence, stable, pinned)
   if count > 0 and sequence.sweep(stable, pinned, edit place) is some(latest) {
@@ -59,7 +79,9 @@ pub fn collect(
 
   proof {
     if count == 0 { plain.sweeps_nothing(was, stable, pinned) }
+    if count == 0 { plain.sweeps_nothing(left, stable, pinned) }
     plain.sweep_keeps(was, stable, pinned)
+    plain.sweep_keeps(left, stable, pinned)
     plain.sweep_moves_nothing(was, stable, pinned)
     plain.latest_garbage_is(was, stable, pinned)
     plain.ids_are_apart(was)

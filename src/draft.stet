@@ -1,7 +1,10 @@
 // A document's text, with the cursors and comments on it, and the clock that names its characters.
 
 import ./anchors { Anchors, Note }
-import ./cells { covers, has_id, has_letter, is_inserted, is_visible, position_in, with_deleted }
+import ./cells {
+  chars_of, covers, has_id, has_letter, has_place, is_inserted, is_visible, position_in,
+  with_deleted,
+}
 import ./cells as plain
 import ./collector
 import ./comments
@@ -160,6 +163,7 @@ pub fn Draft.apply(edit self, next: Edit) {
   proved require @can_apply(next)
   spec was = (old self).sequence.cells()
   claim @follows(old self) and @has_commented(old self, next.id, next.change)
+  claim every id: CharId { not has_id(was, id) or @sequence.holds(id) }
   claim match next.change {
     :insert(Insertion { after, time, text }) => is_inserted(
       @sequence.cells(),
@@ -258,6 +262,12 @@ fn Draft.delete(edit self, spans: [Span], deletion: EditId) {
 // Returns the ids and the text of characters that are about to be deleted.
 pub fn Draft.select(edit self, start: Int, end: Int) -> (List<Span>, Text) {
   require 0 <= start <= end <= @sequence.length()
+  spec letters = (old @sequence).letters()
+  claim @sequence.cells() == (old @sequence).cells()
+  claim identical(@anchors, old @anchors) and identical(@clock, old @clock)
+  claim utf8_chars(result.1) == chars_of(letters[start..end])
+  claim start == end
+    or (result.0.first()?.first == letters[start].id and @could_make(:delete(result.0)))
 
   @sequence.select(start, end)
 }
@@ -265,7 +275,9 @@ pub fn Draft.select(edit self, start: Int, end: Int) -> (List<Span>, Text) {
 // Removes the tombstones that aren't pinned and whose deletions are stable, and returns how many.
 // A place that's at one of them moves on to the next character that stays.
 pub fn Draft.collect(edit self, stable: Version, edit place: Place) -> Int {
+  proved require has_place(@sequence.cells(), place)
   claim collector.is_collected(@sequence, old @sequence, stable, @anchors)
+  claim collector.has_kept_place(@sequence, place, old @sequence, old place, stable)
   claim identical(@anchors, old @anchors) and identical(@clock, old @clock)
   claim collector.has_risen(@horizon, old @horizon, @sequence, old @sequence)
   claim result == old @sequence.tombstone_count - @sequence.tombstone_count

@@ -7,8 +7,9 @@
 part packing, pages, proofs/sequence
 
 import ./cells {
-  Cell, Letter, are_unique, belongs_between, chars_of, covers, has_id, has_passed, is_inserted,
-  is_visible, latest_garbage, letters_in, position_in, spells, swept, with_deleted,
+  Cell, Letter, are_unique, belongs_between, chars_of, covers, has_id, has_passed, has_place,
+  left_of, is_inserted, is_visible, latest_garbage, letters_in, position_in, spells, swept,
+  with_deleted,
 }
 import ./cells as plain
 import ./directory { Directory }
@@ -142,14 +143,50 @@ pub fn Sequence.spans(self, start: Int, end: Int) -> List<Span> {
 // them would have to do anyway, so that no run is scanned twice for the place to cut it.
 pub fn Sequence.select(edit self, start: Int, end: Int) -> (List<Span>, Text) {
   require 0 <= start <= end <= @length()
+  spec letters = (old self).letters()
+  claim @cells() == (old self).cells() and utf8_chars(result.1) == chars_of(letters[start..end])
+  claim start == end or result.0.first()?.first == letters[start].id
+  claim every id: CharId {
+    covers(result.0, id) == any at in start..end { letters[at].id == id }
+  }
+
+  claim every span in result.0 { span.length <= Size.largest() - span.first.time }
 
   var spans = List<Span>(), text = "", position = start
   while position < end {
+    invariant start <= position <= end and @cells() == (old self).cells()
+    invariant utf8_chars(text) == chars_of(letters[start..position])
+    invariant if position == start {
+      spans.is_empty()
+    } else {
+      spans.first()?.first == letters[start].id
+    }
+
+    invariant every id: CharId {
+      covers(spans, id) == any at in start..position { letters[at].id == id }
+    }
+
     spot = @locate(position)
+    proof @letters_at(spot.gap)
     length = min(@run_at(spot).span.length - spot.offset, end - position)
     gap = @carve(spot, length)
     run = @pages[gap.page][gap.slot]
     :visible(extent) = run.content else never
+    prove every id: CharId {
+      run.span.has(id) == any at in position..position + length { letters[at].id == id }
+    } by {
+      if run.span.has(id) {
+        prove letters[position + id.time - run.span.first.time].id == id
+      }
+    }
+
+    proof {
+      @letters_at(gap)
+      @has_unique_letters()
+      prove extent.chars == chars_of(letters[position..position + length])
+      utf8_chars_join(text, extent.text(@store))
+    }
+
     add_span(edit spans, run.span)
     text.add(extent.text(@store))
     _ = @balance(gap)
@@ -164,6 +201,7 @@ fn add_span(edit spans: List<Span>, span: Span) {
   claim not spans.is_empty()
     and every each in spans { each.length <= Size.largest() - each.first.time }
   claim every id: CharId { covers(spans, id) == (covers(old spans, id) or span.has(id)) }
+  claim spans[0].first == ((old spans).first()?.first else span.first)
 
   if edit spans.last() is some(last) and last.end() == span.first {
     last.length += span.length
@@ -208,13 +246,10 @@ pub fn Sequence.position_of(self, id: CharId) -> Size {
   @position_at(spot)
 }
 
-pub spec fn Sequence.has_place(self, place: Place) -> Bool {
-  if place is :before(id) { @holds(id) } else { true }
-}
-
 // Returns the number of visible characters before a place.
 pub fn Sequence.position_of_place(self, place: Place) -> Size {
-  proved require @has_place(place)
+  proved require has_place(@cells(), place)
+  claim result == letters_in(left_of(@cells(), place)).size <= @letters().size
 
   if place is :before(id) { @position_of(id) } else { @length() }
 }
@@ -418,8 +453,10 @@ pub fn Sequence.sweep(
   pinned: Set<CharId>,
   edit place: Place,
 ) -> ignorable CharId? {
-  proved require every id in pinned { @holds(id) }
+  proved require has_place(@cells(), place) and every id in pinned { @holds(id) }
   claim @cells() == swept((old self).cells(), stable, pinned)
+  claim has_place(@cells(), place)
+    and left_of(@cells(), place) == swept(left_of((old self).cells(), old place), stable, pinned)
   claim result == latest_garbage((old self).cells(), stable, pinned)
 
   for id in pinned {
@@ -437,12 +474,24 @@ pub fn Sequence.sweep(
     invariant latest_removed == latest_garbage(done, stable, pinned)
     invariant follows_removal == (done.last() is some(cell) and cell.is_garbage(stable, pinned))
 
+    invariant is_carried(done, old place, place, is_place_removed, stable, pinned)
+
     spec before = done
     spec done = done + run.cells()
+    proof {
+      @is_cut_at(gap)
+      plain.unique_join(done, @right(gap))
+      plain.unique_join(before, run.cells())
+    }
+
     if run.content is :deleted(deletion)
         and stable.has(deletion)
         and not pinned.has(run.span.first) {
-      proof sweeps_garbage(before, run, run.span.length, stable, pinned)
+      proof {
+        sweeps_garbage(before, run, run.span.length, stable, pinned)
+        carries_over(before, run, old place, place, is_place_removed, stable, pinned)
+      }
+
       last = run.span.first.plus(run.span.length - 1)
       latest_removed = max(latest_removed else last, last)
       follows_removal = true
@@ -452,11 +501,6 @@ pub fn Sequence.sweep(
       }
 
       continue
-    }
-
-    if is_place_removed {
-      place = :before(run.span.first)
-      is_place_removed = false
     }
 
     // Every insertion still to come is later than every removed character, so a run that's earlier
@@ -472,8 +516,7 @@ pub fn Sequence.sweep(
     copied = Run { span: run.span, content, is_fence }
     proof {
       sweeps_past(before, run, copied, run.span.length, stable, pinned)
-      @is_cut_at(gap)
-      plain.unique_join(done, @right(gap))
+      carries_past(before, run, copied, old place, place, is_place_removed, stable, pinned)
       plain.sweep_keeps(before, stable, pinned)
       prove every id: CharId {
         not run.span.has(id) or run.cells()[id.time - run.span.first.time].id == id
@@ -482,6 +525,10 @@ pub fn Sequence.sweep(
 
     kept.append(copied)
     follows_removal = false
+    if is_place_removed {
+      place = :before(run.span.first)
+      is_place_removed = false
+    }
   }
 
   kept.store.shrink_to_fit()

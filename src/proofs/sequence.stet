@@ -515,6 +515,27 @@ proof fn lists_moved(
   prove every id: CharId { not has_start(now[added], id) or before.page_of(id) == page }
 }
 
+// Once a sweep has been through a place's cell, the place has what's left of the cells that were
+// before it. It's at the end for as long as it waits for a cell that stays.
+spec fn is_carried(
+  done: [Cell],
+  was: Place,
+  now: Place,
+  is_waiting: Bool,
+  stable: Version,
+  pinned: Set<CharId>,
+) -> Bool {
+  opaque
+  kept = swept(done, stable, pinned)
+  if was is :before(id) and has_id(done, id) {
+    is_waiting == (now is :end)
+      and has_place(kept, now)
+      and left_of(kept, now) == swept(left_of(done, was), stable, pinned)
+  } else {
+    now == was and not is_waiting
+  }
+}
+
 // A sweep drops the first `count` cells of a run of garbage.
 proof fn sweeps_garbage(
   before: [Cell],
@@ -537,7 +558,23 @@ proof fn sweeps_garbage(
   if count > 1 { sweeps_garbage(before, run, count - 1, stable, pinned) }
 }
 
-// A sweep keeps the first `count` cells of any other run, and may change only its fence.
+// A run has no garbage, and its copy differs only in having the fence that a sweep gives it.
+spec fn is_copy(
+  before: [Cell],
+  run: Run,
+  copied: Run,
+  stable: Version,
+  pinned: Set<CharId>,
+) -> Bool {
+  follows_garbage = before.last() is some(cell) and cell.is_garbage(stable, pinned)
+  is_early = latest_garbage(before, stable, pinned) is some(latest) and run.span.first < latest
+  every cell in run.cells() { not cell.is_garbage(stable, pinned) }
+    and copied.span == run.span
+    and every at in 0..run.span.length { copied.state_at(at) == run.state_at(at) }
+    and copied.is_fence == ((run.is_fence or follows_garbage) and not is_early)
+}
+
+// A sweep keeps the first `count` cells of such a run.
 proof fn sweeps_past(
   before: [Cell],
   run: Run,
@@ -546,15 +583,7 @@ proof fn sweeps_past(
   stable: Version,
   pinned: Set<CharId>,
 ) {
-  require 0 < count <= run.span.length,
-    every cell in run.cells() { not cell.is_garbage(stable, pinned) }
-  require copied.span == run.span,
-    every at in 0..run.span.length { copied.state_at(at) == run.state_at(at) }
-
-  spec follows_garbage = before.last() is some(cell) and cell.is_garbage(stable, pinned)
-  spec is_early = latest_garbage(before, stable, pinned) is some(latest) and run.span.first < latest
-
-  require copied.is_fence == ((run.is_fence or follows_garbage) and not is_early)
+  require 0 < count <= run.span.length, is_copy(before, run, copied, stable, pinned)
 
   spec done = before + run.cells()[..count]
   claim swept(done, stable, pinned) == swept(before, stable, pinned) + copied.cells()[..count]
@@ -563,4 +592,80 @@ proof fn sweeps_past(
   decreases count
 
   if count > 1 { sweeps_past(before, run, copied, count - 1, stable, pinned) }
+}
+
+// The cells of a run that are left of a place.
+proof fn cuts_run(run: Run, id: CharId) {
+  claim has_id(run.cells(), id) == run.span.has(id)
+  claim left_of(run.cells(), :before(id))
+    == if run.span.has(id) { run.cells()[..id.time - run.span.first.time] } else { run.cells() }
+
+  run.has_its_ids()
+}
+
+// A place that's in a run of garbage starts to wait.
+proof fn carries_over(
+  before: [Cell],
+  run: Run,
+  was: Place,
+  now: Place,
+  is_waiting: Bool,
+  stable: Version,
+  pinned: Set<CharId>,
+) {
+  require is_carried(before, was, now, is_waiting, stable, pinned)
+  require every cell in run.cells() {
+    cell.is_garbage(stable, pinned) and not has_id(before, cell.id)
+  }
+
+  spec is_removed = now is :before(id) and run.span.has(id)
+  claim is_carried(
+    before + run.cells(),
+    was,
+    if is_removed { :end } else { now },
+    is_waiting or is_removed,
+    stable,
+    pinned,
+  )
+
+  sweeps_garbage(before, run, run.span.length, stable, pinned)
+  plain.sweep_keeps(before, stable, pinned)
+  plain.left_of_join(before, run.cells(), was)
+  run.has_its_ids()
+  if was is :before(id) {
+    cuts_run(run, id)
+    offset = id.time - run.span.first.time
+    if run.span.has(id) and offset > 0 { sweeps_garbage(before, run, offset, stable, pinned) }
+  }
+}
+
+// It stops waiting at the start of any other run.
+proof fn carries_past(
+  before: [Cell],
+  run: Run,
+  copied: Run,
+  was: Place,
+  now: Place,
+  is_waiting: Bool,
+  stable: Version,
+  pinned: Set<CharId>,
+) {
+  require is_carried(before, was, now, is_waiting, stable, pinned)
+  require every cell in run.cells() { not has_id(before, cell.id) }
+  require is_copy(before, run, copied, stable, pinned)
+
+  spec next = if is_waiting { Place.before(run.span.first) } else { now }
+  claim is_carried(before + run.cells(), was, next, false, stable, pinned)
+
+  sweeps_past(before, run, copied, run.span.length, stable, pinned)
+  plain.sweep_keeps(before, stable, pinned)
+  plain.left_of_join(before, run.cells(), was)
+  plain.left_of_join(swept(before, stable, pinned), copied.cells(), next)
+  run.has_its_ids()
+  if next is :before(id) { cuts_run(copied, id) }
+  if was is :before(id) {
+    cuts_run(run, id)
+    offset = id.time - run.span.first.time
+    if run.span.has(id) and offset > 0 { sweeps_past(before, run, copied, offset, stable, pinned) }
+  }
 }
