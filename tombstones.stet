@@ -14,7 +14,8 @@ import bytes
 import bytes { Bytes }
 import xxh
 import ./src/anchors { Anchors, Cursor, Note }
-import ./src/cells { Letter, chars_of, covers, has_letter, has_place }
+import ./src/cells { Letter, chars_of, covers, has_letter, has_place, left_of, letters_in }
+import ./src/cells as plain
 import ./src/checksum
 import ./src/collector
 import ./src/comments
@@ -86,6 +87,9 @@ pub unique type Document {
   // A deletion that can be undone always has a place to come back to.
   claim if @undoable is some(deletion) { has_place(@draft.sequence.cells(), deletion.place) }
 
+  // Whatever else anyone does makes no difference to what can be undone.
+  claim every pub method except [delete, undo, collect] { identical(@undoable, old @undoable) }
+
   // Comments never slip. See `comment_never_slips`.
   claim every pub method { @follows(old self) }
 
@@ -102,6 +106,11 @@ pub unique type Document {
 // The place is that of the first character, or of the next that's left once that's been collected.
 // So it pins no tombstone.
 data Deletion { text: Text, place: Place }
+
+// The text is what it was earlier, with more at a position. The other characters keep their ids.
+spec fn Document.has_typed(self, earlier: Document, position: Int, text: [Int]) -> Bool {
+  plain.is_typed(@draft.sequence.letters(), earlier.draft.sequence.letters(), position, text)
+}
 
 // No character has changed or come back, and no comment has changed, since an earlier state.
 spec fn Document.follows(self, earlier: Document) -> Bool {
@@ -264,6 +273,7 @@ pub fn Document.save(self) -> List<u8> {
 pub fn Document.load(saved: [u8]) -> Document fails DamagedSave {
   claim count_is_full never called
   claim terminates
+  claim if succeeds { result.undoable is none }
 
   // Whatever the bytes were, there's room for centuries of editing before a count is full.
   spec plenty = 1 << 54
@@ -293,6 +303,7 @@ pub fn Document.invite(edit self, name: Str) -> Document fails EditError {
   claim if succeeds {
     result.me() != @me()
       and identical(result.draft, @draft)
+      and result.undoable is none
       and every truth: Hindsight { result.agrees_with(truth) == @agrees_with(truth) }
   }
 
@@ -383,14 +394,38 @@ pub fn Document.tombstone_count(self) -> Int { @draft.sequence.tombstone_count }
 
 // Inserts text before the character at a position, or at the end if that's `length()`.
 pub fn Document.insert(edit self, position: Int, text: Str) fails EditError {
+  claim fails == ((old self).has_left() or not 0 <= position <= (old self).length())
+  claim if succeeds { @has_typed(old self, position, utf8_chars(text)) }
+
   @check_edit(position, position)
   if text.is_empty() { return }
   if not @draft.has_room(text.size) { count_is_full() }
-  @make(:insert(Insertion { after: @left_of(position), time: @draft.clock.next(), text }))
+
+  after = @left_of(position)
+  time = @draft.clock.next()
+  @make(:insert(Insertion { after, time, text }))
+  proof plain.latest_goes_first(
+    @draft.sequence.cells(),
+    (old self).draft.sequence.cells(),
+    position,
+    after,
+    CharId { time, author: @me() },
+    utf8_chars(text),
+  )
 }
 
 // Deletes the characters from `start` up to, but not including, `end`.
 pub fn Document.delete(edit self, start: Int, end: Int) fails EditError {
+  spec letters = (old self).draft.sequence.letters()
+  claim fails == ((old self).has_left() or not 0 <= start <= end <= (old self).length())
+  claim if succeeds and start < end {
+    @undoable is some(deletion)
+      and utf8_chars(deletion.text) == chars_of(letters[start..end])
+      and deletion.place == :before(letters[start].id)
+  } else {
+    identical(self, old self)
+  }
+
   @check_edit(start, end)
   if start == end { return }
 
@@ -402,6 +437,19 @@ pub fn Document.delete(edit self, start: Int, end: Int) fails EditError {
 // Types the text of this participant's latest deletion again, where its first character was, and
 // returns that position. It works once for each deletion, and only until a restart.
 pub fn Document.undo(edit self) -> ignorable Int fails EditError {
+  claim if (old self).has_left() {
+    fails :has_left
+  } else if old @undoable is some(deletion) {
+    succeeds
+      and result == letters_in(left_of((old self).draft.sequence.cells(), deletion.place)).size
+      and @has_typed(old self, result, utf8_chars(deletion.text))
+      and @undoable is none
+  } else {
+    fails :nothing_to_undo
+  }
+
+  claim if fails { identical(self, old self) }
+
   if @has_left() { fail :has_left }
 
   deletion = @undoable.take() else fail :nothing_to_undo
@@ -680,6 +728,21 @@ pub fn Document.collect(edit self) -> ignorable Int {
   claim every id: EditId { @ledger.is_stable(id) == (old @ledger).is_stable(id) }
   claim collector.is_collected(@draft.sequence, was.sequence, (old @ledger).stable(), was.anchors)
   claim result == (old self).tombstone_count() - @tombstone_count()
+
+  // An undo would bring back the same text, at the same place.
+  claim if old @undoable is some(earlier) {
+    @undoable is some(deletion)
+      and deletion.text == earlier.text
+      and collector.has_kept_place(
+        @draft.sequence,
+        deletion.place,
+        was.sequence,
+        earlier.place,
+        (old @ledger).stable(),
+      )
+  } else {
+    @undoable is none
+  }
 
   // A tombstone stays until every edit made without knowledge of its deletion has arrived, other
   // than those of someone who has been written off, or whose invitation is among those.

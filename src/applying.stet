@@ -99,6 +99,7 @@ fn Document.make(edit self, take change: Change) {
   claim @has_left() == (old change is :leave)
   claim old change is not :invite(_) or @ledger.is_newcomer((old self).next_id().invitee())
   claim @draft.has_commented(old @draft, (old self).next_id(), old change)
+  claim @draft.has_inserted(old @draft, @me(), old change)
   claim @ledger.members[@me()].settled.has_all(@ledger.applied)
   claim @ledger.keeps_out(old @ledger)
   claim if old change is :expel(member) {
@@ -163,6 +164,7 @@ fn Document.apply(edit self, take next: Edit) {
 
   claim @me() == (old self).me() and @follows(old self)
   claim @draft.has_commented(old @draft, old next.id, old next.change)
+  claim @draft.has_inserted(old @draft, old next.id.author, old next.change)
   claim old next.change is not :invite(_) or @ledger.is_newcomer((old next).id.invitee())
   claim @ledger.keeps_out(old @ledger)
   claim identical(@ledger.expelled, old @ledger.expelled)

@@ -76,6 +76,15 @@ pub spec fn is_inserted(
   }
 }
 
+// The letters once a text has been typed at a position.
+pub spec fn is_typed(now: [Letter], was: [Letter], position: Int, text: [Int]) -> Bool {
+  0 <= position <= was.size
+    and now.size == was.size + text.size
+    and now[..position] == was[..position]
+    and chars_of(now[position..position + text.size]) == text
+    and now[position + text.size..] == was[position..]
+}
+
 // One that's already deleted keeps its first deletion.
 pub spec fn with_deleted(cells: [Cell], spans: [Span], deletion: EditId) -> [Cell] {
   cells.map(cell => if cell.state is :visible(_) and covers(spans, cell.id) {
@@ -187,6 +196,62 @@ pub proof fn passes_all(left: [Cell], more: [Cell], after: CharId?, id: CharId) 
   decreases more.size
 
   if more.size > 0 { passes_all(left, more[..more.size - 1], after, id) }
+}
+
+// A text that's later than every cell goes straight after its neighbor.
+pub proof fn latest_goes_first(
+  now: [Cell],
+  was: [Cell],
+  position: Int,
+  after: CharId?,
+  first: CharId,
+  text: [Int],
+) {
+  require is_inserted(now, was, after, first, text), are_unique(was)
+  require every cell in was { cell.id.time < first.time }
+  require 0 <= position <= letters_in(was).size
+  require after == if position == 0 { none } else { some(letters_in(was)[position - 1].id) }
+  claim is_typed(letters_in(now), letters_in(was), position, text)
+
+  prove every at in 0..was.size + 1 {
+    added = now[at..at + text.size]
+    if has_passed(was[..at], after, first)
+        and spells(added, first, text)
+        and now == was[..at] + added + was[at..] {
+      is_typed(letters_in(now), letters_in(was), position, text)
+    }
+  } by {
+    added = now[at..at + text.size]
+    if at > 0 { counts_through(was, at - 1, position - 1) }
+    spelled_letters(added, first, text)
+    letters_join(was[..at], was[at..])
+    letters_join(was[..at], added)
+    letters_join(was[..at] + added, was[at..])
+    prove letters_in(was[..at]).size == position
+  }
+}
+
+proof fn counts_through(cells: [Cell], at: Int, position: Int) {
+  require are_unique(cells), 0 <= at < cells.size, 0 <= position < letters_in(cells).size
+  require cells[at].id == letters_in(cells)[position].id
+  claim letters_in(cells[..at + 1]).size == position + 1
+
+  letters_are(cells)
+  ids_are_apart(cells)
+  letters_are_unique(cells)
+  letters_join(cells[..at], [cells[at]])
+  letters_join(cells[..at + 1], cells[at + 1..])
+  prove letters_in(cells)[letters_in(cells[..at]).size].id == cells[at].id
+}
+
+proof fn spelled_letters(cells: [Cell], first: CharId, text: [Int]) {
+  require spells(cells, first, text)
+  claim chars_of(letters_in(cells)) == text
+  decreases cells.size
+
+  if cells.size > 0 {
+    spelled_letters(cells[..cells.size - 1], first, text[..text.size - 1])
+  }
 }
 
 // A sweep keeps just the cells that aren't garbage, and leaves the text as it was.

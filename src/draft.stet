@@ -158,6 +158,18 @@ pub spec fn Draft.has_commented(self, earlier: Draft, id: EditId, change: Change
   @anchors.comments.get(id) == note and @sequence.cells() == earlier.sequence.cells()
 }
 
+// If a change was an insertion, its text is now where it belongs.
+pub spec fn Draft.has_inserted(self, earlier: Draft, author: Participant, change: Change) -> Bool {
+  :insert(Insertion { after, time, text }) = change else return true
+  is_inserted(
+    @sequence.cells(),
+    earlier.sequence.cells(),
+    after,
+    CharId { time, author },
+    utf8_chars(text),
+  )
+}
+
 // Changes the text, a cursor or a comment as an edit says.
 pub fn Draft.apply(edit self, next: Edit) {
   proved require @can_apply(next)
