@@ -3,12 +3,14 @@
 // This file is only here for that proof, and the package's users can't import it. It calls the real
 // code, for two drafts side by side, and the claims on `Twins` hold after any mix of those calls.
 
-import ./src/cells { Cell, belongs_between, is_visible, position_in, spells, swept }
+import ./src/cells {
+  Cell, belongs_between, has_place, is_visible, left_of, letters_in, position_in, spells, swept,
+}
 import ./src/cells as plain
 import ./src/draft { Draft }
 import ./src/edits { Change, Edit }
 import ./src/ids { CharId, Place, Span }
-import ./src/proofs/gaps { is_gone, is_later, without }
+import ./src/proofs/gaps { is_gone, is_later, is_same_place, without }
 import ./src/proofs/gaps
 import ./src/version { Version }
 
@@ -18,6 +20,10 @@ pub type Twins {
 
   // The characters that have been collected.
   gone: ProofOnly<List<CharId>>,
+
+  // Where each would put the text of an undo.
+  collecting_place: Place = :end,
+  hoarding_place: Place = :end,
 }
   // They have the same text, in which each character has the same id.
   claim @collecting.sequence.letters() == @hoarding.sequence.letters()
@@ -32,6 +38,17 @@ pub type Twins {
     not @collecting.sequence.holds(id) and @hoarding.clock.has_given(id)
   }
   claim @collecting.sequence.cells().size <= @hoarding.sequence.cells().size
+
+  // And any undo. See `undos_agree`.
+  claim has_place(@collecting.sequence.cells(), @collecting_place)
+    and has_place(@hoarding.sequence.cells(), @hoarding_place)
+  claim is_same_place(
+    @collecting.sequence.cells(),
+    @collecting_place,
+    @hoarding.sequence.cells(),
+    @hoarding_place,
+    @gone,
+  )
 
   // The horizon is just far enough on to keep out any earlier one.
   claim every id in @gone { id.time <= @collecting.horizon }
@@ -82,6 +99,8 @@ pub fn Twins.apply(edit self, next: Edit) {
     if next.change is :delete(spans) {
       gaps.deletes_alike(few, spans, next.id, @gone)
       gaps.deletes_alike(all, spans, next.id, @gone)
+      gaps.deletion_moves_no_place(few, @collecting_place, spans, next.id, @gone)
+      gaps.deletion_moves_no_place(all, @hoarding_place, spans, next.id, @gone)
     }
 
     if next.change is :insert(insertion) {
@@ -96,12 +115,22 @@ pub fn Twins.apply(edit self, next: Edit) {
               and spells(one, first, text)
               and spells(other, first, text) {
             without(few[..a] + one + few[a..], @gone) == without(all[..b] + other + all[b..], @gone)
+              and is_same_place(
+                few[..a] + one + few[a..],
+                @collecting_place,
+                all[..b] + other + all[b..],
+                @hoarding_place,
+                @gone,
+              )
           }
         }
       } by {
         added = @collecting.sequence.cells()[a..a + text.size]
         prove added == @hoarding.sequence.cells()[b..b + text.size]
         gaps.inserts_alike(few, a, all, b, added, insertion.after, first, @gone)
+        gaps.moves_places_alike(
+          few, a, @collecting_place, all, b, @hoarding_place, added, insertion.after, first, @gone,
+        )
       }
     }
 
@@ -117,22 +146,56 @@ pub fn Twins.collect(edit self, stable: Version) {
   spec few = @collecting.sequence.cells()
   spec all = @hoarding.sequence.cells()
   spec was_gone = @gone
-  var place = Place.end
-  _ = @collecting.collect(stable, edit place)
+  spec left = left_of(few, @collecting_place)
+  _ = @collecting.collect(stable, edit @collecting_place)
   spec removed = few.filter(cell => not @collecting.sequence.holds(cell.id))
   @gone = proof_only(@gone + removed.map(cell => cell.id))
   proof {
     gaps.drops_more(few, was_gone, @gone)
     gaps.drops_more(all, was_gone, @gone)
+    gaps.drops_more(left, was_gone, @gone)
+    gaps.drops_more(left_of(all, @hoarding_place), was_gone, @gone)
     prove every pinned: Set<CharId> {
       if @collecting.sequence.cells() == swept(few, stable, pinned) {
         without(@collecting.sequence.cells(), @gone) == without(few, @gone)
+          and @collecting.sequence.cells().size <= few.size
+          and without(swept(left, stable, pinned), @gone) == without(left, @gone)
       }
     } by {
       plain.sweep_keeps(few, stable, pinned)
       gaps.sweeps_alike(few, stable, pinned, @gone)
+      gaps.sweeps_alike(left, stable, pinned, @gone)
     }
   }
+}
+
+// Both put an undo's place at a visible character, as `Document.delete` does just before it goes.
+pub fn Twins.mark(edit self, position: Int) {
+  proved require 0 <= position < @hoarding.sequence.length()
+
+  id = @hoarding.sequence.id_at(position)
+  proof {
+    plain.letters_are(@collecting.sequence.cells())
+    plain.letters_are(@hoarding.sequence.cells())
+    gaps.left_alike(@collecting.sequence.cells(), @gone, id)
+    gaps.left_alike(@hoarding.sequence.cells(), @gone, id)
+  }
+
+  @collecting_place = :before(id)
+  @hoarding_place = :before(id)
+}
+
+// An undo comes back at the same position in both, though only one is sure to have that character.
+pub proof fn Twins.undos_agree(self) {
+  spec few = left_of(@collecting.sequence.cells(), @collecting_place)
+  spec all = left_of(@hoarding.sequence.cells(), @hoarding_place)
+  claim letters_in(few).size == letters_in(all).size
+
+  plain.letters_are(@collecting.sequence.cells())
+  plain.letters_join(few, @collecting.sequence.cells()[few.size..])
+  plain.letters_join(all, @hoarding.sequence.cells()[all.size..])
+  gaps.shows_alike(few, @gone)
+  gaps.shows_alike(all, @gone)
 }
 
 // Each cursor and comment has the same position in both.

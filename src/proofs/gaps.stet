@@ -2,11 +2,11 @@
 // collected characters, and inserting, deleting and sweeping all keep them so.
 
 import ../cells {
-  Cell, are_unique, belongs_between, has_id, has_passed, latest_garbage, letters_in, position_in,
-  swept, with_deleted,
+  Cell, are_unique, belongs_between, has_id, has_passed, has_place, latest_garbage, left_of,
+  letters_in, position_in, swept, with_deleted,
 }
 import ../cells as plain
-import ../ids { CharId, EditId, Span }
+import ../ids { CharId, EditId, Place, Span }
 import ../version { Version }
 
 pub spec fn is_gone(id: CharId, gone: [CharId]) -> Bool {
@@ -30,6 +30,16 @@ pub spec fn without(cells: [Cell], gone: [CharId]) -> [Cell] {
 
   is_fence = (last.is_fence or ends_gone(before, gone)) and is_later(last.id, gone)
   without(before, gone) + [Cell { ..last, is_fence }]
+}
+
+pub spec fn is_same_place(
+  few: [Cell],
+  one: Place,
+  all: [Cell],
+  other: Place,
+  gone: [CharId],
+) -> Bool {
+  without(left_of(few, one), gone) == without(left_of(all, other), gone)
 }
 
 pub proof fn keeps_the_rest(cells: [Cell], gone: [CharId]) {
@@ -140,6 +150,7 @@ pub proof fn inserts_alike(
   require if after is some(neighbor) { not is_gone(neighbor, gone) }
   require every cell in added { not is_gone(cell.id, gone) }
   claim without(few[..a] + added + few[a..], gone) == without(all[..b] + added + all[b..], gone)
+  claim without(few[..a], gone) == without(all[..b], gone)
 
   cuts_alike(few[..a], added, few[a..], after, id, gone)
   cuts_alike(all[..b], added, all[b..], after, id, gone)
@@ -224,4 +235,96 @@ proof fn has_neighbor(left: [Cell], after: CharId?, id: CharId) {
   if left.last() is some(last) and after != last.id {
     has_neighbor(left[..left.size - 1], after, id)
   }
+}
+
+pub proof fn left_alike(cells: [Cell], gone: [CharId], id: CharId) {
+  require has_id(cells, id), not is_gone(id, gone)
+  claim without(left_of(cells, :before(id)), gone) == left_of(without(cells, gone), :before(id))
+  decreases cells.size
+
+  before = cells[..cells.size - 1]
+  kept = without(before, gone)
+  keeps_the_rest(before, gone)
+  plain.left_of_join(before, [cells[cells.size - 1]], :before(id))
+  plain.left_of_join(kept, without(cells, gone)[kept.size..], :before(id))
+  if has_id(before, id) { left_alike(before, gone, id) }
+}
+
+pub proof fn deletion_moves_no_place(
+  cells: [Cell],
+  place: Place,
+  spans: [Span],
+  deletion: EditId,
+  gone: [CharId],
+) {
+  claim without(left_of(with_deleted(cells, spans, deletion), place), gone)
+    == with_deleted(without(left_of(cells, place), gone), spans, deletion)
+
+  prove left_of(with_deleted(cells, spans, deletion), place)
+    == with_deleted(left_of(cells, place), spans, deletion)
+
+  deletes_alike(left_of(cells, place), spans, deletion, gone)
+}
+
+// An insertion lands on the same side of a place in both lists.
+pub proof fn moves_places_alike(
+  few: [Cell],
+  a: Int,
+  one: Place,
+  all: [Cell],
+  b: Int,
+  other: Place,
+  added: [Cell],
+  after: CharId?,
+  id: CharId,
+  gone: [CharId],
+) {
+  require 0 <= a <= few.size, belongs_between(few[..a], few[a..], after, id)
+  require 0 <= b <= all.size, belongs_between(all[..b], all[b..], after, id)
+  require without(few[..a], gone) == without(all[..b], gone), is_later(id, gone)
+  require if after is some(neighbor) { not is_gone(neighbor, gone) }
+  require every cell in added {
+    not is_gone(cell.id, gone) and not has_id(few, cell.id) and not has_id(all, cell.id)
+  }
+
+  require has_place(few, one), has_place(all, other), is_same_place(few, one, all, other, gone)
+  claim is_same_place(few[..a] + added + few[a..], one, all[..b] + added + all[b..], other, gone)
+
+  passes_alike(few[..a], after, id, gone)
+  passes_alike(all[..b], after, id, gone)
+  moves_place(few[..a], added, few[a..], one, gone)
+  moves_place(all[..b], added, all[b..], other, gone)
+}
+
+// An insertion never follows a cell that's gone, so the others say which side of a place it's on.
+proof fn moves_place(left: [Cell], added: [Cell], right: [Cell], place: Place, gone: [CharId]) {
+  spec was = without(left_of(left + right, place), gone)
+  spec cut = without(left, gone).size
+
+  require not ends_gone(left, gone), has_place(left + right, place)
+  require every cell in added {
+    not is_gone(cell.id, gone) and not has_id(left + right, cell.id)
+  }
+
+  claim without(left_of(left + added + right, place), gone)
+    == if was.size < cut { was } else { was[..cut] + without(added, gone) + was[cut..] }
+
+  plain.left_of_join(left, right, place)
+  plain.left_of_join(left + added, right, place)
+  plain.left_of_join(left, added, place)
+  if place is :before(id) and has_id(left, id) {
+    never_shrinks(left[..left.size - 1], left_of(left, place).size, gone)
+  } else {
+    joins(left, left_of(right, place), gone)
+    joins(left, added, gone)
+    joins(left + added, left_of(right, place), gone)
+  }
+}
+
+proof fn never_shrinks(cells: [Cell], count: Int, gone: [CharId]) {
+  require 0 <= count <= cells.size
+  claim without(cells[..count], gone).size <= without(cells, gone).size
+  decreases cells.size
+
+  if count < cells.size { never_shrinks(cells[..cells.size - 1], count, gone) }
 }
