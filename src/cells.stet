@@ -225,9 +225,6 @@ pub proof fn latest_goes_first(
     if at > 0 { counts_through(was, at - 1, position - 1) }
     spelled_letters(added, first, text)
     letters_join(was[..at], was[at..])
-    letters_join(was[..at], added)
-    letters_join(was[..at] + added, was[at..])
-    prove letters_in(was[..at]).size == position
   }
 }
 
@@ -237,11 +234,6 @@ proof fn counts_through(cells: [Cell], at: Int, position: Int) {
   claim letters_in(cells[..at + 1]).size == position + 1
 
   letters_are(cells)
-  ids_are_apart(cells)
-  letters_are_unique(cells)
-  letters_join(cells[..at], [cells[at]])
-  letters_join(cells[..at + 1], cells[at + 1..])
-  prove letters_in(cells)[letters_in(cells[..at]).size].id == cells[at].id
 }
 
 proof fn spelled_letters(cells: [Cell], first: CharId, text: [Int]) {

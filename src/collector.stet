@@ -79,7 +79,6 @@ pub fn collect(
 
   proof {
     if count == 0 { plain.sweeps_nothing(was, stable, pinned) }
-    if count == 0 { plain.sweeps_nothing(left, stable, pinned) }
     plain.sweep_keeps(was, stable, pinned)
     plain.sweep_keeps(left, stable, pinned)
     plain.sweep_moves_nothing(was, stable, pinned)

@@ -8,7 +8,7 @@ part packing, pages, proofs/sequence
 
 import ./cells {
   Cell, Letter, are_unique, belongs_between, chars_of, covers, has_id, has_passed, has_place,
-  left_of, is_inserted, is_visible, latest_garbage, letters_in, position_in, spells, swept,
+  is_inserted, is_visible, latest_garbage, left_of, letters_in, position_in, spells, swept,
   with_deleted,
 }
 import ./cells as plain
@@ -160,10 +160,6 @@ pub fn Sequence.select(edit self, start: Int, end: Int) -> (List<Span>, Text) {
       spans.is_empty()
     } else {
       spans.first()?.first == letters[start].id
-    }
-
-    invariant every id: CharId {
-      covers(spans, id) == any at in start..position { letters[at].id == id }
     }
 
     spot = @locate(position)
@@ -473,7 +469,6 @@ pub fn Sequence.sweep(
     invariant @is_gap(gap) and done == @left(gap) and kept.cells() == swept(done, stable, pinned)
     invariant latest_removed == latest_garbage(done, stable, pinned)
     invariant follows_removal == (done.last() is some(cell) and cell.is_garbage(stable, pinned))
-
     invariant is_carried(done, old place, place, is_place_removed, stable, pinned)
 
     spec before = done
@@ -481,7 +476,6 @@ pub fn Sequence.sweep(
     proof {
       @is_cut_at(gap)
       plain.unique_join(done, @right(gap))
-      plain.unique_join(before, run.cells())
     }
 
     if run.content is :deleted(deletion)

@@ -243,10 +243,7 @@ pub proof fn left_alike(cells: [Cell], gone: [CharId], id: CharId) {
   decreases cells.size
 
   before = cells[..cells.size - 1]
-  kept = without(before, gone)
   keeps_the_rest(before, gone)
-  plain.left_of_join(before, [cells[cells.size - 1]], :before(id))
-  plain.left_of_join(kept, without(cells, gone)[kept.size..], :before(id))
   if has_id(before, id) { left_alike(before, gone, id) }
 }
 
@@ -290,8 +287,6 @@ pub proof fn moves_places_alike(
   require has_place(few, one), has_place(all, other), is_same_place(few, one, all, other, gone)
   claim is_same_place(few[..a] + added + few[a..], one, all[..b] + added + all[b..], other, gone)
 
-  passes_alike(few[..a], after, id, gone)
-  passes_alike(all[..b], after, id, gone)
   moves_place(few[..a], added, few[a..], one, gone)
   moves_place(all[..b], added, all[b..], other, gone)
 }
@@ -309,14 +304,11 @@ proof fn moves_place(left: [Cell], added: [Cell], right: [Cell], place: Place, g
   claim without(left_of(left + added + right, place), gone)
     == if was.size < cut { was } else { was[..cut] + without(added, gone) + was[cut..] }
 
-  plain.left_of_join(left, right, place)
   plain.left_of_join(left + added, right, place)
-  plain.left_of_join(left, added, place)
   if place is :before(id) and has_id(left, id) {
     never_shrinks(left[..left.size - 1], left_of(left, place).size, gone)
   } else {
     joins(left, left_of(right, place), gone)
-    joins(left, added, gone)
     joins(left + added, left_of(right, place), gone)
   }
 }
