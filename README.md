@@ -33,6 +33,7 @@ demo/main.stet is a longer example. Build it with `stet build demo/main.stet -o 
 | Start, join and stop | `Document.new`, `invite` (which returns the newcomer's copy), `leave`, `members`, `me` |
 | Go on without a lost laptop, and rescue its work | `expel`, `lost_work` |
 | Edit, by positions that count Unicode characters | `insert`, `delete`, `text`, `length` |
+| Take back your latest deletion | `undo` |
 | Share a cursor | `move_cursor`, `hide_cursor`, `cursor` |
 | Comment | `add_comment`, `resolve_comment`, `comments` |
 | Send a peer all that they lack, whoever made it | `update_for` |
@@ -51,6 +52,36 @@ demo/main.stet is a longer example. Build it with `stet build demo/main.stet -o 
 - **Give each laptop its own invitation.** Everyone who is invited is waited for until they `leave`
   or are expelled.
 - **Exchange updates only with people you trust.** They have a checksum, but no signature.
+
+## Undoing a deletion
+`undo` brings back the text of your own latest deletion, and returns the position where it now
+starts. Whatever else you or others have done since makes no difference, and nor does collecting.
+
+```stet
+import civic/tombstones { Document }
+
+fn main() {
+  var ann = Document.new("a key that no other document has", "Ann")
+  ann.insert(0, "a bus lane")
+  ann.delete(2, 6)
+  ann.insert(0, "Add ")
+  ann.collect()
+
+  position = ann.undo() catch :nothing_to_undo { return }
+  Console.print("back at {position}: {ann.text()}")  // back at 6: Add a bus lane
+}
+```
+
+- **It works once, for the latest deletion only.** After that it's `nothing_to_undo`, until you
+  delete again. A deletion that was refused, or had an empty range, doesn't count.
+- **It ends with a restart.** A copy that has just been loaded or invited has `nothing_to_undo`, and
+  one that has left gets `has_left`. Neither error changes anything.
+- **The text comes back in one piece,** where its first character was. It goes after anything typed
+  at that spot by someone who had seen the deletion. If their typing hasn't reached you yet, the two
+  are ordered like any insertions at the same place and time, so it may end up on either side.
+- **It counts as typed just now, by you,** for cursors, comments and lost work too. So a comment
+  doesn't get its deleted words back.
+- **It comes back even if someone else deleted it as well,** and twice if you both undo.
 
 ## When a merge is refused
 Someone who restores a backup and then edits gives new edits the places of their lost ones. Two
@@ -177,6 +208,16 @@ among those missing edits.
   no call leaves that overdue. After that, no further edit of theirs is applied here. That no other
   remaining member can apply one either is only tested.
 
+**An undo brings back exactly the deleted text, and removes nothing** (`delete`, `undo`, `insert`).
+- `delete` remembers just the text in its range, and the place of the first character, unless it's
+  refused or empty. Only another deletion or an undo replaces that text, and a loaded or invited
+  copy has none.
+- `undo` adds that text in one piece, at that place, and returns the position. Every other character
+  stays, in order. It fails just if the participant has left or nothing is remembered, and then
+  changes nothing.
+- After any mix of edits and collections, the place has the position that the first character has in
+  a copy that never collects (proved.stet). That typing at that spot goes before it is only tested.
+
 **Lost text** (src/rescue.stet). Given the ids of the lost characters, the list has every one that's
 still visible, and no other, at its position. Finding those ids is only tested.
 
@@ -220,17 +261,20 @@ time.
 - That copies which clash have different digests, and which error each gets. A digest has 64 bits,
   so it could miss a clash by a very rare chance.
 - That copies which sync both ways show the same text or refuse, whatever saves anyone goes back to.
-- That `insert`, `delete` and `move_cursor` act at the positions that they're given, that each edit
-  that's merged is passed on to the text, and that a comment stays open until it's resolved.
+- That `delete` and `move_cursor` act at the positions that they're given, that each edit that's
+  merged is passed on to the text, and that a comment stays open until it's resolved.
+- That everyone shows the same text after an undo, once they've synced, and that a save doesn't keep
+  the text for one.
 - That a comment's ranges are in order and don't overlap.
 - That only `take_news` records an edit as announced.
 - That a collected document is small.
 - The report: its counts, and who it names.
 
 Random sessions of up to five laptops, on a network that loses, repeats and reorders updates, and
-with restarts and expulsions, are compared after each step with a plain model that never collects.
-They check that:
+with undos, restarts and expulsions, are compared after each step with a plain model that never
+collects. They check that:
 - every copy shows the model's text, cursors and comments, and refuses just those who are out
+- each undo gives the model's position, or its error
 - no tombstone is removed while an edit made without knowledge of its deletion can still arrive
 - the report names everyone who hasn't seen a deletion
 - whatever is stable for a laptop is also stable for one that has just had its `update_for`, unless
@@ -272,6 +316,8 @@ stretch that was typed without a break. Besides that:
   `update_for`. Each invitation that led from the founder to this copy takes about 10 more saved
   bytes, and 1 to 4 in every update.
 - An open comment saves about 18 bytes for each stretch that it was made on, even a deleted one.
+- The text of your latest deletion stays in memory while you can undo it, even after a collection.
+  Copying it there adds about half a millisecond to a deletion for each megabyte.
 
 Insertions that two laptops make at exactly the same place, unknown to each other, take quadratic
 time to merge: about a second for 40,000 on each side.
