@@ -170,33 +170,40 @@ on. It expels whoever it still lists from the other side, and invites them all a
 them puts back their lost work.
 
 ## What's proved
+The proofs are about one running copy, or two side by side. They leave out three things, which are
+only tested:
+- An edit is sent with its contents unchanged, and changes the text of the copy that merges it. The
+  rules about sending and merging only follow an edit by its id.
+- An invited copy starts with its inviter's record of the members and their expulsions.
+- `save` and then `load` gives back the same copy.
+
+An edit is *stable* when this copy has it, and has recorded that every other participant does too,
+apart from those who have left or been written off.
+
 **Collecting** (`collect`, src/collector.stet)
 - It leaves the text the same, and moves no cursor or comment.
 - It keeps every visible character, every tombstone that marks a cursor's or a comment's place, and
-  every tombstone whose deletion isn't *stable*. It removes all the others, and returns how many.
-- An edit is stable exactly when this copy has it, and by this copy's record, so does every other
-  participant who hasn't left or been written off.
+  every tombstone whose deletion isn't stable. It removes all the others, and returns how many.
 
 **A copy that collects shows the same text as one that never does** (proved.stet), with its cursors
 and comments in the same places.
 - That's for any mix of edits and collections, if both accept the same edits in the same order,
   whatever their authors knew or had forgotten.
 - It accepts every edit that the other does, if that was made knowing of the deletions that were
-  collected. The next rule gives that condition. It's also proved that a copy which has had a
-  deletion never again names its characters, or gives a new one an earlier time. No single claim
-  joins these steps across a network of copies.
+  collected. By the next rule, each edit that's still to come was. It's also proved that a copy
+  which has had a deletion never again names its characters, or gives a new one an earlier time. No
+  single claim joins these steps across a network of copies.
 
 **A tombstone stays until every edit made without knowledge of its deletion has arrived**
 (`collect`, `merge`, src/hindsight.stet), even one by a participant whose invitation hasn't. The
 only exceptions are edits by someone who has been written off, and by guests whose invitations are
 among those missing edits.
-- That's for truthful updates, in any order and any number of times. The acknowledgements that a
-  copy sends or passes on are proved to be truthful, and its own edits to depend only on what it has
-  had.
+- That's for updates in any order and any number of times, if they tell the truth about who had
+  which edits. A copy's own updates are proved to, as long as those that it has merged did.
 - It isn't too slow either. A `merge` that succeeds applies every edit that isn't waiting for
-  another or dropped by an expulsion, and counts a member's acknowledgement at once unless it
-  overtook some of their edits. Those that did are counted together, once all the edits that they
-  overtook have been applied. `update_for` passes on every acknowledgement that counts here.
+  another or dropped by an expulsion. A member's acknowledgement counts at once, unless it arrives
+  ahead of edits that they had made by then. Such acknowledgements count together, once all of those
+  edits have been applied. `update_for` passes on every acknowledgement that counts here.
 
 **Expelling** (`expel`, `merge`, src/expelling.stet, src/ledger.stet)
 - `expel` changes no character or comment, and no call takes back an applied edit or an expulsion.
@@ -204,11 +211,13 @@ among those missing edits.
 - `merge` refuses as `expelled`, and changes nothing, if the sender is expelled here or the update
   lists this participant as expelled. Just after someone new is expelled, no edit by the expelled
   is still held.
-- The expelled are written off exactly when the two conditions above hold by this copy's record, and
-  no call leaves that overdue. After that, no further edit of theirs is applied here. That no other
-  remaining member can apply one either is only tested.
+- A copy writes off the expelled as soon as its record shows that every remaining member has
+  acknowledged the expulsions, and that it has each edit by the expelled that they had. It does so
+  no earlier, and then applies no further edit by the expelled. That no other remaining member can
+  apply one either is only tested.
 
-**An undo brings back exactly the deleted text, and removes nothing** (`delete`, `undo`, `insert`).
+**An undo brings back exactly the text that `delete` was asked to remove, and removes nothing**
+(`delete`, `undo`, `insert`). That `delete` does remove that text, and no other, is only tested.
 - `delete` remembers just the text in its range, and the place of the first character, unless it's
   refused or empty. Only another deletion or an undo replaces that text, and a loaded or invited
   copy has none.
@@ -216,17 +225,19 @@ among those missing edits.
   stays, in order. It fails just if the participant has left or nothing is remembered, and then
   changes nothing.
 - After any mix of edits and collections, the place has the position that the first character has in
-  a copy that never collects (proved.stet). That typing at that spot goes before it is only tested.
+  a copy that never collects (proved.stet). That the text goes after typing which has already
+  arrived at that spot is only tested.
 
 **Lost text** (src/rescue.stet). Given the ids of the lost characters, the list has every one that's
 still visible, and no other, at its position. Finding those ids is only tested.
 
 **A sync compares every author's edits** (src/clashes.stet). If two copies would each merge the
-other's `update_for`, they have the same digest for as many of each author's edits as both have,
-whatever either has collected. That a digest stands for those edits is only tested. Nothing is
-merged from an update that acknowledges more of this participant's edits than this copy has.
+other's `update_for`, they have the same *digest*, or hash, for as many of each author's edits as
+both have, whatever either has collected. That different edits give different digests is only
+tested. Nothing is merged from an update that acknowledges more of this participant's edits than
+this copy has.
 
-**A comment never slips** (`add_comment`, `comments`, `comment_never_slips`). It starts on exactly
+**A comment never slips** (`add_comment`, `comments`, `comment_never_slips`). It's made on exactly
 the characters that were selected. While it's open, it's shown on just those that are still visible,
 at their positions, and quotes the text of its ranges. No call changes a character or gives its id
 to another.
@@ -249,9 +260,8 @@ A program that adds this package proves some of that again, which takes about a 
 time.
 
 ## What's only tested
+Besides the gaps that are named above:
 - That copies which get the same edits in *different* orders show the same text.
-- That `save` and then `load` gives back the same copy. The proofs above don't reach across a
-  restart.
 - That no update is refused as `invalid_edit`, `old_backup` or `diverged` if everyone goes on from
   their latest save, whoever is expelled.
 - That an update lists those whom its sender has expelled, and when a guest is treated as expelled.
@@ -261,8 +271,8 @@ time.
 - That copies which clash have different digests, and which error each gets. A digest has 64 bits,
   so it could miss a clash by a very rare chance.
 - That copies which sync both ways show the same text or refuse, whatever saves anyone goes back to.
-- That `delete` and `move_cursor` act at the positions that they're given, that each edit that's
-  merged is passed on to the text, and that a comment stays open until it's resolved.
+- That `move_cursor` acts at the position that it's given, and that a comment stays open until it's
+  resolved.
 - That everyone shows the same text after an undo, once they've synced, and that a save doesn't keep
   the text for one.
 - That a comment's ranges are in order and don't overlap.
