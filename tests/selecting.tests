@@ -1,0 +1,81 @@
+// A restore can give new characters the ids of lost ones. A comment or a deletion still mustn't
+// land on any that its author didn't select.
+
+import tombstones { Document }
+import ./helpers { expect_refusal, pair, send, sync, sync_three }
+
+// Returns the copies of Ann, Bo and Cy, who all know that they all have "Vote ".
+fn voters() -> (Document, Document, Document) {
+  var (ann, bo) = pair("Vote ")
+  var cy = ann.invite("Cy")
+  sync_three(edit ann, edit bo, edit cy)
+  (ann, bo, cy)
+}
+
+// Each test that calls this runs once with a comment, and once with a deletion.
+fn act(edit document: Document, start: Int, end: Int) {
+  if each(true, false) {
+    document.add_comment(start, end, "I agree")
+  } else {
+    document.delete(start, end)
+  }
+}
+
+fn is_untouched(document: Document, text: Str) -> Bool {
+  document.text() == text and document.comments().is_empty()
+}
+
+test "news is refused if it's about replaced text, even once its typist has made a later edit" {
+  var (ann, bo, cy) = voters()
+  var restored = Document.load(bo.save())
+  bo.insert(5, "yes")
+  send(bo, edit ann)
+  restored.insert(5, "no!")
+  send(restored, edit cy)
+  act(edit cy, 5, 8)
+  restored.move_cursor(0)
+  send(restored, edit cy)
+  expect ann.merge(cy.take_news()) fails :invalid_edit
+  expect is_untouched(ann, "Vote yes")
+}
+
+test "a held edit is dropped if other text arrives in the place of what it was about" {
+  var (ann, bo, cy) = voters()
+  var restored = Document.load(bo.save())
+  bo.insert(5, "no!")
+  send(bo, edit cy)
+  act(edit cy, 5, 8)
+  ann.merge(cy.take_news())
+  expect ann.early_edit_count() == 1
+
+  if each(false, true) { ann = Document.load(ann.save()) }
+  restored.insert(5, "yes")
+  for _ in 0..2 { send(restored, edit ann) }
+  expect is_untouched(ann, "Vote yes") and ann.early_edit_count() == 0
+  expect_refusal(cy, edit ann, :diverged(bo.me()))
+}
+
+test "an edit is refused if what would tell its text from this copy's has been collected" {
+  var (ann, bo, cy) = voters()
+  var restored_bo = Document.load(bo.save()), restored_cy = Document.load(cy.save())
+  bo.insert(5, "yes")
+  bo.move_cursor(0)
+  sync_three(edit ann, edit bo, edit cy)
+  ann.collect()
+  restored_bo.insert(5, "no!")
+  send(restored_bo, edit restored_cy)
+  act(edit restored_cy, 5, 8)
+  expect_refusal(restored_cy, edit ann, :invalid_edit)
+  expect is_untouched(ann, "Vote yes")
+}
+
+test "typing from a backup is merged, though what its author has forgotten was collected" {
+  var (ann, bo, cy) = voters()
+  var restored = Document.load(bo.save())
+  ann.insert(5, "yes")
+  sync_three(edit ann, edit bo, edit cy)
+  ann.collect()
+  restored.insert(0, "Do ")
+  send(restored, edit ann)
+  expect ann.text() == "Do Vote yes"
+}
