@@ -5,7 +5,7 @@
 import random
 import tombstones { Document, MergeError, Participant }
 import ../src/edits { Edit, Update }
-import ../src/ids { CharId }
+import ../src/ids { CharId, Span }
 
 const max_laptops = 5
 
@@ -18,6 +18,27 @@ fn clashing(one: Histories, other: Histories) -> List<Participant> {
     shared = min(mine.size, theirs.size)
     if mine[..shared] == theirs[..shared] { none } else { author }
   })
+}
+
+// A deletion or a comment, and the insertions that typed the characters which it names in one copy.
+data Selection { made: Edit, insertions: List<Edit> }
+
+fn selection_in(histories: Histories, made: Edit) -> Selection? {
+  spans = match made.change {
+    :delete(deleted) => deleted
+    :comment(note) => note.spans
+    else => return none
+  }
+
+  insertions =
+    spans.flat_map(span => histories[span.first.author].filter(each => has_typed(each, span)))
+  Selection { made, insertions }
+}
+
+fn has_typed(made: Edit, span: Span) -> Bool {
+  made.change is :insert(insertion)
+    and insertion.time < span.end().time
+    and span.first.time < insertion.time + insertion.text.char_count()
 }
 
 // A save or an update, and what its copy had applied.
@@ -122,7 +143,13 @@ fn Laptop.has_deleted(self, id: CharId) -> Bool {
   )
 }
 
-type World { laptops: List<Laptop>, network: List<Snapshot> = [] }
+type World {
+  laptops: List<Laptop>,
+  network: List<Snapshot> = [],
+
+  // Each one as it was in its author's copy.
+  selections: List<Selection> = [],
+}
 
 fn World.new() -> World {
   var founder = Laptop { document: Document.new("plan", "founder"), lineage: [0] }
@@ -130,6 +157,28 @@ fn World.new() -> World {
   founder.note_edits()
   founder.back_up()
   World { laptops: [founder] }
+}
+
+fn World.make_edit(edit self, at: Int, edit rng: random.Rng) {
+  @laptops[at].make_edit(edit rng)
+  @note_selection(at)
+}
+
+// Records a laptop's latest edit, if that's a deletion or a comment.
+fn World.note_selection(edit self, at: Int) {
+  laptop = @laptops[at]
+  made = laptop.histories.get(laptop.document.me())?.last() else return
+  if selection_in(laptop.histories, made) is some(selection) { @selections.push(selection) }
+}
+
+// Each deletion and comment that a laptop has applied is on the characters that its author chose.
+fn World.check_selections(self, at: Int) {
+  histories = @laptops[at].histories
+  for _, edits in histories {
+    for made in edits {
+      if selection_in(histories, made) is some(selection) { expect @selections.has(selection) }
+    }
+  }
 }
 
 fn World.invite(edit self, at: Int, name: Str) {
@@ -151,6 +200,7 @@ fn World.receive(edit self, at: Int, update: Snapshot) -> ignorable MergeError? 
   var refusal: MergeError? = none
   @laptops[at].document.merge(update.bytes) catch error { refusal = error }
   @laptops[at].note_edits()
+  @check_selections(at)
 
   laptop = @laptops[at]
   if refusal is some(error) {
@@ -206,7 +256,7 @@ fn World.step(edit self, edit rng: random.Rng, restore_chance: F64) {
   }
 
   match rng.below(100) {
-    0..=29 => @laptops[at].make_edit(edit rng)
+    0..=29 => @make_edit(at, edit rng)
     30..=33 => @invite(at, "guest {rng.below(4)}")
     34..=39 => @laptops[at].back_up()
     40..=42 => @laptops[at].document = Document.load(@laptops[at].document.save())
@@ -254,4 +304,63 @@ test "nothing is refused if everyone goes on from their latest save" {
 test "the same holds when members are expelled, except that `expelled` may be the refusal" {
   set_time_limit(120s)
   run(each(0..100), each(0.0, 0.05), expels: true)
+}
+
+// The founder keeps going back to one save and typing, so many characters share an id. The others
+// comment on those and delete them, and seldom sync both ways, so few clashes are found in time.
+fn World.hasty_step(edit self, edit rng: random.Rng) {
+  at = rng.below(@laptops.size)
+  guest = 1 + rng.below(@laptops.size - 1)
+  match rng.below(100) {
+    0..=14 => {
+      if rng.chance(0.5) or @laptops[0].document.has_left() { @laptops[0].restore(0) }
+      @laptops[0].document.insert(0, "{Char(u8('a' + rng.below(26)))}")
+      @laptops[0].note_edits()
+    }
+    15..=34 => @hear(guest, 0)
+    35..=49 => @select(guest, edit rng)
+    50..=57 => @make_edit(at, edit rng)
+    58..=63 => @laptops[guest].restore(0)
+    64..=73 => @network.push(@laptops[guest].send(none))
+    74..=75 => @network.push(@laptops[guest].send(@laptops[at].document.me()))
+    76..=88 => if rng.choice(@network.last_items(3)) is some(update) { @receive(at, update) }
+    89..=95 => @hear(at, guest)
+    else => @settle()
+  }
+}
+
+// Comments on the first character, or deletes it.
+fn World.select(edit self, at: Int, edit rng: random.Rng) {
+  edit document = @laptops[at].document
+  if document.has_left() or document.length() == 0 { return }
+
+  if rng.chance(0.5) { document.add_comment(0, 1, "Why?") } else { document.delete(0, 1) }
+  @laptops[at].note_edits()
+  @note_selection(at)
+}
+
+// Everyone syncs with the founder, and collects.
+fn World.settle(edit self) {
+  for _ in 0..2 {
+    for guest in 1..@laptops.size { @sync(0, guest) }
+  }
+
+  for edit laptop in @laptops { laptop.document.collect() }
+}
+
+fn run_hasty(seed: Int) {
+  var rng = random.new(seed), world = World.new()
+  for _ in 0..2 + rng.below(2) { world.invite(0, "guest") }
+  world.settle()
+  for edit laptop in world.laptops {
+    laptop.backups.clear()
+    laptop.back_up()
+  }
+
+  for _ in 0..60 { world.hasty_step(edit rng) }
+}
+
+test "edits only land on what their authors chose, whatever saves anyone goes back to" {
+  set_time_limit(120s)
+  run_hasty(each(0..2000))
 }
