@@ -21,7 +21,7 @@ import ./src/collector
 import ./src/comments
 import ./src/digest { Checkpoint }
 import ./src/draft { Draft }
-import ./src/edits { Change, Edit, Insertion, Update }
+import ./src/edits { Change, Edit, Format, Insertion, Update, format }
 import ./src/hindsight { Hindsight }
 import ./src/ids
 import ./src/ids { CharId, EditId, Place, Span, count_is_full, max_saved_count }
@@ -144,6 +144,7 @@ spec fn Document.is_news(self, id: EditId) -> Bool {
 }
 
 data Saved {
+  format: Format,
   key_hash: u64,
   ledger: Ledger,
   mailbox: Mailbox,
@@ -257,6 +258,7 @@ pub fn Document.new(key: Str, founder_name: Str) -> Document {
 // copy: others rely on this one never forgetting what it has told them.
 pub fn Document.save(self) -> List<u8> {
   checksum.append(bytes.encode(Saved {
+    format,
     key_hash: @key_hash,
     ledger: @ledger,
     mailbox: @mailbox,
@@ -560,6 +562,7 @@ pub fn Document.take_news(edit self) -> List<u8> {
   acknowledgements: List<Acknowledgement> = [@ledger.acknowledgement()]
   expelled = edits.filter_map(made => if made.change is :expel(outcast) { outcast } else { none })
   Update {
+    format,
     document: @key_hash,
     is_news: true,
     edits,
@@ -613,6 +616,7 @@ pub fn Document.update_for(self, peer: Participant) -> List<u8> {
   }
 
   Update {
+    format,
     document: @key_hash,
     is_news: false,
     edits,

@@ -599,6 +599,7 @@ fn forged(to: Document, author: Participant, take change: Change) -> List<u8> {
   id = to.ledger.applied.next_id(author)
   edits: List<Edit> = [Edit { id, previous: to.mailbox.digest(author), dependencies: [], change }]
   Update {
+    format,
     document: to.key_hash,
     is_news: true,
     edits,

@@ -46,8 +46,14 @@ pub spec fn Change.names(self, id: CharId) -> Bool {
 // `after` is the character on the left, and `time` is that of the text's first character.
 pub data Insertion { after: CharId?, time: Size, text: Text }
 
+// Every save and update has this, so that older bytes are refused even if their fields would
+// decode. Raise it whenever one comes to mean something else.
+pub const format = 3
+pub type Format = Int where it == format
+
 // What one copy sends to another. `document` is a hash of the document's key.
 pub data Update {
+  format: Format,
   document: u64,
   is_news: Bool,
   edits: List<Edit>,

@@ -43,7 +43,8 @@ test "a save in the first format is refused" {
   expect Document.load(codec.from_hex(hex) else panic("it's hex")) fails DamagedSave {}
 }
 
-test "a save from before there were expulsions opens, and a member can be expelled from it" {
+// Its edits don't say which characters their authors had, though its fields would all decode.
+test "a save from before edits had their dependencies' digests is refused" {
   hex = "891314f91af321929abbaae0c22bd3f0f2fdf3826553518a606082360346b2621f099477af8c5a5806030360"
     + "0083d802ac63aecb621f099477af8c5a58061f292991a2e090dbfa60621f099477af8c5a5806a3047311d85d"
     + "20735df80082766b2cf5011f099477af8c5a5806c18b5083a766d8c6d8f3e00143616263601f52af8429e261"
@@ -53,9 +54,7 @@ test "a save from before there were expulsions opens, and a member can be expell
     + "8c5a5806641f099477af8c5a580684df30c667856d83e643416e6e817ae2621f099477af8c5a58060300817a"
     + "e2601f9d2982e85d8c93a984df30c667856d83e642426f817ae2621f099477af8c5a58060200817ae260817a"
     + "e2621f099477af8c5a58060300af9c170d"
-  var ann = Document.load(codec.from_hex(hex) else panic("it's hex"))
-  ann.expel(ann.members()[1].participant)
-  expect ann.text() == "ac" and ann.members()[1].is_expelled and ann.collect() == 1
+  expect Document.load(codec.from_hex(hex) else panic("it's hex")) fails DamagedSave {}
 }
 
 test "an old backup is found out, if the copy has since edited or acknowledged anything" {
