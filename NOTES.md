@@ -15,7 +15,9 @@
 3. A tombstone stays until every edit made without knowledge of its deletion has arrived, or can
    never be applied by any remaining member. If someone forgets a deletion by going back to an old
    save, a copy that can no longer be sure where their edit belongs refuses it.
-4. A comment never slips to different text, and collecting moves no comment or cursor.
+4. A comment is only ever shown on, and a deletion only ever removes, characters that its author
+   selected, whatever saves anyone has gone back to and however updates arrive. Collecting moves no
+   comment or cursor.
 5. A tombstone that nothing needs is removed, and for each one that stays, the report names someone
    who is holding it up.
 6. No edit is forgotten while a participant may still need to be sent it. The expelled need none,
@@ -79,6 +81,9 @@
 - An edit that's being held for an earlier one isn't passed on until it's been checked and applied.
 - A copy refuses an insertion, as `invalid_edit`, if it has collected a character that's as recent
   by the document's clock, anywhere in the text. Only a restored backup can lead to that.
+- A copy that can't be sure of a deletion's or a comment's characters refuses it as `invalid_edit`,
+  and merges whatever else doesn't depend on it. If it was only being held, it's dropped with no
+  error, unless it also doesn't fit.
 - A save that counts more than 2^55 characters, or that many edits by one participant, is refused as
   damaged. Only a forged one can come near that.
 - A save is also refused as damaged if its characters don't fit its text or its clock, if it has

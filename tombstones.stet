@@ -8,7 +8,7 @@ pub module
 // `merge` and `load` take bytes from outside, so every index, sum and lookup has to be proved.
 must only panic explicitly
 
-part src/applying, src/clashes, src/expelling, src/rescue
+part src/applying, src/clashes, src/expelling, src/rescue, src/selecting
 
 import bytes
 import bytes { Bytes }
@@ -654,6 +654,7 @@ pub fn Document.merge(edit self, update: [u8]) fails MergeError {
       not (old self).has_received(id)
         or @has_received(id)
         or @has_dropped(id, old self)
+        or (old self).mailbox.is_holding_selection(id)
         or (heard.expelled.has(id.author) and not (old @ledger).expelled.has(id.author))
         or fails :invalid_edit
     }
@@ -706,8 +707,9 @@ pub fn Document.merge(edit self, update: [u8]) fails MergeError {
 
   @forestall(received)
   @note_stranger(received)
+  delivered = selections_in(received)
   @hold_new(take received.edits)
-  is_valid = @apply_held()
+  is_valid = @apply_held(delivered)
   if is_valid { @hear(received.acknowledgements) }
   @ledger.write_off()
   if not is_valid { fail :invalid_edit }

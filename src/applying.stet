@@ -9,6 +9,14 @@ spec fn Document.has_received(self, id: EditId) -> Bool {
 fn Document.hold_new(edit self, take edits: List<Edit>) {
   claim every sent in old edits { @has_received(sent.id) }
   claim every id: EditId { not (old self).has_received(id) or @has_received(id) }
+  claim every id: EditId {
+    if @mailbox.is_holding_selection(id) and not @ledger.applied.has(id) {
+      any sent in old edits { sent.id == id and not sent.change.selection().is_empty() }
+        or ((old self).mailbox.is_holding_selection(id)
+          and every sent in old edits { sent.id != id })
+    }
+  }
+
   claim every truth: Hindsight {
     if (old self).agrees_with(truth) and every sent in old edits { truth.allows_edit(sent) } {
       @agrees_with(truth)
@@ -20,14 +28,19 @@ fn Document.hold_new(edit self, take edits: List<Edit>) {
   }
 }
 
-// Applies each held edit that's ready. Returns false if it stops at one that's impossible.
-fn Document.apply_ready(edit self) -> Bool {
+// Applies each held edit that's ready, but drops any that may not select the characters that its
+// author did. Returns false if one of those has just been delivered, or if it stops at an edit
+// that's impossible.
+fn Document.apply_ready(edit self, delivered: Set<EditId>) -> Bool {
   claim @follows(old self) and @ledger.keeps_out(old @ledger)
   claim identical(@ledger.expelled, old @ledger.expelled)
     or @ledger.expelled.size > old @ledger.expelled.size
   claim if result {
-    @mailbox.has_none_ready(@ledger)
-      and every id: EditId { not (old self).has_received(id) or @has_received(id) }
+    @mailbox.has_none_ready(@ledger) and every id: EditId {
+      not (old self).has_received(id)
+        or @has_received(id)
+        or ((old self).mailbox.is_holding_selection(id) and not delivered.has(id))
+    }
   }
 
   claim every id: EditId { not (old @ledger).is_stable(id) or @ledger.is_stable(id) }
@@ -35,6 +48,7 @@ fn Document.apply_ready(edit self) -> Bool {
     if (old self).agrees_with(truth) { @agrees_with(truth) }
   }
 
+  var is_valid = true
   while @mailbox.take_ready(@ledger) is some(next) {
     invariant @follows(old self) and @ledger.keeps_out(old @ledger)
     invariant identical(@ledger.expelled, old @ledger.expelled)
@@ -42,19 +56,22 @@ fn Document.apply_ready(edit self) -> Bool {
     decreases @mailbox.early_count()
 
     if not @is_possible(next) { return false }
-    @apply(next)
+    if @is_sure_of(next) { @apply(next) } else if delivered.has(next.id) { is_valid = false }
   }
 
-  true
+  is_valid
 }
 
 // Does the same, and then drops the held edits that any new expulsion rules out.
-fn Document.apply_held(edit self) -> Bool {
+fn Document.apply_held(edit self, delivered: Set<EditId>) -> Bool {
   claim @follows(old self) and @ledger.keeps_out(old @ledger)
   claim @ledger.expelled.size == old @ledger.expelled.size or @holds_nothing_by_expelled()
   claim if result {
     @mailbox.has_none_ready(@ledger) and every id: EditId {
-      not (old self).has_received(id) or @has_received(id) or @has_dropped(id, old self)
+      not (old self).has_received(id)
+        or @has_received(id)
+        or @has_dropped(id, old self)
+        or ((old self).mailbox.is_holding_selection(id) and not delivered.has(id))
     }
   }
 
@@ -64,7 +81,7 @@ fn Document.apply_held(edit self) -> Bool {
   }
 
   expelled_count = @ledger.expelled.size
-  is_valid = @apply_ready()
+  is_valid = @apply_ready(delivered)
   if @ledger.expelled.size > expelled_count { @mailbox.drop_outcasts(@ledger) }
   is_valid
 }
@@ -114,7 +131,7 @@ fn Document.make(edit self, take change: Change) {
 
   // The edit doesn't say that its author had anything that they didn't.
   claim @mailbox.edits_by(@me()).last() is some(made)
-    and every dependency in made.dependencies { (old self).ledger.applied.has(dependency) }
+    and every dependency in made.dependencies { (old self).ledger.applied.has(dependency.id()) }
   claim every truth: Hindsight {
     if @mailbox.has_made_only(@me(), truth) {
       (old self).mailbox.has_made_only(@me(), truth)
@@ -125,7 +142,7 @@ fn Document.make(edit self, take change: Change) {
   own = Edit {
     id: @next_id(),
     previous: @mailbox.digest(@me()),
-    dependencies: @ledger.dependencies(),
+    dependencies: @dependencies_of(change),
     change,
   }
 
@@ -157,7 +174,7 @@ fn Document.apply(edit self, take next: Edit) {
     @ledger.members.has(member) and member != @me()
   }
 
-  proved require next.id.author != @me() or next.dependencies == @ledger.dependencies()
+  proved require next.id.author != @me() or @ledger.is_covered_by(next.dependencies)
   claim every truth: Hindsight {
     if (old self).agrees_with(truth) and truth.allows_edit(old next) { @agrees_with(truth) }
   }
@@ -202,7 +219,7 @@ fn enter(edit ledger: Ledger, next: Edit) {
     ledger.members.has(member) and member != ledger.me
   }
 
-  proved require author != ledger.me or next.dependencies == ledger.dependencies()
+  proved require author != ledger.me or ledger.is_covered_by(next.dependencies)
   claim ledger.me == old ledger.me and ledger.members.has(author)
   claim every other, _ in old ledger.members { ledger.members.has(other) }
   claim every other: Participant {

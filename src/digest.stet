@@ -16,11 +16,18 @@ pub const empty = Digest(0)
 // The digest of an author's first `count` edits.
 pub data Checkpoint { author: Participant, count: Size, digest: Digest }
 
-// Returns the digest of an edit and its author's earlier ones.
+// Returns the id of the last of those edits.
+pub fn Checkpoint.id(self) -> EditId { EditId { author: @author, number: @count } }
+
+// Returns the digest of an edit and its author's earlier ones, with all that they were made
+// knowing.
 pub fn through(made: Edit) -> Digest {
   var hash = Hash { state: u64(made.previous) }
   hash.add_count(made.dependencies.size)
-  for dependency in made.dependencies { hash.add_edit(dependency) }
+  for dependency in made.dependencies {
+    hash.add_edit(dependency.id())
+    hash.add(u64(dependency.digest))
+  }
 
   match made.change {
     :insert(Insertion { after, time, text }) => {

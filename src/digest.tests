@@ -2,7 +2,7 @@ import ./edits { Change }
 
 fn edit_with(
   take change: Change,
-  take dependencies: List<EditId> = [],
+  take dependencies: List<Checkpoint> = [],
   previous: Digest = empty,
 ) -> Edit {
   Edit { id: EditId { author: Participant(1), number: 1 }, previous, dependencies, change }
@@ -34,8 +34,14 @@ fn near_misses() -> List<Edit> {
     }
   }
 
+  heads = ids.flat_map(id => List.filled_by(2, digest => Checkpoint {
+    author: id.author,
+    count: id.number,
+    digest: Digest(u64(digest)),
+  }))
+
   changes.map(change => edit_with(change))
-    + ids.map(id => edit_with(:leave, [id]))
+    + heads.map(head => edit_with(:leave, [head]))
     + [edit_with(:leave, previous: Digest(1))]
 }
 

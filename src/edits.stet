@@ -16,8 +16,9 @@ pub data Edit {
   // The digest of the author's earlier edits.
   previous: Digest,
 
-  // The latest edits by others that the author had applied since their own last edit.
-  dependencies: List<EditId>,
+  // All that the author had applied of some others' edits: those with one that had arrived since
+  // their own last, and those who typed the characters that this one selects.
+  dependencies: List<Checkpoint>,
   change: Change,
 }
 
@@ -40,6 +41,15 @@ pub spec fn Change.names(self, id: CharId) -> Bool {
     :set_cursor(cursor) => cursor?.after == id
     :comment(note) => covers(note.spans, id)
     :invite(_) | :leave | :expel(_) | :resolve(_) => false
+  }
+}
+
+// Returns the characters that a deletion or a comment is on. Other changes select none.
+pub fn Change.selection(self) -> [Span] {
+  match self {
+    :delete(spans) => spans
+    :comment(note) => note.spans
+    :insert(_) | :invite(_) | :leave | :expel(_) | :set_cursor(_) | :resolve(_) => []
   }
 }
 

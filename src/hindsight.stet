@@ -48,7 +48,7 @@ pub spec fn Hindsight.allows(self, participant: Participant, had: Version) -> Bo
 // with what their inviter knew.
 pub spec fn Hindsight.allows_edit(self, made: Edit) -> Bool {
   (not @unaware.has(made.id) or every dependency in made.dependencies {
-    dependency.author != @deletion.author or dependency.number < @deletion.number
+    dependency.author != @deletion.author or dependency.count < @deletion.number
   })
     and match made.change {
       :invite(_) => @unaware.has(made.id) or @unaware.count(made.id.invitee()) == 0

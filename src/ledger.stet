@@ -2,6 +2,7 @@
 // is known to have.
 
 import bytes { Bytes }
+import ./digest { Checkpoint }
 import ./ids { EditId, Participant }
 import ./version { Version }
 
@@ -73,15 +74,24 @@ pub fn Ledger.for_newcomer(self, newcomer: Participant) -> Ledger {
 // since that one is always applied first, so the list is empty while someone types alone.
 pub fn Ledger.dependencies(self) -> List<EditId> { @applied.beyond(@members[@me].settled) }
 
+// These dependencies leave out nothing that has arrived since this copy's last edit.
+pub spec fn Ledger.is_covered_by(self, dependencies: [Checkpoint]) -> Bool {
+  every author: Participant {
+    @applied.count(author) <= @members[@me].settled.count(author) or any head in dependencies {
+      head.author == author and head.count == @applied.count(author)
+    }
+  }
+}
+
 // Returns true if an edit is its author's next, and all that they knew when they made it is here.
-pub fn Ledger.is_ready(self, id: EditId, dependencies: [EditId]) -> Bool {
+pub fn Ledger.is_ready(self, id: EditId, dependencies: [Checkpoint]) -> Bool {
   @members.has(id.author)
     and id.number == @applied.count(id.author) + 1
-    and dependencies.all(dependency => @applied.has(dependency))
+    and dependencies.all(dependency => @applied.has(dependency.id()))
 }
 
 // Records that an edit has been applied. An edit also shows what its author had when they made it.
-pub fn Ledger.record(edit self, id: EditId, dependencies: [EditId]) {
+pub fn Ledger.record(edit self, id: EditId, dependencies: [Checkpoint]) {
   require @members.has(id.author)
 
   @applied.add(id)

@@ -1,7 +1,14 @@
+import ./digest { Digest }
+
 const ann = Participant(1)
 const bo = Participant(2)
 
 fn id(author: Participant, number: Size) -> EditId { EditId { author, number } }
+
+// A ledger doesn't look at digests.
+fn head(author: Participant, count: Size) -> Checkpoint {
+  Checkpoint { author, count, digest: Digest(0) }
+}
 
 // Returns Ann's ledger, just after her first edit has invited Bo.
 fn ledger_of_two() -> Ledger {
@@ -13,10 +20,10 @@ fn ledger_of_two() -> Ledger {
 
 test "an edit waits for its author's invitation, their earlier edits and its dependencies" {
   ledger = ledger_of_two()
-  expect ledger.is_ready(id(bo, 1), [id(ann, 1)])
+  expect ledger.is_ready(id(bo, 1), [head(ann, 1)])
   expect not ledger.is_ready(id(Participant(3), 1), [])
   expect not ledger.is_ready(id(bo, 2), [])
-  expect not ledger.is_ready(id(bo, 1), [id(ann, 2)])
+  expect not ledger.is_ready(id(bo, 1), [head(ann, 2)])
   expect not ledger.is_ready(id(ann, 1), [])
 }
 
@@ -26,7 +33,7 @@ test "an edit names only what has arrived since its author's last" {
   ledger.record(id(bo, 1), [])
   ledger.record(id(bo, 2), [])
   expect ledger.dependencies() == [id(bo, 2)]
-  ledger.record(id(ann, 2), ledger.dependencies())
+  ledger.record(id(ann, 2), [head(bo, 2)])
   expect ledger.dependencies().is_empty()
 }
 

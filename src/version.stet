@@ -2,6 +2,7 @@
 // for each author says which ones a copy has.
 
 import bytes { Bytes }
+import ./digest { Checkpoint }
 import ./ids { EditId, Participant, count_is_full }
 
 pub type Version { counts: Map<Participant, Size> }
@@ -44,14 +45,15 @@ pub fn Version.add(edit self, id: EditId) {
   if not @has(id) { @counts[id.author] = id.number }
 }
 
-pub fn Version.add_each(edit self, ids: [EditId]) {
+pub fn Version.add_each(edit self, heads: [Checkpoint]) {
   claim every author: Participant { @count(author) >= (old self).count(author) }
-  claim every id in ids { @has(id) }
+  claim every head in heads { @has(head.id()) }
   claim every author: Participant {
-    @count(author) == (old self).count(author) or ids.has(EditId { author, number: @count(author) })
+    @count(author) == (old self).count(author)
+      or any head in heads { head.author == author and head.count == @count(author) }
   }
 
-  for id in ids { @add(id) }
+  for head in heads { @add(head.id()) }
 }
 
 pub fn Version.add_all(edit self, other: Version) {

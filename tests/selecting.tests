@@ -79,3 +79,46 @@ test "typing from a backup is merged, though what its author has forgotten was c
   send(restored, edit ann)
   expect ann.text() == "Do Vote yes"
 }
+
+test "the same words in another place are different characters" {
+  var (ann, bo, cy) = voters()
+  var restored = Document.load(bo.save())
+  bo.insert(0, "yes")
+  send(bo, edit cy)
+  act(edit cy, 0, 3)
+  ann.merge(cy.take_news())
+  restored.insert(5, "yes")
+  send(restored, edit ann)
+  expect is_untouched(ann, "Vote yes")
+}
+
+// Both of Cy's insertions have the same time and text, and name the same id on their left.
+test "so are the same words typed next to different characters" {
+  var (ann, bo, cy) = voters()
+  var restored_bo = Document.load(bo.save()), restored_cy = Document.load(cy.save())
+  bo.insert(5, "yes")
+  send(bo, edit cy)
+  cy.insert(8, "!")
+  send(cy, edit ann)
+
+  restored_bo.insert(0, "No ")
+  send(restored_bo, edit restored_cy)
+  restored_cy.insert(3, "!")
+  _ = restored_cy.take_news()
+  act(edit restored_cy, 3, 4)
+  expect ann.merge(restored_cy.take_news()) fails :diverged(_)
+  expect is_untouched(ann, "Vote yes!")
+}
+
+test "a backup can delete its own typing, but not text that this copy can't be sure of" {
+  var (ann, bo, cy) = voters()
+  var restored = Document.load(bo.save())
+  ann.insert(5, "yes")
+  sync_three(edit ann, edit bo, edit cy)
+  ann.collect()
+  restored.insert(0, "Doo ")
+  restored.delete(2, 3)
+  act(edit restored, 3, 4)
+  expect send(restored, edit ann) fails :invalid_edit
+  expect is_untouched(ann, "Do Vote yes")
+}
