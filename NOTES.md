@@ -83,7 +83,8 @@
   by the document's clock, anywhere in the text. Only a restored backup can lead to that.
 - A copy that can't be sure of a deletion's or a comment's characters refuses it as `invalid_edit`,
   and merges whatever else doesn't depend on it. If it was only being held, it's dropped with no
-  error, unless it also doesn't fit.
+  error, unless it also doesn't fit. A copy that has collected what it would take to be sure takes
+  the word of a sender who has applied the edit, and is shown to have the same edits by its typists.
 - A save that counts more than 2^55 characters, or that many edits by one participant, is refused as
   damaged. Only a forged one can come near that.
 - A save is also refused as damaged if its characters don't fit its text or its clock, if it has

@@ -707,9 +707,9 @@ pub fn Document.merge(edit self, update: [u8]) fails MergeError {
 
   @forestall(received)
   @note_stranger(received)
-  delivered = selections_in(received)
+  delivery = @delivery_of(received)
   @hold_new(take received.edits)
-  is_valid = @apply_held(delivered)
+  is_valid = @apply_held(delivery)
   if is_valid { @hear(received.acknowledgements) }
   @ledger.write_off()
   if not is_valid { fail :invalid_edit }

@@ -31,7 +31,7 @@ fn Document.hold_new(edit self, take edits: List<Edit>) {
 // Applies each held edit that's ready, but drops any that may not select the characters that its
 // author did. Returns false if one of those has just been delivered, or if it stops at an edit
 // that's impossible.
-fn Document.apply_ready(edit self, delivered: Set<EditId>) -> Bool {
+fn Document.apply_ready(edit self, delivery: Delivery) -> Bool {
   claim @follows(old self) and @ledger.keeps_out(old @ledger)
   claim identical(@ledger.expelled, old @ledger.expelled)
     or @ledger.expelled.size > old @ledger.expelled.size
@@ -39,7 +39,7 @@ fn Document.apply_ready(edit self, delivered: Set<EditId>) -> Bool {
     @mailbox.has_none_ready(@ledger) and every id: EditId {
       not (old self).has_received(id)
         or @has_received(id)
-        or ((old self).mailbox.is_holding_selection(id) and not delivered.has(id))
+        or ((old self).mailbox.is_holding_selection(id) and not delivery.selections.has(id))
     }
   }
 
@@ -56,14 +56,18 @@ fn Document.apply_ready(edit self, delivered: Set<EditId>) -> Bool {
     decreases @mailbox.early_count()
 
     if not @is_possible(next) { return false }
-    if @is_sure_of(next) { @apply(next) } else if delivered.has(next.id) { is_valid = false }
+    if @is_sure_of(next, delivery) {
+      @apply(next)
+    } else if delivery.selections.has(next.id) {
+      is_valid = false
+    }
   }
 
   is_valid
 }
 
 // Does the same, and then drops the held edits that any new expulsion rules out.
-fn Document.apply_held(edit self, delivered: Set<EditId>) -> Bool {
+fn Document.apply_held(edit self, delivery: Delivery) -> Bool {
   claim @follows(old self) and @ledger.keeps_out(old @ledger)
   claim @ledger.expelled.size == old @ledger.expelled.size or @holds_nothing_by_expelled()
   claim if result {
@@ -71,7 +75,7 @@ fn Document.apply_held(edit self, delivered: Set<EditId>) -> Bool {
       not (old self).has_received(id)
         or @has_received(id)
         or @has_dropped(id, old self)
-        or ((old self).mailbox.is_holding_selection(id) and not delivered.has(id))
+        or ((old self).mailbox.is_holding_selection(id) and not delivery.selections.has(id))
     }
   }
 
@@ -81,7 +85,7 @@ fn Document.apply_held(edit self, delivered: Set<EditId>) -> Bool {
   }
 
   expelled_count = @ledger.expelled.size
-  is_valid = @apply_ready(delivered)
+  is_valid = @apply_ready(delivery)
   if @ledger.expelled.size > expelled_count { @mailbox.drop_outcasts(@ledger) }
   is_valid
 }

@@ -22,28 +22,40 @@ fn Document.dependencies_of(self, change: Change) -> List<Checkpoint> {
   heads
 }
 
-// Returns the ids of an update's deletions and comments.
-fn selections_in(update: Update) -> Set<EditId> {
-  claim every sent in update.edits { sent.change.selection().is_empty() or result.has(sent.id) }
+// What an update shows about its deletions and comments.
+data Delivery {
+  selections: Set<EditId>,
 
-  var ids = Set<EditId>()
-  for sent in update.edits {
-    if not sent.change.selection().is_empty() { ids.add(sent.id) }
+  // Edits that are the same here as for the sender, who has made sure of each of those selections.
+  agreed: Version,
+}
+
+fn Document.delivery_of(self, update: Update) -> Delivery {
+  claim every sent in update.edits {
+    sent.change.selection().is_empty() or result.selections.has(sent.id)
   }
 
-  ids
+  var selections = Set<EditId>(), agreed = Version.new()
+  for sent in update.edits {
+    if not sent.change.selection().is_empty() { selections.add(sent.id) }
+    if @mailbox.is_continued_by(sent) { agreed.add(@head(sent.id.author).id()) }
+  }
+
+  if not selections.is_empty() { agreed.add_each(update.heads.filter(head => @shares(head))) }
+  Delivery { selections, agreed }
 }
 
 // Returns true if the characters that a possible edit selects here are sure to be those that its
 // author did. Their own are, since the edit continues their history. Only a restore can make this
 // false: any other edit was made knowing of all that has been forgotten here.
-fn Document.is_sure_of(self, next: Edit) -> Bool {
+fn Document.is_sure_of(self, next: Edit, delivery: Delivery) -> Bool {
   claim result or not next.change.selection().is_empty()
 
   next.change.selection().all(span => {
-    typist = span.first.author
-    typist == next.id.author
-      or next.dependencies.any(head => head.author == typist and @shares(head))
+    if span.first.author == next.id.author { return true }
+
+    head = next.dependencies.first_where(each => each.author == span.first.author) else return false
+    @shares(head) or (delivery.agreed.has(head.id()) and delivery.selections.has(next.id))
   })
 }
 

@@ -122,3 +122,62 @@ test "a backup can delete its own typing, but not text that this copy can't be s
   expect send(restored, edit ann) fails :invalid_edit
   expect is_untouched(ann, "Do Vote yes")
 }
+
+// Otherwise Ann would refuse Cy for good, though nobody's edits clash and neither has restored.
+test "a backup's edit is merged from someone who could still make sure of it" {
+  var (ann, bo, cy) = voters()
+  var restored = Document.load(bo.save())
+  ann.insert(5, "yes")
+  sync_three(edit ann, edit bo, edit cy)
+  ann.collect()
+  act(edit restored, 0, 1)
+  expect_refusal(restored, edit ann, :invalid_edit)
+
+  send(restored, edit cy)
+  cy.insert(cy.length(), "!")
+  if each(false, true) { ann.insert(5, "for ") }
+  sync(edit cy, edit ann)
+  expect ann.text() == cy.text() and ann.text().ends_with("yes!")
+  expect ann.comments() == cy.comments()
+}
+
+test "that's so even if the sender has more of the typist's edits" {
+  var (ann, bo, cy) = voters()
+  cy.insert(5, "yes")
+  sync_three(edit ann, edit bo, edit cy)
+  var restored = Document.load(bo.save())
+  cy.insert(8, " to")
+  sync_three(edit ann, edit bo, edit cy)
+  ann.collect()
+  act(edit restored, 5, 8)
+  send(restored, edit cy)
+  cy.insert(cy.length(), " it")
+  send(cy, edit ann)
+  expect ann.text() == cy.text() and ann.comments() == cy.comments()
+}
+
+test "a sender's word doesn't cover an edit that someone else left to be held" {
+  var (ann, bo, cy) = voters()
+  var di = ann.invite("Di")
+  sync_three(edit ann, edit bo, edit cy)
+  var restored_bo = Document.load(bo.save()), restored_cy = Document.load(cy.save())
+  bo.insert(5, "yes")
+  bo.move_cursor(0)
+  for _ in 0..2 { sync_three(edit ann, edit bo, edit cy) }
+  var quiet_di = Document.load(di.save())
+  sync(edit ann, edit di)
+  ann.collect()
+
+  // Cy's edit waits for Di's, which doesn't clash with anything.
+  restored_bo.insert(5, "no!")
+  send(restored_bo, edit restored_cy)
+  quiet_di.insert(0, "Do ")
+  send(quiet_di, edit restored_cy)
+  act(edit restored_cy, 8, 11)
+  ann.merge(restored_cy.take_news())
+  expect ann.early_edit_count() == 1
+
+  send(quiet_di, edit bo)
+  send(bo, edit ann)
+  expect is_untouched(ann, "Do Vote yes") and ann.early_edit_count() == 0
+}
