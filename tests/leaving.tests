@@ -1,4 +1,5 @@
-import ./helpers { pair, send, sync }
+import tombstones { Document, LostText }
+import ./helpers { expect_refusal, pair, send, sync, sync_three, trio }
 
 test "someone who has left holds up nothing, once all their edits have arrived" {
   var (ann, bo) = pair("abc")
@@ -47,4 +48,74 @@ test "a document stays small after many people have come and gone" {
   ann.collect()
   expect ann.save().size < 40_000
   expect ann.update_for(bo.me()).size < 10_000 + 300 * 20
+}
+
+test "a leaver whose edits clash is refused, whatever has been collected" {
+  var (ann, bo) = pair("a bus lane")
+  sync(edit ann, edit bo)
+  var restored = Document.load(bo.save())
+  for text in [" on", " Elm", " St"] { bo.insert(bo.length(), text) }
+  sync(edit ann, edit bo)
+  if each(false, true) {
+    bo.leave()
+    send(bo, edit ann)
+  }
+
+  if each(true, false) { ann.collect() }
+  restored.insert(0, "Not ")
+  restored.leave()
+  for _ in 0..2 {
+    expect_refusal(restored, edit ann, :diverged(bo.me()))
+    expect_refusal(ann, edit restored, :has_left)
+  }
+
+  expect ann.text() == "a bus lane on Elm St"
+  expect restored.lost_work(ann).texts == [LostText { position: 0, text: "Not " }]
+}
+
+test "a leaver is the one who's named, if someone else's edits clash too" {
+  var (ann, bo, cy) = trio()
+  var restored_bo = Document.load(bo.save()), restored_cy = Document.load(cy.save())
+  bo.insert(0, "1")
+  cy.insert(0, "2")
+  sync_three(edit ann, edit bo, edit cy)
+  restored_bo.insert(0, "X")
+  send(restored_bo, edit restored_cy)
+  restored_cy.leave()
+  expect_refusal(restored_cy, edit ann, :diverged(cy.me()))
+}
+
+// Cy's text follows an edit by Di, whose invitation Ann has another edit in the place of.
+test "a leaver is refused if their edits can only be held" {
+  var (ann, bo, cy) = trio()
+  var restored_bo = Document.load(bo.save()), restored_cy = Document.load(cy.save())
+  for _ in 0..2 { bo.insert(0, "1") }
+  sync_three(edit ann, edit bo, edit cy)
+  ann.collect()
+
+  var di = restored_bo.invite("Di")
+  di.insert(0, "D")
+  send(di, edit restored_cy)
+  restored_cy.insert(0, "C")
+  restored_cy.leave()
+  for _ in 0..2 { expect send(restored_cy, edit ann) fails :invalid_edit }
+  expect ann.text() == "11abc"
+}
+
+test "an honest leaver's updates are merged, however late, repeated or misdirected" {
+  var (ann, bo, cy) = trio()
+  bo.insert(0, "1")
+  early = bo.update_for(ann.me())
+  sync(edit bo, edit cy)
+  bo.insert(0, "2")
+  bo.leave()
+  ann.merge(bo.update_for(cy.me()))
+  expect ann.text() == "abc"
+
+  last = bo.update_for(ann.me())
+  ann.merge(last)
+  sync(edit ann, edit cy)
+  ann.collect()
+  for update in [early, last, bo.take_news()] { ann.merge(update) }
+  expect ann.text() == "21abc" and ann.members()[1].has_left
 }
