@@ -227,7 +227,19 @@ fn World.receive(edit self, at: Int, update: Snapshot) -> ignorable MergeError? 
 fn World.hear(edit self, at: Int, from: Int) -> ignorable MergeError? {
   peer = @laptops[at].document.me()
   update = @laptops[from].send(peer)
-  @receive(at, update)
+  sender = @laptops[from].document.me()
+  had_clash = clashing(@laptops[at].histories, update.histories).has(sender)
+  refusal = @receive(at, update)
+
+  // A leaver never hears a reply, so this one merge has to tell whether the handover worked.
+  if @laptops[from].document.has_left() {
+    expect refusal is not none or @laptops[at].histories.get(sender) == update.histories[sender]
+    expect not had_clash
+      or refusal == :diverged(sender)
+      or refusal is some(:has_left | :expelled(_) | :old_backup)
+  }
+
+  refusal
 }
 
 // Syncs both ways until a merge is refused, or neither copy has anything new.
@@ -319,7 +331,11 @@ fn World.hasty_step(edit self, edit rng: random.Rng) {
     }
     15..=34 => @hear(guest, 0)
     35..=49 => @select(guest, edit rng)
-    50..=57 => @make_edit(at, edit rng)
+    50..=55 => @make_edit(at, edit rng)
+    56..=57 => {
+      @laptops[guest].document.leave()
+      @laptops[guest].note_edits()
+    }
     58..=63 => @laptops[guest].restore(0)
     64..=73 => @network.push(@laptops[guest].send(none))
     74..=75 => @network.push(@laptops[guest].send(@laptops[at].document.me()))
