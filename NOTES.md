@@ -6,6 +6,9 @@
   first to cover what the undoing copy has applied. Typing that's still on its way is ordered like
   any other at the same place and time, so it may land on either side. To order it always, every
   copy would have to keep the tombstone, and collect less even if nobody undoes.
+- **What does an old backup get when it hears a leaver whose edits clash?** It should be `diverged`.
+  But if it lacks edits of the leaver's that it was known to have, it isn't sent what would show the
+  clash, which the leaver may have collected. We leave that as `old_backup`.
 
 ## Rules that must always hold
 1. A copy that collects shows exactly the same text as one that received the same edits and never
@@ -36,6 +39,8 @@
 13. Once they've synced, everyone shows the same text after an undo.
 14. Until someone undoes, being able to changes no answer. It keeps no tombstone, and adds nothing
     to a save or an update.
+15. Whoever hears a leaver with no error has every edit of the leaver's own that the sending copy
+    has. To *hear* someone is to merge a new `update_for` that they made for you.
 
 ## Other rules
 - Text that's inserted at the same place at the same time isn't ordered by name or by the wall
@@ -75,7 +80,9 @@
   knowing of the same edits. So inviting the same name again can give two laptops one identity, and
   each is then like an old backup of the other.
 - If several participants' edits clash, a copy gets `old_backup` if its own are or may be among
-  them. Otherwise `diverged` gives any one of those participants.
+  them. Otherwise `diverged` gives the sender, if they're one and have left, or else any one.
+- Hearing a leaver gives `invalid_edit` if their edits can only be held, behind a clash in someone
+  else's that the update can't show.
 - A copy that lacks edits which the sender has collected, or thinks it has, gets `old_backup`, even
   if the clash is in someone else's edits.
 - An edit that's being held for an earlier one isn't passed on until it's been checked and applied.

@@ -21,7 +21,7 @@ import ./src/collector
 import ./src/comments
 import ./src/digest { Checkpoint }
 import ./src/draft { Draft }
-import ./src/edits { Change, Edit, Format, Insertion, Update, format }
+import ./src/edits { Change, Edit, Format, Handover, Insertion, Update, format }
 import ./src/hindsight { Hindsight }
 import ./src/ids
 import ./src/ids { CharId, EditId, Place, Span, count_is_full, max_saved_count }
@@ -338,6 +338,7 @@ pub fn Document.invite(edit self, name: Str) -> Document fails EditError {
 
 // Gives up editing for good, so that the others stop waiting for this participant once they've had
 // an update from them. The copy can still be read and can send updates, but it no longer changes.
+// Keep it until a member has merged a new `update_for` from it with no error.
 pub fn Document.leave(edit self) {
   if not @has_left() { @make(:leave) }
 }
@@ -596,6 +597,11 @@ pub fn Document.update_for(self, peer: Participant) -> List<u8> {
   // It has all that `no_clash_is_missed` needs.
   claim if Update.decode(result) returns some(update) { @is_shown_by(update, peer) }
 
+  // A leaver says what the peer has to end up with. See `merge`.
+  claim if @has_left() and Update.decode(result) returns some(update) {
+    update.handover == Handover { peer, last: @head(@me()) }
+  }
+
   known = @ledger.members.get(peer).map(member => member.acknowledged()) else Version.new()
   edits = @mailbox.edits_beyond(known)
   prove every id: EditId {
@@ -625,6 +631,7 @@ pub fn Document.update_for(self, peer: Participant) -> List<u8> {
     forgotten: if is_awaited { Version.new() } else { @mailbox.all_forgotten(@ledger.applied) },
     lineage: @invitations.map(invitation => invitation.number),
     expelled: @ledger.expelled.keys(),
+    handover: if @has_left() { Handover { peer, last: @head(@me()) } } else { none },
   }.encode()
 }
 
@@ -687,6 +694,15 @@ pub fn Document.merge(edit self, update: [u8]) fails MergeError {
     }
   }
 
+  // Whoever hears a leaver with no error has as many of their edits as they do, with the same
+  // digest.
+  claim if succeeds and Update.decode(update) returns some(heard) {
+    if heard.handover is some(Handover { peer, last }) and peer == @me() {
+      @ledger.applied.count(last.author) == last.count
+        and @mailbox.digest(last.author) == last.digest
+    }
+  }
+
   // An update is only refused for the reason that's given, and then nothing has changed.
   claim if Update.decode(update) returns some(heard) {
     if not (old self).has_left()
@@ -709,7 +725,7 @@ pub fn Document.merge(edit self, update: [u8]) fails MergeError {
   @note_stranger(received)
   delivery = @delivery_of(received)
   @hold_new(take received.edits)
-  is_valid = @apply_held(delivery)
+  is_valid = @apply_held(delivery) and not @has_missed(received.handover)
   if is_valid { @hear(received.acknowledgements) }
   @ledger.write_off()
   if not is_valid { fail :invalid_edit }

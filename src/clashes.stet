@@ -2,7 +2,8 @@
 //
 // Two copies clash if they've applied different edits in the same place in one author's history.
 // Whichever has more of those edits can tell from the other's digest, unless it has forgotten some
-// that the other lacks. Then the other refuses instead, since it could never catch up.
+// that the other lacks. Then the other refuses instead, since it could never catch up. A leaver
+// merges no reply, so their update says where their history ends.
 
 part of tombstones
 
@@ -69,6 +70,10 @@ fn Document.clash_in(self, update: Update) -> MergeError? {
 
   clashing = @clashing_authors(update)
   if clashing.has(@me()) or @may_have_overwritten(update) { return :old_backup }
+  if update.handover?.last.author is some(leaver) and clashing.has(leaver) {
+    return :diverged(leaver)
+  }
+
   if clashing.first() is some(author) { return :diverged(author) }
   if @is_outdated_by(update) { return :old_backup }
   none
@@ -81,6 +86,11 @@ fn Document.clashing_authors(self, update: Update) -> List<Participant> {
   var authors = List<Participant>()
   for head in update.heads {
     if @contradicts(head) { authors.push(head.author) }
+  }
+
+  // Nobody edits after leaving, so a longer history than a leaver's own is another one.
+  if update.handover?.last is some(last) and last.count < @ledger.applied.count(last.author) {
+    authors.push(last.author)
   }
 
   // If the sender has more of an author's edits, one of them starts where this copy's end.
@@ -126,6 +136,12 @@ fn Document.is_outdated_by(self, update: Update) -> Bool {
   update.acknowledgements.any(heard => @ledger.is_outdated_by(heard))
     or update.edits.any(sent => sent.id.author == @me() and not @ledger.applied.has(sent.id))
     or not @ledger.applied.has_all(update.forgotten)
+}
+
+// Returns true if this copy was meant to get all of a leaver's edits, and hasn't applied just
+// those. They can be held up for good by a clash in someone else's.
+fn Document.has_missed(self, handover: Handover?) -> Bool {
+  handover is some(Handover { peer, last }) and peer == @me() and @head(last.author) != last
 }
 
 // Returns the digest of all that's been applied here of an author's edits.

@@ -84,7 +84,13 @@ pub data Update {
 
   // Everyone whom the sender lists as expelled. News only has those whom its own edits expel.
   expelled: List<Participant>,
+
+  // Only `update_for` has this, and only once the sender has left.
+  handover: Handover? = none,
 }
+
+// `last` stands for all that a leaver ever did, which `peer` has to end up with.
+pub data Handover { peer: Participant, last: Checkpoint }
 
 pub Update is Bytes
 
