@@ -1,6 +1,6 @@
 // What expelling a member does, and whose updates are then refused.
 
-import tombstones { Document, Participant }
+import tombstones { Document, Member, MergeError, Participant }
 import ./helpers { expect_refusal, pair, send, sync, sync_three, trio }
 
 fn expelled_names(document: Document) -> List<Text> {
@@ -215,4 +215,26 @@ test "a guest isn't taken for an old backup by someone who has lost their invita
   restored.expel(ann.me())
   restored.collect()
   expect_refusal(restored, edit cy, :expelled(cy.me()))
+}
+
+test "a guest from after their inviter's restore isn't taken for one from before it" {
+  var (ann, bo) = pair("a bus lane")
+  sync(edit ann, edit bo)
+  var restored = Document.load(bo.save()), di = bo.invite("Di")
+  sync_three(edit ann, edit bo, edit di)
+  var ed = restored.invite("Ed")
+  expect_refusal(restored, edit ann, :diverged(bo.me()))
+  ann.expel(bo.me())
+  sync(edit ann, edit di)
+
+  match each(0..3) {
+    0 => ed.delete(2, 6)
+    1 => ed.leave()
+    else => expect ann.expel(ed.me()) fails :no_such_member
+  }
+
+  expect ann.merge(ed.take_news()) fails MergeError.expelled(who) and who == ed.me()
+  expect ed.me() != di.me() and ann.text() == "a bus lane"
+  expect ann.members()[2] == Member { participant: di.me(), name: "Di", has_left: false }
+  sync(edit ann, edit di)
 }
