@@ -51,6 +51,9 @@ type Laptop {
   // Its own position in the list of laptops, its inviter's, and so on.
   lineage: List<Int>,
 
+  // Its inviter's edits, up to and including the invitation.
+  origin: List<Edit> = [],
+
   // Each backup comes with the number of things that had been sent by then.
   backups: List<(Snapshot, Int)> = [],
   sent_count: Int = 0,
@@ -189,7 +192,12 @@ fn World.invite(edit self, at: Int, name: Str) {
   document = host.document.invite(name)
   host.note_edits()
   host.sent_count += 1
-  var guest = Laptop { document, histories: host.histories, lineage }
+  origin = copy host.histories[host.document.me()]
+  var guest = Laptop { document, histories: host.histories, lineage, origin }
+  for other in @laptops {
+    expect (other.document.me() == guest.document.me()) == (other.origin == guest.origin)
+  }
+
   guest.back_up()
   @laptops.push(guest)
 }
