@@ -41,6 +41,8 @@
     to a save or an update.
 15. Whoever hears a leaver with no error has every edit of the leaver's own that the sending copy
     has. To *hear* someone is to merge a new `update_for` that they made for you.
+16. Two guests only share an identity if their inviter's edits, up to and including the invitation,
+    are exactly the same.
 
 ## Other rules
 - Text that's inserted at the same place at the same time isn't ordered by name or by the wall
@@ -77,8 +79,8 @@
   long as the latest, and one from a participant whose invitation hasn't arrived is dropped.
 - A dishonest participant needn't be withstood, beyond rule 7.
 - An edit that's made again after a restore doesn't clash if it's exactly the same, and was made
-  knowing of the same edits. So inviting the same name again can give two laptops one identity, and
-  each is then like an old backup of the other.
+  knowing of the same edits. So making the very same invitation again gives two laptops one
+  identity, and each is then like an old backup of the other.
 - If several participants' edits clash, a copy gets `old_backup` if its own are or may be among
   them. Otherwise `diverged` gives the sender, if they're one and have left, or else any one.
 - Hearing a leaver gives `invalid_edit` if their edits can only be held, behind a clash in someone

@@ -24,7 +24,7 @@ import ./src/draft { Draft }
 import ./src/edits { Change, Edit, Format, Handover, Insertion, Update, format }
 import ./src/hindsight { Hindsight }
 import ./src/ids
-import ./src/ids { CharId, EditId, Place, Span, count_is_full, max_saved_count }
+import ./src/ids { CharId, EditId, Invitation, Place, Span, count_is_full, max_saved_count }
 import ./src/lamport { Lamport }
 import ./src/ledger { Acknowledgement, Ledger }
 import ./src/mailbox { Mailbox }
@@ -52,7 +52,7 @@ pub unique type Document {
   draft: Draft = Draft.new(),
 
   // The invitations that led from the founder to this participant.
-  invitations: List<EditId> = [],
+  invitations: List<Invitation> = [],
 
   // The number of this participant's edits that `take_news` has returned.
   announced: Size = 0,
@@ -152,7 +152,7 @@ data Saved {
   sequence: Packed,
   anchors: Anchors,
   horizon: Size,
-  invitations: List<EditId>,
+  invitations: List<Invitation>,
   announced: Size,
 }
 
@@ -313,7 +313,7 @@ pub fn Document.invite(edit self, name: Str) -> Document fails EditError {
 
   // A forged save, or a clash of hashes, can have a member with the newcomer's id already. An edit
   // that resolves no comment passes over that id.
-  while @ledger.members.has(@next_id().invitee()) {
+  while @ledger.members.has(@next_edit(:invite(name)).invitee()) {
     invariant @follows(old self) and @ledger.keeps_out(old @ledger)
     invariant (old @ledger).can_write_off() or not @ledger.can_write_off()
     invariant every truth: Hindsight {
@@ -325,11 +325,11 @@ pub fn Document.invite(edit self, name: Str) -> Document fails EditError {
     @make(:resolve(@next_id()))
   }
 
-  invitation = @next_id()
+  invitation = Invitation { id: @next_id(), guest: @next_edit(:invite(name)).invitee() }
   @make(:invite(name))
   Document {
     key_hash: @key_hash,
-    ledger: @ledger.for_newcomer(invitation.invitee()),
+    ledger: @ledger.for_newcomer(invitation.guest),
     mailbox: @mailbox,
     draft: @draft,
     invitations: @invitations + [invitation],
@@ -570,7 +570,7 @@ pub fn Document.take_news(edit self) -> List<u8> {
     acknowledgements,
     heads,
     forgotten: Version.new(),
-    lineage: @invitations.map(invitation => invitation.number),
+    lineage: @invitations.map(invitation => (invitation.id.number, invitation.guest)),
     expelled,
   }.encode()
 }
@@ -629,7 +629,7 @@ pub fn Document.update_for(self, peer: Participant) -> List<u8> {
     acknowledgements: @ledger.acknowledgements(),
     heads: @ledger.applied.authors().map(author => @head(author)),
     forgotten: if is_awaited { Version.new() } else { @mailbox.all_forgotten(@ledger.applied) },
-    lineage: @invitations.map(invitation => invitation.number),
+    lineage: @invitations.map(invitation => (invitation.id.number, invitation.guest)),
     expelled: @ledger.expelled.keys(),
     handover: if @has_left() { Handover { peer, last: @head(@me()) } } else { none },
   }.encode()

@@ -798,7 +798,7 @@ test "a copy that has left makes no edit, even if its save gives it a cursor" {
 
 test "an invitation passes over an id that a member already has" {
   var ann = Document.new("plan", "Ann"), bo = ann.invite("Bo"), parts = parts_of(ann)
-  taken = ann.next_id().invitee()
+  taken = ann.next_edit(:invite("Cy")).invitee()
   parts.ledger.admit(taken, "squatter", ann.me())
   ann = load_parts(parts)
 

@@ -112,13 +112,23 @@ fn Document.hear(edit self, acknowledgements: [Acknowledgement]) {
 
 fn Document.next_id(self) -> EditId { @ledger.applied.next_id(@me()) }
 
+fn Document.next_edit(self, take change: Change) -> Edit {
+  Edit {
+    id: @next_id(),
+    previous: @mailbox.digest(@me()),
+    dependencies: @dependencies_of(change),
+    change,
+  }
+}
+
 // Makes an edit of this participant's own.
 fn Document.make(edit self, take change: Change) {
   proved require not @has_left() and @draft.could_make(change)
-  proved require change is not :invite(_) or not @ledger.members.has(@next_id().invitee())
+  proved require change is not :invite(_) or not @ledger.members.has(@next_edit(change).invitee())
   proved require if change is :expel(member) { @ledger.members.has(member) and member != @me() }
   claim @has_left() == (old change is :leave)
-  claim old change is not :invite(_) or @ledger.is_newcomer((old self).next_id().invitee())
+  claim old change is not :invite(_)
+    or @ledger.is_newcomer((old self).next_edit(old change).invitee())
   claim @draft.has_commented(old @draft, (old self).next_id(), old change)
   claim @draft.has_inserted(old @draft, @me(), old change)
   claim @ledger.members[@me()].settled.has_all(@ledger.applied)
@@ -143,13 +153,7 @@ fn Document.make(edit self, take change: Change) {
     }
   }
 
-  own = Edit {
-    id: @next_id(),
-    previous: @mailbox.digest(@me()),
-    dependencies: @dependencies_of(change),
-    change,
-  }
-
+  own = @next_edit(change)
   proof @draft.can_apply_own(own)
   @apply(own)
 }
@@ -160,7 +164,7 @@ fn Document.is_possible(self, next: Edit) -> Bool {
   require @ledger.members.has(next.id.author)
 
   if @ledger.is_gone(next.id.author) or not @mailbox.is_continued_by(next) { return false }
-  if next.change is :invite(_) and @ledger.members.has(next.id.invitee()) { return false }
+  if next.change is :invite(_) and @ledger.members.has(next.invitee()) { return false }
   if next.change is :expel(member)
       and (member == @me() or member == next.id.author or not @ledger.members.has(member)) {
     return false
@@ -173,7 +177,7 @@ fn Document.is_possible(self, next: Edit) -> Bool {
 fn Document.apply(edit self, take next: Edit) {
   proved require @ledger.is_ready(next.id, next.dependencies) and @mailbox.is_continued_by(next)
   proved require not @ledger.is_gone(next.id.author) and @draft.can_apply(next)
-  proved require next.change is not :invite(_) or not @ledger.members.has(next.id.invitee())
+  proved require next.change is not :invite(_) or not @ledger.members.has(next.invitee())
   proved require if next.change is :expel(member) {
     @ledger.members.has(member) and member != @me()
   }
@@ -186,7 +190,7 @@ fn Document.apply(edit self, take next: Edit) {
   claim @me() == (old self).me() and @follows(old self)
   claim @draft.has_commented(old @draft, old next.id, old next.change)
   claim @draft.has_inserted(old @draft, old next.id.author, old next.change)
-  claim old next.change is not :invite(_) or @ledger.is_newcomer((old next).id.invitee())
+  claim old next.change is not :invite(_) or @ledger.is_newcomer((old next).invitee())
   claim @ledger.keeps_out(old @ledger)
   claim identical(@ledger.expelled, old @ledger.expelled)
     or @ledger.expelled.size > old @ledger.expelled.size
@@ -218,7 +222,7 @@ fn Document.apply(edit self, take next: Edit) {
 fn enter(edit ledger: Ledger, next: Edit) {
   spec author = next.id.author
   proved require ledger.is_ready(next.id, next.dependencies), not ledger.is_gone(author)
-  proved require next.change is not :invite(_) or not ledger.members.has(next.id.invitee())
+  proved require next.change is not :invite(_) or not ledger.members.has(next.invitee())
   proved require if next.change is :expel(member) {
     ledger.members.has(member) and member != ledger.me
   }
@@ -235,7 +239,7 @@ fn enter(edit ledger: Ledger, next: Edit) {
   claim author == ledger.me
     or ledger.members[ledger.me].has_left == old ledger.members[ledger.me].has_left
   claim every id: EditId { not (old ledger).is_stable(id) or ledger.is_stable(id) }
-  claim next.change is not :invite(_) or ledger.is_newcomer(next.id.invitee())
+  claim next.change is not :invite(_) or ledger.is_newcomer(next.invitee())
   claim every other: Participant {
     ledger.expelled.has(other) == ((old ledger).expelled.has(other) or next.change == :expel(other))
       and ledger.is_written_off(other) == (old ledger).is_written_off(other)
@@ -257,7 +261,7 @@ fn enter(edit ledger: Ledger, next: Edit) {
   }
 
   ledger.record(next.id, next.dependencies)
-  if next.change is :invite(name) { ledger.admit(next.id.invitee(), name, next.id.author) }
+  if next.change is :invite(name) { ledger.admit(next.invitee(), name, next.id.author) }
   if next.change is :leave { ledger.retire(next.id.author) }
   if next.change is :expel(member) { ledger.expel(member, next.id) }
 

@@ -104,16 +104,15 @@ fn Document.clashing_authors(self, update: Update) -> List<Participant> {
   // another edit in the place of an invitation that led here.
   if not @ledger.applied.has_all(update.forgotten) {
     for invitation in @invitations {
-      if update.rules_out(invitation) { authors.push(invitation.author) }
+      if update.rules_out(invitation) { authors.push(invitation.id.author) }
     }
   }
 
   // Likewise, this copy may have another edit in the place of one that led to the sender.
   if not update.is_news {
     for invitation in update.invitations() {
-      is_replaced =
-        @ledger.applied.has(invitation) and not @ledger.members.has(invitation.invitee())
-      if is_replaced { authors.push(invitation.author) }
+      is_replaced = @ledger.applied.has(invitation.id) and not @ledger.members.has(invitation.guest)
+      if is_replaced { authors.push(invitation.id.author) }
     }
   }
 

@@ -2,11 +2,13 @@
 
 import bytes
 import bytes { Bytes }
+import xxh
 import ./anchors { Cursor, Note }
 import ./cells { covers }
 import ./checksum
+import ./digest
 import ./digest { Checkpoint, Digest }
-import ./ids { CharId, EditId, Participant, Span }
+import ./ids { CharId, EditId, Invitation, Participant, Span }
 import ./ledger { Acknowledgement }
 import ./version { Version }
 
@@ -20,6 +22,13 @@ pub data Edit {
   // their own last, and those who typed the characters that this one selects.
   dependencies: List<Checkpoint>,
   change: Change,
+}
+
+// Returns the participant that this edit adds, if it's an invitation. Two people who are offline
+// can't agree on a number for their guests, and a restore can use an edit's id again. So it's a
+// hash of all of the inviter's edits so far.
+pub fn Edit.invitee(self) -> Participant {
+  Participant(xxh.xxh64(u64(digest.through(self)).le_bytes(), u64(@id.author)))
 }
 
 // An edit only ever names characters that its author could see. Collection depends on that: someone
@@ -78,9 +87,9 @@ pub data Update {
   // acknowledgement is in the update, since that has them all.
   forgotten: Version,
 
-  // The numbers of the invitations that led from the founder to the sender. Their authors follow
-  // from those, and would add to the cost of sending each keystroke.
-  lineage: List<Size>,
+  // The number and the guest of each invitation that led from the founder to the sender. Their
+  // authors follow from those, and would add to the cost of sending each keystroke.
+  lineage: List<(Size, Participant)>,
 
   // Everyone whom the sender lists as expelled. News only has those whom its own edits expel.
   expelled: List<Participant>,
@@ -95,18 +104,17 @@ pub data Handover { peer: Participant, last: Checkpoint }
 pub Update is Bytes
 
 // Returns the invitations that led from the founder to the sender.
-pub fn Update.invitations(self) -> List<EditId> {
+pub fn Update.invitations(self) -> List<Invitation> {
   claim result.size == @lineage.size and every at, invitation in result {
-    invitation.number == @lineage[at]
-      and invitation.author
-        == if at == 0 { Participant(@document) } else { result[at - 1].invitee() }
+    (invitation.id.number, invitation.guest) == @lineage[at]
+      and invitation.id.author
+        == if at == 0 { Participant(@document) } else { result[at - 1].guest }
   }
 
-  var invitations = List<EditId>(), author = Participant(@document)
-  for number in @lineage {
-    invitation = EditId { author, number }
-    invitations.push(invitation)
-    author = invitation.invitee()
+  var invitations = List<Invitation>(), author = Participant(@document)
+  for (number, guest) in @lineage {
+    invitations.push(Invitation { id: EditId { author, number }, guest })
+    author = guest
   }
 
   invitations
@@ -114,10 +122,10 @@ pub fn Update.invitations(self) -> List<EditId> {
 
 // Returns true if the sender has an edit with an invitation's id, but has never heard of its guest.
 // Only an update from `update_for` can say so, since it mentions every member.
-pub fn Update.rules_out(self, invitation: EditId) -> Bool {
-  guest = invitation.invitee()
+pub fn Update.rules_out(self, invitation: Invitation) -> Bool {
+  Invitation { id, guest } = invitation
   not @is_news
-    and @heads.any(head => head.author == invitation.author and head.count >= invitation.number)
+    and @heads.any(head => head.author == id.author and head.count >= id.number)
     and not @heads.any(head => head.author == guest)
     and not @acknowledgements.any(heard => heard.participant == guest)
     and not @expelled.has(guest)

@@ -42,14 +42,14 @@ fn Document.objection_to(self, update: Update) -> MergeError? {
   if update.expelled.has(@me()) { return :expelled(@me()) }
 
   for invitation in @invitations {
-    if not update.expelled.has(invitation.author) { continue }
-    if sender.had.has(invitation) and not update.rules_out(invitation) { continue }
+    if not update.expelled.has(invitation.id.author) { continue }
+    if sender.had.has(invitation.id) and not update.rules_out(invitation) { continue }
 
     // The sender treated this participant as expelled, but the update may just have come late.
     is_late = clash is none
-      and not sender.had.has(invitation)
+      and not sender.had.has(invitation.id)
       and @ledger.members.get(sender.participant) is some(member)
-      and (member.has_left or member.acknowledged().has(invitation))
+      and (member.has_left or member.acknowledged().has(invitation.id))
     if not is_late { return :expelled(@me()) }
   }
 

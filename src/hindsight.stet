@@ -5,7 +5,7 @@
 // Document keeps it in agreement with the true one, and then `no_edit_is_late` gives the rule.
 
 import ./edits { Edit, Update }
-import ./ids { EditId, Participant }
+import ./ids { EditId, Invitation, Participant }
 import ./ledger { Ledger }
 import ./version { Version }
 
@@ -17,7 +17,7 @@ pub data Hindsight {
   unaware: Version,
 
   // Those of them that are invitations, in the order that they were made.
-  invitations: List<EditId>,
+  invitations: List<Invitation>,
   founder: Participant,
 
   // Those whose edits needn't be waited for. See `has_cut_off`.
@@ -30,13 +30,15 @@ pub spec fn Hindsight.is_rooted(self) -> Bool {
     @unaware.count(author) == 0 or @is_among(author, @invitations.size)
   }
     and every at, invitation in @invitations {
-      invitation.number > 0 and @unaware.has(invitation) and @is_among(invitation.author, at)
+      invitation.id.number > 0
+        and @unaware.has(invitation.id)
+        and @is_among(invitation.id.author, at)
     }
 }
 
 spec fn Hindsight.is_among(self, participant: Participant, count: Int) -> Bool {
   participant == @founder
-    or any at, invitation in @invitations { at < count and invitation.invitee() == participant }
+    or any at, invitation in @invitations { at < count and invitation.guest == participant }
 }
 
 // A participant who has the deletion has already made all of their unaware edits.
@@ -51,9 +53,12 @@ pub spec fn Hindsight.allows_edit(self, made: Edit) -> Bool {
     dependency.author != @deletion.author or dependency.count < @deletion.number
   })
     and match made.change {
-      :invite(_) => @unaware.has(made.id) or @unaware.count(made.id.invitee()) == 0
-      :leave => @unaware.count(made.id.author) <= made.id.number and not @invitations.has(made.id)
-      else => not @invitations.has(made.id)
+      :invite(_) => @unaware.has(made.id) or @unaware.count(made.invitee()) == 0
+      :leave => @unaware.count(made.id.author) <= made.id.number
+      else => true
+    }
+    and every invitation in @invitations {
+      invitation.id != made.id or (made.change is :invite(_) and invitation.guest == made.invitee())
     }
 }
 
@@ -67,7 +72,7 @@ pub spec fn Hindsight.allows_update(self, update: Update) -> Bool {
 pub spec fn Hindsight.allows_ledger(self, ledger: Ledger) -> Bool {
   ledger.members.has(@founder)
     and every invitation in @invitations {
-      not ledger.applied.has(invitation) or ledger.members.has(invitation.invitee())
+      not ledger.applied.has(invitation.id) or ledger.members.has(invitation.guest)
     }
     and every participant, member in ledger.members {
       @allows(participant, member.settled)
@@ -82,8 +87,8 @@ pub spec fn Hindsight.allows_ledger(self, ledger: Ledger) -> Bool {
 pub spec fn Hindsight.has_cut_off(self, ledger: Ledger) -> Bool {
   every outcast in ledger.expelled { not ledger.is_written_off(outcast) or @outcasts.has(outcast) }
     and every invitation in @invitations {
-      if @outcasts.has(invitation.author) and not ledger.applied.has(invitation) {
-        @outcasts.has(invitation.invitee())
+      if @outcasts.has(invitation.id.author) and not ledger.applied.has(invitation.id) {
+        @outcasts.has(invitation.guest)
       }
     }
 }
@@ -105,14 +110,14 @@ pub proof fn Hindsight.no_edit_is_late(self, ledger: Ledger) {
 proof fn Hindsight.invitations_have_arrived(self, ledger: Ledger, count: Int) {
   require @is_rooted(), @allows_ledger(ledger), @allows(ledger.me, ledger.applied)
   require ledger.is_stable(@deletion), @has_cut_off(ledger), 0 <= count <= @invitations.size
-  claim every at in 0..count { @is_accounted_for(@invitations[at], ledger) }
+  claim every at in 0..count { @is_accounted_for(@invitations[at].id, ledger) }
   decreases count
 
   if count > 0 {
     @invitations_have_arrived(ledger, count - 1)
 
     // The inviter's own invitation came earlier, so the ledger has been waiting for them.
-    inviter = @invitations[count - 1].author
+    inviter = @invitations[count - 1].id.author
     prove ledger.members.has(inviter) or @outcasts.has(inviter)
   }
 }

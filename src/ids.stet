@@ -1,7 +1,5 @@
 // The names that mean the same thing on every copy of a document.
 
-import xxh
-
 // A save that counts more edits or characters than this is refused, which leaves as many again
 // before a Size overflows. At a million a second, a real copy would take a thousand years to get
 // here.
@@ -18,11 +16,8 @@ pub type Participant = distinct u64
 // Each participant's edits are numbered from 1.
 pub data EditId { author: Participant, number: Size }
 
-// Returns the participant that an invitation with this id adds. Two people who are offline can't
-// agree on a number for their guests, so it's a hash of something that's already unique.
-pub fn EditId.invitee(self) -> Participant {
-  Participant(xxh.xxh64(u64(@number).le_bytes(), u64(@author)))
-}
+// The edit that added a participant. After a restore, one with the same id can add someone else.
+pub data Invitation { id: EditId, guest: Participant }
 
 // The time is a Lamport clock: a character's is later than that of every character that its author
 // had seen. The order of ids decides between insertions at the same place.

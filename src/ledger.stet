@@ -3,7 +3,7 @@
 
 import bytes { Bytes }
 import ./digest { Checkpoint }
-import ./ids { EditId, Participant }
+import ./ids { EditId, Invitation, Participant }
 import ./version { Version }
 
 pub type Member {
@@ -217,11 +217,11 @@ pub fn Ledger.write_off(edit self) {
 
 // Returns true if a participant has been expelled, or is treated as if they had, because one of the
 // invitations that led to them is an expelled member's and hasn't arrived.
-pub fn Ledger.bars(self, participant: Participant, invitations: [EditId]) -> Bool {
+pub fn Ledger.bars(self, participant: Participant, invitations: [Invitation]) -> Bool {
   if @members.has(participant) { return @expelled.has(participant) }
 
   invitations.any(
-    invitation => @expelled.has(invitation.author) and not @members.has(invitation.invitee())
+    invitation => @expelled.has(invitation.id.author) and not @members.has(invitation.guest)
   )
 }
 

@@ -6,7 +6,7 @@ import ./digest
 import ./digest { Digest }
 import ./edits { Edit }
 import ./hindsight { Hindsight }
-import ./ids { EditId, Participant }
+import ./ids { EditId, Invitation, Participant }
 import ./ledger { Ledger }
 import ./version { Version }
 
@@ -14,7 +14,7 @@ pub type Mailbox {
   early: Map<EditId, Edit> = Map(),
 
   // The invitations that led to each sender whose edits came before their own invitation did.
-  strangers: Map<Participant, List<EditId>> = Map(),
+  strangers: Map<Participant, List<Invitation>> = Map(),
 
   // Each author's edits, with consecutive numbers up to the last that was applied.
   history: Map<Participant, List<Edit>> = Map(),
@@ -150,7 +150,7 @@ pub fn Mailbox.drop_held_by(edit self, author: Participant) {
   @early.retain((id, _) => id.author != author)
 }
 
-pub fn Mailbox.meet(edit self, stranger: Participant, invitations: [EditId]) {
+pub fn Mailbox.meet(edit self, stranger: Participant, invitations: [Invitation]) {
   @strangers[stranger] = copy invitations
 }
 

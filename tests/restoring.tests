@@ -116,7 +116,6 @@ test "a guest whose invitation was only lost refuses a copy that has collected w
   expect_refusal(ann, edit cy, :old_backup)
 }
 
-// Invitations in the same place give their guests the same id.
 test "a guest isn't taken for an old backup of one whose invitation clashes" {
   var (ann, bo, restored) = backed_up_pair()
   var cy = bo.invite("Cy"), di = restored.invite("Di")
