@@ -693,6 +693,19 @@ test "a save with a comment on characters that nobody has typed yet is refused" 
   expect load_parts(parts) fails DamagedSave {}
 }
 
+test "a save with a comment or a held edit that names a character twice is refused" {
+  (ann, bo) = busy_pair()
+  var parts = parts_of(ann)
+  spans = List.filled(2, ann.draft.anchors.comments.values()[0].spans[0])
+  if each(true, false) {
+    for _, edit note in parts.anchors.comments { note = Note { ..note, spans } }
+  } else {
+    parts.mailbox.hold(bo.next_edit(:delete(spans)))
+  }
+
+  expect load_parts(parts) fails DamagedSave {}
+}
+
 test "a save that has lost an edit which someone still needs is refused" {
   (ann, bo) = busy_pair()
   var parts = parts_of(ann)
