@@ -703,6 +703,13 @@ pub fn Document.merge(edit self, update: [u8]) fails MergeError {
     }
   }
 
+  // Nothing is merged from an update with a deletion or a comment that names a character twice.
+  claim if Update.decode(update) returns some(heard) {
+    every sent in heard.edits {
+      ids.names_each_once(sent.change.selection()) or (fails and identical(self, old self))
+    }
+  }
+
   // An update is only refused for the reason that's given, and then nothing has changed.
   claim if Update.decode(update) returns some(heard) {
     if not (old self).has_left()

@@ -48,3 +48,7 @@ pub fn Span.end(self) -> CharId {
 pub spec fn Span.has(self, id: CharId) -> Bool {
   id.author == @first.author and @first.time <= id.time < @first.time + @length
 }
+
+pub spec fn names_each_once(spans: [Span]) -> Bool {
+  every id: CharId { spans.count(span => span.has(id)) <= 1 }
+}

@@ -54,3 +54,28 @@ test "it isn't held either" {
   ) fails :invalid_edit
   expect ann.early_edit_count() == 0
 }
+
+// Ann's and Cy's characters have the same times.
+test "any selection is refused just if it names a character twice" (picks: List<(Bool, u8, u8)>) {
+  var (ann, bo) = pair("")
+  var cy = ann.invite("Cy")
+  ann.insert(0, "a".repeat(40))
+  cy.insert(0, "c".repeat(40))
+  send(cy, edit ann)
+  send(ann, edit bo)
+  bo.delete(0, 80)
+
+  spans = picks.first_items(8).map(((is_ann, start, size)) => Span {
+    first: CharId { time: 1 + Int(start) % 32, author: if is_ann { ann.me() } else { cy.me() } },
+    length: 1 + Int(size) % 8,
+  })
+
+  named = spans.flat_map(span => List.filled_by(span.length, at => span.first.plus(at)))
+  update = reselected(bo.update_for(ann.me()), spans)
+  if Set.of(named).size < named.size {
+    expect ann.merge(update) fails :invalid_edit
+  } else {
+    ann.merge(update)
+    expect ann.length() == 80 - named.size
+  }
+}
