@@ -25,7 +25,8 @@
    who is holding it up.
 6. No edit is forgotten while a participant may still need to be sent it. The expelled need none,
    once a copy has stopped waiting for them.
-7. No bytes that are given to `merge` or `load` make it panic or hang, or leave a copy that will.
+7. No bytes that are given to `merge` or `load` make it panic, or leave a copy that will. Merging
+   and loading always end, though they may be slow.
 8. Copies that sync both ways until neither has anything new show the same text, or else a merge is
    refused, whatever saves anyone has gone back to. If they clash, one is refused at every sync.
 9. If everyone goes on from their latest save, no update is refused as `old_backup`, `diverged` or
@@ -94,6 +95,8 @@
   and merges whatever else doesn't depend on it. If it was only being held, it's dropped with no
   error, unless it also doesn't fit. A copy that has collected what it would take to be sure takes
   the word of a sender who has applied the edit, and is shown to have the same edits by its typists.
+- An update with a deletion or a comment that names a character twice is refused whole, as
+  `invalid_edit`, even if that edit would only be held.
 - A save that counts more than 2^55 characters, or that many edits by one participant, is refused as
   damaged. Only a forged one can come near that.
 - A save is also refused as damaged if its characters don't fit its text or its clock, if it has
@@ -101,6 +104,7 @@
   - a deletion, a comment or an announced edit that it hasn't applied
   - collected a character that nobody has typed
   - a cursor or a comment that isn't a member's, has lost its place, or is on untyped characters
+  - a comment or a held edit that names a character twice
   - an acknowledgement that would never come to count
   - its own participant expelled, a cursor of someone who is, or a wait for the expelled that no
     remaining member is holding up

@@ -170,10 +170,12 @@ fn Saved.decode(sealed: [u8]) -> Saved? {
     and ledger.applied.is_within(max_saved_count)
     and saved.announced <= ledger.applied.count(ledger.me)
     and saved.mailbox.fits(ledger)
+    and not saved.mailbox.holds_repetition()
     and saved.anchors.cursors.all((owner, _) => ledger.members.has(owner))
     and saved.anchors.cursors.all((owner, _) => not ledger.expelled.has(owner))
     and saved.anchors.comments.all((id, _) => ledger.members.has(id.author))
     and saved.anchors.comments.all((id, _) => ledger.applied.has(id))
+    and saved.anchors.comments.all((_, note) => ids.are_apart(note.spans))
   if is_possible { saved } else { none }
 }
 
@@ -727,6 +729,7 @@ pub fn Document.merge(edit self, update: [u8]) fails MergeError {
   received = Update.decode(update) else fail :damaged
   if received.document != @key_hash { fail :other_document }
   if @objection_to(received) is some(error) { fail error }
+  if received.edits.any(sent => sent.change.repeats_itself()) { fail :invalid_edit }
 
   @forestall(received)
   @note_stranger(received)

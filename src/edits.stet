@@ -8,7 +8,7 @@ import ./cells { covers }
 import ./checksum
 import ./digest
 import ./digest { Checkpoint, Digest }
-import ./ids { CharId, EditId, Invitation, Participant, Span }
+import ./ids { CharId, EditId, Invitation, Participant, Span, are_apart }
 import ./ledger { Acknowledgement }
 import ./version { Version }
 
@@ -61,6 +61,10 @@ pub fn Change.selection(self) -> [Span] {
     :insert(_) | :invite(_) | :leave | :expel(_) | :set_cursor(_) | :resolve(_) => []
   }
 }
+
+// Returns true if a change names a character twice, which only a forged one does. It could make a
+// copy go over all of its text once for every few bytes.
+pub fn Change.repeats_itself(self) -> Bool { not are_apart(@selection()) }
 
 // `after` is the character on the left, and `time` is that of the text's first character.
 pub data Insertion { after: CharId?, time: Size, text: Text }

@@ -52,3 +52,25 @@ pub spec fn Span.has(self, id: CharId) -> Bool {
 pub spec fn names_each_once(spans: [Span]) -> Bool {
   every id: CharId { spans.count(span => span.has(id)) <= 1 }
 }
+
+// Returns true unless two spans share a character.
+pub fn are_apart(spans: [Span]) -> Bool {
+  claim not result or names_each_once(spans)
+
+  if spans.size <= 1 { return true }
+
+  ordered = spans.sorted_by(span => (span.first.author, span.first.time))
+  for at in 1..ordered.size {
+    invariant names_each_once(ordered[..at])
+    invariant every span in ordered[..at - 1] { span.precedes(ordered[at - 1]) }
+
+    if not ordered[at - 1].precedes(ordered[at]) { return false }
+  }
+
+  true
+}
+
+// Returns true if a span ends before another starts, going by author and then by time.
+fn Span.precedes(self, other: Span) -> Bool {
+  (@first.author, @first.time + @length) <= (other.first.author, other.first.time)
+}

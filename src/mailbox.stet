@@ -140,6 +140,10 @@ pub fn Mailbox.new() -> Mailbox { Mailbox {} }
 
 pub fn Mailbox.early_count(self) -> Int { @early.size }
 
+pub fn Mailbox.holds_repetition(self) -> Bool {
+  @early.any((_, held) => held.change.repeats_itself())
+}
+
 pub fn Mailbox.hold(edit self, take arrived: Edit) { @early.put(arrived.id, arrived) }
 
 pub fn Mailbox.drop_held_by(edit self, author: Participant) {

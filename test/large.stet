@@ -2,6 +2,8 @@
 
 import random
 import tombstones { Document }
+import ../src/anchors { Note }
+import ../src/edits { Update }
 
 fn insist(holds: Bool, what: Str) {
   if not holds { panic("this should hold: {what}") }
@@ -146,6 +148,52 @@ fn many_undos() {
   insist(ann.text() == text and ann.collect() == 800_000, "nothing has changed")
 }
 
+// An edit is forged to list its one range 5,000 times, and that range has 100,000 stretches.
+fn repeated_range(is_comment: Bool) {
+  var ann = Document.new("large", "Ann")
+  ann.insert(0, "x".repeat(100_000))
+  var bo = ann.invite("Bo")
+  for at in 0..50_000 { ann.delete(at + 1, at + 2) }
+  if is_comment { bo.add_comment(0, 100_000, "Why?") } else { bo.delete(0, 100_000) }
+
+  real = bo.update_for(ann.me())
+  var forgery = Update.decode(real) else panic("an update decodes")
+  spans = List.filled(5000, forgery.edits[0].change.selection()[0])
+  forgery.edits[0].change = if is_comment {
+    :comment(Note { spans, body: "Why?" })
+  } else {
+    :delete(spans)
+  }
+
+  var is_refused = false
+  start = Clock.monotonic()
+  ann.merge(forgery.encode()) catch :invalid_edit { is_refused = true }
+  insist(is_refused and Clock.monotonic() - start < 3s, "the forgery is refused promptly")
+  insist(ann.length() == 50_000 and ann.comments().is_empty(), "it changes nothing")
+
+  ann.merge(real)
+  insist(
+    if is_comment { ann.comments().size == 1 } else { ann.length() == 0 },
+    "the real edit is merged",
+  )
+}
+
+// A real deletion names 200,000 stretches, by 100 typists.
+fn scattered_selection() {
+  var rng = random.new(1), founder = Document.new("large", "founder")
+  founder.insert(0, "x".repeat(100_000))
+  var laptops = List.filled_by(100, number => founder.invite("member {number}"))
+  for edit laptop in laptops {
+    for _ in 0..1500 { laptop.insert(rng.below(laptop.length() + 1), "y") }
+    founder.merge(laptop.take_news())
+  }
+
+  var guest = founder.invite("guest")
+  guest.delete(0, guest.length())
+  founder.merge(guest.take_news())
+  insist(founder.length() == 0, "all of it is deleted")
+}
+
 fn main() {
   long_paste()
   backward_delivery()
@@ -155,4 +203,7 @@ fn main() {
   many_expulsions()
   long_undo()
   many_undos()
+  repeated_range(is_comment: false)
+  repeated_range(is_comment: true)
+  scattered_selection()
 }
