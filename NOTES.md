@@ -1,11 +1,6 @@
 # Notes
 
 ## Open questions
-- **Does undone text go after typing that hasn't arrived yet?** It has to go after anything typed at
-  its spot by someone who had seen the deletion, and it also counts as typed just now. We take the
-  first to cover what the undoing copy has applied. Typing that's still on its way is ordered like
-  any other at the same place and time, so it may land on either side. To order it always, every
-  copy would have to keep the tombstone, and collect less even if nobody undoes.
 - **What does an old backup get when it hears a leaver whose edits clash?** It should be `diverged`.
   But if it lacks edits of the leaver's that it was known to have, it isn't sent what would show the
   clash, which the leaver may have collected. We leave that as `old_backup`.
@@ -50,7 +45,9 @@
   clock, but every copy orders it the same way.
 - Text that's typed inside a commented passage isn't part of the comment.
 - Undone text goes after what someone who hadn't seen the deletion typed just before its first
-  character, and before what they typed anywhere after that character.
+  character, and before what they typed anywhere after that character. But typing at that spot
+  which hasn't reached the undoing copy may land on either side, whether or not the typist had seen
+  the deletion.
 - A cursor or a comment keeps one tombstone at most: the character left of the cursor, or the
   comment's first.
 - A comment whose text is all deleted stays in its place with an empty quote, until someone resolves

@@ -76,9 +76,13 @@ fn main() {
   delete again. A deletion that was refused, or had an empty range, doesn't count.
 - **It ends with a restart.** A copy that has just been loaded or invited has `nothing_to_undo`, and
   one that has left gets `has_left`. Neither error changes anything.
-- **The text comes back in one piece,** where its first character was. It goes after anything typed
-  at that spot by someone who had seen the deletion. If their typing hasn't reached you yet, the two
-  are ordered like any insertions at the same place and time, so it may end up on either side.
+- **The text comes back in one piece,** where its first character was. It goes after typing at that
+  spot which has reached you. Typing there that hasn't may land on either side, whether or not the
+  typist had seen the deletion. If Bo types "mini" before "bus " while Ann deletes that and undoes,
+  they may get "a bus minilane".
+- **What others typed inside the deleted text ends up after it.** If Bo makes "we do want it" into
+  "we do not want it" while Ann deletes it all and undoes, they get "we do want itnot ". So sync,
+  and read the passage again.
 - **It counts as typed just now, by you,** for cursors, comments and lost work too. So a comment
   doesn't get its deleted words back.
 - **It comes back even if someone else deleted it as well,** and twice if you both undo.

@@ -161,3 +161,16 @@ test "text by several authors comes back as the undoer's own work, without older
   expect bo.undo() == 1 and bo.text() == "cfé 🚲 lane"
   expect bo.lost_work(ann).texts == [LostText { position: 1, text: "fé 🚲 l" }]
 }
+
+test "the text may pass typing at its spot that hasn't arrived, but not typing that has" {
+  var (ann, bo) = bus_lane()
+  bo.insert(2, "mini")
+  ann.insert(10, "!")
+  ann.delete(2, 6)
+  has_arrived = each(false, true)
+  if has_arrived { sync(edit ann, edit bo) }
+  ann.undo()
+  sync(edit ann, edit bo)
+  expect ann.text() == if has_arrived { "a minibus lane!" } else { "a bus minilane!" }
+  expect bo.text() == ann.text()
+}
