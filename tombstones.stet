@@ -663,7 +663,7 @@ pub fn Document.merge(edit self, update: [u8]) fails MergeError {
       not (old self).has_received(id)
         or @has_received(id)
         or @has_dropped(id, old self)
-        or (old self).mailbox.is_holding_selection(id)
+        or @has_doubted(id, old self)
         or (heard.expelled.has(id.author) and not (old @ledger).expelled.has(id.author))
         or fails :invalid_edit
     }

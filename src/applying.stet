@@ -10,11 +10,10 @@ fn Document.hold_new(edit self, take edits: List<Edit>) {
   claim every sent in old edits { @has_received(sent.id) }
   claim every id: EditId { not (old self).has_received(id) or @has_received(id) }
   claim every id: EditId {
-    if @mailbox.is_holding_selection(id) and not @ledger.applied.has(id) {
-      any sent in old edits { sent.id == id and not sent.change.selection().is_empty() }
-        or ((old self).mailbox.is_holding_selection(id)
-          and every sent in old edits { sent.id != id })
-    }
+    @ledger.applied.has(id)
+      or any sent in old edits { sent.id == id and @mailbox.held(id) == sent }
+      or (@mailbox.held(id) == (old self).mailbox.held(id)
+        and every sent in old edits { sent.id != id })
   }
 
   claim every truth: Hindsight {
@@ -39,7 +38,7 @@ fn Document.apply_ready(edit self, delivery: Delivery) -> Bool {
     @mailbox.has_none_ready(@ledger) and every id: EditId {
       not (old self).has_received(id)
         or @has_received(id)
-        or ((old self).mailbox.is_holding_selection(id) and not delivery.selections.has(id))
+        or (@has_doubted(id, old self) and not delivery.selections.has(id))
     }
   }
 
@@ -53,6 +52,22 @@ fn Document.apply_ready(edit self, delivery: Delivery) -> Bool {
     invariant @follows(old self) and @ledger.keeps_out(old @ledger)
     invariant identical(@ledger.expelled, old @ledger.expelled)
       or @ledger.expelled.size > old @ledger.expelled.size
+    invariant every id: EditId {
+      @mailbox.held(id) is none or @mailbox.held(id) == (old self).mailbox.held(id)
+    }
+
+    invariant every id: EditId {
+      not is_valid
+        or not (old self).has_received(id)
+        or @has_received(id)
+        or (@has_doubted(id, old self) and not delivery.selections.has(id))
+    }
+
+    invariant every id: EditId { not (old @ledger).is_stable(id) or @ledger.is_stable(id) }
+    invariant every truth: Hindsight {
+      if (old self).agrees_with(truth) { @agrees_with(truth) }
+    }
+
     decreases @mailbox.early_count()
 
     if not @is_possible(next) { return false }
@@ -75,7 +90,7 @@ fn Document.apply_held(edit self, delivery: Delivery) -> Bool {
       not (old self).has_received(id)
         or @has_received(id)
         or @has_dropped(id, old self)
-        or ((old self).mailbox.is_holding_selection(id) and not delivery.selections.has(id))
+        or (@has_doubted(id, old self) and not delivery.selections.has(id))
     }
   }
 
@@ -202,6 +217,11 @@ fn Document.apply(edit self, take next: Edit) {
     old next.id.author != @me() or (old @ledger).can_write_off() or not @ledger.can_write_off()
   }
 
+  claim every head: Checkpoint {
+    not (old @ledger).applied.has(head.id()) or @shares(head) == (old self).shares(head)
+  }
+
+  claim every id: EditId { not (old @ledger).is_stable(id) or @ledger.is_stable(id) }
   claim @mailbox.early_count() == (old self).mailbox.early_count()
   claim @mailbox.edits_by(old next.id.author)
     == (old self).mailbox.edits_by(old next.id.author) + [old next]

@@ -64,6 +64,7 @@ fn Document.bars(self, sender: Participant, update: Update) -> Bool {
 // Remembers whose guest the sender of some edits is, if those have to wait for the invitation.
 fn Document.note_stranger(edit self, update: Update) {
   claim every id: EditId { @has_received(id) == (old self).has_received(id) }
+  claim every id: EditId { @mailbox.held(id) == (old self).mailbox.held(id) }
   claim every truth: Hindsight { not (old self).agrees_with(truth) or @agrees_with(truth) }
 
   sender = update.acknowledgements.first()?.participant else return
@@ -81,6 +82,10 @@ fn Document.forestall(edit self, update: Update) {
     not (old self).has_received(id)
       or @has_received(id)
       or (update.expelled.has(id.author) and not @ledger.expelled.has(id.author))
+  }
+
+  claim every id: EditId {
+    @mailbox.held(id) is none or @mailbox.held(id) == (old self).mailbox.held(id)
   }
 
   if update.is_news { return }

@@ -94,10 +94,7 @@ pub spec fn Mailbox.has_made_only(self, author: Participant, truth: Hindsight) -
 
 pub spec fn Mailbox.is_holding(self, id: EditId) -> Bool { @early.has(id) }
 
-// The edit that's being held with this id is a deletion or a comment.
-pub spec fn Mailbox.is_holding_selection(self, id: EditId) -> Bool {
-  @early.get(id) is some(held) and not held.change.selection().is_empty()
-}
+pub spec fn Mailbox.held(self, id: EditId) -> Edit? { @early.get(id) }
 
 // Each edit by someone else that's being held is waiting for another.
 pub spec fn Mailbox.has_none_ready(self, ledger: Ledger) -> Bool {

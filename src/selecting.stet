@@ -49,14 +49,32 @@ fn Document.delivery_of(self, update: Update) -> Delivery {
 // author did. Their own are, since the edit continues their history. Only a restore can make this
 // false: any other edit was made knowing of all that has been forgotten here.
 fn Document.is_sure_of(self, next: Edit, delivery: Delivery) -> Bool {
-  claim result or not next.change.selection().is_empty()
+  claim result or @doubts(next)
 
-  next.change.selection().all(span => {
-    if span.first.author == next.id.author { return true }
+  next.change.selection().all(
+    span => span.first.author == next.id.author
+      or next.dependencies.any(
+        head => head.author == span.first.author
+          and (@shares(head)
+            or (delivery.agreed.has(head.id()) and delivery.selections.has(next.id)))
+      )
+  )
+}
 
-    head = next.dependencies.first_where(each => each.author == span.first.author) else return false
-    @shares(head) or (delivery.agreed.has(head.id()) and delivery.selections.has(next.id))
-  })
+// An edit selects someone else's characters, and this copy can't tell that it has the same history
+// of theirs.
+spec fn Document.doubts(self, made: Edit) -> Bool {
+  any span in made.change.selection() {
+    span.first.author != made.id.author
+      and every head in made.dependencies { head.author != span.first.author or not @shares(head) }
+  }
+}
+
+// That's so of an edit that was being held in an earlier state, and has nothing left to wait for.
+spec fn Document.has_doubted(self, id: EditId, earlier: Document) -> Bool {
+  earlier.mailbox.held(id) is some(held)
+    and @doubts(held)
+    and every head in held.dependencies { @ledger.applied.has(head.id()) }
 }
 
 // Returns true if this copy can tell that it has just the edits that a checkpoint stands for.
