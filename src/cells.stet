@@ -300,7 +300,6 @@ pub proof fn letters_are_unique(cells: [Cell]) {
 
   if cells.last() is some(last) {
     before = cells[..cells.size - 1]
-    letters_join(before, [last])
     letters_are_unique(before)
   }
 }
@@ -338,12 +337,8 @@ proof fn sweep_leaves(cells: [Cell], stable: Version, pinned: Set<CharId>, id: C
   decreases cells.size
 
   before = cells[..cells.size - 1]
-  last = cells[cells.size - 1]
   sweep_keeps(before, stable, pinned)
   if has_id(swept(before, stable, pinned), id) { sweep_leaves(before, stable, pinned, id) }
-  if not last.is_garbage(stable, pinned) {
-    position_after_push(swept(before, stable, pinned), kept[kept.size - 1], id)
-  }
 }
 
 // A deletion removes no cell, and hides just the characters that it names.

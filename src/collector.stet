@@ -83,7 +83,6 @@ pub fn collect(
     plain.sweep_keeps(left, stable, pinned)
     plain.sweep_moves_nothing(was, stable, pinned)
     plain.latest_garbage_is(was, stable, pinned)
-    plain.ids_are_apart(was)
     sequence.counts_add_up()
   }
 

@@ -59,6 +59,7 @@ pub fn place(id: EditId, note: Note, sequence: Sequence) -> Comment {
   position = sequence.position_of(note.anchor())
   var comment = Comment { id, body: note.body, position, ranges: [], quote: "" }
   for done, span in note.spans {
+    // The ranges so far have just the visible characters of the spans so far.
     invariant every at, letter in sequence.letters() {
       is_in(comment.ranges, at) == covers(note.spans[..done], letter.id)
     }

@@ -242,7 +242,6 @@ fn Draft.insert(edit self, insertion: Insertion, author: Participant) {
   @sequence.insert(insertion.after, span.first, insertion.text)
   @clock.observe(span)
   proof {
-    utf8_chars_size(insertion.text)
     was = (old self).sequence.cells()
     prove every cell in @sequence.cells() {
       span.has(cell.id) or any before in was { before == cell }

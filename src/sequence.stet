@@ -82,7 +82,6 @@ pub fn Sequence.text(self) -> Text {
 
     if run.content is :visible(extent) {
       piece = extent.text(@store)
-      proof utf8_chars_join(text, piece)
       text.add(piece)
     }
   }
@@ -348,10 +347,7 @@ pub fn Sequence.insert(edit self, after: CharId?, first: CharId, text: Str) {
   spec left = @left(gap)
   spec right = @right(gap)
   spec chars = utf8_chars(text)
-  proof {
-    utf8_chars_size(text)
-    @is_cut_at(gap)
-  }
+  proof { @is_cut_at(gap) }
 
   spec var added: [Cell] = []
   while not rest.is_empty() {
@@ -365,7 +361,6 @@ pub fn Sequence.insert(edit self, after: CharId?, first: CharId, text: Str) {
     piece = rest.first_bytes(max_run_bytes)
     proof {
       utf8_chars_cut(rest, piece.size)
-      utf8_chars_size(piece)
       @is_cut_at(gap)
     }
 
@@ -380,7 +375,6 @@ pub fn Sequence.insert(edit self, after: CharId?, first: CharId, text: Str) {
   proof {
     @is_cut_at(gap)
     prove chars[..added.size] == chars and @cells()[left.size..left.size + chars.size] == added
-    prove (old self).cells()[..left.size] == left and (old self).cells()[left.size..] == right
   }
 }
 

@@ -60,7 +60,6 @@ proof fn stays_unique(cells: [Cell], gone: [CharId]) {
   if cells.last() is some(last) {
     before = cells[..cells.size - 1]
     stays_unique(before, gone)
-    keeps_the_rest(before, gone)
   }
 }
 

@@ -200,13 +200,6 @@ proof fn Outline.child_starts(self, at: Int, slot: Int) {
   if not branch.is_lowest { @child_starts(node, @branches[node].children.size - 1) }
 }
 
-proof fn parts_fit(children: [Child], slot: Int) {
-  require 0 <= slot < children.size, every child in children { child.weight >= 0 }
-  claim 0 <= weight_of(children[..slot]) and 0 <= weight_of(children[slot + 1..])
-  claim weight_of(children) == weight_of(children[..slot]) + weight_of(children[slot..])
-  claim weight_of(children[slot..]) == children[slot].weight + weight_of(children[slot + 1..])
-}
-
 proof fn Outline.fits_in_total(self, seat: Seat) {
   require @tree().is_seat(seat)
 
@@ -219,8 +212,6 @@ proof fn Outline.fits_in_total(self, seat: Seat) {
 
   decreases @branches[@root].reach.level - @branches[seat.branch].reach.level
 
-  prove @tree().sums(@branches[seat.branch])
-  parts_fit(children, seat.slot)
   if @branches[seat.branch].seat is some(above) {
     prove @tree().sits_at(false, seat.branch, above)
     prove @tree().sums(@branches[above.branch]) and @tree().chains(@branches[above.branch])
@@ -278,12 +269,6 @@ proof fn carries_up(before: Tree, after: Tree, seat: Seat, change: Int) {
   }
 
   prove every child in now.children { child.weight >= 0 }
-  prove every at, branch in before.branches {
-    every slot, child in branch.children {
-      (not branch.is_lowest and child.node == seat.branch)
-        == (was.seat is some(above) and above.branch == at and above.slot == slot)
-    }
-  }
 }
 
 // The second half of a branch's children have moved to a new branch, which sits just after it.
@@ -341,23 +326,14 @@ proof fn split_is_sound(before: Tree, after: Tree, at: Int, seat: Seat) {
   require before.branches[at].children.size > max_children, after.is_split_from(before, at, seat)
   claim after.is_sound()
 
-  half = max_children / 2
   sibling = before.branches.size
   parent = seat.branch
   prove parent != at and before.sits_at(false, at, seat)
   prove every other in 0..sibling + 1 {
     has_seated(after.branches, after.seats, other, after.branches[other].children.size)
-  } by {
-    cases other == at, other == sibling, other == parent
   }
 
-  prove every page, own in after.seats { after.sits_at(true, page, own) } by {
-    was = before.seats[page]
-    prove before.sits_at(true, page, was)
-    if was.branch == at and was.slot >= half {
-      prove after.branches[sibling].children[was.slot - half].node == page
-    }
-  }
+  prove every page, own in after.seats { after.sits_at(true, page, own) }
 
   prove every other in 0..sibling {
     if after.branches[other].seat is some(own) {
@@ -367,13 +343,8 @@ proof fn split_is_sound(before: Tree, after: Tree, at: Int, seat: Seat) {
     }
   } by {
     if before.branches[other].seat is some(was) {
-      prove before.sits_at(false, other, was)
       if was.branch == parent {
         prove after.branches[parent].children[was.slot + Int(was.slot > seat.slot)].node == other
-      }
-
-      if was.branch == at and was.slot >= half {
-        prove after.branches[sibling].children[was.slot - half].node == other
       }
     }
   }

@@ -209,8 +209,6 @@ proof fn Sequence.divides(
     }
 
   prove outline.order[rank] == page and outline.order[rank + 1] == added
-  prove outline.order[..rank] == @outline.order[..rank]
-    and outline.order[rank + 2..] == @outline.order[rank + 1..]
   pages_same(@pages, now, @outline.order[..rank])
   pages_same(@pages, now, @outline.order[rank + 1..])
   pages_around(@pages, @outline.order, rank)
