@@ -178,6 +178,7 @@ test "a sender's word doesn't cover an edit that someone else left to be held" {
   expect ann.early_edit_count() == 1
 
   send(quiet_di, edit bo)
+  bo.move_cursor(1)
   send(bo, edit ann)
   expect is_untouched(ann, "Do Vote yes") and ann.early_edit_count() == 0
 }
