@@ -44,6 +44,17 @@ fn has_typed(made: Edit, span: Span) -> Bool {
 // A save or an update, and what its copy had applied.
 data Snapshot { bytes: List<u8>, histories: Histories }
 
+// An author's edits clash, and the update has what it takes to tell. If the sender has more of
+// them, that's the first that the receiver lacks, which may have been collected if it has gone
+// back.
+fn shows_clash(update: Snapshot, author: Participant, receiver: Histories) -> Bool {
+  if not clashing(receiver, update.histories).has(author) { return false }
+
+  decoded = Update.decode(update.bytes) else panic("an update decodes")
+  next = update.histories[author].get(receiver[author].size) else return true
+  decoded.edits.has(next)
+}
+
 type Laptop {
   document: Document,
   histories: Histories = Map(),
@@ -236,13 +247,13 @@ fn World.hear(edit self, at: Int, from: Int) -> ignorable MergeError? {
   peer = @laptops[at].document.me()
   update = @laptops[from].send(peer)
   sender = @laptops[from].document.me()
-  had_clash = clashing(@laptops[at].histories, update.histories).has(sender)
+  is_clash_shown = shows_clash(update, sender, @laptops[at].histories)
   refusal = @receive(at, update)
 
   // A leaver never hears a reply, so this one merge has to tell whether the handover worked.
   if @laptops[from].document.has_left() {
     expect refusal is not none or @laptops[at].histories.get(sender) == update.histories[sender]
-    expect not had_clash
+    expect not is_clash_shown
       or refusal == :diverged(sender)
       or refusal is some(:has_left | :expelled(_) | :old_backup)
   }
@@ -324,6 +335,11 @@ test "nothing is refused if everyone goes on from their latest save" {
 test "the same holds when members are expelled, except that `expelled` may be the refusal" {
   set_time_limit(120s)
   run(each(0..100), each(0.0, 0.05), expels: true)
+}
+
+test "a leaver who has collected what would show a clash is still refused" {
+  run(2830, 0.15)
+  run(4942, 0.1, expels: true)
 }
 
 // The founder keeps going back to one save and typing, so many characters share an id. The others
