@@ -2,12 +2,14 @@
 
 ## Open questions
 - **Is typing merged if it follows a deletion or a comment that a copy can't be sure of?** Say Bo
-  restores, deletes a letter of Ann's and types, and Ann has collected since his save. Nobody's edits
-  clash, but she can't tell that without saving more for each edit. We put rule 4 first, so his typing
-  waits behind the refused edit until someone who hasn't collected brings both. It's in his lost work.
+  restores, deletes a letter of Ann's and types, and Ann has collected since his save. Nobody's
+  edits clash, but she can't tell that without saving more for each edit. We put rule 4 first, so
+  his typing waits behind the refused edit until someone who hasn't collected brings both. It's in
+  his lost work.
 - **What does a copy get if a leaver's edits clash, but it isn't sent what would show that?** That
-  takes a restore on its own side too, so that it lacks edits which the leaver thinks it has, and may
-  have collected. It's refused, but as `old_backup`, or `diverged` giving someone else who clashes.
+  takes a restore on its own side too, so that it lacks edits which the leaver thinks it has, and
+  may have collected. It's refused, but as `old_backup`, or `diverged` giving someone else who
+  clashes.
 
 ## Rules that must always hold
 1. A copy that collects shows exactly the same text as one that received the same edits and never

@@ -51,7 +51,19 @@ demo/main.stet is a longer example. Build it with `stet build demo/main.stet -o 
   gone back to. Show each refusal to a person.
 - **Give each laptop its own invitation.** Everyone who is invited is waited for until they `leave`
   or are expelled.
+- **Keep a leaver's copy until the handover has worked.** See below.
 - **Exchange updates only with people you trust.** They have a checksum, but no signature.
+- **Have everyone use the same version of this package.** Saves and updates in an older format are
+  refused as damaged, so copy a document's text out before you upgrade, and start a new one with it.
+
+## Leaving
+After `leave`, make a new `update_for` a member who is staying. **The handover has worked once that
+member has merged it with no error,** and has saved. They then have every edit of the leaver's own
+that the leaver's copy has. Nothing else shows it: news, or an update that was made for someone
+else, may only be held, and the leaver gets `has_left` from every merge whether it worked or not.
+
+If the member gets `diverged`, giving the leaver, the two have different edits of the leaver's.
+After that or any other error, keep the leaver's copy, and put back its `lost_work`.
 
 ## Undoing a deletion
 `undo` brings back the text of your own latest deletion, and returns the position where it now
@@ -97,7 +109,7 @@ participant's history. Each time that they sync both ways, at least one merge is
 | `expelled` | The participant that it gives is out: the sender, or else this copy's own. It comes before the next two | Sync with the other members first, if it's a guest whose invitation one of them may have. Otherwise get that laptop a new invitation, and put back its lost work |
 | `old_backup` | This copy's own edits clash with the sender's, or it lacks edits that it was known to have | Stop using this copy, and don't `leave` from it. Load its latest save if that still exists. Otherwise have it expelled, get a new invitation, and put back its lost work |
 | `diverged` | The edits of the participant that it gives clash. Neither history is more right | Don't sign anything off. Compare the texts, and agree on one. Expel each copy that has the other, invite its owner again, and put back its lost work |
-| `invalid_edit` | An edit doesn't fit. It may follow one that was replaced, or its author may have forgotten a deletion that this copy has collected | Sync again, since the edit may be one that was being held, and is now dropped. If it's refused again, do as for `diverged` |
+| `invalid_edit` | An edit doesn't fit. It may follow one that was replaced, or its author may have forgotten a deletion that this copy has collected. Or this copy can't be sure of a deletion's or a comment's characters, or can't apply all of a leaver's edits | Sync again, since the edit may be one that was being held, and is now dropped. If it's refused again, do as for `diverged` |
 | `damaged` | The bytes were changed, or are in an older format | Ask for the update again, from the same version of this package |
 | `other_document` | The update has another document's key | Merge it into that one |
 | `has_left` | This copy no longer changes | Get a new invitation |
@@ -105,13 +117,19 @@ participant's history. Each time that they sync both ways, at least one merge is
 A refusal changes nothing, except that other edits may have been merged before an `invalid_edit`.
 A copy that's been given up holds up collection until it's expelled.
 
+**A restore never puts a comment or a deletion on other text.** A copy only applies one if it's sure
+that it has the characters which the author selected. Otherwise it refuses the update, or drops the
+edit if that was only being held. So a backup that deletes or comments on someone else's text may be
+refused by a copy that has collected since, even with no clash, and its later edits then wait too.
+
 **What a copy can't tell from one update**
 - Whether a history that's shorter than what it has collected clashes, or was just sent long ago. It
-  merges the update, and the other copy refuses the reply.
+  merges the update, and the other copy refuses the reply. A leaver's own history is the exception,
+  since their `update_for` says where it ends.
 - Whether it clashes with edits that it lacks and isn't sent. It gets `old_backup` either way, and
   so can a copy that was never restored itself, if whoever invited it was.
-- Whether the sender of `take_news` clashes with it over someone else's edits, unless the news has
-  the sender's first edit since those. Only `update_for` covers everyone's.
+- Whether the sender of `take_news` clashes with it over someone else's edits. News only shows some
+  such clashes, and only `update_for` covers everyone's.
 - That the sender is an old backup, if it has only heard one of the two histories.
 
 ## Expelling a laptop
@@ -205,9 +223,10 @@ among those missing edits.
 - That's for updates in any order and any number of times, if they tell the truth about who had
   which edits. A copy's own updates are proved to, as long as those that it has merged did.
 - It isn't too slow either. A `merge` that succeeds applies every edit that isn't waiting for
-  another or dropped by an expulsion. A member's acknowledgement counts at once, unless it arrives
-  ahead of edits that they had made by then. Such acknowledgements count together, once all of those
-  edits have been applied. `update_for` passes on every acknowledgement that counts here.
+  another or dropped by an expulsion, except a held deletion or comment whose typists' digests it
+  can't match. A member's acknowledgement counts at once, unless it arrives ahead of edits that they
+  had made by then. Such acknowledgements count together, once all of those edits have been applied.
+  `update_for` passes on every acknowledgement that counts here.
 
 **Expelling** (`expel`, `merge`, src/expelling.stet, src/ledger.stet)
 - `expel` changes no character or comment, and no call takes back an applied edit or an expulsion.
@@ -241,10 +260,19 @@ both have, whatever either has collected. That different edits give different di
 tested. Nothing is merged from an update that acknowledges more of this participant's edits than
 this copy has.
 
-**A comment never slips** (`add_comment`, `comments`, `comment_never_slips`). It's made on exactly
-the characters that were selected. While it's open, it's shown on just those that are still visible,
-at their positions, and quotes the text of its ranges. No call changes a character or gives its id
-to another.
+**A handover is checked on every call** (`update_for`, `merge`). If a copy merges a leaver's
+`update_for` that was made for it with no error, it has as many of their edits as they do, with the
+same digest. That a clash gives `diverged`, and an honest handover succeeds, is only tested.
+
+**A comment never slips within one copy** (`add_comment`, `comments`, `comment_never_slips`). It's
+made on exactly the characters that were selected. While it's open, it's shown on just those that
+are still visible, at their positions, and quotes the text of its ranges. No call changes a
+character or gives its id to another. That a comment or a deletion is on the same characters in
+every other copy, even after a restore, is only tested.
+
+**Nothing is merged from an update with a deletion or a comment that names a character twice**
+(`merge`). That it's refused promptly, as `invalid_edit`, and that no other selection is taken for
+one, is only tested.
 
 **No edit is forgotten until it's stable,** and `update_for` sends a participant who hasn't left or
 been written off every edit applied here that they haven't acknowledged. One whose invitation hasn't
@@ -275,6 +303,8 @@ Besides the gaps that are named above:
 - That copies which clash have different digests, and which error each gets. A digest has 64 bits,
   so it could miss a clash by a very rare chance.
 - That copies which sync both ways show the same text or refuse, whatever saves anyone goes back to.
+- That two guests only share an identity if their inviter's edits, up to and including the
+  invitation, are the same. An identity is a hash of 64 bits too.
 - That `move_cursor` acts at the position that it's given, and that a comment stays open until it's
   resolved.
 - That everyone shows the same text after an undo, once they've synced, and that a save doesn't keep
@@ -299,11 +329,13 @@ collects. They check that:
 
 In other random sessions, laptops go back to any of their saves (tests/backups.tests). Those check
 that each sync ends in the same text or a refusal, that each clash is refused, that `diverged`
-names someone whose edits do clash, and that lost work leaves nothing out.
+names someone whose edits do clash, and that lost work leaves nothing out. They also check that each
+deletion and comment lands on the characters that its author chose, that a handover is complete or
+refused, and who shares an identity.
 
 Checks at run time refuse damaged bytes, edits that name a missing character or reuse an id, and the
 saves that NOTES.md lists. They don't catch every forgery: a forged comment can quote its characters
-twice or out of order, for one.
+out of order, for one.
 
 The tests change up to six numbers or bytes at once in the saves and updates of random sessions, and
 mend the checksum. Each has to be refused, or leave a copy that can still edit, collect and restart.
@@ -327,11 +359,18 @@ stretch that was typed without a break. Besides that:
   takes about 10 bytes for each person who has ever edited. Someone who has left adds about 50 saved
   bytes to that. Someone who has been written off adds 10 more, to each save and `update_for`.
 - Each person who has ever edited has a digest, which takes about 20 bytes in every save and
-  `update_for`. Each invitation that led from the founder to this copy takes about 10 more saved
-  bytes, and 1 to 4 in every update.
+  `update_for`. Each invitation that led from the founder to this copy takes about 25 more saved
+  bytes, and about 11 in every update.
+- Until everyone has it, an edit has a digest for each person whose edits had arrived since its
+  author's last, or whose text it deletes or comments on.
 - An open comment saves about 18 bytes for each stretch that it was made on, even a deleted one.
 - The text of your latest deletion stays in memory while you can undo it, even after a collection.
   Copying it there adds about half a millisecond to a deletion for each megabyte.
 
 Insertions that two laptops make at exactly the same place, unknown to each other, take quadratic
 time to merge: about a second for 40,000 on each side.
+
+**Merging and loading always end, but a small update can be slow.** Each deletion or comment takes
+time in proportion to the stretches of text that it covers, deleted or not. So 5,000 comments, each
+on all of 100,000 characters of which every second one is deleted, take about a minute to merge,
+though they fit in half a megabyte.
