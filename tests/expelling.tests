@@ -8,7 +8,7 @@ fn expelled_names(document: Document) -> List<Text> {
 }
 
 test "an expulsion travels like any edit, and takes a member's cursor but not what they wrote" {
-  var (ann, bo, cy) = trio()
+  var (ann, bo, cy) = trio("abc")
   bo.insert(0, "1")
   bo.add_comment(0, 2, "Why?")
   bo.move_cursor(2)
@@ -25,7 +25,7 @@ test "an expulsion travels like any edit, and takes a member's cursor but not wh
 }
 
 test "a cursor that's moved before an expulsion, and arrives after it, stays gone" {
-  var (ann, bo, cy) = trio()
+  var (ann, bo, cy) = trio("abc")
   bo.move_cursor(2)
   send(bo, edit cy)
   ann.expel(bo.me())
@@ -34,7 +34,7 @@ test "a cursor that's moved before an expulsion, and arrives after it, stays gon
 }
 
 test "expelling yourself or a stranger is an error, and so is expelling anyone after leaving" {
-  var (ann, bo, cy) = trio()
+  var (ann, bo, cy) = trio("abc")
   di = bo.invite("Di")
   before = ann.save()
   expect ann.expel(ann.me()) fails :expelling_self
@@ -46,7 +46,7 @@ test "expelling yourself or a stranger is an error, and so is expelling anyone a
 }
 
 test "expelling someone who has left or is already expelled does nothing" {
-  var (ann, bo, cy) = trio()
+  var (ann, bo, cy) = trio("abc")
   cy.leave()
   send(cy, edit ann)
   ann.expel(bo.me())
@@ -56,7 +56,7 @@ test "expelling someone who has left or is already expelled does nothing" {
 }
 
 test "someone who leaves while they're being expelled is listed as both, in either order" {
-  var (ann, bo, cy) = trio()
+  var (ann, bo, cy) = trio("abc")
   bo.leave()
   send(bo, edit cy)
   ann.expel(bo.me())
@@ -66,7 +66,7 @@ test "someone who leaves while they're being expelled is listed as both, in eith
 }
 
 test "an expelled member and anyone who knows refuse each other, news included" {
-  var (ann, bo, cy) = trio()
+  var (ann, bo, cy) = trio("abc")
   bo.insert(0, "1")
   ann.expel(bo.me())
   news = ann.take_news()
@@ -82,7 +82,7 @@ test "an expelled member and anyone who knows refuse each other, news included" 
 
 // Bo types "1" and then "2". Cy has the first, and Ann is holding the second.
 fn with_held_edit() -> (Document, Document, Document) {
-  var (ann, bo, cy) = trio()
+  var (ann, bo, cy) = trio("abc")
   bo.insert(0, "1")
   cy.merge(bo.take_news())
   bo.insert(0, "2")
@@ -110,7 +110,7 @@ test "an expulsion does nothing while it's only held" {
 }
 
 test "the sender is given if both are out" {
-  var (ann, bo, _) = trio()
+  var (ann, bo, _) = trio("abc")
   ann.expel(bo.me())
   bo.expel(ann.me())
   expect_refusal(bo, edit ann, :expelled(bo.me()))
@@ -118,7 +118,7 @@ test "the sender is given if both are out" {
 }
 
 test "an expulsion is reported before a clash" {
-  var (ann, bo, _) = trio()
+  var (ann, bo, _) = trio("abc")
   var restored = Document.load(bo.save())
   bo.insert(0, "1")
   send(bo, edit ann)
@@ -133,7 +133,7 @@ test "an expulsion is reported before a clash" {
 
 // Returns the copies of Ann, Bo, Cy and Bo's guest Di, who has typed a "D". Only Bo knows of her.
 fn with_guest() -> (Document, Document, Document, Document) {
-  var (ann, bo, cy) = trio()
+  var (ann, bo, cy) = trio("abc")
   var di = bo.invite("Di")
   di.insert(0, "D")
   (ann, bo, cy, di)
@@ -198,7 +198,7 @@ test "the guest of an expelled member's guest is out only while the first invita
 }
 
 test "a guest is out if their invitation clashes with an edit of the expelled" {
-  var (ann, bo, _) = trio()
+  var (ann, bo, _) = trio("abc")
   var restored = Document.load(bo.save())
   bo.insert(0, "1")
   send(bo, edit ann)

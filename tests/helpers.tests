@@ -1,4 +1,4 @@
-import tombstones { Document, MergeError }
+import tombstones { Document, Holdup, MergeError }
 
 // Returns the copies of Ann and Bo, which both show this text.
 pub fn pair(text: Str) -> (Document, Document) {
@@ -17,9 +17,9 @@ pub fn sync(edit a: Document, edit b: Document) {
   send(a, edit b)
 }
 
-// Returns the copies of Ann, Bo and Cy, who all know that they all have "abc".
-pub fn trio() -> (Document, Document, Document) {
-  var (ann, bo) = pair("abc")
+// Returns the copies of Ann, Bo and Cy, who all know that they all have this text.
+pub fn trio(text: Str) -> (Document, Document, Document) {
+  var (ann, bo) = pair(text)
   var cy = ann.invite("Cy")
   sync_three(edit ann, edit bo, edit cy)
   (ann, bo, cy)
@@ -42,9 +42,17 @@ pub fn expect_refusal(from: Document, edit to: Document, error: MergeError) {
   panic("the update was merged")
 }
 
-// Returns each holdup's name, and its counts in the order that they're declared.
-pub fn holdups(document: Document) -> List<Text> {
-  document.report().holdups.map(
-    each => "{each.name} {each.unacknowledged} {each.in_transit} {each.cursor} {each.comments}"
-  )
+// Describes each holdup by its counts that aren't 0, as in "Bo: 2 in_transit, 1 cursor".
+pub fn holdups(document: Document) -> List<Text> { document.report().holdups.map(describe) }
+
+fn describe(holdup: Holdup) -> Text {
+  counts = [
+    (holdup.unacknowledged, "unacknowledged"),
+    (holdup.in_transit, "in_transit"),
+    (holdup.cursor, "cursor"),
+    (holdup.comments, "comments"),
+  ]
+
+  reasons = counts.filter(((count, _)) => count != 0).map(((count, field)) => "{count} {field}")
+  "{holdup.name}: {reasons.join(", ")}"
 }

@@ -74,7 +74,7 @@ test "a leaver whose edits clash is refused, whatever has been collected" {
 }
 
 test "a leaver is the one who's named, if someone else's edits clash too" {
-  var (ann, bo, cy) = trio()
+  var (ann, bo, cy) = trio("abc")
   var restored_bo = Document.load(bo.save()), restored_cy = Document.load(cy.save())
   bo.insert(0, "1")
   cy.insert(0, "2")
@@ -87,7 +87,7 @@ test "a leaver is the one who's named, if someone else's edits clash too" {
 
 // Cy's text follows an edit by Di, whose invitation Ann has another edit in the place of.
 test "a leaver is refused if their edits can only be held" {
-  var (ann, bo, cy) = trio()
+  var (ann, bo, cy) = trio("abc")
   var restored_bo = Document.load(bo.save()), restored_cy = Document.load(cy.save())
   for _ in 0..2 { bo.insert(0, "1") }
   sync_three(edit ann, edit bo, edit cy)
@@ -103,7 +103,7 @@ test "a leaver is refused if their edits can only be held" {
 }
 
 test "an honest leaver's updates are merged, however late, repeated or misdirected" {
-  var (ann, bo, cy) = trio()
+  var (ann, bo, cy) = trio("abc")
   bo.insert(0, "1")
   early = bo.update_for(ann.me())
   sync(edit bo, edit cy)

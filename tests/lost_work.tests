@@ -8,7 +8,7 @@ fn lost_texts(old_copy: Document, current: Document) -> List<Text> {
 }
 
 test "what was written unheard is lost, but not what the others had and deleted" {
-  var (ann, bo, cy) = trio()
+  var (ann, bo, cy) = trio("abc")
   bo.insert(0, "Q")
   sync_three(edit ann, edit bo, edit cy)
   bo.insert(3, "XY")
@@ -30,7 +30,7 @@ test "what was written unheard is lost, but not what the others had and deleted"
 }
 
 test "an edit that was only held is lost" {
-  var (ann, bo, cy) = trio()
+  var (ann, bo, cy) = trio("abc")
   bo.insert(0, "1")
   cy.merge(bo.take_news())
   bo.insert(0, "2")
@@ -42,7 +42,7 @@ test "an edit that was only held is lost" {
 }
 
 test "a restored backup's work is listed, even if the current copy has other text with its ids" {
-  var (ann, bo, cy) = trio()
+  var (ann, bo, cy) = trio("abc")
   saved = bo.save()
   bo.insert(0, "1")
   sync_three(edit ann, edit bo, edit cy)

@@ -7,7 +7,7 @@ test "whoever holds up the most comes first, and is only blamed for deletions th
   ann.delete(7, 10)
   sync(edit ann, edit bo)
   ann.delete(0, 2)
-  expect holdups(ann) == ["Cy 5 0 0 0", "Bo 2 0 0 0"]
+  expect holdups(ann) == ["Cy: 5 unacknowledged", "Bo: 2 unacknowledged"]
 
   sync(edit ann, edit cy)
   bo_holdup = Holdup {
@@ -33,7 +33,7 @@ test "edits that are still on their way are reported as that" {
   _ = bo.take_news()
   send(ann, edit bo)
   ann.merge(bo.take_news())
-  expect holdups(ann) == ["Bo 0 2 0 0"]
+  expect holdups(ann) == ["Bo: 2 in_transit"]
 }
 
 test "a pinned tombstone is counted once, and charged to each of its holders" {
@@ -44,6 +44,6 @@ test "a pinned tombstone is counted once, and charged to each of its holders" {
   bo.add_comment(2, 3, "This one's text stays")
   ann.delete(0, 2)
   sync(edit ann, edit bo)
-  expect holdups(ann) == ["Ann 0 0 1 0", "Bo 0 0 0 1"]
+  expect holdups(ann) == ["Ann: 1 cursor", "Bo: 1 comments"]
   expect ann.report() is Report { collectible: 1, awaiting_edits: 0, pinned: 1, .. }
 }

@@ -2,15 +2,7 @@
 // land on any that its author didn't select.
 
 import tombstones { Document }
-import ./helpers { expect_refusal, pair, send, sync, sync_three }
-
-// Returns the copies of Ann, Bo and Cy, who all know that they all have "Vote ".
-fn voters() -> (Document, Document, Document) {
-  var (ann, bo) = pair("Vote ")
-  var cy = ann.invite("Cy")
-  sync_three(edit ann, edit bo, edit cy)
-  (ann, bo, cy)
-}
+import ./helpers { expect_refusal, send, sync, sync_three, trio }
 
 // Each test that calls this runs once with a comment, and once with a deletion.
 fn act(edit document: Document, start: Int, end: Int) {
@@ -26,7 +18,7 @@ fn is_untouched(document: Document, text: Str) -> Bool {
 }
 
 test "news is refused if it's about replaced text, even once its typist has made a later edit" {
-  var (ann, bo, cy) = voters()
+  var (ann, bo, cy) = trio("Vote ")
   var restored = Document.load(bo.save())
   bo.insert(5, "yes")
   send(bo, edit ann)
@@ -40,7 +32,7 @@ test "news is refused if it's about replaced text, even once its typist has made
 }
 
 test "a held edit is dropped if other text arrives in the place of what it was about" {
-  var (ann, bo, cy) = voters()
+  var (ann, bo, cy) = trio("Vote ")
   var restored = Document.load(bo.save())
   bo.insert(5, "no!")
   send(bo, edit cy)
@@ -56,7 +48,7 @@ test "a held edit is dropped if other text arrives in the place of what it was a
 }
 
 test "an edit is refused if what would tell its text from this copy's has been collected" {
-  var (ann, bo, cy) = voters()
+  var (ann, bo, cy) = trio("Vote ")
   var restored_bo = Document.load(bo.save()), restored_cy = Document.load(cy.save())
   bo.insert(5, "yes")
   bo.move_cursor(0)
@@ -70,7 +62,7 @@ test "an edit is refused if what would tell its text from this copy's has been c
 }
 
 test "typing from a backup is merged, though what its author has forgotten was collected" {
-  var (ann, bo, cy) = voters()
+  var (ann, bo, cy) = trio("Vote ")
   var restored = Document.load(bo.save())
   ann.insert(5, "yes")
   sync_three(edit ann, edit bo, edit cy)
@@ -81,7 +73,7 @@ test "typing from a backup is merged, though what its author has forgotten was c
 }
 
 test "the same words in another place are different characters" {
-  var (ann, bo, cy) = voters()
+  var (ann, bo, cy) = trio("Vote ")
   var restored = Document.load(bo.save())
   bo.insert(0, "yes")
   send(bo, edit cy)
@@ -94,7 +86,7 @@ test "the same words in another place are different characters" {
 
 // Both of Cy's insertions have the same time and text, and name the same id on their left.
 test "so are the same words typed next to different characters" {
-  var (ann, bo, cy) = voters()
+  var (ann, bo, cy) = trio("Vote ")
   var restored_bo = Document.load(bo.save()), restored_cy = Document.load(cy.save())
   bo.insert(5, "yes")
   send(bo, edit cy)
@@ -111,7 +103,7 @@ test "so are the same words typed next to different characters" {
 }
 
 test "a backup can delete its own typing, but not text that this copy can't be sure of" {
-  var (ann, bo, cy) = voters()
+  var (ann, bo, cy) = trio("Vote ")
   var restored = Document.load(bo.save())
   ann.insert(5, "yes")
   sync_three(edit ann, edit bo, edit cy)
@@ -125,7 +117,7 @@ test "a backup can delete its own typing, but not text that this copy can't be s
 
 // Otherwise Ann would refuse Cy for good, though nobody's edits clash and neither has restored.
 test "a backup's edit is merged from someone who could still make sure of it" {
-  var (ann, bo, cy) = voters()
+  var (ann, bo, cy) = trio("Vote ")
   var restored = Document.load(bo.save())
   ann.insert(5, "yes")
   sync_three(edit ann, edit bo, edit cy)
@@ -142,7 +134,7 @@ test "a backup's edit is merged from someone who could still make sure of it" {
 }
 
 test "that's so even if the sender has more of the typist's edits" {
-  var (ann, bo, cy) = voters()
+  var (ann, bo, cy) = trio("Vote ")
   cy.insert(5, "yes")
   sync_three(edit ann, edit bo, edit cy)
   var restored = Document.load(bo.save())
@@ -157,7 +149,7 @@ test "that's so even if the sender has more of the typist's edits" {
 }
 
 test "a sender's word doesn't cover an edit that someone else left to be held" {
-  var (ann, bo, cy) = voters()
+  var (ann, bo, cy) = trio("Vote ")
   var di = ann.invite("Di")
   sync_three(edit ann, edit bo, edit cy)
   var restored_bo = Document.load(bo.save()), restored_cy = Document.load(cy.save())

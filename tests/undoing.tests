@@ -141,7 +141,7 @@ test "the place outlasts all the text around it" {
 
 // The place has to move to the tombstone of "c", and not past it to the next visible character.
 test "the text stays before a late edit that follows a later deletion's tombstone" {
-  var (ann, bo, cy) = trio()
+  var (ann, bo, cy) = trio("abc")
   ann.delete(1, 2)
   sync_three(edit ann, edit bo, edit cy)
   cy.insert(2, "!")

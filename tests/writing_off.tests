@@ -5,7 +5,7 @@ import ./helpers { expect_refusal, holdups, pair, send, sync, sync_three, trio }
 
 // Returns the copies of Ann, Bo, Cy and Di, who all know that they all have "abc".
 fn quartet() -> (Document, Document, Document, Document) {
-  var (ann, bo, cy) = trio()
+  var (ann, bo, cy) = trio("abc")
   var di = ann.invite("Di")
   sync_three(edit ann, edit bo, edit cy)
   sync_three(edit di, edit ann, edit bo)
@@ -14,14 +14,14 @@ fn quartet() -> (Document, Document, Document, Document) {
 }
 
 test "a tombstone is kept for the expelled until the others have acknowledged the expulsion" {
-  var (ann, bo, cy) = trio()
+  var (ann, bo, cy) = trio("abc")
   bo.move_cursor(2)
   sync_three(edit ann, edit bo, edit cy)
   ann.delete(1, 2)
   sync(edit ann, edit cy)
   ann.expel(bo.me())
   expect ann.members()[1].is_expelled and ann.cursor(bo.me()) is none
-  expect ann.collect() == 0 and holdups(ann) == ["Cy 1 0 0 0"]
+  expect ann.collect() == 0 and holdups(ann) == ["Cy: 1 unacknowledged"]
 
   ann = Document.load(ann.save())
   expect ann.collect() == 0
@@ -31,7 +31,7 @@ test "a tombstone is kept for the expelled until the others have acknowledged th
 }
 
 test "and until the edits of theirs that the others had by then have arrived" {
-  var (ann, bo, cy) = trio()
+  var (ann, bo, cy) = trio("abc")
   bo.insert(2, "X")
   bo.move_cursor(2)
   send(bo, edit cy)
@@ -39,24 +39,24 @@ test "and until the edits of theirs that the others had by then have arrived" {
   ann.expel(bo.me())
   send(ann, edit cy)
   ann.merge(cy.take_news())
-  expect ann.collect() == 0 and holdups(ann) == ["Cy 0 1 0 0"]
+  expect ann.collect() == 0 and holdups(ann) == ["Cy: 1 in_transit"]
 
   send(cy, edit ann)
   expect ann.text() == "aXc" and ann.collect() == 1 and ann.cursor(bo.me()) is none
 }
 
 test "what the expelled had acknowledged is collected at once, unless they've commented on it" {
-  var (ann, bo, cy) = trio()
+  var (ann, bo, cy) = trio("abc")
   bo.move_cursor(1)
   bo.add_comment(1, 2, "Why?")
   ann.delete(0, 3)
   sync_three(edit ann, edit bo, edit cy)
   ann.expel(bo.me())
-  expect ann.collect() == 2 and holdups(ann) == ["Bo 0 0 0 1"]
+  expect ann.collect() == 2 and holdups(ann) == ["Bo: 1 comments"]
 }
 
 test "nothing waits for what the expelled wrote unheard, and they're refused after a collection" {
-  var (ann, bo, cy) = trio()
+  var (ann, bo, cy) = trio("abc")
   bo.insert(2, "X")
   ann.delete(1, 2)
   ann.expel(bo.me())
@@ -68,14 +68,14 @@ test "nothing waits for what the expelled wrote unheard, and they're refused aft
 }
 
 test "an expelled member's guest is only waited for if someone has the invitation" {
-  var (ann, bo, cy) = trio()
+  var (ann, bo, cy) = trio("abc")
   var di = bo.invite("Di")
   is_known = each(true, false)
   if is_known { send(bo, edit cy) }
   ann.delete(1, 2)
   ann.expel(bo.me())
   sync(edit ann, edit cy)
-  expect holdups(ann) == if is_known { ["Di 1 0 0 0"] } else { List<Text>() }
+  expect holdups(ann) == if is_known { ["Di: 1 unacknowledged"] } else { List<Text>() }
 
   if is_known { sync(edit ann, edit di) }
   expect ann.collect() == 1
@@ -86,10 +86,10 @@ test "a second lost laptop is named, and its expulsion has to be acknowledged to
   ann.delete(1, 2)
   ann.expel(bo.me())
   sync(edit ann, edit cy)
-  expect ann.collect() == 0 and holdups(ann) == ["Di 1 0 0 0"]
+  expect ann.collect() == 0 and holdups(ann) == ["Di: 1 unacknowledged"]
 
   ann.expel(di.me())
-  expect ann.collect() == 0 and holdups(ann) == ["Cy 1 0 0 0"]
+  expect ann.collect() == 0 and holdups(ann) == ["Cy: 1 unacknowledged"]
   sync(edit ann, edit cy)
   expect ann.collect() == 1
 }
@@ -140,7 +140,7 @@ test "an edit by the expelled that one member passed on is dropped when that mem
 }
 
 test "someone who was written off can't come back through a restored backup" {
-  var (ann, bo, cy) = trio()
+  var (ann, bo, cy) = trio("abc")
   var restored = Document.load(cy.save())
   ann.expel(bo.me())
   sync(edit ann, edit cy)
