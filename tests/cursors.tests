@@ -22,3 +22,17 @@ test "a cursor keeps one tombstone, until it's moved or hidden" {
   send(bo, edit ann)
   expect ann.collect() == 1 and ann.tombstone_count() == 0
 }
+
+test "typing at a cursor moves it, once the character on its left has been deleted" {
+  var (ann, bo) = pair("abc")
+  sync(edit ann, edit bo)
+  bo.move_cursor(2)
+  send(bo, edit ann)
+  ann.delete(1, 2)
+  sync(edit ann, edit bo)
+  expect ann.cursor(bo.me()) == 1
+
+  if each(false, true) { expect ann.collect() == 0 }
+  ann.insert(1, "XY")
+  expect ann.text() == "aXYc" and ann.cursor(bo.me()) == 3
+}

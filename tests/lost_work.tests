@@ -1,6 +1,6 @@
 // What the owner of an expelled copy can rescue from it.
 
-import tombstones { Document, OtherDocument }
+import tombstones { Document, LostText, LostWork, OtherDocument }
 import ./helpers { expect_refusal, pair, send, sync, sync_three, trio }
 
 fn lost_texts(old_copy: Document, current: Document) -> List<Text> {
@@ -91,4 +91,18 @@ test "a stretch is unbroken however it was typed, and leaves out what others wro
 test "copies of different documents have no lost work to list" {
   (ann, _) = pair("abc")
   expect ann.lost_work(Document.new("budget", "Ann")) fails OtherDocument {}
+}
+
+test "lost work has no deletions, so replaced text is still there once it's put back" {
+  var (ann, bo) = pair("a bus lane")
+  sync(edit ann, edit bo)
+  bo.delete(2, 6)
+  bo.insert(2, "tram ")
+  ann.expel(bo.me())
+  var again = ann.invite("Bo")
+  lost = bo.lost_work(again)
+  expect lost == LostWork { texts: [LostText { position: 2, text: "tram " }], comments: [] }
+
+  for piece in lost.texts { again.insert(piece.position, piece.text) }
+  expect again.text() == "a tram bus lane"
 }

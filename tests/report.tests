@@ -1,5 +1,5 @@
-import tombstones { Holdup, Report }
-import ./helpers { holdups, pair, send, sync }
+import tombstones { Document, Holdup, Report }
+import ./helpers { holdups, pair, send, sync, trio }
 
 test "whoever holds up the most comes first, and is only blamed for deletions they haven't seen" {
   var (ann, bo) = pair("0123456789")
@@ -46,4 +46,31 @@ test "a pinned tombstone is counted once, and charged to each of its holders" {
   sync(edit ann, edit bo)
   expect holdups(ann) == ["Ann: 1 cursor", "Bo: 1 comments"]
   expect ann.report() is Report { collectible: 1, awaiting_edits: 0, pinned: 1, .. }
+}
+
+test "those who hold up as much as each other are listed by name" {
+  var ann = Document.new("plan", "Ann")
+  ann.insert(0, "abc")
+  var guests = ["Zoe", "Cy", "Bo"].map(name => ann.invite(name))
+  for _ in 0..2 {
+    for edit guest in guests { sync(edit ann, edit guest) }
+  }
+
+  ann.delete(0, 2)
+  expect holdups(ann) == ["Bo: 2 unacknowledged", "Cy: 2 unacknowledged", "Zoe: 2 unacknowledged"]
+}
+
+test "edits are reported as on their way even if it's someone else who has heard of them" {
+  var (ann, bo, cy) = trio("abc")
+  ann.delete(1, 2)
+  send(ann, edit cy)
+  bo.insert(3, "!")
+  delayed = bo.take_news()
+  send(ann, edit bo)
+  ann.merge(bo.take_news())
+  send(ann, edit cy)
+  expect holdups(cy) == ["Bo: 1 in_transit"] and cy.collect() == 0
+
+  cy.merge(delayed)
+  expect cy.collect() == 1 and cy.text() == "ac!"
 }

@@ -1,7 +1,7 @@
 // What happens when someone goes back to an old save.
 
 import tombstones { Document }
-import ./helpers { expect_refusal, pair, send, sync }
+import ./helpers { expect_refusal, pair, send, sync, sync_three, trio }
 
 // Returns Ann's and Bo's copies of "abc", and a backup of Bo's.
 fn backed_up_pair() -> (Document, Document, Document) {
@@ -218,4 +218,36 @@ test "an insertion is refused if a collected tombstone could have decided its pl
   expect send(bo, edit ann) fails :invalid_edit
   expect send(cy, edit ann) fails :invalid_edit
   expect ann.text() == "aZc!"
+}
+
+test "one edit after a restore can make a member refuse another who didn't restore, for good" {
+  var (ann, bo, cy) = trio("a bus lane")
+  var restored = Document.load(bo.save())
+  ann.delete(2, 6)
+  sync_three(edit ann, edit bo, edit cy)
+  ann.collect()
+  restored.move_cursor(4)
+  send(restored, edit cy)
+  cy.insert(0, "x")
+  expect send(cy, edit ann) fails :invalid_edit
+
+  ann.expel(bo.me())
+  send(ann, edit cy)
+  expect send(cy, edit ann) fails :invalid_edit
+  expect ann.text() == "a lane" and cy.text() == "xa lane"
+}
+
+test "resolving a comment can land on the other history before a sync is refused" {
+  var (ann, bo, cy) = trio("Vote ")
+  var restored = Document.load(bo.save())
+  why = bo.add_comment(0, 4, "Why?")
+  send(bo, edit cy)
+  cy.resolve_comment(why)
+  ann.merge(cy.take_news())
+  expect ann.early_edit_count() == 1
+
+  restored.add_comment(0, 4, "When?")
+  send(restored, edit ann)
+  expect ann.comments().is_empty()
+  expect_refusal(cy, edit ann, :diverged(bo.me()))
 }

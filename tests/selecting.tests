@@ -1,7 +1,7 @@
 // A restore can give new characters the ids of lost ones. A comment or a deletion still mustn't
 // land on any that its author didn't select.
 
-import tombstones { Document }
+import tombstones { Document, LostText }
 import ./helpers { expect_refusal, send, sync, sync_three, trio }
 
 // Each test that calls this runs once with a comment, and once with a deletion.
@@ -113,6 +113,23 @@ test "a backup can delete its own typing, but not text that this copy can't be s
   act(edit restored, 3, 4)
   expect send(restored, edit ann) fails :invalid_edit
   expect is_untouched(ann, "Do Vote yes")
+}
+
+test "typing waits behind a deletion that this copy can't be sure of, until someone brings both" {
+  var (ann, bo, cy) = trio("Vote ")
+  var restored = Document.load(bo.save())
+  ann.insert(5, "yes")
+  sync_three(edit ann, edit bo, edit cy)
+  ann.collect()
+  restored.delete(0, 1)
+  restored.insert(0, "N")
+  expect send(restored, edit ann) fails :invalid_edit
+  expect ann.text() == "Vote yes" and ann.early_edit_count() == 1
+  expect restored.lost_work(ann).texts == [LostText { position: 0, text: "N" }]
+
+  send(restored, edit cy)
+  send(cy, edit ann)
+  expect ann.text() == "Note yes" and ann.early_edit_count() == 0
 }
 
 // Otherwise Ann would refuse Cy for good, though nobody's edits clash and neither has restored.

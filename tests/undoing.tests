@@ -174,3 +174,15 @@ test "the text may pass typing at its spot that hasn't arrived, but not typing t
   expect ann.text() == if has_arrived { "a minibus lane!" } else { "a bus minilane!" }
   expect bo.text() == ann.text()
 }
+
+test "two undos can swap words" {
+  var (ann, bo) = bus_lane()
+  ann.delete(2, 6)
+  bo.delete(6, 10)
+  sync(edit ann, edit bo)
+  expect bo.undo() == 2
+  sync(edit ann, edit bo)
+  expect ann.undo() == 6
+  sync(edit ann, edit bo)
+  expect ann.text() == "a lanebus " and bo.text() == "a lanebus "
+}
