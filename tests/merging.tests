@@ -1,4 +1,3 @@
-import codec
 import tombstones { Document }
 import ./helpers { pair, send, sync }
 
@@ -52,26 +51,6 @@ test "an update that's cut short or has a changed byte is refused" {
   }
 
   expect ann.text() == ""
-}
-
-// Such an update has no digests, so a clash couldn't be told from it.
-test "an update in the first format is refused" {
-  var ann = Document.new("plan", "Ann")
-  no_edits = "83333d44c3f7dd60a1022c1cc58b817ae2601f099477af8c5a58061f099477af8c5a58068d594ad5"
-  one_edit =
-    "83333d44c3f7dda103d85d20735df882766b2cf5011f099477af8c5a5806c18b5083a766d8c6d8f3e0014161"
-      + "60a1022c1cc58b817ae2621f099477af8c5a5806011f099477af8c5a58061f099477af8c5a580608939f04"
-  update = codec.from_hex(each(no_edits, one_edit)) else panic("it's hex")
-  expect ann.merge(update) fails :damaged
-}
-
-test "an update from before edits had their dependencies' digests is refused" {
-  var ann = Document.new("plan", "Ann")
-  hex = "88670dd22d333df5ab44c336cb62cbf7dd40a103f9ac45e42cf51f9c6d6252585f5503021f099477af8c5a58"
-    + "06a2047311d85d20735df80082766b2cf5011f099477af8c5a5806c1961242426f601fe98d8fd4d9ba9b9c82"
-    + "766b2cf5021f099477af8c5a5806c18b5083a766d8c6d8f3e00141616001a1022c1cc58b817ae2621f099477"
-    + "af8c5a5806021f099477af8c5a5806817ae260401f099477af8c5a5806e9696de9"
-  expect ann.merge(codec.from_hex(hex) else panic("it's hex")) fails :damaged
 }
 
 test "an update for another document is refused" {

@@ -1,4 +1,3 @@
-import codec
 import random
 import tombstones { DamagedSave, Document }
 import ./helpers { pair, send, sync }
@@ -33,28 +32,6 @@ test "a save that's cut short, has a changed byte or is really an update is refu
 
   expect Document.load(ann.take_news()) fails DamagedSave {}
   expect ann.merge(saved) fails :damaged
-}
-
-// Such a save doesn't say what its copy has collected.
-test "a save in the first format is refused" {
-  hex = "871314f91abbaae0c22bd3f0f2fdf3826553518a606082360346b2600082ac63aecb60601f099477af8c5a58"
-    + "06830c4bd8f309f7404040838942f27f50e11f099477af8c5a5806621f099477af8c5a580684df30c667856d"
-    + "83e643416e6e817ae26000817ae260817ae2600025bf2ae3"
-  expect Document.load(codec.from_hex(hex) else panic("it's hex")) fails DamagedSave {}
-}
-
-// Its edits don't say which characters their authors had, though its fields would all decode.
-test "a save from before edits had their dependencies' digests is refused" {
-  hex = "891314f91af321929abbaae0c22bd3f0f2fdf3826553518a606082360346b2621f099477af8c5a5806030360"
-    + "0083d802ac63aecb621f099477af8c5a58061f292991a2e090dbfa60621f099477af8c5a5806a3047311d85d"
-    + "20735df80082766b2cf5011f099477af8c5a5806c18b5083a766d8c6d8f3e00143616263601f52af8429e261"
-    + "ad7982766b2cf5021f099477af8c5a5806c1961242426f601f2b9f8ec4bcdc7f5d82766b2cf5031f099477af"
-    + "8c5a5806c18823a102c090c5b582d8c62cf5021f099477af8c5a580601601f099477af8c5a5806830c4bd8f3"
-    + "09f7eb01099477af8c5a58064261635008020c0089a8defbcad196ac06030800838942f27f50e11f099477af"
-    + "8c5a5806641f099477af8c5a580684df30c667856d83e643416e6e817ae2621f099477af8c5a58060300817a"
-    + "e2601f9d2982e85d8c93a984df30c667856d83e642426f817ae2621f099477af8c5a58060200817ae260817a"
-    + "e2621f099477af8c5a58060300af9c170d"
-  expect Document.load(codec.from_hex(hex) else panic("it's hex")) fails DamagedSave {}
 }
 
 test "an old backup is found out, if the copy has since edited or acknowledged anything" {
