@@ -337,11 +337,6 @@ test "the same holds when members are expelled, except that `expelled` may be th
   run(each(0..100), each(0.0, 0.05), expels: true)
 }
 
-test "a leaver who has collected what would show a clash is still refused" {
-  run(2830, 0.15)
-  run(4942, 0.1, expels: true)
-}
-
 // The founder keeps going back to one save and typing, so many characters share an id. The others
 // comment on those and delete them, and seldom sync both ways, so few clashes are found in time.
 fn World.hasty_step(edit self, edit rng: random.Rng) {

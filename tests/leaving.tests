@@ -85,6 +85,55 @@ test "a leaver is the one who's named, if someone else's edits clash too" {
   expect_refusal(restored_cy, edit ann, :diverged(cy.me()))
 }
 
+// Bo's second edit is what would show Cy that his first isn't the one that she has.
+test "a leaver who has collected what would show a clash is refused for someone else's clash" {
+  var (ann, bo) = pair("abc")
+  var restored_ann = Document.load(ann.save()), restored_bo = Document.load(bo.save())
+  bo.insert(0, "1")
+  send(bo, edit ann)
+  var cy = ann.invite("Cy")
+
+  // Both go back to before Cy's invitation, so neither keeps any edits for her.
+  restored_ann.insert(0, "A")
+  for text in ["X", "Y"] { restored_bo.insert(0, text) }
+  sync(edit restored_bo, edit restored_ann)
+  has_collected = each(true, false)
+  if has_collected { restored_bo.collect() }
+  restored_bo.leave()
+  expect_refusal(restored_bo, edit cy, :diverged(if has_collected { ann.me() } else { bo.me() }))
+}
+
+test "with no other clash, the receiver is taken for an old backup, unless they're expelled" {
+  var (ann, bo, cy) = trio("abc")
+  var restored_bo = Document.load(bo.save()), restored_cy = Document.load(cy.save())
+  bo.insert(0, "1")
+  send(bo, edit cy)
+
+  // In the other history, Cy has acknowledged Bo's second edit, so he doesn't keep it for her.
+  for text in ["X", "Y"] { restored_bo.insert(0, text) }
+  sync_three(edit ann, edit restored_bo, edit restored_cy)
+  restored_bo.collect()
+  is_expelled = each(false, true)
+  if is_expelled { restored_bo.expel(cy.me()) }
+  restored_bo.leave()
+  expect_refusal(restored_bo, edit cy, if is_expelled { :expelled(cy.me()) } else { :old_backup })
+}
+
+test "a receiver whose own edits clash as well is an old backup, whatever a leaver has collected" {
+  var (ann, bo) = pair("abc")
+  var restored_ann = Document.load(ann.save()), restored_bo = Document.load(bo.save())
+  bo.insert(0, "1")
+  send(bo, edit ann)
+  ann.insert(0, "2")
+
+  restored_ann.insert(0, "A")
+  for text in ["X", "Y"] { restored_bo.insert(0, text) }
+  sync(edit restored_bo, edit restored_ann)
+  if each(true, false) { restored_bo.collect() }
+  restored_bo.leave()
+  expect_refusal(restored_bo, edit ann, :old_backup)
+}
+
 // Cy's text follows an edit by Di, whose invitation Ann has another edit in the place of.
 test "a leaver is refused if their edits can only be held" {
   var (ann, bo, cy) = trio("abc")
