@@ -10,26 +10,24 @@ must only panic explicitly
 
 part src/applying, src/clashes, src/expelling, src/rescue, src/selecting
 
-import bytes
-import bytes { Bytes }
 import xxh
 import ./src/anchors { Anchors, Cursor, Note }
 import ./src/cells { Letter, chars_of, covers, has_letter, has_place, left_of, letters_in }
 import ./src/cells as plain
-import ./src/checksum
 import ./src/collector
 import ./src/comments
 import ./src/digest { Checkpoint }
 import ./src/draft { Draft }
-import ./src/edits { Change, Edit, Format, Handover, Insertion, Update, format }
+import ./src/edits { Change, Edit, Handover, Insertion, Update }
+import ./src/formats { format }
 import ./src/hindsight { Hindsight }
 import ./src/ids
-import ./src/ids { CharId, EditId, Invitation, Place, Span, count_is_full, max_saved_count }
-import ./src/lamport { Lamport }
+import ./src/ids { CharId, EditId, Invitation, Place, Span, count_is_full }
 import ./src/ledger { Acknowledgement, Ledger }
 import ./src/mailbox { Mailbox }
 import ./src/report
-import ./src/sequence { Packed, Sequence }
+import ./src/saved { Saved }
+import ./src/sequence { Sequence }
 import ./src/version { Version }
 
 // Identifies one copy of a document. A person with two laptops is two participants.
@@ -143,42 +141,6 @@ spec fn Document.is_news(self, id: EditId) -> Bool {
     and not @ledger.is_stable(id)
 }
 
-data Saved {
-  format: Format,
-  key_hash: u64,
-  ledger: Ledger,
-  mailbox: Mailbox,
-  clock: Lamport,
-  sequence: Packed,
-  anchors: Anchors,
-  horizon: Size,
-  invitations: List<Invitation>,
-  announced: Size,
-}
-
-Saved is Bytes
-
-// Returns none if the bytes are damaged, or no correct copy could have had their ledger. The draft
-// is checked as it's unpacked.
-fn Saved.decode(sealed: [u8]) -> Saved? {
-  claim never panics
-
-  saved = try bytes.try_decode<Saved>(try checksum.strip(sealed))
-  ledger = saved.ledger
-  is_possible = ledger.is_settled()
-    and not ledger.can_write_off()
-    and ledger.applied.is_within(max_saved_count)
-    and saved.announced <= ledger.applied.count(ledger.me)
-    and saved.mailbox.fits(ledger)
-    and not saved.mailbox.holds_repetition()
-    and saved.anchors.cursors.all((owner, _) => ledger.members.has(owner))
-    and saved.anchors.cursors.all((owner, _) => not ledger.expelled.has(owner))
-    and saved.anchors.comments.all((id, _) => ledger.members.has(id.author))
-    and saved.anchors.comments.all((id, _) => ledger.applied.has(id))
-    and saved.anchors.comments.all((_, note) => ids.are_apart(note.spans))
-  if is_possible { saved } else { none }
-}
-
 // Why one of this participant's own edits was refused. A refused edit changes nothing.
 pub type EditError =
   | out_of_range
@@ -259,7 +221,7 @@ pub fn Document.new(key: Str, founder_name: Str) -> Document {
 // Returns all of this copy as bytes. Store them before sending an update or handing over an invited
 // copy: others rely on this one never forgetting what it has told them.
 pub fn Document.save(self) -> List<u8> {
-  checksum.append(bytes.encode(Saved {
+  Saved {
     format,
     key_hash: @key_hash,
     ledger: @ledger,
@@ -270,7 +232,7 @@ pub fn Document.save(self) -> List<u8> {
     horizon: @draft.horizon,
     invitations: @invitations,
     announced: @announced,
-  }))
+  }.encode()
 }
 
 // Restores a copy from its latest save. Only one laptop may go on from it.

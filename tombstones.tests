@@ -1,7 +1,10 @@
 // Runs several laptops over a network that loses, repeats and reorders updates, and compares each
 // with the model after every step. The tests in tests/ have the worked examples.
 
+import bytes
 import random
+import ./src/checksum
+import ./src/ids { max_saved_count }
 import ./src/run_codec { PackedRun }
 import ./tests/model { Action, Event, Known, Mark, Model, Remark, text_of }
 import ./tests/tampering { garbled }
@@ -654,7 +657,7 @@ fn parts_of(document: Document) -> Saved {
   bytes.try_decode<Saved>(saved[..saved.size - 4]) else panic("a save decodes")
 }
 
-fn load_parts(parts: Saved) -> Document { Document.load(checksum.append(bytes.encode(parts))) }
+fn load_parts(parts: Saved) -> Document { Document.load(parts.encode()) }
 
 test "a save whose counts are about to overflow is refused" {
   (ann, bo) = busy_pair()

@@ -8,6 +8,7 @@ import ./cells { covers }
 import ./checksum
 import ./digest
 import ./digest { Checkpoint, Digest }
+import ./formats { Format }
 import ./ids { CharId, EditId, Invitation, Participant, Span, are_apart }
 import ./ledger { Acknowledgement }
 import ./version { Version }
@@ -68,11 +69,6 @@ pub fn Change.repeats_itself(self) -> Bool { not are_apart(@selection()) }
 
 // `after` is the character on the left, and `time` is that of the text's first character.
 pub data Insertion { after: CharId?, time: Size, text: Text }
-
-// Every save and update has this, so that older bytes are refused even if their fields would
-// decode. Raise it whenever one comes to mean something else.
-pub const format = 3
-pub type Format = Int where it == format
 
 // What one copy sends to another. `document` is a hash of the document's key.
 pub data Update {
