@@ -1,11 +1,10 @@
 // Runs several laptops over a network that loses, repeats and reorders updates, and compares each
 // with the model after every step. The tests in tests/ have the worked examples.
 
-import bytes
 import random
 import ./src/checksum
 import ./src/ids { max_saved_count }
-import ./src/run_codec { PackedRun }
+import ./tests/helpers { busy_pair }
 import ./tests/model { Action, Event, Known, Mark, Model, Remark, text_of }
 import ./tests/tampering { garbled }
 
@@ -555,23 +554,6 @@ test "sessions in which anyone expels anyone agree with the model" {
   session.finish()
 }
 
-// Returns Ann's and Bo's copies of a document that has something of every kind in it.
-fn busy_pair() -> (Document, Document) {
-  var ann = Document.new("plan", "Ann")
-  ann.insert(0, "añbcdef")
-  ann.delete(5, 6)
-  ann.collect()
-  var bo = ann.invite("Bo")
-  ann.add_comment(1, 4, "Why?")
-  ann.move_cursor(2)
-  ann.delete(1, 2)
-  bo.insert(0, "lost")
-  _ = bo.take_news()
-  bo.insert(0, "early")
-  ann.merge(bo.take_news())
-  (ann, bo)
-}
-
 // Calls everything that reads the whole of a document, none of which may panic.
 fn exercise(edit document: Document) {
   text = document.text()
@@ -649,179 +631,6 @@ test "an edit that follows its author's leaving is refused" {
   bo.leave()
   ann.merge(bo.take_news())
   expect ann.merge(forged(ann, bo.me(), :invite("Cy"))) fails :invalid_edit
-}
-
-// Returns the parts of a copy's save, for a test to spoil.
-fn parts_of(document: Document) -> Saved {
-  saved = document.save()
-  bytes.try_decode<Saved>(saved[..saved.size - 4]) else panic("a save decodes")
-}
-
-fn load_parts(parts: Saved) -> Document { Document.load(parts.encode()) }
-
-test "a save whose counts are about to overflow is refused" {
-  (ann, bo) = busy_pair()
-  var parts = parts_of(ann)
-  author = each(ann.me(), bo.me())
-  match each(0..2) {
-    0 => parts.clock.observe(Span { first: CharId { time: Size.largest() - 1, author }, length: 1 })
-    else => parts.ledger.record(EditId { author, number: Size.largest() }, [])
-  }
-
-  expect load_parts(parts) fails DamagedSave {}
-}
-
-test "a save whose authors' characters add up to an overflow is refused" {
-  var ann = Document.new("plan", "Ann"), bo = ann.invite("Bo"), parts = parts_of(ann)
-  deletion = EditId { author: ann.me(), number: 1 }
-  length = Size.largest() / 2
-  for at, author in [ann.me(), bo.me()] {
-    parts.clock.observe(Span { first: CharId { time: 1, author }, length })
-    parts.sequence.authors.push(author)
-    parts.sequence.runs.push(PackedRun { author: at, time: 1, length, deletion, is_fence: false })
-  }
-
-  expect load_parts(parts) fails DamagedSave {}
-}
-
-// Such a comment would slip to whatever was typed next, or overflow when it was shown.
-test "a save with a comment on characters that nobody has typed yet is refused" {
-  (ann, _) = busy_pair()
-  var parts = parts_of(ann)
-  first = CharId { time: each(ann.draft.clock.next(), Size.largest()), author: ann.me() }
-  for _, edit note in parts.anchors.comments {
-    note = Note { ..note, spans: note.spans + [Span { first, length: 1 }] }
-  }
-
-  expect load_parts(parts) fails DamagedSave {}
-}
-
-test "a save with a comment or a held edit that names a character twice is refused" {
-  (ann, bo) = busy_pair()
-  var parts = parts_of(ann)
-  spans = List.filled(2, ann.draft.anchors.comments.values()[0].spans[0])
-  if each(true, false) {
-    for _, edit note in parts.anchors.comments { note = Note { ..note, spans } }
-  } else {
-    parts.mailbox.hold(bo.next_edit(:delete(spans)))
-  }
-
-  expect load_parts(parts) fails DamagedSave {}
-}
-
-test "a save that has lost an edit which someone still needs is refused" {
-  (ann, bo) = busy_pair()
-  var parts = parts_of(ann)
-  match each(0..3) {
-    0 => parts.mailbox.forget(ann.ledger.applied)
-    1 => parts.mailbox = bo.mailbox
-    else => parts.mailbox.remember(ann.mailbox.edits_by(ann.me())[0])
-  }
-
-  expect load_parts(parts) fails DamagedSave {}
-}
-
-test "a save with an acknowledgement that would never come to count is refused" {
-  var ann = Document.new("plan", "Ann"), bo = ann.invite("Bo")
-  bo.insert(0, "late")
-  [late] = copy bo.mailbox.edits_by(bo.me()) else panic("Bo has made one edit")
-  var parts = parts_of(ann)
-  parts.ledger.acknowledge(bo.ledger.acknowledgement())
-  expect load_parts(parts) succeeds
-
-  parts.ledger.record(late.id, late.dependencies)
-  parts.mailbox.remember(late)
-  expect load_parts(parts) fails DamagedSave {}
-}
-
-// The edit that did come to have that id would replace it.
-test "a save with a comment that no edit has made is refused" {
-  (ann, _) = busy_pair()
-  var parts = parts_of(ann)
-  parts.anchors.comments[ann.next_id()] = ann.draft.anchors.comments.values()[0]
-  expect load_parts(parts) fails DamagedSave {}
-}
-
-test "a save with a tombstone that's kept for nobody is refused" {
-  var ann = Document.new("plan", "Ann")
-  ann.insert(0, "a")
-  ann.delete(0, 1)
-  var parts = parts_of(ann)
-  stranger = Participant(7)
-  first = CharId { time: 1, author: ann.me() }
-  note = Note { spans: [Span { first, length: 1 }], body: "Why?" }
-  match each(0..3) {
-    0 => parts.sequence.runs[0].deletion = EditId { author: stranger, number: 1 }
-    1 => parts.anchors.cursors[stranger] = Cursor { after: first }
-    else => parts.anchors.comments[EditId { author: stranger, number: 0 }] = note
-  }
-
-  expect load_parts(parts) fails DamagedSave {}
-}
-
-// Its participant's next insertion would be behind the horizon.
-test "a save that has collected a character which nobody has typed yet is refused" {
-  (ann, _) = busy_pair()
-  var parts = parts_of(ann)
-  parts.horizon = ann.draft.clock.next()
-  expect load_parts(parts) fails DamagedSave {}
-}
-
-// That edit would be left out of the news.
-test "a save that says an edit was announced before it was made is refused" {
-  (ann, _) = busy_pair()
-  var parts = parts_of(ann)
-  parts.announced = ann.next_id().number
-  expect load_parts(parts) fails DamagedSave {}
-}
-
-test "a save in which an expelled member has a cursor is refused" {
-  var (ann, bo) = busy_pair()
-  ann.expel(bo.me())
-  var parts = parts_of(ann)
-  parts.anchors.cursors[bo.me()] = Cursor { after: none }
-  expect load_parts(parts) fails DamagedSave {}
-}
-
-test "a save that waits for an expelled member on nobody's account is refused" {
-  var (ann, bo) = busy_pair()
-  var parts = parts_of(ann)
-  parts.ledger.expel(bo.me(), EditId { author: ann.me(), number: 1 })
-  expect load_parts(parts) fails DamagedSave {}
-}
-
-test "a copy with no edits has no lost work, even if its save gives it characters" {
-  var ann = Document.new("plan", "Ann")
-  var parts = parts_of(ann)
-  ann.insert(0, "mn")
-  parts.clock = ann.draft.clock
-  parts.sequence = ann.draft.sequence.pack()
-  forgery = load_parts(parts)
-  expect forgery.text() == "mn" and forgery.lost_work(forgery).texts.is_empty()
-}
-
-test "a copy that has left makes no edit, even if its save gives it a cursor" {
-  var (ann, _) = busy_pair()
-  cursors = copy ann.draft.anchors.cursors
-  ann.leave()
-  var parts = parts_of(ann)
-  parts.anchors.cursors = cursors
-  ann = load_parts(parts)
-  before = ann.save()
-  ann.hide_cursor()
-  expect ann.save() == before
-}
-
-test "an invitation passes over an id that a member already has" {
-  var ann = Document.new("plan", "Ann"), bo = ann.invite("Bo"), parts = parts_of(ann)
-  taken = ann.next_edit(:invite("Cy")).invitee()
-  parts.ledger.admit(taken, "squatter", ann.me())
-  ann = load_parts(parts)
-
-  var cy = ann.invite("Cy")
-  cy.insert(0, "hello")
-  bo.merge(cy.update_for(bo.me()))
-  expect cy.me() != taken and bo.text() == "hello"
 }
 
 // The checksum is mended, so that the damage gets as far as a faulty peer's mistake would.

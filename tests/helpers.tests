@@ -1,4 +1,6 @@
+import bytes
 import tombstones { Document, Holdup, MergeError }
+import ../src/saved { Saved }
 
 // Returns the copies of Ann and Bo, which both show this text.
 pub fn pair(text: Str) -> (Document, Document) {
@@ -55,4 +57,27 @@ fn describe(holdup: Holdup) -> Text {
 
   reasons = counts.filter(((count, _)) => count != 0).map(((count, field)) => "{count} {field}")
   "{holdup.name}: {reasons.join(", ")}"
+}
+
+// Returns Ann's and Bo's copies of a document that has something of every kind in it.
+pub fn busy_pair() -> (Document, Document) {
+  var ann = Document.new("plan", "Ann")
+  ann.insert(0, "añbcdef")
+  ann.delete(5, 6)
+  ann.collect()
+  var bo = ann.invite("Bo")
+  ann.add_comment(1, 4, "Why?")
+  ann.move_cursor(2)
+  ann.delete(1, 2)
+  bo.insert(0, "lost")
+  _ = bo.take_news()
+  bo.insert(0, "early")
+  ann.merge(bo.take_news())
+  (ann, bo)
+}
+
+// Returns the parts of a copy's save, for a test to look into or to spoil.
+pub fn parts_of(document: Document) -> Saved {
+  saved = document.save()
+  bytes.try_decode<Saved>(saved[..saved.size - 4]) else panic("a save decodes")
 }
