@@ -2,11 +2,7 @@
 // with the model after every step. The tests in tests/ have the worked examples.
 
 import random
-import ./src/checksum
-import ./src/ids { max_saved_count }
-import ./tests/helpers { busy_pair }
 import ./tests/model { Action, Event, Known, Mark, Model, Remark, text_of }
-import ./tests/tampering { garbled }
 
 const max_laptops = 5
 
@@ -554,32 +550,6 @@ test "sessions in which anyone expels anyone agree with the model" {
   session.finish()
 }
 
-// Calls everything that reads the whole of a document, none of which may panic.
-fn exercise(edit document: Document) {
-  text = document.text()
-  comments = document.comments()
-  cursors = document.members().map(member => document.cursor(member.participant))
-  report = document.report()
-  _ = document.lost_work(Document.new("plan", "Ann")) catch _ {}
-  expect document.lost_work(document) == LostWork { texts: [], comments: [] }
-  expect document.collect() == report.collectible
-
-  // Someone is named for each tombstone that stays.
-  expect report.awaiting_edits <= report.holdups.sum(each => each.unacknowledged + each.in_transit)
-  expect report.pinned <= report.holdups.sum(each => each.cursor + each.comments)
-
-  if max(document.draft.clock.now, document.length() + document.tombstone_count()) > max_saved_count
-      or not document.ledger.applied.is_within(max_saved_count) {
-    // A forged save was just under the limit, and later edits have taken it over.
-    expect Document.load(document.save()) fails DamagedSave {}
-    return
-  }
-
-  document = Document.load(document.save())
-  expect document.text() == text and document.comments() == comments
-  expect document.members().map(member => document.cursor(member.participant)) == cursors
-}
-
 fn forged(to: Document, author: Participant, take change: Change) -> List<u8> {
   id = to.ledger.applied.next_id(author)
   edits: List<Edit> = [Edit { id, previous: to.mailbox.digest(author), dependencies: [], change }]
@@ -633,47 +603,10 @@ test "an edit that follows its author's leaving is refused" {
   expect ann.merge(forged(ann, bo.me(), :invite("Cy"))) fails :invalid_edit
 }
 
-// The checksum is mended, so that the damage gets as far as a faulty peer's mistake would.
-fn tampered(sealed: [u8], at: Int, byte: u8) -> List<u8> {
-  var body = copy sealed[..sealed.size - 4]
-  body[at] = byte
-  checksum.append(body)
-}
-
-fn replacements(byte: u8) -> [u8; 5] { [0, 23, byte +% 1, byte -% 1, byte ^ 4] }
-
-test "an update with any one byte changed is refused, or leaves a copy that works" {
-  (ann, bo) = busy_pair()
-  saved = bo.save()
-  update = ann.update_for(bo.me())
-  for at in 0..update.size - 4 {
-    for byte in replacements(update[at]) {
-      var document = Document.load(saved)
-
-      // A refusal may follow some good edits.
-      document.merge(tampered(update, at, byte)) catch _ {}
-      exercise(edit document)
-    }
-  }
-}
-
-test "a save with any one byte changed is refused, or gives a copy that works" {
-  (ann, bo) = busy_pair()
-  saved = ann.save()
-  update = bo.update_for(ann.me())
-  for at in 0..saved.size - 4 {
-    for byte in replacements(saved[at]) {
-      var document = Document.load(tampered(saved, at, byte)) catch _ { continue }
-      document.merge(update) catch _ {}
-      if not document.has_left() { document.insert(document.length(), "more") }
-      exercise(edit document)
-    }
-  }
-}
-
-// Returns the copies from a random session, caught with edits still on their way. Half of the
-// sessions end with enough scattered typing to fill several pages.
-fn busy_copies(edit rng: random.Rng) -> List<Document> {
+// Returns the copies from a random session, caught with edits still on their way, for
+// tests/tampering.tests to damage. Half end with enough scattered typing to fill several pages.
+pub fn busy_copies(edit rng: random.Rng) -> List<Document>
+    fails DamagedSave | EditError | MergeError {
   var session = Session.new()
   for _ in 0..2 { session.step(0, :invite) }
   is_stormy = rng.chance(0.5)
@@ -686,57 +619,4 @@ fn busy_copies(edit rng: random.Rng) -> List<Document> {
   edit typist = copies[session.active()[0]]
   for _ in 0..rng.below(2) * 50 { typist.insert(rng.below(typist.length() + 1), "é") }
   copies
-}
-
-// Makes an edit of each kind.
-fn work_on(edit document: Document, edit rng: random.Rng) {
-  if document.has_left() { return }
-
-  position = rng.below(document.length() + 1)
-  document.insert(position, "môre")
-  document.add_comment(0, document.length(), "All of it")
-  document.move_cursor(position + 1)
-  document.delete(position, position + 2)
-  document.collect()
-  expect document.undo() == position
-  document.delete(position, document.length())
-  document.resolve_comment(document.comments()[0].id)
-  var guest = document.invite("guest")
-  guest.leave()
-  document.merge(guest.take_news()) catch _ {}
-  document.expel(document.invite("lost").me())
-}
-
-test "an update with several changes is refused, or leaves a copy that works" (seed: u64) {
-  set_time_limit(120s)
-  var rng = random.new(seed)
-  copies = busy_copies(edit rng)
-  for _ in 0..20 {
-    var document = Document.load(copies[rng.below(copies.size)].save())
-    for _ in 0..4 {
-      update = copies[rng.below(copies.size)].update_for(document.me())
-      document.merge(garbled(update, edit rng)) catch _ {}
-    }
-
-    work_on(edit document, edit rng)
-    exercise(edit document)
-  }
-}
-
-test "a save with several changes is refused, or gives a copy that works" (seed: u64) {
-  set_time_limit(120s)
-  var rng = random.new(seed)
-  copies = busy_copies(edit rng)
-  for _ in 0..50 {
-    saved = copies[rng.below(copies.size)].save()
-    var document = Document.load(garbled(saved, edit rng)) catch _ { continue }
-    exercise(edit document)
-    for peer in copies {
-      _ = document.lost_work(peer) catch _ {}
-      document.merge(peer.update_for(document.me())) catch _ {}
-    }
-
-    work_on(edit document, edit rng)
-    exercise(edit document)
-  }
 }
