@@ -550,59 +550,6 @@ test "sessions in which anyone expels anyone agree with the model" {
   session.finish()
 }
 
-fn forged(to: Document, author: Participant, take change: Change) -> List<u8> {
-  id = to.ledger.applied.next_id(author)
-  edits: List<Edit> = [Edit { id, previous: to.mailbox.digest(author), dependencies: [], change }]
-  Update {
-    format,
-    document: to.key_hash,
-    is_news: true,
-    edits,
-    acknowledgements: [],
-    heads: [],
-    forgotten: Version.new(),
-    lineage: [],
-    expelled: [],
-  }.encode()
-}
-
-test "an edit that no correct copy could have made is refused, and changes nothing" {
-  var ann = Document.new("plan", "Ann")
-  ann.insert(0, "abc")
-  var bo = ann.invite("Bo")
-  bo.insert(0, "d")
-  ann.merge(bo.take_news())
-  ann.insert(0, "e")
-  latest = CharId { time: 5, author: ann.me() }
-  here = CharId { time: 1, author: ann.me() }
-  missing = CharId { time: 4, author: ann.me() }
-  too_long = [Span { first: here, length: 1 }, Span { first: here, length: 4 }]
-  changes: List<Change> = [
-    :insert(Insertion { after: missing, time: 5, text: "x" }),
-    :insert(Insertion { after: here, time: 4, text: "a used time" }),
-    :insert(Insertion { after: here, time: 7, text: "a future time" }),
-    :insert(Insertion { after: latest, time: 5, text: "no later than its neighbor" }),
-    :insert(Insertion { after: here, time: 5, text: "" }),
-    :delete(copy too_long),
-    :comment(Note { spans: copy too_long, body: "" }),
-    :set_cursor(Cursor { after: missing }),
-    :expel(ann.me()),
-    :expel(bo.me()),
-    :expel(Participant(7)),
-  ]
-
-  before = ann.save()
-  expect ann.merge(forged(ann, bo.me(), changes[each(0..11)])) fails :invalid_edit
-  expect ann.save() == before
-}
-
-test "an edit that follows its author's leaving is refused" {
-  var ann = Document.new("plan", "Ann"), bo = ann.invite("Bo")
-  bo.leave()
-  ann.merge(bo.take_news())
-  expect ann.merge(forged(ann, bo.me(), :invite("Cy"))) fails :invalid_edit
-}
-
 // Returns the copies from a random session, caught with edits still on their way, for
 // tests/tampering.tests to damage. Half end with enough scattered typing to fill several pages.
 pub fn busy_copies(edit rng: random.Rng) -> List<Document>

@@ -2,8 +2,7 @@
 
 import random
 import tombstones { Document }
-import ../src/anchors { Note }
-import ../src/edits { Update }
+import ../tests/forgery { forged, with_selection }
 
 fn insist(holds: Bool, what: Str) {
   if not holds { panic("this should hold: {what}") }
@@ -157,17 +156,11 @@ fn repeated_range(is_comment: Bool) {
   if is_comment { bo.add_comment(0, 100_000, "Why?") } else { bo.delete(0, 100_000) }
 
   real = bo.update_for(ann.me())
-  var forgery = Update.decode(real) else panic("an update decodes")
-  spans = List.filled(5000, forgery.edits[0].change.selection()[0])
-  forgery.edits[0].change = if is_comment {
-    :comment(Note { spans, body: "Why?" })
-  } else {
-    :delete(spans)
-  }
-
+  forgery =
+    forged(real, last => with_selection(last, List.filled(5000, last.change.selection()[0])))
   var is_refused = false
   start = Clock.monotonic()
-  ann.merge(forgery.encode()) catch :invalid_edit { is_refused = true }
+  ann.merge(forgery) catch :invalid_edit { is_refused = true }
   insist(is_refused and Clock.monotonic() - start < 3s, "the forgery is refused promptly")
   insist(ann.length() == 50_000 and ann.comments().is_empty(), "it changes nothing")
 
