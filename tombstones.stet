@@ -18,7 +18,7 @@ import ./src/collector
 import ./src/comments
 import ./src/digest { Checkpoint }
 import ./src/draft { Draft }
-import ./src/edits { Change, Edit, Handover, Insertion, Update }
+import ./src/edits { Change, Edit, Insertion }
 import ./src/formats { format }
 import ./src/hindsight { Hindsight }
 import ./src/ids
@@ -28,6 +28,7 @@ import ./src/mailbox { Mailbox }
 import ./src/report
 import ./src/saved { Saved }
 import ./src/sequence { Sequence }
+import ./src/update { Handover, Origin, Update }
 import ./src/version { Version }
 
 // Identifies one copy of a document. A person with two laptops is two participants.
@@ -524,19 +525,7 @@ pub fn Document.take_news(edit self) -> List<u8> {
 
   @announced = @ledger.applied.count(@me())
   heads = @heads_under(edits)
-  acknowledgements: List<Acknowledgement> = [@ledger.acknowledgement()]
-  expelled = edits.filter_map(made => if made.change is :expel(outcast) { outcast } else { none })
-  Update {
-    format,
-    document: @key_hash,
-    is_news: true,
-    edits,
-    acknowledgements,
-    heads,
-    forgotten: Version.new(),
-    lineage: @invitations.map(invitation => (invitation.id.number, invitation.guest)),
-    expelled,
-  }.encode()
+  Update.news(@origin(), edits, heads).encode()
 }
 
 // Returns an update with every edit applied here, whoever made it, that a peer isn't known to have,
@@ -585,18 +574,17 @@ pub fn Document.update_for(self, peer: Participant) -> List<u8> {
     prove @ledger.is_stable(EditId { author, number })
   }
 
-  Update {
-    format,
-    document: @key_hash,
-    is_news: false,
+  Update.complete(
+    @origin(),
     edits,
-    acknowledgements: @ledger.acknowledgements(),
     heads: @ledger.applied.authors().map(author => @head(author)),
     forgotten: if is_awaited { Version.new() } else { @mailbox.all_forgotten(@ledger.applied) },
-    lineage: @invitations.map(invitation => (invitation.id.number, invitation.guest)),
-    expelled: @ledger.expelled.keys(),
     handover: if @has_left() { Handover { peer, last: @head(@me()) } } else { none },
-  }.encode()
+  ).encode()
+}
+
+fn Document.origin(self) -> Origin {
+  Origin { document: @key_hash, ledger: @ledger, invitations: @invitations }
 }
 
 // Merges an update from another copy. Updates may come in any order, and more than once. An edit

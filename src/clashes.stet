@@ -109,7 +109,7 @@ fn Document.clashing_authors(self, update: Update) -> List<Participant> {
   }
 
   // Likewise, this copy may have another edit in the place of one that led to the sender.
-  if not update.is_news {
+  if update.is_complete() {
     for invitation in update.invitations() {
       is_replaced = @ledger.applied.has(invitation.id) and not @ledger.members.has(invitation.guest)
       if is_replaced { authors.push(invitation.id.author) }

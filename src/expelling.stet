@@ -23,7 +23,7 @@ fn Document.objection_to(self, update: Update) -> MergeError? {
   }
 
   claim result is not some(:invalid_edit)
-  claim if update.acknowledgements.first() is some(sender) {
+  claim if update.sender() is some(sender) {
     if @ledger.bars(sender.participant, update.invitations()) {
       result == :expelled(sender.participant)
     } else if update.expelled.has(@me()) {
@@ -37,7 +37,7 @@ fn Document.objection_to(self, update: Update) -> MergeError? {
   }
 
   clash = @clash_in(update)
-  sender = update.acknowledgements.first() else return clash
+  sender = update.sender() else return clash
   if @bars(sender.participant, update) { return :expelled(sender.participant) }
   if update.expelled.has(@me()) { return :expelled(@me()) }
 
@@ -67,7 +67,7 @@ fn Document.note_stranger(edit self, update: Update) {
   claim every id: EditId { @mailbox.held(id) == (old self).mailbox.held(id) }
   claim every truth: Hindsight { not (old self).agrees_with(truth) or @agrees_with(truth) }
 
-  sender = update.acknowledgements.first()?.participant else return
+  sender = update.sender()?.participant else return
   if not update.edits.is_empty() and not @ledger.members.has(sender) {
     @mailbox.meet(sender, update.invitations())
   }
@@ -88,7 +88,7 @@ fn Document.forestall(edit self, update: Update) {
     @mailbox.held(id) is none or @mailbox.held(id) == (old self).mailbox.held(id)
   }
 
-  if update.is_news { return }
+  if not update.is_complete() { return }
 
   for outcast in update.expelled {
     if not @ledger.expelled.has(outcast) { @mailbox.drop_held_by(outcast) }

@@ -4,9 +4,10 @@
 // No copy can know which edits those are, so the claims hold for every `Hindsight`. Each call of a
 // Document keeps it in agreement with the true one, and then `no_edit_is_late` gives the rule.
 
-import ./edits { Edit, Update }
+import ./edits { Edit }
 import ./ids { EditId, Invitation, Participant }
 import ./ledger { Ledger }
+import ./update { Update }
 import ./version { Version }
 
 // What someone who saw a document's whole life could say about one deletion.

@@ -4,8 +4,9 @@
 
 import random
 import tombstones { Document, MergeError, Participant }
-import ../src/edits { Edit, Update }
+import ../src/edits { Edit }
 import ../src/ids { CharId, Span }
+import ../src/update { Update }
 
 const max_laptops = 5
 

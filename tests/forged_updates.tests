@@ -3,8 +3,9 @@
 import tombstones { Document, Participant }
 import ../src/anchors { Cursor, Note }
 import ../src/digest
-import ../src/edits { Change, Edit, Insertion, Update }
+import ../src/edits { Change, Edit, Insertion }
 import ../src/ids { CharId, EditId, Span }
+import ../src/update { Update }
 import ./forgery { forged, with_selection }
 import ./helpers { pair, send }
 

@@ -1,8 +1,9 @@
 // Forges an edit in a real update. This isn't a .tests file, since test/large.stet uses it too.
 
 import ../src/anchors { Note }
-import ../src/edits { Edit, Update }
+import ../src/edits { Edit }
 import ../src/ids { Span }
+import ../src/update { Update }
 
 // Returns an update in which the last edit is replaced by what `forge` makes of it.
 pub fn forged(real: [u8], forge: fn(Edit) -> Edit) -> List<u8> {
