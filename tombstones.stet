@@ -8,7 +8,8 @@ pub module
 // `merge` and `load` take bytes from outside, so every index, sum and lookup has to be proved.
 must only panic explicitly
 
-part src/applying, src/clashes, src/expelling, src/rescue, src/selecting
+part src/applying, src/clashes, src/expelling, src/rescue, src/selecting, src/sending
+part src/proofs/document
 
 import xxh
 import ./src/anchors { Anchors, Cursor, Note }
@@ -105,42 +106,6 @@ pub unique type Document {
 // The place is that of the first character, or of the next that's left once that's been collected.
 // So it pins no tombstone.
 data Deletion { text: Text, place: Place }
-
-// The text is what it was earlier, with more at a position. The other characters keep their ids.
-spec fn Document.has_typed(self, earlier: Document, position: Int, text: [Int]) -> Bool {
-  plain.is_typed(@draft.sequence.letters(), earlier.draft.sequence.letters(), position, text)
-}
-
-// No character has changed or come back, and no comment has changed, since an earlier state.
-spec fn Document.follows(self, earlier: Document) -> Bool {
-  @draft.follows(earlier.draft)
-    and every id: EditId {
-      not earlier.ledger.applied.has(id) or @ledger.applied.has(id)
-    }
-    and every id, note in @draft.anchors.comments {
-      not earlier.ledger.applied.has(id) or earlier.draft.anchors.comments.get(id) == note
-    }
-}
-
-// Nothing that this copy has recorded about a deletion is untrue.
-spec fn Document.agrees_with(self, truth: Hindsight) -> Bool {
-  truth.allows_ledger(@ledger) and @mailbox.agrees_with(truth)
-}
-
-// Nor is anything that it says in an update.
-spec fn Document.is_truthful(self, update: Update) -> Bool {
-  every truth: Hindsight {
-    if @agrees_with(truth) and truth.allows(@me(), @ledger.applied) { truth.allows_update(update) }
-  }
-}
-
-// This participant has made an edit since the last `take_news`, and someone may lack it.
-spec fn Document.is_news(self, id: EditId) -> Bool {
-  id.author == @me()
-    and id.number > @announced
-    and @ledger.applied.has(id)
-    and not @ledger.is_stable(id)
-}
 
 // Why one of this participant's own edits was refused. A refused edit changes nothing.
 pub type EditError =
@@ -472,119 +437,6 @@ pub fn Document.comments(self) -> List<Comment> {
   claim @draft.lists(result)
 
   @draft.comments()
-}
-
-// Whatever a comment is shown on, it was shown on in each earlier state of the copy that had it,
-// and those characters were the same. Any number of calls may come between the two.
-pub proof fn comment_never_slips(
-  earlier: Document,
-  later: Document,
-  first: Comment,
-  second: Comment,
-  at: Int,
-) {
-  require later.follows(earlier), first.id == second.id
-  require earlier.comments().has(first),
-    later.comments().has(second),
-    comments.is_in(second.ranges, at)
-  claim any was, letter in earlier.draft.sequence.letters() {
-    comments.is_in(first.ranges, was) and later.draft.sequence.letters().get(at) == letter
-  }
-}
-
-// Each call follows the state before it, so any number of them do.
-pub proof fn following_adds_up(first: Document, second: Document, third: Document) {
-  require second.follows(first), third.follows(second)
-  claim third.follows(first)
-}
-
-// Returns an update with the edits that this participant has made since the last call, and their
-// acknowledgement, to send to everyone who is online. If it's lost, `update_for` makes up for it.
-pub fn Document.take_news(edit self) -> List<u8> {
-  claim if Update.decode(result) returns some(update) { @is_truthful(update) }
-
-  // An edit is only left out if everyone has it already.
-  claim if Update.decode(result) returns decoded {
-    decoded is some(update)
-      and any passed in update.acknowledgements { identical(passed, @ledger.acknowledgement()) }
-      and every id: EditId {
-        if (old self).is_news(id) {
-          any sent in update.edits { sent.id == id }
-        }
-      }
-  }
-
-  edits = copy @mailbox.edits_by(@me()).last_items(@ledger.applied.count(@me()) - @announced)
-  prove every id: EditId {
-    if @is_news(id) {
-      any sent in edits { sent.id == id }
-    }
-  } by {
-    @mailbox.has_after(@announced, @ledger.applied, id)
-  }
-
-  @announced = @ledger.applied.count(@me())
-  heads = @heads_under(edits)
-  Update.news(@origin(), edits, heads).encode()
-}
-
-// Returns an update with every edit applied here, whoever made it, that a peer isn't known to have,
-// and with the acknowledgements of everyone whom this copy is waiting for.
-pub fn Document.update_for(self, peer: Participant) -> List<u8> {
-  claim if Update.decode(result) returns some(update) { @is_truthful(update) }
-
-  // A peer who isn't gone is sent each edit that they may lack.
-  claim if Update.decode(result) returns decoded {
-    decoded is some(update) and every id: EditId {
-      if @ledger.owes(peer, id) {
-        any sent in update.edits { sent.id == id }
-      }
-    }
-  }
-
-  // The peer needn't wait for anything that this copy has stopped waiting for.
-  claim if Update.decode(result) returns some(update) {
-    @ledger.is_passed_on_by(update.acknowledgements)
-  }
-
-  // It has all that `no_clash_is_missed` needs.
-  claim if Update.decode(result) returns some(update) { @is_shown_by(update, peer) }
-
-  // A leaver says what the peer has to end up with. See `merge`.
-  claim if @has_left() and Update.decode(result) returns some(update) {
-    update.handover == Handover { peer, last: @head(@me()) }
-  }
-
-  known = @ledger.members.get(peer).map(member => member.acknowledged()) else Version.new()
-  edits = @mailbox.edits_beyond(known)
-  prove every id: EditId {
-    if @ledger.owes(peer, id) {
-      any sent in edits { sent.id == id }
-    }
-  } by {
-    @mailbox.has_after(known.count(id.author), @ledger.applied, id)
-  }
-
-  is_awaited = @ledger.members.has(peer) and @ledger.waits_for(peer)
-  prove every author: Participant {
-    not is_awaited
-      or @mailbox.forgotten(author, @ledger.applied) <= @ledger.members[peer].settled.count(author)
-  } by {
-    number = max(@mailbox.forgotten(author, @ledger.applied), 0)
-    prove @ledger.is_stable(EditId { author, number })
-  }
-
-  Update.complete(
-    @origin(),
-    edits,
-    heads: @ledger.applied.authors().map(author => @head(author)),
-    forgotten: if is_awaited { Version.new() } else { @mailbox.all_forgotten(@ledger.applied) },
-    handover: if @has_left() { Handover { peer, last: @head(@me()) } } else { none },
-  ).encode()
-}
-
-fn Document.origin(self) -> Origin {
-  Origin { document: @key_hash, ledger: @ledger, invitations: @invitations }
 }
 
 // Merges an update from another copy. Updates may come in any order, and more than once. An edit

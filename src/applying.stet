@@ -2,10 +2,6 @@
 
 part of tombstones
 
-spec fn Document.has_received(self, id: EditId) -> Bool {
-  @ledger.applied.has(id) or @mailbox.is_holding(id)
-}
-
 fn Document.hold_new(edit self, take edits: List<Edit>) {
   claim every sent in old edits { @has_received(sent.id) }
   claim every id: EditId { not (old self).has_received(id) or @has_received(id) }

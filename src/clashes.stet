@@ -7,56 +7,6 @@
 
 part of tombstones
 
-// An update has the digest of each author's edits here, and shows which have been forgotten.
-spec fn Document.is_shown_by(self, update: Update, peer: Participant) -> Bool {
-  every author: Participant {
-    @ledger.applied.count(author) == 0 or any head in update.heads { head == @head(author) }
-  }
-    and (every author: Participant {
-      @mailbox.forgotten(author, @ledger.applied) <= update.forgotten.count(author)
-    }
-      or any heard in update.acknowledgements {
-        heard.participant == peer and every author: Participant {
-          @mailbox.forgotten(author, @ledger.applied) <= heard.had.count(author)
-        }
-      })
-}
-
-// This copy has all that an update takes it to have, and no digest that differs from the update's.
-spec fn Document.is_in_step_with(self, update: Update) -> Bool {
-  every author: Participant {
-    update.forgotten.count(author) <= @ledger.applied.count(author)
-  }
-    and every heard in update.acknowledgements {
-      heard.participant != @me()
-        or every author: Participant { heard.had.count(author) <= @ledger.applied.count(author) }
-    }
-    and every head in update.heads {
-      if @mailbox.digest_at(head.author, head.count, @ledger.applied) is some(own) {
-        own == head.digest
-      }
-    }
-}
-
-// If two copies would each merge the other's `update_for`, then whichever has more of an author's
-// edits still has a digest for as many as the other has, and it's the same as the other's.
-internal proof fn no_clash_is_missed(
-  longer: Document,
-  shorter: Document,
-  from_longer: Update,
-  from_shorter: Update,
-  author: Participant,
-) {
-  spec count = shorter.ledger.applied.count(author)
-
-  require longer.is_shown_by(from_longer, shorter.me()), shorter.is_in_step_with(from_longer)
-  require shorter.is_shown_by(from_shorter, longer.me()), longer.is_in_step_with(from_shorter)
-  require 0 < count <= longer.ledger.applied.count(author)
-
-  claim longer.mailbox.digest_at(author, count, longer.ledger.applied)
-    == shorter.mailbox.digest(author)
-}
-
 // Returns the error for an update that shows that someone has gone back to an old save.
 fn Document.clash_in(self, update: Update) -> MergeError? {
   claim result is not none or @is_in_step_with(update)
@@ -146,18 +96,4 @@ fn Document.has_missed(self, handover: Handover?) -> Bool {
 // Returns the digest of all that's been applied here of an author's edits.
 fn Document.head(self, author: Participant) -> Checkpoint {
   Checkpoint { author, count: @ledger.applied.count(author), digest: @mailbox.digest(author) }
-}
-
-// Returns the heads of this participant, and of everyone whose edits these directly depend on. All
-// the others would add to the cost of sending each keystroke.
-fn Document.heads_under(self, edits: [Edit]) -> List<Checkpoint> {
-  var heads: List<Checkpoint> = [@head(@me())]
-  for made in edits {
-    for dependency in made.dependencies {
-      author = dependency.author
-      if not heads.any(head => head.author == author) { heads.push(@head(author)) }
-    }
-  }
-
-  heads
 }

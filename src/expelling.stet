@@ -2,18 +2,6 @@
 
 part of tombstones
 
-spec fn Document.holds_nothing_by_expelled(self) -> Bool {
-  every id: EditId {
-    not (@mailbox.is_holding(id) and @ledger.expelled.has(id.author))
-  }
-}
-
-// Someone has been expelled since an earlier state, and an edit's author is expelled or a stranger.
-spec fn Document.has_dropped(self, id: EditId, earlier: Document) -> Bool {
-  @ledger.expelled.size > earlier.ledger.expelled.size
-    and (@ledger.expelled.has(id.author) or not @ledger.members.has(id.author))
-}
-
 // Returns the error for an update that shows that one of the two copies is out, or else that
 // someone has gone back to an old save.
 fn Document.objection_to(self, update: Update) -> MergeError? {

@@ -61,22 +61,6 @@ fn Document.is_sure_of(self, next: Edit, delivery: Delivery) -> Bool {
   )
 }
 
-// An edit selects someone else's characters, and this copy can't tell that it has the same history
-// of theirs.
-spec fn Document.doubts(self, made: Edit) -> Bool {
-  any span in made.change.selection() {
-    span.first.author != made.id.author
-      and every head in made.dependencies { head.author != span.first.author or not @shares(head) }
-  }
-}
-
-// That's so of an edit that was being held in an earlier state, and has nothing left to wait for.
-spec fn Document.has_doubted(self, id: EditId, earlier: Document) -> Bool {
-  earlier.mailbox.held(id) is some(held)
-    and @doubts(held)
-    and every head in held.dependencies { @ledger.applied.has(head.id()) }
-}
-
 // Returns true if this copy can tell that it has just the edits that a checkpoint stands for.
 fn Document.shares(self, head: Checkpoint) -> Bool {
   @mailbox.digest_at(head.author, head.count, @ledger.applied) == head.digest
