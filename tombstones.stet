@@ -8,8 +8,8 @@ pub module
 // `merge` and `load` take bytes from outside, so every index, sum and lookup has to be proved.
 must only panic explicitly
 
-part src/applying, src/clashes, src/expelling, src/rescue, src/selecting, src/sending
-part src/proofs/document
+part src/applying, src/clashes, src/expelling, src/heads, src/rescue, src/selecting
+part src/sending, src/proofs/document
 
 import xxh
 import ./src/anchors { Anchors, Cursor, Note }
@@ -17,7 +17,7 @@ import ./src/cells { Letter, chars_of, covers, has_letter, has_place, left_of, l
 import ./src/cells as plain
 import ./src/collector
 import ./src/comments
-import ./src/digest { Checkpoint }
+import ./src/digest { Checkpoint, Digest }
 import ./src/draft { Draft }
 import ./src/edits { Change, Edit, Insertion }
 import ./src/formats { format }

@@ -69,10 +69,6 @@ fn Document.clashing_authors(self, update: Update) -> List<Participant> {
   authors
 }
 
-fn Document.contradicts(self, head: Checkpoint) -> Bool {
-  @mailbox.digest_at(head.author, head.count, @ledger.applied) is some(own) and own != head.digest
-}
-
 // Returns true if the sender has more of this participant's edits than this copy has. Those here
 // may then be in the place of lost ones, even if the update can't show it.
 fn Document.may_have_overwritten(self, update: Update) -> Bool {
@@ -91,9 +87,4 @@ fn Document.is_outdated_by(self, update: Update) -> Bool {
 // those. They can be held up for good by a clash in someone else's.
 fn Document.has_missed(self, handover: Handover?) -> Bool {
   handover is some(Handover { peer, last }) and peer == @me() and @head(last.author) != last
-}
-
-// Returns the digest of all that's been applied here of an author's edits.
-fn Document.head(self, author: Participant) -> Checkpoint {
-  Checkpoint { author, count: @ledger.applied.count(author), digest: @mailbox.digest(author) }
 }

@@ -60,8 +60,3 @@ fn Document.is_sure_of(self, next: Edit, delivery: Delivery) -> Bool {
       )
   )
 }
-
-// Returns true if this copy can tell that it has just the edits that a checkpoint stands for.
-fn Document.shares(self, head: Checkpoint) -> Bool {
-  @mailbox.digest_at(head.author, head.count, @ledger.applied) == head.digest
-}
