@@ -8,8 +8,8 @@ pub module
 // `merge` and `load` take bytes from outside, so every index, sum and lookup has to be proved.
 must only panic explicitly
 
-part src/applying, src/clashes, src/expelling, src/heads, src/rescue, src/selecting
-part src/sending, src/proofs/document
+part src/applying, src/clashes, src/expelling, src/heads, src/merging, src/rescue
+part src/selecting, src/sending, src/proofs/document
 
 import xxh
 import ./src/anchors { Anchors, Cursor, Note }
@@ -127,34 +127,6 @@ pub EditError is Shown {
       :expelling_self => "a participant can leave, but can't expel themselves"
       :has_left => "this participant has left the document"
       :nothing_to_undo => "there's no deletion to undo"
-    }
-  }
-}
-
-// Why an update was refused. Only after `invalid_edit` may some of its other edits have been
-// merged, and the edit at fault may be one that was being held from an earlier update.
-// `diverged` gives another participant, whose edits differ between this copy and the sender's.
-// `expelled` gives the sender if they're out, and otherwise this copy's own participant.
-pub type MergeError =
-  | damaged
-  | other_document
-  | expelled(Participant)
-  | old_backup
-  | diverged(Participant)
-  | has_left
-  | invalid_edit
-
-pub MergeError is Shown {
-  fn text(self) -> Text {
-    match self {
-      :damaged => "the update is damaged"
-      :other_document => "the update is for another document"
-      :expelled(outcast) => "participant {u64(outcast)} has been expelled"
-      :old_backup => "others have seen a newer state of this copy, so it's an old backup"
-      :diverged(author) =>
-        "the sender has different edits by participant {u64(author)}, who went back to an old save"
-      :has_left => "this participant has left the document"
-      :invalid_edit => "the update has an edit that doesn't fit this copy"
     }
   }
 }
@@ -437,110 +409,6 @@ pub fn Document.comments(self) -> List<Comment> {
   claim @draft.lists(result)
 
   @draft.comments()
-}
-
-// Merges an update from another copy. Updates may come in any order, and more than once. An edit
-// that comes before one that it depends on is held until that arrives.
-pub fn Document.merge(edit self, update: [u8]) fails MergeError {
-  claim count_is_full never called
-  claim terminates
-
-  // Truthful updates never make a copy too hasty about a deletion, in whatever order they come.
-  claim if Update.decode(update) returns some(heard) {
-    every truth: Hindsight {
-      if (old self).agrees_with(truth) and truth.allows_update(heard) { @agrees_with(truth) }
-    }
-  }
-
-  // Nor is it too slow. Each edit is applied unless it's waiting for another, and each
-  // acknowledgement is recorded. What everyone has acknowledged is then stable.
-  claim if succeeds and Update.decode(update) returns some(heard) {
-    @mailbox.has_none_ready(@ledger)
-      and every sent in heard.edits { @has_received(sent.id) or @has_dropped(sent.id, old self) }
-      and every acknowledgement in heard.acknowledgements { @ledger.has_heard(acknowledgement) }
-  }
-
-  claim if Update.decode(update) returns some(heard) {
-    every id: EditId {
-      not (old self).has_received(id)
-        or @has_received(id)
-        or @has_dropped(id, old self)
-        or @has_doubted(id, old self)
-        or (heard.expelled.has(id.author) and not (old @ledger).expelled.has(id.author))
-        or fails :invalid_edit
-    }
-  }
-
-  claim every id: EditId { not (old @ledger).is_stable(id) or @ledger.is_stable(id) }
-
-  // Nothing is merged from the expelled, or by a copy that's told that it's one. See
-  // `objection_to`.
-  claim if Update.decode(update) returns some(heard) {
-    if not (old self).has_left()
-        and heard.document == @key_hash
-        and (old self).objection_to(heard) is some(error) {
-      fails MergeError(given) and given == error
-    }
-  }
-
-  // No edit by the expelled is still held after an expulsion.
-  claim @ledger.expelled.size == old @ledger.expelled.size or @holds_nothing_by_expelled()
-
-  // Copies that clash can't both merge each other's updates. See `no_clash_is_missed`.
-  claim if succeeds and Update.decode(update) returns some(heard) {
-    (old self).is_in_step_with(heard)
-  }
-
-  // Nothing is merged from an update in which anyone has an edit that this participant has lost.
-  claim if succeeds and Update.decode(update) returns some(heard) {
-    every passed in heard.acknowledgements {
-      passed.had.count(@me()) <= (old @ledger).applied.count(@me())
-    }
-  }
-
-  // Whoever hears a leaver with no error has as many of their edits as they do, with the same
-  // digest.
-  claim if succeeds and Update.decode(update) returns some(heard) {
-    if heard.handover is some(Handover { peer, last }) and peer == @me() {
-      @ledger.applied.count(last.author) == last.count
-        and @mailbox.digest(last.author) == last.digest
-    }
-  }
-
-  // Nothing is merged from an update with a deletion or a comment that names a character twice.
-  claim if Update.decode(update) returns some(heard) {
-    every sent in heard.edits {
-      ids.names_each_once(sent.change.selection()) or (fails and identical(self, old self))
-    }
-  }
-
-  // An update is only refused for the reason that's given, and then nothing has changed.
-  claim if Update.decode(update) returns some(heard) {
-    if not (old self).has_left()
-        and heard.document == @key_hash
-        and (old self).objection_to(heard) is none {
-      succeeds or fails :invalid_edit
-    }
-  }
-
-  claim if fails and not fails :invalid_edit { identical(self, old self) }
-
-  // The others don't keep edits for someone who has left, so this copy could never catch up.
-  if @has_left() { fail :has_left }
-
-  received = Update.decode(update) else fail :damaged
-  if received.document != @key_hash { fail :other_document }
-  if @objection_to(received) is some(error) { fail error }
-  if received.edits.any(sent => sent.change.repeats_itself()) { fail :invalid_edit }
-
-  @forestall(received)
-  @note_stranger(received)
-  delivery = @delivery_of(received)
-  @hold_new(take received.edits)
-  is_valid = @apply_held(delivery) and not @has_missed(received.handover)
-  if is_valid { @hear(received.acknowledgements) }
-  @ledger.write_off()
-  if not is_valid { fail :invalid_edit }
 }
 
 // Returns the number of edits that are being held until earlier ones arrive.

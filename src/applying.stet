@@ -2,125 +2,6 @@
 
 part of tombstones
 
-fn Document.hold_new(edit self, take edits: List<Edit>) {
-  claim every sent in old edits { @has_received(sent.id) }
-  claim every id: EditId { not (old self).has_received(id) or @has_received(id) }
-  claim every id: EditId {
-    @ledger.applied.has(id)
-      or any sent in old edits { sent.id == id and @mailbox.held(id) == sent }
-      or (@mailbox.held(id) == (old self).mailbox.held(id)
-        and every sent in old edits { sent.id != id })
-  }
-
-  claim every truth: Hindsight {
-    if (old self).agrees_with(truth) and every sent in old edits { truth.allows_edit(sent) } {
-      @agrees_with(truth)
-    }
-  }
-
-  for arrived in take edits {
-    if not @ledger.applied.has(arrived.id) { @mailbox.hold(arrived) }
-  }
-}
-
-// Applies each held edit that's ready, but drops any that may not select the characters that its
-// author did. Returns false if one of those has just been delivered, or if it stops at an edit
-// that's impossible.
-fn Document.apply_ready(edit self, delivery: Delivery) -> Bool {
-  claim @follows(old self) and @ledger.keeps_out(old @ledger)
-  claim identical(@ledger.expelled, old @ledger.expelled)
-    or @ledger.expelled.size > old @ledger.expelled.size
-  claim if result {
-    @mailbox.has_none_ready(@ledger) and every id: EditId {
-      not (old self).has_received(id)
-        or @has_received(id)
-        or (@has_doubted(id, old self) and not delivery.selections.has(id))
-    }
-  }
-
-  claim every id: EditId { not (old @ledger).is_stable(id) or @ledger.is_stable(id) }
-  claim every truth: Hindsight {
-    if (old self).agrees_with(truth) { @agrees_with(truth) }
-  }
-
-  var is_valid = true
-  while @mailbox.take_ready(@ledger) is some(next) {
-    invariant @follows(old self) and @ledger.keeps_out(old @ledger)
-    invariant identical(@ledger.expelled, old @ledger.expelled)
-      or @ledger.expelled.size > old @ledger.expelled.size
-    invariant every id: EditId {
-      @mailbox.held(id) is none or @mailbox.held(id) == (old self).mailbox.held(id)
-    }
-
-    invariant every id: EditId {
-      not is_valid
-        or not (old self).has_received(id)
-        or @has_received(id)
-        or (@has_doubted(id, old self) and not delivery.selections.has(id))
-    }
-
-    invariant every id: EditId { not (old @ledger).is_stable(id) or @ledger.is_stable(id) }
-    invariant every truth: Hindsight {
-      if (old self).agrees_with(truth) { @agrees_with(truth) }
-    }
-
-    decreases @mailbox.early_count()
-
-    if not @is_possible(next) { return false }
-    if @is_sure_of(next, delivery) {
-      @apply(next)
-    } else if delivery.selections.has(next.id) {
-      is_valid = false
-    }
-  }
-
-  is_valid
-}
-
-// Does the same, and then drops the held edits that any new expulsion rules out.
-fn Document.apply_held(edit self, delivery: Delivery) -> Bool {
-  claim @follows(old self) and @ledger.keeps_out(old @ledger)
-  claim @ledger.expelled.size == old @ledger.expelled.size or @holds_nothing_by_expelled()
-  claim if result {
-    @mailbox.has_none_ready(@ledger) and every id: EditId {
-      not (old self).has_received(id)
-        or @has_received(id)
-        or @has_dropped(id, old self)
-        or (@has_doubted(id, old self) and not delivery.selections.has(id))
-    }
-  }
-
-  claim every id: EditId { not (old @ledger).is_stable(id) or @ledger.is_stable(id) }
-  claim every truth: Hindsight {
-    if (old self).agrees_with(truth) { @agrees_with(truth) }
-  }
-
-  expelled_count = @ledger.expelled.size
-  is_valid = @apply_ready(delivery)
-  if @ledger.expelled.size > expelled_count { @mailbox.drop_outcasts(@ledger) }
-  is_valid
-}
-
-fn Document.hear(edit self, acknowledgements: [Acknowledgement]) {
-  claim every heard in acknowledgements { @ledger.has_heard(heard) }
-  claim every id: EditId { not (old @ledger).is_stable(id) or @ledger.is_stable(id) }
-  claim identical(@ledger.applied, old @ledger.applied) and @me() == (old self).me()
-  claim identical(@ledger.expelled, old @ledger.expelled)
-  claim identical(@ledger.expulsions, old @ledger.expulsions)
-  claim every other: Participant {
-    @ledger.members.has(other) == (old @ledger).members.has(other)
-  }
-
-  claim every truth: Hindsight {
-    if (old self).agrees_with(truth)
-        and every heard in acknowledgements { truth.allows(heard.participant, heard.had) } {
-      @agrees_with(truth)
-    }
-  }
-
-  for heard in acknowledgements { @ledger.acknowledge(heard) }
-}
-
 fn Document.next_id(self) -> EditId { @ledger.applied.next_id(@me()) }
 
 fn Document.next_edit(self, take change: Change) -> Edit {
@@ -167,21 +48,6 @@ fn Document.make(edit self, take change: Change) {
   own = @next_edit(change)
   proof @draft.can_apply_own(own)
   @apply(own)
-}
-
-// Returns true if an edit whose dependencies are all here could have been made by a correct copy
-// that had never gone back to an old save.
-fn Document.is_possible(self, next: Edit) -> Bool {
-  require @ledger.members.has(next.id.author)
-
-  if @ledger.is_gone(next.id.author) or not @mailbox.is_continued_by(next) { return false }
-  if next.change is :invite(_) and @ledger.members.has(next.invitee()) { return false }
-  if next.change is :expel(member)
-      and (member == @me() or member == next.id.author or not @ledger.members.has(member)) {
-    return false
-  }
-
-  @draft.allows(next)
 }
 
 // Every edit takes this path, whoever made it.

@@ -7,28 +7,6 @@
 
 part of tombstones
 
-// Returns the error for an update that shows that someone has gone back to an old save.
-fn Document.clash_in(self, update: Update) -> MergeError? {
-  claim result is not none or @is_in_step_with(update)
-  claim result is not none or every passed in update.acknowledgements {
-    passed.had.count(@me()) <= @ledger.applied.count(@me())
-  }
-
-  claim result is none
-    or result is some(:old_backup)
-    or (result is some(:diverged(author)) and author != @me())
-
-  clashing = @clashing_authors(update)
-  if clashing.has(@me()) or @may_have_overwritten(update) { return :old_backup }
-  if update.handover?.last.author is some(leaver) and clashing.has(leaver) {
-    return :diverged(leaver)
-  }
-
-  if clashing.first() is some(author) { return :diverged(author) }
-  if @is_outdated_by(update) { return :old_backup }
-  none
-}
-
 // Returns the authors whose edits are sure to clash with the sender's, some perhaps more than once.
 fn Document.clashing_authors(self, update: Update) -> List<Participant> {
   claim not result.is_empty() or every head in update.heads { not @contradicts(head) }
@@ -99,10 +77,4 @@ fn Document.is_outdated_by(self, update: Update) -> Bool {
   update.acknowledgements.any(heard => @ledger.is_outdated_by(heard))
     or update.edits.any(sent => sent.id.author == @me() and not @ledger.applied.has(sent.id))
     or not @ledger.applied.has_all(update.forgotten)
-}
-
-// Returns true if this copy was meant to get all of a leaver's edits, and hasn't applied just
-// those. They can be held up for good by a clash in someone else's.
-fn Document.has_missed(self, handover: Handover?) -> Bool {
-  handover is some(Handover { peer, last }) and peer == @me() and @head(last.author) != last
 }
