@@ -1,4 +1,17 @@
 // Why `merge` refuses an update, and what it drops.
+//
+// It refuses a whole update, and changes nothing, for the first of these that's so:
+// 1. This copy has left, or the update is damaged or is for another document.
+// 2. One of the two copies is out, or else someone has gone back to an old save (`objection_to`).
+// 3. An edit names a character twice.
+//
+// Otherwise it holds the update's edits, and applies each one that's ready. If it then finds a
+// `Fault`, it keeps what it has applied, but takes none of the acknowledgements.
+//
+// Unless another with the same id replaces it, a held edit is only dropped:
+// - before any are applied, if the update brings its author's expulsion (`drop_before_expulsion`)
+// - when its turn comes, if it's impossible or its selection is in doubt (`apply_ready`)
+// - after a new expulsion, if its author is expelled or may be their guest (`drop_outcasts`)
 
 part of tombstones
 
@@ -29,6 +42,17 @@ pub MergeError is Shown {
     }
   }
 }
+
+// What can go wrong once an update's edits are being applied. The caller gets `invalid_edit`.
+type Fault =
+  // No correct copy could have made an edit, unless it had gone back to an old save.
+  | impossible_edit
+
+  // A deletion or a comment in the update may not be on the characters that its author selected.
+  | doubtful_selection
+
+  // A leaver's edits couldn't all be applied.
+  | missed_handover
 
 // Merges an update from another copy. Updates may come in any order, and more than once. An edit
 // that comes before one that it depends on is held until that arrives.
@@ -124,14 +148,17 @@ pub fn Document.merge(edit self, update: [u8]) fails MergeError {
   if @objection_to(received) is some(error) { fail error }
   if received.edits.any(sent => sent.change.repeats_itself()) { fail :invalid_edit }
 
-  @forestall(received)
+  @drop_before_expulsion(received)
   @note_stranger(received)
   delivery = @delivery_of(received)
   @hold_new(take received.edits)
-  is_valid = @apply_held(delivery) and not @has_missed(received.handover)
-  if is_valid { @hear(received.acknowledgements) }
+
+  expelled_count = @ledger.expelled.size
+  fault = @apply_ready(delivery) else @fault_in_handover(received.handover)
+  if @ledger.expelled.size > expelled_count { @mailbox.drop_outcasts(@ledger) }
+  if fault is none { @hear(received.acknowledgements) }
   @ledger.write_off()
-  if not is_valid { fail :invalid_edit }
+  if fault is not none { fail :invalid_edit }
 }
 
 // Returns the error for an update that shows that one of the two copies is out, or else that
@@ -164,7 +191,8 @@ fn Document.objection_to(self, update: Update) -> MergeError? {
   clash
 }
 
-// Returns the error for an update that shows that someone has gone back to an old save.
+// Returns the error for an update that shows that someone has gone back to an old save. A clash in
+// this participant's own edits comes first, then a leaver's, and then anyone else's.
 fn Document.clash_in(self, update: Update) -> MergeError? {
   claim result is not none or @is_in_step_with(update)
   claim result is not none or every passed in update.acknowledgements {
@@ -187,9 +215,9 @@ fn Document.clash_in(self, update: Update) -> MergeError? {
 }
 
 // Drops the held edits of anyone whose expulsion an update is about to bring, so that they don't
-// slip in just ahead of it. News may have to wait for those edits, but other updates have their
-// own.
-fn Document.forestall(edit self, update: Update) {
+// slip in just ahead of it. A complete update has those that the expulsion depends on, but news may
+// have to wait for the ones that are held.
+fn Document.drop_before_expulsion(edit self, update: Update) {
   claim every truth: Hindsight { not (old self).agrees_with(truth) or @agrees_with(truth) }
   claim every id: EditId {
     not (old self).has_received(id)
@@ -229,14 +257,13 @@ fn Document.hold_new(edit self, take edits: List<Edit>) {
   }
 }
 
-// Applies each held edit that's ready, but drops any that may not select the characters that its
-// author did. Returns false if one of those has just been delivered, or if it stops at an edit
-// that's impossible.
-fn Document.apply_ready(edit self, delivery: Delivery) -> Bool {
+// Applies each held edit that's ready. It drops an impossible one, and stops there. It drops one
+// whose selection is in doubt and goes on, and that's only a fault if the update delivered it.
+fn Document.apply_ready(edit self, delivery: Delivery) -> Fault? {
   claim @follows(old self) and @ledger.keeps_out(old @ledger)
   claim identical(@ledger.expelled, old @ledger.expelled)
     or @ledger.expelled.size > old @ledger.expelled.size
-  claim if result {
+  claim if result is none {
     @mailbox.has_none_ready(@ledger) and every id: EditId {
       not (old self).has_received(id)
         or @has_received(id)
@@ -249,7 +276,7 @@ fn Document.apply_ready(edit self, delivery: Delivery) -> Bool {
     if (old self).agrees_with(truth) { @agrees_with(truth) }
   }
 
-  var is_valid = true
+  var fault: Fault? = none
   while @mailbox.take_ready(@ledger) is some(next) {
     invariant @follows(old self) and @ledger.keeps_out(old @ledger)
     invariant identical(@ledger.expelled, old @ledger.expelled)
@@ -259,7 +286,7 @@ fn Document.apply_ready(edit self, delivery: Delivery) -> Bool {
     }
 
     invariant every id: EditId {
-      not is_valid
+      fault is not none
         or not (old self).has_received(id)
         or @has_received(id)
         or (@has_doubted(id, old self) and not delivery.selections.has(id))
@@ -272,39 +299,15 @@ fn Document.apply_ready(edit self, delivery: Delivery) -> Bool {
 
     decreases @mailbox.early_count()
 
-    if not @is_possible(next) { return false }
+    if not @is_possible(next) { return :impossible_edit }
     if @is_sure_of(next, delivery) {
       @apply(next)
     } else if delivery.selections.has(next.id) {
-      is_valid = false
+      fault = :doubtful_selection
     }
   }
 
-  is_valid
-}
-
-// Does the same, and then drops the held edits that any new expulsion rules out.
-fn Document.apply_held(edit self, delivery: Delivery) -> Bool {
-  claim @follows(old self) and @ledger.keeps_out(old @ledger)
-  claim @ledger.expelled.size == old @ledger.expelled.size or @holds_nothing_by_expelled()
-  claim if result {
-    @mailbox.has_none_ready(@ledger) and every id: EditId {
-      not (old self).has_received(id)
-        or @has_received(id)
-        or @has_dropped(id, old self)
-        or (@has_doubted(id, old self) and not delivery.selections.has(id))
-    }
-  }
-
-  claim every id: EditId { not (old @ledger).is_stable(id) or @ledger.is_stable(id) }
-  claim every truth: Hindsight {
-    if (old self).agrees_with(truth) { @agrees_with(truth) }
-  }
-
-  expelled_count = @ledger.expelled.size
-  is_valid = @apply_ready(delivery)
-  if @ledger.expelled.size > expelled_count { @mailbox.drop_outcasts(@ledger) }
-  is_valid
+  fault
 }
 
 // Returns true if an edit whose dependencies are all here could have been made by a correct copy
@@ -322,10 +325,12 @@ fn Document.is_possible(self, next: Edit) -> Bool {
   @draft.allows(next)
 }
 
-// Returns true if this copy was meant to get all of a leaver's edits, and hasn't applied just
-// those. They can be held up for good by a clash in someone else's.
-fn Document.has_missed(self, handover: Handover?) -> Bool {
-  handover is some(Handover { peer, last }) and peer == @me() and @head(last.author) != last
+// A copy that was meant to get all of a leaver's edits has to have applied just those. They can be
+// held up for good by a clash in someone else's.
+fn Document.fault_in_handover(self, handover: Handover?) -> Fault? {
+  is_missed =
+    handover is some(Handover { peer, last }) and peer == @me() and @head(last.author) != last
+  if is_missed { :missed_handover } else { none }
 }
 
 fn Document.hear(edit self, acknowledgements: [Acknowledgement]) {
