@@ -334,7 +334,7 @@ pub fn Document.delete(edit self, start: Int, end: Int) fails EditError {
   @check_edit(start, end)
   if start == end { return }
 
-  (spans, text) = @draft.select(start, end)
+  (spans, text) = @draft.carve_range(start, end)
   @undoable = Deletion { text, place: :before(spans[0].first) }
   @make(:delete(spans))
 }

@@ -270,8 +270,8 @@ fn Draft.delete(edit self, spans: [Span], deletion: EditId) {
   proof plain.deletion_keeps(was, spans, deletion)
 }
 
-// Returns the ids and the text of characters that are about to be deleted.
-pub fn Draft.select(edit self, start: Int, end: Int) -> (List<Span>, Text) {
+// Splits off characters that are about to be deleted, and returns their ids and their text.
+pub fn Draft.carve_range(edit self, start: Int, end: Int) -> (List<Span>, Text) {
   require 0 <= start <= end <= @sequence.length()
   spec letters = (old @sequence).letters()
   claim @sequence.cells() == (old @sequence).cells()
@@ -280,7 +280,7 @@ pub fn Draft.select(edit self, start: Int, end: Int) -> (List<Span>, Text) {
   claim start == end
     or (result.0.first()?.first == letters[start].id and @could_make(:delete(result.0)))
 
-  @sequence.select(start, end)
+  @sequence.carve_range(start, end)
 }
 
 // Removes the tombstones that aren't pinned and whose deletions are stable, and returns how many.

@@ -118,29 +118,17 @@ pub fn Sequence.spans(self, start: Int, end: Int) -> List<Span> {
       covers(spans, id) == any at in start..position { @letters()[at].id == id }
     }
 
-    spot = @locate(position)
-    proof @letters_at(spot.gap)
-    whole = @run_at(spot).span
-    length = min(whole.length - spot.offset, end - position)
-    span = Span { first: whole.first.plus(spot.offset), length }
-    prove every id: CharId {
-      span.has(id) == any at in position..position + length { @letters()[at].id == id }
-    } by {
-      if span.has(id) {
-        prove @letters()[position + id.time - span.first.time].id == id
-      }
-    }
-
+    (_, span) = @first_span(position, end)
     add_span(edit spans, span)
-    position += length
+    position += span.length
   }
 
   spans
 }
 
-// Returns the same ids as `spans`, and their text. It gives them runs of their own, which deleting
-// them would have to do anyway, so that no run is scanned twice for the place to cut it.
-pub fn Sequence.select(edit self, start: Int, end: Int) -> (List<Span>, Text) {
+// Returns the same ids as `spans`, and their text. It splits them off into runs of their own, which
+// deleting them would have to do anyway, so that no run is scanned twice for the place to cut it.
+pub fn Sequence.carve_range(edit self, start: Int, end: Int) -> (List<Span>, Text) {
   require 0 <= start <= end <= @length()
   spec letters = (old self).letters()
   claim @cells() == (old self).cells() and utf8_chars(result.1) == chars_of(letters[start..end])
@@ -161,34 +149,49 @@ pub fn Sequence.select(edit self, start: Int, end: Int) -> (List<Span>, Text) {
       spans.first()?.first == letters[start].id
     }
 
-    spot = @locate(position)
-    proof @letters_at(spot.gap)
-    length = min(@run_at(spot).span.length - spot.offset, end - position)
-    gap = @carve(spot, length)
-    run = @pages[gap.page][gap.slot]
-    :visible(extent) = run.content else never
-    prove every id: CharId {
-      run.span.has(id) == any at in position..position + length { letters[at].id == id }
-    } by {
-      if run.span.has(id) {
-        prove letters[position + id.time - run.span.first.time].id == id
-      }
+    invariant every id: CharId {
+      covers(spans, id) == any at in start..position { letters[at].id == id }
     }
 
+    (spot, span) = @first_span(position, end)
+    gap = @carve(spot, span.length)
+    run = @pages[gap.page][gap.slot]
+    :visible(extent) = run.content else never
     proof {
       @letters_at(gap)
       @has_unique_letters()
-      prove extent.chars == chars_of(letters[position..position + length])
+      prove extent.chars == chars_of(letters[position..position + span.length])
       utf8_chars_join(text, extent.text(@store))
     }
 
     add_span(edit spans, run.span)
     text.add(extent.text(@store))
     _ = @balance(gap)
-    position += length
+    position += span.length
   }
 
   (spans, text)
+}
+
+// Finds the visible character at `start`, and the ids from there to `end` or the end of its run.
+inline fn Sequence.first_span(self, start: Int, end: Int) -> (Spot, Span) {
+  proved require 0 <= start < end <= @length()
+  spec spot = result.0
+  spec span = result.1
+  claim @is_spot(spot) and @run_at(spot).content is :visible(_)
+  claim span.length <= min(@run_at(spot).span.length - spot.offset, end - start)
+  claim span.first == @run_at(spot).span.first.plus(spot.offset) == @letters()[start].id
+  claim every id: CharId {
+    span.has(id) == any at in start..start + span.length { @letters()[at].id == id }
+  } by {
+    if span.has(id) { prove @letters()[start + id.time - span.first.time].id == id }
+  }
+
+  found = @locate(start)
+  proof @letters_at(found.gap)
+  whole = @run_at(found).span
+  length = min(whole.length - found.offset, end - start)
+  (found, Span { first: whole.first.plus(found.offset), length })
 }
 
 fn add_span(edit spans: List<Span>, span: Span) {

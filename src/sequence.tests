@@ -46,7 +46,7 @@ test "a sequence of many pages agrees with a plain list of characters" {
       clock += text.char_count()
     } else {
       end = min(start + rng.below(9), plain.size)
-      (spans, text) = sequence.select(start, end)
+      (spans, text) = sequence.carve_range(start, end)
       expect spans == sequence.spans(start, end) and text.char_list() == plain[start..end]
       for span in spans { sequence.delete(span, deletion) }
       plain.remove_range(start, end)
@@ -58,7 +58,7 @@ test "a sequence of many pages agrees with a plain list of characters" {
 
   expect sequence.pages.size > 20
   expect sequence.text().char_list() == plain
-  expect sequence.select(0, plain.size).1 == sequence.text()
+  expect sequence.carve_range(0, plain.size).1 == sequence.text()
 }
 
 test "a sweep frees the deleted text, and joins the run that it had split" {
