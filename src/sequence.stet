@@ -460,13 +460,16 @@ pub fn Sequence.sweep(
   }
 
   var kept = Sequence.new(), latest_removed: CharId? = none, follows_removal = false
-  var gap = @start(), is_place_removed = false
+  var gap = @start()
+
+  // This is none from when the place's character is removed until the next run that stays.
+  var carried: Place? = place
   spec var done: [Cell] = []
   while @next_run(edit gap) is some(run) {
     invariant @is_gap(gap) and done == @left(gap) and kept.cells() == swept(done, stable, pinned)
     invariant latest_removed == latest_garbage(done, stable, pinned)
     invariant follows_removal == (done.last() is some(cell) and cell.is_garbage(stable, pinned))
-    invariant is_carried(done, old place, place, is_place_removed, stable, pinned)
+    invariant is_carried(done, place, carried, stable, pinned)
 
     spec before = done
     spec done = done + run.cells()
@@ -480,15 +483,16 @@ pub fn Sequence.sweep(
         and not pinned.has(run.span.first) {
       proof {
         sweeps_garbage(before, run, run.span.length, stable, pinned)
-        carries_over(before, run, old place, place, is_place_removed, stable, pinned)
+        carries_over(before, run, place, carried, stable, pinned)
       }
 
       last = run.span.first.plus(run.span.length - 1)
       latest_removed = max(latest_removed else last, last)
       follows_removal = true
-      if place is :before(id) and id.author == last.author and run.span.first <= id <= last {
-        place = :end
-        is_place_removed = true
+      if carried is some(:before(id))
+          and id.author == last.author
+          and run.span.first <= id <= last {
+        carried = none
       }
 
       continue
@@ -507,7 +511,7 @@ pub fn Sequence.sweep(
     copied = Run { span: run.span, content, is_fence }
     proof {
       sweeps_past(before, run, copied, run.span.length, stable, pinned)
-      carries_past(before, run, copied, old place, place, is_place_removed, stable, pinned)
+      carries_past(before, run, copied, place, carried, stable, pinned)
       plain.sweep_keeps(before, stable, pinned)
       prove every id: CharId {
         not run.span.has(id) or run.cells()[id.time - run.span.first.time].id == id
@@ -516,12 +520,10 @@ pub fn Sequence.sweep(
 
     kept.append(copied)
     follows_removal = false
-    if is_place_removed {
-      place = :before(run.span.first)
-      is_place_removed = false
-    }
+    if carried is none { carried = :before(run.span.first) }
   }
 
+  place = carried else :end
   kept.store.shrink_to_fit()
   self = kept
   latest_removed

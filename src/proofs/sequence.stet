@@ -514,23 +514,22 @@ proof fn lists_moved(
 }
 
 // Once a sweep has been through a place's cell, the place has what's left of the cells that were
-// before it. It's at the end for as long as it waits for a cell that stays.
+// before it. It's none for as long as it waits for a cell that stays.
 spec fn is_carried(
   done: [Cell],
   was: Place,
-  now: Place,
-  is_waiting: Bool,
+  now: Place?,
   stable: Version,
   pinned: Set<CharId>,
 ) -> Bool {
   opaque
   kept = swept(done, stable, pinned)
   if was is :before(id) and has_id(done, id) {
-    is_waiting == (now is :end)
-      and has_place(kept, now)
-      and left_of(kept, now) == swept(left_of(done, was), stable, pinned)
+    left = swept(left_of(done, was), stable, pinned)
+    place = now else return kept == left
+    place is :before(_) and has_place(kept, place) and left_of(kept, place) == left
   } else {
-    now == was and not is_waiting
+    now == was
   }
 }
 
@@ -606,25 +605,17 @@ proof fn carries_over(
   before: [Cell],
   run: Run,
   was: Place,
-  now: Place,
-  is_waiting: Bool,
+  now: Place?,
   stable: Version,
   pinned: Set<CharId>,
 ) {
-  require is_carried(before, was, now, is_waiting, stable, pinned)
+  require is_carried(before, was, now, stable, pinned)
   require every cell in run.cells() {
     cell.is_garbage(stable, pinned) and not has_id(before, cell.id)
   }
 
-  spec is_removed = now is :before(id) and run.span.has(id)
-  claim is_carried(
-    before + run.cells(),
-    was,
-    if is_removed { :end } else { now },
-    is_waiting or is_removed,
-    stable,
-    pinned,
-  )
+  spec is_removed = now is some(:before(id)) and run.span.has(id)
+  claim is_carried(before + run.cells(), was, if is_removed { none } else { now }, stable, pinned)
 
   sweeps_garbage(before, run, run.span.length, stable, pinned)
   plain.sweep_keeps(before, stable, pinned)
@@ -643,17 +634,16 @@ proof fn carries_past(
   run: Run,
   copied: Run,
   was: Place,
-  now: Place,
-  is_waiting: Bool,
+  now: Place?,
   stable: Version,
   pinned: Set<CharId>,
 ) {
-  require is_carried(before, was, now, is_waiting, stable, pinned)
+  require is_carried(before, was, now, stable, pinned)
   require every cell in run.cells() { not has_id(before, cell.id) }
   require is_copy(before, run, copied, stable, pinned)
 
-  spec next = if is_waiting { Place.before(run.span.first) } else { now }
-  claim is_carried(before + run.cells(), was, next, false, stable, pinned)
+  spec next = now else Place.before(run.span.first)
+  claim is_carried(before + run.cells(), was, next, stable, pinned)
 
   sweeps_past(before, run, copied, run.span.length, stable, pinned)
   plain.sweep_keeps(before, stable, pinned)
