@@ -474,7 +474,7 @@ pub fn Document.collect(edit self) -> ignorable Int {
   stable = @ledger.stable()
   @mailbox.forget(stable)
   @mailbox.forget_strangers(@ledger)
-  @ledger.forget_leavers()
+  @ledger.forget_gone()
 
   var place = @undoable?.place else Place.end
   count = @draft.collect(stable, edit place)

@@ -29,6 +29,16 @@ pub fn Member.acknowledged(self) -> Version {
   all
 }
 
+fn Member.has_record(self) -> Bool { not (@settled.is_empty() and @pending.is_empty()) }
+
+// A member's acknowledgements are gone, and nothing else has changed.
+spec fn Member.is_trimmed_from(self, earlier: Member) -> Bool {
+  @has_left == earlier.has_left
+    and @name == earlier.name
+    and @settled.is_empty()
+    and @pending.is_empty()
+}
+
 // All the edits that a participant had at some moment, including their own.
 pub data Acknowledgement { participant: Participant, had: Version }
 
@@ -70,9 +80,9 @@ pub fn Ledger.for_newcomer(self, newcomer: Participant) -> Ledger {
   Ledger { ..self, me: newcomer }
 }
 
-// Returns what this copy's next edit depends on. Whatever its last edit depended on is left out,
-// since that one is always applied first, so the list is empty while someone types alone.
-pub fn Ledger.dependencies(self) -> List<EditId> { @applied.beyond(@members[@me].settled) }
+// Returns each author's latest edit, if it has arrived since this copy made its own last. The list
+// is empty while someone types alone.
+pub fn Ledger.new_arrivals(self) -> List<EditId> { @applied.beyond(@members[@me].settled) }
 
 // These dependencies leave out nothing that has arrived since this copy's last edit.
 pub spec fn Ledger.is_covered_by(self, dependencies: [Checkpoint]) -> Bool {
@@ -227,14 +237,28 @@ pub fn Ledger.bars(self, participant: Participant, invitations: [Invitation]) ->
 
 // Drops what those who have left or been written off had acknowledged, since nothing waits for
 // them. Each of them would otherwise keep a count for everyone who came before.
-pub fn Ledger.forget_leavers(edit self) {
+pub fn Ledger.forget_gone(edit self) {
   claim @is_trimmed_from(old self)
 
-  for participant, edit member in @members {
-    if member.has_left or (@expelled.has(participant) and not @expulsions.has(participant)) {
-      member.settled = Version.new()
-      member.pending = Version.new()
+  // Skipping those whom an earlier collection has dealt with saves looking each of them up.
+  gone = @members.filter_map(
+    (participant, member) => if member.has_record() and @is_gone(participant) {
+      participant
+    } else {
+      none
     }
+  )
+
+  for done, participant in gone {
+    invariant every other: Participant { @members.has(other) == (old @members).has(other) }
+    invariant every other, was in old @members {
+      now = @members[other]
+      if gone[..done].has(other) { now.is_trimmed_from(was) } else { identical(now, was) }
+    }
+
+    edit member = @members[participant]
+    member.settled = Version.new()
+    member.pending = Version.new()
   }
 }
 
@@ -248,10 +272,7 @@ pub spec fn Ledger.is_trimmed_from(self, earlier: Ledger) -> Bool {
     and every participant, was in earlier.members {
       @members.get(participant) is some(now)
         and if earlier.is_gone(participant) {
-          now.has_left == was.has_left
-            and now.name == was.name
-            and now.settled.is_empty()
-            and now.pending.is_empty()
+          now.is_trimmed_from(was)
         } else {
           identical(now, was)
         }

@@ -27,14 +27,14 @@ test "an edit waits for its author's invitation, their earlier edits and its dep
   expect not ledger.is_ready(id(ann, 1), [])
 }
 
-test "an edit names only what has arrived since its author's last" {
+test "only what has arrived since this copy's last edit is new" {
   var ledger = ledger_of_two()
-  expect ledger.dependencies().is_empty()
+  expect ledger.new_arrivals().is_empty()
   ledger.record(id(bo, 1), [])
   ledger.record(id(bo, 2), [])
-  expect ledger.dependencies() == [id(bo, 2)]
+  expect ledger.new_arrivals() == [id(bo, 2)]
   ledger.record(id(ann, 2), [head(bo, 2)])
-  expect ledger.dependencies().is_empty()
+  expect ledger.new_arrivals().is_empty()
 }
 
 test "a newcomer starts with what the inviter had, and not with what this copy has" {

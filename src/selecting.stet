@@ -6,12 +6,13 @@
 
 part of tombstones
 
-// Returns the heads that this participant's next edit depends on.
+// Returns the heads that this participant's next edit depends on: those of what has arrived since
+// their last, which is always applied first, and those of the typists of what it selects.
 fn Document.dependencies_of(self, change: Change) -> List<Checkpoint> {
   claim @ledger.is_covered_by(result)
   claim every dependency in result { @ledger.applied.has(dependency.id()) }
 
-  var heads = @ledger.dependencies().map(latest => @head(latest.author))
+  var heads = @ledger.new_arrivals().map(latest => @head(latest.author))
   for span in change.selection() {
     typist = span.first.author
     if typist != @me() and not heads.any(head => head.author == typist) {
