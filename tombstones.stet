@@ -412,7 +412,7 @@ pub fn Document.comments(self) -> List<Comment> {
 }
 
 // Returns the number of edits that are being held until earlier ones arrive.
-pub fn Document.early_edit_count(self) -> Int { @mailbox.early_count() }
+pub fn Document.early_edit_count(self) -> Int { @mailbox.held_count() }
 
 // Removes every tombstone that nothing needs, and returns how many there were. It also drops the
 // edits that everyone has, and the acknowledgements that nothing waits for. This takes time in

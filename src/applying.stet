@@ -84,7 +84,7 @@ fn Document.apply(edit self, take next: Edit) {
   }
 
   claim every id: EditId { not (old @ledger).is_stable(id) or @ledger.is_stable(id) }
-  claim @mailbox.early_count() == (old self).mailbox.early_count()
+  claim @mailbox.held_count() == (old self).mailbox.held_count()
   claim @mailbox.edits_by(old next.id.author)
     == (old self).mailbox.edits_by(old next.id.author) + [old next]
   claim @has_left()

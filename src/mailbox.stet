@@ -1,5 +1,8 @@
-// The edits that this copy keeps whole: those that came too early to apply, and those that it has
-// applied and may have to pass on.
+// What a copy keeps for syncing:
+// - the edits that it's holding, until those that they depend on arrive
+// - how their authors were invited, if those are strangers, whose invitations haven't arrived
+// - the edits that it has applied, and may have to pass on
+// - a digest of each author's applied edits, which outlasts the edits themselves
 
 import bytes { Bytes }
 import ./digest
@@ -11,7 +14,7 @@ import ./ledger { Ledger }
 import ./version { Version }
 
 pub type Mailbox {
-  early: Map<EditId, Edit> = Map(),
+  held_edits: Map<EditId, Edit> = Map(),
 
   // The invitations that led to each sender whose edits came before their own invitation did.
   strangers: Map<Participant, List<Invitation>> = Map(),
@@ -22,9 +25,10 @@ pub type Mailbox {
   // The digest of each author's applied edits, including those that have been forgotten.
   digests: Map<Participant, Digest> = Map(),
 }
-  claim every id, held in @early { held.id == id }
+  claim every id, held in @held_edits { held.id == id }
 
-pub Mailbox is Bytes
+// Saves have the name that this field first had.
+pub Mailbox is Bytes { held_edits as "early" }
 
 // Returns the remembered edits of an author.
 pub fn Mailbox.edits_by(self, author: Participant) -> [Edit] { @history.get(author) else [] }
@@ -84,7 +88,7 @@ pub spec fn Mailbox.can_serve(self, ledger: Ledger) -> Bool {
 }
 
 pub spec fn Mailbox.agrees_with(self, truth: Hindsight) -> Bool {
-  every _, held in @early { truth.allows_edit(held) }
+  every _, held in @held_edits { truth.allows_edit(held) }
     and every author: Participant { @has_made_only(author, truth) }
 }
 
@@ -92,13 +96,13 @@ pub spec fn Mailbox.has_made_only(self, author: Participant, truth: Hindsight) -
   every kept in @edits_by(author) { truth.allows_edit(kept) }
 }
 
-pub spec fn Mailbox.is_holding(self, id: EditId) -> Bool { @early.has(id) }
+pub spec fn Mailbox.is_holding(self, id: EditId) -> Bool { @held_edits.has(id) }
 
-pub spec fn Mailbox.held(self, id: EditId) -> Edit? { @early.get(id) }
+pub spec fn Mailbox.held(self, id: EditId) -> Edit? { @held_edits.get(id) }
 
 // Each edit by someone else that's being held is waiting for another.
 pub spec fn Mailbox.has_none_ready(self, ledger: Ledger) -> Bool {
-  every id, held in @early {
+  every id, held in @held_edits {
     id.author == ledger.me or not ledger.is_ready(id, held.dependencies)
   }
 }
@@ -135,20 +139,20 @@ fn Mailbox.has_all_beyond(self, known: Version, applied: Version) -> Bool {
 
 pub fn Mailbox.new() -> Mailbox { Mailbox {} }
 
-pub fn Mailbox.early_count(self) -> Int { @early.size }
+pub fn Mailbox.held_count(self) -> Int { @held_edits.size }
 
 pub fn Mailbox.holds_repetition(self) -> Bool {
-  @early.any((_, held) => held.change.repeats_itself())
+  @held_edits.any((_, held) => held.change.repeats_itself())
 }
 
-pub fn Mailbox.hold(edit self, take arrived: Edit) { @early.put(arrived.id, arrived) }
+pub fn Mailbox.hold(edit self, take arrived: Edit) { @held_edits.put(arrived.id, arrived) }
 
 pub fn Mailbox.drop_held_by(edit self, author: Participant) {
   claim every id: EditId {
-    @early.get(id) == if id.author == author { none } else { (old @early).get(id) }
+    @held_edits.get(id) == if id.author == author { none } else { (old @held_edits).get(id) }
   }
 
-  @early.retain((id, _) => id.author != author)
+  @held_edits.retain((id, _) => id.author != author)
 }
 
 pub fn Mailbox.meet(edit self, stranger: Participant, invitations: [Invitation]) {
@@ -158,16 +162,16 @@ pub fn Mailbox.meet(edit self, stranger: Participant, invitations: [Invitation])
 // Drops each held edit by anyone who has been expelled, or may be their guest. Even one that
 // another member passed on has to go, since that member may be the one who has just been expelled.
 pub fn Mailbox.drop_outcasts(edit self, ledger: Ledger) {
-  claim every id, held in @early {
-    not ledger.expelled.has(id.author) and (old @early).get(id) == held
+  claim every id, held in @held_edits {
+    not ledger.expelled.has(id.author) and (old @held_edits).get(id) == held
   }
 
-  claim every id, _ in old @early {
-    @early.has(id) or ledger.expelled.has(id.author) or not ledger.members.has(id.author)
+  claim every id, _ in old @held_edits {
+    @held_edits.has(id) or ledger.expelled.has(id.author) or not ledger.members.has(id.author)
   }
 
   @strangers.retain((stranger, invitations) => not ledger.bars(stranger, invitations))
-  @early.retain((id, _) => if ledger.members.has(id.author) {
+  @held_edits.retain((id, _) => if ledger.members.has(id.author) {
     not ledger.expelled.has(id.author)
   } else {
     @strangers.has(id.author)
@@ -182,24 +186,24 @@ pub fn Mailbox.forget_strangers(edit self, ledger: Ledger) {
 // Removes and returns someone else's edit that can now be applied, if one is being held.
 pub fn Mailbox.take_ready(edit self, ledger: Ledger) -> Edit? {
   claim identical(@history, old @history)
-  claim @early.size == old @early.size - Int(result is not none)
+  claim @held_edits.size == old @held_edits.size - Int(result is not none)
   claim (result is none) == (old self).has_none_ready(ledger)
   claim every id: EditId {
-    @early.get(id) == if result?.id == id { none } else { (old @early).get(id) }
+    @held_edits.get(id) == if result?.id == id { none } else { (old @held_edits).get(id) }
   }
 
-  claim if result is some(next) { (old @early).get(next.id) == next }
+  claim if result is some(next) { (old @held_edits).get(next.id) == next }
   claim if result is some(next) {
     next.id.author != ledger.me and ledger.is_ready(next.id, next.dependencies)
   }
 
-  if @early.is_empty() { return none }
+  if @held_edits.is_empty() { return none }
 
   for author, _ in ledger.members {
     if author == ledger.me { continue }
     id = EditId { author, number: Size.of(ledger.applied.count(author) + 1) else continue }
-    if @early.get(id) is some(held) and ledger.is_ready(held.id, held.dependencies) {
-      return @early.swap_remove(id)
+    if @held_edits.get(id) is some(held) and ledger.is_ready(held.id, held.dependencies) {
+      return @held_edits.swap_remove(id)
     }
   }
 
@@ -279,5 +283,5 @@ pub fn Mailbox.forget(edit self, stable: Version) {
     edits.shrink_to_fit()
   }
 
-  @early.shrink_to_fit()
+  @held_edits.shrink_to_fit()
 }

@@ -297,7 +297,7 @@ fn Document.apply_ready(edit self, delivery: Delivery) -> Fault? {
       if (old self).agrees_with(truth) { @agrees_with(truth) }
     }
 
-    decreases @mailbox.early_count()
+    decreases @mailbox.held_count()
 
     if not @is_possible(next) { return :impossible_edit }
     if @is_sure_of(next, delivery) {

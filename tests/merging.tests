@@ -10,7 +10,7 @@ test "edits that were made offline are merged" {
   expect ann.text() == "a bike lane on Elm" and bo.text() == ann.text()
 }
 
-test "an early edit is held, and a repeated one is applied once" {
+test "an edit is held until the one before it arrives, and a repeated one is applied once" {
   var (ann, bo) = pair("")
   bo.insert(0, "a")
   first = bo.take_news()

@@ -2,7 +2,7 @@ import random
 import tombstones { DamagedSave, Document }
 import ./helpers { pair, send, sync }
 
-test "a restart keeps unsent edits, early edits, tombstones, cursors and comments" {
+test "a restart keeps unsent edits, held edits, tombstones, cursors and comments" {
   var (ann, bo) = pair("a bus lane")
   ann.add_comment(2, 10, "Where?")
   ann.move_cursor(4)
