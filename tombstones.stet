@@ -2,6 +2,10 @@
 // comment can refer to them.
 //
 // Positions and lengths count Unicode characters, and not bytes.
+//
+// The public calls are here, except those that sync: `take_news` and `update_for` are in
+// src/sending.stet, and `merge` is in src/merging.stet. The claims' terms are in
+// src/proofs/document.stet.
 
 pub module
 
@@ -364,7 +368,8 @@ pub fn Document.undo(edit self) -> ignorable Int fails EditError {
 }
 
 // Puts this participant's cursor at a position. It stays just right of the character on its left,
-// or of where that was, so typing at the cursor doesn't move it.
+// so typing at the cursor doesn't move it while that's visible. Once that's deleted, what's then
+// typed there goes before its tombstone, and so before the cursor.
 pub fn Document.move_cursor(edit self, position: Int) fails EditError {
   @check_edit(position, position)
   @make(:set_cursor(Cursor { after: @left_of(position) }))
