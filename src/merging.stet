@@ -170,7 +170,7 @@ fn Document.objection_to(self, update: Update) -> MergeError? {
   }
 
   claim result is not some(:invalid_edit)
-  claim if update.sender() is some(sender) {
+  claim if update.acknowledgements.first() is some(sender) {
     if @ledger.bars(sender.participant, update.invitations()) {
       result == :expelled(sender.participant)
     } else if update.expelled.has(@me()) {
