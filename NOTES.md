@@ -24,8 +24,8 @@ There are no open questions about the spec. README.md explains the terms that ar
    `invalid_edit`, however late or often it comes, and whoever is expelled.
 10. Expelling never takes back an edit that a remaining member has applied. Once they've all synced
     they all have it, whoever expelled whom, in whatever order.
-11. Lost work never leaves out text or an open comment that the old copy's participant wrote, that
-    it still shows, and that the current copy has never applied.
+11. Lost work never leaves out text or an unresolved comment that the old copy's participant wrote,
+    that it still shows, and that the current copy has never applied.
 12. An undo brings back exactly the text of its participant's latest deletion, once, at the place
     where its first character was, and removes nothing. Being able to undo keeps no tombstone, and
     adds nothing to a save or an update.
@@ -43,6 +43,7 @@ There are no open questions about the spec. README.md explains the terms that ar
   it. Anyone may resolve any comment.
 - A cursor stays just right of the character on its left. Once that's deleted, whatever is then
   typed at the cursor goes before it, and so moves the cursor on.
+- Undone text counts as newly typed for cursors and lost work, as it does for comments.
 
 ### Collecting
 - Nothing is collected until `collect` is called.
@@ -50,11 +51,14 @@ There are no open questions about the spec. README.md explains the terms that ar
   comment's first.
 - If two participants delete the same character, a copy waits for everyone to acknowledge the
   deletion that reached it first.
-- An acknowledgement from a participant whose invitation hasn't arrived is dropped.
+- An acknowledgement counts at once, unless it arrives ahead of edits that its sender had made by
+  then. If several of theirs are waiting, they all wait as long as the latest. One from a
+  participant whose invitation hasn't arrived is dropped.
 - A held edit isn't passed on until it's been checked and applied.
 
 ### Leaving and expelling
-- Leaving removes a participant's cursor, but not their comments. Their copy then refuses edits.
+- Leaving removes a participant's cursor, but not their comments. Their copy then gives `has_left`
+  for an edit, an undo or a merge, whether or not the handover worked.
 - Leaving and expelling free a cursor's tombstone at once, if everyone who is waited for, even an
   expelled owner, has acknowledged the deletion.
 - Someone who leaves and is expelled, each unknown to the other, is listed as both.
