@@ -213,7 +213,6 @@ proof fn Outline.fits_in_total(self, seat: Seat) {
   decreases @branches[@root].reach.level - @branches[seat.branch].reach.level
 
   if @branches[seat.branch].seat is some(above) {
-    prove @tree().sits_at(false, seat.branch, above)
     prove @tree().sums(@branches[above.branch]) and @tree().chains(@branches[above.branch])
     @fits_in_total(above)
   }
@@ -332,8 +331,6 @@ proof fn split_is_sound(before: Tree, after: Tree, at: Int, seat: Seat) {
   prove every other in 0..sibling + 1 {
     has_seated(after.branches, after.seats, other, after.branches[other].children.size)
   }
-
-  prove every page, own in after.seats { after.sits_at(true, page, own) }
 
   prove every other in 0..sibling {
     if after.branches[other].seat is some(own) {

@@ -649,7 +649,6 @@ proof fn carries_past(
   plain.sweep_keeps(before, stable, pinned)
   plain.left_of_join(before, run.cells(), was)
   plain.left_of_join(swept(before, stable, pinned), copied.cells(), next)
-  run.has_its_ids()
   if next is :before(id) { cuts_run(copied, id) }
   if was is :before(id) {
     cuts_run(run, id)
