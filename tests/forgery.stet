@@ -6,7 +6,7 @@ import ../src/ids { Span }
 import ../src/update { Update }
 
 // Returns an update in which the last edit is replaced by what `forge` makes of it.
-pub fn forged(real: [u8], forge: fn(Edit) -> Edit) -> List<u8> {
+pub fn forged(real: List<u8>, forge: fn(Edit) -> Edit) -> List<u8> {
   var update = Update.decode(real) else panic("an update decodes")
   last = update.edits.pop() else panic("the update has an edit")
   update.edits.push(forge(last))
